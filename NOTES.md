@@ -1,0 +1,14 @@
+# Notes
+
+## Open questions
+- SPEC.md doesn't say which coefficients are oversized. Here a coefficient may be from -10^18 to
+  10^18. Is that wide enough for the registry's units and origin?
+
+## Rules that always hold
+1. The two pieces of a cut fill the original exactly: no space is lost and none is added.
+2. The two pieces of a cut share no interior. All that they have in common is the face of the cut.
+3. Touching is never mistaken for overlapping or for standing apart, however thin the overlap or
+   the gap.
+4. A corner is never put on the wrong side of a plane.
+5. Any number of cuts fits the same integer widths, so nothing overflows and nothing is rounded.
+6. A plane with an oversized coefficient is refused.

@@ -1,0 +1,3 @@
+# solids
+
+Cuts convex solids by planes with integer coefficients, without rounding.
