@@ -1,0 +1,92 @@
+// Planes with integer coefficients. Every number enters the package here, and is checked here.
+
+must not panic
+
+// This is just under 2^60, so a determinant of three planes fits in three 64-bit words, and a sum
+// of four products of a coefficient and a word fits in an i128.
+pub const max_coefficient = 1_000_000_000_000_000_000
+
+pub type Coefficient = Int where -max_coefficient <= it <= max_coefficient
+
+// Whole coordinates, in the order x, y, z.
+pub type Point = [Int; 3]
+
+// The points where a*x + b*y + c*z = d. A point is below the plane if that sum is less than d, and
+// above it if the sum is greater, so the normal (a, b, c) points to the side that's called above.
+pub type Plane {
+  pub readonly a: Coefficient,
+  pub readonly b: Coefficient,
+  pub readonly c: Coefficient,
+  pub readonly d: Coefficient,
+}
+
+// `==` compares the coefficients, so z = 1 isn't equal to 2z = 2.
+pub Plane is Equal
+
+pub Plane is Shown {
+  fn text(self) -> Text { "Plane({@a}, {@b}, {@c}, {@d})" }
+}
+
+pub type PlaneError = oversized | no_normal
+
+pub PlaneError is Shown {
+  fn text(self) -> Text {
+    match self {
+      :oversized => "a plane's coefficients and points must be between -10^18 and 10^18"
+      :no_normal => "a plane's a, b and c can't all be zero, and its points can't be in a line"
+    }
+  }
+}
+
+pub fn Plane.new(a: Int, b: Int, c: Int, d: Int) -> Plane fails PlaneError {
+  spec fits = max(max(a, b), max(c, d)) <= 1_000_000_000_000_000_000
+    and min(min(a, b), min(c, d)) >= -1_000_000_000_000_000_000
+
+  claim if not fits { fails :oversized }
+  claim succeeds == (fits and (a != 0 or b != 0 or c != 0))
+  claim if succeeds {
+    result.a == a and result.b == b and result.c == c and result.d == d
+  }
+
+  plane = Plane { a: checked(a), b: checked(b), c: checked(c), d: checked(d) }
+  if a == 0 and b == 0 and c == 0 { fail :no_normal }
+  plane
+}
+
+// The plane through three points, in lowest terms. Seen from above it, they run counterclockwise.
+pub fn Plane.through(p: Point, q: Point, r: Point) -> Plane fails PlaneError {
+  (x, y, z) = (checked(p[0]), checked(p[1]), checked(p[2]))
+  (ux, uy, uz) = (checked(q[0]) - x, checked(q[1]) - y, checked(q[2]) - z)
+  (vx, vy, vz) = (checked(r[0]) - x, checked(r[1]) - y, checked(r[2]) - z)
+
+  nx = i128(uy) * vz - i128(uz) * vy
+  ny = i128(uz) * vx - i128(ux) * vz
+  nz = i128(ux) * vy - i128(uy) * vx
+  divisor = gcd(gcd(nx.abs(), ny.abs()), nz.abs())
+  if divisor == 0 { fail :no_normal }
+
+  (a, b, c) = (checked(nx / divisor), checked(ny / divisor), checked(nz / divisor))
+  Plane { a, b, c, d: checked(i128(a) * x + i128(b) * y + i128(c) * z) }
+}
+
+// The same plane, with above and below exchanged.
+pub fn Plane.flipped(self) -> Plane { Plane { a: -@a, b: -@b, c: -@c, d: -@d } }
+
+fn checked(number: i128) -> Coefficient fails PlaneError {
+  if not -max_coefficient <= number <= max_coefficient { fail :oversized }
+  Int(number)
+}
+
+fn gcd(first: i128, second: i128) -> i128 {
+  require first >= 0, second >= 0
+  claim result >= 0
+
+  var divisor = first, rest = second
+  while rest > 0 {
+    decreases rest
+
+    (divisor, rest) = (rest, divisor % rest)
+  }
+
+  divisor
+}
