@@ -5,6 +5,7 @@
 
 pub module
 
+import ./geometry/corners
 import ./geometry/planes
 
 pub type Coefficient = planes.Coefficient
@@ -14,3 +15,6 @@ pub const max_coefficient = planes.max_coefficient
 pub type Plane = planes.Plane
 pub type PlaneError = planes.PlaneError
 pub type Point = planes.Point
+
+pub type Corner = corners.Corner
+pub type Side = corners.Side

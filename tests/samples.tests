@@ -1,0 +1,40 @@
+// Random geometry for the tests.
+
+import random { Rng }
+import solids { Plane, max_coefficient }
+
+// Coefficients this small often make planes that are parallel, or share a line or a point.
+pub fn small_plane(edit rng: Rng) -> Plane {
+  loop {
+    (a, b, c) = (signed(edit rng, 1), signed(edit rng, 1), signed(edit rng, 2))
+    if a != 0 or b != 0 or c != 0 { return Plane(a, b, c, signed(edit rng, 3)) }
+  }
+}
+
+pub fn signed(edit rng: Rng, limit: Int) -> Int { rng.below(2 * limit + 1) - limit }
+
+// A change of coordinates, which makes small planes large. Planes that met exactly still do, unless
+// it also nudges each one, and then they miss by a hair.
+pub type Warp { matrix: [[Int; 4]; 4], nudge: Int }
+
+// Corners take one, two or three words, depending on the scale that's drawn.
+pub fn Warp.new(edit rng: Rng) -> Warp {
+  scale = [2, 1 << 19, 1 << 30, 1 << 41, max_coefficient / 8][rng.below(5)]
+  var matrix = [[0; 4]; 4]
+  for row in 0..3 {
+    for column in 0..4 { matrix[row][column] = signed(edit rng, scale / 4) }
+  }
+
+  // The diagonal outweighs the rest, so the change can be undone.
+  for i in 0..4 { matrix[i][i] = scale - rng.below(scale / 2) }
+  Warp { matrix, nudge: Int(rng.below(3) == 0) }
+}
+
+pub fn Warp.apply(self, plane: Plane, edit rng: Rng) -> Plane {
+  var out = [0, 0, 0, signed(edit rng, @nudge)]
+  for row, coefficient in [plane.a, plane.b, plane.c, plane.d] {
+    for column in 0..4 { out[column] += coefficient * @matrix[row][column] }
+  }
+
+  Plane(out[0], out[1], out[2], out[3])
+}
