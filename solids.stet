@@ -6,7 +6,9 @@
 pub module
 
 import ./geometry/corners
+import ./geometry/faces
 import ./geometry/planes
+import ./geometry/polyhedra
 
 pub type Coefficient = planes.Coefficient
 
@@ -18,3 +20,7 @@ pub type Point = planes.Point
 
 pub type Corner = corners.Corner
 pub type Side = corners.Side
+
+pub type Face = faces.Face
+pub type Solid = polyhedra.Solid
+pub type SolidError = polyhedra.SolidError

@@ -37,3 +37,39 @@ pub fn Spot.side(self, plane: Plane) -> Side {
   order = sum.compare(@parts[3].mul_int(plane.d))
   if order < 0 { :below } else if order == 0 { :on } else { :above }
 }
+
+pub fn Spot.is_at(self, other: Spot) -> Bool {
+  [0, 1, 2].all(i => @parts[i].mul(other.parts[3]) == other.parts[i].mul(@parts[3]))
+}
+
+// The corners of the region that's on or below all of the planes, found by trying every three.
+pub fn corners(planes: [Plane]) -> List<Spot> {
+  var found = List<Spot>()
+  for i, p in planes {
+    for j, q in planes[..i] {
+      for r in planes[..j] {
+        spot = meet([p, q, r]) else continue
+        if planes.any(plane => spot.side(plane) is :above) { continue }
+        if not found.any(other => other.is_at(spot)) { found.push(spot) }
+      }
+    }
+  }
+
+  found
+}
+
+pub fn are_same(first: [Spot], second: [Spot]) -> Bool {
+  first.size == second.size
+    and first.all(spot => second.any(other => other.is_at(spot)))
+    and second.all(spot => first.any(other => other.is_at(spot)))
+}
+
+// Whether the path from p by q to r turns left, seen from above the plane.
+pub fn turns_left(plane: Plane, p: Spot, q: Spot, r: Spot) -> Bool {
+  normal = [plane.a, plane.b, plane.c].map(n => Integer.from_int(n))
+  determinant([direction(p, q), direction(q, r), normal]).sign() > 0
+}
+
+fn direction(start: Spot, end: Spot) -> List<Integer> {
+  List.filled_by(3, i => end.parts[i].mul(start.parts[3]).sub(start.parts[i].mul(end.parts[3])))
+}

@@ -1,0 +1,101 @@
+// Convex solids.
+
+import ./corners { Corner }
+import ./faces { Face }
+import ./planes { Plane, PlaneError, Point }
+
+// The points that are on or below all of its planes. It's always bounded, and has some volume.
+// Each plane carries one face, and no corner is listed twice.
+pub type Solid {
+  pub readonly planes: List<Plane>,
+  pub readonly corners: List<Corner>,
+  edges: List<Edge>,
+}
+
+// An edge's ends are indexes of corners. Its faces are indexes of planes, and are to the left and
+// the right of someone who walks along it on the outside of the solid.
+type Edge { start: u32, end: u32, left: u32, right: u32 }
+
+pub type SolidError = no_volume
+
+pub SolidError is Shown {
+  fn text(self) -> Text {
+    match self {
+      :no_volume => "the planes leave no volume below them all"
+    }
+  }
+}
+
+// A box's planes are those of its least x, greatest x, least y and so on. Bits 0, 1 and 2 of a
+// corner's index say whether it has the greatest x, y and z.
+const box_corners = [
+  (2, 0, 4),
+  (1, 2, 4),
+  (0, 3, 4),
+  (3, 1, 4),
+  (0, 2, 5),
+  (2, 1, 5),
+  (3, 0, 5),
+  (1, 3, 5),
+]
+
+const box_edges = [
+  Edge(0, 1, 2, 4),
+  Edge(2, 3, 4, 3),
+  Edge(4, 5, 5, 2),
+  Edge(6, 7, 3, 5),
+  Edge(0, 2, 4, 0),
+  Edge(1, 3, 1, 4),
+  Edge(4, 6, 0, 5),
+  Edge(5, 7, 5, 1),
+  Edge(0, 4, 0, 2),
+  Edge(1, 5, 2, 1),
+  Edge(2, 6, 3, 0),
+  Edge(3, 7, 1, 3),
+]
+
+// The box from `low` to `high`, which has to be greater in each coordinate.
+pub fn Solid.box(low: Point, high: Point) -> Solid fails PlaneError | SolidError {
+  var planes = List<Plane>()
+  for axis in 0..3 {
+    (a, b, c) = (Int(axis == 0), Int(axis == 1), Int(axis == 2))
+    planes.push(Plane(a, b, c, low[axis]).flipped())
+    planes.push(Plane(a, b, c, high[axis]))
+    if low[axis] >= high[axis] { fail SolidError.no_volume }
+  }
+
+  corners = box_corners.map(((p, q, r)) => Corner.ordered(planes[p], planes[q], planes[r]))
+  Solid { planes, corners, edges: copy box_edges[..] }
+}
+
+// One face for each plane, in the same order.
+pub fn Solid.faces(self) -> List<Face> { List.filled_by(@planes.size, index => @face(index)) }
+
+// The face that's on `planes[index]`.
+pub fn Solid.face(self, index: Int) -> Face {
+  require 0 <= index < @planes.size
+
+  var ring = List<Edge>()
+  for edge in @edges {
+    if edge.left == index { ring.push(edge) }
+    if edge.right == index { ring.push(edge.reversed()) }
+  }
+
+  for at in 1..ring.size {
+    joint = ring[at - 1].end
+    next = ring[at..].find_where(edge => edge.start == joint) else panic("a face is a closed ring")
+    ring.swap(at, at + next)
+  }
+
+  Face(
+    @planes[index],
+    ring.map(edge => @corners[edge.start]),
+    ring.map(edge => @planes[edge.right]),
+  )
+}
+
+fn Edge.new(start: u32, end: u32, left: u32, right: u32) -> Edge {
+  Edge { start, end, left, right }
+}
+
+fn Edge.reversed(self) -> Edge { Edge(@end, @start, @right, @left) }

@@ -1,0 +1,34 @@
+// Compares what the package returns with the model.
+
+import solids { Corner, Face, Plane, Solid }
+import ./model { Spot }
+
+pub fn spots(corners: [Corner]) -> List<Spot> {
+  corners.map(corner => model.meet(corner.planes) else panic("a corner's planes must meet"))
+}
+
+// Expects the solid to be exactly the region on or below the planes, with nothing listed twice.
+pub fn expect_solid(solid: Solid, planes: [Plane]) {
+  corners = model.corners(planes)
+  expect model.are_same(spots(solid.corners), corners)
+  expect solid.planes.all(plane => planes.has(plane))
+
+  faces = solid.faces()
+  expect faces.map(face => face.plane) == solid.planes
+  for face in faces {
+    expect_face(face, corners.filter(spot => spot.side(face.plane) is :on))
+  }
+
+  // Euler's formula fails if a face is missing or repeated.
+  expect 2 * (corners.size + faces.size - 2) == faces.sum(face => face.corners.size)
+}
+
+pub fn expect_face(face: Face, corners: [Spot]) {
+  ring = spots(face.corners)
+  expect model.are_same(ring, corners)
+  for at, border in face.borders {
+    (next, after) = ((at + 1) % ring.size, (at + 2) % ring.size)
+    expect model.turns_left(face.plane, ring[at], ring[next], ring[after])
+    expect [at, next, after].map(index => face.corners[index].side(border)) == [:on, :on, :below]
+  }
+}
