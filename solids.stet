@@ -24,3 +24,6 @@ pub type Side = corners.Side
 pub type Face = faces.Face
 pub type Solid = polyhedra.Solid
 pub type SolidError = polyhedra.SolidError
+
+pub type Cut = polyhedra.Cut
+pub type Pieces = polyhedra.Pieces

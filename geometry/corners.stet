@@ -8,6 +8,10 @@ import ./wide { Wide, expand, minor, word_base }
 
 pub type Side = below | on | above
 
+internal fn Side.is_opposite(self, other: Side) -> Bool {
+  (self is :below and other is :above) or (self is :above and other is :below)
+}
+
 // The point where three planes meet. By Cramer's rule it's (x/w, y/w, z/w). Those four determinants
 // come straight from the planes and never from another corner, which is why they can't grow.
 pub type Corner { pub readonly planes: [Plane; 3], x: Wide, y: Wide, z: Wide, w: Wide }
@@ -51,6 +55,16 @@ internal fn Corner.ordered(p: Plane, q: Plane, r: Plane) -> Corner {
     y: expand([p.a, p.d, p.c], [dc, ac, ad]),
     z: expand([p.a, p.b, p.d], [bd, ad, ab]),
     w: expand([p.a, p.b, p.c], [bc, ac, ab]),
+  }
+}
+
+// Where a plane crosses an edge, which runs from the side `start` of it to the opposite side. The
+// edge is where `left` meets `right`, and it points along the cross product of their normals.
+internal fn Corner.crossing(left: Plane, right: Plane, plane: Plane, start: Side) -> Corner {
+  if start is :below {
+    Corner.ordered(left, right, plane)
+  } else {
+    Corner.ordered(right, left, plane)
   }
 }
 

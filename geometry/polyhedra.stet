@@ -1,6 +1,8 @@
 // Convex solids.
 
-import ./corners { Corner }
+part cutting
+
+import ./corners { Corner, Side }
 import ./faces { Face }
 import ./planes { Plane, PlaneError, Point }
 

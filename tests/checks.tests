@@ -1,7 +1,7 @@
 // Compares what the package returns with the model.
 
 import solids { Corner, Face, Plane, Solid }
-import ./model { Spot }
+import ./model { Spot, Volume }
 
 pub fn spots(corners: [Corner]) -> List<Spot> {
   corners.map(corner => model.meet(corner.planes) else panic("a corner's planes must meet"))
@@ -31,4 +31,14 @@ pub fn expect_face(face: Face, corners: [Spot]) {
     expect model.turns_left(face.plane, ring[at], ring[next], ring[after])
     expect [at, next, after].map(index => face.corners[index].side(border)) == [:on, :on, :below]
   }
+}
+
+pub fn volume(solid: Solid) -> Volume {
+  var sum = Volume(0)
+  for face in solid.faces() {
+    ring = spots(face.corners)
+    for at in 2..ring.size { sum = sum.add(Volume.under(ring[0], ring[at - 1], ring[at])) }
+  }
+
+  sum
 }

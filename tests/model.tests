@@ -73,3 +73,27 @@ pub fn turns_left(plane: Plane, p: Spot, q: Spot, r: Spot) -> Bool {
 fn direction(start: Spot, end: Spot) -> List<Integer> {
   List.filled_by(3, i => end.parts[i].mul(start.parts[3]).sub(start.parts[i].mul(end.parts[3])))
 }
+
+// An exact fraction, in lowest terms.
+pub data Volume { numerator: Integer, denominator: Integer }
+
+pub fn Volume.new(numerator: Int, denominator: Int = 1) -> Volume {
+  reduced(Integer.from_int(numerator), Integer.from_int(denominator))
+}
+
+// The signed volume of the tetrahedron between the origin and a triangle.
+pub fn Volume.under(p: Spot, q: Spot, r: Spot) -> Volume {
+  scale = p.parts[3].mul(q.parts[3]).mul(r.parts[3])
+  reduced(determinant([p.parts, q.parts, r.parts]), scale.mul_int(6))
+}
+
+pub fn Volume.add(self, other: Volume) -> Volume {
+  sum = @numerator.mul(other.denominator).add(other.numerator.mul(@denominator))
+  reduced(sum, @denominator.mul(other.denominator))
+}
+
+fn reduced(numerator: Integer, denominator: Integer) -> Volume {
+  divisor = Integer.from_sign_and_magnitude(false, numerator.magnitude.gcd(denominator.magnitude))
+  parts = [numerator, denominator].map(n => n.div_rem_floor(divisor) else panic("zero denominator"))
+  Volume { numerator: parts[0].quotient, denominator: parts[1].quotient }
+}

@@ -1,7 +1,7 @@
 // Random geometry for the tests.
 
 import random { Rng }
-import solids { Plane, max_coefficient }
+import solids { Plane, Solid, max_coefficient }
 
 // Coefficients this small often make planes that are parallel, or share a line or a point.
 pub fn small_plane(edit rng: Rng) -> Plane {
@@ -10,6 +10,18 @@ pub fn small_plane(edit rng: Rng) -> Plane {
     if a != 0 or b != 0 or c != 0 { return Plane(a, b, c, signed(edit rng, 3)) }
   }
 }
+
+// A plane with coefficients of up to `limit`, which passes within a unit or so of the origin.
+pub fn large_plane(edit rng: Rng, limit: Int) -> Plane {
+  Plane(
+    signed(edit rng, limit),
+    signed(edit rng, limit),
+    1 + rng.below(limit),
+    signed(edit rng, limit),
+  )
+}
+
+pub fn cube(radius: Int) -> Solid { Solid.box([-radius; 3], [radius; 3]) }
 
 pub fn signed(edit rng: Rng, limit: Int) -> Int { rng.below(2 * limit + 1) - limit }
 

@@ -1,0 +1,94 @@
+// Cuts a solid by a plane. The only arithmetic is in finding each corner's side, and in making a
+// corner where the plane crosses an edge. The rest is bookkeeping on indexes.
+
+part of polyhedra
+
+// A plane that only touches a solid leaves it whole, so a piece never lacks volume.
+pub type Cut = all_below | all_above | split(Pieces)
+
+// `face` is what the two pieces share. Its plane is the one that made the cut.
+pub data Pieces { below: Solid, above: Solid, face: Face }
+
+pub fn Solid.cut(self, plane: Plane) -> Cut {
+  sides = @corners.map(corner => corner.side(plane))
+  if not sides.has(:above) { return :all_below }
+  if not sides.has(:below) { return :all_above }
+
+  crossings = @crossings(plane, sides)
+  below = @piece(:below, plane, sides, crossings)
+  above = @piece(:above, plane.flipped(), sides, crossings)
+  face = below.face(below.planes.size - 1)
+  :split(Pieces { below, above, face })
+}
+
+// The new corners, in the order of the edges that they're on.
+fn Solid.crossings(self, plane: Plane, sides: [Side]) -> List<Corner> {
+  var crossings = List<Corner>()
+  for edge in @edges {
+    start = sides[edge.start]
+    if start.is_opposite(sides[edge.end]) {
+      crossings.push(Corner.crossing(@planes[edge.left], @planes[edge.right], plane, start))
+    }
+  }
+
+  crossings
+}
+
+// What a cut leaves of one face. Its outline reaches the cutting plane at the corner `exit`, and
+// comes back from it at `entry`. Unless those are the same, a new edge has to join them.
+type Remnant { is_kept: Bool = false, exit: u32 = 0, entry: u32 = 0, new_index: u32 = 0 }
+
+// Builds the piece on one side of a cut, with `cap` as its last plane.
+fn Solid.piece(self, side: Side, cap: Plane, sides: [Side], crossings: [Corner]) -> Solid {
+  var corners = copy crossings
+  var new_corner = List.filled(@corners.size, u32(0))
+  for index, corner in @corners {
+    if sides[index].is_opposite(side) { continue }
+    new_corner[index] = u32(corners.size)
+    corners.push(corner)
+  }
+
+  // An edge that lies in the cutting plane is dropped here, and comes back as an edge of the cap.
+  var edges = List<Edge>(), remnants = List.filled(@planes.size, Remnant {}), crossing = u32(0)
+  for edge in @edges {
+    (start, end) = (sides[edge.start], sides[edge.end])
+    if start != side and end != side { continue }
+
+    first = if start.is_opposite(side) { crossing } else { new_corner[edge.start] }
+    last = if end.is_opposite(side) { crossing } else { new_corner[edge.end] }
+    if start.is_opposite(end) { crossing += 1 }
+    edges.push(Edge(first, last, edge.left, edge.right))
+
+    remnants[edge.left].is_kept = true
+    remnants[edge.right].is_kept = true
+    if start != side {
+      (remnants[edge.left].entry, remnants[edge.right].exit) = (first, first)
+    }
+
+    if end != side {
+      (remnants[edge.left].exit, remnants[edge.right].entry) = (last, last)
+    }
+  }
+
+  var planes = List<Plane>()
+  for index, edit remnant in remnants {
+    remnant.new_index = u32(planes.size)
+    if remnant.is_kept { planes.push(@planes[index]) }
+  }
+
+  close_faces(edit edges, remnants, u32(planes.size))
+  planes.push(cap)
+  Solid { planes, corners, edges }
+}
+
+// Renumbers the edges' faces, and adds the edges that go around the cap.
+fn close_faces(edit edges: List<Edge>, remnants: [Remnant], cap: u32) {
+  for edit edge in edges {
+    edge.left = remnants[edge.left].new_index
+    edge.right = remnants[edge.right].new_index
+  }
+
+  for face in remnants {
+    if face.exit != face.entry { edges.push(Edge(face.exit, face.entry, face.new_index, cap)) }
+  }
+}

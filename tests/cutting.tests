@@ -1,0 +1,84 @@
+import random { Rng }
+import solids { Pieces, Plane, Solid, max_coefficient }
+import ./checks { expect_face, expect_solid, volume }
+import ./model { Volume }
+import ./samples { cube, large_plane, signed, small_plane }
+
+// Cuts the solid, and compares the outcome with the model.
+fn checked_cut(solid: Solid, plane: Plane) -> Pieces? {
+  sides = model.corners(solid.planes).map(spot => spot.side(plane))
+  cut = solid.cut(plane)
+  expect (cut is :all_below) == not sides.has(:above)
+  expect (cut is :all_above) == not sides.has(:below)
+  :split(pieces) = cut else return none
+
+  expect_solid(pieces.below, solid.planes + [plane])
+  expect_solid(pieces.above, solid.planes + [plane.flipped()])
+  expect_face(pieces.face, model.corners(solid.planes + [plane, plane.flipped()]))
+  expect pieces.face.plane == plane
+  expect volume(pieces.below).add(volume(pieces.above)) == volume(solid)
+  pieces
+}
+
+fn either(pieces: Pieces, edit rng: Rng) -> Solid {
+  if rng.chance(0.5) { pieces.below } else { pieces.above }
+}
+
+test "a cut across a cube's diagonal makes a hexagon and two halves" {
+  pieces = try checked_cut(cube(1), Plane(1, 1, 1, 0))
+  expect pieces.face.corners.size == 6
+  expect volume(pieces.below) == Volume(4)
+}
+
+test "a cut through corners or edges adds no corners" {
+  tip = try checked_cut(cube(1), Plane(1, 1, 1, 1))
+  expect (tip.below.corners.size, tip.above.corners.size) == (7, 4)
+  expect volume(tip.above) == Volume(4, 3)
+
+  wedges = try checked_cut(cube(1), Plane(1, 1, 0, 0))
+  expect (wedges.below.corners.size, wedges.below.planes.size) == (6, 5)
+}
+
+test "a plane that misses, or touches a face, an edge or a corner, leaves the solid whole" {
+  plane = each(Plane(1, 0, 0, 2), Plane(1, 0, 0, 1), Plane(1, 1, 0, 2), Plane(1, 1, 1, 3))
+  expect cube(1).cut(plane) is :all_below
+  expect cube(1).cut(plane.flipped()) is :all_above
+}
+
+test "the thinnest sliver is kept" {
+  pieces = try checked_cut(cube(1), Plane(max_coefficient, 0, 0, max_coefficient - 1))
+  expect volume(pieces.above) == Volume(4, max_coefficient)
+}
+
+test "repeated cuts through corners and edges agree with the model" (seed: Int) {
+  var rng = random.new(seed), solid = cube(2)
+  for _ in 0..8 {
+    if checked_cut(solid, small_plane(edit rng)) is some(pieces) {
+      solid = either(pieces, edit rng)
+    }
+  }
+}
+
+test "repeated cuts by large planes agree with the model" (seed: Int) {
+  var rng = random.new(seed), solid = cube(2)
+  for _ in 0..5 {
+    plane = large_plane(edit rng, max_coefficient >> (20 * rng.below(3)))
+    if checked_cut(solid, plane) is some(pieces) { solid = either(pieces, edit rng) }
+  }
+}
+
+test "a piece is still exact after ten thousand cuts at full width" {
+  var rng = random.new(1), solid = cube(2)
+
+  // Each plane is a little closer to the origin than the last one from its direction.
+  directions = [[1, 1, 1], [1, -1, -1], [-1, 1, -1], [-1, -1, 1]]
+  for step in 0..10_000 {
+    normal = directions[step % 4].map(n => n * (max_coefficient - 1000) + signed(edit rng, 1000))
+    plane = Plane(normal[0], normal[1], normal[2], max_coefficient - step * 1_000_000)
+    :split(pieces) = solid.cut(plane) else panic("cut {step} missed")
+    solid = pieces.below
+  }
+
+  expect solid.planes.size == 4
+  expect_solid(solid, solid.planes)
+}
