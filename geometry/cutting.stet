@@ -10,7 +10,7 @@ pub type Cut = all_below | all_above | split(Pieces)
 pub data Pieces { below: Solid, above: Solid, face: Face }
 
 pub fn Solid.cut(self, plane: Plane) -> Cut {
-  sides = @corners.map(corner => corner.side(plane))
+  sides = @sides(plane)
   if not sides.has(:above) { return :all_below }
   if not sides.has(:below) { return :all_above }
 
@@ -19,6 +19,14 @@ pub fn Solid.cut(self, plane: Plane) -> Cut {
   above = @piece(:above, plane.flipped(), sides, crossings)
   face = below.face(below.planes.size - 1)
   :split(Pieces { below, above, face })
+}
+
+// The side that each corner is on.
+fn Solid.sides(self, plane: Plane) -> List<Side> { @corners.map(corner => corner.side(plane)) }
+
+// Half of a cut, by a plane that has corners on both sides.
+fn Solid.piece_below(self, plane: Plane, sides: [Side]) -> Solid {
+  @piece(:below, plane, sides, @crossings(plane, sides))
 }
 
 // The new corners, in the order of the edges that they're on.

@@ -75,6 +75,15 @@ pub fn Plane.flipped(self) -> Plane { Plane { a: -@a, b: -@b, c: -@c, d: -@d } }
 // The plane at infinity, 0 = 1, which every finite point is below. No caller ever receives it.
 internal fn Plane.horizon() -> Plane { Plane { a: 0, b: 0, c: 0, d: 1 } }
 
+// The planes x = 0, y = 0 and z = 0.
+internal fn Plane.axes() -> [Plane; 3] {
+  [
+    Plane { a: 1, b: 0, c: 0, d: 0 },
+    Plane { a: 0, b: 1, c: 0, d: 0 },
+    Plane { a: 0, b: 0, c: 1, d: 0 },
+  ]
+}
+
 fn checked(number: i128) -> Coefficient fails PlaneError {
   if not -max_coefficient <= number <= max_coefficient { fail :oversized }
   Int(number)

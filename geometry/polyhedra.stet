@@ -18,14 +18,59 @@ pub type Solid {
 // the right of someone who walks along it on the outside of the solid.
 type Edge { start: u32, end: u32, left: u32, right: u32 }
 
-pub type SolidError = no_volume
+pub type SolidError = no_volume | unbounded
 
 pub SolidError is Shown {
   fn text(self) -> Text {
     match self {
       :no_volume => "the planes leave no volume below them all"
+      :unbounded => "the planes leave the solid open on some side"
     }
   }
+}
+
+// Three planes and the horizon, as plane 3, make a tetrahedron whose corners 1 to 3 are at
+// infinity.
+const cone_corners = [(0, 1, 2), (1, 0, 3), (2, 1, 3), (0, 2, 3)]
+
+const cone_edges = [
+  Edge(1, 0, 0, 1),
+  Edge(2, 0, 1, 2),
+  Edge(3, 0, 2, 0),
+  Edge(3, 1, 0, 3),
+  Edge(1, 2, 1, 3),
+  Edge(2, 3, 2, 3),
+]
+
+// The solid that's on or below all of the planes, so their normals point out of it. They may come
+// in any order, and any that repeat or add nothing are left out.
+pub fn Solid.new(planes: [Plane]) -> Solid fails SolidError {
+  var solid = endless_cone(planes)
+  for plane in planes {
+    sides = solid.sides(plane)
+    if not sides.has(:below) { fail :no_volume }
+    if sides.has(:above) { solid = solid.piece_below(plane, sides) }
+  }
+
+  if solid.sides(Plane.horizon()).has(:on) { fail :unbounded }
+  solid
+}
+
+// The region below three of the planes that meet in a point. A solid is carved from this and not
+// from a box, since its corners may be further away than the sides of any box.
+//
+// If no three meet, the solid runs along some direction forever. The planes of the axes then fill
+// in, and only take away one end of it, so it's still unbounded and still has volume if it had any.
+fn endless_cone(planes: [Plane]) -> Solid {
+  axes = Plane.axes()
+  candidates = planes + axes
+  p = candidates[0]
+  q = candidates.first_where(next => axes.any(axis => Corner.of(p, next, axis) is not none))
+    else panic("no plane is parallel to all three axes' planes")
+  r = candidates.first_where(next => Corner.of(p, q, next) is not none)
+    else panic("every line crosses some axis's plane")
+  apex = Corner.of(p, q, r) else panic("these were chosen to meet")
+  assemble(apex.planes[..] + [Plane.horizon()], cone_corners, cone_edges)
 }
 
 // A box's planes are those of its least x, greatest x, least y and so on. Bits 0, 1 and 2 of a
@@ -66,8 +111,12 @@ pub fn Solid.box(low: Point, high: Point) -> Solid fails PlaneError | SolidError
     if low[axis] >= high[axis] { fail SolidError.no_volume }
   }
 
-  corners = box_corners.map(((p, q, r)) => Corner.ordered(planes[p], planes[q], planes[r]))
-  Solid { planes, corners, edges: copy box_edges[..] }
+  assemble(planes, box_corners, box_edges)
+}
+
+fn assemble(take planes: List<Plane>, meetings: [(Int, Int, Int)], edges: [Edge]) -> Solid {
+  corners = meetings.map(((p, q, r)) => Corner.ordered(planes[p], planes[q], planes[r]))
+  Solid { planes, corners, edges }
 }
 
 // One face for each plane, in the same order.

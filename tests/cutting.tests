@@ -2,7 +2,7 @@ import random { Rng }
 import solids { Pieces, Plane, Solid, max_coefficient }
 import ./checks { expect_face, expect_solid, volume }
 import ./model { Volume }
-import ./samples { cube, large_plane, signed, small_plane }
+import ./samples { Warp, cube, large_plane, signed, small_plane }
 
 // Cuts the solid, and compares the outcome with the model.
 fn checked_cut(solid: Solid, plane: Plane) -> Pieces? {
@@ -57,6 +57,18 @@ test "repeated cuts through corners and edges agree with the model" (seed: Int) 
       solid = either(pieces, edit rng)
     }
   }
+}
+
+test "repeated cuts that meet or just miss wide corners agree with the model" (seed: Int) {
+  var rng = random.new(seed)
+  warp = Warp(edit rng)
+  var solid = Solid(cube(2).planes.map(plane => warp.apply(plane, edit rng)))
+  for _ in 0..6 {
+    plane = warp.apply(small_plane(edit rng), edit rng)
+    if checked_cut(solid, plane) is some(pieces) { solid = either(pieces, edit rng) }
+  }
+
+  expect_solid(Solid(solid.planes), solid.planes)
 }
 
 test "repeated cuts by large planes agree with the model" (seed: Int) {

@@ -58,6 +58,12 @@ pub fn corners(planes: [Plane]) -> List<Spot> {
   found
 }
 
+// The dimension of the bounded region that has these planes and corners, or -1 if it's empty.
+pub fn dimension(planes: [Plane], spots: [Spot]) -> Int {
+  if spots.size < 3 { return spots.size - 1 }
+  if planes.any(plane => spots.all(spot => spot.side(plane) is :on)) { 2 } else { 3 }
+}
+
 pub fn are_same(first: [Spot], second: [Spot]) -> Bool {
   first.size == second.size
     and first.all(spot => second.any(other => other.is_at(spot)))
