@@ -9,6 +9,8 @@ import ./geometry/corners
 import ./geometry/faces
 import ./geometry/planes
 import ./geometry/polyhedra
+import ./geometry/regions
+import ./geometry/segments
 
 pub type Coefficient = planes.Coefficient
 
@@ -27,3 +29,7 @@ pub type SolidError = polyhedra.SolidError
 
 pub type Cut = polyhedra.Cut
 pub type Pieces = polyhedra.Pieces
+
+pub type Region = regions.Region
+pub type Relation = regions.Relation
+pub type Segment = segments.Segment

@@ -1,10 +1,12 @@
 // Convex solids.
 
-part cutting
+part cutting, meeting
 
 import ./corners { Corner, Side }
 import ./faces { Face }
 import ./planes { Plane, PlaneError, Point }
+import ./regions { Region, Relation }
+import ./segments { Segment }
 
 // The points that are on or below all of its planes. It's always bounded, and has some volume.
 // Each plane carries one face, and no corner is listed twice.
@@ -143,6 +145,10 @@ pub fn Solid.face(self, index: Int) -> Face {
     ring.map(edge => @corners[edge.start]),
     ring.map(edge => @planes[edge.right]),
   )
+}
+
+fn Solid.segment(self, edge: Edge) -> Segment {
+  Segment(@corners[edge.start], @corners[edge.end], @planes[edge.left], @planes[edge.right])
 }
 
 fn Edge.new(start: u32, end: u32, left: u32, right: u32) -> Edge {

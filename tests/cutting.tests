@@ -1,6 +1,6 @@
 import random { Rng }
 import solids { Pieces, Plane, Solid, max_coefficient }
-import ./checks { expect_face, expect_solid, volume }
+import ./checks { expect_face, expect_solid, spots, volume }
 import ./model { Volume }
 import ./samples { Warp, cube, large_plane, signed, small_plane }
 
@@ -17,6 +17,9 @@ fn checked_cut(solid: Solid, plane: Plane) -> Pieces? {
   expect_face(pieces.face, model.corners(solid.planes + [plane, plane.flipped()]))
   expect pieces.face.plane == plane
   expect volume(pieces.below).add(volume(pieces.above)) == volume(solid)
+
+  :face(shared) = pieces.below.intersection(pieces.above) else panic("the pieces must share a face")
+  expect_face(shared, spots(pieces.face.corners))
   pieces
 }
 
@@ -62,7 +65,7 @@ test "repeated cuts through corners and edges agree with the model" (seed: Int) 
 test "repeated cuts that meet or just miss wide corners agree with the model" (seed: Int) {
   var rng = random.new(seed)
   warp = Warp(edit rng)
-  var solid = Solid(cube(2).planes.map(plane => warp.apply(plane, edit rng)))
+  var solid = Solid(warp.planes(cube(2), edit rng))
   for _ in 0..6 {
     plane = warp.apply(small_plane(edit rng), edit rng)
     if checked_cut(solid, plane) is some(pieces) { solid = either(pieces, edit rng) }

@@ -1,5 +1,6 @@
 // Random geometry for the tests.
 
+import arrays
 import random { Rng }
 import solids { Plane, Solid, max_coefficient }
 
@@ -22,6 +23,17 @@ pub fn large_plane(edit rng: Rng, limit: Int) -> Plane {
 }
 
 pub fn cube(radius: Int) -> Solid { Solid.box([-radius; 3], [radius; 3]) }
+
+// A small box near the origin, with a few parts cut away.
+pub fn small_solid(edit rng: Rng) -> Solid {
+  low = [rng.below(3) - 2, rng.below(3) - 2, rng.below(3) - 2]
+  var solid = Solid.box(low, arrays.map(low, n => n + 1 + rng.below(3)))
+  for _ in 0..rng.below(6) {
+    if solid.cut(small_plane(edit rng)) is :split(pieces) { solid = pieces.below }
+  }
+
+  solid
+}
 
 pub fn signed(edit rng: Rng, limit: Int) -> Int { rng.below(2 * limit + 1) - limit }
 
@@ -49,4 +61,8 @@ pub fn Warp.apply(self, plane: Plane, edit rng: Rng) -> Plane {
   }
 
   Plane(out[0], out[1], out[2], out[3])
+}
+
+pub fn Warp.planes(self, solid: Solid, edit rng: Rng) -> List<Plane> {
+  solid.planes.map(plane => @apply(plane, edit rng))
 }

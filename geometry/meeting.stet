@@ -1,0 +1,54 @@
+// Finds what two solids have in common, by trimming one with each plane of the other. What's left
+// may shrink to a face, a segment or a point, and those are kept exactly too. So no number here is
+// wider than in a cut, even for solids that no face of either one separates.
+
+part of polyhedra
+
+// Whether the solids overlap, touch or stand apart.
+pub fn Solid.relation(self, other: Solid) -> Relation { @intersection(other).relation() }
+
+// The points that are in both solids. If that's a face, this solid is below its plane, and the
+// other is above.
+pub fn Solid.intersection(self, other: Solid) -> Region {
+  var region = @part_within_reach(other)
+  for plane in other.planes {
+    if region.reaches_above(plane) { region = region.trimmed(plane) }
+  }
+
+  region
+}
+
+// A part of this solid that holds all that it shares with the other. Most neighbors are on opposite
+// sides of a face, and starting there saves cutting a solid.
+fn Solid.part_within_reach(self, other: Solid) -> Region {
+  if @planes.find_where(plane => not other.has_corner(:below, plane)) is some(index) {
+    return if other.has_corner(:on, @planes[index]) { :face(@face(index)) } else { :empty }
+  }
+
+  if other.planes.first_where(plane => not @has_corner(:below, plane)) is some(plane) {
+    return @trimmed(plane)
+  }
+
+  :solid(self)
+}
+
+// The part that's on or below a plane, of a solid that reaches above it.
+internal fn Solid.trimmed(self, plane: Plane) -> Region {
+  sides = @sides(plane)
+  if sides.has(:below) { return :solid(@piece_below(plane, sides)) }
+
+  corner = sides.find(:on) else return :empty
+  match @edges.filter(edge => sides[edge.start] is :on and sides[edge.end] is :on) {
+    [] => :point(@corners[corner])
+    [edge] => :segment(@segment(edge))
+    [first, second, ..] => {
+      // Two edges have at most one face in common.
+      is_left = first.left == second.left or first.left == second.right
+      :face(@face(if is_left { first.left } else { first.right }))
+    }
+  }
+}
+
+internal fn Solid.has_corner(self, side: Side, plane: Plane) -> Bool {
+  @corners.any(corner => corner.side(plane) == side)
+}
