@@ -32,7 +32,7 @@ fn Solid.part_within_reach(self, other: Solid) -> Region {
   :solid(self)
 }
 
-// The part that's on or below a plane, of a solid that reaches above it.
+// The part that's on or below a plane, of a solid that reaches above it and has no face on it.
 internal fn Solid.trimmed(self, plane: Plane) -> Region {
   sides = @sides(plane)
   if sides.has(:below) { return :solid(@piece_below(plane, sides)) }
@@ -41,11 +41,7 @@ internal fn Solid.trimmed(self, plane: Plane) -> Region {
   match @edges.filter(edge => sides[edge.start] is :on and sides[edge.end] is :on) {
     [] => :point(@corners[corner])
     [edge] => :segment(@segment(edge))
-    [first, second, ..] => {
-      // Two edges have at most one face in common.
-      is_left = first.left == second.left or first.left == second.right
-      :face(@face(if is_left { first.left } else { first.right }))
-    }
+    else => panic("part_within_reach finds any face that lies against a plane of the other solid")
   }
 }
 
