@@ -10,15 +10,44 @@ pub type Cut = all_below | all_above | split(Pieces)
 pub data Pieces { below: Solid, above: Solid, face: Face }
 
 pub fn Solid.cut(self, plane: Plane) -> Cut {
-  sides = @sides(plane)
-  if not sides.has(:above) { return :all_below }
-  if not sides.has(:below) { return :all_above }
+  if not @has_corner(:above, plane) { return :all_below }
+  if not @has_corner(:below, plane) { return :all_above }
 
-  crossings = @crossings(plane, sides)
-  below = @piece(:below, plane, sides, crossings)
-  above = @piece(:above, plane.flipped(), sides, crossings)
+  (below, above) = @split(plane)
   face = below.face(below.planes.size - 1)
   :split(Pieces { below, above, face })
+}
+
+// Cuts the solid by every plane, and returns all the pieces. Those below the first plane come
+// before those above it, and within each group the next plane sets the order in the same way.
+pub fn Solid.cut_all(self, planes: [Plane]) -> List<Solid> {
+  var finished = List<Solid>()
+
+  // Each piece waits with the index of the next plane to try on it.
+  var waiting: List<(Solid, Int)> = [(self, 0)]
+  while waiting.pop() is some((piece, next)) {
+    skipped = planes[next..].find_where(plane => piece.is_split_by(plane)) else {
+      finished.push(piece)
+      continue
+    }
+
+    (below, above) = piece.split(planes[next + skipped])
+    waiting.push((above, next + skipped + 1))
+    waiting.push((below, next + skipped + 1))
+  }
+
+  finished
+}
+
+fn Solid.is_split_by(self, plane: Plane) -> Bool {
+  @has_corner(:above, plane) and @has_corner(:below, plane)
+}
+
+// The pieces below and above a plane that has corners on both sides.
+fn Solid.split(self, plane: Plane) -> (Solid, Solid) {
+  sides = @sides(plane)
+  crossings = @crossings(plane, sides)
+  (@piece(:below, plane, sides, crossings), @piece(:above, plane.flipped(), sides, crossings))
 }
 
 // The side that each corner is on.

@@ -97,3 +97,32 @@ test "a piece is still exact after ten thousand cuts at full width" {
   expect solid.planes.size == 4
   expect_solid(solid, solid.planes)
 }
+
+test "many cuts return their pieces in order, and skip planes that repeat or miss" {
+  floors = [0, -1, 0, 7, 1, 2].map(z => Plane(0, 0, 1, z))
+  pieces = cube(2).cut_all(floors)
+  expect pieces.size == 4
+  for at, piece in pieces {
+    expect_solid(piece, Solid.box([-2, -2, at - 2], [2, 2, at - 1]).planes)
+  }
+
+  expect cube(2).cut_all([]).map(piece => piece.planes) == [cube(2).planes]
+}
+
+test "the pieces of many cuts fill the solid, and no two overlap" (seed: Int) {
+  var rng = random.new(seed)
+  warp = Warp(edit rng)
+  solid = Solid(warp.planes(cube(2), edit rng))
+  planes = List.filled_by(5, _ => warp.apply(small_plane(edit rng), edit rng))
+  pieces = solid.cut_all(planes)
+
+  var total = Volume(0)
+  for at, piece in pieces {
+    total = total.add(volume(piece))
+    expect pieces[..at].all(other => piece.relation(other) is not :overlapping)
+    expect solid.planes.all(plane => piece.cut(plane) is :all_below)
+    expect planes.all(plane => piece.cut(plane) is not :split(_))
+  }
+
+  expect total == volume(solid)
+}
