@@ -6,6 +6,9 @@ must not panic
 import ./planes { Plane }
 import ./wide { Wide, expand, minor, word_base }
 
+// An approximate coordinate is off by less than this fraction of itself.
+pub const position_error = 1e-14
+
 pub type Side = below | on | above
 
 internal fn Side.is_opposite(self, other: Side) -> Bool {
@@ -93,6 +96,12 @@ pub inline fn Corner.side(self, plane: Plane) -> Side {
 
 // Whether two corners are the same point, even if they're made of different planes.
 pub fn Corner.is_at(self, other: Corner) -> Bool { other.planes.all(plane => @side(plane) is :on) }
+
+// The corner's x, y and z to 14 digits, for drawing it. To compare corners, use `side` or `is_at`.
+pub fn Corner.approximate_position(self) -> [F64; 3] {
+  w = @w.to_float()
+  [@x.to_float() / w, @y.to_float() / w, @z.to_float() / w]
+}
 
 fn weigh(plane: Plane, x: Int, y: Int, z: Int, w: Int) -> i128 {
   i128(plane.a) * x + i128(plane.b) * y + i128(plane.c) * z - i128(plane.d) * w

@@ -17,6 +17,12 @@ pub data Wide { high: Int, middle: Int, low: Int }
 
 pub spec fn Wide.value(self) -> Int { (@high * (1 << 64) + @middle) * (1 << 64) + @low }
 
+// Each word cancels at most about half of those before it, so this is off by only a few roundings.
+pub fn Wide.to_float(self) -> F64 {
+  base = 18_446_744_073_709_551_616.0
+  (F64(@high) * base + F64(@middle)) * base + F64(@low)
+}
+
 pub fn minor(a: Coefficient, b: Coefficient, c: Coefficient, d: Coefficient) -> Minor {
   i128(a) * d - i128(b) * c
 }
