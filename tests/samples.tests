@@ -1,6 +1,5 @@
 // Random geometry for the tests.
 
-import arrays
 import random { Rng }
 import solids { Plane, Solid, max_coefficient }
 
@@ -27,7 +26,8 @@ pub fn cube(radius: Int) -> Solid { Solid.box([-radius; 3], [radius; 3]) }
 // A small box near the origin, with a few parts cut away.
 pub fn small_solid(edit rng: Rng) -> Solid {
   low = [rng.below(3) - 2, rng.below(3) - 2, rng.below(3) - 2]
-  var solid = Solid.box(low, arrays.map(low, n => n + 1 + rng.below(3)))
+  high = [low[0] + 1 + rng.below(3), low[1] + 1 + rng.below(3), low[2] + 1 + rng.below(3)]
+  var solid = Solid.box(low, high)
   for _ in 0..rng.below(6) {
     if solid.cut(small_plane(edit rng)) is :split(pieces) { solid = pieces.below }
   }
