@@ -17,7 +17,8 @@ internal fn Side.is_opposite(self, other: Side) -> Bool {
 
 // The point where three planes meet. By Cramer's rule it's (x/w, y/w, z/w). Those four determinants
 // come straight from the planes and never from another corner, which is why they can't grow.
-pub type Corner { pub readonly planes: [Plane; 3], x: Wide, y: Wide, z: Wide, w: Wide }
+pub type Corner { pub readonly planes: [Plane; 3], x: Wide, y: Wide, z: Wide, w: Wide, words: u8 }
+  claim @words >= max(max(@x.words(), @y.words()), max(@z.words(), @w.words()))
   claim @x.value() == x_determinant(@planes[0], @planes[1], @planes[2])
   claim @y.value() == y_determinant(@planes[0], @planes[1], @planes[2])
   claim @z.value() == z_determinant(@planes[0], @planes[1], @planes[2])
@@ -52,13 +53,12 @@ internal fn Corner.ordered(p: Plane, q: Plane, r: Plane) -> Corner {
   bd = minor(q.b, q.d, r.b, r.d)
   dc = minor(q.d, q.c, r.d, r.c)
 
-  Corner {
-    planes: [p, q, r],
-    x: expand([p.b, p.c, p.d], [-dc, bd, bc]),
-    y: expand([p.a, p.d, p.c], [dc, ac, ad]),
-    z: expand([p.a, p.b, p.d], [bd, ad, ab]),
-    w: expand([p.a, p.b, p.c], [bc, ac, ab]),
-  }
+  x = expand([p.b, p.c, p.d], [-dc, bd, bc])
+  y = expand([p.a, p.d, p.c], [dc, ac, ad])
+  z = expand([p.a, p.b, p.d], [bd, ad, ab])
+  w = expand([p.a, p.b, p.c], [bc, ac, ab])
+  words = max(max(x.words(), y.words()), max(z.words(), w.words()))
+  Corner { planes: [p, q, r], x, y, z, w, words }
 }
 
 // Where a plane crosses an edge, which runs from the side `start` of it to the opposite side. The
@@ -83,15 +83,18 @@ pub inline fn Corner.side(self, plane: Plane) -> Side {
   proof weight_is_bounded(plane, @x.middle, @y.middle, @z.middle, @w.middle)
   proof weight_is_bounded(plane, @x.low, @y.low, @z.low, @w.low)
 
-  var sum = weigh(plane, @x.high, @y.high, @z.high, @w.high)
-  if -doubt <= sum <= doubt {
-    sum = sum * word_base + weigh(plane, @x.middle, @y.middle, @z.middle, @w.middle)
-    if -doubt <= sum <= doubt {
-      sum = sum * word_base + weigh(plane, @x.low, @y.low, @z.low, @w.low)
-    }
+  var sum: i128 = 0
+  if @words >= 3 {
+    sum = weigh(plane, @x.high, @y.high, @z.high, @w.high)
+    if sum.abs() > doubt { return side_of(sum) }
   }
 
-  if sum < 0 { :below } else if sum == 0 { :on } else { :above }
+  if @words >= 2 {
+    sum = sum * word_base + weigh(plane, @x.middle, @y.middle, @z.middle, @w.middle)
+    if sum.abs() > doubt { return side_of(sum) }
+  }
+
+  side_of(sum * word_base + weigh(plane, @x.low, @y.low, @z.low, @w.low))
 }
 
 // Whether two corners are the same point, even if they're made of different planes.
@@ -103,6 +106,11 @@ pub fn Corner.approximate_position(self) -> [F64; 3] {
   [@x.to_float() / w, @y.to_float() / w, @z.to_float() / w]
 }
 
+fn side_of(sum: i128) -> Side {
+  if sum < 0 { :below } else if sum == 0 { :on } else { :above }
+}
+
+// One word's share of a*x + b*y + c*z - d*w.
 fn weigh(plane: Plane, x: Int, y: Int, z: Int, w: Int) -> i128 {
   i128(plane.a) * x + i128(plane.b) * y + i128(plane.c) * z - i128(plane.d) * w
 }

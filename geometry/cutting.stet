@@ -77,7 +77,9 @@ type Remnant { is_kept: Bool = false, exit: u32 = 0, entry: u32 = 0, new_index: 
 
 // Builds the piece on one side of a cut, with `cap` as its last plane.
 fn Solid.piece(self, side: Side, cap: Plane, sides: [Side], crossings: [Corner]) -> Solid {
-  var corners = copy crossings
+  var corners = List<Corner>()
+  corners.reserve(crossings.size + sides.count(other => not other.is_opposite(side)))
+  corners.extend(crossings)
   var new_corner = List.filled(@corners.size, u32(0))
   for index, corner in @corners {
     if sides[index].is_opposite(side) { continue }
@@ -87,6 +89,7 @@ fn Solid.piece(self, side: Side, cap: Plane, sides: [Side], crossings: [Corner])
 
   // An edge that lies in the cutting plane is dropped here, and comes back as an edge of the cap.
   var edges = List<Edge>(), remnants = List.filled(@planes.size, Remnant {}), crossing = u32(0)
+  edges.reserve(3 * corners.size / 2)
   for edge in @edges {
     (start, end) = (sides[edge.start], sides[edge.end])
     if start != side and end != side { continue }
@@ -108,6 +111,7 @@ fn Solid.piece(self, side: Side, cap: Plane, sides: [Side], crossings: [Corner])
   }
 
   var planes = List<Plane>()
+  planes.reserve(remnants.count(remnant => remnant.is_kept) + 1)
   for index, edit remnant in remnants {
     remnant.new_index = u32(planes.size)
     if remnant.is_kept { planes.push(@planes[index]) }

@@ -17,6 +17,11 @@ pub data Wide { high: Int, middle: Int, low: Int }
 
 pub spec fn Wide.value(self) -> Int { (@high * (1 << 64) + @middle) * (1 << 64) + @low }
 
+// The number of words, not counting leading zeros.
+pub fn Wide.words(self) -> u8 {
+  if @high != 0 { 3 } else if @middle != 0 { 2 } else { 1 }
+}
+
 // Each word cancels at most about half of those before it, so this is off by only a few roundings.
 pub fn Wide.to_float(self) -> F64 {
   base = 18_446_744_073_709_551_616.0
