@@ -64,6 +64,8 @@ internal fn Corner.ordered(p: Plane, q: Plane, r: Plane) -> Corner {
 // Where a plane crosses an edge, which runs from the side `start` of it to the opposite side. The
 // edge is where `left` meets `right`, and it points along the cross product of their normals.
 internal fn Corner.crossing(left: Plane, right: Plane, plane: Plane, start: Side) -> Corner {
+  claim result.side(left) is :on and result.side(right) is :on and result.side(plane) is :on
+
   if start is :below {
     Corner.ordered(left, right, plane)
   } else {

@@ -10,6 +10,16 @@ pub type Cut = all_below | all_above | split(Pieces)
 pub data Pieces { below: Solid, above: Solid, face: Face }
 
 pub fn Solid.cut(self, plane: Plane) -> Cut {
+  claim (result is :all_below) == none_on_side(@corners, :above, plane)
+  claim (result is :split(_))
+    == not (none_on_side(@corners, :above, plane) or none_on_side(@corners, :below, plane))
+
+  // Neither piece reaches across the plane into the other.
+  claim if result is :split(pieces) {
+    none_on_side(pieces.below.corners, :above, plane)
+      and none_on_side(pieces.above.corners, :below, plane)
+  }
+
   if not @has_corner(:above, plane) { return :all_below }
   if not @has_corner(:below, plane) { return :all_above }
 
@@ -45,6 +55,9 @@ fn Solid.is_split_by(self, plane: Plane) -> Bool {
 
 // The pieces below and above a plane that has corners on both sides.
 fn Solid.split(self, plane: Plane) -> (Solid, Solid) {
+  claim none_on_side(result.0.corners, :above, plane)
+  claim none_on_side(result.1.corners, :below, plane)
+
   sides = @sides(plane)
   crossings = @crossings(plane, sides)
   (@piece(:below, plane, sides, crossings), @piece(:above, plane.flipped(), sides, crossings))
@@ -60,6 +73,8 @@ fn Solid.piece_below(self, plane: Plane, sides: [Side]) -> Solid {
 
 // The new corners, in the order of the edges that they're on.
 fn Solid.crossings(self, plane: Plane, sides: [Side]) -> List<Corner> {
+  claim every corner in result { corner.side(plane) is :on }
+
   var crossings = List<Corner>()
   for edge in @edges {
     start = sides[edge.start]
@@ -77,6 +92,12 @@ type Remnant { is_kept: Bool = false, exit: u32 = 0, entry: u32 = 0, new_index: 
 
 // Builds the piece on one side of a cut, with `cap` as its last plane.
 fn Solid.piece(self, side: Side, cap: Plane, sides: [Side], crossings: [Corner]) -> Solid {
+  require sides.size == @corners.size
+  claim every corner in result.corners {
+    crossings.has(corner)
+      or any i in 0..sides.size { corner == @corners[i] and not sides[i].is_opposite(side) }
+  }
+
   var corners = List<Corner>()
   corners.reserve(crossings.size + sides.count(other => not other.is_opposite(side)))
   corners.extend(crossings)
@@ -132,4 +153,8 @@ fn close_faces(edit edges: List<Edge>, remnants: [Remnant], cap: u32) {
   for face in remnants {
     if face.exit != face.entry { edges.push(Edge(face.exit, face.entry, face.new_index, cap)) }
   }
+}
+
+spec fn none_on_side(corners: [Corner], side: Side, plane: Plane) -> Bool {
+  every corner in corners { corner.side(plane) != side }
 }

@@ -4,7 +4,16 @@ import solids { Corner, Face, Plane, Solid }
 import ./model { Spot, Volume }
 
 pub fn spots(corners: [Corner]) -> List<Spot> {
-  corners.map(corner => model.meet(corner.planes) else panic("a corner's planes must meet"))
+  corners.map(corner => {
+    spot = model.meet(corner.planes) else panic("a corner's planes must meet")
+
+    // A corner whose planes are in the wrong order would be wrong about at least one of these.
+    for plane in [Plane(1, 0, 0, 0), Plane(1, 0, 0, 1)] {
+      expect corner.side(plane) == spot.side(plane)
+    }
+
+    spot
+  })
 }
 
 // Expects the solid to be exactly the region on or below the planes, with nothing listed twice.
