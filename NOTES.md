@@ -12,3 +12,14 @@
 4. A corner is never put on the wrong side of a plane.
 5. Any number of cuts fits the same integer widths, so nothing overflows and nothing is rounded.
 6. A plane with an oversized coefficient is refused.
+
+## Other rules
+- A plane whose a, b and c are all zero is refused with `:no_normal`, as are three points in a line.
+- A point's coordinates have the same limit as a coefficient.
+- `Plane(a, b, c, d)` doesn't reduce its coefficients, and `==` compares them as they were given.
+  `Plane.through` reduces them before it checks their size.
+- A solid leaves out any plane that carries no face, and may reorder the rest.
+- Planes that leave no volume are refused with `:no_volume`, even if what's left is also unbounded.
+- A face's corners run counterclockwise seen from above its plane. If two solids share a face, the
+  first is below it.
+- A solid overlaps itself, and any solid that it holds.
