@@ -157,7 +157,6 @@ pub proof fn corner_sides_with_its_point(planes: [Plane; 3], other: Plane, point
   if Corner.of(planes[0], planes[1], planes[2]) is some(corner) {
     cramers_rule(corner, point)
     prove corner.height(other) * point.w == point.height(other) * corner.w.value()
-    same_side(corner.height(other), point.w, point.height(other), corner.w.value())
   }
 }
 
@@ -173,11 +172,6 @@ proof fn cramers_rule(corner: Corner, point: Fraction) {
   claim corner.x.value() * point.w == point.x * corner.w.value()
   claim corner.y.value() * point.w == point.y * corner.w.value()
   claim corner.z.value() * point.w == point.z * corner.w.value()
-}
-
-proof fn same_side(first: Int, first_scale: Int, second: Int, second_scale: Int) {
-  require first_scale > 0, second_scale > 0, first * first_scale == second * second_scale
-  claim side_at(first) == side_at(second)
 }
 
 proof fn weight_is_bounded(plane: Plane, x: Int, y: Int, z: Int, w: Int) {
