@@ -13,10 +13,10 @@ import ./geometry/polyhedra
 import ./geometry/regions
 import ./geometry/segments
 
-pub type Coefficient = planes.Coefficient
-
+// A plane is refused if a coefficient is further from zero than this, which is 10^18.
 pub const max_coefficient = planes.max_coefficient
 
+pub type Coefficient = planes.Coefficient
 pub type Plane = planes.Plane
 pub type PlaneError = planes.PlaneError
 pub type Point = planes.Point

@@ -40,3 +40,4 @@ test "a plane passes through its three points" (given: [[Nearby; 3]; 3]) {
 }
 
 expect "{Plane(1, -2, 0, 5)}" == "Plane(1, -2, 0, 5)"
+expect "{PlaneError.oversized}".contains("10^18")
