@@ -5,9 +5,9 @@
 
 pub module
 
-import ./geometry/bounds { Bounds, BoundsTree }
 import ./geometry/corners
 import ./geometry/faces
+import ./geometry/neighbors
 import ./geometry/planes
 import ./geometry/polyhedra
 import ./geometry/regions
@@ -35,25 +35,8 @@ pub type Region = regions.Region
 pub type Relation = regions.Relation
 pub type Segment = segments.Segment
 
-// Two solids that touch or overlap, by their indexes. `first` is less than `second`.
-pub data Contact { first: Size, second: Size, relation: Relation }
+pub type Contact = neighbors.Contact
 
 // Finds every pair of solids that touch or overlap, in order of their indexes. Any pair that isn't
 // listed stands apart.
-pub fn contacts(solids: [Solid]) -> List<Contact> {
-  boxes = solids.map(solid => Bounds.around(solid))
-  tree = BoundsTree(boxes)
-
-  var found = List<Contact>()
-  for first, solid in solids {
-    var nearby = tree.meeting(boxes[first])
-    nearby.retain(second => second > first)
-    nearby.sort()
-    for second in nearby {
-      relation = solid.relation(solids[second])
-      if relation is not :apart { found.push(Contact { first, second, relation }) }
-    }
-  }
-
-  found
-}
+pub fn contacts(solids: [Solid]) -> List<Contact> { neighbors.contacts(solids) }

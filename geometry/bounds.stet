@@ -1,89 +1,60 @@
-// Boxes around solids, and a tree that finds the boxes that meet. These use floats, so they only
-// ever rule out solids that are clearly apart.
+// Boxes around solids. These use floats, so they only ever rule out what's clearly apart.
 
 import ./corners { position_error }
-import ./polyhedra { Solid }
+import ./planes { Plane }
 
-pub type Bounds { low: [F64; 3] = [F64.infinity(); 3], high: [F64; 3] = [-F64.infinity(); 3] }
+// It starts out empty.
+pub data Bounds { low: [F64; 3] = [F64.infinity(); 3], high: [F64; 3] = [-F64.infinity(); 3] }
 
-pub fn Bounds.around(solid: Solid) -> Bounds {
-  var bounds = Bounds {}
-  for corner in solid.corners {
-    for axis, coordinate in corner.approximate_position() {
-      margin = 2.0 * position_error * coordinate.abs()
-      bounds.low[axis] = min(bounds.low[axis], coordinate - margin)
-      bounds.high[axis] = max(bounds.high[axis], coordinate + margin)
-    }
-  }
-
-  bounds
+pub inline fn Bounds.include_point(edit self, point: [F64; 3]) {
+  @include(Bounds { low: point, high: point })
 }
 
-fn Bounds.include(edit self, other: Bounds) {
+// No coordinate is a NaN, so this can do without the extra steps in `min` and `max`.
+pub inline fn Bounds.include(edit self, other: Bounds) {
   for axis in 0..3 {
-    @low[axis] = min(@low[axis], other.low[axis])
-    @high[axis] = max(@high[axis], other.high[axis])
+    @low[axis] = if @low[axis] < other.low[axis] { @low[axis] } else { other.low[axis] }
+    @high[axis] = if @high[axis] > other.high[axis] { @high[axis] } else { other.high[axis] }
   }
 }
 
-fn Bounds.meets(self, other: Bounds) -> Bool {
-  [0, 1, 2].all(axis => @low[axis] <= other.high[axis] and other.low[axis] <= @high[axis])
+// A box around approximate positions has to grow a little to be sure of holding the true ones.
+pub inline fn Bounds.with_margin(self) -> Bounds {
+  var grown = self
+  for axis in 0..3 {
+    grown.low[axis] -= 2.0 * position_error * @low[axis].abs()
+    grown.high[axis] += 2.0 * position_error * @high[axis].abs()
+  }
+
+  grown
 }
 
-fn Bounds.center(self) -> [F64; 3] {
+pub inline fn Bounds.meets(self, other: Bounds) -> Bool {
+  var meets = true
+  for axis in 0..3 {
+    meets &= (@low[axis] <= other.high[axis]) & (other.low[axis] <= @high[axis])
+  }
+
+  meets
+}
+
+// Whether all of the box is above the plane, by more than this sum could be rounded.
+pub inline fn Bounds.is_clearly_above(self, plane: Plane) -> Bool {
+  var height = -F64(plane.d), size = height.abs()
+  for axis, coefficient in [plane.a, plane.b, plane.c] {
+    (at_low, at_high) = (F64(coefficient) * @low[axis], F64(coefficient) * @high[axis])
+    least = if at_low < at_high { at_low } else { at_high }
+    height += least
+    size += least.abs()
+  }
+
+  height > position_error * size
+}
+
+pub inline fn Bounds.is_clearly_below(self, plane: Plane) -> Bool {
+  @is_clearly_above(plane.flipped())
+}
+
+pub inline fn Bounds.center(self) -> [F64; 3] {
   [(@low[0] + @high[0]) / 2.0, (@low[1] + @high[1]) / 2.0, (@low[2] + @high[2]) / 2.0]
-}
-
-// Each node is followed by its descendants, so a search needs no stack.
-pub type BoundsTree { nodes: List<Node> }
-
-// A leaf has the index of a box. `size` counts the node and its descendants.
-type Node { bounds: Bounds, leaf: Size?, size: Size } where size >= 1
-
-pub fn BoundsTree.new(boxes: [Bounds]) -> BoundsTree {
-  var tree = BoundsTree { nodes: [] }, indexes = List.filled_by(boxes.size, index => Size(index))
-  if not boxes.is_empty() { tree.add_subtree(boxes, edit indexes) }
-  tree
-}
-
-fn BoundsTree.add_subtree(edit self, boxes: [Bounds], edit indexes: [Size]) {
-  require not indexes.is_empty()
-  decreases indexes.size
-
-  if indexes is [index] {
-    @nodes.push(Node { bounds: boxes[index], leaf: index, size: 1 })
-    return
-  }
-
-  var bounds = Bounds {}, centers = Bounds {}
-  for index in indexes {
-    center = boxes[index].center()
-    bounds.include(boxes[index])
-    centers.include(Bounds { low: center, high: center })
-  }
-
-  // It's the spread of the centers that matters, since a stack of floors is wider than it is tall.
-  axis = [0, 1, 2].max_by(axis => centers.high[axis] - centers.low[axis]) else panic("no axes")
-  indexes.sort_by(index => boxes[index].center()[axis])
-
-  half = indexes.size / 2
-  @nodes.push(Node { bounds, leaf: none, size: 2 * indexes.size - 1 })
-  @add_subtree(boxes, edit indexes[..half])
-  @add_subtree(boxes, edit indexes[half..])
-}
-
-// The indexes of the boxes that meet this one, in no particular order.
-pub fn BoundsTree.meeting(self, bounds: Bounds) -> List<Size> {
-  var found = List<Size>(), at = 0
-  while at < @nodes.size {
-    node = @nodes[at]
-    if node.bounds.meets(bounds) {
-      if node.leaf is some(index) { found.push(index) }
-      at += 1
-    } else {
-      at += node.size
-    }
-  }
-
-  found
 }

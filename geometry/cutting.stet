@@ -10,16 +10,8 @@ pub type Cut = all_below | all_above | split(Pieces)
 pub data Pieces { below: Solid, above: Solid, face: Face }
 
 pub fn Solid.cut(self, plane: Plane) -> Cut {
-  claim (result is :all_below) == none_on_side(@corners, :above, plane)
-  claim (result is :split(_))
-    == not (none_on_side(@corners, :above, plane) or none_on_side(@corners, :below, plane))
-
-  // Neither piece reaches across the plane into the other.
-  claim if result is :split(pieces) {
-    none_on_side(pieces.below.corners, :above, plane)
-      and none_on_side(pieces.above.corners, :below, plane)
-  }
-
+  if @bounds.is_clearly_below(plane) { return :all_below }
+  if @bounds.is_clearly_above(plane) { return :all_above }
   if not @has_corner(:above, plane) { return :all_below }
   if not @has_corner(:below, plane) { return :all_above }
 
@@ -140,7 +132,7 @@ fn Solid.piece(self, side: Side, cap: Plane, sides: [Side], crossings: [Corner])
 
   close_faces(edit edges, remnants, u32(planes.size))
   planes.push(cap)
-  Solid { planes, corners, edges }
+  Solid { planes, bounds: bounds_around(corners), corners, edges }
 }
 
 // Renumbers the edges' faces, and adds the edges that go around the cap.

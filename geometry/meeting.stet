@@ -10,12 +10,21 @@ pub fn Solid.relation(self, other: Solid) -> Relation { @intersection(other).rel
 // The points that are in both solids. If that's a face, this solid is below its plane, and the
 // other is above.
 pub fn Solid.intersection(self, other: Solid) -> Region {
+  if @is_clearly_apart(other) { return :empty }
+
   var region = @part_within_reach(other)
   for plane in other.planes {
     if region.reaches_above(plane) { region = region.trimmed(plane) }
   }
 
   region
+}
+
+// Whether the boxes alone show that the solids don't meet.
+fn Solid.is_clearly_apart(self, other: Solid) -> Bool {
+  not @bounds.meets(other.bounds)
+    or @planes.any(plane => other.bounds.is_clearly_above(plane))
+    or other.planes.any(plane => @bounds.is_clearly_above(plane))
 }
 
 // A part of this solid that holds all that it shares with the other. Most neighbors are on opposite

@@ -2,6 +2,7 @@
 
 part cutting, meeting
 
+import ./bounds { Bounds }
 import ./corners { Corner, Side }
 import ./faces { Face }
 import ./planes { Plane, PlaneError, Point }
@@ -14,6 +15,7 @@ pub type Solid {
   pub readonly planes: List<Plane>,
   pub readonly corners: List<Corner>,
   edges: List<Edge>,
+  internal readonly bounds: Bounds,
 }
 
 // An edge's ends are indexes of corners. Its faces are indexes of planes, and are to the left and
@@ -118,7 +120,13 @@ pub fn Solid.box(low: Point, high: Point) -> Solid fails PlaneError | SolidError
 
 fn assemble(take planes: List<Plane>, meetings: [(Int, Int, Int)], edges: [Edge]) -> Solid {
   corners = meetings.map(((p, q, r)) => Corner.ordered(planes[p], planes[q], planes[r]))
-  Solid { planes, corners, edges }
+  Solid { planes, bounds: bounds_around(corners), corners, edges }
+}
+
+fn bounds_around(corners: [Corner]) -> Bounds {
+  var bounds = Bounds {}
+  for corner in corners { bounds.include_point(corner.approximate_position()) }
+  bounds.with_margin()
 }
 
 // One face for each plane, in the same order.

@@ -10,7 +10,13 @@ fn checked_cut(solid: Solid, plane: Plane) -> Pieces? {
   cut = solid.cut(plane)
   expect (cut is :all_below) == not sides.has(:above)
   expect (cut is :all_above) == not sides.has(:below)
+  expect (cut is :all_below) == solid.corners.all(corner => corner.side(plane) is not :above)
+  expect (cut is :all_above) == solid.corners.all(corner => corner.side(plane) is not :below)
   :split(pieces) = cut else return none
+
+  // Neither piece reaches across the plane into the other.
+  expect pieces.below.corners.all(corner => corner.side(plane) is not :above)
+  expect pieces.above.corners.all(corner => corner.side(plane) is not :below)
 
   expect_solid(pieces.below, solid.planes + [plane])
   expect_solid(pieces.above, solid.planes + [plane.flipped()])
