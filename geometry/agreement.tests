@@ -5,6 +5,7 @@ import random { Rng }
 import /bench/district
 import /solids { Contact, Corner, Face, Plane, Region, Relation, Solid, contacts }
 import /tests/samples { Warp, cube, large_plane, signed, small_plane }
+import ./neighbors { contacts_in_batches }
 import ./plain
 
 // One solid in both versions.
@@ -91,7 +92,9 @@ fn expect_same_meetings(all: [Twins]) {
     }
   }
 
-  expect contacts(all.map(twins => twins.fast)) == expected
+  solids = all.map(twins => twins.fast)
+  expect contacts(solids) == expected
+  for size in [1, 7] { expect contacts_in_batches(solids, size) == expected }
 }
 
 test "the district's buildings, and proposals near them" {

@@ -7,15 +7,19 @@ import ./planes { Plane }
 pub data Bounds { low: [F64; 3] = [F64.infinity(); 3], high: [F64; 3] = [-F64.infinity(); 3] }
 
 pub inline fn Bounds.include_point(edit self, point: [F64; 3]) {
-  @include(Bounds { low: point, high: point })
+  self = @joined(Bounds { low: point, high: point })
 }
 
-// No coordinate is a NaN, so this can do without the extra steps in `min` and `max`.
-pub inline fn Bounds.include(edit self, other: Bounds) {
+// The smallest box that holds both. No coordinate is a NaN, so this can do without the extra steps
+// in `min` and `max`.
+pub inline fn Bounds.joined(self, other: Bounds) -> Bounds {
+  var both = self
   for axis in 0..3 {
-    @low[axis] = if @low[axis] < other.low[axis] { @low[axis] } else { other.low[axis] }
-    @high[axis] = if @high[axis] > other.high[axis] { @high[axis] } else { other.high[axis] }
+    both.low[axis] = if @low[axis] < other.low[axis] { @low[axis] } else { other.low[axis] }
+    both.high[axis] = if @high[axis] > other.high[axis] { @high[axis] } else { other.high[axis] }
   }
+
+  both
 }
 
 // A box around approximate positions has to grow a little to be sure of holding the true ones.
@@ -57,4 +61,8 @@ pub inline fn Bounds.is_clearly_below(self, plane: Plane) -> Bool {
 
 pub inline fn Bounds.center(self) -> [F64; 3] {
   [(@low[0] + @high[0]) / 2.0, (@low[1] + @high[1]) / 2.0, (@low[2] + @high[2]) / 2.0]
+}
+
+pub inline fn Bounds.volume(self) -> F64 {
+  (@high[0] - @low[0]) * (@high[1] - @low[1]) * (@high[2] - @low[2])
 }

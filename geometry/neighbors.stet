@@ -1,26 +1,174 @@
 // Finds the pairs that meet among many solids.
+//
+// Solids that are next to each other in a list are usually close in space too, as the pieces of one
+// building are. So the tree holds short runs of them, and is searched once for each run.
 
+import leb128
+import masks
+import parallel
+import ./bounds { Bounds }
 import ./polyhedra { Solid }
 import ./regions { Relation }
 import ./trees { BoundsTree }
 
+const max_run = 16
+
+// A thread takes this many solids at a time.
+const batch_size = 1024
+
 // Two solids that touch or overlap, by their indexes. `first` is less than `second`.
 pub data Contact { first: Size, second: Size, relation: Relation }
 
-pub fn contacts(solids: [Solid]) -> List<Contact> {
-  boxes = solids.map(solid => solid.bounds)
-  tree = BoundsTree(boxes)
+// Run i is `solids[starts[i]..starts[i + 1]]`, and `boxes[i]` holds all of it.
+data Runs { starts: List<Size> = [], boxes: List<Bounds> = [] }
 
-  var found = List<Contact>()
-  for first, solid in solids {
-    var nearby = tree.meeting(boxes[first])
-    nearby.retain(second => second > first)
-    nearby.sort()
-    for second in nearby {
-      relation = solid.relation(solids[second])
-      if relation is not :apart { found.push(Contact { first, second, relation }) }
+// A batch's contacts take a byte or two each until there's a list of the right size to put them in.
+// Each solid has a number for each of its contacts and then a zero. The number is twice the step
+// from the last index, and one more for an overlap.
+data Batch { count: Size = 0, steps: List<u8> = [] }
+
+pub fn contacts(solids: [Solid]) -> List<Contact> { contacts_in_batches(solids, batch_size) }
+
+internal fn contacts_in_batches(solids: [Solid], size: Size) -> List<Contact> {
+  require size > 0
+
+  batches = find_batches(solids, size)
+  var ends: List<Int> = [0], total = 0
+  for batch in batches {
+    total += batch.count
+    ends.push(total)
+  }
+
+  var found = List.filled(total, Contact { first: 0, second: 0, relation: :apart })
+  parallel.parts(edit found, ends, (at, edit part) => batches[at].unpack(at * size, edit part))
+  found
+}
+
+fn find_batches(solids: [Solid], size: Size) -> List<Batch> {
+  require size > 0
+
+  // No run crosses from one batch into the next.
+  count = solids.size.ceil_div(size)
+  parts = parallel.filled_by(count, at => runs_in(solids.chunk_up_to(at, size), at * size))
+  var runs = Runs {}, first_runs: List<Size> = [0]
+  for part in take parts {
+    runs.starts.extend(part.starts)
+    runs.boxes.extend(part.boxes)
+    first_runs.push(runs.boxes.size)
+  }
+
+  runs.starts.push(solids.size)
+  tree = BoundsTree(runs.boxes)
+  parallel.filled_by(count, at => {
+    var batch = Batch {}, nearby = Nearby {}
+    for run in first_runs[at]..first_runs[at + 1] {
+      nearby.gather(solids, runs, tree, run)
+      batch.add_run(solids, nearby, runs.starts[run + 1] - runs.starts[run])
+    }
+
+    batch
+  })
+}
+
+// A run ends where its box would become mostly empty, so a shuffled list has runs of one.
+fn runs_in(solids: [Solid], offset: Size) -> Runs {
+  var runs = Runs {}, at = 0
+  while at < solids.size {
+    var box = solids[at].bounds, filled = box.volume()
+    runs.starts.push(offset + at)
+    end = min(at + max_run, solids.size)
+    at += 1
+    while at < end {
+      joined = box.joined(solids[at].bounds)
+      filled += solids[at].bounds.volume()
+      if joined.volume() > 4.0 * filled { break }
+      (box, at) = (joined, at + 1)
+    }
+
+    runs.boxes.push(box)
+  }
+
+  runs
+}
+
+// The solids of one run, and then the later ones whose boxes meet its box, in order.
+type Nearby { runs: List<Size> = [], indexes: List<Size> = [], blocks: List<Block> = [] }
+
+// Sixteen boxes, laid out to be tested side by side.
+data Block { low: [[F64; 16]; 3] = [[0.0; 16]; 3], high: [[F64; 16]; 3] = [[0.0; 16]; 3] }
+
+fn Nearby.gather(edit self, solids: [Solid], runs: Runs, tree: BoundsTree, run: Size) {
+  box = runs.boxes[run]
+  @runs.clear()
+  tree.add_meeting(box, run, edit @runs)
+  @runs.sort()
+
+  @indexes.clear()
+  for other in @runs {
+    for index in runs.starts[other]..runs.starts[other + 1] {
+      if solids[index].bounds.meets(box) { @indexes.push(index) }
     }
   }
 
-  found
+  @blocks.grow_to(@indexes.size.ceil_div(16), Block {})
+  for at, index in @indexes {
+    edit block = @blocks[at / 16]
+    for axis in 0..3 {
+      block.low[axis][at % 16] = solids[index].bounds.low[axis]
+      block.high[axis][at % 16] = solids[index].bounds.high[axis]
+    }
+  }
+}
+
+// Has a bit for each of the boxes that meets this one.
+simd fn Block.meeting(self, box: Bounds) -> u16 {
+  masks.bitmask_x16(k => {
+    (@low[0][k] <= box.high[0])
+      & (box.low[0] <= @high[0][k])
+      & (@low[1][k] <= box.high[1])
+      & (box.low[1] <= @high[1][k])
+      & (@low[2][k] <= box.high[2])
+      & (box.low[2] <= @high[2][k])
+  })
+}
+
+// Adds the contacts of the first `count` of the nearby solids with those that come after them.
+fn Batch.add_run(edit self, solids: [Solid], nearby: Nearby, count: Int) {
+  for at, first in nearby.indexes[..count] {
+    solid = solids[first]
+    var last = first
+    for start in 0..nearby.indexes.size by 16 {
+      var hits = u64(nearby.blocks[start / 16].meeting(solid.bounds))
+      if start == 0 { hits &= ~u64(1) <<% at }
+      if nearby.indexes.size - start < 16 { hits &= (u64(1) << (nearby.indexes.size - start)) - 1 }
+
+      while hits != 0 {
+        second = nearby.indexes[start + masks.first_set_bit(hits)]
+        hits = masks.clear_first_set_bit(hits)
+        relation = solid.relation(solids[second])
+        if relation is :apart { continue }
+
+        leb128.put(edit @steps, u64(2 * (second - last) + Int(relation is :overlapping)))
+        (@count, last) = (@count + 1, second)
+      }
+    }
+
+    @steps.push(0)
+  }
+}
+
+// `start` is the index of the batch's first solid.
+fn Batch.unpack(self, start: Size, edit contacts: [Contact]) {
+  var at = 0, first = start, second = start
+  for edit contact in contacts {
+    while @steps[at] == 0 { (at, first, second) = (at + 1, first + 1, first + 1) }
+
+    step = leb128.read(@steps, edit at) else panic("a batch has a number for each contact")
+    second += Int(step / 2)
+    contact = Contact {
+      first,
+      second,
+      relation: if step % 2 == 1 { :overlapping } else { :touching },
+    }
+  }
 }

@@ -5,53 +5,71 @@ import ./bounds { Bounds }
 // Each node is followed by its descendants, so a search needs no stack.
 pub type BoundsTree { nodes: List<Node> }
 
-// A leaf has the index of a box. `size` counts the node and its descendants.
-type Node { bounds: Bounds, leaf: Size?, size: Size } where size >= 1
+// `size` counts the node and its descendants, and `last` is the greatest index of a box among them.
+type Node { bounds: Bounds, last: Size, size: Size } where size >= 1
+
+data Leaf { center: [F64; 3], index: Size }
 
 pub fn BoundsTree.new(boxes: [Bounds]) -> BoundsTree {
-  var tree = BoundsTree { nodes: [] }, indexes = List.filled_by(boxes.size, index => Size(index))
-  if not boxes.is_empty() { tree.add_subtree(boxes, edit indexes) }
+  var tree = BoundsTree { nodes: [] }
+  if boxes.is_empty() { return tree }
+
+  var leaves = List.filled_by(boxes.size, index => Leaf { center: boxes[index].center(), index })
+  tree.nodes.reserve_exact(2 * boxes.size - 1)
+  tree.add_subtree(boxes, edit leaves)
   tree
 }
 
-fn BoundsTree.add_subtree(edit self, boxes: [Bounds], edit indexes: [Size]) {
-  require not indexes.is_empty()
-  decreases indexes.size
+fn BoundsTree.add_subtree(edit self, boxes: [Bounds], edit leaves: [Leaf]) {
+  require not leaves.is_empty()
+  decreases leaves.size
 
-  if indexes is [index] {
-    @nodes.push(Node { bounds: boxes[index], leaf: index, size: 1 })
-    return
-  }
+  (root, index) = (@nodes.size, leaves[0].index)
+  @nodes.push(Node { bounds: boxes[index], last: index, size: 2 * leaves.size - 1 })
+  if leaves.size == 1 { return }
 
-  var bounds = Bounds {}, centers = Bounds {}
-  for index in indexes {
-    center = boxes[index].center()
-    bounds.include(boxes[index])
-    centers.include_point(center)
-  }
+  count = divide(edit leaves)
+  @add_subtree(boxes, edit leaves[..count])
+  @add_subtree(boxes, edit leaves[count..])
 
-  // It's the spread of the centers that matters, since a stack of floors is wider than it is tall.
-  axis = [0, 1, 2].max_by(axis => centers.high[axis] - centers.low[axis]) else panic("no axes")
-  indexes.sort_by(index => boxes[index].center()[axis])
-
-  half = indexes.size / 2
-  @nodes.push(Node { bounds, leaf: none, size: 2 * indexes.size - 1 })
-  @add_subtree(boxes, edit indexes[..half])
-  @add_subtree(boxes, edit indexes[half..])
+  (left, right) = (@nodes[root + 1], @nodes[root + 2 * count])
+  @nodes[root].bounds = left.bounds.joined(right.bounds)
+  @nodes[root].last = max(left.last, right.last)
 }
 
-// The indexes of the boxes that meet this one, in no particular order.
-pub fn BoundsTree.meeting(self, bounds: Bounds) -> List<Size> {
-  var found = List<Size>(), at = 0
+// Moves the leaves that are on one side of the middle to the front, and returns how many they are.
+fn divide(edit leaves: [Leaf]) -> Int {
+  require leaves.size >= 2
+
+  // It's the spread of the centers that matters, since a stack of floors is wider than it is tall.
+  var centers = Bounds {}
+  for leaf in leaves { centers.include_point(leaf.center) }
+  axis = [0, 1, 2].max_by(axis => centers.high[axis] - centers.low[axis]) else panic("no axes")
+  middle = centers.center()[axis]
+
+  var count = 0
+  for at in 0..leaves.size {
+    is_low = leaves[at].center[axis] < middle
+    leaves.swap(at, count)
+    count += Int(is_low)
+  }
+
+  // The middle is a poor place if nearly all are on one side of it.
+  if min(count, leaves.size - count) > leaves.size / 16 { return count }
+  leaves.sort_by(leaf => leaf.center[axis])
+  leaves.size / 2
+}
+
+// Adds the indexes from `first` on of the boxes that meet this one, in no particular order.
+pub fn BoundsTree.add_meeting(self, bounds: Bounds, first: Size, edit found: List<Size>) {
+  var at = 0
   while at < @nodes.size {
     node = @nodes[at]
-    if node.bounds.meets(bounds) {
-      if node.leaf is some(index) { found.push(index) }
+    if node.bounds.meets(bounds) & (node.last >= first) {
+      if node.size == 1 { found.push(node.last) }
       at += 1
     } else {
       at += node.size
     }
   }
-
-  found
 }

@@ -48,3 +48,26 @@ test "the tree finds what trying every pair does" (seed: Int) {
   rng.shuffle(edit all)
   expect contacts(all) == contacts_of_every_pair(all)
 }
+
+test "a tower's rooms have all their neighbors, in order or shuffled" {
+  var planes = List<Plane>(), rng = random.new(1)
+  for i in -5..6 {
+    planes.extend([Plane(1, 0, 0, i), Plane(0, 1, 0, i), Plane(0, 0, 1, i)])
+  }
+
+  var rooms = cube(6).cut_all(planes)
+  if each(false, true) { rng.shuffle(edit rooms) }
+  found = contacts(rooms)
+  expect found.size == (34 * 34 * 34 - rooms.size) / 2
+  expect found.all(contact => rooms[contact.first].relation(rooms[contact.second]) is :touching)
+
+  pairs = found.map(contact => (contact.first, contact.second))
+  expect pairs.is_sorted() and Set.of(pairs).size == pairs.size
+  expect pairs.all(((first, second)) => first < second)
+}
+
+test "solids in one place, or ever further apart, are all found" {
+  var all = List.filled(40, cube(1))
+  for shift in 0..59 { all.push(Solid.box([1 << shift, 0, 0], [2 << shift, 1, 1])) }
+  expect contacts(all) == contacts_of_every_pair(all)
+}
