@@ -47,7 +47,12 @@ internal fn Solid.trimmed(self, plane: Plane) -> Region {
   if sides.has(:below) { return :solid(@piece_below(plane, sides)) }
 
   corner = sides.find(:on) else return :empty
-  match @edges.filter(edge => sides[edge.start] is :on and sides[edge.end] is :on) {
+  var edges = List<Edge>()
+  @outline.each_edge(edge => {
+    if sides[edge.start] is :on and sides[edge.end] is :on { edges.push(edge) }
+  })
+
+  match edges {
     [] => :point(@corners[corner])
     [edge] => :segment(@segment(edge))
     else => panic("part_within_reach finds any face that lies against a plane of the other solid")

@@ -5,6 +5,7 @@ part cutting, meeting
 import ./bounds { Bounds }
 import ./corners { Corner, Side }
 import ./faces { Face }
+import ./outlines { Division, Edge, Mesh, Outline }
 import ./planes { Plane, PlaneError, Point }
 import ./regions { Region, Relation }
 import ./segments { Segment }
@@ -14,13 +15,9 @@ import ./segments { Segment }
 pub type Solid {
   pub readonly planes: List<Plane>,
   pub readonly corners: List<Corner>,
-  edges: List<Edge>,
+  outline: Outline,
   internal readonly bounds: Bounds,
 }
-
-// An edge's ends are indexes of corners. Its faces are indexes of planes, and are to the left and
-// the right of someone who walks along it on the outside of the solid.
-type Edge { start: u32, end: u32, left: u32, right: u32 }
 
 pub type SolidError = no_volume | unbounded
 
@@ -120,7 +117,12 @@ pub fn Solid.box(low: Point, high: Point) -> Solid fails PlaneError | SolidError
 
 fn assemble(take planes: List<Plane>, meetings: [(Int, Int, Int)], edges: [Edge]) -> Solid {
   corners = meetings.map(((p, q, r)) => Corner.ordered(planes[p], planes[q], planes[r]))
-  Solid { planes, bounds: bounds_around(corners), corners, edges }
+  finish(Mesh { outline: Outline(edges, planes.size), planes, corners })
+}
+
+fn finish(take mesh: Mesh<Corner>) -> Solid {
+  Mesh { planes, corners, outline } = take mesh
+  Solid { bounds: bounds_around(corners), planes, corners, outline }
 }
 
 fn bounds_around(corners: [Corner]) -> Bounds {
@@ -136,31 +138,10 @@ pub fn Solid.faces(self) -> List<Face> { List.filled_by(@planes.size, index => @
 pub fn Solid.face(self, index: Int) -> Face {
   require 0 <= index < @planes.size
 
-  var ring = List<Edge>()
-  for edge in @edges {
-    if edge.left == index { ring.push(edge) }
-    if edge.right == index { ring.push(edge.reversed()) }
-  }
-
-  for at in 1..ring.size {
-    joint = ring[at - 1].end
-    next = ring[at..].find_where(edge => edge.start == joint) else panic("a face is a closed ring")
-    ring.swap(at, at + next)
-  }
-
-  Face(
-    @planes[index],
-    ring.map(edge => @corners[edge.start]),
-    ring.map(edge => @planes[edge.right]),
-  )
+  (corners, borders) = @outline.ring(index, @planes, @corners)
+  Face(@planes[index], corners, borders)
 }
 
 fn Solid.segment(self, edge: Edge) -> Segment {
   Segment(@corners[edge.start], @corners[edge.end], @planes[edge.left], @planes[edge.right])
 }
-
-fn Edge.new(start: u32, end: u32, left: u32, right: u32) -> Edge {
-  Edge { start, end, left, right }
-}
-
-fn Edge.reversed(self) -> Edge { Edge(@end, @start, @right, @left) }
