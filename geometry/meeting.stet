@@ -5,11 +5,24 @@
 part of polyhedra
 
 // Whether the solids overlap, touch or stand apart.
-pub fn Solid.relation(self, other: Solid) -> Relation { @intersection(other).relation() }
+pub fn Solid.relation(self, other: Solid) -> Relation {
+  if not @bounds.meets(other.bounds) { return :apart }
+  if @abutment(other) is some(found) {
+    return if found.corners == 0 { :apart } else { :touching }
+  }
+
+  @trimmed_by(other).relation()
+}
 
 // The points that are in both solids. If that's a face, this solid is below its plane, and the
 // other is above.
 pub fn Solid.intersection(self, other: Solid) -> Region {
+  if not @bounds.meets(other.bounds) { return :empty }
+  if @abutment(other) is some(found) { return @shared_part(found) }
+  @trimmed_by(other)
+}
+
+fn Solid.trimmed_by(self, other: Solid) -> Region {
   if @is_clearly_apart(other) { return :empty }
 
   var region = @part_within_reach(other)
@@ -22,8 +35,7 @@ pub fn Solid.intersection(self, other: Solid) -> Region {
 
 // Whether the boxes alone show that the solids don't meet.
 fn Solid.is_clearly_apart(self, other: Solid) -> Bool {
-  not @bounds.meets(other.bounds)
-    or @planes.any(plane => other.bounds.is_clearly_above(plane))
+  @planes.any(plane => other.bounds.is_clearly_above(plane))
     or other.planes.any(plane => @bounds.is_clearly_above(plane))
 }
 

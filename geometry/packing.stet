@@ -39,6 +39,18 @@ inline fn Packed.add(edit self, start: Nibble, end: Nibble, left: Nibble, right:
   @face_corners[right] |= u16(1) << end
 }
 
+// Whether an edge runs between these corners and faces, whichever way round it's stored.
+pub inline fn Packed.has_edge(
+  self,
+  start: Nibble,
+  end: Nibble,
+  left: Nibble,
+  right: Nibble,
+) -> Bool {
+  (forward, backward) = (pack(start, end, left, right), pack(end, start, right, left))
+  masks.bitmask_x32(k => k < 24 and ((@edges[k] == forward) | (@edges[k] == backward))) != 0
+}
+
 inline fn Packed.ring<C: Plain>(
   self,
   face: Int,

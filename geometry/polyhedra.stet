@@ -1,11 +1,12 @@
 // Convex solids.
 
-part cutting, meeting
+part abutting, cutting, meeting
 
+import masks
 import ./bounds { Bounds }
 import ./corners { Corner, Side }
 import ./faces { Face }
-import ./outlines { Division, Edge, Mesh, Outline }
+import ./outlines { Division, Edge, Mesh, Outline, max_packed_faces }
 import ./planes { Plane, PlaneError, Point }
 import ./regions { Region, Relation }
 import ./segments { Segment }
@@ -16,6 +17,7 @@ pub type Solid {
   pub readonly planes: List<Plane>,
   pub readonly corners: List<Corner>,
   outline: Outline,
+  tags: Tags,
   internal readonly bounds: Bounds,
 }
 
@@ -122,7 +124,7 @@ fn assemble(take planes: List<Plane>, meetings: [(Int, Int, Int)], edges: [Edge]
 
 fn finish(take mesh: Mesh<Corner>) -> Solid {
   Mesh { planes, corners, outline } = take mesh
-  Solid { bounds: bounds_around(corners), planes, corners, outline }
+  Solid { bounds: bounds_around(corners), tags: Tags(planes), planes, corners, outline }
 }
 
 fn bounds_around(corners: [Corner]) -> Bounds {
