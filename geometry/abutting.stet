@@ -69,7 +69,5 @@ inline fn Solid.shared_part(self, abutment: Abutment) -> Region {
   :packed(own) = @outline else panic("only a packed solid abuts")
   (second, right) = (masks.first_set_bit(rest), masks.first_set_bit(more_faces))
   start = if own.has_edge(first, second, left, right) { first } else { second }
-  :segment(
-    Segment(@corners[start], @corners[first + second - start], @planes[left], @planes[right])
-  )
+  :segment(Segment(@corners[start], @corners[first + second - start]))
 }

@@ -3,11 +3,14 @@
 
 must not panic
 
+import hint
 import ./planes { Plane }
 import ./wide { Wide, expand, minor, word_base }
 
 // An approximate coordinate is off by less than this fraction of itself.
 pub const position_error = 1e-14
+
+const max_narrow = 1 << 30
 
 pub type Side = below | on | above
 
@@ -15,23 +18,23 @@ internal fn Side.is_opposite(self, other: Side) -> Bool {
   (self is :below and other is :above) or (self is :above and other is :below)
 }
 
-// The point where three planes meet. By Cramer's rule it's (x/w, y/w, z/w). Those four determinants
-// come straight from the planes and never from another corner, which is why they can't grow.
-pub type Corner { pub readonly planes: [Plane; 3], x: Wide, y: Wide, z: Wide, w: Wide, words: u8 }
+// The point where three planes meet. That's all that it stores, since there are millions of them.
+pub type Corner { pub readonly planes: [Plane; 3] }
+
+// By Cramer's rule, a corner is at (x/w, y/w, z/w). Those four determinants come straight from the
+// planes and never from another corner, which is why they can't grow.
+internal type Location { x: Wide, y: Wide, z: Wide, w: Wide, words: u8 }
   claim @words >= max(max(@x.words(), @y.words()), max(@z.words(), @w.words()))
-  claim @x.value() == x_determinant(@planes[0], @planes[1], @planes[2])
-  claim @y.value() == y_determinant(@planes[0], @planes[1], @planes[2])
-  claim @z.value() == z_determinant(@planes[0], @planes[1], @planes[2])
-  claim @w.value() == w_determinant(@planes[0], @planes[1], @planes[2])
+
+// A corner that's about to be tested against several planes.
+internal type Located { pub readonly corner: Corner, pub readonly location: Location }
+  claim @location.is_of(@corner.planes[0], @corner.planes[1], @corner.planes[2])
 
 // Returns none unless the planes have exactly one point in common. Their order doesn't matter.
 pub fn Corner.of(p: Plane, q: Plane, r: Plane) -> Corner? {
   claim (result is none) == (w_determinant(p, q, r) == 0)
   claim if result is some(corner) {
-    corner.w.value() > 0
-      and corner.height(p) == 0
-      and corner.height(q) == 0
-      and corner.height(r) == 0
+    corner.w() > 0 and corner.height(p) == 0 and corner.height(q) == 0 and corner.height(r) == 0
   }
 
   corner = Corner.ordered(p, q, r)
@@ -46,6 +49,55 @@ pub fn Corner.of(p: Plane, q: Plane, r: Plane) -> Corner? {
 internal fn Corner.ordered(p: Plane, q: Plane, r: Plane) -> Corner {
   claim result.planes == [p, q, r]
 
+  Corner { planes: [p, q, r] }
+}
+
+internal inline fn Corner.location(self) -> Location {
+  claim result.is_of(@planes[0], @planes[1], @planes[2])
+
+  (p, q, r) = (@planes[0], @planes[1], @planes[2])
+  if is_narrow(p) and is_narrow(q) and is_narrow(r) {
+    narrow_location(p, q, r)
+  } else {
+    wide_location(self)
+  }
+}
+
+internal fn Corner.located(self) -> Located { Located { corner: self, location: @location() } }
+
+// Whether the normal has up to about nine digits, as nearly all do. `d` may have any size.
+inline fn is_narrow(plane: Plane) -> Bool {
+  -max_narrow <= plane.a <= max_narrow
+    and -max_narrow <= plane.b <= max_narrow
+    and -max_narrow <= plane.c <= max_narrow
+}
+
+// The cross products of narrow normals fit in one word, and the determinants in two.
+inline fn narrow_location(p: Plane, q: Plane, r: Plane) -> Location {
+  require is_narrow(p), is_narrow(q), is_narrow(r)
+  claim result.is_of(p, q, r)
+
+  (qr, rp, pq) = (cross(q, r), cross(r, p), cross(p, q))
+  Location {
+    x: Wide.from(i128(p.d) * qr.0 + i128(q.d) * rp.0 + i128(r.d) * pq.0),
+    y: Wide.from(i128(p.d) * qr.1 + i128(q.d) * rp.1 + i128(r.d) * pq.1),
+    z: Wide.from(i128(p.d) * qr.2 + i128(q.d) * rp.2 + i128(r.d) * pq.2),
+    w: Wide.from(i128(p.a) * qr.0 + i128(p.b) * qr.1 + i128(p.c) * qr.2),
+    words: 2,
+  }
+}
+
+inline fn cross(p: Plane, q: Plane) -> (Int, Int, Int) {
+  require is_narrow(p), is_narrow(q)
+
+  (p.b * q.c - p.c * q.b, p.c * q.a - p.a * q.c, p.a * q.b - p.b * q.a)
+}
+
+fn wide_location(corner: Corner) -> Location {
+  claim result.is_of(corner.planes[0], corner.planes[1], corner.planes[2])
+
+  hint.no_inline()
+  (p, q, r) = (corner.planes[0], corner.planes[1], corner.planes[2])
   ab = minor(q.a, q.b, r.a, r.b)
   ac = minor(q.a, q.c, r.a, r.c)
   ad = minor(q.a, q.d, r.a, r.d)
@@ -57,8 +109,7 @@ internal fn Corner.ordered(p: Plane, q: Plane, r: Plane) -> Corner {
   y = expand([p.a, p.d, p.c], [dc, ac, ad])
   z = expand([p.a, p.b, p.d], [bd, ad, ab])
   w = expand([p.a, p.b, p.c], [bc, ac, ab])
-  words = max(max(x.words(), y.words()), max(z.words(), w.words()))
-  Corner { planes: [p, q, r], x, y, z, w, words }
+  Location { x, y, z, w, words: 3 }
 }
 
 // Where a plane crosses an edge, which runs from the side `start` of it to the opposite side. The
@@ -73,9 +124,17 @@ internal fn Corner.crossing(left: Plane, right: Plane, plane: Plane, start: Side
   }
 }
 
+pub fn Corner.side(self, plane: Plane) -> Side {
+  claim result == side_at(@height(plane))
+
+  @location().side(plane)
+}
+
+internal inline fn Located.side(self, plane: Plane) -> Side { @location.side(plane) }
+
 // Takes the sign of the 4 by 4 determinant of the corner's planes and this one. That has four
 // words, but it's worked out from the leading word down, and only as far as it takes to be sure.
-pub inline fn Corner.side(self, plane: Plane) -> Side {
+internal inline fn Location.side(self, plane: Plane) -> Side {
   claim result == side_at(@height(plane))
 
   // The words still to come can move the sum by less than this. So a larger sum has the final sign,
@@ -100,10 +159,15 @@ pub inline fn Corner.side(self, plane: Plane) -> Side {
 }
 
 // Whether two corners are the same point, even if they're made of different planes.
-pub fn Corner.is_at(self, other: Corner) -> Bool { other.planes.all(plane => @side(plane) is :on) }
+pub fn Corner.is_at(self, other: Corner) -> Bool {
+  location = @location()
+  other.planes.all(plane => location.side(plane) is :on)
+}
 
 // The corner's x, y and z to 14 digits, for drawing it. To compare corners, use `side` or `is_at`.
-pub fn Corner.approximate_position(self) -> [F64; 3] {
+pub fn Corner.approximate_position(self) -> [F64; 3] { @location().approximate_position() }
+
+internal inline fn Location.approximate_position(self) -> [F64; 3] {
   w = @w.to_float()
   [@x.to_float() / w, @y.to_float() / w, @z.to_float() / w]
 }
@@ -121,7 +185,23 @@ fn weigh(plane: Plane, x: Int, y: Int, z: Int, w: Int) -> i128 {
 
 // The value of a*x + b*y + c*z - d at the corner, times w.
 spec fn Corner.height(self, plane: Plane) -> Int {
+  plane.a * @x() + plane.b * @y() + plane.c * @z() - plane.d * @w()
+}
+
+spec fn Corner.x(self) -> Int { x_determinant(@planes[0], @planes[1], @planes[2]) }
+spec fn Corner.y(self) -> Int { y_determinant(@planes[0], @planes[1], @planes[2]) }
+spec fn Corner.z(self) -> Int { z_determinant(@planes[0], @planes[1], @planes[2]) }
+spec fn Corner.w(self) -> Int { w_determinant(@planes[0], @planes[1], @planes[2]) }
+
+spec fn Location.height(self, plane: Plane) -> Int {
   plane.a * @x.value() + plane.b * @y.value() + plane.c * @z.value() - plane.d * @w.value()
+}
+
+spec fn Location.is_of(self, p: Plane, q: Plane, r: Plane) -> Bool {
+  @x.value() == x_determinant(p, q, r)
+    and @y.value() == y_determinant(p, q, r)
+    and @z.value() == z_determinant(p, q, r)
+    and @w.value() == w_determinant(p, q, r)
 }
 
 spec fn side_at(height: Int) -> Side {
@@ -156,7 +236,7 @@ pub proof fn corner_sides_with_its_point(planes: [Plane; 3], other: Plane, point
 
   if Corner.of(planes[0], planes[1], planes[2]) is some(corner) {
     cramers_rule(corner, point)
-    prove corner.height(other) * point.w == point.height(other) * corner.w.value()
+    prove corner.height(other) * point.w == point.height(other) * corner.w()
   }
 }
 
@@ -169,9 +249,9 @@ spec fn Fraction.height(self, plane: Plane) -> Int {
 proof fn cramers_rule(corner: Corner, point: Fraction) {
   require point.height(corner.planes[0]) == 0, point.height(corner.planes[1]) == 0
   require point.height(corner.planes[2]) == 0
-  claim corner.x.value() * point.w == point.x * corner.w.value()
-  claim corner.y.value() * point.w == point.y * corner.w.value()
-  claim corner.z.value() * point.w == point.z * corner.w.value()
+  claim corner.x() * point.w == point.x * corner.w()
+  claim corner.y() * point.w == point.y * corner.w()
+  claim corner.z() * point.w == point.z * corner.w()
 }
 
 proof fn weight_is_bounded(plane: Plane, x: Int, y: Int, z: Int, w: Int) {

@@ -12,10 +12,29 @@ pub data Pieces { below: Solid, above: Solid, face: Face }
 pub fn Solid.cut(self, plane: Plane) -> Cut {
   if @bounds.is_clearly_below(plane) { return :all_below }
   if @bounds.is_clearly_above(plane) { return :all_above }
-  if not @has_corner(:above, plane) { return :all_below }
-  if not @has_corner(:below, plane) { return :all_above }
 
-  (below, above) = @split(plane)
+  // For each side, the box around the corners that are on it.
+  var boxes = [Bounds {}; 3]
+  sides = @corners.map(corner => {
+    location = corner.location()
+    side = location.side(plane)
+    boxes[Int(side)].include_point(location.approximate_position())
+    side
+  })
+
+  if not sides.has(:above) { return :all_below }
+  if not sides.has(:below) { return :all_above }
+
+  var crossings = List<Corner>(), cap = copy boxes[Int(Side.on)]
+  @outline.each_crossing(sides, (left, right) => {
+    corner = Corner.ordered(@planes[left], @planes[right], plane)
+    cap.include_point(corner.location().approximate_position())
+    crossings.push(corner)
+  })
+
+  cut = Division { planes: @planes, corners: @corners, sides, crossings }
+  below = finish(@outline.piece(:below, plane, cut), boxes[Int(Side.below)].joined(cap))
+  above = finish(@outline.piece(:above, plane.flipped(), cut), boxes[Int(Side.above)].joined(cap))
   face = below.face(below.planes.size - 1)
   :split(Pieces { below, above, face })
 }
@@ -28,54 +47,18 @@ pub fn Solid.cut_all(self, planes: [Plane]) -> List<Solid> {
   // Each piece waits with the index of the next plane to try on it.
   var waiting: List<(Solid, Int)> = [(self, 0)]
   while waiting.pop() is some((piece, next)) {
-    skipped = planes[next..].find_where(plane => piece.is_split_by(plane)) else {
+    plane = planes.get(next) else {
       finished.push(piece)
       continue
     }
 
-    (below, above) = piece.split(planes[next + skipped])
-    waiting.push((above, next + skipped + 1))
-    waiting.push((below, next + skipped + 1))
+    if piece.cut(plane) is :split(pieces) {
+      waiting.push((pieces.above, next + 1))
+      waiting.push((pieces.below, next + 1))
+    } else {
+      waiting.push((piece, next + 1))
+    }
   }
 
   finished
-}
-
-fn Solid.is_split_by(self, plane: Plane) -> Bool {
-  @has_corner(:above, plane) and @has_corner(:below, plane)
-}
-
-// The pieces below and above a plane that has corners on both sides.
-fn Solid.split(self, plane: Plane) -> (Solid, Solid) {
-  sides = @sides(plane)
-  crossings = @crossings(plane, sides)
-  (@piece(:below, plane, sides, crossings), @piece(:above, plane.flipped(), sides, crossings))
-}
-
-// The side that each corner is on.
-fn Solid.sides(self, plane: Plane) -> List<Side> { @corners.map(corner => corner.side(plane)) }
-
-// Half of a cut, by a plane that has corners on both sides.
-fn Solid.piece_below(self, plane: Plane, sides: [Side]) -> Solid {
-  @piece(:below, plane, sides, @crossings(plane, sides))
-}
-
-// The new corners, in the order of the edges that they're on.
-fn Solid.crossings(self, plane: Plane, sides: [Side]) -> List<Corner> {
-  var crossings = List<Corner>()
-  @outline.each_crossing(sides, (left, right) => {
-    crossings.push(Corner.ordered(@planes[left], @planes[right], plane))
-  })
-
-  crossings
-}
-
-// Builds the piece on one side of a cut, with `cap` as its last plane.
-fn Solid.piece(self, side: Side, cap: Plane, sides: [Side], crossings: [Corner]) -> Solid {
-  finish(@outline.piece(side, cap, Division {
-    planes: @planes,
-    corners: @corners,
-    sides,
-    crossings,
-  }))
 }

@@ -1,6 +1,5 @@
-// Finds what two solids have in common, by trimming one with each plane of the other. What's left
-// may shrink to a face, a segment or a point, and those are kept exactly too. So no number here is
-// wider than in a cut, even for solids that no face of either one separates.
+// Finds what two solids have in common. Unless their boxes or their planes settle it, one is
+// trimmed by each plane of the other, which works even for solids that no face of either separates.
 
 part of polyhedra
 
@@ -11,7 +10,12 @@ pub fn Solid.relation(self, other: Solid) -> Relation {
     return if found.corners == 0 { :apart } else { :touching }
   }
 
-  @trimmed_by(other).relation()
+  if @is_clearly_apart(other) { return :apart }
+  match @trimmed_by(other) {
+    :empty => :apart
+    :point(_) | :segment(_) | :face(_) => :touching
+    :solid(_) => :overlapping
+  }
 }
 
 // The points that are in both solids. If that's a face, this solid is below its plane, and the
@@ -19,58 +23,49 @@ pub fn Solid.relation(self, other: Solid) -> Relation {
 pub fn Solid.intersection(self, other: Solid) -> Region {
   if not @bounds.meets(other.bounds) { return :empty }
   if @abutment(other) is some(found) { return @shared_part(found) }
-  @trimmed_by(other)
+  if @is_clearly_apart(other) { :empty } else { region_of(@trimmed_by(other)) }
 }
 
-fn Solid.trimmed_by(self, other: Solid) -> Region {
-  if @is_clearly_apart(other) { return :empty }
-
-  var region = @part_within_reach(other)
-  for plane in other.planes {
-    if region.reaches_above(plane) { region = region.trimmed(plane) }
-  }
-
-  region
-}
-
-// Whether the boxes alone show that the solids don't meet.
+// Whether a plane of either solid clears the box of the other.
 fn Solid.is_clearly_apart(self, other: Solid) -> Bool {
   @planes.any(plane => other.bounds.is_clearly_above(plane))
     or other.planes.any(plane => @bounds.is_clearly_above(plane))
 }
 
+fn Solid.trimmed_by(self, other: Solid) -> Remainder {
+  var remainder = @part_within_reach(other)
+  for plane in other.planes { remainder.trim(plane) }
+  remainder
+}
+
 // A part of this solid that holds all that it shares with the other. Most neighbors are on opposite
 // sides of a face, and starting there saves cutting a solid.
-fn Solid.part_within_reach(self, other: Solid) -> Region {
-  if @planes.find_where(plane => not other.has_corner(:below, plane)) is some(index) {
-    return if other.has_corner(:on, @planes[index]) { :face(@face(index)) } else { :empty }
+fn Solid.part_within_reach(self, other: Solid) -> Remainder {
+  others = other.corners.map(corner => corner.located())
+  if @planes.find_where(plane => not has_corner(others, :below, plane)) is some(index) {
+    plane = @planes[index]
+    if not has_corner(others, :on, plane) { return :empty }
+
+    (corners, borders) = @outline.ring(index, @planes, @corners)
+    return :face(Polygon { plane, corners: corners.map(corner => corner.located()), borders })
   }
 
-  if other.planes.first_where(plane => not @has_corner(:below, plane)) is some(plane) {
-    return @trimmed(plane)
-  }
-
-  :solid(self)
+  corners = @corners.map(corner => corner.located())
+  barrier = other.planes.first_where(plane => not has_corner(corners, :below, plane))
+  var remainder = Remainder.solid(Mesh { planes: @planes, corners, outline: @outline })
+  if barrier is some(plane) { remainder.trim(plane) }
+  remainder
 }
 
-// The part that's on or below a plane, of a solid that reaches above it and has no face on it.
-internal fn Solid.trimmed(self, plane: Plane) -> Region {
-  sides = @sides(plane)
-  if sides.has(:below) { return :solid(@piece_below(plane, sides)) }
-
-  corner = sides.find(:on) else return :empty
-  var edges = List<Edge>()
-  @outline.each_edge(edge => {
-    if sides[edge.start] is :on and sides[edge.end] is :on { edges.push(edge) }
-  })
-
-  match edges {
-    [] => :point(@corners[corner])
-    [edge] => :segment(@segment(edge))
-    else => panic("part_within_reach finds any face that lies against a plane of the other solid")
+fn region_of(take remainder: Remainder) -> Region {
+  match take remainder {
+    :empty => :empty
+    :point(point) => :point(point.corner)
+    :segment(line) => :segment(Segment(line.start.corner, line.end.corner))
+    :face(polygon) => {
+      corners = polygon.corners.map(point => point.corner)
+      :face(Face(polygon.plane, corners, polygon.borders))
+    }
+    :solid(mesh) => :solid(finish_located(mesh))
   }
-}
-
-internal fn Solid.has_corner(self, side: Side, plane: Plane) -> Bool {
-  @corners.any(corner => corner.side(plane) == side)
 }

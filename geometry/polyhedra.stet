@@ -4,12 +4,13 @@ part abutting, cutting, meeting
 
 import masks
 import ./bounds { Bounds }
-import ./corners { Corner, Side }
+import ./corners { Corner, Located, Side }
 import ./faces { Face }
 import ./outlines { Division, Edge, Mesh, Outline, max_packed_faces }
 import ./planes { Plane, PlaneError, Point }
 import ./regions { Region, Relation }
 import ./segments { Segment }
+import ./trimming { Polygon, Remainder, has_corner, piece_below }
 
 // The points that are on or below all of its planes. It's always bounded, and has some volume.
 // Each plane carries one face, and no corner is listed twice.
@@ -48,15 +49,15 @@ const cone_edges = [
 // The solid that's on or below all of the planes, so their normals point out of it. They may come
 // in any order, and any that repeat or add nothing are left out.
 pub fn Solid.new(planes: [Plane]) -> Solid fails SolidError {
-  var solid = endless_cone(planes)
+  var mesh = endless_cone(planes)
   for plane in planes {
-    sides = solid.sides(plane)
+    sides = mesh.corners.map(corner => corner.side(plane))
     if not sides.has(:below) { fail :no_volume }
-    if sides.has(:above) { solid = solid.piece_below(plane, sides) }
+    if sides.has(:above) { mesh = piece_below(mesh, plane, sides) }
   }
 
-  if solid.sides(Plane.horizon()).has(:on) { fail :unbounded }
-  solid
+  if has_corner(mesh.corners, :on, Plane.horizon()) { fail :unbounded }
+  finish_located(mesh)
 }
 
 // The region below three of the planes that meet in a point. A solid is carved from this and not
@@ -64,7 +65,7 @@ pub fn Solid.new(planes: [Plane]) -> Solid fails SolidError {
 //
 // If no three meet, the solid runs along some direction forever. The planes of the axes then fill
 // in, and only take away one end of it, so it's still unbounded and still has volume if it had any.
-fn endless_cone(planes: [Plane]) -> Solid {
+fn endless_cone(planes: [Plane]) -> Mesh<Located> {
   axes = Plane.axes()
   candidates = planes + axes
   p = candidates[0]
@@ -114,23 +115,26 @@ pub fn Solid.box(low: Point, high: Point) -> Solid fails PlaneError | SolidError
     if low[axis] >= high[axis] { fail SolidError.no_volume }
   }
 
-  assemble(planes, box_corners, box_edges)
+  finish_located(assemble(planes, box_corners, box_edges))
 }
 
-fn assemble(take planes: List<Plane>, meetings: [(Int, Int, Int)], edges: [Edge]) -> Solid {
-  corners = meetings.map(((p, q, r)) => Corner.ordered(planes[p], planes[q], planes[r]))
-  finish(Mesh { outline: Outline(edges, planes.size), planes, corners })
+fn assemble(take planes: List<Plane>, meetings: [(Int, Int, Int)], edges: [Edge]) -> Mesh<Located> {
+  corners = meetings.map(((p, q, r)) => Corner.ordered(planes[p], planes[q], planes[r]).located())
+  Mesh { outline: Outline(edges, planes.size), planes, corners }
 }
 
-fn finish(take mesh: Mesh<Corner>) -> Solid {
-  Mesh { planes, corners, outline } = take mesh
-  Solid { bounds: bounds_around(corners), tags: Tags(planes), planes, corners, outline }
-}
-
-fn bounds_around(corners: [Corner]) -> Bounds {
+fn finish_located(take mesh: Mesh<Located>) -> Solid {
   var bounds = Bounds {}
-  for corner in corners { bounds.include_point(corner.approximate_position()) }
-  bounds.with_margin()
+  for point in mesh.corners { bounds.include_point(point.location.approximate_position()) }
+
+  corners = mesh.corners.map(point => point.corner)
+  finish(Mesh { planes: mesh.planes, corners, outline: mesh.outline }, bounds)
+}
+
+// `bounds` holds the corners' approximate positions.
+inline fn finish(take mesh: Mesh<Corner>, bounds: Bounds) -> Solid {
+  Mesh { planes, corners, outline } = take mesh
+  Solid { bounds: bounds.with_margin(), tags: Tags(planes), planes, corners, outline }
 }
 
 // One face for each plane, in the same order.
@@ -142,8 +146,4 @@ pub fn Solid.face(self, index: Int) -> Face {
 
   (corners, borders) = @outline.ring(index, @planes, @corners)
   Face(@planes[index], corners, borders)
-}
-
-fn Solid.segment(self, edge: Edge) -> Segment {
-  Segment(@corners[edge.start], @corners[edge.end], @planes[edge.left], @planes[edge.right])
 }

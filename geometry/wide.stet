@@ -17,6 +17,14 @@ pub data Wide { high: Int, middle: Int, low: Int }
 
 pub spec fn Wide.value(self) -> Int { (@high * (1 << 64) + @middle) * (1 << 64) + @low }
 
+pub inline fn Wide.from(number: i128) -> Wide {
+  require -(1 << 126) <= number <= 1 << 126
+  claim result.value() == number
+
+  (middle, low) = split(number)
+  Wide { high: 0, middle, low }
+}
+
 // The number of words, not counting leading zeros.
 pub fn Wide.words(self) -> u8 {
   if @high != 0 { 3 } else if @middle != 0 { 2 } else { 1 }

@@ -1,0 +1,120 @@
+// Trims a solid by one plane after another. What's left may shrink to a face, a segment or a point,
+// and those are kept exactly too. So no number here is wider than in a cut.
+
+import ./corners { Corner, Located, Side }
+import ./outlines { Division, Edge, Mesh }
+import ./planes { Plane }
+
+// A Region that's still being trimmed, so its corners keep their determinants.
+pub type Remainder = empty | point(Located) | segment(Line) | face(Polygon) | solid(Mesh<Located>)
+
+// It lies where `left` meets `right`, and points along the cross product of their normals.
+pub data Line { start: Located, end: Located, left: Plane, right: Plane }
+
+// This is laid out as a Face is.
+pub data Polygon { plane: Plane, corners: List<Located>, borders: List<Plane> }
+
+// Keeps the part that's on or below the plane.
+pub fn Remainder.trim(edit self, plane: Plane) {
+  if not @reaches_above(plane) { return }
+
+  self = match self {
+    :empty | :point(_) => :empty
+    :segment(line) => line.trimmed(plane)
+    :face(polygon) => polygon.trimmed(plane)
+    :solid(mesh) => trimmed_solid(mesh, plane)
+  }
+}
+
+fn Remainder.reaches_above(self, plane: Plane) -> Bool {
+  match self {
+    :empty => false
+    :point(corner) => corner.side(plane) is :above
+    :segment(line) => line.start.side(plane) is :above or line.end.side(plane) is :above
+    :face(polygon) => has_corner(polygon.corners, :above, plane)
+    :solid(mesh) => has_corner(mesh.corners, :above, plane)
+  }
+}
+
+pub fn has_corner(corners: [Located], side: Side, plane: Plane) -> Bool {
+  corners.any(corner => corner.side(plane) == side)
+}
+
+// Half of a cut, by a plane that has corners on both sides.
+pub fn piece_below(mesh: Mesh<Located>, plane: Plane, sides: [Side]) -> Mesh<Located> {
+  var crossings = List<Located>()
+  mesh.outline.each_crossing(sides, (left, right) => {
+    crossings.push(Corner.ordered(mesh.planes[left], mesh.planes[right], plane).located())
+  })
+
+  cut = Division { planes: mesh.planes, corners: mesh.corners, sides, crossings }
+  mesh.outline.piece(:below, plane, cut)
+}
+
+// The solid has to reach above the plane, and have no face on it.
+fn trimmed_solid(mesh: Mesh<Located>, plane: Plane) -> Remainder {
+  sides = mesh.corners.map(corner => corner.side(plane))
+  if sides.has(:below) { return :solid(piece_below(mesh, plane, sides)) }
+
+  corner = sides.find(:on) else return :empty
+  var edges = List<Edge>()
+  mesh.outline.each_edge(edge => {
+    if sides[edge.start] is :on and sides[edge.end] is :on { edges.push(edge) }
+  })
+
+  match edges {
+    [] => :point(mesh.corners[corner])
+    [edge] => {
+      (start, end) = (mesh.corners[edge.start], mesh.corners[edge.end])
+      :segment(Line { start, end, left: mesh.planes[edge.left], right: mesh.planes[edge.right] })
+    }
+    else => panic("part_within_reach finds any face that lies against a plane of the other solid")
+  }
+}
+
+// The face has to reach above the plane.
+fn Polygon.trimmed(self, plane: Plane) -> Remainder {
+  sides = @corners.map(corner => corner.side(plane))
+  var corners = List<Located>(), borders = List<Plane>()
+  for at, border in @borders {
+    (start, end) = (sides[at], sides[if at + 1 < sides.size { at + 1 } else { 0 }])
+    if start is not :above {
+      corners.push(@corners[at])
+      borders.push(if start is :on and end is :above { plane } else { border })
+    }
+
+    if start.is_opposite(end) {
+      corners.push(Corner.crossing(@plane, border, plane, start).located())
+      borders.push(if start is :below { plane } else { border })
+    }
+  }
+
+  match corners {
+    [] => :empty
+    [corner] => :point(corner)
+    [first, second] => {
+      // Only an edge is left. If it closes the ring, its end was found before its start.
+      if sides[0] is :on and sides[1] is :above {
+        :segment(Line { start: second, end: first, left: @plane, right: borders[1] })
+      } else {
+        :segment(Line { start: first, end: second, left: @plane, right: borders[0] })
+      }
+    }
+    else => :face(Polygon { plane: @plane, corners, borders })
+  }
+}
+
+// The segment has to reach above the plane.
+fn Line.trimmed(self, plane: Plane) -> Remainder {
+  match (@start.side(plane), @end.side(plane)) {
+    (:below, _) => :segment(Line { ..self, end: @crossing(plane, :below) })
+    (_, :below) => :segment(Line { ..self, start: @crossing(plane, :above) })
+    (:on, _) => :point(@start)
+    (_, :on) => :point(@end)
+    (:above, :above) => :empty
+  }
+}
+
+fn Line.crossing(self, plane: Plane, start: Side) -> Located {
+  Corner.crossing(@left, @right, plane, start).located()
+}
