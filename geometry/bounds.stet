@@ -59,6 +59,10 @@ pub inline fn Bounds.is_clearly_below(self, plane: Plane) -> Bool {
   @is_clearly_above(plane.flipped())
 }
 
+pub inline fn Bounds.is_clear_of(self, plane: Plane) -> Bool {
+  @is_clearly_above(plane) | @is_clearly_below(plane)
+}
+
 pub inline fn Bounds.center(self) -> [F64; 3] {
   [(@low[0] + @high[0]) / 2.0, (@low[1] + @high[1]) / 2.0, (@low[2] + @high[2]) / 2.0]
 }

@@ -33,32 +33,12 @@ pub fn Solid.cut(self, plane: Plane) -> Cut {
   })
 
   cut = Division { planes: @planes, corners: @corners, sides, crossings }
-  below = finish(@outline.piece(:below, plane, cut), boxes[Int(Side.below)].joined(cap))
-  above = finish(@outline.piece(:above, plane.flipped(), cut), boxes[Int(Side.above)].joined(cap))
+  below =
+    finish(@outline.piece(:below, plane, cut), boxes[Int(Side.below)].joined(cap).with_margin())
+  above = finish(
+    @outline.piece(:above, plane.flipped(), cut),
+    boxes[Int(Side.above)].joined(cap).with_margin(),
+  )
   face = below.face(below.planes.size - 1)
   :split(Pieces { below, above, face })
-}
-
-// Cuts the solid by every plane, and returns all the pieces. Those below the first plane come
-// before those above it, and within each group the next plane sets the order in the same way.
-pub fn Solid.cut_all(self, planes: [Plane]) -> List<Solid> {
-  var finished = List<Solid>()
-
-  // Each piece waits with the index of the next plane to try on it.
-  var waiting: List<(Solid, Int)> = [(self, 0)]
-  while waiting.pop() is some((piece, next)) {
-    plane = planes.get(next) else {
-      finished.push(piece)
-      continue
-    }
-
-    if piece.cut(plane) is :split(pieces) {
-      waiting.push((pieces.above, next + 1))
-      waiting.push((pieces.below, next + 1))
-    } else {
-      waiting.push((piece, next + 1))
-    }
-  }
-
-  finished
 }

@@ -1,6 +1,6 @@
 // Convex solids.
 
-part abutting, cutting, meeting
+part abutting, cutting, dividing, meeting
 
 import masks
 import ./bounds { Bounds }
@@ -128,13 +128,12 @@ fn finish_located(take mesh: Mesh<Located>) -> Solid {
   for point in mesh.corners { bounds.include_point(point.location.approximate_position()) }
 
   corners = mesh.corners.map(point => point.corner)
-  finish(Mesh { planes: mesh.planes, corners, outline: mesh.outline }, bounds)
+  finish(Mesh { planes: mesh.planes, corners, outline: mesh.outline }, bounds.with_margin())
 }
 
-// `bounds` holds the corners' approximate positions.
 inline fn finish(take mesh: Mesh<Corner>, bounds: Bounds) -> Solid {
   Mesh { planes, corners, outline } = take mesh
-  Solid { bounds: bounds.with_margin(), tags: Tags(planes), planes, corners, outline }
+  Solid { bounds, tags: Tags(planes), planes, corners, outline }
 }
 
 // One face for each plane, in the same order.
