@@ -3,6 +3,10 @@
 
 part of polyhedra
 
+// With fewer planes than this left to try, a piece isn't worth handing to another thread.
+const min_shared_planes = 4
+
+// `positions` are those of the points. `sides` and `crossings` are scratch space for one cut.
 type Divider {
   points: List<Located> = [],
   positions: List<[F64; 3]> = [],
@@ -10,34 +14,82 @@ type Divider {
   crossings: List<u32> = [],
 }
 
-// `next` is the index of the next plane to try, and the piece's corners are among the first
+data Part { mesh: Mesh<u32>, bounds: Bounds }
+
+// `next` is the index of the next plane to try, and the part's corners are among the first
 // `point_count`.
-data Waiting { piece: Mesh<u32>, next: Int, point_count: Size }
+data Waiting { part: Part, next: Int, point_count: Size }
 
 // Cuts the solid by every plane, and returns all the pieces. Those below the first plane come
 // before those above it, and within each group the next plane sets the order in the same way.
 pub fn Solid.cut_all(self, planes: [Plane]) -> List<Solid> {
-  var divider = Divider {}, finished = List<Solid>()
-  indexes = @corners.map(corner => divider.add(corner))
-  whole = Mesh { planes: @planes, corners: indexes, outline: @outline }
+  var divider = Divider {}
+  corners = @corners.map(corner => divider.add(corner))
+  var parts: List<Part> = [
+    Part { mesh: Mesh { planes: @planes, corners, outline: @outline }, bounds: @bounds },
+  ]
 
-  var waiting: List<Waiting> = [Waiting { piece: whole, next: 0, point_count: indexes.size }]
-  while waiting.pop() is some(job) {
-    divider.truncate(job.point_count)
-    var piece = job.piece, bounds = divider.bounds(piece)
-    for at in job.next..planes.size {
-      if bounds.is_clear_of(planes[at]) or not divider.splits(piece, planes[at]) { continue }
-
-      (below, above) = divider.split(piece, planes[at])
-      waiting.push(Waiting { piece: above, next: at + 1, point_count: divider.points.size })
-      (piece, bounds) = (below, divider.bounds(below))
+  // The first planes are taken in turn, until there are enough parts to share the rest out evenly.
+  for at, plane in planes {
+    left = planes.size - at
+    if left >= min_shared_planes and parts.size >= 2 * left {
+      groups = parallel.map(parts, part => divider.pieces_of(part, planes[at..]))
+      return joined(groups)
     }
 
-    corners = piece.corners.map(index => divider.points[index].corner)
-    finished.push(finish(Mesh { planes: piece.planes, corners, outline: piece.outline }, bounds))
+    parts = divider.cut_each(parts, plane)
   }
 
-  finished
+  var pieces = List<Solid>()
+  pieces.reserve_exact(parts.size)
+  for part in take parts { pieces.push(divider.finish(part)) }
+  pieces
+}
+
+fn joined(take groups: List<List<Solid>>) -> List<Solid> {
+  var pieces = List<Solid>()
+  pieces.reserve_exact(groups.sum(group => group.size))
+  for group in take groups { pieces.append(group) }
+  pieces
+}
+
+fn Divider.cut_each(edit self, take parts: List<Part>, plane: Plane) -> List<Part> {
+  var next = List<Part>()
+  next.reserve(2 * parts.size)
+  for part in take parts {
+    next.push(part)
+    if @cut(edit next[next.size - 1], plane) is some(above) { next.push(above) }
+  }
+
+  next
+}
+
+// This goes depth first with a divider of its own, which only holds the corners still needed.
+fn Divider.pieces_of(self, whole: Part, planes: [Plane]) -> List<Solid> {
+  var divider = Divider {}, pieces = List<Solid>(), start = copy whole
+  divider.points.reserve(start.mesh.corners.size + 32)
+  divider.positions.reserve(start.mesh.corners.size + 32)
+  for at, edit index in start.mesh.corners {
+    divider.points.push(@points[index])
+    divider.positions.push(@positions[index])
+    index = u32(at)
+  }
+
+  var waiting: List<Waiting> = [Waiting { part: start, next: 0, point_count: divider.points.size }]
+  while waiting.pop() is some(job) {
+    divider.points.truncate(job.point_count)
+    divider.positions.truncate(job.point_count)
+
+    var part = job.part
+    for at in job.next..planes.size {
+      above = divider.cut(edit part, planes[at]) else continue
+      waiting.push(Waiting { part: above, next: at + 1, point_count: divider.points.size })
+    }
+
+    pieces.push(divider.finish(part))
+  }
+
+  pieces
 }
 
 fn Divider.add(edit self, corner: Corner) -> u32 {
@@ -47,40 +99,36 @@ fn Divider.add(edit self, corner: Corner) -> u32 {
   u32(@points.size - 1)
 }
 
-fn Divider.truncate(edit self, count: Size) {
-  @points.truncate(count)
-  @positions.truncate(count)
-}
+// If the plane splits the part, this leaves the half below it, and returns the half above.
+inline fn Divider.cut(edit self, edit part: Part, plane: Plane) -> Part? {
+  if part.bounds.is_clear_of(plane) { return none }
 
-// Whether the piece has corners on both sides. If so, `sides` is ready for `split`.
-fn Divider.splits(edit self, piece: Mesh<u32>, plane: Plane) -> Bool {
   @sides.clear()
-  var seen = [false; 3]
-  for index in piece.corners {
-    side = @points[index].side(plane)
-    @sides.push(side)
-    seen[Int(side)] = true
-  }
-
-  seen[Int(Side.below)] and seen[Int(Side.above)]
+  for index in part.mesh.corners { @sides.push(@points[index].side(plane)) }
+  if @sides.has(:below) and @sides.has(:above) { @split(edit part, plane) } else { none }
 }
 
-fn Divider.split(edit self, piece: Mesh<u32>, plane: Plane) -> (Mesh<u32>, Mesh<u32>) {
+fn Divider.split(edit self, edit part: Part, plane: Plane) -> Part {
+  (mesh, sides) = (part.mesh, @sides.take())
   @crossings.clear()
-  sides = @sides.take()
-  piece.outline.each_crossing(sides, (left, right) => {
-    @crossings.push(@add(Corner.ordered(piece.planes[left], piece.planes[right], plane)))
+  mesh.outline.each_crossing(sides, (left, right) => {
+    @crossings.push(@add(Corner.ordered(mesh.planes[left], mesh.planes[right], plane)))
   })
 
-  cut = Division { planes: piece.planes, corners: piece.corners, sides, crossings: @crossings }
-  pieces =
-    (piece.outline.piece(:below, plane, cut), piece.outline.piece(:above, plane.flipped(), cut))
+  cut = Division { planes: mesh.planes, corners: mesh.corners, sides, crossings: @crossings }
+  above = @part(mesh.outline.piece(:above, plane.flipped(), cut))
+  part = @part(mesh.outline.piece(:below, plane, cut))
   @sides = sides
-  pieces
+  above
 }
 
-fn Divider.bounds(self, piece: Mesh<u32>) -> Bounds {
+inline fn Divider.part(self, take mesh: Mesh<u32>) -> Part {
   var bounds = Bounds {}
-  for index in piece.corners { bounds.include_point(@positions[index]) }
-  bounds.with_margin()
+  for index in mesh.corners { bounds.include_point(@positions[index]) }
+  Part { mesh, bounds: bounds.with_margin() }
+}
+
+fn Divider.finish(self, take part: Part) -> Solid {
+  corners = part.mesh.corners.map(index => @points[index].corner)
+  finish(Mesh { planes: part.mesh.planes, corners, outline: part.mesh.outline }, part.bounds)
 }

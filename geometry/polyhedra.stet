@@ -3,6 +3,7 @@
 part abutting, cutting, dividing, meeting
 
 import masks
+import parallel
 import ./bounds { Bounds }
 import ./corners { Corner, Located, Side }
 import ./faces { Face }
