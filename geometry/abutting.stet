@@ -8,7 +8,8 @@
 
 part of polyhedra
 
-// A hash of each of a solid's planes, which is the same for a plane and its flip.
+// A hash of each of a solid's planes. A plane's tag and its flip's differ in just the lowest bit.
+// Tags only suggest which planes to compare, so it's merely slower if two are the same by chance.
 type Tags { of_planes: [u16; 16] = [0; 16] }
 
 // `corners` has a bit for each corner that's shared, and `faces` for each face that's against the
@@ -24,38 +25,64 @@ fn Tags.new(planes: [Plane]) -> Tags {
       +% plane.b *% 0x42b2_ae3d_27d4_eb4f
       +% plane.c *% 0x1656_67b1_9e37_79f9
       +% plane.d *% 0x517c_c1b7_2722_0a95
-    tags.of_planes[index] = u16.wrap((sum *% sum) >> 48) | 1
+    tags.of_planes[index] = (u16.wrap((sum *% sum) >> 48) & ~1) | u16(sum < 0)
   }
 
   tags
+}
+
+// The index of the first plane that has the tag. It's past the last plane if none does.
+inline fn Tags.find(self, tag: u16) -> Int {
+  masks.first_set_bit(masks.bitmask_x16(k => @of_planes[k] == tag))
+}
+
+// A bit for each plane that seems to be among the other's, and a bit for each whose flip does.
+inline fn Tags.matches(self, other: Tags) -> (u16, u16) {
+  var nearest = [u16.max_value(); 16]
+  for index in 0..max_packed_faces {
+    tag = other.of_planes[index]
+    for k in 0..16 { nearest[k] = min(nearest[k], @of_planes[k] ^ tag) }
+  }
+
+  (masks.bitmask_x16(k => nearest[k] == 0), masks.bitmask_x16(k => nearest[k] == 1))
 }
 
 // Returns none if their planes alone don't settle it.
 inline fn Solid.abutment(self, other: Solid) -> Abutment? {
   :packed(own) = @outline else return none
   :packed(others) = other.outline else return none
+  (planes, other_planes) = (@planes[..], other.planes[..])
 
-  var corners = ~u16(0), other_corners = ~u16(0), faces = u16(0), unmatched = u16(0)
-  for at, plane in other.planes {
-    tag = other.tags.of_planes[at]
-    index = masks.first_set_bit(masks.bitmask_x16(k => @tags.of_planes[k] == tag))
-    if index >= @planes.size {
-      unmatched |= others.face_corners[at]
-    } else if @planes[index] == plane {} else if @planes[index] == plane.flipped() {
-      corners &= own.face_corners[index]
-      other_corners &= others.face_corners[at]
-      faces |= u16(1) << index
-    } else {
-      unmatched |= others.face_corners[at]
-    }
+  (same, against) = other.tags.matches(@tags)
+  all = (u64(1) << other_planes.size) - 1
+  var corners = ~u16(0), other_corners = ~u16(0), faces = 0, rest = against & all
+  if rest == 0 { return none }
+  while rest != 0 {
+    at = masks.first_set_bit(rest)
+    index = @tags.find(other.tags.of_planes[at] ^ 1)
+    if at >= other_planes.size or index >= planes.size { return none }
+    if planes[index] != other_planes[at].flipped() { return none }
+
+    corners &= own.face_corners[index]
+    other_corners &= others.face_corners[at]
+    faces |= 1 << index
+    rest = masks.clear_first_set_bit(rest)
   }
 
-  if faces == 0 or (other_corners & unmatched) != 0 { return none }
-  Abutment { corners: if other_corners == 0 { 0 } else { corners }, faces }
+  if (others.faces_at(other_corners) & ~(against | same)) != 0 { return none }
+  rest = same & all
+  while rest != 0 {
+    at = masks.first_set_bit(rest)
+    index = @tags.find(other.tags.of_planes[at])
+    if index >= planes.size or planes[index] != other_planes[at] { return none }
+    rest = masks.clear_first_set_bit(rest)
+  }
+
+  Abutment { corners: if other_corners == 0 { 0 } else { corners }, faces: u16(faces) }
 }
 
 // A segment runs the way that it does around the first face that it's on.
-inline fn Solid.shared_part(self, abutment: Abutment) -> Region {
+inline fn Solid.shared_part(self, other: Solid, abutment: Abutment) -> Region {
   Abutment { corners, faces } = abutment
   if corners == 0 { return :empty }
 
@@ -64,7 +91,11 @@ inline fn Solid.shared_part(self, abutment: Abutment) -> Region {
 
   left = masks.first_set_bit(faces)
   more_faces = masks.clear_first_set_bit(faces)
-  if more_faces == 0 { return :face(@face(left)) }
+  if more_faces == 0 {
+    // A caller that's going through a list of contacts will soon want the other's corners too.
+    for index in 0..other.corners.size { other.corners.prefetch(index) }
+    return :face(@face(left))
+  }
 
   :packed(own) = @outline else panic("only a packed solid abuts")
   (second, right) = (masks.first_set_bit(rest), masks.first_set_bit(more_faces))

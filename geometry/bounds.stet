@@ -34,12 +34,9 @@ pub inline fn Bounds.with_margin(self) -> Bounds {
 }
 
 pub inline fn Bounds.meets(self, other: Bounds) -> Bool {
-  var meets = true
-  for axis in 0..3 {
-    meets &= (@low[axis] <= other.high[axis]) & (other.low[axis] <= @high[axis])
-  }
-
-  meets
+  (@low[0] <= other.high[0] and other.low[0] <= @high[0])
+    and (@low[1] <= other.high[1] and other.low[1] <= @high[1])
+    and (@low[2] <= other.high[2] and other.low[2] <= @high[2])
 }
 
 // Whether all of the box is above the plane, by more than this sum could be rounded.

@@ -3,13 +3,24 @@
 
 part of polyhedra
 
+import hint
+
 // Whether the solids overlap, touch or stand apart.
 pub fn Solid.relation(self, other: Solid) -> Relation {
-  if not @bounds.meets(other.bounds) { return :apart }
+  if @bounds.meets(other.bounds) { @relation_nearby(other) } else { :apart }
+}
+
+// For a solid whose box is known to meet this one's.
+internal inline fn Solid.relation_nearby(self, other: Solid) -> Relation {
   if @abutment(other) is some(found) {
     return if found.corners == 0 { :apart } else { :touching }
   }
 
+  @relation_by_sides(other)
+}
+
+fn Solid.relation_by_sides(self, other: Solid) -> Relation {
+  hint.no_inline()
   if @is_clearly_apart(other) { return :apart }
   match @trimmed_by(other) {
     :empty => :apart
@@ -22,7 +33,12 @@ pub fn Solid.relation(self, other: Solid) -> Relation {
 // other is above.
 pub fn Solid.intersection(self, other: Solid) -> Region {
   if not @bounds.meets(other.bounds) { return :empty }
-  if @abutment(other) is some(found) { return @shared_part(found) }
+  if @abutment(other) is some(found) { return @shared_part(other, found) }
+  @intersection_by_sides(other)
+}
+
+fn Solid.intersection_by_sides(self, other: Solid) -> Region {
+  hint.no_inline()
   if @is_clearly_apart(other) { :empty } else { region_of(@trimmed_by(other)) }
 }
 

@@ -106,7 +106,9 @@ fn Nearby.gather(edit self, solids: [Solid], runs: Runs, tree: BoundsTree, run: 
   @indexes.clear()
   for other in @runs {
     for index in runs.starts[other]..runs.starts[other + 1] {
-      if solids[index].bounds.meets(box) { @indexes.push(index) }
+      if not solids[index].bounds.meets(box) { continue }
+      @indexes.push(index)
+      for at in 0..solids[index].planes.size by 2 { solids[index].planes.prefetch(at) }
     }
   }
 
@@ -145,7 +147,7 @@ fn Batch.add_run(edit self, solids: [Solid], nearby: Nearby, count: Int) {
       while hits != 0 {
         second = nearby.indexes[start + masks.first_set_bit(hits)]
         hits = masks.clear_first_set_bit(hits)
-        relation = solid.relation(solids[second])
+        relation = solid.relation_nearby(solids[second])
         if relation is :apart { continue }
 
         leb128.put(edit @steps, u64(2 * (second - last) + Int(relation is :overlapping)))

@@ -48,7 +48,18 @@ pub inline fn Packed.has_edge(
   right: Nibble,
 ) -> Bool {
   (forward, backward) = (pack(start, end, left, right), pack(end, start, right, left))
-  masks.bitmask_x32(k => k < 24 and ((@edges[k] == forward) | (@edges[k] == backward))) != 0
+  @edges_where(edge => (edge == forward) | (edge == backward)) != 0
+}
+
+// Has a bit for each edge that passes the test, and perhaps for those past the count.
+inline fn Packed.edges_where(self, test: fn(u16) -> Bool) -> u64 {
+  u64(masks.bitmask_x16(k => test(@edges[k])))
+    | (u64(masks.bitmask_x16(k => test(@edges[k + 8]))) << 8)
+}
+
+// Has a bit for each face that has any of these corners.
+pub inline fn Packed.faces_at(self, corners: u16) -> u16 {
+  masks.bitmask_x16(k => k < max_packed_faces and (@face_corners[k] & corners) != 0)
 }
 
 inline fn Packed.ring<C: Plain>(
@@ -58,34 +69,35 @@ inline fn Packed.ring<C: Plain>(
   corners: [C],
 ) -> (List<C>, List<Plane>) {
   index = u16(face)
-  var around = u64(masks.bitmask_x32(k => {
-    k < 24 and ((((@edges[k] >> 8) & 15) == index) | ((@edges[k] >> 12) == index))
-  }))
+  around = @edges_where(edge => (((edge >> 8) & 15) == index) | ((edge >> 12) == index))
+    & ((u64(1) << @edge_count) - 1)
 
-  around &= (u64(1) << @edge_count) - 1
+  // For each corner, the edge that leaves it with the face on its left.
+  var leaving = [u16(0); 16]
+  each_bit(around, at => {
+    edge = turned(@edges[at], face)
+    leaving[nibble(edge, 0)] = edge
+  })
 
-  // For each corner, the next corner and the face across the edge that leads there.
-  var next = [u8(0); 16], across = [u8(0); 16], count = 0
-  first = @edges[masks.first_set_bit(around)]
-  while around != 0 {
-    edge = @edges[masks.first_set_bit(around)]
-    around = masks.clear_first_set_bit(around)
-    turn = Int(nibble(edge, 2) != face)
-    next[nibble(edge, turn)] = u8(nibble(edge, 1 - turn))
-    across[nibble(edge, turn)] = u8(nibble(edge, 3 - turn))
-    count += 1
-  }
-
-  var ring = List<C>(), borders = List<Plane>(), at = nibble(first, Int(nibble(first, 2) != face))
+  count = around.count_ones()
+  var next = nibble(turned(@edges[masks.first_set_bit(around)], face), 0)
+  var ring = List<C>(), borders = List<Plane>()
   ring.reserve_exact(count)
   borders.reserve_exact(count)
   for _ in 0..count {
-    ring.push(corners[at])
-    borders.push(planes[across[at]])
-    at = next[at]
+    edge = leaving[next]
+    ring.push(corners[nibble(edge, 0)])
+    borders.push(planes[nibble(edge, 3)])
+    next = nibble(edge, 1)
   }
 
   (ring, borders)
+}
+
+// The edge, reversed if that's needed to have the face on its left.
+inline fn turned(edge: u16, face: Int) -> u16 {
+  reversed = ((edge >> 4) & 0x0f0f) | ((edge & 0x0f0f) << 4)
+  if nibble(edge, 2) == face { edge } else { reversed }
 }
 
 // Does what `listed_piece` does, for a solid that has room for one more face.
@@ -141,8 +153,8 @@ fn Packed.piece<C: Plain>(self, side: Side, cap: Plane, cut: Division<C>) -> Mes
 
 inline fn has_bit(bits: u16, at: Nibble) -> Bool { ((bits >> at) & 1) == 1 }
 
-inline fn each_bit(bits: u16, visit: fn(Int)) {
-  var rest = u64(bits)
+inline fn each_bit(bits: u64, visit: fn(Int)) {
+  var rest = bits
   while rest != 0 {
     visit(masks.first_set_bit(rest))
     rest = masks.clear_first_set_bit(rest)

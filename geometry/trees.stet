@@ -40,6 +40,7 @@ fn BoundsTree.add_subtree(edit self, boxes: [Bounds], edit leaves: [Leaf]) {
 // Moves the leaves that are on one side of the middle to the front, and returns how many they are.
 fn divide(edit leaves: [Leaf]) -> Int {
   require leaves.size >= 2
+  claim 0 < result < leaves.size
 
   // It's the spread of the centers that matters, since a stack of floors is wider than it is tall.
   var centers = Bounds {}

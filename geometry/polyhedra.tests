@@ -1,0 +1,33 @@
+fn wall_tag(x: Int) -> u16 { Tags([Plane(1, 0, 0, x)]).of_planes[0] }
+
+// Two walls, a few apart at least, whose tags say that they're the same plane or each other's flip.
+fn mistaken_walls(difference: u16) -> (Int, Int) {
+  var seen = Map<u16, Int>()
+  for x in 10..10_000 by 3 {
+    if seen.get(wall_tag(x) ^ difference) is some(earlier) { return (earlier, x) }
+    seen[wall_tag(x)] = x
+  }
+
+  panic("thousands of 16-bit tags should have a collision")
+}
+
+test "planes whose tags match by chance aren't taken for each other" {
+  (near, far) = mistaken_walls(each(0, 1))
+  (short, long) = (Solid.box([0, 0, 0], [near, 1, 1]), Solid.box([0, 0, 0], [far, 1, 1]))
+  expect long.relation(short) is :overlapping
+  expect long.relation(Solid.box([near, 0, 0], [far + 1, 1, 1])) is :overlapping
+
+  // The face that they share is only as long as the shorter one.
+  :face(shared) =
+    long.intersection(Solid.box([0, 1, 0], [near, 2, 1])) else panic("they share a face")
+  expect shared.corners.all(corner => corner.side(Plane(1, 0, 0, near)) is not :above)
+}
+
+test "a plane's tag may match a place that has no plane" {
+  x = try List.filled_by(200_000, x => x + 2).first_where(x => wall_tag(x) <= 1)
+  (long, short) = (Solid.box([0, 0, 0], [x, 1, 1]), Solid.box([0, 1, 0], [1, 2, 1]))
+  for shared in [long.intersection(short), short.intersection(long)] {
+    :face(face) = shared else panic("they share a face")
+    expect face.corners.all(corner => corner.side(Plane(1, 0, 0, 1)) is not :above)
+  }
+}
