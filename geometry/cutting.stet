@@ -15,15 +15,15 @@ pub fn Solid.cut(self, plane: Plane) -> Cut {
 
   // For each side, the box around the corners that are on it.
   var boxes = [Bounds {}; 3]
-  sides = @corners.map(corner => {
+  sides = Sides.of(@corners, corner => {
     location = corner.location()
     side = location.side(plane)
     boxes[Int(side)].include_point(location.approximate_position())
     side
   })
 
-  if not sides.has(:above) { return :all_below }
-  if not sides.has(:below) { return :all_above }
+  if not sides.has_above() { return :all_below }
+  if not sides.has_below() { return :all_above }
 
   var crossings = List<Corner>(), cap = copy boxes[Int(Side.on)]
   @outline.each_crossing(sides, (left, right) => {

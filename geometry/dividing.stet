@@ -6,11 +6,10 @@ part of polyhedra
 // With fewer planes than this left to try, a piece isn't worth handing to another thread.
 const min_shared_planes = 4
 
-// `positions` are those of the points. `sides` and `crossings` are scratch space for one cut.
+// `positions` are those of the points. `crossings` is scratch space for one cut.
 type Divider {
   points: List<Located> = [],
   positions: List<[F64; 3]> = [],
-  sides: List<Side> = [],
   crossings: List<u32> = [],
 }
 
@@ -103,13 +102,12 @@ fn Divider.add(edit self, corner: Corner) -> u32 {
 inline fn Divider.cut(edit self, edit part: Part, plane: Plane) -> Part? {
   if part.bounds.is_clear_of(plane) { return none }
 
-  @sides.clear()
-  for index in part.mesh.corners { @sides.push(@points[index].side(plane)) }
-  if @sides.has(:below) and @sides.has(:above) { @split(edit part, plane) } else { none }
+  sides = Sides.of(part.mesh.corners, index => @points[index].side(plane))
+  if sides.has_below() and sides.has_above() { @split(edit part, plane, sides) } else { none }
 }
 
-fn Divider.split(edit self, edit part: Part, plane: Plane) -> Part {
-  (mesh, sides) = (part.mesh, @sides.take())
+fn Divider.split(edit self, edit part: Part, plane: Plane, sides: Sides) -> Part {
+  mesh = part.mesh
   @crossings.clear()
   mesh.outline.each_crossing(sides, (left, right) => {
     @crossings.push(@add(Corner.ordered(mesh.planes[left], mesh.planes[right], plane)))
@@ -118,7 +116,6 @@ fn Divider.split(edit self, edit part: Part, plane: Plane) -> Part {
   cut = Division { planes: mesh.planes, corners: mesh.corners, sides, crossings: @crossings }
   above = @part(mesh.outline.piece(:above, plane.flipped(), cut))
   part = @part(mesh.outline.piece(:below, plane, cut))
-  @sides = sides
   above
 }
 

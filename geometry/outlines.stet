@@ -6,6 +6,7 @@ part packing
 import masks
 import ./corners { Side }
 import ./planes { Plane }
+import ./sides { Sides }
 
 // Most solids have few faces, and their outlines are packed.
 pub type Outline = packed(Packed) | listed(List<Edge>)
@@ -67,18 +68,22 @@ fn edges_around(face: Int, edges: [Edge]) -> List<Edge> {
 }
 
 // Visits each edge that a cut crosses, with its faces as they lie going from below to above.
-pub inline fn Outline.each_crossing(self, sides: [Side], visit: fn(u32, u32)) {
-  @each_edge(edge => {
-    start = sides[edge.start]
-    if start.is_opposite(sides[edge.end]) {
-      if start is :below { visit(edge.left, edge.right) } else { visit(edge.right, edge.left) }
+pub inline fn Outline.each_crossing(self, sides: Sides, visit: fn(Int, Int)) {
+  match self {
+    :packed(packed) => packed.each_crossing(sides, visit)
+    :listed(edges) => for edge in edges {
+      start = sides.at(edge.start)
+      if not start.is_opposite(sides.at(edge.end)) { continue }
+
+      upward = if start is :below { edge } else { edge.reversed() }
+      visit(upward.left, upward.right)
     }
-  })
+  }
 }
 
 // A solid's planes and corners, the side of a cut that each corner is on, and the new corners in
 // the order of the edges that they're on.
-pub data Division<C> { planes: [Plane], corners: [C], sides: [Side], crossings: [C] }
+pub data Division<C> { planes: [Plane], corners: [C], sides: read Sides, crossings: [C] }
 
 // Builds the piece on one side of a cut, with `cap` as its last plane.
 pub inline fn Outline.piece<C: Plain>(self, side: Side, cap: Plane, cut: Division<C>) -> Mesh<C> {
@@ -94,7 +99,7 @@ pub inline fn Outline.piece<C: Plain>(self, side: Side, cap: Plane, cut: Divisio
 type Remnant { is_kept: Bool = false, exit: u32 = 0, entry: u32 = 0, new_index: u32 = 0 }
 
 fn listed_piece<C: Plain>(old_edges: [Edge], side: Side, cap: Plane, cut: Division<C>) -> Mesh<C> {
-  sides = cut.sides
+  sides = cut.sides.list(cut.corners.size)
   var corners = List<C>()
   corners.reserve_exact(cut.crossings.size + sides.count(other => not other.is_opposite(side)))
   corners.extend(cut.crossings)

@@ -25,18 +25,16 @@ fn unpack(edge: u16) -> Edge {
 }
 
 fn Packed.new(edges: [Edge]) -> Packed {
-  var packed = Packed {}
-  for edge in edges { packed.add(edge.start, edge.end, edge.left, edge.right) }
+  var packed = Packed { edge_count: u8(edges.size) }
+  for at, edge in edges {
+    packed.edges[at] = pack(edge.start, edge.end, edge.left, edge.right)
+
+    // Each corner of a face starts just one of the edges around it.
+    packed.face_corners[edge.left] |= u16(1) << edge.start
+    packed.face_corners[edge.right] |= u16(1) << edge.end
+  }
+
   packed
-}
-
-inline fn Packed.add(edit self, start: Nibble, end: Nibble, left: Nibble, right: Nibble) {
-  @edges[@edge_count] = pack(start, end, left, right)
-  @edge_count += 1
-
-  // Each corner of a face starts just one of the edges around it.
-  @face_corners[left] |= u16(1) << start
-  @face_corners[right] |= u16(1) << end
 }
 
 // Whether an edge runs between these corners and faces, whichever way round it's stored.
@@ -96,59 +94,101 @@ inline fn Packed.ring<C: Plain>(
 
 // The edge, reversed if that's needed to have the face on its left.
 inline fn turned(edge: u16, face: Int) -> u16 {
-  reversed = ((edge >> 4) & 0x0f0f) | ((edge & 0x0f0f) << 4)
-  if nibble(edge, 2) == face { edge } else { reversed }
+  if nibble(edge, 2) == face { edge } else { reversed(edge) }
+}
+
+inline fn reversed(edge: u16) -> u16 { ((edge >> 4) & 0x0f0f) | ((edge & 0x0f0f) << 4) }
+
+// Has a bit for each edge that has an end at any of these corners.
+inline fn Packed.edges_at(self, corners: u16) -> u64 {
+  bits = u32(corners)
+  found = masks.bitmask_x32(k => {
+    k < 24 and (((bits >> (u32(@edges[k]) & 15)) | (bits >> ((u32(@edges[k]) >> 4) & 15))) & 1) != 0
+  })
+
+  found & ((u64(1) << @edge_count) - 1)
+}
+
+inline fn Packed.each_crossing(self, sides: Sides, visit: fn(Int, Int)) {
+  each_bit(@edges_at(sides.below) & @edges_at(sides.above), at => {
+    edge = @edges[at]
+    upward = if has_bit(sides.below, nibble(edge, 0)) { edge } else { reversed(edge) }
+    visit(nibble(upward, 2), nibble(upward, 3))
+  })
 }
 
 // Does what `listed_piece` does, for a solid that has room for one more face.
 fn Packed.piece<C: Plain>(self, side: Side, cap: Plane, cut: Division<C>) -> Mesh<C> {
-  var inside: u16 = 0, kept: u16 = 0, new_corner = [u8(0); 16], count = cut.crossings.size
-  for index, other in cut.sides {
-    is_kept = not other.is_opposite(side)
-    inside |= u16(other == side) << index
-    kept |= u16(is_kept) << index
-    new_corner[index] = u8(count)
-    count += Int(is_kept)
-  }
+  inside = if side is :below { cut.sides.below } else { cut.sides.above }
+  outside = (cut.sides.below | cut.sides.above) ^ inside
 
-  var corners = List<C>()
-  corners.reserve_exact(count)
-  corners.extend(cut.crossings)
-  each_bit(kept, index => corners.push(cut.corners[index]))
+  // A corner that's cut away keeps the new index 0.
+  kept = ((u64(1) << cut.corners.size) - 1) & ~u64(outside)
+  var corners = List<C>(), new_corner = [u8(0); 16]
+  corners.reserve_exact(cut.crossings.size + kept.count_ones())
+  for corner in cut.crossings { corners.push(corner) }
+  each_bit(kept, index => {
+    new_corner[index] = u8(corners.size)
+    corners.push(cut.corners[index])
+  })
 
-  var kept_faces: u16 = 0, new_face = [u8(0); 16], cap_index = 0
-  for index, face in @face_corners[..cut.planes.size] {
-    is_kept = (face & inside) != 0
-    kept_faces |= u16(is_kept) << index
-    new_face[index] = u8(cap_index)
-    cap_index += Int(is_kept)
-  }
+  kept_faces = @faces_at(inside)
+  var planes = List<Plane>(), new_face = [u8(0); 16]
+  planes.reserve_exact(kept_faces.count_ones() + 1)
+  each_bit(kept_faces, index => {
+    new_face[index] = u8(planes.size)
+    planes.push(cut.planes[index])
+  })
 
-  var planes = List<Plane>()
-  planes.reserve_exact(cap_index + 1)
-  each_bit(kept_faces, index => planes.push(cut.planes[index]))
   planes.push(cap)
-
-  var packed = Packed {}, exits = [u8(0); 16], entries = [u8(0); 16], crossing = u8(0)
-  for edge in @edges[..@edge_count] {
-    (start, end) = (nibble(edge, 0), nibble(edge, 1))
-    if not (has_bit(inside, start) | has_bit(inside, end)) { continue }
-
-    first = if has_bit(kept, start) { new_corner[start] } else { crossing }
-    last = if has_bit(kept, end) { new_corner[end] } else { crossing }
-    crossing += u8(not (has_bit(kept, start) & has_bit(kept, end)))
-    (left, right) = (new_face[nibble(edge, 2)], new_face[nibble(edge, 3)])
-    packed.add(first, last, left, right)
-
-    if not has_bit(inside, start) { (entries[left], exits[right]) = (first, first) }
-    if not has_bit(inside, end) { (exits[left], entries[right]) = (last, last) }
-  }
-
-  for face in 0..cap_index {
-    if exits[face] != entries[face] { packed.add(exits[face], entries[face], face, cap_index) }
-  }
-
+  packed = @renumbered(@edges_at(inside), @edges_at(outside), new_corner, new_face, planes.size - 1)
   Mesh { planes, corners, outline: :packed(packed) }
+}
+
+// The outline that has the `kept` edges under their new indexes, and then those around the cap. An
+// edge that's also among the `shortened` ones ends at the next of the crossings.
+inline fn Packed.renumbered(
+  self,
+  kept: u64,
+  shortened: u64,
+  new_corner: [u8; 16],
+  new_face: [u8; 16],
+  cap: Nibble,
+) -> Packed {
+  // For each face, the low half has the corners that start its edges, and the high half their ends.
+  var edges = [u16(0); 24], tips = [u32(0); 16], count = 0, crossing = 0
+  each_bit(kept, at => {
+    edge = @edges[at]
+
+    // The crossings come before the other corners, so this only replaces one that's cut away.
+    start = max(new_corner[nibble(edge, 0)], crossing)
+    end = max(new_corner[nibble(edge, 1)], crossing)
+    crossing += Int((shortened >> at) & 1)
+
+    (left, right) = (new_face[nibble(edge, 2)], new_face[nibble(edge, 3)])
+    edges[count] = pack(start, end, left, right)
+    count += 1
+
+    both = (u32(1) << start) | (u32(0x1_0000) << end)
+    tips[left] |= both
+    tips[right] |= both.rotate_left(16)
+  })
+
+  // A face that was cut has an end that no edge starts from, and a start that no edge ends at.
+  var face_corners = [u16(0); max_packed_faces], cap_corners = u16(0)
+  for face in 0..cap {
+    (starts, ends) = (u16.wrap(tips[face]), u16(tips[face] >> 16))
+    face_corners[face] = starts | ends
+    cap_corners |= starts ^ ends
+    if starts == ends { continue }
+
+    edges[count] =
+      pack((ends & ~starts).trailing_zeros(), (starts & ~ends).trailing_zeros(), face, cap)
+    count += 1
+  }
+
+  face_corners[cap] = cap_corners
+  Packed { edges, face_corners, edge_count: u8(count) }
 }
 
 inline fn has_bit(bits: u16, at: Nibble) -> Bool { ((bits >> at) & 1) == 1 }

@@ -11,6 +11,7 @@ import ./outlines { Division, Edge, Mesh, Outline, max_packed_faces }
 import ./planes { Plane, PlaneError, Point }
 import ./regions { Region, Relation }
 import ./segments { Segment }
+import ./sides { Sides }
 import ./trimming { Polygon, Remainder, has_corner, piece_below }
 
 // The points that are on or below all of its planes. It's always bounded, and has some volume.
@@ -52,9 +53,9 @@ const cone_edges = [
 pub fn Solid.new(planes: [Plane]) -> Solid fails SolidError {
   var mesh = endless_cone(planes)
   for plane in planes {
-    sides = mesh.corners.map(corner => corner.side(plane))
-    if not sides.has(:below) { fail :no_volume }
-    if sides.has(:above) { mesh = piece_below(mesh, plane, sides) }
+    sides = Sides.of(mesh.corners, corner => corner.side(plane))
+    if not sides.has_below() { fail :no_volume }
+    if sides.has_above() { mesh = piece_below(mesh, plane, sides) }
   }
 
   if has_corner(mesh.corners, :on, Plane.horizon()) { fail :unbounded }

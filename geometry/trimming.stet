@@ -4,6 +4,7 @@
 import ./corners { Corner, Located, Side }
 import ./outlines { Division, Edge, Mesh }
 import ./planes { Plane }
+import ./sides { Sides }
 
 // A Region that's still being trimmed, so its corners keep their determinants.
 pub type Remainder = empty | point(Located) | segment(Line) | face(Polygon) | solid(Mesh<Located>)
@@ -41,7 +42,7 @@ pub fn has_corner(corners: [Located], side: Side, plane: Plane) -> Bool {
 }
 
 // Half of a cut, by a plane that has corners on both sides.
-pub fn piece_below(mesh: Mesh<Located>, plane: Plane, sides: [Side]) -> Mesh<Located> {
+pub fn piece_below(mesh: Mesh<Located>, plane: Plane, sides: Sides) -> Mesh<Located> {
   var crossings = List<Located>()
   mesh.outline.each_crossing(sides, (left, right) => {
     crossings.push(Corner.ordered(mesh.planes[left], mesh.planes[right], plane).located())
@@ -53,9 +54,10 @@ pub fn piece_below(mesh: Mesh<Located>, plane: Plane, sides: [Side]) -> Mesh<Loc
 
 // The solid has to reach above the plane, and have no face on it.
 fn trimmed_solid(mesh: Mesh<Located>, plane: Plane) -> Remainder {
-  sides = mesh.corners.map(corner => corner.side(plane))
-  if sides.has(:below) { return :solid(piece_below(mesh, plane, sides)) }
+  found = Sides.of(mesh.corners, corner => corner.side(plane))
+  if found.has_below() { return :solid(piece_below(mesh, plane, found)) }
 
+  sides = found.list(mesh.corners.size)
   corner = sides.find(:on) else return :empty
   var edges = List<Edge>()
   mesh.outline.each_edge(edge => {
