@@ -10,7 +10,7 @@ import ./wide { Wide, expand, minor, word_base }
 // An approximate coordinate is off by less than this fraction of itself.
 pub const position_error = 1e-14
 
-const max_narrow = 1 << 30
+const max_narrow = 1 << 20
 
 pub type Side = below | on | above
 
@@ -52,27 +52,29 @@ internal fn Corner.ordered(p: Plane, q: Plane, r: Plane) -> Corner {
   Corner { planes: [p, q, r] }
 }
 
-internal inline fn Corner.location(self) -> Location {
-  claim result.is_of(@planes[0], @planes[1], @planes[2])
-
+// Calls `use` with the corner's determinants. It's compiled once for each width, so that the narrow
+// one does nothing with the words that are known to be zero.
+internal inline fn Corner.with_location<T>(self, use: fn(Location) -> T) -> T {
   (p, q, r) = (@planes[0], @planes[1], @planes[2])
   if is_narrow(p) and is_narrow(q) and is_narrow(r) {
-    narrow_location(p, q, r)
+    use(narrow_location(p, q, r))
   } else {
-    wide_location(self)
+    use(wide_location(self))
   }
 }
 
-internal fn Corner.located(self) -> Located { Located { corner: self, location: @location() } }
+internal fn Corner.located(self) -> Located {
+  @with_location(location => Located { corner: self, location })
+}
 
-// Whether the normal has up to about nine digits, as nearly all do. `d` may have any size.
+// Whether the normal has up to six digits, as most do. `d` may have any size.
 inline fn is_narrow(plane: Plane) -> Bool {
   -max_narrow <= plane.a <= max_narrow
     and -max_narrow <= plane.b <= max_narrow
     and -max_narrow <= plane.c <= max_narrow
 }
 
-// The cross products of narrow normals fit in one word, and the determinants in two.
+// The cross products of narrow normals fit in one word, as does w, and x, y and z fit in two.
 inline fn narrow_location(p: Plane, q: Plane, r: Plane) -> Location {
   require is_narrow(p), is_narrow(q), is_narrow(r)
   claim result.is_of(p, q, r)
@@ -82,7 +84,7 @@ inline fn narrow_location(p: Plane, q: Plane, r: Plane) -> Location {
     x: Wide.from(i128(p.d) * qr.0 + i128(q.d) * rp.0 + i128(r.d) * pq.0),
     y: Wide.from(i128(p.d) * qr.1 + i128(q.d) * rp.1 + i128(r.d) * pq.1),
     z: Wide.from(i128(p.d) * qr.2 + i128(q.d) * rp.2 + i128(r.d) * pq.2),
-    w: Wide.from(i128(p.a) * qr.0 + i128(p.b) * qr.1 + i128(p.c) * qr.2),
+    w: Wide { high: 0, middle: 0, low: p.a * qr.0 + p.b * qr.1 + p.c * qr.2 },
     words: 2,
   }
 }
@@ -109,7 +111,7 @@ fn wide_location(corner: Corner) -> Location {
   y = expand([p.a, p.d, p.c], [dc, ac, ad])
   z = expand([p.a, p.b, p.d], [bd, ad, ab])
   w = expand([p.a, p.b, p.c], [bc, ac, ab])
-  Location { x, y, z, w, words: 3 }
+  Location { x, y, z, w, words: if (x.high | y.high | z.high | w.high) == 0 { 2 } else { 3 } }
 }
 
 // Where a plane crosses an edge, which runs from the side `start` of it to the opposite side. The
@@ -127,7 +129,7 @@ internal fn Corner.crossing(left: Plane, right: Plane, plane: Plane, start: Side
 pub fn Corner.side(self, plane: Plane) -> Side {
   claim result == side_at(@height(plane))
 
-  @location().side(plane)
+  @with_location(location => location.side(plane))
 }
 
 internal inline fn Located.side(self, plane: Plane) -> Side { @location.side(plane) }
@@ -147,12 +149,14 @@ internal inline fn Location.side(self, plane: Plane) -> Side {
   var sum: i128 = 0
   if @words >= 3 {
     sum = weigh(plane, @x.high, @y.high, @z.high, @w.high)
-    if sum.abs() > doubt { return side_of(sum) }
+    if sum > doubt { return :above }
+    if sum < -doubt { return :below }
   }
 
   if @words >= 2 {
     sum = sum * word_base + weigh(plane, @x.middle, @y.middle, @z.middle, @w.middle)
-    if sum.abs() > doubt { return side_of(sum) }
+    if sum > doubt { return :above }
+    if sum < -doubt { return :below }
   }
 
   side_of(sum * word_base + weigh(plane, @x.low, @y.low, @z.low, @w.low))
@@ -160,16 +164,23 @@ internal inline fn Location.side(self, plane: Plane) -> Side {
 
 // Whether two corners are the same point, even if they're made of different planes.
 pub fn Corner.is_at(self, other: Corner) -> Bool {
-  location = @location()
-  other.planes.all(plane => location.side(plane) is :on)
+  @with_location(location => other.planes.all(plane => location.side(plane) is :on))
 }
 
 // The corner's x, y and z to 14 digits, for drawing it. To compare corners, use `side` or `is_at`.
-pub fn Corner.approximate_position(self) -> [F64; 3] { @location().approximate_position() }
+pub fn Corner.approximate_position(self) -> [F64; 3] {
+  @with_location(location => location.approximate_position())
+}
 
 internal inline fn Location.approximate_position(self) -> [F64; 3] {
   w = @w.to_float()
   [@x.to_float() / w, @y.to_float() / w, @z.to_float() / w]
+}
+
+// This has one more rounding than `approximate_position`, and is still within `position_error`.
+internal inline fn Location.quick_position(self) -> [F64; 3] {
+  scale = 1.0 / @w.to_float()
+  [@x.to_float() * scale, @y.to_float() * scale, @z.to_float() * scale]
 }
 
 fn side_of(sum: i128) -> Side {

@@ -15,20 +15,20 @@ pub fn Solid.cut(self, plane: Plane) -> Cut {
 
   // For each side, the box around the corners that are on it.
   var boxes = [Bounds {}; 3]
-  sides = Sides.of(@corners, corner => {
-    location = corner.location()
+  sides = Sides.of(@corners, corner => corner.with_location(location => {
     side = location.side(plane)
-    boxes[Int(side)].include_point(location.approximate_position())
+    boxes[Int(side)].include_point(location.quick_position())
     side
-  })
+  }))
 
   if not sides.has_above() { return :all_below }
   if not sides.has_below() { return :all_above }
 
   var crossings = List<Corner>(), cap = copy boxes[Int(Side.on)]
+  crossings.reserve(8)
   @outline.each_crossing(sides, (left, right) => {
     corner = Corner.ordered(@planes[left], @planes[right], plane)
-    cap.include_point(corner.location().approximate_position())
+    cap.include_point(corner.with_location(location => location.quick_position()))
     crossings.push(corner)
   })
 

@@ -94,7 +94,7 @@ fn Divider.pieces_of(self, whole: Part, planes: [Plane]) -> List<Solid> {
 fn Divider.add(edit self, corner: Corner) -> u32 {
   point = corner.located()
   @points.push(point)
-  @positions.push(point.location.approximate_position())
+  @positions.push(point.location.quick_position())
   u32(@points.size - 1)
 }
 

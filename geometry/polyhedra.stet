@@ -127,7 +127,7 @@ fn assemble(take planes: List<Plane>, meetings: [(Int, Int, Int)], edges: [Edge]
 
 fn finish_located(take mesh: Mesh<Located>) -> Solid {
   var bounds = Bounds {}
-  for point in mesh.corners { bounds.include_point(point.location.approximate_position()) }
+  for point in mesh.corners { bounds.include_point(point.location.quick_position()) }
 
   corners = mesh.corners.map(point => point.corner)
   finish(Mesh { planes: mesh.planes, corners, outline: mesh.outline }, bounds.with_margin())

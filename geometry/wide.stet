@@ -31,9 +31,10 @@ pub fn Wide.words(self) -> u8 {
 }
 
 // Each word cancels at most about half of those before it, so this is off by only a few roundings.
-pub fn Wide.to_float(self) -> F64 {
+pub inline fn Wide.to_float(self) -> F64 {
   base = 18_446_744_073_709_551_616.0
-  (F64(@high) * base + F64(@middle)) * base + F64(@low)
+  if @high != 0 { return (F64(@high) * base + F64(@middle)) * base + F64(@low) }
+  F64(@middle) * base + F64(@low)
 }
 
 pub fn minor(a: Coefficient, b: Coefficient, c: Coefficient, d: Coefficient) -> Minor {
