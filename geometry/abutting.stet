@@ -8,44 +8,9 @@
 
 part of polyhedra
 
-// A hash of each of a solid's planes. A plane's tag and its flip's differ in just the lowest bit.
-// Tags only suggest which planes to compare, so it's merely slower if two are the same by chance.
-type Tags { of_planes: [u16; 16] = [0; 16] }
-
 // `corners` has a bit for each corner that's shared, and `faces` for each face that's against the
 // other solid. They're the first solid's.
 data Abutment { corners: u16, faces: u16 }
-
-fn Tags.new(planes: [Plane]) -> Tags {
-  var tags = Tags {}
-  if planes.size > max_packed_faces { return tags }
-
-  for index, plane in planes {
-    sum = plane.a *% 0x1e37_79b9_7f4a_7c15
-      +% plane.b *% 0x42b2_ae3d_27d4_eb4f
-      +% plane.c *% 0x1656_67b1_9e37_79f9
-      +% plane.d *% 0x517c_c1b7_2722_0a95
-    tags.of_planes[index] = (u16.wrap((sum *% sum) >> 48) & ~1) | u16(sum < 0)
-  }
-
-  tags
-}
-
-// The index of the first plane that has the tag. It's past the last plane if none does.
-inline fn Tags.find(self, tag: u16) -> Int {
-  masks.first_set_bit(masks.bitmask_x16(k => @of_planes[k] == tag))
-}
-
-// A bit for each plane that seems to be among the other's, and a bit for each whose flip does.
-inline fn Tags.matches(self, other: Tags) -> (u16, u16) {
-  var nearest = [u16.max_value(); 16]
-  for index in 0..max_packed_faces {
-    tag = other.of_planes[index]
-    for k in 0..16 { nearest[k] = min(nearest[k], @of_planes[k] ^ tag) }
-  }
-
-  (masks.bitmask_x16(k => nearest[k] == 0), masks.bitmask_x16(k => nearest[k] == 1))
-}
 
 // Returns none if their planes alone don't settle it.
 inline fn Solid.abutment(self, other: Solid) -> Abutment? {
@@ -53,13 +18,13 @@ inline fn Solid.abutment(self, other: Solid) -> Abutment? {
   :packed(others) = other.outline else return none
   (planes, other_planes) = (@planes[..], other.planes[..])
 
-  (same, against) = other.tags.matches(@tags)
+  (same, against) = others.tags.matches(own.tags)
   all = (u64(1) << other_planes.size) - 1
   var corners = ~u16(0), other_corners = ~u16(0), faces = 0, rest = against & all
   if rest == 0 { return none }
   while rest != 0 {
     at = masks.first_set_bit(rest)
-    index = @tags.find(other.tags.of_planes[at] ^ 1)
+    index = own.tags.find(others.tags.of_planes[at] ^ 1)
     if at >= other_planes.size or index >= planes.size { return none }
     if planes[index] != other_planes[at].flipped() { return none }
 
@@ -73,7 +38,7 @@ inline fn Solid.abutment(self, other: Solid) -> Abutment? {
   rest = same & all
   while rest != 0 {
     at = masks.first_set_bit(rest)
-    index = @tags.find(other.tags.of_planes[at])
+    index = own.tags.find(others.tags.of_planes[at])
     if index >= planes.size or planes[index] != other_planes[at] { return none }
     rest = masks.clear_first_set_bit(rest)
   }

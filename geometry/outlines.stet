@@ -7,6 +7,7 @@ import masks
 import ./corners { Side }
 import ./planes { Plane }
 import ./sides { Sides }
+import ./tags { Tags, tag_of }
 
 // Most solids have few faces, and their outlines are packed.
 pub type Outline = packed(Packed) | listed(List<Edge>)
@@ -24,8 +25,8 @@ pub fn Edge.new(start: u32, end: u32, left: u32, right: u32) -> Edge {
 
 fn Edge.reversed(self) -> Edge { Edge(@end, @start, @right, @left) }
 
-pub fn Outline.new(take edges: List<Edge>, face_count: Size) -> Outline {
-  if face_count <= max_packed_faces { :packed(Packed(edges)) } else { :listed(edges) }
+pub fn Outline.new(take edges: List<Edge>, planes: [Plane]) -> Outline {
+  if planes.size <= max_packed_faces { :packed(Packed(edges, planes)) } else { :listed(edges) }
 }
 
 pub inline fn Outline.each_edge(self, visit: fn(Edge)) {
@@ -142,7 +143,7 @@ fn listed_piece<C: Plain>(old_edges: [Edge], side: Side, cap: Plane, cut: Divisi
 
   close_faces(edit edges, remnants, u32(planes.size))
   planes.push(cap)
-  Mesh { outline: Outline(edges, planes.size), planes, corners }
+  Mesh { outline: Outline(edges, planes), planes, corners }
 }
 
 // Renumbers the edges' faces, and adds the edges that go around the cap.

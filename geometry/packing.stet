@@ -3,7 +3,7 @@
 
 part of outlines
 
-pub const max_packed_faces = 10
+const max_packed_faces = 10
 
 type Nibble = Int where 0 <= it < 16
 
@@ -11,6 +11,7 @@ type Nibble = Int where 0 <= it < 16
 pub type Packed {
   edges: [u16; 24] = [0; 24],
   pub readonly face_corners: [u16; max_packed_faces] = [0; max_packed_faces],
+  pub readonly tags: Tags = Tags {},
   edge_count: u8 = 0,
 }
 
@@ -24,8 +25,9 @@ fn unpack(edge: u16) -> Edge {
   Edge(u32(nibble(edge, 0)), u32(nibble(edge, 1)), u32(nibble(edge, 2)), u32(nibble(edge, 3)))
 }
 
-fn Packed.new(edges: [Edge]) -> Packed {
+fn Packed.new(edges: [Edge], planes: [Plane]) -> Packed {
   var packed = Packed { edge_count: u8(edges.size) }
+  for at, plane in planes { packed.tags.of_planes[at] = tag_of(plane) }
   for at, edge in edges {
     packed.edges[at] = pack(edge.start, edge.end, edge.left, edge.right)
 
@@ -124,41 +126,50 @@ fn Packed.piece<C: Plain>(self, side: Side, cap: Plane, cut: Division<C>) -> Mes
 
   // A corner that's cut away keeps the new index 0.
   kept = ((u64(1) << cut.corners.size) - 1) & ~u64(outside)
-  var corners = List<C>(), new_corner = [u8(0); 16]
-  corners.reserve_exact(cut.crossings.size + kept.count_ones())
-  for corner in cut.crossings { corners.push(corner) }
+  var new_corner = [u8(0); 16], corner_count = cut.crossings.size
   each_bit(kept, index => {
-    new_corner[index] = u8(corners.size)
-    corners.push(cut.corners[index])
+    new_corner[index] = u8(corner_count)
+    corner_count += 1
   })
 
   kept_faces = @faces_at(inside)
-  var planes = List<Plane>(), new_face = [u8(0); 16]
-  planes.reserve_exact(kept_faces.count_ones() + 1)
+  var packed = Packed {}, new_face = [u8(0); 16], cap_index = 0
   each_bit(kept_faces, index => {
-    new_face[index] = u8(planes.size)
-    planes.push(cut.planes[index])
+    new_face[index] = u8(cap_index)
+    packed.tags.of_planes[cap_index] = @tags.of_planes[index]
+    cap_index += 1
   })
 
-  planes.push(cap)
-  packed = @renumbered(@edges_at(inside), @edges_at(outside), new_corner, new_face, planes.size - 1)
-  Mesh { planes, corners, outline: :packed(packed) }
+  packed.tags.of_planes[cap_index] = tag_of(cap)
+  packed.add_edges(self, @edges_at(inside), @edges_at(outside), new_corner, new_face, cap_index)
+
+  // The lists come last, so that nothing here has to wait for writes to memory that isn't cached.
+  var mesh = Mesh<C> { planes: [], corners: [], outline: :packed(packed) }
+  mesh.planes.reserve_exact(cap_index + 1)
+  each_bit(kept_faces, index => mesh.planes.push(cut.planes[index]))
+  mesh.planes.push(cap)
+
+  mesh.corners.reserve_exact(corner_count)
+  for corner in cut.crossings { mesh.corners.push(corner) }
+  each_bit(kept, index => mesh.corners.push(cut.corners[index]))
+  mesh
 }
 
-// The outline that has the `kept` edges under their new indexes, and then those around the cap. An
+// Adds the `kept` edges of the whole under their new indexes, and then those around the cap. An
 // edge that's also among the `shortened` ones ends at the next of the crossings.
-inline fn Packed.renumbered(
-  self,
+inline fn Packed.add_edges(
+  edit self,
+  whole: Packed,
   kept: u64,
   shortened: u64,
   new_corner: [u8; 16],
   new_face: [u8; 16],
   cap: Nibble,
-) -> Packed {
+) {
   // For each face, the low half has the corners that start its edges, and the high half their ends.
-  var edges = [u16(0); 24], tips = [u32(0); 16], count = 0, crossing = 0
+  var tips = [u32(0); 16], count = 0, crossing = 0
   each_bit(kept, at => {
-    edge = @edges[at]
+    edge = whole.edges[at]
 
     // The crossings come before the other corners, so this only replaces one that's cut away.
     start = max(new_corner[nibble(edge, 0)], crossing)
@@ -166,7 +177,7 @@ inline fn Packed.renumbered(
     crossing += Int((shortened >> at) & 1)
 
     (left, right) = (new_face[nibble(edge, 2)], new_face[nibble(edge, 3)])
-    edges[count] = pack(start, end, left, right)
+    @edges[count] = pack(start, end, left, right)
     count += 1
 
     both = (u32(1) << start) | (u32(0x1_0000) << end)
@@ -175,20 +186,20 @@ inline fn Packed.renumbered(
   })
 
   // A face that was cut has an end that no edge starts from, and a start that no edge ends at.
-  var face_corners = [u16(0); max_packed_faces], cap_corners = u16(0)
+  var cap_corners = u16(0)
   for face in 0..cap {
     (starts, ends) = (u16.wrap(tips[face]), u16(tips[face] >> 16))
-    face_corners[face] = starts | ends
+    @face_corners[face] = starts | ends
     cap_corners |= starts ^ ends
     if starts == ends { continue }
 
-    edges[count] =
+    @edges[count] =
       pack((ends & ~starts).trailing_zeros(), (starts & ~ends).trailing_zeros(), face, cap)
     count += 1
   }
 
-  face_corners[cap] = cap_corners
-  Packed { edges, face_corners, edge_count: u8(count) }
+  @face_corners[cap] = cap_corners
+  @edge_count = u8(count)
 }
 
 inline fn has_bit(bits: u16, at: Nibble) -> Bool { ((bits >> at) & 1) == 1 }

@@ -7,7 +7,7 @@ import parallel
 import ./bounds { Bounds }
 import ./corners { Corner, Located, Side }
 import ./faces { Face }
-import ./outlines { Division, Edge, Mesh, Outline, max_packed_faces }
+import ./outlines { Division, Edge, Mesh, Outline }
 import ./planes { Plane, PlaneError, Point }
 import ./regions { Region, Relation }
 import ./segments { Segment }
@@ -20,7 +20,6 @@ pub type Solid {
   pub readonly planes: List<Plane>,
   pub readonly corners: List<Corner>,
   outline: Outline,
-  tags: Tags,
   internal readonly bounds: Bounds,
 }
 
@@ -122,7 +121,7 @@ pub fn Solid.box(low: Point, high: Point) -> Solid fails PlaneError | SolidError
 
 fn assemble(take planes: List<Plane>, meetings: [(Int, Int, Int)], edges: [Edge]) -> Mesh<Located> {
   corners = meetings.map(((p, q, r)) => Corner.ordered(planes[p], planes[q], planes[r]).located())
-  Mesh { outline: Outline(edges, planes.size), planes, corners }
+  Mesh { outline: Outline(edges, planes), planes, corners }
 }
 
 fn finish_located(take mesh: Mesh<Located>) -> Solid {
@@ -135,7 +134,7 @@ fn finish_located(take mesh: Mesh<Located>) -> Solid {
 
 inline fn finish(take mesh: Mesh<Corner>, bounds: Bounds) -> Solid {
   Mesh { planes, corners, outline } = take mesh
-  Solid { bounds, tags: Tags(planes), planes, corners, outline }
+  Solid { bounds, planes, corners, outline }
 }
 
 // One face for each plane, in the same order.

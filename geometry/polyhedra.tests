@@ -1,4 +1,6 @@
-fn wall_tag(x: Int) -> u16 { Tags([Plane(1, 0, 0, x)]).of_planes[0] }
+import ./tags { tag_of }
+
+fn wall_tag(x: Int) -> u16 { tag_of(Plane(1, 0, 0, x)) }
 
 // Two walls, a few apart at least, whose tags say that they're the same plane or each other's flip.
 fn mistaken_walls(difference: u16) -> (Int, Int) {
