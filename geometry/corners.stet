@@ -63,7 +63,7 @@ internal inline fn Corner.with_location<T>(self, use: fn(Location) -> T) -> T {
   }
 }
 
-internal fn Corner.located(self) -> Located {
+internal inline fn Corner.located(self) -> Located {
   @with_location(location => Located { corner: self, location })
 }
 

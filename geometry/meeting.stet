@@ -22,6 +22,24 @@ internal inline fn Solid.relation_nearby(self, other: Solid) -> Relation {
 fn Solid.relation_by_sides(self, other: Solid) -> Relation {
   hint.no_inline()
   if @is_clearly_apart(other) { return :apart }
+  if @bounds.volume() <= other.bounds.volume() {
+    @relation_to_larger(other)
+  } else {
+    other.relation_to_larger(self)
+  }
+}
+
+// This is right whichever is larger, but the smaller one's corners are likelier to settle it.
+fn Solid.relation_to_larger(self, other: Solid) -> Relation {
+  corners = @located_corners()
+  if other.planes.any(plane => corners.all(corner => corner.side(plane) is :above)) {
+    return :apart
+  }
+
+  if corners.any(corner => other.planes.all(plane => corner.side(plane) is :below)) {
+    return :overlapping
+  }
+
   match @trimmed_by(other) {
     :empty => :apart
     :point(_) | :segment(_) | :face(_) => :touching
@@ -57,7 +75,7 @@ fn Solid.trimmed_by(self, other: Solid) -> Remainder {
 // A part of this solid that holds all that it shares with the other. Most neighbors are on opposite
 // sides of a face, and starting there saves cutting a solid.
 fn Solid.part_within_reach(self, other: Solid) -> Remainder {
-  others = other.corners.map(corner => corner.located())
+  others = other.located_corners()
   if @planes.find_where(plane => not has_corner(others, :below, plane)) is some(index) {
     plane = @planes[index]
     if not has_corner(others, :on, plane) { return :empty }
@@ -66,12 +84,14 @@ fn Solid.part_within_reach(self, other: Solid) -> Remainder {
     return :face(Polygon { plane, corners: corners.map(corner => corner.located()), borders })
   }
 
-  corners = @corners.map(corner => corner.located())
+  corners = @located_corners()
   barrier = other.planes.first_where(plane => not has_corner(corners, :below, plane))
   var remainder = Remainder.solid(Mesh { planes: @planes, corners, outline: @outline })
   if barrier is some(plane) { remainder.trim(plane) }
   remainder
 }
+
+fn Solid.located_corners(self) -> List<Located> { @corners.map(corner => corner.located()) }
 
 fn region_of(take remainder: Remainder) -> Region {
   match take remainder {
