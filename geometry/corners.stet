@@ -64,7 +64,13 @@ internal inline fn Corner.with_location<T>(self, use: fn(Location) -> T) -> T {
 }
 
 internal inline fn Corner.located(self) -> Located {
-  @with_location(location => Located { corner: self, location })
+  @with_location(location => Located { corner: self, location: location.shortened() })
+}
+
+// The same determinants, with a note to skip any leading words that are zero in all four.
+inline fn Location.shortened(self) -> Location {
+  is_short = @words == 2 and (@x.middle | @y.middle | @z.middle | @w.middle) == 0
+  Location { ..self, words: if is_short { 1 } else { @words } }
 }
 
 // Whether the normal has up to six digits, as most do. `d` may have any size.

@@ -75,13 +75,15 @@ fn Solid.trimmed_by(self, other: Solid) -> Remainder {
 // A part of this solid that holds all that it shares with the other. Most neighbors are on opposite
 // sides of a face, and starting there saves cutting a solid.
 fn Solid.part_within_reach(self, other: Solid) -> Remainder {
-  others = other.located_corners()
-  if @planes.find_where(plane => not has_corner(others, :below, plane)) is some(index) {
-    plane = @planes[index]
-    if not has_corner(others, :on, plane) { return :empty }
+  if @find_barrier(other) is some((index, is_touched)) {
+    if not is_touched { return :empty }
 
     (corners, borders) = @outline.ring(index, @planes, @corners)
-    return :face(Polygon { plane, corners: corners.map(corner => corner.located()), borders })
+    return :face(Polygon {
+      plane: @planes[index],
+      corners: corners.map(corner => corner.located()),
+      borders,
+    })
   }
 
   corners = @located_corners()
@@ -89,6 +91,26 @@ fn Solid.part_within_reach(self, other: Solid) -> Remainder {
   var remainder = Remainder.solid(Mesh { planes: @planes, corners, outline: @outline })
   if barrier is some(plane) { remainder.trim(plane) }
   remainder
+}
+
+// The index of the first plane that the other solid has no corner below, and whether it has one on
+// it. One corner usually rules out several planes, so they're only located as they're needed.
+fn Solid.find_barrier(self, other: Solid) -> (Int, Bool)? {
+  var seen = List<Located>()
+  seen.reserve(8)
+  for index, plane in @planes {
+    if has_corner(seen, :below, plane) { continue }
+    if other.planes.has(plane.flipped()) { return (index, true) }
+
+    has_one_below = other.corners[seen.size..].any(corner => {
+      seen.push(corner.located())
+      seen[seen.size - 1].side(plane) is :below
+    })
+
+    if not has_one_below { return (index, has_corner(seen, :on, plane)) }
+  }
+
+  none
 }
 
 fn Solid.located_corners(self) -> List<Located> { @corners.map(corner => corner.located()) }

@@ -17,23 +17,21 @@ pub data Polygon { plane: Plane, corners: List<Located>, borders: List<Plane> }
 
 // Keeps the part that's on or below the plane.
 pub fn Remainder.trim(edit self, plane: Plane) {
-  if not @reaches_above(plane) { return }
-
-  self = match self {
-    :empty | :point(_) => :empty
-    :segment(line) => line.trimmed(plane)
-    :face(polygon) => polygon.trimmed(plane)
-    :solid(mesh) => trimmed_solid(mesh, plane)
-  }
-}
-
-fn Remainder.reaches_above(self, plane: Plane) -> Bool {
   match self {
-    :empty => false
-    :point(corner) => corner.side(plane) is :above
-    :segment(line) => line.start.side(plane) is :above or line.end.side(plane) is :above
-    :face(polygon) => has_corner(polygon.corners, :above, plane)
-    :solid(mesh) => has_corner(mesh.corners, :above, plane)
+    :empty => {}
+    :point(corner) => if corner.side(plane) is :above { self = :empty }
+    :segment(line) => {
+      (start, end) = (line.start.side(plane), line.end.side(plane))
+      if start is :above or end is :above { self = line.trimmed(plane, start, end) }
+    }
+    :face(polygon) => {
+      sides = Sides.of(polygon.corners, corner => corner.side(plane))
+      if sides.has_above() { self = polygon.trimmed(plane, sides) }
+    }
+    :solid(mesh) => {
+      sides = Sides.of(mesh.corners, corner => corner.side(plane))
+      if sides.has_above() { self = trimmed_solid(mesh, plane, sides) }
+    }
   }
 }
 
@@ -53,15 +51,13 @@ pub fn piece_below(mesh: Mesh<Located>, plane: Plane, sides: Sides) -> Mesh<Loca
 }
 
 // The solid has to reach above the plane, and have no face on it.
-fn trimmed_solid(mesh: Mesh<Located>, plane: Plane) -> Remainder {
-  found = Sides.of(mesh.corners, corner => corner.side(plane))
-  if found.has_below() { return :solid(piece_below(mesh, plane, found)) }
+fn trimmed_solid(mesh: Mesh<Located>, plane: Plane, sides: Sides) -> Remainder {
+  if sides.has_below() { return :solid(piece_below(mesh, plane, sides)) }
 
-  sides = found.list(mesh.corners.size)
-  corner = sides.find(:on) else return :empty
+  corner = sides.list(mesh.corners.size).find(:on) else return :empty
   var edges = List<Edge>()
   mesh.outline.each_edge(edge => {
-    if sides[edge.start] is :on and sides[edge.end] is :on { edges.push(edge) }
+    if sides.at(edge.start) is :on and sides.at(edge.end) is :on { edges.push(edge) }
   })
 
   match edges {
@@ -75,11 +71,12 @@ fn trimmed_solid(mesh: Mesh<Located>, plane: Plane) -> Remainder {
 }
 
 // The face has to reach above the plane.
-fn Polygon.trimmed(self, plane: Plane) -> Remainder {
-  sides = @corners.map(corner => corner.side(plane))
+fn Polygon.trimmed(self, plane: Plane, sides: Sides) -> Remainder {
   var corners = List<Located>(), borders = List<Plane>()
+  corners.reserve_exact(@corners.size + 1)
+  borders.reserve_exact(@corners.size + 1)
   for at, border in @borders {
-    (start, end) = (sides[at], sides[if at + 1 < sides.size { at + 1 } else { 0 }])
+    (start, end) = (sides.at(at), sides.at(if at + 1 < @borders.size { at + 1 } else { 0 }))
     if start is not :above {
       corners.push(@corners[at])
       borders.push(if start is :on and end is :above { plane } else { border })
@@ -96,7 +93,7 @@ fn Polygon.trimmed(self, plane: Plane) -> Remainder {
     [corner] => :point(corner)
     [first, second] => {
       // Only an edge is left. If it closes the ring, its end was found before its start.
-      if sides[0] is :on and sides[1] is :above {
+      if sides.at(0) is :on and sides.at(1) is :above {
         :segment(Line { start: second, end: first, left: @plane, right: borders[1] })
       } else {
         :segment(Line { start: first, end: second, left: @plane, right: borders[0] })
@@ -107,8 +104,8 @@ fn Polygon.trimmed(self, plane: Plane) -> Remainder {
 }
 
 // The segment has to reach above the plane.
-fn Line.trimmed(self, plane: Plane) -> Remainder {
-  match (@start.side(plane), @end.side(plane)) {
+fn Line.trimmed(self, plane: Plane, start: Side, end: Side) -> Remainder {
+  match (start, end) {
     (:below, _) => :segment(Line { ..self, end: @crossing(plane, :below) })
     (_, :below) => :segment(Line { ..self, start: @crossing(plane, :above) })
     (:on, _) => :point(@start)
