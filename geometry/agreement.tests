@@ -163,3 +163,24 @@ test "solids with many faces" (seed: Int) {
   pieces = ball.divided(List.filled_by(3, _ => small_plane(edit rng)))
   expect_same_meetings(pieces + [ball, twin_boxes([0; 3], [4; 3])])
 }
+
+// Out there, a box's rounding can be far larger than the pieces, or than the gaps between them.
+test "pieces that meet or just miss, far from the origin" (seed: Int) {
+  var rng = random.new(seed)
+  reach = [530_000_000, 1 << 44, 1 << 52, 1 << 55][rng.below(4)]
+  (x, y, z) = (signed(edit rng, reach), signed(edit rng, reach), signed(edit rng, reach))
+  planes = List.filled_by(4, _ => {
+    (plane, scale) = (small_plane(edit rng), 1 + 2 * rng.below(3))
+    d = scale * (plane.d + plane.a * x + plane.b * y + plane.c * z) + signed(edit rng, 1)
+    Plane(scale * plane.a, scale * plane.b, scale * plane.c, d)
+  })
+
+  expect_same_meetings(twin_boxes([x - 2, y - 2, z - 2], [x + 2, y + 2, z + 2]).divided(planes))
+}
+
+test "enough planes that the parts are shared out among threads" (seed: Int) {
+  var rng = random.new(seed)
+  warp = Warp(edit rng)
+  planes = List.filled_by(10, _ => warp.apply(small_plane(edit rng), edit rng))
+  _ = (try twins_below(warp.planes(cube(2), edit rng))).divided(planes)
+}

@@ -18,7 +18,8 @@ internal fn Side.is_opposite(self, other: Side) -> Bool {
   (self is :below and other is :above) or (self is :above and other is :below)
 }
 
-// The point where three planes meet. That's all that it stores, since there are millions of them.
+// The point where three planes meet. They're all that it stores, since there are millions of
+// corners. Different planes can meet at the same point, so compare corners with `is_at`.
 pub type Corner { pub readonly planes: [Plane; 3] }
 
 // By Cramer's rule, a corner is at (x/w, y/w, z/w). Those four determinants come straight from the
