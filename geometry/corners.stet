@@ -3,7 +3,6 @@
 
 must not panic
 
-import hint
 import ./planes { Plane }
 import ./wide { Wide, expand, minor, word_base }
 
@@ -105,7 +104,6 @@ inline fn cross(p: Plane, q: Plane) -> (Int, Int, Int) {
 fn wide_location(corner: Corner) -> Location {
   claim result.is_of(corner.planes[0], corner.planes[1], corner.planes[2])
 
-  hint.no_inline()
   (p, q, r) = (corner.planes[0], corner.planes[1], corner.planes[2])
   ab = minor(q.a, q.b, r.a, r.b)
   ac = minor(q.a, q.c, r.a, r.c)

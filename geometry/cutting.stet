@@ -32,13 +32,12 @@ pub fn Solid.cut(self, plane: Plane) -> Cut {
     crossings.push(corner)
   })
 
+  below_box = boxes[Int(Side.below)].joined(cap).with_margin()
+  above_box = boxes[Int(Side.above)].joined(cap).with_margin()
+
   cut = Division { planes: @planes, corners: @corners, sides, crossings }
-  below =
-    finish(@outline.piece(:below, plane, cut), boxes[Int(Side.below)].joined(cap).with_margin())
-  above = finish(
-    @outline.piece(:above, plane.flipped(), cut),
-    boxes[Int(Side.above)].joined(cap).with_margin(),
-  )
+  below = finish(@outline.piece(:below, plane, cut), below_box)
+  above = finish(@outline.piece(:above, plane.flipped(), cut), above_box)
   face = below.face(below.planes.size - 1)
   :split(Pieces { below, above, face })
 }

@@ -3,8 +3,6 @@
 
 part of polyhedra
 
-import hint
-
 // Whether the solids overlap, touch or stand apart.
 pub fn Solid.relation(self, other: Solid) -> Relation {
   if @bounds.meets(other.bounds) { @relation_nearby(other) } else { :apart }
@@ -20,7 +18,6 @@ internal inline fn Solid.relation_nearby(self, other: Solid) -> Relation {
 }
 
 fn Solid.relation_by_sides(self, other: Solid) -> Relation {
-  hint.no_inline()
   if @is_clearly_apart(other) { return :apart }
   if @bounds.volume() <= other.bounds.volume() {
     @relation_to_larger(other)
@@ -56,7 +53,6 @@ pub fn Solid.intersection(self, other: Solid) -> Region {
 }
 
 fn Solid.intersection_by_sides(self, other: Solid) -> Region {
-  hint.no_inline()
   if @is_clearly_apart(other) { :empty } else { region_of(@trimmed_by(other)) }
 }
 
