@@ -22,4 +22,5 @@
 - Planes that leave no volume are refused with `:no_volume`, even if what's left is also unbounded.
 - A face's corners run counterclockwise seen from above its plane. If two solids share a face, the
   first is below it.
+- `==` on corners compares their planes, in order. Only `is_at` says whether they're the same point.
 - A solid overlaps itself, and any solid that it holds.

@@ -45,33 +45,53 @@ plane through three points can need three times their digits. It always fits if 
 beyond ±500,000, so put the origin near the site if you have sloping planes.
 
 ## How it works
-A corner is stored as three planes, along with the four 3 by 3 determinants that locate it. Each of
-those has three 64-bit words. A cut makes its new corners from the solid's planes and never from
-other corners, so the numbers don't grow. A corner's side of a fourth plane is the sign of a 4 by 4
+A corner is stored as three planes and nothing else. A cut makes its new corners from the solid's
+planes and never from other corners, so the numbers don't grow. Four 3 by 3 determinants locate a
+corner, and each has up to three 64-bit words. Its side of a fourth plane is the sign of a 4 by 4
 determinant, which is worked out from the leading word down, and only until the sign is certain.
 
-bench/main.stet took these times on one core:
+Two shortcuts save most of those tests.
+- Each solid has a box around it, in floats with a margin. That only rules out a plane or a solid
+  that's clearly apart from it, and never decides that two things touch or overlap.
+- Pieces of one building have the very same planes where they meet, so what they share is read from
+  their lists of faces and corners.
+
+It's quickest when normals have up to six digits, solids have up to ten faces, and neighbors are
+near each other in the list that `contacts` is given. `contacts` and a large `cut_all` use every
+core, and give the same answers on any number of them.
+
+bench/register.stet models a city district on a national grid. It peaks at 890 MB, and took these
+times on four cores:
+
+| Work | Time |
+|-|-|
+| Cutting 3,000 buildings into 630,000 pieces, which take about 1.2 KB each | 0.3 s |
+| Finding the 5.4 million pairs that touch. On one core it takes 0.23 s. | 0.06 s |
+| Getting what each of those pairs shares | 0.25 s |
+| Checking each of 1,000 proposals against 2,000 pieces | 0.04 s |
+
+bench/main.stet has other shapes of work:
 
 | Work | Time |
 |-|-|
 | A million cuts of one solid, with 18-digit coefficients | 0.35 s |
-| Cutting a tower into 250,000 rooms, which take about 2 KB each | 0.8 s |
-| Finding the 3.1 million pairs of those rooms that touch | 1.3 s |
+| Cutting a tower into 250,000 rooms | 0.1 s |
+| Finding the 3.1 million pairs of those rooms that touch | 0.04 s |
 | Building a solid with 10,000 faces, and listing them. This grows with the square of that number. | 1 s |
 
 ## What's proved
 - `Plane(a, b, c, d)` refuses every oversized coefficient. It accepts all others unchanged, unless
   a, b and c are all zero.
-- The arithmetic on planes and corners never overflows, and every corner holds its planes' exact
-  determinants, however many cuts led to it.
+- The arithmetic on planes and corners never overflows, and the determinants that locate a corner
+  are exactly those of its planes, however many cuts led to it.
 - `Corner.of` makes a corner whenever the determinant of the normals isn't zero. That corner is on
   its three planes, and its side of any other plane is the true one, even when the leading words
   settle it.
-- `cut` splits a solid exactly when `side` finds corners on both sides of the plane, and `side`
-  finds no corner of either piece across the plane.
 
 ## What's only tested
 These are compared with a slow model in unlimited integers, on ties and near misses of every width.
+- `cut` splits a solid exactly when it has corners on both sides of the plane, and no corner of
+  either piece is across the plane.
 - The pieces of a cut have exactly the right corners, edges and faces, their volumes add up exactly
   to the original's, and all that they share is the face of the cut.
 - A solid's own corners have their planes in the order that `side` relies on.
@@ -79,6 +99,7 @@ These are compared with a slow model in unlimited integers, on ties and near mis
 - `relation` and `intersection` are right, so touching isn't mistaken for overlapping.
 - `approximate_position` is good to 14 digits.
 
-`Plane.through`, `is_at`, `cut_all` and `contacts` are also only tested. `contacts` uses floats,
-with a margin, to skip pairs that are clearly apart, and decides all the others exactly. The indexes
-that link a solid's edges to its corners and faces are checked at run time.
+`Plane.through`, `is_at`, `cut_all` and `contacts` are also only tested, as are both shortcuts and
+the boxes' margins. geometry/plain.tests has a version without them, and the tests compare the two
+down to the order of each list. The indexes that link a solid's edges to its corners and faces are
+checked at run time.
