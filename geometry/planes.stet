@@ -1,5 +1,7 @@
 // Planes with integer coefficients. Every number enters the package here, and is checked here.
 
+part proofs/through
+
 must not panic
 
 // This is just under 2^60, so a determinant of three planes fits in three 64-bit words, and a sum
@@ -55,6 +57,16 @@ pub fn Plane.new(a: Int, b: Int, c: Int, d: Int) -> Plane fails PlaneError {
 
 // The plane through three points, in lowest terms. Seen from above it, they run counterclockwise.
 pub fn Plane.through(p: Point, q: Point, r: Point) -> Plane fails PlaneError {
+  spec normal = (twice_area(p, q, r, 1, 2), twice_area(p, q, r, 2, 0), twice_area(p, q, r, 0, 1))
+
+  claim if succeeds { result.holds(p) and result.holds(q) and result.holds(r) }
+  claim if succeeds {
+    result.a * normal.0 + result.b * normal.1 + result.c * normal.2 > 0
+  }
+
+  claim if fails :no_normal { normal == (0, 0, 0) }
+  claim if is_nearby(p) and is_nearby(q) and is_nearby(r) { succeeds == (normal != (0, 0, 0)) }
+
   (x, y, z) = (checked(p[0]), checked(p[1]), checked(p[2]))
   (ux, uy, uz) = (checked(q[0]) - x, checked(q[1]) - y, checked(q[2]) - z)
   (vx, vy, vz) = (checked(r[0]) - x, checked(r[1]) - y, checked(r[2]) - z)
@@ -64,6 +76,13 @@ pub fn Plane.through(p: Point, q: Point, r: Point) -> Plane fails PlaneError {
   nz = i128(ux) * vy - i128(uy) * vx
   divisor = gcd(gcd(nx.abs(), ny.abs()), nz.abs())
   if divisor == 0 { fail :no_normal }
+
+  proof {
+    divides_in_turn(divisor, gcd(nx.abs(), ny.abs()), nx)
+    divides_in_turn(divisor, gcd(nx.abs(), ny.abs()), ny)
+    divides_in_turn(divisor, divisor, nz)
+    reduced_normal(p, q, r, divisor, nx / divisor, ny / divisor, nz / divisor)
+  }
 
   (a, b, c) = (checked(nx / divisor), checked(ny / divisor), checked(nz / divisor))
   Plane { a, b, c, d: checked(i128(a) * x + i128(b) * y + i128(c) * z) }
@@ -92,13 +111,41 @@ fn checked(number: i128) -> Coefficient fails PlaneError {
 fn gcd(first: i128, second: i128) -> i128 {
   require first >= 0, second >= 0
   claim result >= 0
+  claim (result == 0) == (first == 0 and second == 0)
+  claim divides(result, first) and divides(result, second)
 
   var divisor = first, rest = second
   while rest > 0 {
+    invariant (divisor == 0 and rest == 0) == (first == 0 and second == 0)
+    invariant every common: i128 {
+      if divides(common, divisor) and divides(common, rest) {
+        divides(common, first) and divides(common, second)
+      }
+    }
+
     decreases rest
 
     (divisor, rest) = (rest, divisor % rest)
   }
 
   divisor
+}
+
+spec fn Plane.holds(self, point: Point) -> Bool {
+  @a * point[0] + @b * point[1] + @c * point[2] == @d
+}
+
+// Of the triangle's shadow on the plane of two axes. It's positive if that runs counterclockwise.
+spec fn twice_area(p: Point, q: Point, r: Point, right: Int, up: Int) -> Int {
+  require 0 <= right < 3, 0 <= up < 3
+
+  (q[right] - p[right]) * (r[up] - p[up]) - (q[up] - p[up]) * (r[right] - p[right])
+}
+
+spec fn is_nearby(point: Point) -> Bool {
+  point[0].abs() <= 500_000 and point[1].abs() <= 500_000 and point[2].abs() <= 500_000
+}
+
+spec fn divides(divisor: Int, number: Int) -> Bool {
+  if divisor == 0 { number == 0 } else { number % divisor == 0 }
 }
