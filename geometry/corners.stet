@@ -3,6 +3,7 @@
 
 must not panic
 
+import ./exact { Fraction, Placed, Row, meet, row }
 import ./planes { Plane }
 import ./wide { Wide, expand, minor, word_base }
 
@@ -21,6 +22,10 @@ internal fn Side.is_opposite(self, other: Side) -> Bool {
 // corners. Different planes can meet at the same point, so compare corners with `is_at`.
 pub type Corner { pub readonly planes: [Plane; 3] }
 
+pub Corner is Placed {
+  spec fn point(self) -> Fraction { meet(row(@planes[0]), row(@planes[1]), row(@planes[2])) }
+}
+
 // By Cramer's rule, a corner is at (x/w, y/w, z/w). Those four determinants come straight from the
 // planes and never from another corner, which is why they can't grow.
 internal type Location { x: Wide, y: Wide, z: Wide, w: Wide, words: u8 }
@@ -28,13 +33,17 @@ internal type Location { x: Wide, y: Wide, z: Wide, w: Wide, words: u8 }
 
 // A corner that's about to be tested against several planes.
 internal type Located { pub readonly corner: Corner, pub readonly location: Location }
-  claim @location.is_of(@corner.planes[0], @corner.planes[1], @corner.planes[2])
+  claim @location.point() == @corner.point()
+
+pub Located is Placed {
+  spec fn point(self) -> Fraction { @corner.point() }
+}
 
 // Returns none unless the planes have exactly one point in common. Their order doesn't matter.
 pub fn Corner.of(p: Plane, q: Plane, r: Plane) -> Corner? {
-  claim (result is none) == (w_determinant(p, q, r) == 0)
+  claim (result is none) == (meet(row(p), row(q), row(r)).w == 0)
   claim if result is some(corner) {
-    corner.w() > 0 and corner.height(p) == 0 and corner.height(q) == 0 and corner.height(r) == 0
+    corner.point().w > 0 and [p, q, r].all(plane => corner.point().side(plane) is :on)
   }
 
   corner = Corner.ordered(p, q, r)
@@ -64,6 +73,8 @@ internal inline fn Corner.with_location<T>(self, use: fn(Location) -> T) -> T {
 }
 
 internal inline fn Corner.located(self) -> Located {
+  claim result.corner == self
+
   @with_location(location => Located { corner: self, location: location.shortened() })
 }
 
@@ -83,7 +94,7 @@ inline fn is_narrow(plane: Plane) -> Bool {
 // The cross products of narrow normals fit in one word, as does w, and x, y and z fit in two.
 inline fn narrow_location(p: Plane, q: Plane, r: Plane) -> Location {
   require is_narrow(p), is_narrow(q), is_narrow(r)
-  claim result.is_of(p, q, r)
+  claim result.point() == meet(row(p), row(q), row(r))
 
   (qr, rp, pq) = (cross(q, r), cross(r, p), cross(p, q))
   Location {
@@ -102,7 +113,7 @@ inline fn cross(p: Plane, q: Plane) -> (Int, Int, Int) {
 }
 
 fn wide_location(corner: Corner) -> Location {
-  claim result.is_of(corner.planes[0], corner.planes[1], corner.planes[2])
+  claim result.point() == corner.point()
 
   (p, q, r) = (corner.planes[0], corner.planes[1], corner.planes[2])
   ab = minor(q.a, q.b, r.a, r.b)
@@ -132,22 +143,27 @@ internal fn Corner.crossing(left: Plane, right: Plane, plane: Plane, start: Side
 }
 
 pub fn Corner.side(self, plane: Plane) -> Side {
-  claim result == side_at(@height(plane))
+  claim result == @point().side(plane)
 
   @with_location(location => location.side(plane))
 }
 
-internal inline fn Located.side(self, plane: Plane) -> Side { @location.side(plane) }
+internal inline fn Located.side(self, plane: Plane) -> Side {
+  claim result == @point().side(plane)
+
+  @location.side(plane)
+}
 
 // Takes the sign of the 4 by 4 determinant of the corner's planes and this one. That has four
 // words, but it's worked out from the leading word down, and only as far as it takes to be sure.
 internal inline fn Location.side(self, plane: Plane) -> Side {
-  claim result == side_at(@height(plane))
+  claim result == @point().side(plane)
 
   // The words still to come can move the sum by less than this. So a larger sum has the final sign,
   // and any other is small enough to shift up by a word.
   doubt = plane.a.abs() + plane.b.abs() + plane.c.abs() + plane.d.abs()
 
+  proof unfold @point().height(row(plane))
   proof weight_is_bounded(plane, @x.middle, @y.middle, @z.middle, @w.middle)
   proof weight_is_bounded(plane, @x.low, @y.low, @z.low, @w.low)
 
@@ -197,77 +213,35 @@ fn weigh(plane: Plane, x: Int, y: Int, z: Int, w: Int) -> i128 {
   i128(plane.a) * x + i128(plane.b) * y + i128(plane.c) * z - i128(plane.d) * w
 }
 
-// The claims above use these definitions, whose arithmetic is unlimited.
-
-// The value of a*x + b*y + c*z - d at the corner, times w.
-spec fn Corner.height(self, plane: Plane) -> Int {
-  plane.a * @x() + plane.b * @y() + plane.c * @z() - plane.d * @w()
+internal spec fn Location.point(self) -> Fraction {
+  Fraction { x: @x.value(), y: @y.value(), z: @z.value(), w: @w.value() }
 }
 
-spec fn Corner.x(self) -> Int { x_determinant(@planes[0], @planes[1], @planes[2]) }
-spec fn Corner.y(self) -> Int { y_determinant(@planes[0], @planes[1], @planes[2]) }
-spec fn Corner.z(self) -> Int { z_determinant(@planes[0], @planes[1], @planes[2]) }
-spec fn Corner.w(self) -> Int { w_determinant(@planes[0], @planes[1], @planes[2]) }
-
-spec fn Location.height(self, plane: Plane) -> Int {
-  plane.a * @x.value() + plane.b * @y.value() + plane.c * @z.value() - plane.d * @w.value()
-}
-
-spec fn Location.is_of(self, p: Plane, q: Plane, r: Plane) -> Bool {
-  @x.value() == x_determinant(p, q, r)
-    and @y.value() == y_determinant(p, q, r)
-    and @z.value() == z_determinant(p, q, r)
-    and @w.value() == w_determinant(p, q, r)
-}
-
-spec fn side_at(height: Int) -> Side {
-  if height < 0 { :below } else if height == 0 { :on } else { :above }
-}
-
-spec fn x_determinant(p: Plane, q: Plane, r: Plane) -> Int {
-  p.b * (q.c * r.d - q.d * r.c) - p.c * (q.b * r.d - q.d * r.b) + p.d * (q.b * r.c - q.c * r.b)
-}
-
-spec fn y_determinant(p: Plane, q: Plane, r: Plane) -> Int {
-  p.a * (q.d * r.c - q.c * r.d) - p.d * (q.a * r.c - q.c * r.a) + p.c * (q.a * r.d - q.d * r.a)
-}
-
-spec fn z_determinant(p: Plane, q: Plane, r: Plane) -> Int {
-  p.a * (q.b * r.d - q.d * r.b) - p.b * (q.a * r.d - q.d * r.a) + p.d * (q.a * r.b - q.b * r.a)
-}
-
-spec fn w_determinant(p: Plane, q: Plane, r: Plane) -> Int {
-  p.a * (q.b * r.c - q.c * r.b) - p.b * (q.a * r.c - q.c * r.a) + p.c * (q.a * r.b - q.b * r.a)
-}
-
-// This doesn't depend on the definitions above: if a point (x/w, y/w, z/w) is on all three planes,
+// This doesn't depend on how `meet` is defined: if a point (x/w, y/w, z/w) is on all three planes,
 // then their corner is on the same side of any other plane as that point is.
 pub proof fn corner_sides_with_its_point(planes: [Plane; 3], other: Plane, point: Fraction) {
-  require point.w > 0
-  require point.height(planes[0]) == 0, point.height(planes[1]) == 0, point.height(planes[2]) == 0
+  require point.w > 0, point.side(planes[0]) is :on
+  require point.side(planes[1]) is :on, point.side(planes[2]) is :on
 
   claim if Corner.of(planes[0], planes[1], planes[2]) is some(corner) {
-    corner.side(other) == side_at(point.height(other))
+    corner.side(other) == point.side(other)
   }
 
   if Corner.of(planes[0], planes[1], planes[2]) is some(corner) {
-    cramers_rule(corner, point)
-    prove corner.height(other) * point.w == point.height(other) * corner.w()
+    found = corner.point()
+    cramers_rule(row(corner.planes[0]), row(corner.planes[1]), row(corner.planes[2]), point)
+    prove found.height(row(other)) * point.w == point.height(row(other)) * found.w
   }
 }
 
-pub spec data Fraction { x: Int, y: Int, z: Int, w: Int }
+proof fn cramers_rule(p: Row, q: Row, r: Row, point: Fraction) {
+  spec found = meet(p, q, r)
 
-spec fn Fraction.height(self, plane: Plane) -> Int {
-  plane.a * @x + plane.b * @y + plane.c * @z - plane.d * @w
-}
+  require point.height(p) == 0, point.height(q) == 0, point.height(r) == 0
 
-proof fn cramers_rule(corner: Corner, point: Fraction) {
-  require point.height(corner.planes[0]) == 0, point.height(corner.planes[1]) == 0
-  require point.height(corner.planes[2]) == 0
-  claim corner.x() * point.w == point.x * corner.w()
-  claim corner.y() * point.w == point.y * corner.w()
-  claim corner.z() * point.w == point.z * corner.w()
+  claim found.x * point.w == point.x * found.w
+  claim found.y * point.w == point.y * found.w
+  claim found.z * point.w == point.z * found.w
 }
 
 proof fn weight_is_bounded(plane: Plane, x: Int, y: Int, z: Int, w: Int) {
