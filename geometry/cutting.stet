@@ -14,12 +14,13 @@ pub fn Solid.cut(self, plane: Plane) -> Cut {
   if @bounds.is_clearly_above(plane) { return :all_above }
 
   // For each side, the box around the corners that are on it.
-  var boxes = [Bounds {}; 3]
-  sides = Sides.of(@corners, corner => corner.with_location(location => {
-    side = location.side(plane)
-    boxes[Int(side)].include_point(location.quick_position())
-    side
-  }))
+  var boxes = [Bounds {}; 3], sides = Sides()
+  for index, corner in @corners {
+    (side, position) =
+      corner.with_location(location => (location.side(plane), location.quick_position()))
+    boxes[Int(side)].include_point(position)
+    sides.add(index, side)
+  }
 
   if not sides.has_above() { return :all_below }
   if not sides.has_below() { return :all_above }

@@ -4,6 +4,7 @@
 part packing
 
 import masks
+import ./bits { each_bit, push_picked }
 import ./corners { Side }
 import ./planes { Plane }
 import ./sides { Sides }

@@ -114,7 +114,7 @@ inline fn Packed.edges_at(self, corners: u16) -> u64 {
 inline fn Packed.each_crossing(self, sides: Sides, visit: fn(Int, Int)) {
   each_bit(@edges_at(sides.below) & @edges_at(sides.above), at => {
     edge = @edges[at]
-    upward = if has_bit(sides.below, nibble(edge, 0)) { edge } else { reversed(edge) }
+    upward = if is_set(sides.below, nibble(edge, 0)) { edge } else { reversed(edge) }
     visit(nibble(upward, 2), nibble(upward, 3))
   })
 }
@@ -146,12 +146,12 @@ fn Packed.piece<C: Plain>(self, side: Side, cap: Plane, cut: Division<C>) -> Mes
   // The lists come last, so that nothing here has to wait for writes to memory that isn't cached.
   var mesh = Mesh<C> { planes: [], corners: [], outline: :packed(packed) }
   mesh.planes.reserve_exact(cap_index + 1)
-  each_bit(kept_faces, index => mesh.planes.push(cut.planes[index]))
+  push_picked(edit mesh.planes, cut.planes, kept_faces)
   mesh.planes.push(cap)
 
   mesh.corners.reserve_exact(corner_count)
   for corner in cut.crossings { mesh.corners.push(corner) }
-  each_bit(kept, index => mesh.corners.push(cut.corners[index]))
+  push_picked(edit mesh.corners, cut.corners, kept)
   mesh
 }
 
@@ -202,12 +202,4 @@ inline fn Packed.add_edges(
   @edge_count = u8(count)
 }
 
-inline fn has_bit(bits: u16, at: Nibble) -> Bool { ((bits >> at) & 1) == 1 }
-
-inline fn each_bit(bits: u64, visit: fn(Int)) {
-  var rest = bits
-  while rest != 0 {
-    visit(masks.first_set_bit(rest))
-    rest = masks.clear_first_set_bit(rest)
-  }
-}
+inline fn is_set(bits: u16, at: Nibble) -> Bool { ((bits >> at) & 1) == 1 }

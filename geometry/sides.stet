@@ -1,38 +1,97 @@
 // The side of one plane that each of a solid's corners is on.
 
+import ./bits { bit_is_added, set_bit_is_found }
 import ./corners { Side }
+import ./exact { Fraction }
+import ./planes { Plane }
 
 // The first 16 corners are bits of `below` and `above`, so most solids need no list.
-pub type Sides { pub readonly below: u16, pub readonly above: u16, rest: List<Side> }
+pub type Sides {
+  pub readonly below: u16,
+  pub readonly above: u16,
+  rest: List<Side>,
+  pub readonly all: ProofOnly<List<Side>>,
+}
+  claim every k in 0..64 {
+    has_bit(@below, k) == (k < min(@all.size, 16) and @all[k] is :below)
+  }
+  claim every k in 0..64 {
+    has_bit(@above, k) == (k < min(@all.size, 16) and @all[k] is :above)
+  }
+  claim @rest == @all[min(@all.size, 16)..]
+
+pub inline fn Sides.new() -> Sides {
+  claim result.all == []
+
+  Sides { below: 0, above: 0, rest: [], all: proof_only([]) }
+}
 
 pub inline fn Sides.of<C>(corners: [C], side_of: fn(C) -> Side) -> Sides {
-  var below: u16 = 0, above: u16 = 0, rest = List<Side>()
+  claim result.all.size == corners.size
+  claim every k in 0..corners.size { result.all[k] == side_of(corners[k]) }
+
+  var sides = Sides()
   for index, corner in corners {
-    side = side_of(corner)
-    if index < 16 {
-      below |= u16(side is :below) << index
-      above |= u16(side is :above) << index
-    } else {
-      rest.push(side)
-    }
+    invariant sides.all.size == index
+    invariant every k in 0..index { sides.all[k] == side_of(corners[k]) }
+
+    sides.add(index, side_of(corner))
   }
 
-  Sides { below, above, rest }
+  sides
+}
+
+// `index` is the number of sides so far.
+pub inline fn Sides.add(edit self, index: Size, side: Side) {
+  proved require index == @all.size
+  claim @all == old @all + [side]
+
+  if index < 16 {
+    proof bit_is_added(@below, index, side is :below)
+    proof bit_is_added(@above, index, side is :above)
+    @below |= u16(side is :below) << index
+    @above |= u16(side is :above) << index
+  } else {
+    @rest.push(side)
+  }
+
+  @all = proof_only(@all + [side])
 }
 
 pub inline fn Sides.at(self, index: Size) -> Side {
+  claim if index < @all.size { result == @all[index] }
+
   if index >= 16 { return @rest[index - 16] }
+  prove has_bit(@below, index) == (((@below >> index) & 1) == 1)
+  prove has_bit(@above, index) == (((@above >> index) & 1) == 1)
   Side.all[1 + Int((@above >> index) & 1) - Int((@below >> index) & 1)]
 }
 
-pub inline fn Sides.has_below(self) -> Bool { @below != 0 or @rest.has(:below) }
-pub inline fn Sides.has_above(self) -> Bool { @above != 0 or @rest.has(:above) }
+pub inline fn Sides.has_below(self) -> Bool {
+  claim result == @all.has(:below)
+
+  proof set_bit_is_found(@below)
+  @below != 0 or @rest.has(:below)
+}
+
+pub inline fn Sides.has_above(self) -> Bool {
+  claim result == @all.has(:above)
+
+  proof set_bit_is_found(@above)
+  @above != 0 or @rest.has(:above)
+}
 
 // The sides of all `count` corners.
 pub fn Sides.list(self, count: Size) -> List<Side> {
+  claim if count == @all.size { result == @all }
+
   var all = List<Side>()
   all.reserve_exact(count)
   for index in 0..min(count, 16) { all.push(@at(index)) }
   all.extend(@rest)
   all
+}
+
+pub spec fn Sides.are_of(self, points: [Fraction], plane: Plane) -> Bool {
+  @all.size == points.size and every k in 0..points.size { @all[k] == points[k].side(plane) }
 }

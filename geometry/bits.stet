@@ -1,0 +1,92 @@
+// Sets of indexes, with a bit for each.
+
+import masks
+
+// Visits the index of each bit that's set, from the lowest up.
+pub inline fn each_bit(bits: u64, visit: fn(Int)) {
+  var rest = bits
+  while rest != 0 {
+    invariant every k in 0..64 {
+      has_bit(rest, k) == (k >= masks.first_set_bit(rest) and has_bit(bits, k))
+    }
+
+    visit(masks.first_set_bit(rest))
+    rest = masks.clear_first_set_bit(rest)
+  }
+}
+
+// Adds the items whose bits are set.
+pub inline fn push_picked<T: Plain>(edit list: List<T>, items: [T], bits: u64) {
+  claim identical(list, old list + picked(items, bits, 64))
+
+  each_bit(bits, at => {
+    invariant identical(list, old list + picked(items, bits, at))
+
+    list.push(items[at])
+    prove identical(list, old list + picked(items, bits, at + 1))
+  })
+}
+
+// The number of bits that are set below this one.
+pub spec fn rank(bits: u64, at: Int) -> Int {
+  decreases at
+  claim 0 <= result <= max(at, 0)
+
+  if at <= 0 { 0 } else { rank(bits, at - 1) + Int(has_bit(bits, at - 1)) }
+}
+
+// The items before `end` whose bits are set.
+pub spec fn picked<T: Exact>(items: [T], bits: u64, end: Int) -> [T] {
+  decreases end
+
+  if end <= 0 { return [] }
+  before = picked(items, bits, end - 1)
+  if has_bit(bits, end - 1) and end <= items.size { before + [items[end - 1]] } else { before }
+}
+
+pub proof fn clear_bits_pick_nothing<T: Exact>(items: [T], bits: u64, start: Int, end: Int) {
+  about picked(items, bits, start), picked(items, bits, end)
+
+  require 0 <= start <= end, every k in start..end { not has_bit(bits, k) }
+  decreases end
+
+  claim identical(picked(items, bits, end), picked(items, bits, start))
+
+  if end > start { clear_bits_pick_nothing(items, bits, start, end - 1) }
+}
+
+pub proof fn picked_items_go_by_rank<T: Exact>(items: [T], bits: u64, end: Int) {
+  spec found = picked(items, bits, end)
+
+  require every k in 0..64 {
+    if has_bit(bits, k) { k < items.size }
+  }
+
+  decreases end
+
+  claim found.size == rank(bits, end)
+  claim every k in 0..end {
+    if has_bit(bits, k) {
+      rank(bits, k) < found.size and identical(found[rank(bits, k)], items[k])
+    }
+  }
+
+  claim every item in found {
+    any k in 0..end { has_bit(bits, k) and identical(item, items[k]) }
+  }
+
+  if end > 0 { picked_items_go_by_rank(items, bits, end - 1) }
+}
+
+pub proof fn bit_is_added(bits: u16, at: Int, is_set: Bool) {
+  require 0 <= at < 16
+  claim every k in 0..64 {
+    has_bit(bits | u16(Int(is_set) << at), k) == (has_bit(bits, k) or (is_set and k == at))
+  }
+}
+
+pub proof fn set_bit_is_found(bits: u64) {
+  claim (bits != 0) == any k in 0..64 { has_bit(bits, k) }
+
+  prove bits == 0 or has_bit(bits, masks.first_set_bit(bits))
+}

@@ -1,0 +1,121 @@
+// What claims say about a solid's parts, whichever way they're stored. None of this is compiled.
+
+import ./exact { Fraction, Placed, Row, meet, row }
+import ./outlines { Edge }
+import ./planes { Plane }
+import ./proofs/lines { are_below, is_among, is_on_both, runs_along }
+
+pub spec data Shape { planes: List<Plane>, points: List<Fraction>, edges: List<Edge> }
+
+pub spec fn points_of<C: Placed>(corners: [C]) -> [Fraction] {
+  opaque
+
+  claim result.size == corners.size
+  claim every k in 0..corners.size { result[k] == corners[k].point() }
+
+  corners.map(corner => corner.point())
+}
+
+// No corner is above any plane, and each edge runs the right way between two corners. This doesn't
+// say that no corner or edge is missing.
+pub spec fn Shape.is_convex(self) -> Bool {
+  opaque
+
+  (every point in @points { point.is_in(@planes) })
+    and (every edge in @edges { is_edge(edge, @planes, @points) })
+    and (any roof: Row { are_below(@points, roof) })
+}
+
+pub spec fn is_edge(edge: Edge, planes: [Plane], points: [Fraction]) -> Bool {
+  edge.start < points.size
+    and edge.end < points.size
+    and edge.left < planes.size
+    and edge.right < planes.size
+    and runs_along(
+      points[edge.start],
+      points[edge.end],
+      row(planes[edge.left]),
+      row(planes[edge.right]),
+    )
+}
+
+// Whether this is what's left of the whole below `cap`.
+pub spec fn Shape.is_piece(self, whole: Shape, cap: Plane) -> Bool {
+  @is_convex()
+    and @planes.last() == cap
+    and (every plane in @planes { plane == cap or whole.planes.has(plane) })
+    and (every point in @points {
+      is_among(point, whole.points) and point.height(row(cap)) <= 0
+    })
+}
+
+// A corner's height above a plane.
+pub spec fn Shape.height(self, corner: Int, plane: Plane) -> Int {
+  if 0 <= corner < @points.size { @points[corner].height(row(plane)) } else { 0 }
+}
+
+// Whether the edge with this index has an end on each side of the plane.
+pub spec fn Shape.crosses(self, at: Int, plane: Plane) -> Bool {
+  if not 0 <= at < @edges.size { return false }
+  (start, end) = (@height(@edges[at].start, plane), @height(@edges[at].end, plane))
+  start < 0 < end or end < 0 < start
+}
+
+// How many of the edges before this one do.
+pub spec fn Shape.crossing_count(self, at: Int, plane: Plane) -> Int {
+  decreases at
+  claim 0 <= result <= max(at, 0)
+
+  if at <= 0 {
+    0
+  } else {
+    @crossing_count(at - 1, plane) + Int(@crosses(at - 1, plane))
+  }
+}
+
+// Whether the point is where that edge meets the plane, with its sign set by the edge's direction.
+pub spec fn Shape.is_crossing(self, point: Fraction, at: Int, plane: Plane) -> Bool {
+  if not 0 <= at < @edges.size or not is_edge(@edges[at], @planes, @points) { return false }
+  (left, right) = (row(@planes[@edges[at].left]), row(@planes[@edges[at].right]))
+  is_upward = @height(@edges[at].start, plane) < 0
+  point == if is_upward { meet(left, right, row(plane)) } else { meet(right, left, row(plane)) }
+}
+
+// Whether these are the points where the edges before `end` cross the plane, in order.
+pub spec fn Shape.has_crossings(self, found: [Fraction], end: Int, plane: Plane) -> Bool {
+  opaque
+
+  found.size == @crossing_count(end, plane)
+    and (every point in found { is_among(point, @points) and point.height(row(plane)) == 0 })
+    and (every at in 0..end {
+      if @crosses(at, plane) {
+        @crossing_count(at, plane) < found.size
+          and @is_crossing(found[@crossing_count(at, plane)], at, plane)
+      }
+    })
+}
+
+// A face's new edge on the cap can start at this point, and end at any other that's on both.
+pub spec fn is_exit(exit: Fraction, face: Plane, cap: Plane, points: [Fraction]) -> Bool {
+  opaque
+
+  every entry in points {
+    if is_on_both(entry, row(face), row(cap)) { runs_along(exit, entry, row(face), row(cap)) }
+  }
+}
+
+// What a cut leaves of an edge that was at least partly below the cap.
+pub spec fn is_remnant(
+  start: Fraction,
+  end: Fraction,
+  left: Plane,
+  right: Plane,
+  cap: Plane,
+  points: [Fraction],
+) -> Bool {
+  runs_along(start, end, row(left), row(right))
+    and is_on_both(start, row(left), row(right))
+    and is_on_both(end, row(left), row(right))
+    and (start.height(row(cap)) != 0 or is_exit(start, right, cap, points))
+    and (end.height(row(cap)) != 0 or is_exit(end, left, cap, points))
+}
