@@ -90,3 +90,10 @@ pub proof fn set_bit_is_found(bits: u64) {
 
   prove bits == 0 or has_bit(bits, masks.first_set_bit(bits))
 }
+
+pub proof fn low_bits_are_kept(bits: u64, count: Int) {
+  require 0 <= count < 64
+  claim every k in 0..64 {
+    has_bit(bits & ((u64(1) << count) - 1), k) == (k < count and has_bit(bits, k))
+  }
+}

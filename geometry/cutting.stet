@@ -27,11 +27,10 @@ pub fn Solid.cut(self, plane: Plane) -> Cut {
 
   var crossings = List<Corner>(), cap = copy boxes[Int(Side.on)]
   crossings.reserve(8)
-  @outline.each_crossing(sides, (left, right) => {
-    corner = Corner.ordered(@planes[left], @planes[right], plane)
+  @outline.add_crossings(@planes, proof_only(points_of(@corners)), plane, sides, edit crossings)
+  for corner in crossings {
     cap.include_point(corner.with_location(location => location.quick_position()))
-    crossings.push(corner)
-  })
+  }
 
   below_box = boxes[Int(Side.below)].joined(cap).with_margin()
   above_box = boxes[Int(Side.above)].joined(cap).with_margin()

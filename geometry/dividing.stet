@@ -10,6 +10,7 @@ const min_shared_planes = 4
 type Divider {
   points: List<Located> = [],
   positions: List<[F64; 3]> = [],
+  found: List<Corner> = [],
   crossings: List<u32> = [],
 }
 
@@ -109,9 +110,9 @@ inline fn Divider.cut(edit self, edit part: Part, plane: Plane) -> Part? {
 fn Divider.split(edit self, edit part: Part, plane: Plane, sides: Sides) -> Part {
   mesh = part.mesh
   @crossings.clear()
-  mesh.outline.each_crossing(sides, (left, right) => {
-    @crossings.push(@add(Corner.ordered(mesh.planes[left], mesh.planes[right], plane)))
-  })
+  @found.clear()
+  mesh.outline.add_crossings(mesh.planes, proof_only([]), plane, sides, edit @found)
+  for at in 0..@found.size { @crossings.push(@add(@found[at])) }
 
   cut = Division { planes: mesh.planes, corners: mesh.corners, sides, crossings: @crossings }
   above = @part(mesh.outline.piece(:above, plane.flipped(), cut))

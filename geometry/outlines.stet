@@ -4,9 +4,13 @@
 part packing
 
 import masks
-import ./bits { each_bit, push_picked }
-import ./corners { Side }
+import ./bits { each_bit, low_bits_are_kept, push_picked }
+import ./corners { Corner, Side }
+import ./exact { Fraction, Placed, row }
 import ./planes { Plane }
+import ./proofs/halves
+import ./proofs/lines { is_on_both }
+import ./shapes { Shape, is_edge, is_exit, is_remnant, points_of }
 import ./sides { Sides }
 import ./tags { Tags, tag_of }
 
@@ -27,7 +31,20 @@ pub fn Edge.new(start: u32, end: u32, left: u32, right: u32) -> Edge {
 fn Edge.reversed(self) -> Edge { Edge(@end, @start, @right, @left) }
 
 pub fn Outline.new(take edges: List<Edge>, planes: [Plane]) -> Outline {
+  claim result.edge_list() == edges
+
   if planes.size <= max_packed_faces { :packed(Packed(edges, planes)) } else { :listed(edges) }
+}
+
+pub spec fn Outline.edge_list(self) -> [Edge] {
+  match self {
+    :packed(packed) => packed.edge_list()
+    :listed(edges) => edges
+  }
+}
+
+pub spec fn Mesh.shape<C: Placed>(self) -> Shape {
+  Shape { planes: @planes, points: points_of(@corners), edges: @outline.edge_list() }
 }
 
 pub inline fn Outline.each_edge(self, visit: fn(Edge)) {
@@ -69,16 +86,41 @@ fn edges_around(face: Int, edges: [Edge]) -> List<Edge> {
   ring
 }
 
-// Visits each edge that a cut crosses, with its faces as they lie going from below to above.
-pub inline fn Outline.each_crossing(self, sides: Sides, visit: fn(Int, Int)) {
-  match self {
-    :packed(packed) => packed.each_crossing(sides, visit)
-    :listed(edges) => for edge in edges {
-      start = sides.at(edge.start)
-      if not start.is_opposite(sides.at(edge.end)) { continue }
+// Adds a corner for each edge that the plane crosses. `points` are the corners that have `sides`.
+pub inline fn Outline.add_crossings(
+  self,
+  planes: [Plane],
+  points: ProofOnly<List<Fraction>>,
+  plane: Plane,
+  sides: Sides,
+  edit crossings: List<Corner>,
+) {
+  spec whole = Shape { planes, points, edges: @edge_list() }
 
-      upward = if start is :below { edge } else { edge.reversed() }
-      visit(upward.left, upward.right)
+  proved require whole.is_convex(), sides.are_of(points, plane), crossings.is_empty()
+  claim whole.has_crossings(points_of(crossings), whole.edges.size, plane)
+
+  match self {
+    :packed(packed) => packed.add_crossings(planes, points, plane, sides, edit crossings)
+    :listed(edges) => {
+      proof halves.no_crossings_yet(whole, plane)
+      prove points_of(crossings) == []
+      for at, edge in edges {
+        invariant whole.has_crossings(points_of(crossings), at, plane)
+
+        proof halves.edge_is_in_order(whole, at)
+        start = sides.at(edge.start)
+        if not start.is_opposite(sides.at(edge.end)) {
+          proof halves.no_crossings_between(whole, points_of(crossings), at, at + 1, plane)
+          continue
+        }
+
+        upward = if start is :below { edge } else { edge.reversed() }
+        corner = Corner.ordered(planes[upward.left], planes[upward.right], plane)
+        proof halves.crossing_is_added(whole, points_of(crossings), corner.point(), at, plane)
+        prove points_of(crossings + [corner]) == points_of(crossings) + [corner.point()]
+        crossings.push(corner)
+      }
     }
   }
 }

@@ -14,8 +14,20 @@ pub type Packed {
   pub readonly tags: Tags = Tags {},
   edge_count: u8 = 0,
 }
+  claim @edge_count <= 24
+
+spec fn Packed.edge_list(self) -> [Edge] {
+  opaque
+
+  claim result.size == @edge_count
+  claim every at in 0..@edge_count { result[at] == unpack(@edges[at]) }
+
+  @edges[..@edge_count].map(unpack)
+}
 
 inline fn pack(start: Nibble, end: Nibble, left: Nibble, right: Nibble) -> u16 {
+  claim unpack(result) == Edge(u32(start), u32(end), u32(left), u32(right))
+
   u16(start | (end << 4) | (left << 8) | (right << 12))
 }
 
@@ -26,9 +38,14 @@ fn unpack(edge: u16) -> Edge {
 }
 
 fn Packed.new(edges: [Edge], planes: [Plane]) -> Packed {
+  require edges.size <= 24
+  claim result.edge_list() == edges
+
   var packed = Packed { edge_count: u8(edges.size) }
   for at, plane in planes { packed.tags.of_planes[at] = tag_of(plane) }
   for at, edge in edges {
+    invariant every k in 0..at { unpack(packed.edges[k]) == edges[k] }
+
     packed.edges[at] = pack(edge.start, edge.end, edge.left, edge.right)
 
     // Each corner of a face starts just one of the edges around it.
@@ -99,24 +116,70 @@ inline fn turned(edge: u16, face: Int) -> u16 {
   if nibble(edge, 2) == face { edge } else { reversed(edge) }
 }
 
-inline fn reversed(edge: u16) -> u16 { ((edge >> 4) & 0x0f0f) | ((edge & 0x0f0f) << 4) }
+inline fn reversed(edge: u16) -> u16 {
+  claim unpack(result) == unpack(edge).reversed()
+
+  ((edge >> 4) & 0x0f0f) | ((edge & 0x0f0f) << 4)
+}
 
 // Has a bit for each edge that has an end at any of these corners.
 inline fn Packed.edges_at(self, corners: u16) -> u64 {
-  bits = u32(corners)
-  found = masks.bitmask_x32(k => {
-    k < 24 and (((bits >> (u32(@edges[k]) & 15)) | (bits >> ((u32(@edges[k]) >> 4) & 15))) & 1) != 0
-  })
+  claim every k in 0..64 {
+    has_bit(result, k) == (k < @edge_count and is_at(@edges[k], corners))
+  }
 
+  found = masks.bitmask_x32(k => k < 24 and is_at(@edges[k], corners))
+  proof low_bits_are_kept(found, @edge_count)
   found & ((u64(1) << @edge_count) - 1)
 }
 
-inline fn Packed.each_crossing(self, sides: Sides, visit: fn(Int, Int)) {
-  each_bit(@edges_at(sides.below) & @edges_at(sides.above), at => {
+inline fn is_at(edge: u16, corners: u16) -> Bool {
+  claim result == (has_bit(corners, nibble(edge, 0)) or has_bit(corners, nibble(edge, 1)))
+
+  bits = u32(corners)
+  (((bits >> (u32(edge) & 15)) | (bits >> ((u32(edge) >> 4) & 15))) & 1) != 0
+}
+
+inline fn Packed.add_crossings(
+  self,
+  planes: [Plane],
+  points: ProofOnly<List<Fraction>>,
+  plane: Plane,
+  sides: Sides,
+  edit crossings: List<Corner>,
+) {
+  spec whole = Shape { planes, points, edges: @edge_list() }
+
+  proved require whole.is_convex(), sides.are_of(points, plane), crossings.is_empty()
+  claim whole.has_crossings(points_of(crossings), whole.edges.size, plane)
+
+  (lower, upper) = (@edges_at(sides.below), @edges_at(sides.above))
+  crossed = lower & upper
+  prove every at in 0..64 { has_bit(crossed, at) == whole.crosses(at, plane) } by {
+    prove has_bit(crossed, at) == (has_bit(lower, at) and has_bit(upper, at))
+    if at < whole.edges.size { halves.edge_is_in_order(whole, at) }
+  }
+
+  proof halves.no_crossings_yet(whole, plane)
+  prove points_of(crossings) == []
+  spec var done = 0
+  each_bit(crossed, at => {
+    invariant 0 <= done <= min(at, whole.edges.size)
+    invariant every k in done..at { not has_bit(crossed, k) }
+    invariant whole.has_crossings(points_of(crossings), done, plane)
+
+    proof halves.no_crossings_between(whole, points_of(crossings), done, at, plane)
+    proof halves.edge_is_in_order(whole, at)
     edge = @edges[at]
     upward = if is_set(sides.below, nibble(edge, 0)) { edge } else { reversed(edge) }
-    visit(nibble(upward, 2), nibble(upward, 3))
+    corner = Corner.ordered(planes[nibble(upward, 2)], planes[nibble(upward, 3)], plane)
+    proof halves.crossing_is_added(whole, points_of(crossings), corner.point(), at, plane)
+    prove points_of(crossings + [corner]) == points_of(crossings) + [corner.point()]
+    crossings.push(corner)
+    spec done = at + 1
   })
+
+  proof halves.no_crossings_between(whole, points_of(crossings), done, whole.edges.size, plane)
 }
 
 // Does what `listed_piece` does, for a solid that has room for one more face.
@@ -202,4 +265,8 @@ inline fn Packed.add_edges(
   @edge_count = u8(count)
 }
 
-inline fn is_set(bits: u16, at: Nibble) -> Bool { ((bits >> at) & 1) == 1 }
+inline fn is_set(bits: u16, at: Nibble) -> Bool {
+  claim result == has_bit(bits, at)
+
+  ((bits >> at) & 1) == 1
+}

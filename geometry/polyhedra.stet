@@ -11,6 +11,7 @@ import ./outlines { Division, Edge, Mesh, Outline }
 import ./planes { Plane, PlaneError, Point }
 import ./regions { Region, Relation }
 import ./segments { Segment }
+import ./shapes { points_of }
 import ./sides { Sides }
 import ./trimming { Polygon, Remainder, has_corner, piece_below }
 

@@ -4,6 +4,7 @@
 import ./corners { Corner, Located, Side }
 import ./outlines { Division, Edge, Mesh }
 import ./planes { Plane }
+import ./shapes { points_of }
 import ./sides { Sides }
 
 // A Region that's still being trimmed, so its corners keep their determinants.
@@ -41,11 +42,15 @@ pub fn has_corner(corners: [Located], side: Side, plane: Plane) -> Bool {
 
 // Half of a cut, by a plane that has corners on both sides.
 pub fn piece_below(mesh: Mesh<Located>, plane: Plane, sides: Sides) -> Mesh<Located> {
-  var crossings = List<Located>()
-  mesh.outline.each_crossing(sides, (left, right) => {
-    crossings.push(Corner.ordered(mesh.planes[left], mesh.planes[right], plane).located())
-  })
-
+  var found = List<Corner>()
+  mesh.outline.add_crossings(
+    mesh.planes,
+    proof_only(points_of(mesh.corners)),
+    plane,
+    sides,
+    edit found,
+  )
+  crossings = found.map(corner => corner.located())
   cut = Division { planes: mesh.planes, corners: mesh.corners, sides, crossings }
   mesh.outline.piece(:below, plane, cut)
 }
