@@ -11,10 +11,17 @@ type Divider {
   points: List<Located> = [],
   positions: List<[F64; 3]> = [],
   found: List<Corner> = [],
-  crossings: List<u32> = [],
+  crossings: List<Handle> = [],
 }
 
-data Part { mesh: Mesh<u32>, bounds: Bounds }
+// An index into a divider's points. Proofs keep the corner that it stands for beside it.
+data Handle { index: u32, corner: ProofOnly<Corner> }
+
+Handle is Placed {
+  spec fn point(self) -> Fraction { @corner.point() }
+}
+
+data Part { mesh: Mesh<Handle>, bounds: Bounds }
 
 // `next` is the index of the next plane to try, and the part's corners are among the first
 // `point_count`.
@@ -69,10 +76,10 @@ fn Divider.pieces_of(self, whole: Part, planes: [Plane]) -> List<Solid> {
   var divider = Divider {}, pieces = List<Solid>(), start = copy whole
   divider.points.reserve(start.mesh.corners.size + 32)
   divider.positions.reserve(start.mesh.corners.size + 32)
-  for at, edit index in start.mesh.corners {
-    divider.points.push(@points[index])
-    divider.positions.push(@positions[index])
-    index = u32(at)
+  for at, edit handle in start.mesh.corners {
+    divider.points.push(@points[handle.index])
+    divider.positions.push(@positions[handle.index])
+    handle.index = u32(at)
   }
 
   var waiting: List<Waiting> = [Waiting { part: start, next: 0, point_count: divider.points.size }]
@@ -92,18 +99,18 @@ fn Divider.pieces_of(self, whole: Part, planes: [Plane]) -> List<Solid> {
   pieces
 }
 
-fn Divider.add(edit self, corner: Corner) -> u32 {
+fn Divider.add(edit self, corner: Corner) -> Handle {
   point = corner.located()
   @points.push(point)
   @positions.push(point.location.quick_position())
-  u32(@points.size - 1)
+  Handle { index: u32(@points.size - 1), corner: proof_only(corner) }
 }
 
 // If the plane splits the part, this leaves the half below it, and returns the half above.
 inline fn Divider.cut(edit self, edit part: Part, plane: Plane) -> Part? {
   if part.bounds.is_clear_of(plane) { return none }
 
-  sides = Sides.of(part.mesh.corners, index => @points[index].side(plane))
+  sides = Sides.of(part.mesh.corners, handle => @points[handle.index].side(plane))
   if sides.has_below() and sides.has_above() { @split(edit part, plane, sides) } else { none }
 }
 
@@ -111,7 +118,13 @@ fn Divider.split(edit self, edit part: Part, plane: Plane, sides: Sides) -> Part
   mesh = part.mesh
   @crossings.clear()
   @found.clear()
-  mesh.outline.add_crossings(mesh.planes, proof_only([]), plane, sides, edit @found)
+  mesh.outline.add_crossings(
+    mesh.planes,
+    proof_only(points_of(mesh.corners)),
+    plane,
+    sides,
+    edit @found,
+  )
   for at in 0..@found.size { @crossings.push(@add(@found[at])) }
 
   cut = Division { planes: mesh.planes, corners: mesh.corners, sides, crossings: @crossings }
@@ -120,13 +133,13 @@ fn Divider.split(edit self, edit part: Part, plane: Plane, sides: Sides) -> Part
   above
 }
 
-inline fn Divider.part(self, take mesh: Mesh<u32>) -> Part {
+inline fn Divider.part(self, take mesh: Mesh<Handle>) -> Part {
   var bounds = Bounds {}
-  for index in mesh.corners { bounds.include_point(@positions[index]) }
+  for handle in mesh.corners { bounds.include_point(@positions[handle.index]) }
   Part { mesh, bounds: bounds.with_margin() }
 }
 
 fn Divider.finish(self, take part: Part) -> Solid {
-  corners = part.mesh.corners.map(index => @points[index].corner)
+  corners = part.mesh.corners.map(handle => @points[handle.index].corner)
   finish(Mesh { planes: part.mesh.planes, corners, outline: part.mesh.outline }, part.bounds)
 }

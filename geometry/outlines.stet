@@ -1,7 +1,7 @@
 // How a solid's edges join its corners and faces. All of this is bookkeeping on indexes, so a
 // corner can be any type that stands for one.
 
-part packing
+part listing, packing
 
 import masks
 import ./bits { each_bit, low_bits_are_kept, push_picked }
@@ -9,7 +9,7 @@ import ./corners { Corner, Side }
 import ./exact { Fraction, Placed, row }
 import ./planes { Plane }
 import ./proofs/halves
-import ./proofs/lines { is_on_both }
+import ./proofs/lines { is_among, is_on_both }
 import ./shapes { Shape, is_edge, is_exit, is_remnant, points_of }
 import ./sides { Sides }
 import ./tags { Tags, tag_of }
@@ -129,74 +129,61 @@ pub inline fn Outline.add_crossings(
 // the order of the edges that they're on.
 pub data Division<C> { planes: [Plane], corners: [C], sides: read Sides, crossings: [C] }
 
+pub spec fn Division.shape<C: Placed>(self, edges: [Edge]) -> Shape {
+  Shape { planes: @planes, points: points_of(@corners), edges }
+}
+
+// Whether this divides a convex solid by `cap`, which has the corners on `side` below it.
+pub spec fn Division.is_by<C: Placed>(self, edges: [Edge], side: Side, cap: Plane) -> Bool {
+  whole = @shape(edges)
+  whole.is_convex()
+    and whole.has_crossings(points_of(@crossings), edges.size, cap)
+    and side is not :on
+    and @sides.all.size == @corners.size
+    and every k in 0..@corners.size {
+      (@sides.all[k] == side) == (whole.height(k, cap) < 0)
+        and (@sides.all[k] is :on) == (whole.height(k, cap) == 0)
+    }
+}
+
+// Whether these are the new corners, and the old ones that aren't above `cap`.
+pub spec fn Division.keeps<C: Placed>(self, kept: [C], cap: Plane) -> Bool {
+  (every corner in @crossings { kept.has(corner) })
+    and (every corner in @corners { corner.point().side(cap) is :above or kept.has(corner) })
+    and every corner in kept {
+      @crossings.has(corner) or (@corners.has(corner) and corner.point().side(cap) is not :above)
+    }
+}
+
 // Builds the piece on one side of a cut, with `cap` as its last plane.
-pub inline fn Outline.piece<C: Plain>(self, side: Side, cap: Plane, cut: Division<C>) -> Mesh<C> {
+pub inline fn Outline.piece<C: Plain + Placed>(
+  self,
+  side: Side,
+  cap: Plane,
+  cut: Division<C>,
+) -> Mesh<C> {
+  proved require cut.is_by(@edge_list(), side, cap)
+  claim result.shape().is_piece(cut.shape(@edge_list()), cap), cut.keeps(result.corners, cap)
+
   match self {
     :packed(packed) if cut.planes.size < max_packed_faces => packed.piece(side, cap, cut)
-    :packed(packed) => listed_piece(packed.edges[..packed.edge_count].map(unpack), side, cap, cut)
+    :packed(packed) => listed_piece(packed.unpacked(), side, cap, cut)
     :listed(edges) => listed_piece(edges, side, cap, cut)
   }
 }
 
-// What a cut leaves of one face. Its outline reaches the cutting plane at the corner `exit`, and
-// comes back from it at `entry`. Unless those are the same, a new edge has to join them.
-type Remnant { is_kept: Bool = false, exit: u32 = 0, entry: u32 = 0, new_index: u32 = 0 }
-
-fn listed_piece<C: Plain>(old_edges: [Edge], side: Side, cap: Plane, cut: Division<C>) -> Mesh<C> {
-  sides = cut.sides.list(cut.corners.size)
-  var corners = List<C>()
-  corners.reserve_exact(cut.crossings.size + sides.count(other => not other.is_opposite(side)))
-  corners.extend(cut.crossings)
-  var new_corner = List.filled(sides.size, u32(0))
-  for index, corner in cut.corners {
-    if sides[index].is_opposite(side) { continue }
-    new_corner[index] = u32(corners.size)
-    corners.push(corner)
+proof fn kept_corners_are_among<C: Placed>(
+  cut: Division<C>,
+  edges: [Edge],
+  side: Side,
+  cap: Plane,
+  kept: [C],
+) {
+  require cut.is_by(edges, side, cap), cut.keeps(kept, cap)
+  claim every point in points_of(kept) {
+    is_among(point, points_of(cut.corners)) and point.height(row(cap)) <= 0
   }
 
-  // An edge that lies in the cutting plane is dropped here, and comes back as an edge of the cap.
-  var edges = List<Edge>(), remnants = List.filled(cut.planes.size, Remnant {}), crossing = u32(0)
-  edges.reserve_exact(3 * corners.size / 2)
-  for edge in old_edges {
-    (start, end) = (sides[edge.start], sides[edge.end])
-    if start != side and end != side { continue }
-
-    first = if start.is_opposite(side) { crossing } else { new_corner[edge.start] }
-    last = if end.is_opposite(side) { crossing } else { new_corner[edge.end] }
-    if start.is_opposite(end) { crossing += 1 }
-    edges.push(Edge(first, last, edge.left, edge.right))
-
-    remnants[edge.left].is_kept = true
-    remnants[edge.right].is_kept = true
-    if start != side {
-      (remnants[edge.left].entry, remnants[edge.right].exit) = (first, first)
-    }
-
-    if end != side {
-      (remnants[edge.left].exit, remnants[edge.right].entry) = (last, last)
-    }
-  }
-
-  var planes = List<Plane>()
-  planes.reserve_exact(remnants.count(remnant => remnant.is_kept) + 1)
-  for index, edit remnant in remnants {
-    remnant.new_index = u32(planes.size)
-    if remnant.is_kept { planes.push(cut.planes[index]) }
-  }
-
-  close_faces(edit edges, remnants, u32(planes.size))
-  planes.push(cap)
-  Mesh { outline: Outline(edges, planes), planes, corners }
-}
-
-// Renumbers the edges' faces, and adds the edges that go around the cap.
-fn close_faces(edit edges: List<Edge>, remnants: [Remnant], cap: u32) {
-  for edit edge in edges {
-    edge.left = remnants[edge.left].new_index
-    edge.right = remnants[edge.right].new_index
-  }
-
-  for face in remnants {
-    if face.exit != face.entry { edges.push(Edge(face.exit, face.entry, face.new_index, cap)) }
-  }
+  halves.corners_are_among(points_of(cut.corners))
+  halves.crossings_are_among(cut.shape(edges), points_of(cut.crossings), cap)
 }

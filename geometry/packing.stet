@@ -25,6 +25,12 @@ spec fn Packed.edge_list(self) -> [Edge] {
   @edges[..@edge_count].map(unpack)
 }
 
+fn Packed.unpacked(self) -> List<Edge> {
+  claim result == @edge_list()
+
+  @edges[..@edge_count].map(unpack)
+}
+
 inline fn pack(start: Nibble, end: Nibble, left: Nibble, right: Nibble) -> u16 {
   claim unpack(result) == Edge(u32(start), u32(end), u32(left), u32(right))
 
@@ -183,7 +189,7 @@ inline fn Packed.add_crossings(
 }
 
 // Does what `listed_piece` does, for a solid that has room for one more face.
-fn Packed.piece<C: Plain>(self, side: Side, cap: Plane, cut: Division<C>) -> Mesh<C> {
+fn Packed.piece<C: Plain + Placed>(self, side: Side, cap: Plane, cut: Division<C>) -> Mesh<C> {
   inside = if side is :below { cut.sides.below } else { cut.sides.above }
   outside = (cut.sides.below | cut.sides.above) ^ inside
 

@@ -6,6 +6,7 @@ import masks
 import parallel
 import ./bounds { Bounds }
 import ./corners { Corner, Located, Side }
+import ./exact { Fraction, Placed }
 import ./faces { Face }
 import ./outlines { Division, Edge, Mesh, Outline }
 import ./planes { Plane, PlaneError, Point }
