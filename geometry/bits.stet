@@ -15,6 +15,14 @@ pub inline fn each_bit(bits: u64, visit: fn(Int)) {
   }
 }
 
+// The indexes below `count`.
+pub inline fn low_bits(count: Int) -> u16 {
+  require 0 <= count <= 16
+  claim every k in 0..64 { has_bit(result, k) == (k < count) }
+
+  u16((1 << count) - 1)
+}
+
 // Adds the items whose bits are set.
 pub inline fn push_picked<T: Plain>(edit list: List<T>, items: [T], bits: u64) {
   claim identical(list, old list + picked(items, bits, 64))
@@ -25,6 +33,28 @@ pub inline fn push_picked<T: Plain>(edit list: List<T>, items: [T], bits: u64) {
     list.push(items[at])
     prove identical(list, old list + picked(items, bits, at + 1))
   })
+}
+
+// Counts the bits that are set, from `first` up. Returns each one's number, with zero for a bit
+// that's clear, and then the next number.
+pub inline fn numbering(bits: u64, first: Size) -> ([u8; 16], Int) {
+  claim result.1 == first + rank(bits, 64)
+  claim every k in 0..16 {
+    result.0[k] == if has_bit(bits, k) { first + rank(bits, k) } else { 0 }
+  }
+
+  var numbers = [u8(0); 16], next: Int = first
+  each_bit(bits, at => {
+    invariant next == first + rank(bits, at)
+    invariant every k in 0..16 {
+      numbers[k] == if k < at and has_bit(bits, k) { first + rank(bits, k) } else { 0 }
+    }
+
+    numbers[at] = u8(next)
+    next += 1
+  })
+
+  (numbers, next)
 }
 
 // The number of bits that are set below this one.
@@ -42,6 +72,14 @@ pub spec fn picked<T: Exact>(items: [T], bits: u64, end: Int) -> [T] {
   if end <= 0 { return [] }
   before = picked(items, bits, end - 1)
   if has_bit(bits, end - 1) and end <= items.size { before + [items[end - 1]] } else { before }
+}
+
+pub proof fn clear_bits_count_nothing(bits: u64, start: Int, end: Int) {
+  about rank(bits, start), rank(bits, end)
+
+  require 0 <= start <= end, every k in start..end { not has_bit(bits, k) }
+
+  claim rank(bits, end) == rank(bits, start)
 }
 
 pub proof fn clear_bits_pick_nothing<T: Exact>(items: [T], bits: u64, start: Int, end: Int) {

@@ -16,12 +16,16 @@ pub fn Solid.cut(self, plane: Plane) -> Cut {
   // For each side, the box around the corners that are on it.
   var boxes = [Bounds {}; 3], sides = Sides()
   for index, corner in @corners {
+    invariant sides.all.size == index
+    invariant every k in 0..index { sides.all[k] == @corners[k].point().side(plane) }
+
     (side, position) =
       corner.with_location(location => (location.side(plane), location.quick_position()))
     boxes[Int(side)].include_point(position)
     sides.add(index, side)
   }
 
+  proof halves.sides_are_found(sides, @shape(), plane)
   if not sides.has_above() { return :all_below }
   if not sides.has_below() { return :all_above }
 
@@ -36,8 +40,15 @@ pub fn Solid.cut(self, plane: Plane) -> Cut {
   above_box = boxes[Int(Side.above)].joined(cap).with_margin()
 
   cut = Division { planes: @planes, corners: @corners, sides, crossings }
-  below = finish(@outline.piece(:below, plane, cut), below_box)
-  above = finish(@outline.piece(:above, plane.flipped(), cut), above_box)
+  proof divides_both_ways(cut, @outline.edge_list(), plane)
+  lower = @outline.piece(:below, plane, cut)
+  proof volumes.piece_is_solid(lower.shape(), @shape(), plane)
+  below = finish(lower, below_box)
+
+  upper = @outline.piece(:above, plane.flipped(), cut)
+  proof volumes.piece_is_solid(upper.shape(), @shape(), plane.flipped())
+  above = finish(upper, above_box)
+
   face = below.face(below.planes.size - 1)
   :split(Pieces { below, above, face })
 }

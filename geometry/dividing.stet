@@ -21,7 +21,17 @@ Handle is Placed {
   spec fn point(self) -> Fraction { @corner.point() }
 }
 
-data Part { mesh: Mesh<Handle>, bounds: Bounds }
+type Part { mesh: Mesh<Handle>, bounds: Bounds }
+  claim @mesh.shape().is_solid()
+
+// Whether each handle's corner is at its index.
+spec fn are_among(handles: [Handle], points: [Located]) -> Bool {
+  every handle in handles {
+    handle.index < points.size and points[handle.index].corner == handle.corner
+  }
+}
+
+spec fn Divider.has(self, part: Part) -> Bool { are_among(part.mesh.corners, @points) }
 
 // `next` is the index of the next plane to try, and the part's corners are among the first
 // `point_count`.
@@ -31,13 +41,15 @@ data Waiting { part: Part, next: Int, point_count: Size }
 // before those above it, and within each group the next plane sets the order in the same way.
 pub fn Solid.cut_all(self, planes: [Plane]) -> List<Solid> {
   var divider = Divider {}
-  corners = @corners.map(corner => divider.add(corner))
+  corners = divider.add_all(@corners)
   var parts: List<Part> = [
     Part { mesh: Mesh { planes: @planes, corners, outline: @outline }, bounds: @bounds },
   ]
 
   // The first planes are taken in turn, until there are enough parts to share the rest out evenly.
   for at, plane in planes {
+    invariant every part in parts { divider.has(part) }
+
     left = planes.size - at
     if left >= min_shared_planes and parts.size >= 2 * left {
       groups = parallel.map(parts, part => divider.pieces_of(part, planes[at..]))
@@ -61,9 +73,14 @@ fn joined(take groups: List<List<Solid>>) -> List<Solid> {
 }
 
 fn Divider.cut_each(edit self, take parts: List<Part>, plane: Plane) -> List<Part> {
+  proved require every part in parts { @has(part) }
+  claim every part in result { @has(part) }
+
   var next = List<Part>()
   next.reserve(2 * parts.size)
   for part in take parts {
+    invariant (old @points).is_prefix_of(@points), every done in next { @has(done) }
+
     next.push(part)
     if @cut(edit next[next.size - 1], plane) is some(above) { next.push(above) }
   }
@@ -73,22 +90,21 @@ fn Divider.cut_each(edit self, take parts: List<Part>, plane: Plane) -> List<Par
 
 // This goes depth first with a divider of its own, which only holds the corners still needed.
 fn Divider.pieces_of(self, whole: Part, planes: [Plane]) -> List<Solid> {
-  var divider = Divider {}, pieces = List<Solid>(), start = copy whole
-  divider.points.reserve(start.mesh.corners.size + 32)
-  divider.positions.reserve(start.mesh.corners.size + 32)
-  for at, edit handle in start.mesh.corners {
-    divider.points.push(@points[handle.index])
-    divider.positions.push(@positions[handle.index])
-    handle.index = u32(at)
-  }
+  proved require @has(whole)
 
+  var divider = Divider {}, pieces = List<Solid>()
+  start = divider.adopt(whole, self)
   var waiting: List<Waiting> = [Waiting { part: start, next: 0, point_count: divider.points.size }]
   while waiting.pop() is some(job) {
+    invariant are_waiting(waiting, divider.points)
+
     divider.points.truncate(job.point_count)
     divider.positions.truncate(job.point_count)
 
     var part = job.part
     for at in job.next..planes.size {
+      invariant are_waiting(waiting, divider.points), divider.has(part)
+
       above = divider.cut(edit part, planes[at]) else continue
       waiting.push(Waiting { part: above, next: at + 1, point_count: divider.points.size })
     }
@@ -99,7 +115,56 @@ fn Divider.pieces_of(self, whole: Part, planes: [Plane]) -> List<Solid> {
   pieces
 }
 
+// No job needs a point that's dropped when a later one starts.
+spec fn are_waiting(jobs: [Waiting], points: [Located]) -> Bool {
+  every k in 0..jobs.size {
+    jobs[k].point_count <= points.size
+      and (every handle in jobs[k].part.mesh.corners { handle.index < jobs[k].point_count })
+      and are_among(jobs[k].part.mesh.corners, points)
+      and every earlier in 0..k { jobs[earlier].point_count <= jobs[k].point_count }
+  }
+}
+
+// Copies a part from another divider.
+fn Divider.adopt(edit self, part: Part, other: Divider) -> Part {
+  proved require other.has(part)
+  claim @has(result), result.mesh.shape() == part.mesh.shape()
+
+  var mesh = copy part.mesh
+  @points.reserve(mesh.corners.size + 32)
+  @positions.reserve(mesh.corners.size + 32)
+  for at, edit handle in mesh.corners {
+    invariant are_among(mesh.corners[..at], @points)
+    invariant every k in 0..at { mesh.corners[k].corner == part.mesh.corners[k].corner }
+
+    @points.push(other.points[handle.index])
+    @positions.push(other.positions[handle.index])
+    handle.index = u32(@points.size - 1)
+  }
+
+  prove points_of(mesh.corners) == points_of(part.mesh.corners)
+  Part { mesh, bounds: part.bounds }
+}
+
+fn Divider.add_all(edit self, corners: [Corner]) -> List<Handle> {
+  claim (old @points).is_prefix_of(@points), are_among(result, @points)
+  claim points_of(result) == points_of(corners)
+
+  var handles = List<Handle>()
+  handles.reserve_exact(corners.size)
+  for at, corner in corners {
+    invariant (old @points).is_prefix_of(@points), are_among(handles, @points)
+    invariant handles.size == at, every k in 0..at { handles[k].corner == corners[k] }
+
+    handles.push(@add(corner))
+  }
+
+  handles
+}
+
 fn Divider.add(edit self, corner: Corner) -> Handle {
+  claim (old @points).is_prefix_of(@points), are_among([result], @points), result.corner == corner
+
   point = corner.located()
   @points.push(point)
   @positions.push(point.location.quick_position())
@@ -108,38 +173,69 @@ fn Divider.add(edit self, corner: Corner) -> Handle {
 
 // If the plane splits the part, this leaves the half below it, and returns the half above.
 inline fn Divider.cut(edit self, edit part: Part, plane: Plane) -> Part? {
+  proved require @has(part)
+  claim (old @points).is_prefix_of(@points), @has(part)
+  claim if result is some(above) { @has(above) }
+
   if part.bounds.is_clear_of(plane) { return none }
 
   sides = Sides.of(part.mesh.corners, handle => @points[handle.index].side(plane))
+  proof halves.sides_are_found(sides, part.mesh.shape(), plane)
   if sides.has_below() and sides.has_above() { @split(edit part, plane, sides) } else { none }
 }
 
 fn Divider.split(edit self, edit part: Part, plane: Plane, sides: Sides) -> Part {
+  spec whole = (old part).mesh.shape()
+
+  proved require @has(part), sides.are_of(whole.points, plane)
+  proved require whole.has_corner(:below, plane), whole.has_corner(:above, plane)
+  claim (old @points).is_prefix_of(@points), @has(part), @has(result)
+  claim part.mesh.shape().is_piece(whole, plane),
+    result.mesh.shape().is_piece(whole, plane.flipped())
+
   mesh = part.mesh
-  @crossings.clear()
   @found.clear()
-  mesh.outline.add_crossings(
-    mesh.planes,
-    proof_only(points_of(mesh.corners)),
-    plane,
-    sides,
-    edit @found,
-  )
-  for at in 0..@found.size { @crossings.push(@add(@found[at])) }
+  mesh.outline.add_crossings(mesh.planes, proof_only(whole.points), plane, sides, edit @found)
+  spec found = @found
+  @crossings.clear()
+  for at in 0..@found.size {
+    invariant (old @points).is_prefix_of(@points), are_among(@crossings, @points), @found == found
+    invariant @crossings.size == at, every k in 0..at { @crossings[k].corner == found[k] }
+
+    @crossings.push(@add(@found[at]))
+  }
 
   cut = Division { planes: mesh.planes, corners: mesh.corners, sides, crossings: @crossings }
-  above = @part(mesh.outline.piece(:above, plane.flipped(), cut))
-  part = @part(mesh.outline.piece(:below, plane, cut))
+  proof {
+    prove points_of(@crossings) == points_of(found)
+    divides_both_ways(cut, whole.edges, plane)
+    halves.sides_are_found(sides, whole, plane)
+  }
+
+  upper = mesh.outline.piece(:above, plane.flipped(), cut)
+  proof volumes.piece_is_solid(upper.shape(), whole, plane.flipped())
+  above = @part(upper)
+
+  lower = mesh.outline.piece(:below, plane, cut)
+  proof volumes.piece_is_solid(lower.shape(), whole, plane)
+  part = @part(lower)
   above
 }
 
 inline fn Divider.part(self, take mesh: Mesh<Handle>) -> Part {
+  proved require mesh.shape().is_solid()
+  claim result.mesh == mesh
+
   var bounds = Bounds {}
   for handle in mesh.corners { bounds.include_point(@positions[handle.index]) }
   Part { mesh, bounds: bounds.with_margin() }
 }
 
 fn Divider.finish(self, take part: Part) -> Solid {
+  proved require @has(part)
+  claim result.shape() == part.mesh.shape()
+
   corners = part.mesh.corners.map(handle => @points[handle.index].corner)
+  prove points_of(corners) == points_of(part.mesh.corners)
   finish(Mesh { planes: part.mesh.planes, corners, outline: part.mesh.outline }, part.bounds)
 }

@@ -53,7 +53,14 @@ pub fn Solid.intersection(self, other: Solid) -> Region {
 }
 
 fn Solid.intersection_by_sides(self, other: Solid) -> Region {
-  if @is_clearly_apart(other) { :empty } else { region_of(@trimmed_by(other)) }
+  if @is_clearly_apart(other) { return :empty }
+
+  remainder = @trimmed_by(other)
+  proof if remainder is :solid(mesh) {
+    volumes.bounded_shape_is_solid(mesh.shape(), @planes + other.planes)
+  }
+
+  region_of(remainder)
 }
 
 // Whether a plane of either solid clears the box of the other.
@@ -63,14 +70,24 @@ fn Solid.is_clearly_apart(self, other: Solid) -> Bool {
 }
 
 fn Solid.trimmed_by(self, other: Solid) -> Remainder {
+  claim result.is_within(@planes + other.planes)
+
   var remainder = @part_within_reach(other)
-  for plane in other.planes { remainder.trim(plane) }
+  for at, plane in other.planes {
+    invariant remainder.is_within(@planes + other.planes[..at])
+
+    prove @planes + other.planes[..at + 1] == @planes + other.planes[..at] + [plane]
+    remainder.trim(plane, proof_only(@planes + other.planes[..at]))
+  }
+
   remainder
 }
 
 // A part of this solid that holds all that it shares with the other. Most neighbors are on opposite
 // sides of a face, and starting there saves cutting a solid.
 fn Solid.part_within_reach(self, other: Solid) -> Remainder {
+  claim result.is_within(@planes)
+
   if @find_barrier(other) is some((index, is_touched)) {
     if not is_touched { return :empty }
 
@@ -85,7 +102,14 @@ fn Solid.part_within_reach(self, other: Solid) -> Remainder {
   corners = @located_corners()
   barrier = other.planes.first_where(plane => not has_corner(corners, :below, plane))
   var remainder = Remainder.solid(Mesh { planes: @planes, corners, outline: @outline })
-  if barrier is some(plane) { remainder.trim(plane) }
+  proof volumes.solid_is_within_own_planes(@shape())
+  if barrier is some(plane) {
+    remainder.trim(plane, proof_only(@planes))
+    proof if remainder is :solid(mesh) {
+      volumes.fewer_walls(mesh.shape(), @planes + [plane], @planes)
+    }
+  }
+
   remainder
 }
 
@@ -109,9 +133,15 @@ fn Solid.find_barrier(self, other: Solid) -> (Int, Bool)? {
   none
 }
 
-fn Solid.located_corners(self) -> List<Located> { @corners.map(corner => corner.located()) }
+fn Solid.located_corners(self) -> List<Located> {
+  claim points_of(result) == points_of(@corners)
+
+  @corners.map(corner => corner.located())
+}
 
 fn region_of(take remainder: Remainder) -> Region {
+  proved require if remainder is :solid(mesh) { mesh.shape().is_solid() }
+
   match take remainder {
     :empty => :empty
     :point(point) => :point(point.corner)

@@ -1,10 +1,13 @@
 // How a solid's edges join its corners and faces. All of this is bookkeeping on indexes, so a
 // corner can be any type that stands for one.
 
-part listing, packing
+part listing, packing, splitting
 
 import masks
-import ./bits { each_bit, low_bits_are_kept, push_picked }
+import ./bits {
+  each_bit, low_bits, low_bits_are_kept, numbering, picked, picked_items_go_by_rank, push_picked,
+  rank,
+}
 import ./corners { Corner, Side }
 import ./exact { Fraction, Placed, row }
 import ./planes { Plane }
@@ -186,4 +189,17 @@ proof fn kept_corners_are_among<C: Placed>(
 
   halves.corners_are_among(points_of(cut.corners))
   halves.crossings_are_among(cut.shape(edges), points_of(cut.crossings), cap)
+}
+
+// One set of sides and crossings serves for both pieces of a cut.
+pub proof fn divides_both_ways<C: Placed>(cut: Division<C>, edges: [Edge], plane: Plane) {
+  spec whole = cut.shape(edges)
+
+  require whole.is_convex(), cut.sides.are_of(whole.points, plane)
+  require whole.has_crossings(points_of(cut.crossings), edges.size, plane)
+
+  claim cut.is_by(edges, :below, plane), cut.is_by(edges, :above, plane.flipped())
+
+  halves.crossings_from_above(whole, points_of(cut.crossings), plane)
+  halves.flipping_swaps_sides(plane)
 }

@@ -15,6 +15,16 @@ pub type Packed {
   edge_count: u8 = 0,
 }
   claim @edge_count <= 24
+  claim every at in 0..@edge_count { is_on_its_faces(unpack(@edges[at]), @face_corners) }
+
+spec fn is_on_its_faces(edge: Edge, face_corners: [u16]) -> Bool {
+  edge.left < face_corners.size
+    and edge.right < face_corners.size
+    and has_bit(face_corners[edge.left], edge.start)
+    and has_bit(face_corners[edge.left], edge.end)
+    and has_bit(face_corners[edge.right], edge.start)
+    and has_bit(face_corners[edge.right], edge.end)
+}
 
 spec fn Packed.edge_list(self) -> [Edge] {
   opaque
@@ -44,22 +54,30 @@ fn unpack(edge: u16) -> Edge {
 }
 
 fn Packed.new(edges: [Edge], planes: [Plane]) -> Packed {
-  require edges.size <= 24
   claim result.edge_list() == edges
 
-  var packed = Packed { edge_count: u8(edges.size) }
-  for at, plane in planes { packed.tags.of_planes[at] = tag_of(plane) }
+  var tags = Tags {}, packed = [u16(0); 24], face_corners = [u16(0); max_packed_faces]
+  for at, plane in planes { tags.of_planes[at] = tag_of(plane) }
   for at, edge in edges {
-    invariant every k in 0..at { unpack(packed.edges[k]) == edges[k] }
+    invariant at <= 24
+    invariant every k in 0..at {
+      unpack(packed[k]) == edges[k] and is_on_its_faces(edges[k], face_corners)
+    }
 
-    packed.edges[at] = pack(edge.start, edge.end, edge.left, edge.right)
-
-    // Each corner of a face starts just one of the edges around it.
-    packed.face_corners[edge.left] |= u16(1) << edge.start
-    packed.face_corners[edge.right] |= u16(1) << edge.end
+    packed[at] = pack(edge.start, edge.end, edge.left, edge.right)
+    face_corners[edge.left] = with_bits(face_corners[edge.left], edge.start, edge.end)
+    face_corners[edge.right] = with_bits(face_corners[edge.right], edge.start, edge.end)
   }
 
-  packed
+  Packed { edges: packed, face_corners, tags, edge_count: u8(edges.size) }
+}
+
+inline fn with_bits(bits: u16, first: Nibble, second: Nibble) -> u16 {
+  claim every k in 0..64 {
+    has_bit(result, k) == (has_bit(bits, k) or k == first or k == second)
+  }
+
+  bits | (u16(1) << first) | (u16(1) << second)
 }
 
 // Whether an edge runs between these corners and faces, whichever way round it's stored.
@@ -82,6 +100,10 @@ inline fn Packed.edges_where(self, test: fn(u16) -> Bool) -> u64 {
 
 // Has a bit for each face that has any of these corners.
 pub inline fn Packed.faces_at(self, corners: u16) -> u16 {
+  claim every k in 0..64 {
+    has_bit(result, k) == (k < max_packed_faces and (@face_corners[k] & corners) != 0)
+  }
+
   masks.bitmask_x16(k => k < max_packed_faces and (@face_corners[k] & corners) != 0)
 }
 
@@ -186,89 +208,6 @@ inline fn Packed.add_crossings(
   })
 
   proof halves.no_crossings_between(whole, points_of(crossings), done, whole.edges.size, plane)
-}
-
-// Does what `listed_piece` does, for a solid that has room for one more face.
-fn Packed.piece<C: Plain + Placed>(self, side: Side, cap: Plane, cut: Division<C>) -> Mesh<C> {
-  inside = if side is :below { cut.sides.below } else { cut.sides.above }
-  outside = (cut.sides.below | cut.sides.above) ^ inside
-
-  // A corner that's cut away keeps the new index 0.
-  kept = ((u64(1) << cut.corners.size) - 1) & ~u64(outside)
-  var new_corner = [u8(0); 16], corner_count = cut.crossings.size
-  each_bit(kept, index => {
-    new_corner[index] = u8(corner_count)
-    corner_count += 1
-  })
-
-  kept_faces = @faces_at(inside)
-  var packed = Packed {}, new_face = [u8(0); 16], cap_index = 0
-  each_bit(kept_faces, index => {
-    new_face[index] = u8(cap_index)
-    packed.tags.of_planes[cap_index] = @tags.of_planes[index]
-    cap_index += 1
-  })
-
-  packed.tags.of_planes[cap_index] = tag_of(cap)
-  packed.add_edges(self, @edges_at(inside), @edges_at(outside), new_corner, new_face, cap_index)
-
-  // The lists come last, so that nothing here has to wait for writes to memory that isn't cached.
-  var mesh = Mesh<C> { planes: [], corners: [], outline: :packed(packed) }
-  mesh.planes.reserve_exact(cap_index + 1)
-  push_picked(edit mesh.planes, cut.planes, kept_faces)
-  mesh.planes.push(cap)
-
-  mesh.corners.reserve_exact(corner_count)
-  for corner in cut.crossings { mesh.corners.push(corner) }
-  push_picked(edit mesh.corners, cut.corners, kept)
-  mesh
-}
-
-// Adds the `kept` edges of the whole under their new indexes, and then those around the cap. An
-// edge that's also among the `shortened` ones ends at the next of the crossings.
-inline fn Packed.add_edges(
-  edit self,
-  whole: Packed,
-  kept: u64,
-  shortened: u64,
-  new_corner: [u8; 16],
-  new_face: [u8; 16],
-  cap: Nibble,
-) {
-  // For each face, the low half has the corners that start its edges, and the high half their ends.
-  var tips = [u32(0); 16], count = 0, crossing = 0
-  each_bit(kept, at => {
-    edge = whole.edges[at]
-
-    // The crossings come before the other corners, so this only replaces one that's cut away.
-    start = max(new_corner[nibble(edge, 0)], crossing)
-    end = max(new_corner[nibble(edge, 1)], crossing)
-    crossing += Int((shortened >> at) & 1)
-
-    (left, right) = (new_face[nibble(edge, 2)], new_face[nibble(edge, 3)])
-    @edges[count] = pack(start, end, left, right)
-    count += 1
-
-    both = (u32(1) << start) | (u32(0x1_0000) << end)
-    tips[left] |= both
-    tips[right] |= both.rotate_left(16)
-  })
-
-  // A face that was cut has an end that no edge starts from, and a start that no edge ends at.
-  var cap_corners = u16(0)
-  for face in 0..cap {
-    (starts, ends) = (u16.wrap(tips[face]), u16(tips[face] >> 16))
-    @face_corners[face] = starts | ends
-    cap_corners |= starts ^ ends
-    if starts == ends { continue }
-
-    @edges[count] =
-      pack((ends & ~starts).trailing_zeros(), (starts & ~ends).trailing_zeros(), face, cap)
-    count += 1
-  }
-
-  @face_corners[cap] = cap_corners
-  @edge_count = u8(count)
 }
 
 inline fn is_set(bits: u16, at: Nibble) -> Bool {

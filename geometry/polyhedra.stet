@@ -1,18 +1,21 @@
 // Convex solids.
 
-part abutting, cutting, dividing, meeting
+part abutting, cutting, dividing, meeting, proofs/simple
 
 import masks
 import parallel
 import ./bounds { Bounds }
 import ./corners { Corner, Located, Side }
-import ./exact { Fraction, Placed }
+import ./exact { Fraction, Placed, Row, meet, row }
 import ./faces { Face }
-import ./outlines { Division, Edge, Mesh, Outline }
+import ./outlines { Division, Edge, Mesh, Outline, divides_both_ways }
 import ./planes { Plane, PlaneError, Point }
+import ./proofs/halves
+import ./proofs/lines { are_below }
+import ./proofs/volumes
 import ./regions { Region, Relation }
 import ./segments { Segment }
-import ./shapes { points_of }
+import ./shapes { Shape, have_room, is_edge, points_of }
 import ./sides { Sides }
 import ./trimming { Polygon, Remainder, has_corner, piece_below }
 
@@ -23,6 +26,15 @@ pub type Solid {
   pub readonly corners: List<Corner>,
   outline: Outline,
   internal readonly bounds: Bounds,
+}
+  // Every corner has w > 0 and is on or below every plane, every edge runs the right way, and some
+  // point is strictly inside.
+  claim shape_of(@planes, @corners, @outline).is_solid()
+
+internal spec fn Solid.shape(self) -> Shape { shape_of(@planes, @corners, @outline) }
+
+spec fn shape_of(planes: [Plane], corners: [Corner], outline: Outline) -> Shape {
+  Shape { planes, points: points_of(corners), edges: outline.edge_list() }
 }
 
 pub type SolidError = no_volume | unbounded
@@ -52,14 +64,31 @@ const cone_edges = [
 // The solid that's on or below all of the planes, so their normals point out of it. They may come
 // in any order, and any that repeat or add nothing are left out.
 pub fn Solid.new(planes: [Plane]) -> Solid fails SolidError {
+  claim if succeeds {
+    have_room(planes) and every corner in result.corners { corner.point().is_in(planes) }
+  }
+
   var mesh = endless_cone(planes)
-  for plane in planes {
+  for at, plane in planes {
+    invariant mesh.shape().is_within(planes[..at])
+
+    prove planes[..at + 1] == planes[..at] + [plane]
     sides = Sides.of(mesh.corners, corner => corner.side(plane))
+    proof halves.sides_are_found(sides, mesh.shape(), plane)
     if not sides.has_below() { fail :no_volume }
-    if sides.has_above() { mesh = piece_below(mesh, plane, sides) }
+    if sides.has_above() {
+      spec whole = mesh.shape()
+      mesh = piece_below(mesh, plane, sides)
+      proof volumes.piece_is_within(mesh.shape(), whole, planes[..at], plane)
+    } else {
+      proof volumes.whole_is_within(mesh.shape(), planes[..at], plane)
+    }
   }
 
   if has_corner(mesh.corners, :on, Plane.horizon()) { fail :unbounded }
+  prove every point: Fraction { point.height(row(Plane.horizon())) == -point.w }
+  proof volumes.bounded_shape_is_solid(mesh.shape(), planes)
+  proof volumes.fewer_planes_have_room(planes + mesh.planes, planes)
   finish_located(mesh)
 }
 
@@ -69,6 +98,8 @@ pub fn Solid.new(planes: [Plane]) -> Solid fails SolidError {
 // If no three meet, the solid runs along some direction forever. The planes of the axes then fill
 // in, and only take away one end of it, so it's still unbounded and still has volume if it had any.
 fn endless_cone(planes: [Plane]) -> Mesh<Located> {
+  claim result.shape().is_within([])
+
   axes = Plane.axes()
   candidates = planes + axes
   p = candidates[0]
@@ -77,7 +108,9 @@ fn endless_cone(planes: [Plane]) -> Mesh<Located> {
   r = candidates.first_where(next => Corner.of(p, q, next) is not none)
     else panic("every line crosses some axis's plane")
   apex = Corner.of(p, q, r) else panic("these were chosen to meet")
-  assemble(apex.planes[..] + [Plane.horizon()], cone_corners, cone_edges)
+  cone = assemble(apex.planes[..] + [Plane.horizon()], cone_corners, cone_edges)
+  proof cone_is_convex(cone.shape())
+  cone
 }
 
 // A box's planes are those of its least x, greatest x, least y and so on. Bits 0, 1 and 2 of a
@@ -112,29 +145,42 @@ const box_edges = [
 pub fn Solid.box(low: Point, high: Point) -> Solid fails PlaneError | SolidError {
   var planes = List<Plane>()
   for axis in 0..3 {
+    invariant are_box_planes(planes, axis, low, high)
+
     (a, b, c) = (Int(axis == 0), Int(axis == 1), Int(axis == 2))
     planes.push(Plane(a, b, c, low[axis]).flipped())
     planes.push(Plane(a, b, c, high[axis]))
     if low[axis] >= high[axis] { fail SolidError.no_volume }
   }
 
-  finish_located(assemble(planes, box_corners, box_edges))
+  mesh = assemble(planes, box_corners, box_edges)
+  proof box_is_solid(mesh.shape(), low, high)
+  finish_located(mesh)
 }
 
 fn assemble(take planes: List<Plane>, meetings: [(Int, Int, Int)], edges: [Edge]) -> Mesh<Located> {
+  claim result.planes == planes, is_assembled(result.shape(), meetings, edges)
+
   corners = meetings.map(((p, q, r)) => Corner.ordered(planes[p], planes[q], planes[r]).located())
   Mesh { outline: Outline(edges, planes), planes, corners }
 }
 
 fn finish_located(take mesh: Mesh<Located>) -> Solid {
+  proved require mesh.shape().is_solid()
+  claim result.shape() == mesh.shape()
+
   var bounds = Bounds {}
   for point in mesh.corners { bounds.include_point(point.location.quick_position()) }
 
   corners = mesh.corners.map(point => point.corner)
+  prove points_of(corners) == points_of(mesh.corners)
   finish(Mesh { planes: mesh.planes, corners, outline: mesh.outline }, bounds.with_margin())
 }
 
 inline fn finish(take mesh: Mesh<Corner>, bounds: Bounds) -> Solid {
+  proved require mesh.shape().is_solid()
+  claim result.shape() == mesh.shape(), result.corners == mesh.corners
+
   Mesh { planes, corners, outline } = take mesh
   Solid { bounds, planes, corners, outline }
 }

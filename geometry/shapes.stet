@@ -1,5 +1,6 @@
 // What claims say about a solid's parts, whichever way they're stored. None of this is compiled.
 
+import ./corners { Side }
 import ./exact { Fraction, Placed, Row, meet, row }
 import ./outlines { Edge }
 import ./planes { Plane }
@@ -37,6 +38,32 @@ pub spec fn is_edge(edge: Edge, planes: [Plane], points: [Fraction]) -> Bool {
       row(planes[edge.left]),
       row(planes[edge.right]),
     )
+}
+
+// Every corner is a point, and not a direction. That's what `Corner.side` needs to be right.
+pub spec fn Shape.is_bounded(self) -> Bool {
+  every point in @points { point.w > 0 }
+}
+
+// Whether some point is strictly below all of the planes, so that they leave some volume.
+pub spec fn have_room(planes: [Plane]) -> Bool {
+  opaque
+
+  any point: Fraction { point.w > 0 and point.is_inside(planes) }
+}
+
+pub spec fn Shape.is_solid(self) -> Bool { @is_convex() and @is_bounded() and have_room(@planes) }
+
+// A shape that's being trimmed by one wall after another has no corner above those so far, and
+// shares some volume with them.
+pub spec fn Shape.is_within(self, walls: [Plane]) -> Bool {
+  @is_convex()
+    and (every point in @points { point.w >= 0 and point.is_in(walls) })
+    and have_room(walls + @planes)
+}
+
+pub spec fn Shape.has_corner(self, side: Side, plane: Plane) -> Bool {
+  any point in @points { point.side(plane) == side }
 }
 
 // Whether this is what's left of the whole below `cap`.

@@ -2,8 +2,10 @@
 // and those are kept exactly too. So no number here is wider than in a cut.
 
 import ./corners { Corner, Located, Side }
-import ./outlines { Division, Edge, Mesh }
+import ./outlines { Division, Edge, Mesh, divides_both_ways }
 import ./planes { Plane }
+import ./proofs/halves
+import ./proofs/volumes
 import ./shapes { points_of }
 import ./sides { Sides }
 
@@ -16,8 +18,16 @@ pub data Line { start: Located, end: Located, left: Plane, right: Plane }
 // This is laid out as a Face is.
 pub data Polygon { plane: Plane, corners: List<Located>, borders: List<Plane> }
 
+// If it's still a solid, it shares some volume with the walls that it's been trimmed by.
+pub spec fn Remainder.is_within(self, walls: [Plane]) -> Bool {
+  if self is :solid(mesh) { mesh.shape().is_within(walls) and mesh.shape().is_bounded() }
+}
+
 // Keeps the part that's on or below the plane.
-pub fn Remainder.trim(edit self, plane: Plane) {
+pub fn Remainder.trim(edit self, plane: Plane, walls: ProofOnly<List<Plane>>) {
+  proved require @is_within(walls)
+  claim @is_within(walls + [plane])
+
   match self {
     :empty => {}
     :point(corner) => if corner.side(plane) is :above { self = :empty }
@@ -31,17 +41,28 @@ pub fn Remainder.trim(edit self, plane: Plane) {
     }
     :solid(mesh) => {
       sides = Sides.of(mesh.corners, corner => corner.side(plane))
-      if sides.has_above() { self = trimmed_solid(mesh, plane, sides) }
+      proof halves.sides_are_found(sides, mesh.shape(), plane)
+      if sides.has_above() {
+        self = trimmed_solid(mesh, plane, sides, walls)
+      } else {
+        if not sides.has_below() { panic("a solid's corners aren't all on one plane") }
+        proof volumes.whole_is_within(mesh.shape(), walls, plane)
+      }
     }
   }
 }
 
 pub fn has_corner(corners: [Located], side: Side, plane: Plane) -> Bool {
+  claim result == any point in points_of(corners) { point.side(plane) == side }
+
   corners.any(corner => corner.side(plane) == side)
 }
 
 // Half of a cut, by a plane that has corners on both sides.
 pub fn piece_below(mesh: Mesh<Located>, plane: Plane, sides: Sides) -> Mesh<Located> {
+  proved require mesh.shape().is_convex(), sides.are_of(points_of(mesh.corners), plane)
+  claim result.shape().is_piece(mesh.shape(), plane)
+
   var found = List<Corner>()
   mesh.outline.add_crossings(
     mesh.planes,
@@ -52,12 +73,28 @@ pub fn piece_below(mesh: Mesh<Located>, plane: Plane, sides: Sides) -> Mesh<Loca
   )
   crossings = found.map(corner => corner.located())
   cut = Division { planes: mesh.planes, corners: mesh.corners, sides, crossings }
+  prove points_of(crossings) == points_of(found)
+  proof divides_both_ways(cut, mesh.outline.edge_list(), plane)
   mesh.outline.piece(:below, plane, cut)
 }
 
 // The solid has to reach above the plane, and have no face on it.
-fn trimmed_solid(mesh: Mesh<Located>, plane: Plane, sides: Sides) -> Remainder {
-  if sides.has_below() { return :solid(piece_below(mesh, plane, sides)) }
+fn trimmed_solid(
+  mesh: Mesh<Located>,
+  plane: Plane,
+  sides: Sides,
+  walls: ProofOnly<List<Plane>>,
+) -> Remainder {
+  proved require mesh.shape().is_within(walls), mesh.shape().is_bounded()
+  proved require sides.are_of(points_of(mesh.corners), plane)
+  claim result.is_within(walls + [plane])
+
+  proof halves.sides_are_found(sides, mesh.shape(), plane)
+  if sides.has_below() {
+    piece = piece_below(mesh, plane, sides)
+    proof volumes.piece_is_within(piece.shape(), mesh.shape(), walls, plane)
+    return :solid(piece)
+  }
 
   corner = sides.list(mesh.corners.size).find(:on) else return :empty
   var edges = List<Edge>()

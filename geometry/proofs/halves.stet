@@ -1,8 +1,10 @@
 // Lemmas for each step of making a piece. Packed and listed outlines both use them.
 
+import /geometry/corners { Side }
 import /geometry/exact { Fraction, Row, meet, row }
 import /geometry/planes { Plane }
 import /geometry/shapes { Shape, is_edge, is_exit, is_remnant }
+import /geometry/sides { Sides }
 import ./lines { are_below, are_on_or_below, is_among, is_on_both, runs_along }
 
 pub proof fn edge_is_in_order(whole: Shape, at: Int) {
@@ -29,6 +31,14 @@ pub proof fn among_corners_is_in(point: Fraction, whole: Shape) {
     prove are_on_or_below(whole.points, row(plane))
     sides_with_corners(point, whole.points, row(plane))
   }
+}
+
+pub proof fn sides_are_found(sides: Sides, shape: Shape, plane: Plane) {
+  require sides.are_of(shape.points, plane)
+  claim every side: Side { sides.all.has(side) == shape.has_corner(side, plane) }
+  claim shape.has_corner(:below, plane.flipped()) == shape.has_corner(:above, plane)
+
+  flipping_swaps_sides(plane)
 }
 
 pub proof fn no_crossings_yet(whole: Shape, plane: Plane) {
@@ -80,17 +90,27 @@ pub proof fn no_crossings_between(
   if end > start { no_crossings_between(whole, found, start, end - 1, plane) }
 }
 
+pub proof fn count_grows(whole: Shape, start: Int, end: Int, plane: Plane) {
+  require start <= end
+  claim whole.crossing_count(start, plane) <= whole.crossing_count(end, plane)
+}
+
+pub proof fn flipping_swaps_sides(plane: Plane) {
+  claim row(plane.flipped()) == row(plane).flipped()
+  claim every point: Fraction {
+    point.height(row(plane.flipped())) == -point.height(row(plane))
+  } by {
+    lines.flipping_negates(point, row(plane))
+  }
+}
+
 // Both pieces of a cut have the same new corners.
 pub proof fn crossings_from_above(whole: Shape, found: [Fraction], plane: Plane) {
   require whole.has_crossings(found, whole.edges.size, plane)
   claim whole.has_crossings(found, whole.edges.size, plane.flipped())
 
   cap = plane.flipped()
-  prove row(cap) == row(plane).flipped()
-  prove every point: Fraction { point.height(row(cap)) == -point.height(row(plane)) } by {
-    lines.flipping_negates(point, row(plane))
-  }
-
+  flipping_swaps_sides(plane)
   prove every at in 0..whole.edges.size { whole.crosses(at, cap) == whole.crosses(at, plane) }
   prove every at in 0..whole.edges.size + 1 {
     whole.crossing_count(at, cap) == whole.crossing_count(at, plane)

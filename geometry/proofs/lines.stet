@@ -52,12 +52,16 @@ pub proof fn meet_is_on_its_planes(p: Row, q: Row, r: Row) {
   claim is_on_both(meet(p, q, r), p, q) and meet(p, q, r).height(r) == 0
 }
 
+pub proof fn meet_goes_round(p: Row, q: Row, r: Row) {
+  claim meet(q, r, p) == meet(p, q, r), meet(r, p, q) == meet(p, q, r)
+}
+
 pub proof fn meet_from_above(left: Row, right: Row, plane: Row) {
   claim meet(right, left, plane.flipped()) == meet(left, right, plane)
 }
 
 // A height above a fourth plane is a 4 by 4 determinant.
-proof fn swapping_negates(p: Row, q: Row, r: Row, s: Row) {
+pub proof fn swapping_negates(p: Row, q: Row, r: Row, s: Row) {
   claim meet(q, p, r).height(s) == -meet(p, q, r).height(s)
   claim meet(p, r, q).height(s) == -meet(p, q, r).height(s)
   claim meet(p, q, s).height(r) == -meet(p, q, r).height(s)

@@ -1,0 +1,135 @@
+// Lemmas that carry a solid's rules over to its pieces.
+
+import /geometry/exact { Fraction, Row, row }
+import /geometry/planes { Plane }
+import /geometry/shapes { Shape, have_room }
+import ./halves
+import ./lines { are_below, are_on_or_below, is_among }
+
+// A point that's inside the planes can be moved toward a corner, until it's below `cap` too.
+pub proof fn room_is_left(planes: [Plane], corner: Fraction, cap: Plane) {
+  require have_room(planes), corner.w >= 0, corner.is_in(planes), corner.height(row(cap)) < 0
+  claim have_room(planes + [cap])
+
+  prove every point: Fraction {
+    if point.w > 0 and point.is_inside(planes) { have_room(planes + [cap]) }
+  } by {
+    steps = max(point.height(row(cap)), 0) + 1
+    moved = toward(point, corner, steps)
+    prove every plane in planes + [cap] { moved.height(row(plane)) < 0 } by {
+      moving_adds_height(point, corner, steps, row(plane))
+    }
+
+    prove moved.w > 0 and moved.is_inside(planes + [cap])
+  }
+}
+
+pub spec fn toward(point: Fraction, corner: Fraction, steps: Int) -> Fraction {
+  Fraction {
+    x: point.x + steps * corner.x,
+    y: point.y + steps * corner.y,
+    z: point.z + steps * corner.z,
+    w: point.w + steps * corner.w,
+  }
+}
+
+proof fn moving_adds_height(point: Fraction, corner: Fraction, steps: Int, plane: Row) {
+  spec moved = toward(point, corner, steps).height(plane)
+
+  require steps > 0
+
+  claim if corner.height(plane) <= 0 { moved <= point.height(plane) }
+  claim if corner.height(plane) < 0 { moved <= point.height(plane) - steps }
+
+  prove moved == point.height(plane) + steps * corner.height(plane)
+}
+
+pub proof fn fewer_planes_have_room(planes: [Plane], fewer: [Plane]) {
+  require have_room(planes), every plane in fewer { planes.has(plane) }
+  claim have_room(fewer)
+
+  prove every point: Fraction {
+    if point.w > 0 and point.is_inside(planes) { have_room(fewer) }
+  } by {
+    prove point.is_inside(fewer)
+  }
+}
+
+pub proof fn corners_are_in_own_planes(shape: Shape) {
+  require shape.is_convex()
+  claim every point in shape.points { point.is_in(shape.planes) }
+}
+
+// Cutting a shape by one more wall keeps it within the walls, if it has a corner below that one.
+pub proof fn piece_is_within(piece: Shape, whole: Shape, walls: [Plane], cap: Plane) {
+  require whole.is_within(walls), piece.is_piece(whole, cap), whole.has_corner(:below, cap)
+  claim piece.is_within(walls + [cap])
+  claim if whole.is_bounded() { piece.is_bounded() }
+
+  room_is_beside(whole, walls, cap)
+  fewer_planes_have_room(walls + whole.planes + [cap], walls + [cap] + piece.planes)
+  horizon = row(Plane.horizon())
+  prove every point: Fraction { point.height(horizon) == -point.w }
+  prove every point in piece.points {
+    point.w >= 0 and point.is_in(walls) and if whole.is_bounded() { point.w > 0 }
+  } by {
+    halves.sides_with_corners(point, whole.points, horizon)
+    prove every wall in walls { point.height(row(wall)) <= 0 } by {
+      prove are_on_or_below(whole.points, row(wall))
+      halves.sides_with_corners(point, whole.points, row(wall))
+    }
+  }
+}
+
+// The same, for a wall that has nothing to cut off.
+pub proof fn whole_is_within(whole: Shape, walls: [Plane], wall: Plane) {
+  require whole.is_within(walls), whole.has_corner(:below, wall), not whole.has_corner(:above, wall)
+  claim whole.is_within(walls + [wall])
+
+  room_is_beside(whole, walls, wall)
+  fewer_planes_have_room(walls + whole.planes + [wall], walls + [wall] + whole.planes)
+}
+
+proof fn room_is_beside(whole: Shape, walls: [Plane], cap: Plane) {
+  require whole.is_within(walls), whole.has_corner(:below, cap)
+  claim have_room(walls + whole.planes + [cap])
+
+  corners_are_in_own_planes(whole)
+  prove every corner in whole.points {
+    if corner.side(cap) is :below { have_room(walls + whole.planes + [cap]) }
+  } by {
+    room_is_left(walls + whole.planes, corner, cap)
+  }
+}
+
+pub proof fn bounded_shape_is_solid(shape: Shape, walls: [Plane]) {
+  require shape.is_within(walls), shape.is_bounded()
+  claim shape.is_solid()
+
+  fewer_planes_have_room(walls + shape.planes, shape.planes)
+}
+
+pub proof fn piece_is_solid(piece: Shape, whole: Shape, cap: Plane) {
+  require whole.is_solid(), piece.is_piece(whole, cap), whole.has_corner(:below, cap)
+  claim piece.is_solid()
+
+  prove [] + whole.planes == whole.planes
+
+  piece_is_within(piece, whole, [], cap)
+  bounded_shape_is_solid(piece, [] + [cap])
+}
+
+pub proof fn solid_is_within_own_planes(shape: Shape) {
+  require shape.is_solid()
+  claim shape.is_within(shape.planes)
+
+  corners_are_in_own_planes(shape)
+  fewer_planes_have_room(shape.planes, shape.planes + shape.planes)
+}
+
+pub proof fn fewer_walls(shape: Shape, walls: [Plane], fewer: [Plane]) {
+  require shape.is_within(walls), every wall in fewer { walls.has(wall) }
+  claim shape.is_within(fewer)
+
+  fewer_planes_have_room(walls + shape.planes, fewer + shape.planes)
+}
