@@ -5,10 +5,8 @@ must not panic
 
 import ./exact { Fraction, Placed, Row, meet, row }
 import ./planes { Plane }
+import ./proofs/positions { is_position, position }
 import ./wide { Wide, expand, minor, word_base }
-
-// An approximate coordinate is off by less than this fraction of itself.
-pub const position_error = 1e-14
 
 const max_narrow = 1 << 20
 
@@ -30,6 +28,7 @@ pub Corner is Placed {
 // planes and never from another corner, which is why they can't grow.
 internal type Location { x: Wide, y: Wide, z: Wide, w: Wide, words: u8 }
   claim @words >= max(max(@x.words(), @y.words()), max(@z.words(), @w.words()))
+  claim max(max(@x.high.abs(), @y.high.abs()), max(@z.high.abs(), @w.high.abs())) < 1 << 55
 
 // A corner that's about to be tested against several planes.
 internal type Located { pub readonly corner: Corner, pub readonly location: Location }
@@ -198,8 +197,19 @@ internal inline fn Location.approximate_position(self) -> [F64; 3] {
   [@x.to_float() / w, @y.to_float() / w, @z.to_float() / w]
 }
 
-// This has one more rounding than `approximate_position`, and is still within `position_error`.
+// This has one more rounding than `approximate_position`, which is good enough for a box.
 internal inline fn Location.quick_position(self) -> [F64; 3] {
+  claim if @point().w > 0 { is_position(result, @point()) }
+
+  proof if @point().w > 0 {
+    positions.ratio_is_position(@x, @w)
+    positions.ratio_is_position(@y, @w)
+    positions.ratio_is_position(@z, @w)
+    prove every axis in 0..3 { -1e56 <= position(@point(), axis) <= 1e56 } by {
+      positions.position_is_in_range(@point(), axis)
+    }
+  }
+
   scale = 1.0 / @w.to_float()
   [@x.to_float() * scale, @y.to_float() * scale, @z.to_float() * scale]
 }

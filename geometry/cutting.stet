@@ -10,14 +10,48 @@ pub type Cut = all_below | all_above | split(Pieces)
 pub data Pieces { below: Solid, above: Solid, face: Face }
 
 pub fn Solid.cut(self, plane: Plane) -> Cut {
+  claim (result is :all_below) == not has_corner_on(@corners, :above, plane)
+  claim (result is :split(_))
+    == (has_corner_on(@corners, :below, plane) and has_corner_on(@corners, :above, plane))
+
+  claim if result is :split(pieces) {
+    pieces.below.is_piece(self, plane) and pieces.above.is_piece(self, plane.flipped())
+  }
+
+  // Neither piece reaches across the plane into the other.
+  claim if result is :split(pieces) {
+    not has_corner_on(pieces.below.corners, :above, plane)
+      and not has_corner_on(pieces.above.corners, :below, plane)
+  }
+
+  // No space is lost, and all that the pieces share is on the plane.
+  claim if result is :split(pieces) {
+    every point: Fraction {
+      (in_below, in_above) = (point.is_in(pieces.below.planes), point.is_in(pieces.above.planes))
+      (if point.is_in(@planes) { in_below or in_above })
+        and if in_below and in_above { point.side(plane) is :on }
+    }
+  }
+
+  claim if result is :split(pieces) { pieces.face.plane == plane }
+
+  proof {
+    halves.flipping_swaps_sides(plane)
+    clear_plane_misses(@bounds, points_of(@corners), plane)
+    clear_plane_misses(@bounds, points_of(@corners), plane.flipped())
+  }
+
   if @bounds.is_clearly_below(plane) { return :all_below }
   if @bounds.is_clearly_above(plane) { return :all_above }
 
   // For each side, the box around the corners that are on it.
   var boxes = [Bounds {}; 3], sides = Sides()
   for index, corner in @corners {
-    invariant sides.all.size == index
-    invariant every k in 0..index { sides.all[k] == @corners[k].point().side(plane) }
+    invariant sides.all.size == index, every box in boxes { box.is_in_range() }
+    invariant every k in 0..index {
+      sides.all[k] == @corners[k].point().side(plane)
+        and boxes[Int(sides.all[k])].covers(@corners[k].point())
+    }
 
     (side, position) =
       corner.with_location(location => (location.side(plane), location.quick_position()))
@@ -32,23 +66,65 @@ pub fn Solid.cut(self, plane: Plane) -> Cut {
   var crossings = List<Corner>(), cap = copy boxes[Int(Side.on)]
   crossings.reserve(8)
   @outline.add_crossings(@planes, proof_only(points_of(@corners)), plane, sides, edit crossings)
-  for corner in crossings {
+  proof volumes.crossings_are_points(@shape(), points_of(crossings), plane)
+  for at, corner in crossings {
+    invariant cap.is_in_range(), every k in 0..at { cap.covers(crossings[k].point()) }
+    invariant every point: Fraction {
+      if boxes[Int(Side.on)].covers(point) { cap.covers(point) }
+    }
+
     cap.include_point(corner.with_location(location => location.quick_position()))
   }
 
-  below_box = boxes[Int(Side.below)].joined(cap).with_margin()
-  above_box = boxes[Int(Side.above)].joined(cap).with_margin()
-
   cut = Division { planes: @planes, corners: @corners, sides, crossings }
   proof divides_both_ways(cut, @outline.edge_list(), plane)
-  lower = @outline.piece(:below, plane, cut)
-  proof volumes.piece_is_solid(lower.shape(), @shape(), plane)
-  below = finish(lower, below_box)
-
-  upper = @outline.piece(:above, plane.flipped(), cut)
-  proof volumes.piece_is_solid(upper.shape(), @shape(), plane.flipped())
-  above = finish(upper, above_box)
-
+  below = @piece(:below, plane, cut, boxes[Int(Side.below)].joined(cap))
+  above = @piece(:above, plane.flipped(), cut, boxes[Int(Side.above)].joined(cap))
   face = below.face(below.planes.size - 1)
   :split(Pieces { below, above, face })
+}
+
+// `box` has the positions of the piece's corners.
+inline fn Solid.piece(self, side: Side, cap: Plane, cut: Division<Corner>, box: Bounds) -> Solid {
+  proved require cut.planes == @planes, cut.corners == @corners, @shape().has_corner(:below, cap)
+  proved require cut.is_by(@outline.edge_list(), side, cap), box.is_in_range()
+  proved require every corner in cut.crossings { box.covers(corner.point()) }
+  proved require every corner in @corners {
+    corner.point().side(cap) is :above or box.covers(corner.point())
+  }
+
+  claim result.is_piece(self, cap)
+
+  proof halves.crossings_are_among(@shape(), points_of(cut.crossings), cap)
+  mesh = @outline.piece(side, cap, cut)
+  proof volumes.piece_is_solid(mesh.shape(), @shape(), cap)
+  prove every point in points_of(mesh.corners) { point.is_in(@planes) } by {
+    halves.among_corners_is_in(point, @shape())
+  }
+
+  bounds = box.with_margin(proof_only(points_of(mesh.corners)))
+  finish(mesh, bounds)
+}
+
+spec fn has_corner_on(corners: [Corner], side: Side, plane: Plane) -> Bool {
+  any corner in corners { corner.point().side(plane) == side }
+}
+
+// Whether this is the part of the whole that's on or below `cap`, as far as that's proved.
+spec fn Solid.is_piece(self, whole: Solid, cap: Plane) -> Bool {
+  // It's bounded by the cap, and otherwise only by the whole's planes.
+  @planes.last() == cap
+    and (every plane in @planes { plane == cap or whole.planes.has(plane) })
+    // It keeps all of the whole's corners that are on its side.
+    and (every corner in whole.corners {
+      corner.point().side(cap) is :above or @corners.has(corner)
+    })
+    // Each of its corners is in the whole, and is an old one or is on the cap.
+    and every corner in @corners {
+      corner.point().is_in(whole.planes) and match corner.point().side(cap) {
+        :below => whole.corners.has(corner)
+        :on => true
+        :above => false
+      }
+    }
 }

@@ -13,6 +13,10 @@ type Divider {
   found: List<Corner> = [],
   crossings: List<Handle> = [],
 }
+  claim @positions.size == @points.size
+  claim every k in 0..@points.size {
+    if @points[k].point().w > 0 { is_position(@positions[k], @points[k].point()) }
+  }
 
 // An index into a divider's points. Proofs keep the corner that it stands for beside it.
 data Handle { index: u32, corner: ProofOnly<Corner> }
@@ -22,7 +26,7 @@ Handle is Placed {
 }
 
 type Part { mesh: Mesh<Handle>, bounds: Bounds }
-  claim @mesh.shape().is_solid()
+  claim @mesh.shape().is_solid(), @bounds.holds(points_of(@mesh.corners))
 
 // Whether each handle's corner is at its index.
 spec fn are_among(handles: [Handle], points: [Located]) -> Bool {
@@ -223,12 +227,18 @@ fn Divider.split(edit self, edit part: Part, plane: Plane, sides: Sides) -> Part
 }
 
 inline fn Divider.part(self, take mesh: Mesh<Handle>) -> Part {
-  proved require mesh.shape().is_solid()
+  proved require mesh.shape().is_solid(), are_among(mesh.corners, @points)
   claim result.mesh == mesh
 
   var bounds = Bounds {}
-  for handle in mesh.corners { bounds.include_point(@positions[handle.index]) }
-  Part { mesh, bounds: bounds.with_margin() }
+  for at, handle in mesh.corners {
+    invariant bounds.is_in_range(), every k in 0..at { bounds.covers(mesh.corners[k].point()) }
+
+    bounds.include_point(@positions[handle.index])
+  }
+
+  box = bounds.with_margin(proof_only(points_of(mesh.corners)))
+  Part { mesh, bounds: box }
 }
 
 fn Divider.finish(self, take part: Part) -> Solid {

@@ -187,6 +187,10 @@ proof fn kept_corners_are_among<C: Placed>(
     is_among(point, points_of(cut.corners)) and point.height(row(cap)) <= 0
   }
 
+  claim every point in points_of(cut.corners) {
+    point.height(row(cap)) > 0 or points_of(kept).has(point)
+  }
+
   halves.corners_are_among(points_of(cut.corners))
   halves.crossings_are_among(cut.shape(edges), points_of(cut.crossings), cap)
 }

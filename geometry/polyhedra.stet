@@ -4,7 +4,7 @@ part abutting, cutting, dividing, meeting, proofs/simple
 
 import masks
 import parallel
-import ./bounds { Bounds }
+import ./bounds { Bounds, clear_plane_misses }
 import ./corners { Corner, Located, Side }
 import ./exact { Fraction, Placed, Row, meet, row }
 import ./faces { Face }
@@ -12,6 +12,7 @@ import ./outlines { Division, Edge, Mesh, Outline, divides_both_ways }
 import ./planes { Plane, PlaneError, Point }
 import ./proofs/halves
 import ./proofs/lines { are_below }
+import ./proofs/positions { is_position }
 import ./proofs/volumes
 import ./regions { Region, Relation }
 import ./segments { Segment }
@@ -30,6 +31,7 @@ pub type Solid {
   // Every corner has w > 0 and is on or below every plane, every edge runs the right way, and some
   // point is strictly inside.
   claim shape_of(@planes, @corners, @outline).is_solid()
+  claim @bounds.holds(points_of(@corners))
 
 internal spec fn Solid.shape(self) -> Shape { shape_of(@planes, @corners, @outline) }
 
@@ -170,15 +172,20 @@ fn finish_located(take mesh: Mesh<Located>) -> Solid {
   claim result.shape() == mesh.shape()
 
   var bounds = Bounds {}
-  for point in mesh.corners { bounds.include_point(point.location.quick_position()) }
+  for at, point in mesh.corners {
+    invariant bounds.is_in_range(), every k in 0..at { bounds.covers(mesh.corners[k].point()) }
+
+    bounds.include_point(point.location.quick_position())
+  }
 
   corners = mesh.corners.map(point => point.corner)
   prove points_of(corners) == points_of(mesh.corners)
-  finish(Mesh { planes: mesh.planes, corners, outline: mesh.outline }, bounds.with_margin())
+  box = bounds.with_margin(proof_only(points_of(corners)))
+  finish(Mesh { planes: mesh.planes, corners, outline: mesh.outline }, box)
 }
 
 inline fn finish(take mesh: Mesh<Corner>, bounds: Bounds) -> Solid {
-  proved require mesh.shape().is_solid()
+  proved require mesh.shape().is_solid(), bounds.holds(points_of(mesh.corners))
   claim result.shape() == mesh.shape(), result.corners == mesh.corners
 
   Mesh { planes, corners, outline } = take mesh
@@ -191,6 +198,7 @@ pub fn Solid.faces(self) -> List<Face> { List.filled_by(@planes.size, index => @
 // The face that's on `planes[index]`.
 pub fn Solid.face(self, index: Int) -> Face {
   require 0 <= index < @planes.size
+  claim result.plane == @planes[index]
 
   (corners, borders) = @outline.ring(index, @planes, @corners)
   Face(@planes[index], corners, borders)

@@ -52,12 +52,15 @@ pub spec fn have_room(planes: [Plane]) -> Bool {
   any point: Fraction { point.w > 0 and point.is_inside(planes) }
 }
 
-pub spec fn Shape.is_solid(self) -> Bool { @is_convex() and @is_bounded() and have_room(@planes) }
+pub spec fn Shape.is_solid(self) -> Bool {
+  @is_convex() and @points.size > 0 and @is_bounded() and have_room(@planes)
+}
 
 // A shape that's being trimmed by one wall after another has no corner above those so far, and
 // shares some volume with them.
 pub spec fn Shape.is_within(self, walls: [Plane]) -> Bool {
   @is_convex()
+    and @points.size > 0
     and (every point in @points { point.w >= 0 and point.is_in(walls) })
     and have_room(walls + @planes)
 }
@@ -70,6 +73,7 @@ pub spec fn Shape.has_corner(self, side: Side, plane: Plane) -> Bool {
 pub spec fn Shape.is_piece(self, whole: Shape, cap: Plane) -> Bool {
   @is_convex()
     and @planes.last() == cap
+    and (every point in whole.points { point.height(row(cap)) > 0 or @points.has(point) })
     and (every plane in @planes { plane == cap or whole.planes.has(plane) })
     and (every point in @points {
       is_among(point, whole.points) and point.height(row(cap)) <= 0

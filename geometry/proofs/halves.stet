@@ -237,6 +237,7 @@ pub proof fn piece_is_convex(piece: Shape, whole: Shape, cap: Plane) {
   }
 
   require every edge in piece.edges { is_edge(edge, piece.planes, piece.points) }
+  require every point in whole.points { point.height(row(cap)) > 0 or piece.points.has(point) }
   claim piece.is_piece(whole, cap)
 
   prove every point in piece.points { point.is_in(piece.planes) } by {

@@ -44,6 +44,34 @@ pub spec fn are_below(corners: [Fraction], plane: Row) -> Bool {
   every corner in corners { corner.height(plane) < 0 }
 }
 
+// Whether some plane has all of the first points strictly below it, and all of the others above.
+pub spec fn are_separate(points: [Fraction], others: [Fraction]) -> Bool {
+  opaque
+
+  any wall: Row {
+    are_below(points, wall) and every other in others { other.height(wall) > 0 }
+  }
+}
+
+pub proof fn wall_separates(points: [Fraction], others: [Fraction], wall: Row) {
+  require are_below(points, wall), every other in others { other.height(wall) > 0 }
+  claim are_separate(points, others)
+}
+
+pub proof fn separation_is_mutual(points: [Fraction], others: [Fraction]) {
+  require are_separate(points, others)
+  claim are_separate(others, points)
+
+  prove every wall: Row {
+    if are_below(points, wall) and (every other in others { other.height(wall) > 0 }) {
+      are_separate(others, points)
+    }
+  } by {
+    prove every point: Fraction { point.height(wall.flipped()) == -point.height(wall) }
+    wall_separates(others, points, wall.flipped())
+  }
+}
+
 pub proof fn flipping_negates(point: Fraction, plane: Row) {
   claim point.height(plane.flipped()) == -point.height(plane)
 }

@@ -3,10 +3,8 @@
 // A claim can only convert a 64-bit integer to a float, so `magnitude` converts a larger one by
 // dropping its low digits. The lemmas show that it nearly keeps sums and products.
 
+import /geometry/bounds { unit }
 import /geometry/wide { Wide }
-
-// The prover follows rounding only below 1e60, so large numbers are counted in units of 2^60.
-pub const unit = 1.0 / 1_152_921_504_606_846_976.0
 
 const word = 18_446_744_073_709_551_616.0
 const step = 65_536
@@ -47,8 +45,8 @@ pub spec fn is_near(f: F64, g: F64, error: F64) -> Bool {
 }
 
 pub proof fn magnitude_is_in_range(number: Int) {
-  require 0 <= number < 1 << 246
-  claim if number == 0 { magnitude(number) == 0.0 } else { unit <= magnitude(number) <= 3e58 }
+  require number < 1 << 246
+  claim if number <= 0 { magnitude(number) == 0.0 } else { unit <= magnitude(number) <= 3e58 }
 
   prove last_scale(number, unit) <= 6e39 by { unfold last_scale(number, unit) 13 }
 

@@ -133,3 +133,14 @@ pub proof fn fewer_walls(shape: Shape, walls: [Plane], fewer: [Plane]) {
 
   fewer_planes_have_room(walls + shape.planes, fewer + shape.planes)
 }
+
+pub proof fn crossings_are_points(whole: Shape, crossings: [Fraction], plane: Plane) {
+  require whole.is_bounded(), whole.has_crossings(crossings, whole.edges.size, plane)
+  claim every point in crossings { point.w > 0 }
+
+  halves.crossings_are_among(whole, crossings, plane)
+  prove every point: Fraction { point.height(row(Plane.horizon())) == -point.w }
+  prove every point in crossings { point.w > 0 } by {
+    halves.sides_with_corners(point, whole.points, row(Plane.horizon()))
+  }
+}
