@@ -28,15 +28,6 @@ Handle is Placed {
 type Part { mesh: Mesh<Handle>, bounds: Bounds }
   claim @mesh.shape().is_solid(), @bounds.holds(points_of(@mesh.corners))
 
-// Whether each handle's corner is at its index.
-spec fn are_among(handles: [Handle], points: [Located]) -> Bool {
-  every handle in handles {
-    handle.index < points.size and points[handle.index].corner == handle.corner
-  }
-}
-
-spec fn Divider.has(self, part: Part) -> Bool { are_among(part.mesh.corners, @points) }
-
 // `next` is the index of the next plane to try, and the part's corners are among the first
 // `point_count`.
 data Waiting { part: Part, next: Int, point_count: Size }
@@ -44,6 +35,30 @@ data Waiting { part: Part, next: Int, point_count: Size }
 // Cuts the solid by every plane, and returns all the pieces. Those below the first plane come
 // before those above it, and within each group the next plane sets the order in the same way.
 pub fn Solid.cut_all(self, planes: [Plane]) -> List<Solid> {
+  // No plane goes through a piece, and no piece has a corner outside the solid.
+  claim every piece in result {
+    (every plane in planes { not piece.shape().is_split_by(plane) })
+      and every corner in piece.corners { corner.point().is_in(@planes) }
+  }
+
+  // No space is lost.
+  claim every point: Fraction {
+    if point.is_in(@planes) {
+      any piece in result { point.is_in(piece.planes) }
+    }
+  }
+
+  // No two pieces share any interior.
+  claim every point: Fraction { result.count(piece => piece.shape().surrounds(point)) <= 1 }
+
+  pieces = @cells(planes)
+  proof cells_fill_whole(pieces, @shape(), planes)
+  pieces
+}
+
+fn Solid.cells(self, planes: [Plane]) -> List<Solid> {
+  claim are_cells(result, @shape(), planes)
+
   var divider = Divider {}
   corners = divider.add_all(@corners)
   var parts: List<Part> = [
@@ -51,42 +66,77 @@ pub fn Solid.cut_all(self, planes: [Plane]) -> List<Solid> {
   ]
 
   // The first planes are taken in turn, until there are enough parts to share the rest out evenly.
+  proof cells.whole_is_cell(@shape())
   for at, plane in planes {
     invariant every part in parts { divider.has(part) }
+    invariant are_parts(parts, @shape(), planes[..at])
 
     left = planes.size - at
     if left >= min_shared_planes and parts.size >= 2 * left {
       groups = parallel.map(parts, part => divider.pieces_of(part, planes[at..]))
+      proof groups_are_cells(groups, parts, @shape(), planes, at)
       return joined(groups)
     }
 
-    parts = divider.cut_each(parts, plane)
+    prove planes[..at + 1] == planes[..at] + [plane]
+    parts = divider.cut_each(parts, plane, proof_only(@shape()), proof_only(planes[..at]))
   }
 
+  spec all = parts
   var pieces = List<Solid>()
   pieces.reserve_exact(parts.size)
-  for part in take parts { pieces.push(divider.finish(part)) }
+  for at, part in take parts {
+    invariant pieces.size == at, every k in 0..at { pieces[k].shape() == all[k].shape() }
+
+    pieces.push(divider.finish(part))
+  }
+
+  proof finished_parts_are_cells(pieces, all, @shape(), planes)
   pieces
 }
 
 fn joined(take groups: List<List<Solid>>) -> List<Solid> {
+  claim identical(result, groups.flat_map(group => group))
+
   var pieces = List<Solid>()
   pieces.reserve_exact(groups.sum(group => group.size))
   for group in take groups { pieces.append(group) }
   pieces
 }
 
-fn Divider.cut_each(edit self, take parts: List<Part>, plane: Plane) -> List<Part> {
-  proved require every part in parts { @has(part) }
-  claim every part in result { @has(part) }
+fn Divider.cut_each(
+  edit self,
+  take parts: List<Part>,
+  plane: Plane,
+  whole: ProofOnly<Shape>,
+  done: ProofOnly<List<Plane>>,
+) -> List<Part> {
+  proved require are_parts(parts, whole, done), every part in parts { @has(part) }
+  claim are_parts(result, whole, done + [plane]), every part in result { @has(part) }
 
   var next = List<Part>()
   next.reserve(2 * parts.size)
-  for part in take parts {
-    invariant (old @points).is_prefix_of(@points), every done in next { @has(done) }
+  for at, part in take parts {
+    invariant (old @points).is_prefix_of(@points)
+    invariant every made in next { @has(made) and is_cell(made.shape(), whole, done + [plane]) }
+    invariant every probe: Probe {
+      parts_score(next, probe) >= parts_score((old parts)[..at], probe)
+    }
 
+    spec before = part.shape()
+    spec earlier = next
     next.push(part)
-    if @cut(edit next[next.size - 1], plane) is some(above) { next.push(above) }
+    above = @cut(edit next[next.size - 1], plane)
+    spec below = next[next.size - 1]
+    proof {
+      prove identical(next, earlier + [below])
+      cells.cell_of_cell(below.shape(), before, whole, done, [plane])
+      if above is some(half) {
+        cells.cell_of_cell(half.shape(), before, whole, done, [plane])
+      }
+    }
+
+    if above is some(half) { next.push(half) }
   }
 
   next
@@ -95,12 +145,18 @@ fn Divider.cut_each(edit self, take parts: List<Part>, plane: Plane) -> List<Par
 // This goes depth first with a divider of its own, which only holds the corners still needed.
 fn Divider.pieces_of(self, whole: Part, planes: [Plane]) -> List<Solid> {
   proved require @has(whole)
+  claim are_cells(result, whole.shape(), planes)
 
   var divider = Divider {}, pieces = List<Solid>()
   start = divider.adopt(whole, self)
   var waiting: List<Waiting> = [Waiting { part: start, next: 0, point_count: divider.points.size }]
+  proof cells.whole_is_cell(whole.shape())
   while waiting.pop() is some(job) {
     invariant are_waiting(waiting, divider.points)
+    invariant are_under_way(pieces, waiting, whole.shape(), planes)
+    invariant every probe: Probe {
+      pieces_score(pieces, probe) + jobs_score(waiting, probe) >= probe.score(whole.shape())
+    }
 
     divider.points.truncate(job.point_count)
     divider.positions.truncate(job.point_count)
@@ -108,9 +164,26 @@ fn Divider.pieces_of(self, whole: Part, planes: [Plane]) -> List<Solid> {
     var part = job.part
     for at in job.next..planes.size {
       invariant are_waiting(waiting, divider.points), divider.has(part)
+      invariant are_under_way(pieces, waiting, whole.shape(), planes)
+      invariant is_cell(part.shape(), whole.shape(), planes[..at])
+      invariant every probe: Probe {
+        pieces_score(pieces, probe) + jobs_score(waiting, probe) + probe.score(part.shape())
+          >= probe.score(whole.shape())
+      }
 
-      above = divider.cut(edit part, planes[at]) else continue
-      waiting.push(Waiting { part: above, next: at + 1, point_count: divider.points.size })
+      spec before = part.shape()
+      above = divider.cut(edit part, planes[at])
+      proof {
+        prove planes[..at + 1] == planes[..at] + [planes[at]]
+        cells.cell_of_cell(part.shape(), before, whole.shape(), planes[..at], [planes[at]])
+        if above is some(half) {
+          cells.cell_of_cell(half.shape(), before, whole.shape(), planes[..at], [planes[at]])
+        }
+      }
+
+      if above is some(half) {
+        waiting.push(Waiting { part: half, next: at + 1, point_count: divider.points.size })
+      }
     }
 
     pieces.push(divider.finish(part))
@@ -119,20 +192,10 @@ fn Divider.pieces_of(self, whole: Part, planes: [Plane]) -> List<Solid> {
   pieces
 }
 
-// No job needs a point that's dropped when a later one starts.
-spec fn are_waiting(jobs: [Waiting], points: [Located]) -> Bool {
-  every k in 0..jobs.size {
-    jobs[k].point_count <= points.size
-      and (every handle in jobs[k].part.mesh.corners { handle.index < jobs[k].point_count })
-      and are_among(jobs[k].part.mesh.corners, points)
-      and every earlier in 0..k { jobs[earlier].point_count <= jobs[k].point_count }
-  }
-}
-
 // Copies a part from another divider.
 fn Divider.adopt(edit self, part: Part, other: Divider) -> Part {
   proved require other.has(part)
-  claim @has(result), result.mesh.shape() == part.mesh.shape()
+  claim @has(result), result.shape() == part.shape()
 
   var mesh = copy part.mesh
   @points.reserve(mesh.corners.size + 32)
@@ -179,23 +242,42 @@ fn Divider.add(edit self, corner: Corner) -> Handle {
 inline fn Divider.cut(edit self, edit part: Part, plane: Plane) -> Part? {
   proved require @has(part)
   claim (old @points).is_prefix_of(@points), @has(part)
-  claim if result is some(above) { @has(above) }
+  claim if result is some(above) {
+    @has(above) and is_cell(above.shape(), (old part).shape(), [plane])
+  }
+
+  claim is_cell(part.shape(), (old part).shape(), [plane])
+  claim every probe: Probe {
+    above = if result is some(half) { probe.score(half.shape()) } else { 0 }
+    probe.score(part.shape()) + above >= probe.score((old part).shape())
+  }
+
+  spec whole = part.shape()
+  proof {
+    cells.whole_is_cell(whole)
+    halves.flipping_swaps_sides(plane)
+    clear_plane_misses(part.bounds, whole.points, plane)
+    clear_plane_misses(part.bounds, whole.points, plane.flipped())
+  }
 
   if part.bounds.is_clear_of(plane) { return none }
 
   sides = Sides.of(part.mesh.corners, handle => @points[handle.index].side(plane))
-  proof halves.sides_are_found(sides, part.mesh.shape(), plane)
-  if sides.has_below() and sides.has_above() { @split(edit part, plane, sides) } else { none }
+  proof halves.sides_are_found(sides, part.shape(), plane)
+  if not (sides.has_below() and sides.has_above()) { return none }
+
+  above = @split(edit part, plane, sides)
+  proof cells.halves_are_cells(part.shape(), above.shape(), whole, plane)
+  above
 }
 
 fn Divider.split(edit self, edit part: Part, plane: Plane, sides: Sides) -> Part {
-  spec whole = (old part).mesh.shape()
+  spec whole = (old part).shape()
 
   proved require @has(part), sides.are_of(whole.points, plane)
   proved require whole.has_corner(:below, plane), whole.has_corner(:above, plane)
   claim (old @points).is_prefix_of(@points), @has(part), @has(result)
-  claim part.mesh.shape().is_piece(whole, plane),
-    result.mesh.shape().is_piece(whole, plane.flipped())
+  claim part.shape().is_piece(whole, plane), result.shape().is_piece(whole, plane.flipped())
 
   mesh = part.mesh
   @found.clear()
@@ -243,7 +325,7 @@ inline fn Divider.part(self, take mesh: Mesh<Handle>) -> Part {
 
 fn Divider.finish(self, take part: Part) -> Solid {
   proved require @has(part)
-  claim result.shape() == part.mesh.shape()
+  claim result.shape() == part.shape()
 
   corners = part.mesh.corners.map(handle => @points[handle.index].corner)
   prove points_of(corners) == points_of(part.mesh.corners)

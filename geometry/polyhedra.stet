@@ -1,6 +1,6 @@
 // Convex solids.
 
-part abutting, cutting, dividing, meeting, proofs/simple
+part abutting, cutting, dividing, meeting, proofs/parts, proofs/simple
 
 import masks
 import parallel
@@ -10,6 +10,7 @@ import ./exact { Fraction, Placed, Row, meet, row }
 import ./faces { Face }
 import ./outlines { Division, Edge, Mesh, Outline, divides_both_ways }
 import ./planes { Plane, PlaneError, Point }
+import ./proofs/cells { Probe, is_cell }
 import ./proofs/halves
 import ./proofs/lines { are_below }
 import ./proofs/positions { is_position }

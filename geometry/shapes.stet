@@ -4,7 +4,7 @@ import ./corners { Side }
 import ./exact { Fraction, Placed, Row, meet, row }
 import ./outlines { Edge }
 import ./planes { Plane }
-import ./proofs/lines { are_below, is_among, is_on_both, runs_along }
+import ./proofs/lines { are_below, are_on_or_below, is_among, is_on_both, runs_along }
 
 pub spec data Shape { planes: List<Plane>, points: List<Fraction>, edges: List<Edge> }
 
@@ -67,6 +67,21 @@ pub spec fn Shape.is_within(self, walls: [Plane]) -> Bool {
 
 pub spec fn Shape.has_corner(self, side: Side, plane: Plane) -> Bool {
   any point in @points { point.side(plane) == side }
+}
+
+pub spec fn Shape.is_split_by(self, plane: Plane) -> Bool {
+  @has_corner(:below, plane) and @has_corner(:above, plane)
+}
+
+// Whether the point is strictly inside the convex hull of the corners.
+pub spec fn Shape.surrounds(self, point: Fraction) -> Bool {
+  opaque
+
+  every plane: Row {
+    if plane != Row { a: 0, b: 0, c: 0, d: 0 } and are_on_or_below(@points, plane) {
+      point.height(plane) < 0
+    }
+  }
 }
 
 // Whether this is what's left of the whole below `cap`.
