@@ -33,7 +33,11 @@ pub fn Solid.cut(self, plane: Plane) -> Cut {
     }
   }
 
-  claim if result is :split(pieces) { pieces.face.plane == plane }
+  claim if result is :split(pieces) {
+    pieces.face.plane == plane and every corner in pieces.face.corners {
+      pieces.below.corners.has(corner) and corner.point().side(plane) is :on
+    }
+  }
 
   proof {
     halves.flipping_swaps_sides(plane)
@@ -81,6 +85,7 @@ pub fn Solid.cut(self, plane: Plane) -> Cut {
   below = @piece(:below, plane, cut, boxes[Int(Side.below)].joined(cap))
   above = @piece(:above, plane.flipped(), cut, boxes[Int(Side.above)].joined(cap))
   face = below.face(below.planes.size - 1)
+  proof halves.ring_is_on_face(points_of(face.corners), plane, face.borders)
   :split(Pieces { below, above, face })
 }
 

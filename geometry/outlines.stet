@@ -12,8 +12,8 @@ import ./corners { Corner, Side }
 import ./exact { Fraction, Placed, row }
 import ./planes { Plane }
 import ./proofs/halves
-import ./proofs/lines { is_among, is_on_both }
-import ./shapes { Shape, is_edge, is_exit, is_remnant, points_of }
+import ./proofs/lines { is_among, is_on_both, runs_along }
+import ./shapes { Shape, is_edge, is_exit, is_remnant, is_ring, points_of }
 import ./sides { Sides }
 import ./tags { Tags, tag_of }
 
@@ -31,7 +31,7 @@ pub fn Edge.new(start: u32, end: u32, left: u32, right: u32) -> Edge {
   Edge { start, end, left, right }
 }
 
-fn Edge.reversed(self) -> Edge { Edge(@end, @start, @right, @left) }
+pub fn Edge.reversed(self) -> Edge { Edge(@end, @start, @right, @left) }
 
 pub fn Outline.new(take edges: List<Edge>, planes: [Plane]) -> Outline {
   claim result.edge_list() == edges
@@ -58,34 +58,78 @@ pub inline fn Outline.each_edge(self, visit: fn(Edge)) {
 }
 
 // A face's corners in order, and the plane that borders it from each of those to the next.
-pub inline fn Outline.ring<C: Plain>(
+pub inline fn Outline.ring<C: Plain + Placed>(
   self,
   face: Int,
   planes: [Plane],
   corners: [C],
 ) -> (List<C>, List<Plane>) {
+  proved require Shape { planes, points: points_of(corners), edges: @edge_list() }.is_convex()
+  proved require 0 <= face < planes.size
+  claim is_ring_of(result.0, result.1, face, planes, corners)
+
+  proof halves.edges_run_both_ways(Shape {
+    planes,
+    points: points_of(corners),
+    edges: @edge_list(),
+  })
+
   match self {
     :packed(packed) => packed.ring(face, planes, corners)
     :listed(edges) => {
       ring = edges_around(face, edges)
+      prove every edge in ring { is_edge(edge, planes, points_of(corners)) }
       (ring.map(edge => corners[edge.start]), ring.map(edge => planes[edge.right]))
     }
   }
 }
 
+pub spec fn is_ring_of<C: Placed>(
+  ring: [C],
+  borders: [Plane],
+  face: Int,
+  planes: [Plane],
+  corners: [C],
+) -> Bool {
+  0 <= face < planes.size
+    and ring.size > 0
+    and is_ring(points_of(ring), planes[face], borders)
+    and (every corner in ring { corners.has(corner) })
+    and every border in borders { planes.has(border) }
+}
+
 fn edges_around(face: Int, edges: [Edge]) -> List<Edge> {
+  claim result.size > 0
+  claim every edge in result {
+    edge.left == face and (edges.has(edge) or edges.has(edge.reversed()))
+  }
+
+  claim every at in 1..result.size { result[at].start == result[at - 1].end }
+  claim result[0].start == result[result.size - 1].end
+
   var ring = List<Edge>()
   for edge in edges {
+    invariant every found in ring {
+      found.left == face and (edges.has(found) or edges.has(found.reversed()))
+    }
+
     if edge.left == face { ring.push(edge) }
     if edge.right == face { ring.push(edge.reversed()) }
   }
 
   for at in 1..ring.size {
+    invariant every found in ring {
+      found.left == face and (edges.has(found) or edges.has(found.reversed()))
+    }
+
+    invariant every k in 1..min(at, ring.size) { ring[k].start == ring[k - 1].end }
+
     joint = ring[at - 1].end
     next = ring[at..].find_where(edge => edge.start == joint) else panic("a face is a closed ring")
     ring.swap(at, at + next)
   }
 
+  if ring[0].start != ring[ring.size - 1].end { panic("a face is a closed ring") }
   ring
 }
 

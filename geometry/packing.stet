@@ -94,8 +94,15 @@ pub inline fn Packed.has_edge(
 
 // Has a bit for each edge that passes the test, and perhaps for those past the count.
 inline fn Packed.edges_where(self, test: fn(u16) -> Bool) -> u64 {
-  u64(masks.bitmask_x16(k => test(@edges[k])))
-    | (u64(masks.bitmask_x16(k => test(@edges[k + 8]))) << 8)
+  claim every k in 0..24 { has_bit(result, k) == test(@edges[k]) }
+
+  (low, high) =
+    (masks.bitmask_x16(k => test(@edges[k])), masks.bitmask_x16(k => test(@edges[k + 8])))
+  prove every k in 0..24 {
+    has_bit(u64(low) | (u64(high) << 8), k) == (has_bit(low, k) or has_bit(high, k - 8))
+  }
+
+  u64(low) | (u64(high) << 8)
 }
 
 // Has a bit for each face that has any of these corners.
@@ -107,36 +114,82 @@ pub inline fn Packed.faces_at(self, corners: u16) -> u16 {
   masks.bitmask_x16(k => k < max_packed_faces and (@face_corners[k] & corners) != 0)
 }
 
-inline fn Packed.ring<C: Plain>(
+inline fn Packed.ring<C: Plain + Placed>(
   self,
   face: Int,
   planes: [Plane],
   corners: [C],
 ) -> (List<C>, List<Plane>) {
-  index = u16(face)
-  around = @edges_where(edge => (((edge >> 8) & 15) == index) | ((edge >> 12) == index))
-    & ((u64(1) << @edge_count) - 1)
+  spec points = points_of(corners)
 
-  // For each corner, the edge that leaves it with the face on its left.
+  proved require 0 <= face < planes.size,
+    every edge in @edge_list() {
+      is_edge(edge, planes, points) and is_edge(edge.reversed(), planes, points)
+    }
+
+  claim is_ring_of(result.0, result.1, face, planes, corners)
+
+  around = @edges_around(face)
+
+  // For each corner, the edge that leaves it with the face on its left, or else zero.
   var leaving = [u16(0); 16]
   each_bit(around, at => {
+    invariant every k in 0..16 {
+      leaving[k] == 0 or leaves(unpack(leaving[k]), k, face, planes, points)
+    }
+
     edge = turned(@edges[at], face)
+    prove leaves(unpack(edge), nibble(edge, 0), face, planes, points)
     leaving[nibble(edge, 0)] = edge
   })
 
   count = around.count_ones()
-  var next = nibble(turned(@edges[masks.first_set_bit(around)], face), 0)
-  var ring = List<C>(), borders = List<Plane>()
+  first = nibble(turned(@edges[masks.first_set_bit(around)], face), 0)
+  var ring = List<C>(), borders = List<Plane>(), next = first
   ring.reserve_exact(count)
   borders.reserve_exact(count)
-  for _ in 0..count {
+  for at in 0..count {
+    invariant ring.size == at, borders.size == at
+    invariant every corner in ring { corners.has(corner) },
+      every border in borders { planes.has(border) }
+    invariant if at == 0 {
+      next == first
+    } else {
+      max(first, next) < corners.size and ring[0] == corners[first]
+    }
+
+    invariant every k in 0..at {
+      end = if k + 1 < at { ring[k + 1].point() } else { points[next] }
+      runs_along(ring[k].point(), end, row(planes[face]), row(borders[k]))
+    }
+
     edge = leaving[next]
+    if edge == 0 { panic("a face is a closed ring") }
     ring.push(corners[nibble(edge, 0)])
     borders.push(planes[nibble(edge, 3)])
     next = nibble(edge, 1)
   }
 
+  if next != first or count == 0 { panic("a face is a closed ring") }
   (ring, borders)
+}
+
+spec fn leaves(edge: Edge, corner: Int, face: Int, planes: [Plane], points: [Fraction]) -> Bool {
+  edge.start == corner and edge.left == face and is_edge(edge, planes, points)
+}
+
+// Has a bit for each edge of the face.
+inline fn Packed.edges_around(self, face: Int) -> u64 {
+  claim every k in 0..64 {
+    if has_bit(result, k) {
+      k < @edge_count and (nibble(@edges[k], 2) == face or nibble(@edges[k], 3) == face)
+    }
+  }
+
+  index = u16(face)
+  found = @edges_where(edge => (((edge >> 8) & 15) == index) | ((edge >> 12) == index))
+  proof low_bits_are_kept(found, @edge_count)
+  found & ((u64(1) << @edge_count) - 1)
 }
 
 // The edge, reversed if that's needed to have the face on its left.

@@ -17,7 +17,7 @@ import ./proofs/positions { is_position }
 import ./proofs/volumes
 import ./regions { Region, Relation }
 import ./segments { Segment }
-import ./shapes { Shape, have_room, is_edge, points_of }
+import ./shapes { Shape, have_room, is_edge, is_ring, points_of }
 import ./sides { Sides }
 import ./trimming { Polygon, Remainder, has_corner, piece_below }
 
@@ -200,6 +200,8 @@ pub fn Solid.faces(self) -> List<Face> { List.filled_by(@planes.size, index => @
 pub fn Solid.face(self, index: Int) -> Face {
   require 0 <= index < @planes.size
   claim result.plane == @planes[index]
+  claim every corner in result.corners { @corners.has(corner) }
+  claim is_ring(points_of(result.corners), result.plane, result.borders)
 
   (corners, borders) = @outline.ring(index, @planes, @corners)
   Face(@planes[index], corners, borders)

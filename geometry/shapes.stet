@@ -165,3 +165,15 @@ pub spec fn is_remnant(
     and (start.height(row(cap)) != 0 or is_exit(start, right, cap, points))
     and (end.height(row(cap)) != 0 or is_exit(end, left, cap, points))
 }
+
+// Whether the points go counterclockwise round a face, along one border after another.
+pub spec fn is_ring(points: [Fraction], face: Plane, borders: [Plane]) -> Bool {
+  borders.size == points.size and every at in 0..points.size {
+    runs_along(
+      points[at],
+      points[if at + 1 < points.size { at + 1 } else { 0 }],
+      row(face),
+      row(borders[at]),
+    )
+  }
+}

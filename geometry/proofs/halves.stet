@@ -3,13 +3,29 @@
 import /geometry/corners { Side }
 import /geometry/exact { Fraction, Row, meet, row }
 import /geometry/planes { Plane }
-import /geometry/shapes { Shape, is_edge, is_exit, is_remnant }
+import /geometry/shapes { Shape, is_edge, is_exit, is_remnant, is_ring }
 import /geometry/sides { Sides }
 import ./lines { are_below, are_on_or_below, is_among, is_on_both, runs_along }
 
 pub proof fn edge_is_in_order(whole: Shape, at: Int) {
   require whole.is_convex(), 0 <= at < whole.edges.size
   claim is_edge(whole.edges[at], whole.planes, whole.points)
+}
+
+pub proof fn edges_run_both_ways(whole: Shape) {
+  require whole.is_convex()
+  claim every edge in whole.edges {
+    is_edge(edge, whole.planes, whole.points)
+      and is_edge(edge.reversed(), whole.planes, whole.points)
+  } by {
+    prove is_edge(edge, whole.planes, whole.points)
+    lines.runs_back(
+      whole.points[edge.start],
+      whole.points[edge.end],
+      row(whole.planes[edge.left]),
+      row(whole.planes[edge.right]),
+    )
+  }
 }
 
 pub proof fn corners_are_among(corners: [Fraction]) {
@@ -250,5 +266,13 @@ pub proof fn piece_is_convex(piece: Shape, whole: Shape, cap: Plane) {
     prove every point in piece.points { point.height(roof) < 0 } by {
       sides_with_corners(point, whole.points, roof)
     }
+  }
+}
+
+pub proof fn ring_is_on_face(points: [Fraction], face: Plane, borders: [Plane]) {
+  require is_ring(points, face, borders)
+  claim every at in 0..points.size { points[at].side(face) is :on } by {
+    next = if at + 1 < points.size { at + 1 } else { 0 }
+    lines.ends_are_on_both(points[at], points[next], row(face), row(borders[at]))
   }
 }
