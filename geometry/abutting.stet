@@ -14,6 +14,8 @@ data Abutment { corners: u16, faces: u16 }
 
 // Returns none if their planes alone don't settle it.
 inline fn Solid.abutment(self, other: Solid) -> Abutment? {
+  claim if result is not none { @is_against(other) }
+
   :packed(own) = @outline else return none
   :packed(others) = other.outline else return none
   (planes, other_planes) = (@planes[..], other.planes[..])
@@ -23,6 +25,8 @@ inline fn Solid.abutment(self, other: Solid) -> Abutment? {
   var corners = ~u16(0), other_corners = ~u16(0), faces = 0, rest = against & all
   if rest == 0 { return none }
   while rest != 0 {
+    invariant rest == against & all or @is_against(other)
+
     at = masks.first_set_bit(rest)
     index = own.tags.find(others.tags.of_planes[at] ^ 1)
     if at >= other_planes.size or index >= planes.size { return none }
@@ -48,6 +52,8 @@ inline fn Solid.abutment(self, other: Solid) -> Abutment? {
 
 // A segment runs the way that it does around the first face that it's on.
 inline fn Solid.shared_part(self, other: Solid, abutment: Abutment) -> Region {
+  claim result is not :solid(_), every point in result.points() { points_of(@corners).has(point) }
+
   Abutment { corners, faces } = abutment
   if corners == 0 { return :empty }
 

@@ -133,6 +133,7 @@ fn wide_location(corner: Corner) -> Location {
 // edge is where `left` meets `right`, and it points along the cross product of their normals.
 internal fn Corner.crossing(left: Plane, right: Plane, plane: Plane, start: Side) -> Corner {
   claim result.side(left) is :on and result.side(right) is :on and result.side(plane) is :on
+  claim result.planes == if start is :below { [left, right, plane] } else { [right, left, plane] }
 
   if start is :below {
     Corner.ordered(left, right, plane)

@@ -4,7 +4,7 @@ part abutting, cutting, dividing, meeting, proofs/parts, proofs/simple
 
 import masks
 import parallel
-import ./bounds { Bounds, clear_plane_misses }
+import ./bounds { Bounds, clear_plane_misses, parted_boxes_separate }
 import ./corners { Corner, Located, Side }
 import ./exact { Fraction, Placed, Row, meet, row }
 import ./faces { Face }
@@ -12,12 +12,12 @@ import ./outlines { Division, Edge, Mesh, Outline, divides_both_ways }
 import ./planes { Plane, PlaneError, Point }
 import ./proofs/cells { Probe, is_cell }
 import ./proofs/halves
-import ./proofs/lines { are_below }
+import ./proofs/lines { are_below, are_separate }
 import ./proofs/positions { is_position }
 import ./proofs/volumes
 import ./regions { Region, Relation }
 import ./segments { Segment }
-import ./shapes { Shape, have_room, is_edge, is_ring, points_of }
+import ./shapes { Shape, are_in, have_room, is_edge, is_ring, points_of }
 import ./sides { Sides }
 import ./trimming { Polygon, Remainder, has_corner, piece_below }
 

@@ -1,9 +1,11 @@
 // What two solids have in common.
 
 import ./corners { Corner }
+import ./exact { Fraction }
 import ./faces { Face }
 import ./polyhedra { Solid }
 import ./segments { Segment }
+import ./shapes { points_of }
 
 // A convex part of space. Each case is the smallest that fits, so a face has area, and a solid has
 // volume.
@@ -18,5 +20,16 @@ pub fn Region.relation(self) -> Relation {
     :empty => :apart
     :point(_) | :segment(_) | :face(_) => :touching
     :solid(_) => :overlapping
+  }
+}
+
+// Its corners, for claims.
+internal spec fn Region.points(self) -> [Fraction] {
+  match self {
+    :empty => []
+    :point(corner) => [corner.point()]
+    :segment(segment) => [segment.start.point(), segment.end.point()]
+    :face(face) => points_of(face.corners)
+    :solid(solid) => points_of(solid.corners)
   }
 }

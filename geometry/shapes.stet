@@ -177,3 +177,8 @@ pub spec fn is_ring(points: [Fraction], face: Plane, borders: [Plane]) -> Bool {
     )
   }
 }
+
+// Whether each of them has w > 0, and is on or below all of the planes.
+pub spec fn are_in(points: [Fraction], planes: [Plane]) -> Bool {
+  every point in points { point.w > 0 and point.is_in(planes) }
+}

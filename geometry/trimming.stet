@@ -1,12 +1,16 @@
 // Trims a solid by one plane after another. What's left may shrink to a face, a segment or a point,
 // and those are kept exactly too. So no number here is wider than in a cut.
 
+part proofs/remainders
+
 import ./corners { Corner, Located, Side }
+import ./exact { Fraction, meet, row }
 import ./outlines { Division, Edge, Mesh, divides_both_ways }
 import ./planes { Plane }
 import ./proofs/halves
+import ./proofs/lines { is_among, is_on_both, runs_along }
 import ./proofs/volumes
-import ./shapes { points_of }
+import ./shapes { are_in, is_edge, is_ring, points_of }
 import ./sides { Sides }
 
 // A Region that's still being trimmed, so its corners keep their determinants.
@@ -18,26 +22,53 @@ pub data Line { start: Located, end: Located, left: Plane, right: Plane }
 // This is laid out as a Face is.
 pub data Polygon { plane: Plane, corners: List<Located>, borders: List<Plane> }
 
-// If it's still a solid, it shares some volume with the walls that it's been trimmed by.
+pub spec fn Remainder.points(self) -> [Fraction] {
+  match self {
+    :empty => []
+    :point(corner) => [corner.point()]
+    :segment(line) => [line.start.point(), line.end.point()]
+    :face(polygon) => points_of(polygon.corners)
+    :solid(mesh) => points_of(mesh.corners)
+  }
+}
+
+// No corner is above the walls that it's been trimmed by, and its edges run the right way. If it's
+// still a solid, it shares some volume with the walls.
 pub spec fn Remainder.is_within(self, walls: [Plane]) -> Bool {
-  if self is :solid(mesh) { mesh.shape().is_within(walls) and mesh.shape().is_bounded() }
+  are_in(@points(), walls) and match self {
+    :empty | :point(_) => true
+    :segment(line) => line.is_sound()
+    :face(polygon) => polygon.is_sound()
+    :solid(mesh) => mesh.shape().is_within(walls)
+  }
+}
+
+spec fn Line.is_sound(self) -> Bool {
+  runs_along(@start.point(), @end.point(), row(@left), row(@right))
+}
+
+spec fn Polygon.is_sound(self) -> Bool {
+  @corners.size > 0
+    and is_ring(points_of(@corners), @plane, @borders)
+    and are_in(points_of(@corners), @borders)
 }
 
 // Keeps the part that's on or below the plane.
 pub fn Remainder.trim(edit self, plane: Plane, walls: ProofOnly<List<Plane>>) {
   proved require @is_within(walls)
   claim @is_within(walls + [plane])
+  claim if (old self) is :solid(_) { self is not :face(_) }
 
   match self {
     :empty => {}
     :point(corner) => if corner.side(plane) is :above { self = :empty }
     :segment(line) => {
       (start, end) = (line.start.side(plane), line.end.side(plane))
-      if start is :above or end is :above { self = line.trimmed(plane, start, end) }
+      if start is :above or end is :above { self = line.trimmed(plane, start, end, walls) }
     }
     :face(polygon) => {
       sides = Sides.of(polygon.corners, corner => corner.side(plane))
-      if sides.has_above() { self = polygon.trimmed(plane, sides) }
+      if sides.has_above() { self = polygon.trimmed(plane, sides, walls) }
     }
     :solid(mesh) => {
       sides = Sides.of(mesh.corners, corner => corner.side(plane))
@@ -87,7 +118,7 @@ fn trimmed_solid(
 ) -> Remainder {
   proved require mesh.shape().is_within(walls), mesh.shape().is_bounded()
   proved require sides.are_of(points_of(mesh.corners), plane)
-  claim result.is_within(walls + [plane])
+  claim result.is_within(walls + [plane]), result is not :face(_)
 
   proof halves.sides_are_found(sides, mesh.shape(), plane)
   if sides.has_below() {
@@ -98,7 +129,14 @@ fn trimmed_solid(
 
   corner = sides.list(mesh.corners.size).find(:on) else return :empty
   var edges = List<Edge>()
+  proof halves.edges_run_both_ways(mesh.shape())
   mesh.outline.each_edge(edge => {
+    invariant every found in edges {
+      is_edge(found, mesh.planes, points_of(mesh.corners))
+        and sides.all[found.start] is :on
+        and sides.all[found.end] is :on
+    }
+
     if sides.at(edge.start) is :on and sides.at(edge.end) is :on { edges.push(edge) }
   })
 
@@ -113,11 +151,20 @@ fn trimmed_solid(
 }
 
 // The face has to reach above the plane.
-fn Polygon.trimmed(self, plane: Plane, sides: Sides) -> Remainder {
+fn Polygon.trimmed(self, plane: Plane, sides: Sides, walls: ProofOnly<List<Plane>>) -> Remainder {
+  proved require @is_sound(),
+    are_in(points_of(@corners), walls),
+    sides.are_of(points_of(@corners), plane)
+  claim result.is_within(walls + [plane])
+
   var corners = List<Located>(), borders = List<Plane>()
   corners.reserve_exact(@corners.size + 1)
   borders.reserve_exact(@corners.size + 1)
   for at, border in @borders {
+    invariant @is_trimmed_to(at, plane, points_of(corners), borders)
+
+    spec before = points_of(corners)
+    spec earlier = borders
     (start, end) = (sides.at(at), sides.at(if at + 1 < @borders.size { at + 1 } else { 0 }))
     if start is not :above {
       corners.push(@corners[at])
@@ -128,8 +175,11 @@ fn Polygon.trimmed(self, plane: Plane, sides: Sides) -> Remainder {
       corners.push(Corner.crossing(@plane, border, plane, start).located())
       borders.push(if start is :below { plane } else { border })
     }
+
+    proof trimming_goes_on(self, at, plane, before, earlier, points_of(corners), borders)
   }
 
+  proof trimming_closes_ring(self, plane, points_of(corners), borders, walls)
   match corners {
     [] => :empty
     [corner] => :point(corner)
@@ -146,7 +196,24 @@ fn Polygon.trimmed(self, plane: Plane, sides: Sides) -> Remainder {
 }
 
 // The segment has to reach above the plane.
-fn Line.trimmed(self, plane: Plane, start: Side, end: Side) -> Remainder {
+fn Line.trimmed(
+  self,
+  plane: Plane,
+  start: Side,
+  end: Side,
+  walls: ProofOnly<List<Plane>>,
+) -> Remainder {
+  spec ends = [@start.point(), @end.point()]
+
+  proved require @is_sound(), are_in(ends, walls), start is :above or end is :above
+  proved require start == ends[0].side(plane), end == ends[1].side(plane)
+  claim result.is_within(walls + [plane])
+
+  proof if start.is_opposite(end) {
+    edge_is_crossed(ends, ends[0], ends[1], @left, @right, plane)
+    trimmed_points_are_in([@crossing(plane, start).point()], ends, walls, plane)
+  }
+
   match (start, end) {
     (:below, _) => :segment(Line { ..self, end: @crossing(plane, :below) })
     (_, :below) => :segment(Line { ..self, start: @crossing(plane, :above) })

@@ -213,7 +213,7 @@ proof fn edge_reaches_cap(
   cap: Plane,
   points: [Fraction],
 ) {
-  require whole.is_convex(), whole.planes.has(border), points.has(exit)
+  require whole.is_convex(), whole.planes.has(border), points.has(start), points.has(exit)
   require every point in points { is_among(point, whole.points) }
   require runs_along(start, exit, row(face), row(border))
   require start.height(row(cap)) < 0, exit.height(row(cap)) == 0
@@ -227,7 +227,10 @@ proof fn edge_reaches_cap(
       if are_below(whole.points, roof) { runs_along(exit, entry, row(face), row(cap)) }
     } by {
       sides_with_corners(exit, whole.points, roof)
-      lines.edge_on_cap(start, exit, entry, row(face), row(border), row(cap), roof)
+      sides_with_corners(start, whole.points, roof)
+      lines.ends_are_on_both(start, exit, row(face), row(border))
+      lines.edge_goes_up(start, exit, row(face), row(border), row(cap), roof)
+      lines.edge_on_cap(exit, entry, row(face), row(border), row(cap), roof)
     }
   }
 }

@@ -232,10 +232,27 @@ pub proof fn crossing_is_among(
   }
 }
 
-// An edge of a face arrives at a cap from below it, at `exit`. The face's new edge on the cap is
-// then in order, wherever it ends, as long as that isn't beyond the first edge's other plane.
-pub proof fn edge_on_cap(
+// An edge that goes up through a plane, or to it or from it, meets it at a point with w > 0.
+pub proof fn edge_goes_up(
   start: Fraction,
+  end: Fraction,
+  left: Row,
+  right: Row,
+  plane: Row,
+  roof: Row,
+) {
+  require runs_along(start, end, left, right), start.height(roof) < 0, end.height(roof) < 0
+  require start.height(plane) <= 0 <= end.height(plane), start.height(plane) < end.height(plane)
+  claim meet(left, right, plane).height(roof) < 0
+
+  prove sweep(start, end, plane, roof) < 0
+
+  sweep_agrees(start, end, left, right, plane, roof)
+}
+
+// An edge of a face meets a cap at `exit`, going up. The face's new edge on the cap is then in
+// order, wherever it ends, as long as that isn't beyond the first edge's other plane.
+pub proof fn edge_on_cap(
   exit: Fraction,
   entry: Fraction,
   face: Row,
@@ -243,18 +260,13 @@ pub proof fn edge_on_cap(
   cap: Row,
   roof: Row,
 ) {
-  require runs_along(start, exit, face, border), start.height(cap) < 0, exit.height(cap) == 0
-  require is_on_both(entry, face, cap), entry.height(border) <= 0, exit.height(roof) < 0
+  require is_on_both(exit, face, border), exit.height(cap) == 0, exit.height(roof) < 0
+  require meet(face, border, cap).height(roof) < 0
+  require is_on_both(entry, face, cap), entry.height(border) <= 0
   claim runs_along(exit, entry, face, cap)
 
-  ends_are_on_both(start, exit, face, border)
   turn = meet(face, cap, border).height(roof)
-  prove turn > 0 by {
-    prove sweep(start, exit, cap, roof) < 0
-    sweep_agrees(start, exit, face, border, cap, roof)
-    swapping_negates(face, border, cap, roof)
-  }
-
+  swapping_negates(face, border, cap, roof)
   length = exit.height(roof) * entry.height(border)
   prove length >= 0
   prove every p: Row {

@@ -144,3 +144,43 @@ pub proof fn crossings_are_points(whole: Shape, crossings: [Fraction], plane: Pl
     halves.sides_with_corners(point, whole.points, row(Plane.horizon()))
   }
 }
+
+pub proof fn order_leaves_room(planes: [Plane], others: [Plane]) {
+  claim if have_room(planes + others) { have_room(others + planes) }
+
+  if have_room(planes + others) { fewer_planes_have_room(planes + others, others + planes) }
+}
+
+pub proof fn opposite_planes_leave_no_room(planes: [Plane], plane: Plane) {
+  require planes.has(plane), planes.has(plane.flipped())
+  claim not have_room(planes)
+
+  halves.flipping_swaps_sides(plane)
+}
+
+pub proof fn corner_inside_leaves_room(shape: Shape, planes: [Plane]) {
+  require shape.is_solid(), any corner in shape.points { corner.is_inside(planes) }
+  claim have_room(shape.planes + planes)
+
+  corners_are_in_own_planes(shape)
+  prove every corner in shape.points {
+    if corner.is_inside(planes) { have_room(shape.planes + planes) }
+  } by {
+    room_is_left_by_all(shape.planes, corner, planes)
+  }
+}
+
+proof fn room_is_left_by_all(planes: [Plane], corner: Fraction, caps: [Plane]) {
+  require have_room(planes), corner.w >= 0, corner.is_in(planes), corner.is_inside(caps)
+  decreases caps.size
+  claim have_room(planes + caps)
+
+  if caps.last() is some(cap) {
+    rest = caps[..caps.size - 1]
+    room_is_left_by_all(planes, corner, rest)
+    room_is_left(planes + rest, corner, cap)
+    prove planes + rest + [cap] == planes + caps
+  } else {
+    prove planes + caps == planes
+  }
+}
