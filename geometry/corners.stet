@@ -5,6 +5,7 @@ must not panic
 
 import ./exact { Fraction, Placed, Row, meet, row }
 import ./planes { Plane }
+import ./proofs/lines
 import ./proofs/positions { is_position, position }
 import ./wide { Wide, expand, minor, word_base }
 
@@ -185,6 +186,9 @@ internal inline fn Location.side(self, plane: Plane) -> Side {
 
 // Whether two corners are the same point, even if they're made of different planes.
 pub fn Corner.is_at(self, other: Corner) -> Bool {
+  claim if other.point().w > 0 and @point().w > 0 { result == @point().is_at(other.point()) }
+
+  proof corner_is_its_point(other, @point())
   @with_location(location => other.planes.all(plane => location.side(plane) is :on))
 }
 
@@ -242,6 +246,22 @@ pub proof fn corner_sides_with_its_point(planes: [Plane; 3], other: Plane, point
     found = corner.point()
     cramers_rule(row(corner.planes[0]), row(corner.planes[1]), row(corner.planes[2]), point)
     prove found.height(row(other)) * point.w == point.height(row(other)) * found.w
+  }
+}
+
+proof fn corner_is_its_point(corner: Corner, point: Fraction) {
+  spec found = corner.point()
+  spec is_on_all = every plane in corner.planes { point.side(plane) is :on }
+
+  claim if found.w > 0 { is_on_all == point.is_at(found) }
+
+  (p, q, r) = (row(corner.planes[0]), row(corner.planes[1]), row(corner.planes[2]))
+  if is_on_all { cramers_rule(p, q, r, point) }
+  if found.w > 0 and point.is_at(found) {
+    lines.meet_is_on_its_planes(p, q, r)
+    prove every plane: Row {
+      point.height(plane) * found.w == found.height(plane) * point.w
+    }
   }
 }
 

@@ -26,6 +26,10 @@ spec fn side_at(height: Int) -> Side {
   if height < 0 { :below } else if height == 0 { :on } else { :above }
 }
 
+pub spec fn Fraction.is_at(self, other: Fraction) -> Bool {
+  @x * other.w == other.x * @w and @y * other.w == other.y * @w and @z * other.w == other.z * @w
+}
+
 // Whether the point is in the solid that the planes bound, which includes its surface.
 pub spec fn Fraction.is_in(self, planes: [Plane]) -> Bool {
   every plane in planes { @height(row(plane)) <= 0 }
