@@ -91,7 +91,7 @@ pub inline fn Bounds.joined(self, other: Bounds) -> Bounds {
 }
 
 // A box around approximate positions has to grow a little to be sure of holding the true ones.
-pub inline fn Bounds.with_margin(self, points: ProofOnly<List<Fraction>>) -> Bounds {
+internal inline fn Bounds.with_margin(self, points: ProofOnly<List<Fraction>>) -> Bounds {
   proved require @is_in_range(), every point in points { @covers(point) }
   claim result.holds(points)
 

@@ -7,7 +7,7 @@ import ./exact { Fraction, Placed, Row, meet, row }
 import ./planes { Plane }
 import ./proofs/lines
 import ./proofs/positions { is_position, position }
-import ./wide { Wide, expand, minor, word_base }
+import ./wide { is_word, Wide, expand, minor, word_base }
 
 const max_narrow = 1 << 20
 
@@ -277,5 +277,8 @@ proof fn cramers_rule(p: Row, q: Row, r: Row, point: Fraction) {
 
 proof fn weight_is_bounded(plane: Plane, x: Int, y: Int, z: Int, w: Int) {
   spec bound = (plane.a.abs() + plane.b.abs() + plane.c.abs() + plane.d.abs()) * (1 << 63)
+
+  require is_word(x), is_word(y), is_word(z), is_word(w)
+
   claim -bound <= weigh(plane, x, y, z, w) <= bound
 }

@@ -73,7 +73,8 @@ fn Solid.cells(self, planes: [Plane]) -> List<Solid> {
 
     left = planes.size - at
     if left >= min_shared_planes and parts.size >= 2 * left {
-      groups = parallel.map(parts, part => divider.pieces_of(part, planes[at..]))
+      // With `parallel.map` here, an importer's claims can't be proved. See test/importing.sh.
+      groups = parallel.filled_by(parts.size, k => divider.pieces_of(parts[k], planes[at..]))
       proof groups_are_cells(groups, parts, @shape(), planes, at)
       return joined(groups)
     }

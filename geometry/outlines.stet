@@ -13,7 +13,7 @@ import ./exact { Fraction, Placed, row }
 import ./planes { Plane }
 import ./proofs/halves
 import ./proofs/lines { is_among, is_on_both, runs_along }
-import ./shapes { Shape, is_edge, is_exit, is_remnant, is_ring, points_of }
+import ./shapes { Shape, is_edge, is_edge_both_ways, is_exit, is_remnant, is_ring, points_of }
 import ./sides { Sides }
 import ./tags { Tags, tag_of }
 
@@ -58,22 +58,18 @@ pub inline fn Outline.each_edge(self, visit: fn(Edge)) {
 }
 
 // A face's corners in order, and the plane that borders it from each of those to the next.
-pub inline fn Outline.ring<C: Plain + Placed>(
+internal inline fn Outline.ring<C: Plain + Placed>(
   self,
   face: Int,
   planes: [Plane],
   corners: [C],
 ) -> (List<C>, List<Plane>) {
-  proved require Shape { planes, points: points_of(corners), edges: @edge_list() }.is_convex()
-  proved require 0 <= face < planes.size
+  spec whole = Shape { planes, points: points_of(corners), edges: @edge_list() }
+
+  proved require whole.is_convex(), 0 <= face < planes.size
   claim is_ring_of(result.0, result.1, face, planes, corners)
 
-  proof halves.edges_run_both_ways(Shape {
-    planes,
-    points: points_of(corners),
-    edges: @edge_list(),
-  })
-
+  proof halves.edges_run_both_ways(whole)
   match self {
     :packed(packed) => packed.ring(face, planes, corners)
     :listed(edges) => {
@@ -134,7 +130,7 @@ fn edges_around(face: Int, edges: [Edge]) -> List<Edge> {
 }
 
 // Adds a corner for each edge that the plane crosses. `points` are the corners that have `sides`.
-pub inline fn Outline.add_crossings(
+internal inline fn Outline.add_crossings(
   self,
   planes: [Plane],
   points: ProofOnly<List<Fraction>>,
@@ -203,7 +199,7 @@ pub spec fn Division.keeps<C: Placed>(self, kept: [C], cap: Plane) -> Bool {
 }
 
 // Builds the piece on one side of a cut, with `cap` as its last plane.
-pub inline fn Outline.piece<C: Plain + Placed>(
+internal inline fn Outline.piece<C: Plain + Placed>(
   self,
   side: Side,
   cap: Plane,

@@ -123,9 +123,7 @@ inline fn Packed.ring<C: Plain + Placed>(
   spec points = points_of(corners)
 
   proved require 0 <= face < planes.size,
-    every edge in @edge_list() {
-      is_edge(edge, planes, points) and is_edge(edge.reversed(), planes, points)
-    }
+    every edge in @edge_list() { is_edge_both_ways(edge, planes, points) }
 
   claim is_ring_of(result.0, result.1, face, planes, corners)
 

@@ -40,6 +40,11 @@ pub spec fn is_edge(edge: Edge, planes: [Plane], points: [Fraction]) -> Bool {
     )
 }
 
+pub spec fn is_edge_both_ways(edge: Edge, planes: [Plane], points: [Fraction]) -> Bool {
+  back = Edge { start: edge.end, end: edge.start, left: edge.right, right: edge.left }
+  is_edge(edge, planes, points) and is_edge(back, planes, points)
+}
+
 // Every corner is a point, and not a direction. That's what `Corner.side` needs to be right.
 pub spec fn Shape.is_bounded(self) -> Bool {
   every point in @points { point.w > 0 }

@@ -42,7 +42,7 @@ pub inline fn Sides.of<C>(corners: [C], side_of: fn(C) -> Side) -> Sides {
 }
 
 // `index` is the number of sides so far.
-pub inline fn Sides.add(edit self, index: Size, side: Side) {
+internal inline fn Sides.add(edit self, index: Size, side: Side) {
   proved require index == @all.size
   claim @all == old @all + [side]
 

@@ -54,7 +54,7 @@ spec fn Polygon.is_sound(self) -> Bool {
 }
 
 // Keeps the part that's on or below the plane.
-pub fn Remainder.trim(edit self, plane: Plane, walls: ProofOnly<List<Plane>>) {
+internal fn Remainder.trim(edit self, plane: Plane, walls: ProofOnly<List<Plane>>) {
   proved require @is_within(walls)
   claim @is_within(walls + [plane])
   claim if (old self) is :solid(_) { self is not :face(_) }
@@ -90,7 +90,7 @@ pub fn has_corner(corners: [Located], side: Side, plane: Plane) -> Bool {
 }
 
 // Half of a cut, by a plane that has corners on both sides.
-pub fn piece_below(mesh: Mesh<Located>, plane: Plane, sides: Sides) -> Mesh<Located> {
+internal fn piece_below(mesh: Mesh<Located>, plane: Plane, sides: Sides) -> Mesh<Located> {
   proved require mesh.shape().is_convex(), sides.are_of(points_of(mesh.corners), plane)
   claim result.shape().is_piece(mesh.shape(), plane)
 

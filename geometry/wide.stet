@@ -15,6 +15,8 @@ pub type Minor = i128 where -max_minor <= it <= max_minor
 // after any one of them add up to less than one of its units.
 pub data Wide { high: Int, middle: Int, low: Int }
 
+pub spec fn is_word(number: Int) -> Bool { -(1 << 63) <= number < 1 << 63 }
+
 pub spec fn Wide.value(self) -> Int { (@high * (1 << 64) + @middle) * (1 << 64) + @low }
 
 pub inline fn Wide.from(number: i128) -> Wide {

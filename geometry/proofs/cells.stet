@@ -1,8 +1,8 @@
 // Lemmas for cutting by many planes.
 
-import /geometry/exact { Fraction, Row, row }
-import /geometry/planes { Plane }
-import /geometry/shapes { Shape }
+import ../exact { Fraction, Row, row }
+import ../planes { Plane }
+import ../shapes { Shape }
 import ./halves
 import ./lines { are_on_or_below, is_among }
 

@@ -1,10 +1,10 @@
 // Lemmas for each step of making a piece. Packed and listed outlines both use them.
 
-import /geometry/corners { Side }
-import /geometry/exact { Fraction, Row, meet, row }
-import /geometry/planes { Plane }
-import /geometry/shapes { Shape, is_edge, is_exit, is_remnant, is_ring }
-import /geometry/sides { Sides }
+import ../corners { Side }
+import ../exact { Fraction, Row, meet, row }
+import ../planes { Plane }
+import ../shapes { Shape, is_edge, is_edge_both_ways, is_exit, is_remnant, is_ring }
+import ../sides { Sides }
 import ./lines { are_below, are_on_or_below, is_among, is_on_both, runs_along }
 
 pub proof fn edge_is_in_order(whole: Shape, at: Int) {
@@ -14,10 +14,7 @@ pub proof fn edge_is_in_order(whole: Shape, at: Int) {
 
 pub proof fn edges_run_both_ways(whole: Shape) {
   require whole.is_convex()
-  claim every edge in whole.edges {
-    is_edge(edge, whole.planes, whole.points)
-      and is_edge(edge.reversed(), whole.planes, whole.points)
-  } by {
+  claim every edge in whole.edges { is_edge_both_ways(edge, whole.planes, whole.points) } by {
     prove is_edge(edge, whole.planes, whole.points)
     lines.runs_back(
       whole.points[edge.start],

@@ -1,7 +1,7 @@
 // What a cut does to one edge. An edge lies where two planes meet, and the order of its ends has to
 // agree with the order of its planes. That's what makes w positive at each corner that a cut adds.
 
-import /geometry/exact { Fraction, Row, meet }
+import ../exact { Fraction, Row, meet }
 
 // The edge is on both planes, and points along the cross product of their normals. Any other two
 // planes that tell its ends apart have to agree about that.

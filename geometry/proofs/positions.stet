@@ -1,9 +1,9 @@
 // What a corner's position in floats says about its true side of a plane.
 
-import /geometry/bounds { clearance, gain, is_clearly_positive, loss, min_height, unit, weight }
-import /geometry/exact { Fraction, Row }
-import /geometry/planes { Coefficient }
-import /geometry/wide { Wide }
+import ../bounds { clearance, gain, is_clearly_positive, loss, min_height, unit, weight }
+import ../exact { Fraction, Row }
+import ../planes { Coefficient }
+import ../wide { Wide, is_word }
 import ./rounding { is_near, magnitude }
 
 // Whether it's a point and not a direction, with numbers that fit in a Wide.
@@ -78,10 +78,17 @@ proof fn wide_is_in_range(wide: Wide) {
   rounding.wide_is_near(wide)
   rounding.magnitude_is_in_range(wide.value().abs())
   words_are_in_range(wide.high, wide.middle, wide.low)
+  sign_is_kept(wide.to_float(), magnitude(wide.value().abs()))
+}
+
+proof fn sign_is_kept(number: F64, size: F64) {
+  require -3e55 <= number <= 3e55
+  claim if size >= unit and is_near(number * unit, size, 1e-13) { number >= 0.9 }
+  claim if size >= unit and is_near(-number * unit, size, 1e-13) { number <= -0.9 }
 }
 
 proof fn words_are_in_range(high: Int, middle: Int, low: Int) {
-  require -(1 << 56) <= high <= 1 << 56, -(1 << 63) <= middle < 1 << 63, -(1 << 63) <= low < 1 << 63
+  require -(1 << 56) <= high <= 1 << 56, is_word(middle), is_word(low)
   claim -3e55 <= Wide { high, middle, low }.to_float() <= 3e55
 }
 

@@ -3,8 +3,8 @@
 // A claim can only convert a 64-bit integer to a float, so `magnitude` converts a larger one by
 // dropping its low digits. The lemmas show that it nearly keeps sums and products.
 
-import /geometry/bounds { unit }
-import /geometry/wide { Wide }
+import ../bounds { unit }
+import ../wide { Wide, is_word }
 
 const word = 18_446_744_073_709_551_616.0
 const step = 65_536
@@ -191,8 +191,6 @@ spec fn is_product(product: Int, factor: Int, number: Int) -> Bool {
   product == factor * number
     or (number >= min_digits and factor * number <= product < factor * (number + 1))
 }
-
-spec fn is_word(number: Int) -> Bool { -(1 << 63) <= number < 1 << 63 }
 
 spec fn two_words(high: Int, low: Int) -> F64 {
   require is_word(high), is_word(low)

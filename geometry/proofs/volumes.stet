@@ -1,8 +1,8 @@
 // Lemmas that carry a solid's rules over to its pieces.
 
-import /geometry/exact { Fraction, Row, row }
-import /geometry/planes { Plane }
-import /geometry/shapes { Shape, have_room }
+import ../exact { Fraction, Row, row }
+import ../planes { Plane }
+import ../shapes { Shape, have_room }
 import ./halves
 import ./lines { are_below, are_on_or_below, is_among }
 
