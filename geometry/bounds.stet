@@ -129,7 +129,7 @@ pub inline fn Bounds.meets(self, other: Bounds) -> Bool {
 
 // Whether all of the box is above the plane, by more than this sum could be rounded.
 pub inline fn Bounds.is_clearly_above(self, plane: Plane) -> Bool {
-  is_clearly_positive(
+  is_sum_clear(
     @least_term(plane.a, 0),
     @least_term(plane.b, 1),
     @least_term(plane.c, 2),
@@ -146,16 +146,22 @@ inline fn Bounds.least_term(self, coefficient: Coefficient, axis: Int) -> F64 {
 
 pub inline fn weight(coefficient: Coefficient) -> F64 { F64(coefficient) * unit }
 
-pub inline fn is_clearly_positive(a: F64, b: F64, c: F64, d: F64) -> Bool {
+inline fn is_sum_clear(a: F64, b: F64, c: F64, d: F64) -> Bool {
+  (a + b) + (c + d)
+    > 2.0 * clearance * ((a.abs() + b.abs()) + (c.abs() + d.abs())) + 2.0 * min_height
+}
+
+// What `is_sum_clear` comes to. Unlike a rounded sum, it stays true when a term grows.
+pub spec fn is_clearly_positive(a: F64, b: F64, c: F64, d: F64) -> Bool {
   gain(a) + gain(b) + gain(c) + gain(d)
     > (1.0 + clearance) * (loss(a) + loss(b) + loss(c) + loss(d)) + min_height
 }
 
-pub inline fn gain(term: F64) -> F64 {
+pub spec fn gain(term: F64) -> F64 {
   if term > 0.0 { term } else { 0.0 }
 }
 
-pub inline fn loss(term: F64) -> F64 {
+pub spec fn loss(term: F64) -> F64 {
   if term < 0.0 { -term } else { 0.0 }
 }
 

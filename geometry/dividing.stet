@@ -272,7 +272,8 @@ inline fn Divider.cut(edit self, edit part: Part, plane: Plane) -> Part? {
   above
 }
 
-fn Divider.split(edit self, edit part: Part, plane: Plane, sides: Sides) -> Part {
+// `simd` lets it use AVX2 to find the edges that are crossed.
+simd fn Divider.split(edit self, edit part: Part, plane: Plane, sides: Sides) -> Part {
   spec whole = (old part).shape()
 
   proved require @has(part), sides.are_of(whole.points, plane)

@@ -17,6 +17,12 @@ pub proof fn clear_plane_misses(box: Bounds, points: [Fraction], plane: Plane) {
       least_term_is_least(box, plane.b, 1, y)
       least_term_is_least(box, plane.c, 2, z)
       weight_is_in_range(-plane.d)
+      clear_sum_is_positive(
+        box.least_term(plane.a, 0),
+        box.least_term(plane.b, 1),
+        box.least_term(plane.c, 2),
+        weight(-plane.d),
+      )
       higher_terms_are_clear(
         [box.least_term(plane.a, 0), box.least_term(plane.b, 1), box.least_term(plane.c, 2)],
         [weight(plane.a) * x, weight(plane.b) * y, weight(plane.c) * z],
@@ -239,4 +245,51 @@ proof fn limits_are_in_order(less: F64, more: F64) {
   claim (1.0 + clearance) * less + min_height <= (1.0 + clearance) * more + min_height
 
   prove (1.0 + clearance) * less <= (1.0 + clearance) * more
+}
+
+proof fn clear_sum_is_positive(a: F64, b: F64, c: F64, d: F64) {
+  require -3e56 <= a <= 3e56, -3e56 <= b <= 3e56, -3e56 <= c <= 3e56, -1.0 <= d <= 1.0
+  require is_sum_clear(a, b, c, d)
+  claim is_clearly_positive(a, b, c, d)
+
+  addition_balances(a, b)
+  addition_balances(c, d)
+  addition_balances(a + b, c + d)
+  balances_add_up(
+    [gain(a), gain(b), gain(c), gain(d), gain(a + b), gain(c + d)],
+    [loss(a), loss(b), loss(c), loss(d), loss(a + b), loss(c + d)],
+    (a + b) + (c + d),
+    [a.abs(), b.abs(), c.abs(), d.abs()],
+  )
+}
+
+// The prover can't follow terms that cancel, so this puts each on the side where it's positive.
+proof fn addition_balances(x: F64, y: F64) {
+  require -7e56 <= x <= 7e56, -7e56 <= y <= 7e56
+  claim is_balanced(gain(x + y), loss(x + y), gain(x) + gain(y), loss(x) + loss(y)) by {
+    cases x < 0.0, y < 0.0, x + y < 0.0
+  }
+}
+
+spec fn is_balanced(up: F64, down: F64, gains: F64, losses: F64) -> Bool {
+  0.0 <= up <= 2e57
+    and 0.0 <= down <= 2e57
+    and down <= 1.01 * losses + 1e-45
+    and up + losses <= 1.00000000000001 * (down + gains) + 1e-45
+}
+
+// The first four gains and losses are the terms', and the last two are those of each pair's sum.
+proof fn balances_add_up(up: [F64; 6], down: [F64; 6], sum: F64, sizes: [F64; 4]) {
+  spec size = (sizes[0] + sizes[1]) + (sizes[2] + sizes[3])
+  spec gains = up[0] + up[1] + up[2] + up[3]
+  spec losses = down[0] + down[1] + down[2] + down[3]
+
+  require every k in 0..6 { 0.0 <= up[k] <= 2e57 and 0.0 <= down[k] <= 2e57 }
+  require is_balanced(up[4], down[4], up[0] + up[1], down[0] + down[1])
+  require is_balanced(up[5], down[5], up[2] + up[3], down[2] + down[3])
+  require is_balanced(sum, 0.0, up[4] + up[5], down[4] + down[5])
+  require every k in 0..4 { down[k] <= sizes[k] <= 3e56 }
+  require sum > 2.0 * clearance * size + 2.0 * min_height
+
+  claim gains > (1.0 + clearance) * losses + min_height
 }
