@@ -9,7 +9,7 @@ pub type Cut = all_below | all_above | split(Pieces)
 // `face` is what the two pieces share. Its plane is the one that made the cut.
 pub data Pieces { below: Solid, above: Solid, face: Face }
 
-pub fn Solid.cut(self, plane: Plane) -> Cut {
+pub simd fn Solid.cut(self, plane: Plane) -> Cut {
   claim (result is :all_below) == not has_corner_on(@corners, :above, plane)
   claim (result is :split(_))
     == (has_corner_on(@corners, :below, plane) and has_corner_on(@corners, :above, plane))
