@@ -29,6 +29,8 @@ fn BoundsTree.add_subtree(edit self, boxes: [Bounds], edit leaves: [Leaf]) {
   if leaves.size == 1 { return }
 
   count = divide(edit leaves)
+
+  // allow(deep-input): each half has at most fifteen sixteenths of the leaves
   @add_subtree(boxes, edit leaves[..count])
   @add_subtree(boxes, edit leaves[count..])
 

@@ -4,7 +4,7 @@ import ../exact { Fraction, Row, row }
 import ../planes { Plane }
 import ../shapes { Shape, have_room }
 import ./halves
-import ./lines { are_below, are_on_or_below, is_among }
+import ./lines { are_on_or_below }
 
 // A point that's inside the planes can be moved toward a corner, until it's below `cap` too.
 pub proof fn room_is_left(planes: [Plane], corner: Fraction, cap: Plane) {
