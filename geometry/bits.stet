@@ -74,14 +74,6 @@ pub spec fn picked<T: Exact>(items: [T], bits: u64, end: Int) -> [T] {
   if has_bit(bits, end - 1) and end <= items.size { before + [items[end - 1]] } else { before }
 }
 
-pub proof fn clear_bits_count_nothing(bits: u64, start: Int, end: Int) {
-  about rank(bits, start), rank(bits, end)
-
-  require 0 <= start <= end, every k in start..end { not has_bit(bits, k) }
-
-  claim rank(bits, end) == rank(bits, start)
-}
-
 pub proof fn clear_bits_pick_nothing<T: Exact>(items: [T], bits: u64, start: Int, end: Int) {
   about picked(items, bits, start), picked(items, bits, end)
 
@@ -114,24 +106,4 @@ pub proof fn picked_items_go_by_rank<T: Exact>(items: [T], bits: u64, end: Int) 
   }
 
   if end > 0 { picked_items_go_by_rank(items, bits, end - 1) }
-}
-
-pub proof fn bit_is_added(bits: u16, at: Int, is_set: Bool) {
-  require 0 <= at < 16
-  claim every k in 0..64 {
-    has_bit(bits | u16(Int(is_set) << at), k) == (has_bit(bits, k) or (is_set and k == at))
-  }
-}
-
-pub proof fn set_bit_is_found(bits: u64) {
-  claim (bits != 0) == any k in 0..64 { has_bit(bits, k) }
-
-  prove bits == 0 or has_bit(bits, masks.first_set_bit(bits))
-}
-
-pub proof fn low_bits_are_kept(bits: u64, count: Int) {
-  require 0 <= count < 64
-  claim every k in 0..64 {
-    has_bit(bits & ((u64(1) << count) - 1), k) == (k < count and has_bit(bits, k))
-  }
 }

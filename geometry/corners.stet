@@ -7,7 +7,7 @@ import ./exact { Fraction, Placed, Row, meet, row }
 import ./planes { Plane }
 import ./proofs/lines
 import ./proofs/positions { is_position, position }
-import ./wide { is_word, Wide, expand, minor, word_base }
+import ./wide { Wide, expand, is_word, minor, word_base }
 
 const max_narrow = 1 << 20
 
@@ -164,7 +164,6 @@ internal inline fn Location.side(self, plane: Plane) -> Side {
   // and any other is small enough to shift up by a word.
   doubt = plane.a.abs() + plane.b.abs() + plane.c.abs() + plane.d.abs()
 
-  proof unfold @point().height(row(plane))
   proof weight_is_bounded(plane, @x.middle, @y.middle, @z.middle, @w.middle)
   proof weight_is_bounded(plane, @x.low, @y.low, @z.low, @w.low)
 

@@ -100,7 +100,6 @@ inline fn Solid.piece(self, side: Side, cap: Plane, cut: Division<Corner>, box: 
 
   claim result.is_piece(self, cap)
 
-  proof halves.crossings_are_among(@shape(), points_of(cut.crossings), cap)
   mesh = @outline.piece(side, cap, cut)
   proof volumes.piece_is_solid(mesh.shape(), @shape(), cap)
   prove every point in points_of(mesh.corners) { point.is_in(@planes) } by {

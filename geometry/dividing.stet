@@ -69,6 +69,8 @@ fn Solid.cells(self, planes: [Plane]) -> List<Solid> {
   proof cells.whole_is_cell(@shape())
   for at, plane in planes {
     invariant every part in parts { divider.has(part) }
+
+    // The parts are what the planes so far divide the solid into.
     invariant are_parts(parts, @shape(), planes[..at])
 
     left = planes.size - at
@@ -79,7 +81,6 @@ fn Solid.cells(self, planes: [Plane]) -> List<Solid> {
       return joined(groups)
     }
 
-    prove planes[..at + 1] == planes[..at] + [plane]
     parts = divider.cut_each(parts, plane, proof_only(@shape()), proof_only(planes[..at]))
   }
 
@@ -92,7 +93,6 @@ fn Solid.cells(self, planes: [Plane]) -> List<Solid> {
     pieces.push(divider.finish(part))
   }
 
-  proof finished_parts_are_cells(pieces, all, @shape(), planes)
   pieces
 }
 
@@ -118,24 +118,15 @@ fn Divider.cut_each(
   var next = List<Part>()
   next.reserve(2 * parts.size)
   for at, part in take parts {
-    invariant (old @points).is_prefix_of(@points)
-    invariant every made in next { @has(made) and is_cell(made.shape(), whole, done + [plane]) }
     invariant every probe: Probe {
       parts_score(next, probe) >= parts_score((old parts)[..at], probe)
     }
 
     spec before = part.shape()
-    spec earlier = next
     next.push(part)
     above = @cut(edit next[next.size - 1], plane)
     spec below = next[next.size - 1]
-    proof {
-      prove identical(next, earlier + [below])
-      cells.cell_of_cell(below.shape(), before, whole, done, [plane])
-      if above is some(half) {
-        cells.cell_of_cell(half.shape(), before, whole, done, [plane])
-      }
-    }
+    proof cells.cell_of_cell(below.shape(), before, whole, done, [plane])
 
     if above is some(half) { next.push(half) }
   }
@@ -203,14 +194,12 @@ fn Divider.adopt(edit self, part: Part, other: Divider) -> Part {
   @positions.reserve(mesh.corners.size + 32)
   for at, edit handle in mesh.corners {
     invariant are_among(mesh.corners[..at], @points)
-    invariant every k in 0..at { mesh.corners[k].corner == part.mesh.corners[k].corner }
 
     @points.push(other.points[handle.index])
     @positions.push(other.positions[handle.index])
     handle.index = u32(@points.size - 1)
   }
 
-  prove points_of(mesh.corners) == points_of(part.mesh.corners)
   Part { mesh, bounds: part.bounds }
 }
 
@@ -220,12 +209,7 @@ fn Divider.add_all(edit self, corners: [Corner]) -> List<Handle> {
 
   var handles = List<Handle>()
   handles.reserve_exact(corners.size)
-  for at, corner in corners {
-    invariant (old @points).is_prefix_of(@points), are_among(handles, @points)
-    invariant handles.size == at, every k in 0..at { handles[k].corner == corners[k] }
-
-    handles.push(@add(corner))
-  }
+  for corner in corners { handles.push(@add(corner)) }
 
   handles
 }
@@ -255,7 +239,6 @@ inline fn Divider.cut(edit self, edit part: Part, plane: Plane) -> Part? {
 
   spec whole = part.shape()
   proof {
-    cells.whole_is_cell(whole)
     halves.flipping_swaps_sides(plane)
     clear_plane_misses(part.bounds, whole.points, plane)
     clear_plane_misses(part.bounds, whole.points, plane.flipped())
@@ -287,25 +270,19 @@ simd fn Divider.split(edit self, edit part: Part, plane: Plane, sides: Sides) ->
   spec found = @found
   @crossings.clear()
   for at in 0..@found.size {
-    invariant (old @points).is_prefix_of(@points), are_among(@crossings, @points), @found == found
     invariant @crossings.size == at, every k in 0..at { @crossings[k].corner == found[k] }
 
     @crossings.push(@add(@found[at]))
   }
 
   cut = Division { planes: mesh.planes, corners: mesh.corners, sides, crossings: @crossings }
-  proof {
-    prove points_of(@crossings) == points_of(found)
-    divides_both_ways(cut, whole.edges, plane)
-    halves.sides_are_found(sides, whole, plane)
-  }
+  proof divides_both_ways(cut, whole.edges, plane)
 
   upper = mesh.outline.piece(:above, plane.flipped(), cut)
   proof volumes.piece_is_solid(upper.shape(), whole, plane.flipped())
   above = @part(upper)
 
   lower = mesh.outline.piece(:below, plane, cut)
-  proof volumes.piece_is_solid(lower.shape(), whole, plane)
   part = @part(lower)
   above
 }
@@ -315,11 +292,7 @@ inline fn Divider.part(self, take mesh: Mesh<Handle>) -> Part {
   claim result.mesh == mesh
 
   var bounds = Bounds {}
-  for at, handle in mesh.corners {
-    invariant bounds.is_in_range(), every k in 0..at { bounds.covers(mesh.corners[k].point()) }
-
-    bounds.include_point(@positions[handle.index])
-  }
+  for handle in mesh.corners { bounds.include_point(@positions[handle.index]) }
 
   box = bounds.with_margin(proof_only(points_of(mesh.corners)))
   Part { mesh, bounds: box }
@@ -330,6 +303,5 @@ fn Divider.finish(self, take part: Part) -> Solid {
   claim result.shape() == part.shape()
 
   corners = part.mesh.corners.map(handle => @points[handle.index].corner)
-  prove points_of(corners) == points_of(part.mesh.corners)
   finish(Mesh { planes: part.mesh.planes, corners, outline: part.mesh.outline }, part.bounds)
 }

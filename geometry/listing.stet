@@ -64,7 +64,6 @@ fn listed_piece<C: Plain + Placed>(
       halves.crossing_is_listed(whole, points_of(cut.crossings), at, cap)
     }
 
-    prove first < points.size and last < points.size
     proof halves.edge_is_kept(whole, at, cap, points[first], points[last], points)
     if start.is_opposite(end) { crossing += 1 }
     edges.push(Edge(first, last, edge.left, edge.right))
@@ -100,9 +99,6 @@ inline fn kept_corners<C: Plain>(
   corners.extend(cut.crossings)
   var new_corner = List.filled(sides.size, u32(0))
   for index, corner in cut.corners {
-    invariant new_corner.size == sides.size
-    invariant are_kept(corners, new_corner, side, sides[..index], cut)
-
     if sides[index].is_opposite(side) { continue }
     new_corner[index] = u32(corners.size)
     corners.push(corner)
@@ -148,7 +144,6 @@ fn close_faces(
   var planes = List<Plane>(), new_face = List.filled(remnants.size, u32(0))
   planes.reserve_exact(remnants.count(remnant => remnant.is_kept) + 1)
   for index, face in remnants {
-    invariant new_face.size == remnants.size, every plane in planes { old_planes.has(plane) }
     invariant every k in 0..index {
       if remnants[k].is_kept {
         new_face[k] < planes.size and planes[new_face[k]] == old_planes[k]
@@ -161,18 +156,13 @@ fn close_faces(
 
   cap_index = u32(planes.size)
   planes.push(cap)
-  for at, edit edge in edges {
-    invariant every k in 0..at { is_edge(edges[k], planes, points) }
-
+  for edit edge in edges {
     (edge.left, edge.right) = (new_face[edge.left], new_face[edge.right])
   }
 
   for index, face in remnants {
-    invariant every edge in edges { is_edge(edge, planes, points) }
-
     if face.exit == face.entry { continue }
     (some(exit), some(entry)) = (face.exit, face.entry) else panic("a face is a closed ring")
-    proof halves.face_is_closed(points[exit], points[entry], old_planes[index], cap, points)
     edges.push(Edge(exit, entry, new_face[index], cap_index))
   }
 

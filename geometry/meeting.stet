@@ -45,7 +45,6 @@ fn Solid.relation_by_sides(self, other: Solid) -> Relation {
   if @bounds.volume() <= other.bounds.volume() {
     @relation_to_larger(other)
   } else {
-    proof volumes.order_leaves_room(other.planes, @planes)
     other.relation_to_larger(self)
   }
 }
@@ -68,7 +67,6 @@ fn Solid.relation_to_larger(self, other: Solid) -> Relation {
   }
 
   remainder = @trimmed_by(other)
-  prove remainder is :empty or are_in([remainder.points()[0]], @planes + other.planes)
   match remainder {
     :empty => :apart
     :point(_) | :segment(_) | :face(_) => :touching
@@ -83,7 +81,6 @@ pub fn Solid.intersection(self, other: Solid) -> Region {
   claim are_in(result.points(), @planes)
   claim are_in(result.points(), other.planes) or (@is_against(other) and result is not :solid(_))
 
-  proof volumes.corners_are_in_own_planes(@shape())
   if not @bounds.meets(other.bounds) { return :empty }
   if @abutment(other) is some(found) { return @shared_part(other, found) }
   @intersection_by_sides(other)
@@ -96,10 +93,6 @@ fn Solid.intersection_by_sides(self, other: Solid) -> Region {
   if @is_clearly_apart(other) { return :empty }
 
   remainder = @trimmed_by(other)
-  proof if remainder is :solid(mesh) {
-    volumes.bounded_shape_is_solid(mesh.shape(), @planes + other.planes)
-  }
-
   region_of(remainder)
 }
 
@@ -133,14 +126,10 @@ fn Solid.trimmed_by(self, other: Solid) -> Remainder {
 
   var remainder = @part_within_reach(other)
   for at, plane in other.planes {
+    // What's left is in this solid, and on or below the other's planes so far.
     invariant remainder.is_within(@planes + other.planes[..at])
 
-    prove @planes + other.planes[..at + 1] == @planes + other.planes[..at] + [plane]
     remainder.trim(plane, proof_only(@planes + other.planes[..at]))
-  }
-
-  proof if remainder is :solid(mesh) {
-    volumes.fewer_planes_have_room(@planes + other.planes + mesh.planes, @planes + other.planes)
   }
 
   remainder
@@ -151,7 +140,6 @@ fn Solid.trimmed_by(self, other: Solid) -> Remainder {
 fn Solid.part_within_reach(self, other: Solid) -> Remainder {
   claim result.is_within(@planes)
 
-  proof volumes.solid_is_within_own_planes(@shape())
   if @find_barrier(other) is some((index, is_touched)) {
     if not is_touched { return :empty }
 
@@ -164,12 +152,7 @@ fn Solid.part_within_reach(self, other: Solid) -> Remainder {
   corners = @located_corners()
   barrier = other.planes.first_where(plane => not has_corner(corners, :below, plane))
   var remainder = Remainder.solid(Mesh { planes: @planes, corners, outline: @outline })
-  if barrier is some(plane) {
-    remainder.trim(plane, proof_only(@planes))
-    proof if remainder is :solid(mesh) {
-      volumes.fewer_walls(mesh.shape(), @planes + [plane], @planes)
-    }
-  }
+  if barrier is some(plane) { remainder.trim(plane, proof_only(@planes)) }
 
   remainder
 }
@@ -226,8 +209,8 @@ pub proof fn pieces_never_overlap(solid: Solid, plane: Plane) {
   }
 
   if solid.cut(plane) is :split(pieces) {
+    // One piece is bounded by the plane, and the other by its flip.
     volumes.opposite_planes_leave_no_room(pieces.below.planes + pieces.above.planes, plane)
-    volumes.opposite_planes_leave_no_room(pieces.above.planes + pieces.below.planes, plane)
   }
 }
 

@@ -4,10 +4,7 @@
 part listing, packing, splitting
 
 import masks
-import ./bits {
-  each_bit, low_bits, low_bits_are_kept, numbering, picked, picked_items_go_by_rank, push_picked,
-  rank,
-}
+import ./bits { each_bit, low_bits, numbering, picked, picked_items_go_by_rank, push_picked, rank }
 import ./corners { Corner, Side }
 import ./exact { Fraction, Placed, row }
 import ./planes { Plane }
@@ -105,19 +102,11 @@ fn edges_around(face: Int, edges: [Edge]) -> List<Edge> {
 
   var ring = List<Edge>()
   for edge in edges {
-    invariant every found in ring {
-      found.left == face and (edges.has(found) or edges.has(found.reversed()))
-    }
-
     if edge.left == face { ring.push(edge) }
     if edge.right == face { ring.push(edge.reversed()) }
   }
 
   for at in 1..ring.size {
-    invariant every found in ring {
-      found.left == face and (edges.has(found) or edges.has(found.reversed()))
-    }
-
     invariant every k in 1..min(at, ring.size) { ring[k].start == ring[k - 1].end }
 
     joint = ring[at - 1].end
@@ -146,22 +135,15 @@ internal inline fn Outline.add_crossings(
   match self {
     :packed(packed) => packed.add_crossings(planes, points, plane, sides, edit crossings)
     :listed(edges) => {
-      proof halves.no_crossings_yet(whole, plane)
-      prove points_of(crossings) == []
       for at, edge in edges {
         invariant whole.has_crossings(points_of(crossings), at, plane)
 
-        proof halves.edge_is_in_order(whole, at)
         start = sides.at(edge.start)
-        if not start.is_opposite(sides.at(edge.end)) {
-          proof halves.no_crossings_between(whole, points_of(crossings), at, at + 1, plane)
-          continue
-        }
+        if not start.is_opposite(sides.at(edge.end)) { continue }
 
         upward = if start is :below { edge } else { edge.reversed() }
         corner = Corner.ordered(planes[upward.left], planes[upward.right], plane)
         proof halves.crossing_is_added(whole, points_of(crossings), corner.point(), at, plane)
-        prove points_of(crossings + [corner]) == points_of(crossings) + [corner.point()]
         crossings.push(corner)
       }
     }
@@ -232,7 +214,6 @@ proof fn kept_corners_are_among<C: Placed>(
   }
 
   halves.corners_are_among(points_of(cut.corners))
-  halves.crossings_are_among(cut.shape(edges), points_of(cut.crossings), cap)
 }
 
 // One set of sides and crossings serves for both pieces of a cut.
@@ -245,5 +226,4 @@ pub proof fn divides_both_ways<C: Placed>(cut: Division<C>, edges: [Edge], plane
   claim cut.is_by(edges, :below, plane), cut.is_by(edges, :above, plane.flipped())
 
   halves.crossings_from_above(whole, points_of(cut.crossings), plane)
-  halves.flipping_swaps_sides(plane)
 }

@@ -59,7 +59,6 @@ fn Packed.new(edges: [Edge], planes: [Plane]) -> Packed {
   var tags = Tags {}, packed = [u16(0); 24], face_corners = [u16(0); max_packed_faces]
   for at, plane in planes { tags.of_planes[at] = tag_of(plane) }
   for at, edge in edges {
-    invariant at <= 24
     invariant every k in 0..at {
       unpack(packed[k]) == edges[k] and is_on_its_faces(edges[k], face_corners)
     }
@@ -98,9 +97,6 @@ inline fn Packed.edges_where(self, test: fn(u16) -> Bool) -> u64 {
 
   (low, high) =
     (masks.bitmask_x16(k => test(@edges[k])), masks.bitmask_x16(k => test(@edges[k + 8])))
-  prove every k in 0..24 {
-    has_bit(u64(low) | (u64(high) << 8), k) == (has_bit(low, k) or has_bit(high, k - 8))
-  }
 
   u64(low) | (u64(high) << 8)
 }
@@ -186,7 +182,6 @@ inline fn Packed.edges_around(self, face: Int) -> u64 {
 
   index = u16(face)
   found = @edges_where(edge => (((edge >> 8) & 15) == index) | ((edge >> 12) == index))
-  proof low_bits_are_kept(found, @edge_count)
   found & ((u64(1) << @edge_count) - 1)
 }
 
@@ -208,7 +203,6 @@ inline fn Packed.edges_at(self, corners: u16) -> u64 {
   }
 
   found = masks.bitmask_x32(k => k < 24 and is_at(@edges[k], corners))
-  proof low_bits_are_kept(found, @edge_count)
   found & ((u64(1) << @edge_count) - 1)
 }
 
@@ -234,21 +228,14 @@ inline fn Packed.add_crossings(
 
   (lower, upper) = (@edges_at(sides.below), @edges_at(sides.above))
   crossed = lower & upper
-  prove every at in 0..64 { has_bit(crossed, at) == whole.crosses(at, plane) } by {
-    prove has_bit(crossed, at) == (has_bit(lower, at) and has_bit(upper, at))
-    if at < whole.edges.size { halves.edge_is_in_order(whole, at) }
-  }
+  prove every at in 0..64 { has_bit(crossed, at) == whole.crosses(at, plane) }
 
-  proof halves.no_crossings_yet(whole, plane)
-  prove points_of(crossings) == []
   spec var done = 0
   each_bit(crossed, at => {
     invariant 0 <= done <= min(at, whole.edges.size)
     invariant every k in done..at { not has_bit(crossed, k) }
-    invariant whole.has_crossings(points_of(crossings), done, plane)
 
     proof halves.no_crossings_between(whole, points_of(crossings), done, at, plane)
-    proof halves.edge_is_in_order(whole, at)
     edge = @edges[at]
     upward = if is_set(sides.below, nibble(edge, 0)) { edge } else { reversed(edge) }
     corner = Corner.ordered(planes[nibble(upward, 2)], planes[nibble(upward, 3)], plane)

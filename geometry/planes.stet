@@ -116,7 +116,6 @@ fn gcd(first: i128, second: i128) -> i128 {
 
   var divisor = first, rest = second
   while rest > 0 {
-    invariant (divisor == 0 and rest == 0) == (first == 0 and second == 0)
     invariant every common: i128 {
       if divides(common, divisor) and divides(common, rest) {
         divides(common, first) and divides(common, second)

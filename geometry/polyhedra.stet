@@ -73,9 +73,9 @@ pub fn Solid.new(planes: [Plane]) -> Solid fails SolidError {
 
   var mesh = endless_cone(planes)
   for at, plane in planes {
+    // The planes so far leave some volume, and no corner is above them.
     invariant mesh.shape().is_within(planes[..at])
 
-    prove planes[..at + 1] == planes[..at] + [plane]
     sides = Sides.of(mesh.corners, corner => corner.side(plane))
     proof halves.sides_are_found(sides, mesh.shape(), plane)
     if not sides.has_below() { fail :no_volume }
@@ -90,8 +90,6 @@ pub fn Solid.new(planes: [Plane]) -> Solid fails SolidError {
 
   if has_corner(mesh.corners, :on, Plane.horizon()) { fail :unbounded }
   prove every point: Fraction { point.height(row(Plane.horizon())) == -point.w }
-  proof volumes.bounded_shape_is_solid(mesh.shape(), planes)
-  proof volumes.fewer_planes_have_room(planes + mesh.planes, planes)
   finish_located(mesh)
 }
 
@@ -148,8 +146,6 @@ const box_edges = [
 pub fn Solid.box(low: Point, high: Point) -> Solid fails PlaneError | SolidError {
   var planes = List<Plane>()
   for axis in 0..3 {
-    invariant are_box_planes(planes, axis, low, high)
-
     (a, b, c) = (Int(axis == 0), Int(axis == 1), Int(axis == 2))
     planes.push(Plane(a, b, c, low[axis]).flipped())
     planes.push(Plane(a, b, c, high[axis]))
@@ -180,7 +176,6 @@ fn finish_located(take mesh: Mesh<Located>) -> Solid {
   }
 
   corners = mesh.corners.map(point => point.corner)
-  prove points_of(corners) == points_of(mesh.corners)
   box = bounds.with_margin(proof_only(points_of(corners)))
   finish(Mesh { planes: mesh.planes, corners, outline: mesh.outline }, box)
 }

@@ -1,6 +1,5 @@
 // The side of one plane that each of a solid's corners is on.
 
-import ./bits { bit_is_added, set_bit_is_found }
 import ./corners { Side }
 import ./exact { Fraction }
 import ./planes { Plane }
@@ -32,7 +31,6 @@ pub inline fn Sides.of<C>(corners: [C], side_of: fn(C) -> Side) -> Sides {
 
   var sides = Sides()
   for index, corner in corners {
-    invariant sides.all.size == index
     invariant every k in 0..index { sides.all[k] == side_of(corners[k]) }
 
     sides.add(index, side_of(corner))
@@ -47,8 +45,6 @@ internal inline fn Sides.add(edit self, index: Size, side: Side) {
   claim @all == old @all + [side]
 
   if index < 16 {
-    proof bit_is_added(@below, index, side is :below)
-    proof bit_is_added(@above, index, side is :above)
     @below |= u16(side is :below) << index
     @above |= u16(side is :above) << index
   } else {
@@ -62,22 +58,18 @@ pub inline fn Sides.at(self, index: Size) -> Side {
   claim if index < @all.size { result == @all[index] }
 
   if index >= 16 { return @rest[index - 16] }
-  prove has_bit(@below, index) == (((@below >> index) & 1) == 1)
-  prove has_bit(@above, index) == (((@above >> index) & 1) == 1)
   Side.all[1 + Int((@above >> index) & 1) - Int((@below >> index) & 1)]
 }
 
 pub inline fn Sides.has_below(self) -> Bool {
   claim result == @all.has(:below)
 
-  proof set_bit_is_found(@below)
   @below != 0 or @rest.has(:below)
 }
 
 pub inline fn Sides.has_above(self) -> Bool {
   claim result == @all.has(:above)
 
-  proof set_bit_is_found(@above)
   @above != 0 or @rest.has(:above)
 }
 

@@ -391,11 +391,8 @@ proof fn edge_is_renumbered(
 
   claim is_renumbered(packed, crossing, new_corner, new_face, planes, points)
 
-  halves.crossings_are_among(whole, crossings, cap)
   halves.count_grows(whole, at, whole.edges.size, cap)
-  if whole.crosses(at, cap) { halves.crossing_is_listed(whole, crossings, at, cap) }
   first = max(Int(new_corner[edge.start]), crossing)
   last = max(Int(new_corner[edge.end]), crossing)
-  prove first < points.size and last < points.size
   halves.edge_is_kept(whole, at, cap, points[first], points[last], points)
 }

@@ -5,7 +5,7 @@ part proofs/remainders
 
 import ./corners { Corner, Located, Side }
 import ./exact { Fraction, meet, row }
-import ./outlines { Division, Edge, Mesh, divides_both_ways }
+import ./outlines { Division, Edge, Mesh }
 import ./planes { Plane }
 import ./proofs/halves
 import ./proofs/lines { is_among, is_on_both, runs_along }
@@ -104,8 +104,6 @@ internal fn piece_below(mesh: Mesh<Located>, plane: Plane, sides: Sides) -> Mesh
   )
   crossings = found.map(corner => corner.located())
   cut = Division { planes: mesh.planes, corners: mesh.corners, sides, crossings }
-  prove points_of(crossings) == points_of(found)
-  proof divides_both_ways(cut, mesh.outline.edge_list(), plane)
   mesh.outline.piece(:below, plane, cut)
 }
 

@@ -16,7 +16,6 @@ pub proof fn clear_plane_misses(box: Bounds, points: [Fraction], plane: Plane) {
       least_term_is_least(box, plane.a, 0, x)
       least_term_is_least(box, plane.b, 1, y)
       least_term_is_least(box, plane.c, 2, z)
-      weight_is_in_range(-plane.d)
       clear_sum_is_positive(
         box.least_term(plane.a, 0),
         box.least_term(plane.b, 1),
@@ -43,28 +42,16 @@ pub proof fn parted_boxes_separate(
   require box.holds(points), other.holds(others), points.size > 0, others.size > 0
   claim if not box.meets(other) { are_separate(points, others) }
 
-  prove box.holds_point(points[0]) and other.holds_point(others[0])
   prove every axis in 0..3 {
     (if box.high[axis] < other.low[axis] { are_separate(points, others) })
       and if other.high[axis] < box.low[axis] { are_separate(points, others) }
   } by {
+    // Either box may come first along the axis.
     if box.high[axis] < other.low[axis] { gap_separates(box, points, other, others, axis) }
     if other.high[axis] < box.low[axis] {
       gap_separates(other, others, box, points, axis)
       lines.separation_is_mutual(others, points)
     }
-  }
-
-  prove every axis in 0..3 {
-    is_well_within(position(points[0], axis), box.low[axis], box.high[axis])
-      and is_well_within(position(others[0], axis), other.low[axis], other.high[axis])
-  }
-
-  prove every axis in 0..3 {
-    box.low[axis] <= max_gap
-      and other.low[axis] <= max_gap
-      and box.high[axis] >= -max_gap
-      and other.high[axis] >= -max_gap
   }
 }
 
@@ -80,10 +67,6 @@ proof fn gap_separates(
   claim are_separate(points, others)
 
   gap = other.low[axis]
-  prove box.holds_point(points[0]) and other.holds_point(others[0])
-  prove is_well_within(position(points[0], axis), box.low[axis], box.high[axis])
-  prove is_well_within(position(others[0], axis), gap, other.high[axis])
-  prove -max_gap <= gap <= max_gap
   (steps, d) = (steps_at(gap), wall_at(gap))
   wall = Row {
     a: if axis == 0 { steps } else { 0 },
@@ -93,19 +76,14 @@ proof fn gap_separates(
   }
 
   prove every point in others { point.height(wall) > 0 } by {
-    prove other.holds_point(point)
     wall_is_cleared_from_above(gap, position(point, axis), other.high[axis])
     clear_on_one_axis(point, axis, steps, d)
   }
 
   prove every point in points { point.height(wall) < 0 } by {
-    prove box.holds_point(point)
     wall_is_cleared_from_below(gap, position(point, axis), box.low[axis], box.high[axis])
     clear_on_one_axis(point, axis, -steps, -d)
-    lines.flipping_negates(point, wall)
   }
-
-  lines.wall_separates(points, others, wall)
 }
 
 // The wall in a gap is where `steps_at(gap)` times one coordinate is `wall_at(gap)`. That has at
@@ -189,20 +167,11 @@ proof fn margin_is_enough(at: F64, low: F64, high: F64) {
   prove low - margin * (low.abs() + 1.0) <= at - 5e-12 * (at.abs() + 1.0) by {
     cases low < 0.0, at < 0.0
   }
-
-  prove high + margin * (high.abs() + 1.0) >= at + 5e-12 * (at.abs() + 1.0) by {
-    cases high < 0.0, at < 0.0
-  }
 }
-
-proof fn weight_is_in_range(coefficient: Coefficient) { claim -1.0 <= weight(coefficient) <= 1.0 }
 
 proof fn least_term_is_least(box: Bounds, coefficient: Coefficient, axis: Int, at: F64) {
   require 0 <= axis < 3, is_well_within(at, box.low[axis], box.high[axis])
   claim -3e56 <= box.least_term(coefficient, axis) <= weight(coefficient) * at <= 3e56
-
-  weight_is_in_range(coefficient)
-  prove box.low[axis] <= at <= box.high[axis]
 }
 
 proof fn higher_terms_are_clear(least: [F64; 3], terms: [F64; 3], constant: F64) {
@@ -235,16 +204,11 @@ proof fn sums_are_in_order(less: [F64; 3], more: [F64; 3], last: F64) {
   require 0.0 <= last <= 1.0, 0.0 <= less[0] <= more[0] <= 3e56
   require 0.0 <= less[1] <= more[1] <= 3e56, 0.0 <= less[2] <= more[2] <= 3e56
   claim 0.0 <= less[0] + less[1] + less[2] + last <= more[0] + more[1] + more[2] + last <= 1e57
-
-  prove less[0] + less[1] <= more[0] + more[1]
-  prove less[0] + less[1] + less[2] <= more[0] + more[1] + more[2]
 }
 
 proof fn limits_are_in_order(less: F64, more: F64) {
   require 0.0 <= less <= more <= 1e57
   claim (1.0 + clearance) * less + min_height <= (1.0 + clearance) * more + min_height
-
-  prove (1.0 + clearance) * less <= (1.0 + clearance) * more
 }
 
 proof fn clear_sum_is_positive(a: F64, b: F64, c: F64, d: F64) {

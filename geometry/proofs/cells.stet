@@ -1,6 +1,6 @@
 // Lemmas for cutting by many planes.
 
-import ../exact { Fraction, Row, row }
+import ../exact { Fraction, row }
 import ../planes { Plane }
 import ../shapes { Shape }
 import ./halves
@@ -27,8 +27,6 @@ pub spec fn Probe.score(self, shape: Shape) -> Int {
 pub proof fn whole_is_cell(whole: Shape) {
   claim is_cell(whole, whole, [])
   claim every plane: Plane { whole.is_split_by(plane) or is_cell(whole, whole, [plane]) }
-
-  halves.corners_are_among(whole.points)
 }
 
 pub proof fn halves_are_cells(below: Shape, above: Shape, whole: Shape, plane: Plane) {
@@ -40,29 +38,16 @@ pub proof fn halves_are_cells(below: Shape, above: Shape, whole: Shape, plane: P
     probe.score(below) + probe.score(above) >= probe.score(whole)
   } by {
     halves.flipping_swaps_sides(plane)
+
+    // A point that's inside a piece is strictly on its side of the plane, so it's not in both.
     piece_surrounds_less(below, whole, plane, probe.point)
     piece_surrounds_less(above, whole, plane.flipped(), probe.point)
   }
-
-  halves.flipping_swaps_sides(plane)
 }
 
 proof fn piece_surrounds_less(piece: Shape, whole: Shape, cap: Plane, point: Fraction) {
   require piece.is_piece(whole, cap), whole.has_corner(:below, cap)
   claim if piece.surrounds(point) { whole.surrounds(point) and point.height(row(cap)) < 0 }
-
-  prove are_on_or_below(piece.points, row(cap)) and row(cap) != Row { a: 0, b: 0, c: 0, d: 0 }
-  prove every plane: Row {
-    if are_on_or_below(whole.points, plane) { are_on_or_below(piece.points, plane) }
-  } by {
-    cell_sides_with_whole(piece, whole, plane)
-  }
-}
-
-proof fn cell_sides_with_whole(cell: Shape, whole: Shape, plane: Row) {
-  require every point in cell.points { is_among(point, whole.points) }
-  claim if are_on_or_below(whole.points, plane) { are_on_or_below(cell.points, plane) }
-  claim if lines.are_below(whole.points, plane) { lines.are_below(cell.points, plane) }
 }
 
 pub proof fn cell_of_cell(
@@ -75,29 +60,15 @@ pub proof fn cell_of_cell(
   require is_cell(middle, whole, first), is_cell(cell, middle, later)
   claim is_cell(cell, whole, first + later)
 
-  prove every point in cell.points { is_among(point, whole.points) } by {
-    prove every plane: Row {
-      (if are_on_or_below(whole.points, plane) { point.height(plane) <= 0 })
-        and if lines.are_below(whole.points, plane) { point.height(plane) < 0 }
-    } by {
-      cell_sides_with_whole(middle, whole, plane)
-      halves.sides_with_corners(point, middle.points, plane)
-    }
-  }
-
   prove every plane in first { not cell.is_split_by(plane) } by {
     halves.flipping_swaps_sides(plane)
     prove are_on_or_below(middle.points, row(plane))
       or are_on_or_below(middle.points, row(plane).flipped())
-    cell_sides_with_whole(cell, middle, row(plane))
-    cell_sides_with_whole(cell, middle, row(plane).flipped())
   }
 }
 
 pub proof fn cell_is_in_whole(cell: Shape, whole: Shape, planes: [Plane]) {
   require is_cell(cell, whole, planes), whole.is_convex()
   claim every plane in planes { not cell.is_split_by(plane) }
-  claim every point in cell.points { point.is_in(whole.planes) } by {
-    halves.among_corners_is_in(point, whole)
-  }
+  claim every point in cell.points { point.is_in(whole.planes) }
 }

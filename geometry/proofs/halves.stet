@@ -15,7 +15,6 @@ pub proof fn edge_is_in_order(whole: Shape, at: Int) {
 pub proof fn edges_run_both_ways(whole: Shape) {
   require whole.is_convex()
   claim every edge in whole.edges { is_edge_both_ways(edge, whole.planes, whole.points) } by {
-    prove is_edge(edge, whole.planes, whole.points)
     lines.runs_back(
       whole.points[edge.start],
       whole.points[edge.end],
@@ -39,23 +38,12 @@ pub proof fn sides_with_corners(point: Fraction, corners: [Fraction], plane: Row
 pub proof fn among_corners_is_in(point: Fraction, whole: Shape) {
   require whole.is_convex(), is_among(point, whole.points)
   claim point.is_in(whole.planes)
-
-  prove every plane in whole.planes { point.height(row(plane)) <= 0 } by {
-    prove are_on_or_below(whole.points, row(plane))
-    sides_with_corners(point, whole.points, row(plane))
-  }
 }
 
 pub proof fn sides_are_found(sides: Sides, shape: Shape, plane: Plane) {
   require sides.are_of(shape.points, plane)
   claim every side: Side { sides.all.has(side) == shape.has_corner(side, plane) }
   claim shape.has_corner(:below, plane.flipped()) == shape.has_corner(:above, plane)
-
-  flipping_swaps_sides(plane)
-}
-
-pub proof fn no_crossings_yet(whole: Shape, plane: Plane) {
-  claim whole.has_crossings([], 0, plane)
 }
 
 pub proof fn crossing_is_added(
@@ -74,7 +62,6 @@ pub proof fn crossing_is_added(
   (left, right) = (row(whole.planes[edge.left]), row(whole.planes[edge.right]))
   lines.runs_back(start, end, left, right)
   lines.meet_is_on_its_planes(left, right, row(plane))
-  lines.meet_is_on_its_planes(right, left, row(plane))
   prove every roof: Row {
     if are_below(whole.points, roof) { is_among(point, whole.points) }
   } by {
@@ -84,8 +71,6 @@ pub proof fn crossing_is_added(
       lines.crossing_is_among(whole.points, end, start, right, left, row(plane), roof)
     }
   }
-
-  prove is_among(point, whole.points)
 }
 
 pub proof fn no_crossings_between(
@@ -112,8 +97,6 @@ pub proof fn flipping_swaps_sides(plane: Plane) {
   claim row(plane.flipped()) == row(plane).flipped()
   claim every point: Fraction {
     point.height(row(plane.flipped())) == -point.height(row(plane))
-  } by {
-    lines.flipping_negates(point, row(plane))
   }
 }
 
@@ -124,15 +107,9 @@ pub proof fn crossings_from_above(whole: Shape, found: [Fraction], plane: Plane)
 
   cap = plane.flipped()
   flipping_swaps_sides(plane)
-  prove every at in 0..whole.edges.size { whole.crosses(at, cap) == whole.crosses(at, plane) }
-  prove every at in 0..whole.edges.size + 1 {
-    whole.crossing_count(at, cap) == whole.crossing_count(at, plane)
-  }
 
   prove every left: Row {
     every right: Row { meet(right, left, row(cap)) == meet(left, right, row(plane)) }
-  } by {
-    lines.meet_from_above(left, right, row(plane))
   }
 }
 
@@ -179,19 +156,13 @@ pub proof fn edge_is_kept(
   claim (first.height(row(cap)) == 0) == (start >= 0), (last.height(row(cap)) == 0) == (end >= 0)
 
   (left, right) = (whole.planes[edge.left], whole.planes[edge.right])
-  lines.ends_are_on_both(whole.points[edge.start], whole.points[edge.end], row(left), row(right))
   if start > 0 {
-    lines.meet_is_on_its_planes(row(right), row(left), row(cap))
     lines.shortened_edge(last, row(right), row(left), row(cap))
     lines.runs_back(last, first, row(right), row(left))
   }
 
-  if end > 0 {
-    lines.meet_is_on_its_planes(row(left), row(right), row(cap))
-    lines.shortened_edge(first, row(left), row(right), row(cap))
-  }
+  if end > 0 { lines.meet_is_on_its_planes(row(left), row(right), row(cap)) }
 
-  lines.runs_back(first, last, row(left), row(right))
   if start >= 0 {
     edge_reaches_cap(whole, last, first, right, left, cap, points)
   }
@@ -224,8 +195,6 @@ proof fn edge_reaches_cap(
       if are_below(whole.points, roof) { runs_along(exit, entry, row(face), row(cap)) }
     } by {
       sides_with_corners(exit, whole.points, roof)
-      sides_with_corners(start, whole.points, roof)
-      lines.ends_are_on_both(start, exit, row(face), row(border))
       lines.edge_goes_up(start, exit, row(face), row(border), row(cap), roof)
       lines.edge_on_cap(exit, entry, row(face), row(border), row(cap), roof)
     }
@@ -256,23 +225,10 @@ pub proof fn piece_is_convex(piece: Shape, whole: Shape, cap: Plane) {
   require every point in whole.points { point.height(row(cap)) > 0 or piece.points.has(point) }
   claim piece.is_piece(whole, cap)
 
-  prove every point in piece.points { point.is_in(piece.planes) } by {
-    among_corners_is_in(point, whole)
-  }
-
-  prove every roof: Row {
-    if are_below(whole.points, roof) { are_below(piece.points, roof) }
-  } by {
-    prove every point in piece.points { point.height(roof) < 0 } by {
-      sides_with_corners(point, whole.points, roof)
-    }
-  }
+  prove every point in piece.points { point.is_in(piece.planes) }
 }
 
 pub proof fn ring_is_on_face(points: [Fraction], face: Plane, borders: [Plane]) {
   require is_ring(points, face, borders)
-  claim every at in 0..points.size { points[at].side(face) is :on } by {
-    next = if at + 1 < points.size { at + 1 } else { 0 }
-    lines.ends_are_on_both(points[at], points[next], row(face), row(borders[at]))
-  }
+  claim every at in 0..points.size { points[at].side(face) is :on }
 }

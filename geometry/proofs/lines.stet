@@ -53,11 +53,6 @@ pub spec fn are_separate(points: [Fraction], others: [Fraction]) -> Bool {
   }
 }
 
-pub proof fn wall_separates(points: [Fraction], others: [Fraction], wall: Row) {
-  require are_below(points, wall), every other in others { other.height(wall) > 0 }
-  claim are_separate(points, others)
-}
-
 pub proof fn separation_is_mutual(points: [Fraction], others: [Fraction]) {
   require are_separate(points, others)
   claim are_separate(others, points)
@@ -68,12 +63,7 @@ pub proof fn separation_is_mutual(points: [Fraction], others: [Fraction]) {
     }
   } by {
     prove every point: Fraction { point.height(wall.flipped()) == -point.height(wall) }
-    wall_separates(others, points, wall.flipped())
   }
-}
-
-pub proof fn flipping_negates(point: Fraction, plane: Row) {
-  claim point.height(plane.flipped()) == -point.height(plane)
 }
 
 pub proof fn meet_is_on_its_planes(p: Row, q: Row, r: Row) {
@@ -82,10 +72,6 @@ pub proof fn meet_is_on_its_planes(p: Row, q: Row, r: Row) {
 
 pub proof fn meet_goes_round(p: Row, q: Row, r: Row) {
   claim meet(q, r, p) == meet(p, q, r), meet(r, p, q) == meet(p, q, r)
-}
-
-pub proof fn meet_from_above(left: Row, right: Row, plane: Row) {
-  claim meet(right, left, plane.flipped()) == meet(left, right, plane)
 }
 
 // A height above a fourth plane is a 4 by 4 determinant.
@@ -104,20 +90,7 @@ proof fn three_heights(point: Fraction, left: Row, right: Row, p: Row, q: Row, r
 
   (at_p, at_q) = (meet(left, right, p), meet(left, right, q))
   (above_p, above_q, scale) = (point.height(p), point.height(q), at_p.height(q))
-  point_on_line(point, left, right, p, q)
   height_is_linear(point, scale, at_p, above_q, at_q, -above_p, r)
-}
-
-proof fn point_on_line(point: Fraction, left: Row, right: Row, p: Row, q: Row) {
-  spec at_p = meet(left, right, p)
-  spec at_q = meet(left, right, q)
-
-  require is_on_both(point, left, right)
-
-  claim point.x * at_p.height(q) == at_p.x * point.height(q) - at_q.x * point.height(p)
-  claim point.y * at_p.height(q) == at_p.y * point.height(q) - at_q.y * point.height(p)
-  claim point.z * at_p.height(q) == at_p.z * point.height(q) - at_q.z * point.height(p)
-  claim point.w * at_p.height(q) == at_p.w * point.height(q) - at_q.w * point.height(p)
 }
 
 proof fn height_is_linear(sum: Fraction, k: Int, u: Fraction, m: Int, v: Fraction, n: Int, r: Row) {
@@ -136,7 +109,6 @@ proof fn sweep_agrees(start: Fraction, end: Fraction, left: Row, right: Row, p: 
   claim if sweep(start, end, p, q) > 0 { meet(left, right, p).height(q) > 0 }
   claim if sweep(start, end, p, q) < 0 { meet(left, right, p).height(q) < 0 }
 
-  swapping_negates(left, right, p, q)
   prove sweep(start, end, q, p) == -sweep(start, end, p, q)
 }
 
@@ -144,15 +116,12 @@ pub proof fn runs_back(start: Fraction, end: Fraction, left: Row, right: Row) {
   require runs_along(start, end, left, right)
   claim runs_along(end, start, right, left)
 
-  ends_are_on_both(start, end, left, right)
   prove every p: Row {
     every q: Row {
       if sweep(end, start, p, q) > 0 { meet(right, left, p).height(q) > 0 }
     }
   } by {
     sweep_agrees(start, end, left, right, p, q)
-    swapping_negates(left, right, p, q)
-    prove sweep(end, start, p, q) == -sweep(start, end, p, q)
   }
 }
 
@@ -164,14 +133,12 @@ pub proof fn shortened_edge(start: Fraction, left: Row, right: Row, plane: Row) 
 
   claim runs_along(start, end, left, right)
 
-  meet_is_on_its_planes(left, right, plane)
   prove every p: Row {
     every q: Row {
       if sweep(start, end, p, q) > 0 { meet(left, right, p).height(q) > 0 }
     }
   } by {
     three_heights(start, left, right, plane, p, q)
-    prove sweep(start, end, p, q) == -start.height(plane) * meet(left, right, p).height(q)
   }
 }
 
@@ -196,14 +163,10 @@ proof fn crossing_is_between(
   claim if start.height(other) < 0 { crossing.height(other) < 0 }
 
   if start.height(other) < 0 or end.height(other) < 0 {
-    prove sweep(start, end, plane, other) < 0
     sweep_agrees(start, end, left, right, plane, other)
   } else {
-    ends_are_on_both(start, end, left, right)
     three_heights(start, left, right, plane, other, roof)
     three_heights(end, left, right, plane, other, roof)
-    prove sweep(start, end, plane, roof) < 0
-    prove crossing.height(other) * sweep(start, end, plane, roof) == 0
   }
 }
 
@@ -245,8 +208,6 @@ pub proof fn edge_goes_up(
   require start.height(plane) <= 0 <= end.height(plane), start.height(plane) < end.height(plane)
   claim meet(left, right, plane).height(roof) < 0
 
-  prove sweep(start, end, plane, roof) < 0
-
   sweep_agrees(start, end, left, right, plane, roof)
 }
 
@@ -265,17 +226,13 @@ pub proof fn edge_on_cap(
   require is_on_both(entry, face, cap), entry.height(border) <= 0
   claim runs_along(exit, entry, face, cap)
 
-  turn = meet(face, cap, border).height(roof)
   swapping_negates(face, border, cap, roof)
-  length = exit.height(roof) * entry.height(border)
-  prove length >= 0
   prove every p: Row {
     every q: Row {
       if sweep(exit, entry, p, q) > 0 { meet(face, cap, p).height(q) > 0 }
     }
   } by {
     sweep_is_in_proportion(exit, entry, face, cap, border, roof, p, q)
-    signs_agree(sweep(exit, entry, p, q), turn, length, meet(face, cap, p).height(q))
   }
 }
 
@@ -300,9 +257,4 @@ proof fn sweep_is_in_proportion(
   three_heights(start, left, right, border, q, roof)
   three_heights(end, left, right, border, p, q)
   unfold sweep(start, end, p, q)
-}
-
-proof fn signs_agree(a: Int, b: Int, c: Int, d: Int) {
-  require a * b == c * d, b > 0, c >= 0
-  claim if a > 0 { d > 0 }
 }

@@ -52,12 +52,6 @@ spec fn are_under_way(pieces: [Solid], jobs: [Waiting], whole: Shape, planes: [P
   }
 }
 
-proof fn finished_parts_are_cells(pieces: [Solid], parts: [Part], whole: Shape, planes: [Plane]) {
-  require are_parts(parts, whole, planes), pieces.size == parts.size
-  require every k in 0..parts.size { pieces[k].shape() == parts[k].shape() }
-  claim are_cells(pieces, whole, planes)
-}
-
 proof fn groups_are_cells(
   groups: [List<Solid>],
   parts: [Part],
@@ -69,7 +63,6 @@ proof fn groups_are_cells(
   require every k in 0..parts.size { are_cells(groups[k], parts[k].shape(), planes[at..]) }
   claim are_cells(groups.flat_map(group => group), whole, planes)
 
-  prove planes[..at] + planes[at..] == planes
   prove every k in 0..parts.size {
     every piece in groups[k] { is_cell(piece.shape(), whole, planes) }
   } by {

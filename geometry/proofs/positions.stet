@@ -150,8 +150,6 @@ proof fn term_is_share(coefficient: Coefficient, number: Int, w: Int) {
   float = wide_of(number).to_float()
   wide_is_in_range(wide_of(number))
   rounding.wide_is_near(wide_of(number))
-  prove -(1 << 244) < product < 1 << 244
-  rounding.magnitude_is_in_range(-size_of(product))
   prove identical(ratio(number, w), float * scale)
   if product == 0 {
     prove coefficient == 0 or number == 0
@@ -181,8 +179,6 @@ proof fn size_is_near(coefficient: Coefficient, size: F64, number: F64, product:
   require is_near(size * unit, number, 1e-13), is_near(F64(coefficient) * number, product, 1e-13)
   claim is_near(weight(coefficient) * size, product, 2.1e-13), product <= 4e55
   claim 0.0 <= weight(coefficient) <= 1.0
-
-  prove number <= 3e37
 }
 
 proof fn scale_keeps_nearness(factor: F64, size: F64, scale: F64, product: F64) {
@@ -211,8 +207,6 @@ proof fn signs_multiply(coefficient: Coefficient, number: F64, scale: F64) {
 proof fn weight_is_negated(coefficient: Coefficient) {
   require coefficient >= 0
   claim weight(-coefficient) == -weight(coefficient), 0.0 <= weight(coefficient) <= 1.0
-
-  prove F64(-coefficient) == -F64(coefficient)
 
   product_is_negated(F64(coefficient), unit)
 }
@@ -248,10 +242,8 @@ proof fn weight_is_share(coefficient: Coefficient, w: Int) {
   rounding.wide_is_near(wide_of(w))
   product = coefficient * w
   prove -(1 << 244) < product < 1 << 244
-  rounding.magnitude_is_in_range(-size_of(product))
   zero_is_share(0, 0.0, 1.0 / float)
   if coefficient != 0 {
-    prove coefficient.abs() * w == size_of(product) and (product > 0) == (coefficient > 0)
     rounding.magnitude_is_multiplied(coefficient.abs(), w)
     size_is_near(coefficient.abs(), float, magnitude(w), magnitude(size_of(product)))
     scale_undoes_w(weight(coefficient.abs()), float, 1.0 / float, magnitude(size_of(product)))
@@ -265,12 +257,7 @@ proof fn scale_undoes_w(factor: F64, w: F64, scale: F64, product: F64) {
   require is_near(factor * w, product, 2.1e-13), product <= 4e55
   claim is_at_most(factor, product * scale, 3e-13), is_at_most(product * scale, factor, 3e-13)
 
-  prove 1e-56 <= scale <= 1.2
-  prove 0.999999999999999 <= w * scale <= 1.000000000000001
-
   scale_keeps_nearness(factor, w, scale, product)
-  prove factor * (w * scale) <= 1.000000000000002 * factor + 1e-60
-  prove factor <= 1.000000000000002 * (factor * (w * scale)) + 1e-60
 }
 
 proof fn shares_add_up(a: F64, b: F64, c: F64, d: F64, i: Int, j: Int, k: Int, l: Int, scale: F64) {
@@ -392,9 +379,6 @@ proof fn two_shares_add(n: Int, m: Int, scale: F64) {
   claim 0.0 <= share(n, scale) <= 4e58, 0.0 <= share(m, scale) <= 4e58, 0.0 <= total <= 4e58
 
   rounding.magnitude_is_in_range(n)
-  rounding.magnitude_is_in_range(m)
-  rounding.magnitude_is_in_range(positive(n) + positive(m))
-  rounding.magnitude_is_in_range(0)
   if n > 0 or m > 0 { rounding.magnitudes_add(positive(n), positive(m)) }
   scale_is_spread(magnitude(n), magnitude(m), magnitude(positive(n) + positive(m)), scale)
 }

@@ -18,12 +18,6 @@ proof fn trimmed_points_are_in(
 
   horizon = row(Plane.horizon())
   prove every point: Fraction { point.height(horizon) == -point.w }
-  prove every point in points { point.w > 0 and point.is_in(walls) } by {
-    halves.sides_with_corners(point, before, horizon)
-    prove every wall in walls { point.height(row(wall)) <= 0 } by {
-      halves.sides_with_corners(point, before, row(wall))
-    }
-  }
 }
 
 // What's left of an edge that has an end on each side of the plane.
@@ -56,18 +50,12 @@ proof fn edge_is_crossed(
   }
 
   (l, r, cap, horizon) = (row(left), row(right), row(plane), row(Plane.horizon()))
-  prove every point: Fraction { point.height(horizon) == -point.w }
-  lines.ends_are_on_both(start, end, l, r)
   if is_upward {
-    lines.meet_is_on_its_planes(l, r, cap)
     lines.crossing_is_among(points, start, end, l, r, cap, horizon)
     lines.shortened_edge(start, l, r, cap)
   } else {
-    lines.meet_is_on_its_planes(r, l, cap)
     lines.runs_back(start, end, l, r)
     lines.crossing_is_among(points, end, start, r, l, cap, horizon)
-    lines.shortened_edge(end, r, l, cap)
-    lines.runs_back(end, crossing, r, l)
   }
 }
 
@@ -165,7 +153,6 @@ proof fn trimming_goes_on(
   claim polygon.is_trimmed_to(at + 1, plane, points, borders)
 
   (all, from, to) = (points_of(polygon.corners), polygon.point(at), polygon.point(at + 1))
-  prove runs_along(from, to, row(polygon.plane), row(border))
   lines.ends_are_on_both(from, to, row(polygon.plane), row(border))
   halves.corners_are_among(all)
   prove is_among(from, all) and is_among(to, all)
@@ -173,8 +160,6 @@ proof fn trimming_goes_on(
   if end is :above and start is not :above {
     polygon_is_left(polygon, at, plane, if start is :on { from } else { crossing })
   }
-
-  cases start, end
 }
 
 proof fn polygon_is_left(polygon: Polygon, at: Int, plane: Plane, exit: Fraction) {
@@ -219,6 +204,5 @@ proof fn trimming_closes_ring(
     are_in(points, borders),
     are_in(points, walls + [plane])
 
-  trimmed_points_are_in(points, points_of(polygon.corners), walls, plane)
   trimmed_points_are_in(points, points_of(polygon.corners), polygon.borders, plane)
 }

@@ -100,7 +100,6 @@ proof fn tracked_numbers_add(f: F64, g: F64, n: Int, m: Int, sum: Int, scale: F6
     tracked_digits_add(f, g, n, m, sum, scale)
   } else {
     tracking_goes_on(f, n, scale)
-    tracking_goes_on(g, m, scale)
     tracked_numbers_add(f, g, n / step, m / step, sum / step, scale * 65_536.0)
   }
 }
@@ -151,15 +150,11 @@ proof fn scaled_is_multiplied(factor: Digits, number: Int, product: Int, scale: 
   decreases number
   claim is_near(F64(factor) * scaled(number, scale), scaled(product, scale), 1e-13)
 
-  prove product >= number
-
   if number < max_digits {
     scaled_digits_are_multiplied(factor, number, product, scale)
   } else {
-    prove is_product(product / step, factor, number / step)
     prove digits(product) == digits(product / step)
     prove identical(last_scale(product, scale), last_scale(product / step, scale * 65_536.0))
-    prove scale * 65_536.0 >= 1e-19
     scaled_is_multiplied(factor, number / step, product / step, scale * 65_536.0)
   }
 }
@@ -170,10 +165,8 @@ proof fn scaled_digits_are_multiplied(factor: Digits, number: Digits, product: I
   claim is_near(F64(factor) * (F64(number) * scale), scaled(product, scale), 1e-13)
 
   exact = factor * number
-  prove 1 <= exact <= product < 1 << 122
   (high, low) = ((exact + (1 << 63)) / (1 << 64), (exact + (1 << 63)) % (1 << 64) - (1 << 63))
   digits_are_multiplied(factor, number, high, low)
-  prove is_close(product, exact)
   two_words_are_near(high, low, product)
   scale_comes_out(product, scale)
   products_are_near(
@@ -244,19 +237,9 @@ proof fn two_words_are_near(high: Int, low: Int, number: Int) {
   }
 
   kept = digits(number)
-  prove kept * power(level) <= number < (kept + 1) * power(level) by {
-    unfold digits(number) 6
-    cases level
-  }
+  prove kept * power(level) <= number < (kept + 1) * power(level)
 
-  prove last_scale(number, 1.0) == float_power(level) by {
-    unfold last_scale(number, 1.0) 6
-    cases level
-  }
-
-  prove (kept * power(level) - exact.abs()).abs() * min_digits <= 3 * kept * power(level) by {
-    cases level
-  }
+  prove last_scale(number, 1.0) == float_power(level)
 
   if exact > 0 {
     positive_words_are_near(high, low, kept, level)
@@ -351,7 +334,6 @@ pub proof fn wide_is_near(wide: Wide) {
   if wide.high != 0 {
     leading = size / (1 << 64)
     prove identical(scaled(size, unit), scaled(leading, 16.0)) by {
-      unfold digits(size) 4
       unfold last_scale(size, unit) 4
     }
 

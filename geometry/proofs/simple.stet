@@ -63,14 +63,9 @@ proof fn simple_shape_is_convex(shape: Shape, meetings: [(Int, Int, Int)], roof:
     (start, end) = (shape.points[edge.start], shape.points[edge.end])
     behind = third_plane(meetings[edge.start], edge.right, edge.left) else 0
     ahead = third_plane(meetings[edge.end], edge.left, edge.right) else 0
-    prove 0 <= min(behind, ahead)
-      and max(max(behind, ahead), max(Int(edge.left), edge.right)) < shape.planes.size
     (left, right) = (row(shape.planes[edge.left]), row(shape.planes[edge.right]))
     lines.meet_goes_round(right, left, row(shape.planes[behind]))
-    lines.meet_goes_round(left, right, row(shape.planes[ahead]))
     prove start == meet(right, left, row(shape.planes[behind]))
-    prove end == meet(left, right, row(shape.planes[ahead]))
-    lines.meet_is_on_its_planes(right, left, row(shape.planes[behind]))
     lines.shortened_edge(start, left, right, row(shape.planes[ahead]))
   }
 }
@@ -96,9 +91,6 @@ proof fn cone_is_convex(cone: Shape) {
   lines.meet_is_on_its_planes(q, p, s)
   lines.meet_is_on_its_planes(r, q, s)
   lines.meet_is_on_its_planes(p, r, s)
-  prove cone.points == [meet(p, q, r), meet(q, p, s), meet(r, q, s), meet(p, r, s)]
-  prove every at in 0..4 { is_simple_corner(cone.planes, cone_corners[at]) } by { cases at }
-  prove every at in 0..6 { is_simple_edge(cone_edges[at], cone_corners) } by { cases at }
   simple_shape_is_convex(cone, cone_corners, roof)
 
   // The sum of the four corners is inside.
@@ -132,22 +124,10 @@ proof fn box_is_solid(box: Shape, low: Point, high: Point) {
   require are_box_planes(box.planes, 3, low, high), is_assembled(box, box_corners, box_edges)
   claim box.is_solid()
 
-  prove every point: Fraction {
-    point.height(row(box.planes[0])) == low[0] * point.w - point.x
-      and point.height(row(box.planes[1])) == point.x - high[0] * point.w
-      and point.height(row(box.planes[2])) == low[1] * point.w - point.y
-      and point.height(row(box.planes[3])) == point.y - high[1] * point.w
-      and point.height(row(box.planes[4])) == low[2] * point.w - point.z
-      and point.height(row(box.planes[5])) == point.z - high[2] * point.w
-  }
-
-  prove every at in 0..8 { box.points[at] == box_corner(at, low, high) } by { cases at }
+  prove every at in 0..8 { box.points[at] == box_corner(at, low, high) }
   prove every at in 0..8 { is_simple_corner(box.planes, box_corners[at]) } by {
     prove meeting_point(box.planes, box_corners[at]) == box_corner(at, low, high)
-    cases at
   }
-
-  prove every at in 0..12 { is_simple_edge(box_edges[at], box_corners) } by { cases at }
 
   simple_shape_is_convex(box, box_corners, Row { a: 0, b: 0, c: 0, d: 1 })
   middle = Fraction { x: low[0] + high[0], y: low[1] + high[1], z: low[2] + high[2], w: 2 }

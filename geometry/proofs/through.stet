@@ -23,13 +23,10 @@ proof fn reduced_normal(p: Point, q: Point, r: Point, divisor: Int, a: Int, b: I
     is_small(a) and is_small(b) and is_small(c) and is_small(d)
   }
 
-  prove (a * q[0] + b * q[1] + c * q[2] - d) * divisor == 0
-  prove (a * r[0] + b * r[1] + c * r[2] - d) * divisor == 0
   if is_nearby(p) and is_nearby(q) and is_nearby(r) {
     nearby_triangle_fits(p[0], p[1], p[2], q[0], q[1], q[2], r[0], r[1], r[2])
     factor_fits(a, divisor)
     factor_fits(b, divisor)
-    factor_fits(c, divisor)
     prove d * divisor == six_volumes(p[0], p[1], p[2], q[0], q[1], q[2], r[0], r[1], r[2])
     factor_fits(d, divisor)
   }

@@ -4,7 +4,6 @@ import ../exact { Fraction, Row, row }
 import ../planes { Plane }
 import ../shapes { Shape, have_room }
 import ./halves
-import ./lines { are_on_or_below }
 
 // A point that's inside the planes can be moved toward a corner, until it's below `cap` too.
 pub proof fn room_is_left(planes: [Plane], corner: Fraction, cap: Plane) {
@@ -19,8 +18,6 @@ pub proof fn room_is_left(planes: [Plane], corner: Fraction, cap: Plane) {
     prove every plane in planes + [cap] { moved.height(row(plane)) < 0 } by {
       moving_adds_height(point, corner, steps, row(plane))
     }
-
-    prove moved.w > 0 and moved.is_inside(planes + [cap])
   }
 }
 
@@ -40,24 +37,11 @@ proof fn moving_adds_height(point: Fraction, corner: Fraction, steps: Int, plane
 
   claim if corner.height(plane) <= 0 { moved <= point.height(plane) }
   claim if corner.height(plane) < 0 { moved <= point.height(plane) - steps }
-
-  prove moved == point.height(plane) + steps * corner.height(plane)
 }
 
 pub proof fn fewer_planes_have_room(planes: [Plane], fewer: [Plane]) {
   require have_room(planes), every plane in fewer { planes.has(plane) }
   claim have_room(fewer)
-
-  prove every point: Fraction {
-    if point.w > 0 and point.is_inside(planes) { have_room(fewer) }
-  } by {
-    prove point.is_inside(fewer)
-  }
-}
-
-pub proof fn corners_are_in_own_planes(shape: Shape) {
-  require shape.is_convex()
-  claim every point in shape.points { point.is_in(shape.planes) }
 }
 
 // Cutting a shape by one more wall keeps it within the walls, if it has a corner below that one.
@@ -74,10 +58,6 @@ pub proof fn piece_is_within(piece: Shape, whole: Shape, walls: [Plane], cap: Pl
     point.w >= 0 and point.is_in(walls) and if whole.is_bounded() { point.w > 0 }
   } by {
     halves.sides_with_corners(point, whole.points, horizon)
-    prove every wall in walls { point.height(row(wall)) <= 0 } by {
-      prove are_on_or_below(whole.points, row(wall))
-      halves.sides_with_corners(point, whole.points, row(wall))
-    }
   }
 }
 
@@ -87,14 +67,12 @@ pub proof fn whole_is_within(whole: Shape, walls: [Plane], wall: Plane) {
   claim whole.is_within(walls + [wall])
 
   room_is_beside(whole, walls, wall)
-  fewer_planes_have_room(walls + whole.planes + [wall], walls + [wall] + whole.planes)
 }
 
 proof fn room_is_beside(whole: Shape, walls: [Plane], cap: Plane) {
   require whole.is_within(walls), whole.has_corner(:below, cap)
   claim have_room(walls + whole.planes + [cap])
 
-  corners_are_in_own_planes(whole)
   prove every corner in whole.points {
     if corner.side(cap) is :below { have_room(walls + whole.planes + [cap]) }
   } by {
@@ -102,67 +80,29 @@ proof fn room_is_beside(whole: Shape, walls: [Plane], cap: Plane) {
   }
 }
 
-pub proof fn bounded_shape_is_solid(shape: Shape, walls: [Plane]) {
-  require shape.is_within(walls), shape.is_bounded()
-  claim shape.is_solid()
-
-  fewer_planes_have_room(walls + shape.planes, shape.planes)
-}
-
 pub proof fn piece_is_solid(piece: Shape, whole: Shape, cap: Plane) {
   require whole.is_solid(), piece.is_piece(whole, cap), whole.has_corner(:below, cap)
   claim piece.is_solid()
 
-  prove [] + whole.planes == whole.planes
-
   piece_is_within(piece, whole, [], cap)
-  bounded_shape_is_solid(piece, [] + [cap])
-}
-
-pub proof fn solid_is_within_own_planes(shape: Shape) {
-  require shape.is_solid()
-  claim shape.is_within(shape.planes)
-
-  corners_are_in_own_planes(shape)
-  fewer_planes_have_room(shape.planes, shape.planes + shape.planes)
-}
-
-pub proof fn fewer_walls(shape: Shape, walls: [Plane], fewer: [Plane]) {
-  require shape.is_within(walls), every wall in fewer { walls.has(wall) }
-  claim shape.is_within(fewer)
-
-  fewer_planes_have_room(walls + shape.planes, fewer + shape.planes)
 }
 
 pub proof fn crossings_are_points(whole: Shape, crossings: [Fraction], plane: Plane) {
   require whole.is_bounded(), whole.has_crossings(crossings, whole.edges.size, plane)
   claim every point in crossings { point.w > 0 }
 
-  halves.crossings_are_among(whole, crossings, plane)
   prove every point: Fraction { point.height(row(Plane.horizon())) == -point.w }
-  prove every point in crossings { point.w > 0 } by {
-    halves.sides_with_corners(point, whole.points, row(Plane.horizon()))
-  }
-}
-
-pub proof fn order_leaves_room(planes: [Plane], others: [Plane]) {
-  claim if have_room(planes + others) { have_room(others + planes) }
-
-  if have_room(planes + others) { fewer_planes_have_room(planes + others, others + planes) }
 }
 
 pub proof fn opposite_planes_leave_no_room(planes: [Plane], plane: Plane) {
   require planes.has(plane), planes.has(plane.flipped())
   claim not have_room(planes)
-
-  halves.flipping_swaps_sides(plane)
 }
 
 pub proof fn corner_inside_leaves_room(shape: Shape, planes: [Plane]) {
   require shape.is_solid(), any corner in shape.points { corner.is_inside(planes) }
   claim have_room(shape.planes + planes)
 
-  corners_are_in_own_planes(shape)
   prove every corner in shape.points {
     if corner.is_inside(planes) { have_room(shape.planes + planes) }
   } by {
@@ -179,8 +119,5 @@ proof fn room_is_left_by_all(planes: [Plane], corner: Fraction, caps: [Plane]) {
     rest = caps[..caps.size - 1]
     room_is_left_by_all(planes, corner, rest)
     room_is_left(planes + rest, corner, cap)
-    prove planes + rest + [cap] == planes + caps
-  } else {
-    prove planes + caps == planes
   }
 }
