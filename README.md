@@ -80,26 +80,84 @@ bench/main.stet has other shapes of work:
 | Building a solid with 10,000 faces, and listing them. This grows with the square of that number. | 1 s |
 
 ## What's proved
+These hold for every input, at any width and after any number of cuts, whenever the call returns.
+They're stated in the unlimited integers of geometry/exact.stet, so a corner's side means its true
+side.
+
+**Planes and corners**
 - `Plane(a, b, c, d)` refuses every oversized coefficient. It accepts all others unchanged, unless
   a, b and c are all zero.
+- A plane from `Plane.through` holds its three points, and they run counterclockwise seen from above
+  it. Any three that aren't in a line are accepted, if no coordinate is beyond ±500,000.
 - The arithmetic on planes and corners never overflows, and the determinants that locate a corner
-  are exactly those of its planes, however many cuts led to it.
-- `Corner.of` makes a corner whenever the determinant of the normals isn't zero. That corner is on
-  its three planes, and its side of any other plane is the true one, even when the leading words
-  settle it.
+  are exactly those of its planes.
+- `Corner.of` makes a corner whenever the determinant of the normals isn't zero, and that corner is
+  on its three planes.
+- `side` gives the true side, even when the leading words settle it, and `is_at` says truly whether
+  two corners are the same point. That covers the corners from `Corner.of`, and those of any solid,
+  face or intersection.
+
+**Every solid, however it was made**
+- It has corners, and none is above any of its planes. Some point is strictly below them all.
+- Its box holds its corners, whatever the floats round to. If a plane clears the box, every corner
+  is strictly on that side. If two boxes don't meet, a plane passes between the solids' corners and
+  touches none.
+- The corners of `solid.face(i)` are the solid's own, and so are the planes that border it. Each
+  step from one corner to the next goes counterclockwise along its border.
+- `Solid(planes)` only succeeds if the planes leave some volume, and has no corner above any of
+  them.
+
+**`cut`**
+- It returns `:all_below` exactly when no corner is above the plane, and splits exactly when there
+  are corners on both sides.
+- Each piece keeps all of the original's corners that are on its side or on the plane. Its other
+  corners are on the plane and in the original. So no corner is across the plane.
+- No space is lost: every point of the original is on or below all the planes of one of the pieces.
+- Any point that's in both pieces is on the plane, and `relation` never says that they overlap.
+- The face's corners are on the plane, and are corners of the piece below.
+
+**`cut_all`**
+- No space is lost, and no piece has a corner outside the solid.
+- No piece has corners on both sides of one of the planes.
+- No point is strictly inside the hulls of two pieces' corners.
+
+**`relation` and `intersection`**
+- Touching is never taken for overlapping: if the answer is `:overlapping` or `:solid`, some point
+  is strictly inside both solids.
+- If the answer is `:touching`, the solids have a point in common, and every corner of an
+  intersection is in both. These two leave out neighbors that have the very same plane from opposite
+  sides. For those it's only proved that the intersection's corners are in the first solid.
+
+## Where the proofs stop
+- **Nothing proves that a solid's lists are complete.** Its corners are proved to lie within its
+  planes, but not to reach all that those enclose. A piece that lost one of its new corners, or a
+  plane that it needs, could still meet the claims. So "no space is added" is proved of a piece's
+  corners, and only tested of its planes.
+- **The claims on `relation` and `intersection` go one way.** Code that always answered `:apart` or
+  `:empty` would meet them. The boxes are proved to rule out only what a plane separates, but it's
+  only tested that the exact steps after them find every touch and every overlap.
+- **`contacts` has no claim.** It asks the proved code about each pair, but finding the pairs and
+  listing the answers are only tested.
+
+## What's checked at run time
+A call panics, and gives no answer, if one of these fails.
+- The edges around a face make a closed ring, of at least three corners.
+- A solid that's being trimmed doesn't lie flat in one plane.
+- The indexes that link a solid's edges to its corners and faces are in range.
 
 ## What's only tested
 These are compared with a slow model in unlimited integers, on ties and near misses of every width.
-- `cut` splits a solid exactly when it has corners on both sides of the plane, and no corner of
-  either piece is across the plane.
 - The pieces of a cut have exactly the right corners, edges and faces, their volumes add up exactly
-  to the original's, and all that they share is the face of the cut.
-- A solid's own corners have their planes in the order that `side` relies on.
-- `Solid(planes)` builds the right solid, or refuses for the right reason.
-- `relation` and `intersection` are right, so touching isn't mistaken for overlapping.
+  to the original's, and they share the whole face of the cut.
+- `Solid(planes)` and `Solid.box` build the right solid, or refuse for the right reason.
+- `relation` and `intersection` miss nothing, so solids that touch are never said to stand apart,
+  and those that overlap are never said to only touch.
 - `approximate_position` is good to 14 digits.
 
-`Plane.through`, `is_at`, `cut_all` and `contacts` are also only tested, as are both shortcuts and
-the boxes' margins. geometry/plain.tests has a version without them, and the tests compare the two
-down to the order of each list. The indexes that link a solid's edges to its corners and faces are
-checked at run time.
+Also only tested are `contacts`, the order of the pieces of `cut_all`, that `Plane.through` reduces
+its coefficients, and the shortcut for neighbors that have the very same planes.
+geometry/plain.tests has a version of the package with no shortcuts, and the tests compare the two
+down to the order of each list.
+
+If your own program has claims, its first `stet prove` also proves much of this package again, which
+takes about half a minute on four cores. test/importing.sh tries that.

@@ -196,6 +196,7 @@ pub fn Solid.face(self, index: Int) -> Face {
   require 0 <= index < @planes.size
   claim result.plane == @planes[index]
   claim every corner in result.corners { @corners.has(corner) }
+  claim every border in result.borders { @planes.has(border) }
   claim is_ring(points_of(result.corners), result.plane, result.borders)
 
   (corners, borders) = @outline.ring(index, @planes, @corners)
