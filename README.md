@@ -160,4 +160,4 @@ geometry/plain.tests has a version of the package with no shortcuts, and the tes
 down to the order of each list.
 
 If your own program has claims, its first `stet prove` also proves much of this package again, which
-takes about half a minute on four cores. test/importing.sh tries that.
+takes about 50 seconds on four cores. test/importing.sh tries that.
