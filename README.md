@@ -106,6 +106,8 @@ side.
   step from one corner to the next goes counterclockwise along its border.
 - `Solid(planes)` only succeeds if the planes leave some volume, and has no corner above any of
   them.
+- `Solid.box` accepts every box that has volume and no oversized coordinate, and no other. It holds
+  exactly the points between `low` and `high`, and has their eight corners.
 
 **`cut`**
 - It returns `:all_below` exactly when no corner is above the plane, and splits exactly when there
@@ -149,7 +151,7 @@ A call panics, and gives no answer, if one of these fails.
 These are compared with a slow model in unlimited integers, on ties and near misses of every width.
 - The pieces of a cut have exactly the right corners, edges and faces, their volumes add up exactly
   to the original's, and they share the whole face of the cut.
-- `Solid(planes)` and `Solid.box` build the right solid, or refuse for the right reason.
+- `Solid(planes)` builds the right solid, or refuses for the right reason.
 - `relation` and `intersection` miss nothing, so solids that touch are never said to stand apart,
   and those that overlap are never said to only touch.
 - `approximate_position` is good to 14 digits.

@@ -1,7 +1,7 @@
 // The geometry that claims are stated in. Its integers have no limit, and none of it is compiled.
 
 import ./corners { Side }
-import ./planes { Plane }
+import ./planes { Plane, Point }
 
 // The point (x/w, y/w, z/w), if w is positive. If w is zero, it's a direction.
 pub spec data Fraction { x: Int, y: Int, z: Int, w: Int }
@@ -38,6 +38,13 @@ pub spec fn Fraction.is_in(self, planes: [Plane]) -> Bool {
 // Whether the point is in that solid, and not on its surface.
 pub spec fn Fraction.is_inside(self, planes: [Plane]) -> Bool {
   every plane in planes { @height(row(plane)) < 0 }
+}
+
+// Whether the point is in the box from `low` to `high`, which includes its surface.
+pub spec fn Fraction.is_between(self, low: Point, high: Point) -> Bool {
+  low[0] * @w <= @x <= high[0] * @w
+    and low[1] * @w <= @y <= high[1] * @w
+    and low[2] * @w <= @z <= high[2] * @w
 }
 
 // Where three planes meet, by Cramer's rule.

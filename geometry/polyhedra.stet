@@ -144,6 +144,26 @@ const box_edges = [
 
 // The box from `low` to `high`, which has to be greater in each coordinate.
 pub fn Solid.box(low: Point, high: Point) -> Solid fails PlaneError | SolidError {
+  spec fits = every axis in 0..3 {
+    max(low[axis].abs(), high[axis].abs()) <= 1_000_000_000_000_000_000
+  }
+
+  spec has_volume = every axis in 0..3 { low[axis] < high[axis] }
+
+  claim succeeds == (fits and has_volume)
+  claim if fits and not has_volume { fails SolidError.no_volume }
+  claim if has_volume and not fits { fails PlaneError.oversized }
+
+  // It holds exactly the points between the two, and has all eight corners.
+  claim if succeeds {
+    every point: Fraction { point.is_in(result.planes) == point.is_between(low, high) }
+  }
+
+  claim if succeeds {
+    result.corners.size == 8
+      and every at in 0..8 { result.corners[at].point() == box_corner(at, low, high) }
+  }
+
   var planes = List<Plane>()
   for axis in 0..3 {
     (a, b, c) = (Int(axis == 0), Int(axis == 1), Int(axis == 2))
@@ -155,6 +175,15 @@ pub fn Solid.box(low: Point, high: Point) -> Solid fails PlaneError | SolidError
   mesh = assemble(planes, box_corners, box_edges)
   proof box_is_solid(mesh.shape(), low, high)
   finish_located(mesh)
+}
+
+spec fn box_corner(at: Int, low: Point, high: Point) -> Fraction {
+  Fraction {
+    x: if at % 2 == 1 { high[0] } else { low[0] },
+    y: if at / 2 % 2 == 1 { high[1] } else { low[1] },
+    z: if at / 4 == 1 { high[2] } else { low[2] },
+    w: 1,
+  }
 }
 
 fn assemble(take planes: List<Plane>, meetings: [(Int, Int, Int)], edges: [Edge]) -> Mesh<Located> {

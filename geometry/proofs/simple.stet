@@ -122,7 +122,8 @@ spec fn are_box_planes(planes: [Plane], count: Int, low: Point, high: Point) -> 
 
 proof fn box_is_solid(box: Shape, low: Point, high: Point) {
   require are_box_planes(box.planes, 3, low, high), is_assembled(box, box_corners, box_edges)
-  claim box.is_solid()
+  claim box.is_solid(), every at in 0..8 { box.points[at] == box_corner(at, low, high) }
+  claim every point: Fraction { point.is_in(box.planes) == point.is_between(low, high) }
 
   prove every at in 0..8 { box.points[at] == box_corner(at, low, high) }
   prove every at in 0..8 { is_simple_corner(box.planes, box_corners[at]) } by {
@@ -132,13 +133,4 @@ proof fn box_is_solid(box: Shape, low: Point, high: Point) {
   simple_shape_is_convex(box, box_corners, Row { a: 0, b: 0, c: 0, d: 1 })
   middle = Fraction { x: low[0] + high[0], y: low[1] + high[1], z: low[2] + high[2], w: 2 }
   prove middle.is_inside(box.planes)
-}
-
-spec fn box_corner(at: Int, low: Point, high: Point) -> Fraction {
-  Fraction {
-    x: if at % 2 == 1 { high[0] } else { low[0] },
-    y: if at / 2 % 2 == 1 { high[1] } else { low[1] },
-    z: if at / 4 == 1 { high[2] } else { low[2] },
-    w: 1,
-  }
 }
