@@ -116,7 +116,7 @@ side.
   corners are on the plane and in the original. So no corner is across the plane.
 - No space is lost: every point of the original is on or below all the planes of one of the pieces.
 - Any point that's in both pieces is on the plane, and `relation` never says that they overlap.
-- The face's corners are on the plane, and are corners of the piece below.
+- The two pieces have the very same corners on the plane, and the face's corners are among those.
 
 **`cut_all`**
 - No space is lost, and no piece has a corner outside the solid.

@@ -33,9 +33,16 @@ pub simd fn Solid.cut(self, plane: Plane) -> Cut {
     }
   }
 
+  // The pieces meet corner to corner, so neither falls short of the other.
+  claim if result is :split(pieces) {
+    every corner in pieces.below.corners + pieces.above.corners {
+      if corner.point().side(plane) is :on { pieces.share(corner) }
+    }
+  }
+
   claim if result is :split(pieces) {
     pieces.face.plane == plane and every corner in pieces.face.corners {
-      pieces.below.corners.has(corner) and corner.point().side(plane) is :on
+      pieces.share(corner) and corner.point().side(plane) is :on
     }
   }
 
@@ -98,7 +105,7 @@ inline fn Solid.piece(self, side: Side, cap: Plane, cut: Division<Corner>, box: 
     corner.point().side(cap) is :above or box.covers(corner.point())
   }
 
-  claim result.is_piece(self, cap)
+  claim result.is_piece(self, cap), cut.keeps(result.corners, cap)
 
   mesh = @outline.piece(side, cap, cut)
   proof volumes.piece_is_solid(mesh.shape(), @shape(), cap)
@@ -108,6 +115,10 @@ inline fn Solid.piece(self, side: Side, cap: Plane, cut: Division<Corner>, box: 
 
   bounds = box.with_margin(proof_only(points_of(mesh.corners)))
   finish(mesh, bounds)
+}
+
+spec fn Pieces.share(self, corner: Corner) -> Bool {
+  @below.corners.has(corner) and @above.corners.has(corner)
 }
 
 spec fn has_corner_on(corners: [Corner], side: Side, plane: Plane) -> Bool {
