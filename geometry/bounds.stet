@@ -55,6 +55,13 @@ pub spec fn Bounds.covers(self, point: Fraction) -> Bool {
   has_position(point) and every axis in 0..3 { @low[axis] <= position(point, axis) <= @high[axis] }
 }
 
+// Whether it holds all of the other box. A box is around itself unless it has a NaN.
+pub spec fn Bounds.is_around(self, other: Bounds) -> Bool {
+  (@low[0] <= other.low[0] and other.high[0] <= @high[0])
+    and (@low[1] <= other.low[1] and other.high[1] <= @high[1])
+    and (@low[2] <= other.low[2] and other.high[2] <= @high[2])
+}
+
 // Whether it's empty, or made of corners' positions.
 pub spec fn Bounds.is_in_range(self) -> Bool {
   every axis in 0..3 { @low[axis] >= -1e56 and @high[axis] <= 1e56 }
@@ -79,6 +86,10 @@ pub inline fn Bounds.joined(self, other: Bounds) -> Bounds {
     result.is_in_range() and every point: Fraction {
       if @covers(point) or other.covers(point) { result.covers(point) }
     }
+  }
+
+  claim if @is_around(self) and other.is_around(other) {
+    result.is_around(self) and result.is_around(other)
   }
 
   var both = self

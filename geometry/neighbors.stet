@@ -3,12 +3,15 @@
 // Solids that are next to each other in a list are usually close in space too, as the pieces of one
 // building are. So the tree holds short runs of them, and is searched once for each run.
 
+part proofs/pairs
+
 import leb128
 import masks
 import parallel
-import ./bounds { Bounds }
+import ./bounds { Bounds, holding_box_meets_itself }
 import ./polyhedra { Solid }
 import ./regions { Relation }
+import ./shapes { points_of }
 import ./trees { BoundsTree }
 
 const max_run = 16
@@ -20,7 +23,7 @@ const batch_size = 1024
 pub data Contact { first: Size, second: Size, relation: Relation }
 
 // Run i is `solids[starts[i]..starts[i + 1]]`, and `boxes[i]` holds all of it.
-data Runs { starts: List<Size> = [], boxes: List<Bounds> = [] }
+data Runs { starts: List<Size>, boxes: List<Bounds> = [] }
 
 // A batch's contacts take a byte or two each until there's a list of the right size to put them in.
 // Each solid has a number for each of its contacts and then a zero. The number is twice the step
@@ -47,19 +50,9 @@ internal fn contacts_in_batches(solids: [Solid], size: Size) -> List<Contact> {
 fn find_batches(solids: [Solid], size: Size) -> List<Batch> {
   require size > 0
 
-  // No run crosses from one batch into the next.
-  count = solids.size.ceil_div(size)
-  parts = parallel.filled_by(count, at => runs_in(solids.chunk_up_to(at, size), at * size))
-  var runs = Runs {}, first_runs: List<Size> = [0]
-  for part in take parts {
-    runs.starts.extend(part.starts)
-    runs.boxes.extend(part.boxes)
-    first_runs.push(runs.boxes.size)
-  }
-
-  runs.starts.push(solids.size)
+  (runs, first_runs) = find_runs(solids, size)
   tree = BoundsTree(runs.boxes)
-  parallel.filled_by(count, at => {
+  parallel.filled_by(first_runs.size - 1, at => {
     var batch = Batch {}, nearby = Nearby {}
     for run in first_runs[at]..first_runs[at + 1] {
       nearby.gather(solids, runs, tree, run)
@@ -70,21 +63,63 @@ fn find_batches(solids: [Solid], size: Size) -> List<Batch> {
   })
 }
 
+// No run crosses from one batch into the next, and this also returns where each batch's runs start.
+fn find_runs(solids: [Solid], size: Size) -> (Runs, List<Size>) {
+  require size > 0
+  claim result.0.cover(solids, 0, solids.size)
+  claim result.1.size == solids.size.ceil_div(size) + 1
+  claim result.0.are_batched(result.1, solids, size)
+
+  parts = parallel.filled_by(solids.size.ceil_div(size), at => {
+    runs_in(solids, batch_start(solids, size, at), batch_start(solids, size, at + 1))
+  })
+
+  var runs = Runs { starts: [0] }, first_runs: List<Size> = [0]
+  for at, part in parts {
+    invariant runs.cover(solids, 0, batch_start(solids, size, at))
+    invariant first_runs.size == at + 1, runs.are_batched(first_runs, solids, size)
+
+    proof runs_join(runs, part, solids)
+    runs.starts.extend(part.starts[1..])
+    runs.boxes.extend(part.boxes)
+    first_runs.push(runs.boxes.size)
+  }
+
+  (runs, first_runs)
+}
+
+// The index of a batch's first solid, or the end of the list.
+fn batch_start(solids: [Solid], size: Size, batch: Size) -> Size {
+  claim result == start_of(batch, size, solids.size)
+
+  min(batch * size, solids.size)
+}
+
 // A run ends where its box would become mostly empty, so a shuffled list has runs of one.
-fn runs_in(solids: [Solid], offset: Size) -> Runs {
-  var runs = Runs {}, at = 0
-  while at < solids.size {
+fn runs_in(solids: [Solid], start: Size, end: Size) -> Runs {
+  require start <= end <= solids.size
+  claim result.cover(solids, start, end)
+
+  proof boxes_are_ordered(solids)
+  var runs = Runs { starts: [start] }, at = start
+  while at < end {
+    invariant start <= at <= end, runs.cover(solids, start, at)
+
+    spec first = at
     var box = solids[at].bounds, filled = box.volume()
-    runs.starts.push(offset + at)
-    end = min(at + max_run, solids.size)
+    limit = min(at + max_run, end)
     at += 1
-    while at < end {
+    while at < limit {
+      invariant first < at <= limit, box.is_around(box)
+      invariant every k in first..at { box.is_around(solids[k].bounds) }
+
       joined = box.joined(solids[at].bounds)
       filled += solids[at].bounds.volume()
       if joined.volume() > 4.0 * filled { break }
       (box, at) = (joined, at + 1)
     }
 
+    runs.starts.push(at)
     runs.boxes.push(box)
   }
 
@@ -98,32 +133,83 @@ type Nearby { runs: List<Size> = [], indexes: List<Size> = [], blocks: List<Bloc
 data Block { low: [[F64; 16]; 3] = [[0.0; 16]; 3], high: [[F64; 16]; 3] = [[0.0; 16]; 3] }
 
 fn Nearby.gather(edit self, solids: [Solid], runs: Runs, tree: BoundsTree, run: Size) {
+  proved require runs.cover(solids, 0, solids.size), run < runs.boxes.size
+  proved require identical(tree.boxes, runs.boxes)
+  claim are_near(@indexes, solids, runs.starts[run], runs.starts[run + 1])
+  claim are_laid_out(@blocks, @indexes, solids)
+
   box = runs.boxes[run]
   @runs.clear()
   tree.add_meeting(box, run, edit @runs)
   @runs.sort()
+  proof sorted_without_repeats_rises(@runs)
 
   @indexes.clear()
-  for other in @runs {
-    for index in runs.starts[other]..runs.starts[other + 1] {
+  add_meeting_solids(solids, runs, @runs, box, edit @indexes)
+  proof gathered_solids_are_near(@indexes, solids, runs, @runs, run)
+  lay_out(edit @blocks, @indexes, solids)
+}
+
+// Adds the indexes of the solids in the chosen runs whose boxes meet this one.
+inline fn add_meeting_solids(
+  solids: [Solid],
+  runs: Runs,
+  chosen: [Size],
+  box: Bounds,
+  edit indexes: List<Size>,
+) {
+  proved require runs.cover(solids, 0, solids.size), indexes.is_empty(), rises(chosen)
+  proved require every run in chosen { run < runs.boxes.size }
+  claim are_gathered(indexes, solids, runs, chosen, box)
+
+  proof starts_rise(runs, solids)
+  for done, run in chosen {
+    invariant are_gathered(indexes, solids, runs, chosen[..done], box)
+    invariant every index in indexes { done > 0 and index < runs.starts[chosen[done - 1] + 1] }
+
+    for index in runs.starts[run]..runs.starts[run + 1] {
+      invariant rises(indexes)
+      invariant every found in indexes { runs.starts[chosen[0]] <= found < index }
+      invariant every other in chosen[..done] {
+        has_meeting(indexes, solids, runs.starts[other], runs.starts[other + 1], box)
+      }
+
+      invariant has_meeting(indexes, solids, runs.starts[run], index, box)
+
       if not solids[index].bounds.meets(box) { continue }
-      @indexes.push(index)
+      indexes.push(index)
       for at in 0..solids[index].planes.size by 2 { solids[index].planes.prefetch(at) }
     }
   }
+}
 
-  @blocks.grow_to(@indexes.size.ceil_div(16), Block {})
-  for at, index in @indexes {
-    edit block = @blocks[at / 16]
-    for axis in 0..3 {
-      block.low[axis][at % 16] = solids[index].bounds.low[axis]
-      block.high[axis][at % 16] = solids[index].bounds.high[axis]
-    }
+inline fn lay_out(edit blocks: List<Block>, indexes: [Size], solids: [Solid]) {
+  claim are_laid_out(blocks, indexes, solids)
+
+  blocks.grow_to(indexes.size.ceil_div(16), Block {})
+  for at, index in indexes {
+    invariant are_laid_out(blocks, indexes[..at], solids), indexes.size <= 16 * blocks.size
+
+    blocks[at / 16].put(at % 16, solids[index].bounds)
+  }
+}
+
+inline fn Block.put(edit self, lane: Int, box: Bounds) {
+  require 0 <= lane < 16
+  claim every k in 0..16 {
+    identical(@box(k), if k == lane { box } else { (old self).box(k) })
+  }
+
+  for axis in 0..3 {
+    @low[axis][lane] = box.low[axis]
+    @high[axis][lane] = box.high[axis]
   }
 }
 
 // Has a bit for each of the boxes that meets this one.
 simd fn Block.meeting(self, box: Bounds) -> u16 {
+  claim every k in 0..64 { has_bit(result, k) == (k < 16 and box.meets(@box(k))) }
+
   masks.bitmask_x16(k => {
     (@low[0][k] <= box.high[0])
       & (box.low[0] <= @high[0][k])

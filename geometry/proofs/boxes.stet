@@ -55,6 +55,22 @@ pub proof fn parted_boxes_separate(
   }
 }
 
+// So it has no NaN, and isn't inside out.
+pub proof fn holding_box_meets_itself(box: Bounds, points: [Fraction]) {
+  require box.holds(points), points.size > 0
+  claim box.meets(box)
+
+  prove box.holds_point(points[0])
+  prove every axis in 0..3 { box.low[axis] <= box.high[axis] } by {
+    well_within_is_within(position(points[0], axis), box.low[axis], box.high[axis])
+  }
+}
+
+proof fn well_within_is_within(at: F64, low: F64, high: F64) {
+  require is_well_within(at, low, high)
+  claim low <= at <= high
+}
+
 proof fn gap_separates(
   box: Bounds,
   points: [Fraction],

@@ -1,0 +1,195 @@
+// Why `contacts` asks about every pair of solids whose boxes meet.
+
+part of neighbors
+
+spec fn start_of(batch: Int, size: Int, total: Int) -> Int { min(batch * size, total) }
+
+// Whether the runs divide up the solids from `start` to `end`, and each one's box holds it.
+spec fn Runs.cover(self, solids: [Solid], start: Int, end: Int) -> Bool {
+  @starts.size == @boxes.size + 1
+    and @starts[0] == start
+    and @starts[@boxes.size] == end
+    and every run in 0..@boxes.size { is_run(solids, @starts[run], @starts[run + 1], @boxes[run]) }
+}
+
+spec fn is_run(solids: [Solid], start: Int, end: Int, box: Bounds) -> Bool {
+  0 <= start < end <= min(start + 16, solids.size)
+    and box.is_around(box)
+    and every index in start..end { box.is_around(solids[index].bounds) }
+}
+
+// Whether each batch starts with the run that's listed for it, and the last one ends the runs.
+spec fn Runs.are_batched(self, first_runs: [Size], solids: [Solid], size: Int) -> Bool {
+  every at, run in first_runs {
+    run < @starts.size
+      and @starts[run] == start_of(at, size, solids.size)
+      and if at > 0 { first_runs[at - 1] <= run }
+  }
+}
+
+spec fn rises(numbers: [Size]) -> Bool {
+  every later in 0..numbers.size {
+    every earlier in 0..later { numbers[earlier] < numbers[later] }
+  }
+}
+
+// Whether the indexes have each solid from `start` to `end` whose box meets this one.
+spec fn has_meeting(indexes: [Size], solids: [Solid], start: Int, end: Int, box: Bounds) -> Bool {
+  every index: Size {
+    if start <= index < min(end, solids.size) and solids[index].bounds.meets(box) {
+      indexes.has(index)
+    }
+  }
+}
+
+spec fn are_gathered(
+  indexes: [Size],
+  solids: [Solid],
+  runs: Runs,
+  chosen: [Size],
+  box: Bounds,
+) -> Bool {
+  rises(indexes)
+    and (every run in chosen {
+      run + 1 < runs.starts.size
+        and has_meeting(indexes, solids, runs.starts[run], runs.starts[run + 1], box)
+    })
+    and every index in indexes {
+      chosen.size > 0 and runs.starts[chosen[0]] <= index < solids.size
+    }
+}
+
+// Whether the indexes begin with a run's solids, and go on to all later ones that any of those
+// meet.
+spec fn are_near(indexes: [Size], solids: [Solid], start: Int, end: Int) -> Bool {
+  rises(indexes)
+    and 0 <= start <= end <= solids.size
+    and end - start <= min(indexes.size, 16)
+    and (every at in 0..end - start { indexes[at] == start + at })
+    and every first in start..end {
+      has_meeting(indexes, solids, first, solids.size, solids[first].bounds)
+    }
+}
+
+spec fn Block.box(self, lane: Int) -> Bounds {
+  require 0 <= lane < 16
+
+  Bounds {
+    low: [@low[0][lane], @low[1][lane], @low[2][lane]],
+    high: [@high[0][lane], @high[1][lane], @high[2][lane]],
+  }
+}
+
+spec fn are_laid_out(blocks: [Block], indexes: [Size], solids: [Solid]) -> Bool {
+  indexes.size <= 16 * blocks.size and every at, index in indexes {
+    index < solids.size and identical(blocks[at / 16].box(at % 16), solids[index].bounds)
+  }
+}
+
+proof fn boxes_are_ordered(solids: [Solid]) {
+  claim every solid in solids { solid.bounds.meets(solid.bounds) } by {
+    holding_box_meets_itself(solid.bounds, points_of(solid.corners))
+  }
+}
+
+proof fn runs_join(runs: Runs, more: Runs, solids: [Solid]) {
+  require runs.starts.size > 0, more.starts.size > 0
+  require runs.cover(solids, 0, more.starts[0])
+  require more.cover(solids, more.starts[0], more.starts[more.starts.size - 1])
+  claim every run in 0..runs.boxes.size + more.boxes.size {
+    starts = runs.starts + more.starts[1..]
+    is_run(solids, starts[run], starts[run + 1], (runs.boxes + more.boxes)[run])
+  }
+}
+
+proof fn starts_rise(runs: Runs, solids: [Solid]) {
+  require runs.cover(solids, 0, solids.size)
+  claim rises(runs.starts)
+
+  prove every run in 1..runs.starts.size { runs.starts[run - 1] < runs.starts[run] }
+
+  steps_rise(runs.starts)
+}
+
+proof fn steps_rise(numbers: [Size]) {
+  require every at in 1..numbers.size { numbers[at - 1] < numbers[at] }
+  claim rises(numbers)
+
+  if numbers.size > 0 { steps_rise(numbers[..numbers.size - 1]) }
+}
+
+proof fn sorted_without_repeats_rises(numbers: [Size]) {
+  require numbers.is_sorted(), every number: Size { numbers.count_of(number) <= 1 }
+  claim rises(numbers)
+}
+
+// The run that a solid is in, among the first `count`.
+spec fn run_of(index: Int, starts: [Size], count: Int) -> Int {
+  require 0 <= count < starts.size
+  decreases count
+  claim if starts[0] <= index < starts[count] {
+    0 <= result < count and starts[result] <= index < starts[result + 1]
+  }
+
+  if count == 0 { return 0 }
+  if starts[count - 1] <= index { count - 1 } else { run_of(index, starts, count - 1) }
+}
+
+proof fn gathered_solids_are_near(
+  indexes: [Size],
+  solids: [Solid],
+  runs: Runs,
+  chosen: [Size],
+  run: Size,
+) {
+  require runs.cover(solids, 0, solids.size), run < runs.boxes.size
+  require are_gathered(indexes, solids, runs, chosen, runs.boxes[run])
+  require every other in chosen { run <= other }
+  require every other: Size {
+    if run <= other < runs.boxes.size and runs.boxes[other].meets(runs.boxes[run]) {
+      chosen.has(other)
+    }
+  }
+
+  claim are_near(indexes, solids, runs.starts[run], runs.starts[run + 1])
+
+  (start, end, box) = (runs.starts[run], runs.starts[run + 1], runs.boxes[run])
+  starts_rise(runs, solids)
+  boxes_are_ordered(solids)
+  prove every index: Size {
+    if start <= index < solids.size and solids[index].bounds.meets(box) { indexes.has(index) }
+  } by {
+    other = run_of(index, runs.starts, runs.boxes.size)
+    prove run <= other and runs.boxes[other].is_around(solids[index].bounds)
+    prove chosen.has(Size(other))
+  }
+
+  prove every index: Size {
+    if start <= index < end { indexes.has(index) }
+  } by {
+    prove box.is_around(solids[index].bounds)
+  }
+
+  prove every index in indexes { start <= index }
+  rising_list_starts_with(indexes, start, end)
+  prove every first in start..end {
+    has_meeting(indexes, solids, first, solids.size, solids[first].bounds)
+  } by {
+    prove box.is_around(solids[first].bounds)
+  }
+}
+
+proof fn rising_list_starts_with(numbers: [Size], start: Size, end: Size) {
+  require rises(numbers), start <= end, every number in numbers { start <= number }
+  require every number: Size {
+    if start <= number < end { numbers.has(number) }
+  }
+
+  decreases end
+  claim end - start <= numbers.size, every at in 0..end - start { numbers[at] == start + at }
+
+  if start < end {
+    rising_list_starts_with(numbers, start, end - 1)
+    prove numbers.has(Size(end - 1))
+  }
+}
