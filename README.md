@@ -130,6 +130,10 @@ side.
   intersection is in both. These two leave out neighbors that have the very same plane from opposite
   sides. For those it's only proved that the intersection's corners are in the first solid.
 
+**`contacts`**
+- It gives what asking `relation` about every pair would: each pair that isn't `:apart` is listed
+  once, in order, with that answer, and nothing else is.
+
 ## Where the proofs stop
 - **Nothing proves that a solid's lists are complete.** Its corners are proved to lie within its
   planes, but not to reach all that those enclose. A piece that lost one of its new corners, or a
@@ -138,8 +142,7 @@ side.
 - **The claims on `relation` and `intersection` go one way.** Code that always answered `:apart` or
   `:empty` would meet them. The boxes are proved to rule out only what a plane separates, but it's
   only tested that the exact steps after them find every touch and every overlap.
-- **`contacts` has no claim.** It asks the proved code about each pair, but finding the pairs and
-  listing the answers are only tested.
+  `contacts` is proved to agree with `relation`, so it has the same limit.
 
 ## What's checked at run time
 A call panics, and gives no answer, if one of these fails.
@@ -156,8 +159,8 @@ These are compared with a slow model in unlimited integers, on ties and near mis
   and those that overlap are never said to only touch.
 - `approximate_position` is good to 14 digits.
 
-Also only tested are `contacts`, the order of the pieces of `cut_all`, that `Plane.through` reduces
-its coefficients, and the shortcut for neighbors that have the very same planes.
+Also only tested are the order of the pieces of `cut_all`, that `Plane.through` reduces its
+coefficients, and the shortcut for neighbors that have the very same planes.
 geometry/plain.tests has a version of the package with no shortcuts, and the tests compare the two
 down to the order of each list.
 

@@ -5,9 +5,9 @@
 
 part proofs/pairs
 
-import leb128
 import masks
 import parallel
+import ./batches { Batch }
 import ./bounds { Bounds, holding_box_meets_itself }
 import ./polyhedra { Solid }
 import ./regions { Relation }
@@ -25,38 +25,85 @@ pub data Contact { first: Size, second: Size, relation: Relation }
 // Run i is `solids[starts[i]..starts[i + 1]]`, and `boxes[i]` holds all of it.
 data Runs { starts: List<Size>, boxes: List<Bounds> = [] }
 
-// A batch's contacts take a byte or two each until there's a list of the right size to put them in.
-// Each solid has a number for each of its contacts and then a zero. The number is twice the step
-// from the last index, and one more for an overlap.
-data Batch { count: Size = 0, steps: List<u8> = [] }
+pub fn contacts(solids: [Solid]) -> List<Contact> {
+  // Each one has the relation that its two solids do.
+  claim every contact in result {
+    contact.first < contact.second < solids.size
+      and contact.relation is not :apart
+      and stands(solids[contact.first], contact.relation, solids[contact.second])
+  }
 
-pub fn contacts(solids: [Solid]) -> List<Contact> { contacts_in_batches(solids, batch_size) }
+  // No pair is left out unless it stands apart.
+  claim every second in 0..solids.size {
+    every first in 0..second {
+      stands(solids[first], :apart, solids[second])
+        or any contact in result { contact.first == first and contact.second == second }
+    }
+  }
+
+  // They're in order, and none is listed twice.
+  claim every at in 1..result.size { result[at - 1].is_before(result[at]) }
+
+  contacts_in_batches(solids, batch_size)
+}
+
+// Whether `relation` gives this answer for the two solids.
+spec fn stands(solid: Solid, relation: Relation, other: Solid) -> Bool {
+  opaque
+
+  solid.relation(other) returns _ and solid.relation(other) == relation
+}
+
+spec fn Contact.is_before(self, other: Contact) -> Bool {
+  @first < other.first or (@first == other.first and @second < other.second)
+}
 
 internal fn contacts_in_batches(solids: [Solid], size: Size) -> List<Contact> {
   require size > 0
+  claim are_contacts(result, solids, 0, solids.size)
 
   batches = find_batches(solids, size)
   var ends: List<Int> = [0], total = 0
-  for batch in batches {
+  for at, batch in batches {
+    invariant ends.size == at + 1, ends[0] == 0, ends[at] == total
+    invariant every k in 0..at { ends[k + 1] == ends[k] + batches[k].count }
+    invariant every end in ends { 0 <= end <= total }
+
     total += batch.count
     ends.push(total)
   }
 
   var found = List.filled(total, Contact { first: 0, second: 0, relation: :apart })
-  parallel.parts(edit found, ends, (at, edit part) => batches[at].unpack(at * size, edit part))
+  parallel.parts(edit found, ends, (at, edit part) => {
+    invariant are_contacts(found[..ends[at]], solids, 0, start_of(at, size, solids.size))
+
+    spec before = found[..ends[at]]
+    batches[at].unpack(edit part)
+    proof contacts_join(before, batches[at].contacts, solids, batches[at].start, batches[at].first)
+  })
+
   found
 }
 
 fn find_batches(solids: [Solid], size: Size) -> List<Batch> {
   require size > 0
+  claim result.size == solids.size.ceil_div(size)
+  claim every at, batch in result {
+    batch.start == start_of(at, size, solids.size)
+      and batch.first == start_of(at + 1, size, solids.size)
+      and is_complete(batch, solids)
+  }
 
   (runs, first_runs) = find_runs(solids, size)
   tree = BoundsTree(runs.boxes)
   parallel.filled_by(first_runs.size - 1, at => {
-    var batch = Batch {}, nearby = Nearby {}
+    var batch = Batch(batch_start(solids, size, at)), nearby = Nearby {}
     for run in first_runs[at]..first_runs[at + 1] {
+      invariant batch.start == start_of(at, size, solids.size), batch.first == runs.starts[run]
+      invariant is_complete(batch, solids)
+
       nearby.gather(solids, runs, tree, run)
-      batch.add_run(solids, nearby, runs.starts[run + 1] - runs.starts[run])
+      add_run(edit batch, solids, nearby, runs.starts[run + 1] - runs.starts[run])
     }
 
     batch
@@ -221,42 +268,83 @@ simd fn Block.meeting(self, box: Bounds) -> u16 {
 }
 
 // Adds the contacts of the first `count` of the nearby solids with those that come after them.
-fn Batch.add_run(edit self, solids: [Solid], nearby: Nearby, count: Int) {
-  for at, first in nearby.indexes[..count] {
-    solid = solids[first]
-    var last = first
-    for start in 0..nearby.indexes.size by 16 {
-      var hits = u64(nearby.blocks[start / 16].meeting(solid.bounds))
-      if start == 0 { hits &= ~u64(1) <<% at }
-      if nearby.indexes.size - start < 16 { hits &= (u64(1) << (nearby.indexes.size - start)) - 1 }
+fn add_run(edit batch: Batch, solids: [Solid], nearby: Nearby, count: Int) {
+  proved require are_near(nearby.indexes, solids, batch.first, batch.first + count)
+  proved require are_laid_out(nearby.blocks, nearby.indexes, solids), is_complete(batch, solids)
+  claim is_complete(batch, solids)
+  claim batch.start == old batch.start, batch.first == old batch.first + count
 
-      while hits != 0 {
-        second = nearby.indexes[start + masks.first_set_bit(hits)]
-        hits = masks.clear_first_set_bit(hits)
-        relation = solid.relation_nearby(solids[second])
-        if relation is :apart { continue }
+  for at in 0..count {
+    invariant is_complete(batch, solids)
+    invariant batch.start == old batch.start, batch.first == old batch.first + at
 
-        leb128.put(edit @steps, u64(2 * (second - last) + Int(relation is :overlapping)))
-        (@count, last) = (@count + 1, second)
-      }
-    }
-
-    @steps.push(0)
+    add_solid(edit batch, solids, nearby, at)
   }
 }
 
-// `start` is the index of the batch's first solid.
-fn Batch.unpack(self, start: Size, edit contacts: [Contact]) {
-  var at = 0, first = start, second = start
-  for edit contact in contacts {
-    while @steps[at] == 0 { (at, first, second) = (at + 1, first + 1, first + 1) }
+inline fn add_solid(edit batch: Batch, solids: [Solid], nearby: Nearby, at: Int) {
+  spec indexes = nearby.indexes
 
-    step = leb128.read(@steps, edit at) else panic("a batch has a number for each contact")
-    second += Int(step / 2)
-    contact = Contact {
-      first,
-      second,
-      relation: if step % 2 == 1 { :overlapping } else { :touching },
+  proved require 0 <= at < min(indexes.size, 16), indexes[at] == batch.first, rises(indexes)
+  proved require are_laid_out(nearby.blocks, indexes, solids), is_complete(batch, solids)
+  proved require has_meeting(indexes, solids, batch.first, solids.size, solids[batch.first].bounds)
+  claim is_complete(batch, solids)
+  claim batch.start == old batch.start, batch.first == old batch.first + 1
+
+  solid = solids[batch.first]
+  for start in 0..nearby.indexes.size by 16 {
+    invariant batch.start == old batch.start, batch.first == old batch.first
+    invariant has_reached(batch, solids, indexes, at, start)
+
+    var hits = nearby.meeting_after(at, start, solid.bounds)
+    proof skipped_solids_are_apart(
+      batch,
+      solids,
+      indexes,
+      at,
+      start,
+      start + min(masks.first_set_bit(hits), 16),
+    )
+    while hits != 0 {
+      invariant batch.start == old batch.start, batch.first == old batch.first
+      invariant every k in 0..64 {
+        has_bit(hits, k)
+          == (k >= masks.first_set_bit(hits) and nearby.is_hit(at, start, k, solid.bounds))
+      }
+
+      invariant has_reached(batch, solids, indexes, at, start + min(masks.first_set_bit(hits), 16))
+
+      spec before = batch
+      spec position = start + masks.first_set_bit(hits)
+      second = nearby.indexes[start + masks.first_set_bit(hits)]
+      hits = masks.clear_first_set_bit(hits)
+      relation = solid.relation_nearby(solids[second])
+      prove solid.bounds.meets(solids[second].bounds)
+      prove stands(solid, relation, solids[second])
+      if relation is not :apart { batch.add(second, relation) }
+      prove has_reached(batch, solids, indexes, at, position + 1)
+      proof skipped_solids_are_apart(
+        batch,
+        solids,
+        indexes,
+        at,
+        position + 1,
+        start + min(masks.first_set_bit(hits), 16),
+      )
     }
   }
+
+  proof solid_is_finished(batch, solids, indexes, at)
+  batch.end_solid()
+}
+
+// Has a bit for each of the sixteen solids from `start` that comes after `at`, and meets the box.
+inline fn Nearby.meeting_after(self, at: Int, start: Int, box: Bounds) -> u64 {
+  proved require 0 <= at < 16, 0 <= start < @indexes.size, start % 16 == 0
+  claim every k in 0..64 { has_bit(result, k) == @is_hit(at, start, k, box) }
+
+  var hits = u64(@blocks[start / 16].meeting(box))
+  if start == 0 { hits &= ~u64(1) <<% at }
+  if @indexes.size - start < 16 { hits &= (u64(1) << (@indexes.size - start)) - 1 }
+  hits
 }

@@ -193,3 +193,119 @@ proof fn rising_list_starts_with(numbers: [Size], start: Size, end: Size) {
     prove numbers.has(Size(end - 1))
   }
 }
+
+spec fn Contact.is_among(self, solids: [Solid]) -> Bool {
+  @first < @second < solids.size
+    and @relation is not :apart
+    and stands(solids[@first], @relation, solids[@second])
+}
+
+// Whether the pair is listed, or has no need to be.
+spec fn is_settled(found: [Contact], solids: [Solid], first: Int, second: Int) -> Bool {
+  0 <= first < second < solids.size
+    and (stands(solids[first], :apart, solids[second])
+      or any contact in found { contact.first == first and contact.second == second })
+}
+
+spec fn are_true(found: [Contact], solids: [Solid]) -> Bool {
+  (every contact in found { contact.is_among(solids) })
+    and every at in 1..found.size { found[at - 1].is_before(found[at]) }
+}
+
+spec fn are_settled(found: [Contact], solids: [Solid], start: Int, end: Int) -> Bool {
+  every first in start..end {
+    every second in first + 1..solids.size { is_settled(found, solids, first, second) }
+  }
+}
+
+// Whether these are the contacts that the solids from `start` to `end` have with later ones.
+spec fn are_contacts(found: [Contact], solids: [Solid], start: Int, end: Int) -> Bool {
+  start <= end
+    and are_true(found, solids)
+    and are_settled(found, solids, start, end)
+    and every contact in found { start <= contact.first < end }
+}
+
+spec fn is_complete(batch: Batch, solids: [Solid]) -> Bool {
+  batch.second == batch.first and are_contacts(batch.contacts, solids, batch.start, batch.first)
+}
+
+// Whether the solid that's being added, which is `indexes[at]`, has been tried with the later ones
+// that come before `indexes[position]`.
+spec fn has_reached(
+  batch: Batch,
+  solids: [Solid],
+  indexes: [Size],
+  at: Int,
+  position: Int,
+) -> Bool {
+  0 <= at
+    and batch.start <= batch.first
+    and are_true(batch.contacts, solids)
+    and are_settled(batch.contacts, solids, batch.start, batch.first)
+    and (every contact in batch.contacts {
+      batch.start <= contact.first <= batch.first
+        and (contact.first < batch.first or contact.second <= batch.second)
+    })
+    and every k in at + 1..indexes.size {
+      if k < position {
+        is_settled(batch.contacts, solids, batch.first, indexes[k])
+      } else {
+        batch.second < indexes[k]
+      }
+    }
+}
+
+spec fn Nearby.is_hit(self, at: Int, start: Int, lane: Int, box: Bounds) -> Bool {
+  0 <= lane < 16
+    and 0 <= start / 16 < @blocks.size
+    and at < start + lane < @indexes.size
+    and box.meets(@blocks[start / 16].box(lane))
+}
+
+proof fn parted_boxes_stand_apart(solid: Solid, other: Solid) {
+  claim if not solid.bounds.meets(other.bounds) { stands(solid, :apart, other) }
+}
+
+proof fn skipped_solids_are_apart(
+  batch: Batch,
+  solids: [Solid],
+  indexes: [Size],
+  at: Int,
+  from: Int,
+  to: Int,
+) {
+  require has_reached(batch, solids, indexes, at, from), from <= to
+  require at < indexes.size, indexes[at] == batch.first, rises(indexes)
+  require every index in indexes { index < solids.size }
+  require every k in max(from, at + 1)..min(to, indexes.size) {
+    not solids[batch.first].bounds.meets(solids[indexes[k]].bounds)
+  }
+
+  claim has_reached(batch, solids, indexes, at, to)
+
+  prove every k in max(from, at + 1)..min(to, indexes.size) {
+    is_settled(batch.contacts, solids, batch.first, indexes[k])
+  } by {
+    parted_boxes_stand_apart(solids[batch.first], solids[indexes[k]])
+  }
+}
+
+proof fn solid_is_finished(batch: Batch, solids: [Solid], indexes: [Size], at: Int) {
+  require has_reached(batch, solids, indexes, at, indexes.size)
+  require at < indexes.size, indexes[at] == batch.first, batch.first < solids.size, rises(indexes)
+  require has_meeting(indexes, solids, batch.first, solids.size, solids[batch.first].bounds)
+  claim are_contacts(batch.contacts, solids, batch.start, batch.first + 1)
+
+  prove every second in batch.first + 1..solids.size {
+    is_settled(batch.contacts, solids, batch.first, second)
+  } by {
+    parted_boxes_stand_apart(solids[batch.first], solids[second])
+    if solids[batch.first].bounds.meets(solids[second].bounds) { prove indexes.has(Size(second)) }
+  }
+}
+
+proof fn contacts_join(found: [Contact], more: [Contact], solids: [Solid], middle: Int, end: Int) {
+  require are_contacts(found, solids, 0, middle), are_contacts(more, solids, middle, end)
+  claim are_contacts(found + more, solids, 0, end)
+}
