@@ -53,7 +53,6 @@ internal fn Batch.unpack(self, edit contacts: [Contact]) {
 
   var at = 0, first = @start, second = @start
   for index in 0..contacts.size {
-    invariant every k in 0..index { contacts[k] == @contacts[k] }
     invariant at == packed(@contacts[..index], @start).size
     invariant first == last_of(@contacts[..index], @start).first
     invariant second == last_of(@contacts[..index], @start).second
@@ -68,9 +67,7 @@ internal fn Batch.unpack(self, edit contacts: [Contact]) {
       (at, first, second) = (at + 1, first + 1, first + 1)
     }
 
-    prove at == number_at
     step = leb128.read(@steps, edit at) else panic("a batch has a number for each contact")
-    prove step == number_for(next, last)
     second += Int(step / 2)
     contacts[index] = Contact {
       first,
@@ -126,12 +123,6 @@ proof fn contact_is_packed(steps: [u8], contacts: [Contact], start: Size, index:
   claim number_at + leb128.end(steps[number_at..], 0) == packed(contacts[..index + 1], start).size
 
   packing_only_adds(contacts, start, index + 1)
-  bytes = leb128.encoding(number_for(next, last))
-  prove contacts[..index + 1][..index] == contacts[..index]
-  prove packed(contacts[..index + 1], start)
-    == packed(contacts[..index], start) + zeros(next.first - last.first) + bytes
-  prove bytes[0] != 0
-  leb128.reads_back(steps[number_at..], u64(number_for(next, last)))
 }
 
 proof fn packing_only_adds(contacts: [Contact], start: Size, count: Int) {

@@ -66,8 +66,6 @@ internal fn contacts_in_batches(solids: [Solid], size: Size) -> List<Contact> {
   var ends: List<Int> = [0], total = 0
   for at, batch in batches {
     invariant ends.size == at + 1, ends[0] == 0, ends[at] == total
-    invariant every k in 0..at { ends[k + 1] == ends[k] + batches[k].count }
-    invariant every end in ends { 0 <= end <= total }
 
     total += batch.count
     ends.push(total)
@@ -75,6 +73,7 @@ internal fn contacts_in_batches(solids: [Solid], size: Size) -> List<Contact> {
 
   var found = List.filled(total, Contact { first: 0, second: 0, relation: :apart })
   parallel.parts(edit found, ends, (at, edit part) => {
+    // The list so far has the contacts of the solids in the earlier batches.
     invariant are_contacts(found[..ends[at]], solids, 0, start_of(at, size, solids.size))
 
     spec before = found[..ends[at]]
@@ -124,9 +123,7 @@ fn find_runs(solids: [Solid], size: Size) -> (Runs, List<Size>) {
   var runs = Runs { starts: [0] }, first_runs: List<Size> = [0]
   for at, part in parts {
     invariant runs.cover(solids, 0, batch_start(solids, size, at))
-    invariant first_runs.size == at + 1, runs.are_batched(first_runs, solids, size)
 
-    proof runs_join(runs, part, solids)
     runs.starts.extend(part.starts[1..])
     runs.boxes.extend(part.boxes)
     first_runs.push(runs.boxes.size)
@@ -150,14 +147,11 @@ fn runs_in(solids: [Solid], start: Size, end: Size) -> Runs {
   proof boxes_are_ordered(solids)
   var runs = Runs { starts: [start] }, at = start
   while at < end {
-    invariant start <= at <= end, runs.cover(solids, start, at)
-
     spec first = at
     var box = solids[at].bounds, filled = box.volume()
     limit = min(at + max_run, end)
     at += 1
     while at < limit {
-      invariant first < at <= limit, box.is_around(box)
       invariant every k in first..at { box.is_around(solids[k].bounds) }
 
       joined = box.joined(solids[at].bounds)
@@ -210,17 +204,10 @@ inline fn add_meeting_solids(
   claim are_gathered(indexes, solids, runs, chosen, box)
 
   proof starts_rise(runs, solids)
-  for done, run in chosen {
-    invariant are_gathered(indexes, solids, runs, chosen[..done], box)
-    invariant every index in indexes { done > 0 and index < runs.starts[chosen[done - 1] + 1] }
-
+  for run in chosen {
     for index in runs.starts[run]..runs.starts[run + 1] {
       invariant rises(indexes)
       invariant every found in indexes { runs.starts[chosen[0]] <= found < index }
-      invariant every other in chosen[..done] {
-        has_meeting(indexes, solids, runs.starts[other], runs.starts[other + 1], box)
-      }
-
       invariant has_meeting(indexes, solids, runs.starts[run], index, box)
 
       if not solids[index].bounds.meets(box) { continue }
@@ -234,11 +221,7 @@ inline fn lay_out(edit blocks: List<Block>, indexes: [Size], solids: [Solid]) {
   claim are_laid_out(blocks, indexes, solids)
 
   blocks.grow_to(indexes.size.ceil_div(16), Block {})
-  for at, index in indexes {
-    invariant are_laid_out(blocks, indexes[..at], solids), indexes.size <= 16 * blocks.size
-
-    blocks[at / 16].put(at % 16, solids[index].bounds)
-  }
+  for at, index in indexes { blocks[at / 16].put(at % 16, solids[index].bounds) }
 }
 
 inline fn Block.put(edit self, lane: Int, box: Bounds) {
@@ -274,12 +257,7 @@ fn add_run(edit batch: Batch, solids: [Solid], nearby: Nearby, count: Int) {
   claim is_complete(batch, solids)
   claim batch.start == old batch.start, batch.first == old batch.first + count
 
-  for at in 0..count {
-    invariant is_complete(batch, solids)
-    invariant batch.start == old batch.start, batch.first == old batch.first + at
-
-    add_solid(edit batch, solids, nearby, at)
-  }
+  for at in 0..count { add_solid(edit batch, solids, nearby, at) }
 }
 
 inline fn add_solid(edit batch: Batch, solids: [Solid], nearby: Nearby, at: Int) {
@@ -293,44 +271,26 @@ inline fn add_solid(edit batch: Batch, solids: [Solid], nearby: Nearby, at: Int)
 
   solid = solids[batch.first]
   for start in 0..nearby.indexes.size by 16 {
-    invariant batch.start == old batch.start, batch.first == old batch.first
     invariant has_reached(batch, solids, indexes, at, start)
 
     var hits = nearby.meeting_after(at, start, solid.bounds)
-    proof skipped_solids_are_apart(
-      batch,
-      solids,
-      indexes,
-      at,
-      start,
-      start + min(masks.first_set_bit(hits), 16),
-    )
+    proof skipped_solids_are_apart(batch, solids, indexes, at, start, next_hit(start, hits))
     while hits != 0 {
-      invariant batch.start == old batch.start, batch.first == old batch.first
       invariant every k in 0..64 {
         has_bit(hits, k)
           == (k >= masks.first_set_bit(hits) and nearby.is_hit(at, start, k, solid.bounds))
       }
 
-      invariant has_reached(batch, solids, indexes, at, start + min(masks.first_set_bit(hits), 16))
+      invariant has_reached(batch, solids, indexes, at, next_hit(start, hits))
 
-      spec before = batch
-      spec position = start + masks.first_set_bit(hits)
+      spec tried = next_hit(start, hits) + 1
       second = nearby.indexes[start + masks.first_set_bit(hits)]
       hits = masks.clear_first_set_bit(hits)
       relation = solid.relation_nearby(solids[second])
-      prove solid.bounds.meets(solids[second].bounds)
       prove stands(solid, relation, solids[second])
       if relation is not :apart { batch.add(second, relation) }
-      prove has_reached(batch, solids, indexes, at, position + 1)
-      proof skipped_solids_are_apart(
-        batch,
-        solids,
-        indexes,
-        at,
-        position + 1,
-        start + min(masks.first_set_bit(hits), 16),
-      )
+      prove has_reached(batch, solids, indexes, at, tried)
+      proof skipped_solids_are_apart(batch, solids, indexes, at, tried, next_hit(start, hits))
     }
   }
 

@@ -60,7 +60,6 @@ pub proof fn holding_box_meets_itself(box: Bounds, points: [Fraction]) {
   require box.holds(points), points.size > 0
   claim box.meets(box)
 
-  prove box.holds_point(points[0])
   prove every axis in 0..3 { box.low[axis] <= box.high[axis] } by {
     well_within_is_within(position(points[0], axis), box.low[axis], box.high[axis])
   }

@@ -1,4 +1,4 @@
-// Why `contacts` asks about every pair of solids whose boxes meet.
+// Why `contacts` asks about every pair of solids whose boxes meet, and lists each answer once.
 
 part of neighbors
 
@@ -92,30 +92,9 @@ proof fn boxes_are_ordered(solids: [Solid]) {
   }
 }
 
-proof fn runs_join(runs: Runs, more: Runs, solids: [Solid]) {
-  require runs.starts.size > 0, more.starts.size > 0
-  require runs.cover(solids, 0, more.starts[0])
-  require more.cover(solids, more.starts[0], more.starts[more.starts.size - 1])
-  claim every run in 0..runs.boxes.size + more.boxes.size {
-    starts = runs.starts + more.starts[1..]
-    is_run(solids, starts[run], starts[run + 1], (runs.boxes + more.boxes)[run])
-  }
-}
-
 proof fn starts_rise(runs: Runs, solids: [Solid]) {
   require runs.cover(solids, 0, solids.size)
   claim rises(runs.starts)
-
-  prove every run in 1..runs.starts.size { runs.starts[run - 1] < runs.starts[run] }
-
-  steps_rise(runs.starts)
-}
-
-proof fn steps_rise(numbers: [Size]) {
-  require every at in 1..numbers.size { numbers[at - 1] < numbers[at] }
-  claim rises(numbers)
-
-  if numbers.size > 0 { steps_rise(numbers[..numbers.size - 1]) }
 }
 
 proof fn sorted_without_repeats_rises(numbers: [Size]) {
@@ -161,22 +140,9 @@ proof fn gathered_solids_are_near(
   } by {
     other = run_of(index, runs.starts, runs.boxes.size)
     prove run <= other and runs.boxes[other].is_around(solids[index].bounds)
-    prove chosen.has(Size(other))
   }
 
-  prove every index: Size {
-    if start <= index < end { indexes.has(index) }
-  } by {
-    prove box.is_around(solids[index].bounds)
-  }
-
-  prove every index in indexes { start <= index }
   rising_list_starts_with(indexes, start, end)
-  prove every first in start..end {
-    has_meeting(indexes, solids, first, solids.size, solids[first].bounds)
-  } by {
-    prove box.is_around(solids[first].bounds)
-  }
 }
 
 proof fn rising_list_starts_with(numbers: [Size], start: Size, end: Size) {
@@ -256,15 +222,14 @@ spec fn has_reached(
     }
 }
 
+// The position of the first hit among the sixteen from `start`, or else the end of those.
+spec fn next_hit(start: Int, hits: u64) -> Int { start + min(masks.first_set_bit(hits), 16) }
+
 spec fn Nearby.is_hit(self, at: Int, start: Int, lane: Int, box: Bounds) -> Bool {
   0 <= lane < 16
     and 0 <= start / 16 < @blocks.size
     and at < start + lane < @indexes.size
     and box.meets(@blocks[start / 16].box(lane))
-}
-
-proof fn parted_boxes_stand_apart(solid: Solid, other: Solid) {
-  claim if not solid.bounds.meets(other.bounds) { stands(solid, :apart, other) }
 }
 
 proof fn skipped_solids_are_apart(
@@ -283,12 +248,6 @@ proof fn skipped_solids_are_apart(
   }
 
   claim has_reached(batch, solids, indexes, at, to)
-
-  prove every k in max(from, at + 1)..min(to, indexes.size) {
-    is_settled(batch.contacts, solids, batch.first, indexes[k])
-  } by {
-    parted_boxes_stand_apart(solids[batch.first], solids[indexes[k]])
-  }
 }
 
 proof fn solid_is_finished(batch: Batch, solids: [Solid], indexes: [Size], at: Int) {
@@ -296,13 +255,6 @@ proof fn solid_is_finished(batch: Batch, solids: [Solid], indexes: [Size], at: I
   require at < indexes.size, indexes[at] == batch.first, batch.first < solids.size, rises(indexes)
   require has_meeting(indexes, solids, batch.first, solids.size, solids[batch.first].bounds)
   claim are_contacts(batch.contacts, solids, batch.start, batch.first + 1)
-
-  prove every second in batch.first + 1..solids.size {
-    is_settled(batch.contacts, solids, batch.first, second)
-  } by {
-    parted_boxes_stand_apart(solids[batch.first], solids[second])
-    if solids[batch.first].bounds.meets(solids[second].bounds) { prove indexes.has(Size(second)) }
-  }
 }
 
 proof fn contacts_join(found: [Contact], more: [Contact], solids: [Solid], middle: Int, end: Int) {
