@@ -96,17 +96,32 @@ fn find_batches(solids: [Solid], size: Size) -> List<Batch> {
   (runs, first_runs) = find_runs(solids, size)
   tree = BoundsTree(runs.boxes)
   parallel.filled_by(first_runs.size - 1, at => {
-    var batch = Batch(batch_start(solids, size, at)), nearby = Nearby {}
-    for run in first_runs[at]..first_runs[at + 1] {
-      invariant batch.start == start_of(at, size, solids.size), batch.first == runs.starts[run]
-      invariant is_complete(batch, solids)
-
-      nearby.gather(solids, runs, tree, run)
-      add_run(edit batch, solids, nearby, runs.starts[run + 1] - runs.starts[run])
-    }
-
-    batch
+    find_batch(solids, runs, tree, first_runs[at], first_runs[at + 1])
   })
+}
+
+fn find_batch(
+  solids: [Solid],
+  runs: Runs,
+  tree: BoundsTree,
+  first_run: Size,
+  end_run: Size,
+) -> Batch {
+  proved require runs.cover(solids, 0, solids.size), first_run <= end_run <= runs.boxes.size
+  proved require identical(tree.boxes, runs.boxes)
+  claim result.start == runs.starts[first_run], result.first == runs.starts[end_run]
+  claim is_complete(result, solids)
+
+  var batch = Batch(runs.starts[first_run]), nearby = Nearby {}
+  for run in first_run..end_run {
+    invariant batch.start == runs.starts[first_run], batch.first == runs.starts[run]
+    invariant is_complete(batch, solids)
+
+    nearby.gather(solids, runs, tree, run)
+    add_run(edit batch, solids, nearby, runs.starts[run + 1] - runs.starts[run])
+  }
+
+  batch
 }
 
 // No run crosses from one batch into the next, and this also returns where each batch's runs start.

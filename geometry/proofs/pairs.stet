@@ -193,6 +193,8 @@ spec fn are_contacts(found: [Contact], solids: [Solid], start: Int, end: Int) ->
 }
 
 spec fn is_complete(batch: Batch, solids: [Solid]) -> Bool {
+  opaque
+
   batch.second == batch.first and are_contacts(batch.contacts, solids, batch.start, batch.first)
 }
 
