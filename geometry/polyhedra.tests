@@ -26,10 +26,22 @@ test "planes whose tags match by chance aren't taken for each other" {
 }
 
 test "a plane's tag may match a place that has no plane" {
-  x = try List.filled_by(200_000, x => x + 2).first_where(x => wall_tag(x) <= 1)
+  // An empty place looks like the same plane to the tag 0, and like its flip to the tag 1.
+  tag = each(u16(0), 1)
+  x = try List.filled_by(200_000, x => x + 2).first_where(x => wall_tag(x) == tag)
   (long, short) = (Solid.box([0, 0, 0], [x, 1, 1]), Solid.box([0, 1, 0], [1, 2, 1]))
   for shared in [long.intersection(short), short.intersection(long)] {
     :face(face) = shared else panic("they share a face")
     expect face.corners.all(corner => corner.side(Plane(1, 0, 0, 1)) is not :above)
   }
+}
+
+// Every answer is the same without the shortcut, so no other test would notice that it wasn't used.
+test "the planes alone settle how the rooms of a grid meet" {
+  rooms =
+    Solid.box([0; 3], [2; 3]).cut_all([Plane(1, 0, 0, 1), Plane(0, 1, 0, 1), Plane(0, 0, 1, 1)])
+  other = each(1..8)
+  shared = try rooms[0].abutment(rooms[other])
+  walls = u8(other).count_ones()
+  expect shared.faces.count_ones() == walls and shared.corners.count_ones() == 8 >> walls
 }
