@@ -149,6 +149,18 @@ test "pieces that are each cut their own way, among boxes" (seed: Int) {
   expect_same_meetings(all)
 }
 
+// These share the boxes' own edges, which are stored in other ways than the ones that a cut adds.
+test "the pieces of boxes that stand together, and are all cut the same way" (seed: Int) {
+  var rng = random.new(seed)
+  plane = small_plane(edit rng)
+  boxes = List.filled_by(8, at => {
+    low = [at % 2 * 2 - 2, at / 2 % 2 * 2 - 2, at / 4 * 2 - 2]
+    twin_boxes(low, [low[0] + 2, low[1] + 2, low[2] + 2])
+  })
+
+  expect_same_meetings(boxes.flat_map(box => box.cut(plane)))
+}
+
 test "solids with many faces" (seed: Int) {
   var rng = random.new(seed), planes = copy cube(3).planes
   limit = [3, 1000, 1 << 40][rng.below(3)]
