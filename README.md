@@ -165,4 +165,5 @@ geometry/plain.tests has a version of the package with no shortcuts, and the tes
 down to the order of each list.
 
 If your own program has claims, its first `stet prove` also proves much of this package again, which
-takes about 50 seconds on four cores. test/importing.sh tries that.
+takes about 50 seconds on four cores, or a minute if it calls `contacts`. test/importing.sh and
+slow/importing-contacts.sh try those.

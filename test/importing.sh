@@ -2,6 +2,8 @@
 # Adds the package to a new program, and runs README.md's example there. Then it proves a claim of
 # that program's own, for which Stet proves much of the package again, by stricter rules. Some
 # mistakes show only here, such as an import from the project's root.
+#
+# An argument replaces what the program prints about its flats, as in slow/importing-contacts.sh.
 set -eu
 
 package=$PWD
@@ -19,14 +21,14 @@ test "$found" = "4 corners
 touching
 overlapping"
 
-cat > src/main.stet <<'END'
+cat > src/main.stet <<END
 import land/solids { Plane, Solid }
 
 fn main() {
   building = Solid.box([0, 0, 0], [2, 2, 2])
   wall = Plane.through([1, 0, 0], [1, 1, 0], [1, 0, 1])
   flats = building.cut_all([wall])
-  Console.print("{is_cut(building, wall)} {solids.contacts(flats).size}")
+  Console.print("{is_cut(building, wall)} {${1:-flats.size}}")
   Console.print("{Solid(building.planes).intersection(building) is :solid(_)}")
 }
 
