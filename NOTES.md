@@ -2,7 +2,9 @@
 
 ## Open questions
 - SPEC.md doesn't say which coefficients are oversized. Here a coefficient may be from -10^18 to
-  10^18. Is that wide enough for the registry's units and origin?
+  10^18. Is that wide enough for the registry's units and origin? In millimeters, `Plane.through`
+  accepts a sloping roof 200 m wide at the origin, but can refuse the same roof at easting 530 km
+  and northing 180 km. The alternatives are an origin for each site, or wider and slower integers.
 
 ## Rules that always hold
 1. The two pieces of a cut fill the original exactly: no space is lost and none is added.
@@ -20,6 +22,7 @@
   `Plane.through` reduces them before it checks their size.
 - A solid leaves out any plane that carries no face, and may reorder the rest.
 - Planes that leave no volume are refused with `:no_volume`, even if what's left is also unbounded.
+- A box that's both flat and oversized may be refused for either reason.
 - A face's corners run counterclockwise seen from above its plane. If two solids share a face, the
   first is below it.
 - `==` on corners compares their planes, in order. Only `is_at` says whether they're the same point.

@@ -34,6 +34,7 @@ demo/main.stet is a longer example. Build it with `stet build demo/main.stet -o 
 | `solid.cut_all(planes)` | The pieces that are left after cutting by every plane. |
 | `solid.relation(other)` | `:overlapping` if they share volume, `:touching` if they share only a face, a segment or a point, or else `:apart`. |
 | `solid.intersection(other)` | What they share: `:solid`, `:face`, `:segment`, `:point` or `:empty`. |
+| `region.relation()` | What `relation` says of two solids, given their intersection. |
 | `solids.contacts(list)` | Every pair in a list that touches or overlaps. |
 | `solid.planes`, `solid.corners`, `solid.faces()` | Its parts. To save a solid, save its planes' `a`, `b`, `c` and `d`. |
 | `Corner.of(p, q, r)` | The one point where three planes meet, or none. `corner.planes` has them. |
@@ -78,6 +79,12 @@ bench/main.stet has other shapes of work:
 | Cutting a tower into 250,000 rooms | 0.1 s |
 | Finding the 3.1 million pairs of those rooms that touch | 0.04 s |
 | Building a solid with 10,000 faces, and listing them. This grows with the square of that number. | 1 s |
+
+Two other kinds of work grow with the square of their size, though the answers stay exact.
+- `cut_all` tries each plane on every piece so far, so 40,000 parallel planes take 5 s.
+- `contacts` tries every pair whose boxes meet. That can be nearly every pair if the solids are thin
+  slanted slices, are smaller than about 10^-11 of their distance from the origin, or lie beyond
+  5 × 10^17 on every axis. 64,000 unit cubes take 0.02 s at the origin, and over 40 s at 10^12.
 
 ## What's proved
 These hold for every input, at any width and after any number of cuts, whenever the call returns.
@@ -127,8 +134,9 @@ side.
 - Touching is never taken for overlapping: if the answer is `:overlapping` or `:solid`, some point
   is strictly inside both solids.
 - If the answer is `:touching`, the solids have a point in common, and every corner of an
-  intersection is in both. These two leave out neighbors that have the very same plane from opposite
-  sides. For those it's only proved that the intersection's corners are in the first solid.
+  intersection is in both. These two leave out any pair that has the very same plane from opposite
+  sides, however far apart they are, such as two rooms on adjoining floors. For those it's only
+  proved that they aren't said to overlap, and that the intersection's corners are in the first.
 
 **`contacts`**
 - It gives what asking `relation` about every pair would: each pair that isn't `:apart` is listed
@@ -138,11 +146,15 @@ side.
 - **Nothing proves that a solid's lists are complete.** Its corners are proved to lie within its
   planes, but not to reach all that those enclose. A piece that lost one of its new corners, or a
   plane that it needs, could still meet the claims. So "no space is added" is proved of a piece's
-  corners, and only tested of its planes.
+  corners, and only tested of its planes. For the same reason, it's only tested that a face has all
+  of its corners, and that `relation` never says two pieces of `cut_all` overlap.
+- **`Solid(planes)` isn't proved to build all that was asked for.** Code that refused every list, or
+  that built too small a solid, would meet its claim.
 - **The claims on `relation` and `intersection` go one way.** Code that always answered `:apart` or
-  `:empty` would meet them. The boxes are proved to rule out only what a plane separates, but it's
-  only tested that the exact steps after them find every touch and every overlap.
-  `contacts` is proved to agree with `relation`, so it has the same limit.
+  `:empty` would meet them, and so would code that called every overlap `:touching`. The boxes are
+  proved to rule out only what a plane separates, but it's only tested that the exact steps after
+  them find every touch and every overlap. `contacts` has the same limit, since it's proved against
+  `relation`.
 
 ## What's checked at run time
 A call panics, and gives no answer, if one of these fails.
