@@ -1,10 +1,7 @@
 # Notes
 
 ## Open questions
-- SPEC.md doesn't say which coefficients are oversized. Here a coefficient may be from -10^18 to
-  10^18. Is that wide enough for the registry's units and origin? In millimeters, `Plane.through`
-  accepts a sloping roof 200 m wide at the origin, but can refuse the same roof at easting 530 km
-  and northing 180 km. The alternatives are an origin for each site, or wider and slower integers.
+None.
 
 ## Rules that always hold
 1. The two pieces of a cut fill the original exactly: no space is lost and none is added.
@@ -13,7 +10,13 @@
    the gap.
 4. A corner is never put on the wrong side of a plane.
 5. Any number of cuts fits the same integer widths, so nothing overflows and nothing is rounded.
-6. A plane with an oversized coefficient is refused.
+6. A plane with a coefficient beyond ±10^18 is refused.
+7. What's left of a property after taking another away, and what the two have in common, fill the
+   first exactly and share no interior.
+8. A plan is called sound only if its properties fill the building exactly, however thin the gap or
+   the overlap, and one that does so is always called sound.
+9. A property's parts share no interior, and use only the planes that were given, either way round.
+10. Only a volume's numbers may outgrow the widths of rule 5, and no solid or property stores one.
 
 ## Other rules
 - A plane whose a, b and c are all zero is refused with `:no_normal`, as are three points in a line.
@@ -27,3 +30,10 @@
   first is below it.
 - `==` on corners compares their planes, in order. Only `is_at` says whether they're the same point.
 - A solid overlaps itself, and any solid that it holds.
+- Where the solids of one property overlap, the earlier one keeps the space. So a joined property
+  begins with the first one's parts, as they were.
+- Cutting a property leaves whole each part that the plane misses or only touches.
+- One party wall may be listed as several faces, which depend on how the properties are divided.
+- Two empty properties are the same space, though they stand apart.
+- An empty property in a plan is never reported, and the others keep their indexes.
+- A volume prints as `1968/7`, or as `144` if it's whole.
