@@ -7,6 +7,7 @@ pub module
 
 import ./geometry/corners
 import ./geometry/faces
+import ./geometry/measures
 import ./geometry/neighbors
 import ./geometry/planes
 import ./geometry/polyhedra
@@ -27,6 +28,8 @@ pub type Side = corners.Side
 pub type Face = faces.Face
 pub type Solid = polyhedra.Solid
 pub type SolidError = polyhedra.SolidError
+
+pub type Volume = measures.Volume
 
 pub type Cut = polyhedra.Cut
 pub type Pieces = polyhedra.Pieces

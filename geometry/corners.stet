@@ -191,6 +191,11 @@ pub fn Corner.is_at(self, other: Corner) -> Bool {
   @with_location(location => other.planes.all(plane => location.side(plane) is :on))
 }
 
+// The corner is at the first three of these, over the last.
+internal fn Corner.determinants(self) -> [Wide; 4] {
+  @with_location(location => [location.x, location.y, location.z, location.w])
+}
+
 // The corner's x, y and z to 14 digits, for drawing it. To compare corners, use `side` or `is_at`.
 pub fn Corner.approximate_position(self) -> [F64; 3] {
   @with_location(location => location.approximate_position())

@@ -8,6 +8,7 @@ import ./bounds { Bounds, clear_plane_misses, parted_boxes_separate }
 import ./corners { Corner, Located, Side }
 import ./exact { Fraction, Placed, Row, meet, row }
 import ./faces { Face }
+import ./measures { Volume, pyramid_on }
 import ./outlines { Division, Edge, Mesh, Outline, divides_both_ways }
 import ./planes { Plane, PlaneError, Point }
 import ./proofs/cells { Probe, is_cell }
@@ -216,6 +217,8 @@ inline fn finish(take mesh: Mesh<Corner>, bounds: Bounds) -> Solid {
   Mesh { planes, corners, outline } = take mesh
   Solid { bounds, planes, corners, outline }
 }
+
+pub fn Solid.volume(self) -> Volume { measures.total(@faces().map(face => pyramid_on(face))) }
 
 // One face for each plane, in the same order.
 pub fn Solid.faces(self) -> List<Face> { List.filled_by(@planes.size, index => @face(index)) }
