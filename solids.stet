@@ -11,6 +11,7 @@ import ./geometry/measures
 import ./geometry/neighbors
 import ./geometry/planes
 import ./geometry/polyhedra
+import ./geometry/properties
 import ./geometry/regions
 import ./geometry/segments
 
@@ -37,6 +38,8 @@ pub type Pieces = polyhedra.Pieces
 pub type Region = regions.Region
 pub type Relation = regions.Relation
 pub type Segment = segments.Segment
+
+pub type Property = properties.Property
 
 pub type Contact = neighbors.Contact
 

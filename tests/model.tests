@@ -42,6 +42,16 @@ pub fn Spot.is_at(self, other: Spot) -> Bool {
   [0, 1, 2].all(i => @parts[i].mul(other.parts[3]) == other.parts[i].mul(@parts[3]))
 }
 
+// A point that's strictly inside the solid that has these corners.
+pub fn middle(spots: [Spot]) -> Spot {
+  var parts = List.filled(4, Integer.from_int(0))
+  for spot in spots {
+    for i in 0..4 { parts[i] = parts[i].add(spot.parts[i]) }
+  }
+
+  Spot { parts }
+}
+
 // The corners of the region that's on or below all of the planes, found by trying every three.
 pub fn corners(planes: [Plane]) -> List<Spot> {
   var found = List<Spot>()

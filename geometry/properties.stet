@@ -1,0 +1,47 @@
+// Spaces of any shape, which are kept as convex parts.
+
+import ./carving { carve }
+import ./measures { Volume }
+import ./polyhedra { Solid }
+
+// All of the space in its parts, which share no interior. It may be hollow, in separate pieces or
+// empty. The same space can be divided in many ways, so compare two with `is_same_space`.
+pub type Property { pub readonly parts: List<Solid> }
+
+// The space of all of the solids, which may overlap, repeat or stand apart. Those that overlap no
+// other are kept as they are, in order, so a property can be made again from its parts.
+pub fn Property.new(solids: [Solid]) -> Property { Property { parts: without_overlaps(solids) } }
+
+// Each solid gives up what it shares with earlier ones. Going by halves means that a solid that's
+// repeated many times isn't compared with every one of its copies.
+fn without_overlaps(solids: [Solid]) -> List<Solid> {
+  decreases solids.size
+
+  if solids.size <= 1 { return solids }
+  (earlier, later) = (solids[..solids.size / 2], solids[solids.size / 2..])
+  without_overlaps(earlier) + carve(without_overlaps(later), earlier).outside
+}
+
+pub fn Property.is_empty(self) -> Bool { @parts.is_empty() }
+
+pub fn Property.volume(self) -> Volume { measures.total(@parts.map(part => part.volume())) }
+
+// The space that's in either property.
+pub fn Property.union(self, other: Property) -> Property {
+  Property { parts: @parts + other.difference(self).parts }
+}
+
+// What's left after taking the other away. A part that the other doesn't overlap stays whole.
+pub fn Property.difference(self, other: Property) -> Property {
+  Property { parts: carve(@parts, other.parts).outside }
+}
+
+// The volume that's in both, so it's empty if they only touch.
+pub fn Property.intersection(self, other: Property) -> Property {
+  Property { parts: carve(@parts, other.parts).inside }
+}
+
+// Whether they're the same space, however each is divided into parts.
+pub fn Property.is_same_space(self, other: Property) -> Bool {
+  @difference(other).is_empty() and other.difference(self).is_empty()
+}

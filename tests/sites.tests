@@ -1,0 +1,75 @@
+// A slow model of properties. A site is a block that a few planes divide into cells, and its solids
+// use only those planes. So any property is a set of cells, and one point tells for a whole cell.
+
+import random { Rng }
+import solids { Plane, Point, Property, Solid }
+import ./checks { spots }
+import ./model
+import ./samples { Warp, cube, small_plane }
+
+// `sides[i]` has each of the site's planes, the way round that has cell i below it.
+pub data Site { block: Solid, walls: List<Plane>, cells: List<Solid>, sides: List<Set<Plane>> }
+
+// The last wall repeats the first. A warp may nudge the two a hair apart, and if it doesn't,
+// they're the same plane with different coefficients.
+pub fn Site.new(edit rng: Rng) -> Site {
+  var walls = List.filled_by(5, _ => small_plane(edit rng)), block = cube(2)
+  walls.push(walls[0])
+  if rng.below(2) == 0 {
+    warp = Warp(edit rng)
+    walls = walls.map(wall => warp.apply(wall, edit rng))
+    block = Solid(warp.planes(block, edit rng))
+  }
+
+  walls[5] = doubled(walls[5]) catch _ { walls[5] }
+  cells = block.cut_all(walls)
+  sides = cells.map(cell => {
+    middle = model.middle(spots(cell.corners))
+    Set.of((block.planes + walls).map(plane => {
+      if middle.side(plane) is :below { plane } else { plane.flipped() }
+    }))
+  })
+
+  Site { block, walls, cells, sides }
+}
+
+fn doubled(plane: Plane) -> Plane { Plane(2 * plane.a, 2 * plane.b, 2 * plane.c, 2 * plane.d) }
+
+// Up to `limit` solids, each around some cell. They often overlap, repeat or touch.
+pub fn Site.solids(self, limit: Int, edit rng: Rng) -> List<Solid> {
+  List.filled_by(rng.below(limit + 1), _ => {
+    sides = @sides[rng.below(@cells.size)].keys()
+    Solid(sides.filter(plane => @block.planes.has(plane) or rng.below(4) > 0))
+  })
+}
+
+// For each cell, how many of the solids hold it.
+fn Site.counts(self, solids: [Solid]) -> List<Int> {
+  @sides.map(sides => solids.count(solid => solid.planes.all(plane => sides.has(plane))))
+}
+
+// For each cell, whether any of the solids holds it.
+pub fn Site.space(self, solids: [Solid]) -> List<Bool> { @counts(solids).map(count => count > 0) }
+
+// Expects the parts to hold each chosen cell once, and no other, and to have only the site's
+// planes.
+pub fn Site.expect_space(self, property: Property, is_chosen: fn(Int) -> Bool) {
+  for part in property.parts {
+    expect @block.planes.all(plane => part.corners.all(corner => corner.side(plane) is not :above))
+    expect part.planes.all(plane => @sides[0].has(plane) or @sides[0].has(plane.flipped()))
+  }
+
+  expect @counts(property.parts) == List.filled_by(@cells.size, cell => Int(is_chosen(cell)))
+}
+
+pub fn box(low: Point, high: Point) -> Property { Property([Solid.box(low, high)]) }
+
+// The L-shaped flat of the ticket's cases.
+pub fn l_shape() -> Property {
+  Property([Solid.box([0, 0, 0], [8, 4, 3]), Solid.box([0, 0, 0], [4, 8, 3])])
+}
+
+// Solids are the same in every way that a caller can see if these are.
+pub fn layouts(solids: [Solid]) -> List<(List<Plane>, List<[Plane; 3]>)> {
+  solids.map(solid => (solid.planes, solid.corners.map(corner => corner.planes)))
+}
