@@ -39,6 +39,7 @@ pub type Region = regions.Region
 pub type Relation = regions.Relation
 pub type Segment = segments.Segment
 
+pub type Halves = properties.Halves
 pub type Property = properties.Property
 
 pub type Contact = neighbors.Contact

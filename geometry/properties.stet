@@ -1,12 +1,19 @@
 // Spaces of any shape, which are kept as convex parts.
 
 import ./carving { carve }
+import ./faces { Face }
 import ./measures { Volume }
+import ./planes { Plane }
 import ./polyhedra { Solid }
+import ./regions { Relation }
+import ./walls { nearby }
 
 // All of the space in its parts, which share no interior. It may be hollow, in separate pieces or
 // empty. The same space can be divided in many ways, so compare two with `is_same_space`.
 pub type Property { pub readonly parts: List<Solid> }
+
+// What's on each side of a plane. Either may be empty.
+pub data Halves { below: Property, above: Property }
 
 // The space of all of the solids, which may overlap, repeat or stand apart. Those that overlap no
 // other are kept as they are, in order, so a property can be made again from its parts.
@@ -41,7 +48,56 @@ pub fn Property.intersection(self, other: Property) -> Property {
   Property { parts: carve(@parts, other.parts).inside }
 }
 
+pub fn Property.cut(self, plane: Plane) -> Halves {
+  var below = List<Solid>(), above = List<Solid>()
+  for part in @parts {
+    match take part.cut(plane) {
+      :all_below => below.push(part)
+      :all_above => above.push(part)
+      :split(pieces) => {
+        below.push(pieces.below)
+        above.push(pieces.above)
+      }
+    }
+  }
+
+  Halves { below: Property { parts: below }, above: Property { parts: above } }
+}
+
 // Whether they're the same space, however each is divided into parts.
 pub fn Property.is_same_space(self, other: Property) -> Bool {
   @difference(other).is_empty() and other.difference(self).is_empty()
+}
+
+// Whether they overlap, touch or stand apart. The empty property stands apart from everything.
+pub fn Property.relation(self, other: Property) -> Relation {
+  var found = Relation.apart
+  for at, near in nearby(@parts, other.parts) {
+    for index in near {
+      match @parts[at].relation(other.parts[index]) {
+        :apart => {}
+        :touching => found = :touching
+        :overlapping => return :overlapping
+      }
+    }
+  }
+
+  found
+}
+
+// The faces that two touching properties share, with this one below each. They cover all of the
+// shared area, and none of it twice. Properties that overlap anywhere have no party walls.
+pub fn Property.party_walls(self, other: Property) -> List<Face> {
+  var faces = List<Face>()
+  for at, near in nearby(@parts, other.parts) {
+    for index in near {
+      match take @parts[at].intersection(other.parts[index]) {
+        :empty | :point(_) | :segment(_) => {}
+        :face(face) => faces.push(face)
+        :solid(_) => return []
+      }
+    }
+  }
+
+  faces
 }

@@ -103,6 +103,13 @@ pub fn Volume.under(p: Spot, q: Spot, r: Spot) -> Volume {
   reduced(determinant([p.parts, q.parts, r.parts]), scale.mul_int(6))
 }
 
+// The signed volume that a triangle sweeps out, if it's moved by the plane's normal.
+pub fn Volume.swept(plane: Plane, p: Spot, q: Spot, r: Spot) -> Volume {
+  normal = [plane.a, plane.b, plane.c].map(n => Integer.from_int(n))
+  scale = p.parts[3].mul(q.parts[3]).mul(q.parts[3]).mul(r.parts[3])
+  reduced(determinant([direction(p, q), direction(q, r), normal]), scale.mul_int(2))
+}
+
 pub fn Volume.add(self, other: Volume) -> Volume {
   sum = @numerator.mul(other.denominator).add(other.numerator.mul(@denominator))
   reduced(sum, @denominator.mul(other.denominator))

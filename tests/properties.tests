@@ -23,6 +23,22 @@ test "a tunnel takes its volume from a plot" {
   expect plot.intersection(tunnel).volume() == Volume(320)
 }
 
+test "a property that's cut at sevenths joins up again" {
+  whole = box([0, 0, 0], [12, 8, 6])
+  halves = whole.cut(Plane(7, 1, 0, 45))
+  expect "{halves.below.volume()} {halves.above.volume()}" == "1968/7 2064/7"
+
+  joined = halves.below.union(halves.above)
+  expect joined.is_same_space(whole) and joined.volume() == Volume(576)
+}
+
+test "a plane that misses or only touches a property leaves one side empty" {
+  (plane, parts) = (Plane(0, 0, 1, each(3, 4)), layouts(l_shape().parts))
+  (under, over) = (l_shape().cut(plane), l_shape().cut(plane.flipped()))
+  expect layouts(under.below.parts) == parts and under.above.is_empty()
+  expect layouts(over.above.parts) == parts and over.below.is_empty()
+}
+
 test "the largest box less itself is the empty property" {
   whole = Property([cube(max_coefficient)])
   nothing = whole.difference(whole)
@@ -63,6 +79,11 @@ test "properties of every width are made and combined as the model says" (seed: 
   site.expect_space(first.intersection(second), cell => in_first[cell] and in_second[cell])
   expect first.is_same_space(second) == (in_first == in_second)
   expect first.union(second).is_same_space(Property(others + some_solids))
+
+  wall = site.walls[rng.below(site.walls.size)]
+  halves = first.cut(wall)
+  site.expect_space(halves.below, cell => in_first[cell] and site.sides[cell].has(wall))
+  site.expect_space(halves.above, cell => in_first[cell] and not site.sides[cell].has(wall))
 }
 
 test "what's left and what's in common fill the first, and share no interior" (seed: Int) {

@@ -43,6 +43,16 @@ pub fn Site.solids(self, limit: Int, edit rng: Rng) -> List<Solid> {
   })
 }
 
+// The property that's made of the chosen cells.
+pub fn Site.property(self, is_chosen: fn(Int) -> Bool) -> Property {
+  var chosen = List<Solid>()
+  for index, cell in @cells {
+    if is_chosen(index) { chosen.push(cell) }
+  }
+
+  Property(chosen)
+}
+
 // For each cell, how many of the solids hold it.
 fn Site.counts(self, solids: [Solid]) -> List<Int> {
   @sides.map(sides => solids.count(solid => solid.planes.all(plane => sides.has(plane))))
