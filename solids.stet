@@ -40,6 +40,7 @@ pub type Relation = regions.Relation
 pub type Segment = segments.Segment
 
 pub type Halves = properties.Halves
+pub type Place = properties.Place
 pub type Property = properties.Property
 
 pub type Contact = neighbors.Contact

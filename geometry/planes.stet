@@ -91,6 +91,9 @@ pub fn Plane.through(p: Point, q: Point, r: Point) -> Plane fails PlaneError {
 // The same plane, with above and below exchanged.
 pub fn Plane.flipped(self) -> Plane { Plane { a: -@a, b: -@b, c: -@c, d: -@d } }
 
+// The parallel plane that goes through the origin.
+internal fn Plane.at_origin(self) -> Plane { Plane { ..self, d: 0 } }
+
 // The plane at infinity, 0 = 1, which every finite point is below. No caller ever receives it.
 internal fn Plane.horizon() -> Plane { Plane { a: 0, b: 0, c: 0, d: 1 } }
 

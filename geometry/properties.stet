@@ -1,9 +1,10 @@
 // Spaces of any shape, which are kept as convex parts.
 
 import ./carving { carve }
+import ./corners { Corner }
 import ./faces { Face }
 import ./measures { Volume }
-import ./planes { Plane }
+import ./planes { Plane, PlaneError, Point }
 import ./polyhedra { Solid }
 import ./regions { Relation }
 import ./walls { nearby }
@@ -14,6 +15,10 @@ pub type Property { pub readonly parts: List<Solid> }
 
 // What's on each side of a plane. Either may be empty.
 pub data Halves { below: Property, above: Property }
+
+// A point is inside a property that fills all the space close around it, so a seam between parts is
+// no boundary.
+pub type Place = inside | boundary | outside
 
 // The space of all of the solids, which may overlap, repeat or stand apart. Those that overlap no
 // other are kept as they are, in order, so a property can be made again from its parts.
@@ -100,4 +105,31 @@ pub fn Property.party_walls(self, other: Property) -> List<Face> {
   }
 
   faces
+}
+
+// Where a point is. Its coordinates have the same limit as a plane's coefficients.
+pub fn Property.locate(self, point: Point) -> Place fails PlaneError {
+  [x, y, z] = point
+  corner = Corner.of(Plane(1, 0, 0, x), Plane(0, 1, 0, y), Plane(0, 0, 1, z))
+  @locate_corner(corner else panic("planes across the three axes meet"))
+}
+
+// Close to the corner, a part is bounded only by its planes that go through it. Those are moved to
+// the origin and tried on a cube there, since no box is small enough or can reach every corner.
+pub fn Property.locate_corner(self, corner: Corner) -> Place {
+  (point, cube) = (corner.located(), cube_at_origin())
+  var cones = List<Solid>()
+  for part in @parts {
+    if part.planes.any(plane => point.side(plane) is :above) { continue }
+
+    sides = part.planes.filter(plane => point.side(plane) is :on).map(plane => plane.at_origin())
+    cones.push(Solid(cube.planes + sides) catch _ { panic("a part has volume at all its points") })
+  }
+
+  if cones.is_empty() { return :outside }
+  if carve([cube], cones).outside.is_empty() { :inside } else { :boundary }
+}
+
+fn cube_at_origin() -> Solid {
+  Solid.box([-1; 3], [1; 3]) catch _ { panic("it's a proper box") }
 }
