@@ -43,6 +43,10 @@ pub type Halves = properties.Halves
 pub type Place = properties.Place
 pub type Property = properties.Property
 
+pub type Overhang = properties.Overhang
+pub type Overlap = properties.Overlap
+pub type PlanReport = properties.PlanReport
+
 pub type Contact = neighbors.Contact
 
 // Finds every pair of solids that touch or overlap, in order of their indexes. Any pair that isn't

@@ -1,6 +1,9 @@
 // Spaces of any shape, which are kept as convex parts.
 
-import ./carving { carve }
+part plans
+
+import parallel
+import ./carving { carve, carve_each }
 import ./corners { Corner }
 import ./faces { Face }
 import ./measures { Volume }
