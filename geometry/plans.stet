@@ -42,14 +42,16 @@ fn Plan.new(properties: [Property]) -> Plan {
 }
 
 fn Plan.overlaps(self, properties: [Property]) -> List<Overlap> {
-  near = nearby(@parts, @parts)
+  near = nearby(@parts, @parts, :overlapping)
   found = parallel.filled_by(properties.size, first => {
     @rivals(first, near).map(second => {
       Overlap { first, second, space: properties[first].intersection(properties[second]) }
     })
   })
 
-  found.flat_map(overlaps => overlaps)
+  var all = List<Overlap>()
+  for overlaps in take found { all.append(overlaps) }
+  all
 }
 
 // The indexes of the later properties that overlap this one, in order.

@@ -80,7 +80,7 @@ pub fn Property.is_same_space(self, other: Property) -> Bool {
 // Whether they overlap, touch or stand apart. The empty property stands apart from everything.
 pub fn Property.relation(self, other: Property) -> Relation {
   var found = Relation.apart
-  for at, near in nearby(@parts, other.parts) {
+  for at, near in nearby(@parts, other.parts, :meeting) {
     for index in near {
       match @parts[at].relation(other.parts[index]) {
         :apart => {}
@@ -97,7 +97,7 @@ pub fn Property.relation(self, other: Property) -> Relation {
 // shared area, and none of it twice. Properties that overlap anywhere have no party walls.
 pub fn Property.party_walls(self, other: Property) -> List<Face> {
   var faces = List<Face>()
-  for at, near in nearby(@parts, other.parts) {
+  for at, near in nearby(@parts, other.parts, :meeting) {
     for index in near {
       match take @parts[at].intersection(other.parts[index]) {
         :empty | :point(_) | :segment(_) => {}
@@ -125,8 +125,12 @@ pub fn Property.locate_corner(self, corner: Corner) -> Place {
   for part in @parts {
     if part.planes.any(plane => point.side(plane) is :above) { continue }
 
-    sides = part.planes.filter(plane => point.side(plane) is :on).map(plane => plane.at_origin())
-    cones.push(Solid(cube.planes + sides) catch _ { panic("a part has volume at all its points") })
+    var sides = copy cube.planes
+    for plane in part.planes {
+      if point.side(plane) is :on { sides.push(plane.at_origin()) }
+    }
+
+    cones.push(Solid(sides) catch _ { panic("a part has volume at all its points") })
   }
 
   if cones.is_empty() { return :outside }

@@ -1,32 +1,136 @@
 // Tells solids apart by the planes that pass between them.
+//
+// Many solids are divided into ever smaller groups by walls, which are chosen from their own
+// planes. Unlike a tree of boxes, that's as quick when they're thin and slanted, or far from the
+// origin. A poor choice of wall only costs time.
 
-import ./corners { Side }
+import parallel
+import random { Rng }
 import ./planes { Plane }
 import ./polyhedra { Solid }
 
-// Whether the solids' boxes, or a face of either, show that they don't overlap. That's quicker than
-// `relation`, but misses those that only a plane along an edge of each would part.
-pub fn are_plainly_parted(solid: Solid, other: Solid) -> Bool {
-  not solid.bounds.meets(other.bounds)
-    or solid.planes.any(plane => not reaches(other, :below, plane))
-    or other.planes.any(plane => not reaches(solid, :below, plane))
+// With no more solids than this in either list, it's quicker to try every pair than to find a wall.
+const max_undivided = 32
+
+// A wall is judged on this many solids from each list.
+const sample_size = 24
+
+// The search for a wall tries no more planes than this.
+const max_tries = 256
+
+// Which pairs are wanted. Solids that touch a wall from opposite sides can't overlap, but may
+// touch.
+pub type Wanted = overlapping | meeting
+
+// Indexes into two lists of solids. Each of `own` is still to be tried with each of `theirs`.
+data Group { own: List<Size>, theirs: List<Size> }
+
+// Indexes of solids, by their side of a wall.
+data Sorted { below: List<Size> = [], across: List<Size> = [], above: List<Size> = [] }
+
+// For each solid, the indexes of some of the others, in order. No pair that's wanted is left out.
+pub fn nearby(solids: [Solid], others: [Solid], wanted: Wanted) -> List<List<Size>> {
+  // Each solid ends up in one group, and is tried with `lists[list_of[at]]`.
+  var lists = List<List<Size>>(), list_of = List.filled(solids.size, 0)
+  var groups: List<Group> = [Group { own: indexes_of(solids), theirs: indexes_of(others) }]
+  while groups.pop() is some(group) {
+    if group.divided(solids, others, wanted) is some(smaller) {
+      groups.append(smaller)
+    } else {
+      for at in group.own { list_of[at] = lists.size }
+      lists.push(group.theirs)
+    }
+  }
+
+  parallel.filled_by(solids.size, at => near(solids[at], others, lists[list_of[at]], wanted))
 }
 
-// Whether the solid has a corner on that side of the plane.
-fn reaches(solid: Solid, side: Side, plane: Plane) -> Bool {
-  if solid.bounds.is_clearly_below(plane) { return side is :below }
-  if solid.bounds.is_clearly_above(plane) { return side is :above }
-  solid.corners.any(corner => corner.side(plane) == side)
+// The chosen others, less those that a box or a face of either parts from the solid.
+pub fn near(solid: Solid, others: [Solid], chosen: [Size], wanted: Wanted) -> List<Size> {
+  chosen.filter(index => not are_plainly_parted(solid, others[index], wanted))
 }
 
-// For each solid, the indexes of the others that it might meet, in order.
-pub fn nearby(solids: [Solid], others: [Solid]) -> List<List<Size>> {
-  solids.map(solid => {
-    var found = List<Size>()
-    for index, other in others {
-      if solid.bounds.meets(other.bounds) { found.push(index) }
+fn indexes_of(solids: [Solid]) -> List<Size> { List.filled_by(solids.size, index => Size(index)) }
+
+// Leaves out the pairs that are on opposite sides of a wall, if there's one that's worth the work.
+fn Group.divided(self, solids: [Solid], others: [Solid], wanted: Wanted) -> List<Group>? {
+  wall = try @find_wall(solids, others, wanted)
+  own = sorted(solids, @own, wall, wanted)
+  below = Group { own: own.below, theirs: not_beyond(others, @theirs, wall, wanted) }
+  above = Group { own: own.above, theirs: not_beyond(others, @theirs, wall.flipped(), wanted) }
+  [below, above, Group { own: own.across, theirs: @theirs }]
+}
+
+// A plane that has many of the chosen solids on each side, and goes through few.
+pub fn wall_among(solids: [Solid], chosen: [Size]) -> Plane? {
+  Group { own: chosen, theirs: chosen }.find_wall(solids, solids, :overlapping)
+}
+
+// A wall has to part more than 1/16 of a sample's pairs, and one that parts 7/16 is good enough.
+// The seed is fixed, so every run makes the same choice.
+fn Group.find_wall(self, solids: [Solid], others: [Solid], wanted: Wanted) -> Plane? {
+  size = min(@own.size, @theirs.size)
+  if size <= max_undivided { return none }
+
+  var rng = random.new(size)
+  own_sample = List.filled_by(sample_size, _ => pick(@own, edit rng))
+  their_sample = List.filled_by(sample_size, _ => pick(@theirs, edit rng))
+
+  var best: Plane? = none, most = sample_size * sample_size / 16
+  for turn in 0..min(size, max_tries) {
+    source = if turn % 2 == 0 {
+      solids[pick(@own, edit rng)]
+    } else {
+      others[pick(@theirs, edit rng)]
     }
 
-    found
+    wall = pick(source.planes, edit rng)
+    own = sorted(solids, own_sample, wall, wanted)
+    theirs = sorted(others, their_sample, wall, wanted)
+    parted = own.below.size * theirs.above.size + own.above.size * theirs.below.size
+    if parted > most { (best, most) = (wall, parted) }
+    if most >= sample_size * sample_size * 7 / 16 { break }
+  }
+
+  best
+}
+
+fn pick<T: Plain>(items: [T], edit rng: Rng) -> T { items[rng.below(items.size)] }
+
+fn sorted(solids: [Solid], chosen: [Size], wall: Plane, wanted: Wanted) -> Sorted {
+  var sides = Sorted {}
+  for index in chosen {
+    if is_beyond(solids[index], wall, wanted) {
+      sides.above.push(index)
+    } else if is_beyond(solids[index], wall.flipped(), wanted) {
+      sides.below.push(index)
+    } else {
+      sides.across.push(index)
+    }
+  }
+
+  sides
+}
+
+fn not_beyond(solids: [Solid], chosen: [Size], wall: Plane, wanted: Wanted) -> List<Size> {
+  chosen.filter(index => not is_beyond(solids[index], wall, wanted))
+}
+
+// This is quicker than `relation`, but misses the solids that only a plane along an edge of each
+// would part.
+inline fn are_plainly_parted(solid: Solid, other: Solid, wanted: Wanted) -> Bool {
+  not solid.bounds.meets(other.bounds)
+    or solid.planes.any(plane => is_beyond(other, plane, wanted))
+    or other.planes.any(plane => is_beyond(solid, plane, wanted))
+}
+
+// Whether the solid is above the wall. It may touch it, if only overlaps are wanted.
+fn is_beyond(solid: Solid, wall: Plane, wanted: Wanted) -> Bool {
+  if solid.bounds.is_clearly_above(wall) { return true }
+  if solid.bounds.is_clearly_below(wall) { return false }
+  solid.corners.all(corner => match corner.side(wall) {
+    :below => false
+    :on => wanted is :overlapping
+    :above => true
   })
 }

@@ -1,5 +1,5 @@
 import random
-import solids { Face, Plane, Property, Relation, Solid, max_coefficient }
+import solids { Corner, Face, Plane, Property, Relation, Solid, max_coefficient }
 import ./checks { spots }
 import ./model
 import ./sites { Site, box, l_shape }
@@ -101,4 +101,19 @@ test "properties of every width meet and share walls as their cells do" (seed: I
     expect area_facing(plane, walls) == area_facing(plane, expected)
     expect area_facing(plane.flipped(), walls) == area_facing(plane.flipped(), expected)
   }
+}
+
+test "properties of many parts have every wall that their parts share" {
+  var rng = random.new(each(0..4))
+  site = Site.crowded(edit rng)
+  (first, second) = (site.property(cell => cell % 2 == 0), site.property(cell => cell % 2 == 1))
+  var expected = List<List<Corner>>()
+  for part in first.parts {
+    for other in second.parts {
+      if part.intersection(other) is :face(face) { expected.push(face.corners) }
+    }
+  }
+
+  expect first.relation(second) is :touching
+  expect first.party_walls(second).map(face => face.corners) == expected
 }

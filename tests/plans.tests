@@ -116,3 +116,18 @@ test "a plan that shares out every cell is sound, until any one cell is wrong" (
   plan[owner] = if is_held { plan[owner].difference(piece) } else { plan[owner].union(piece) }
   expect not is_sound_by_model(site, whole, plan)
 }
+
+test "a crowded plan in any order gets the report that the model does" {
+  var rng = random.new(each(0..8))
+  site = Site.crowded(edit rng)
+  var cells = copy site.cells
+  rng.shuffle(edit cells)
+  var plan = cells.chunks(6).map(parts => Property(parts))
+  expect is_sound_by_model(site, Property([site.block]), plan)
+  expect is_sound_by_model(site, site.property(_ => true), plan)
+
+  plan.truncate(plan.size - 2)
+  plan.insert(3, Property(site.solids(4, edit rng)))
+  expect not is_sound_by_model(site, Property([site.block]), plan)
+  expect not is_sound_by_model(site, site.property(cell => cell % 7 > 0), plan)
+}

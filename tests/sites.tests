@@ -10,11 +10,12 @@ import ./samples { Warp, cube, small_plane }
 // `sides[i]` has each of the site's planes, the way round that has cell i below it.
 pub data Site { block: Solid, walls: List<Plane>, cells: List<Solid>, sides: List<Set<Plane>> }
 
-// The last wall repeats the first. A warp may nudge the two a hair apart, and if it doesn't,
+// The sixth wall repeats the first. A warp may nudge the two a hair apart, and if it doesn't,
 // they're the same plane with different coefficients.
-pub fn Site.new(edit rng: Rng) -> Site {
+pub fn Site.new(edit rng: Rng, more_walls: [Plane] = []) -> Site {
   var walls = List.filled_by(5, _ => small_plane(edit rng)), block = cube(2)
   walls.push(walls[0])
+  walls.extend(more_walls)
   if rng.below(2) == 0 {
     warp = Warp(edit rng)
     walls = walls.map(wall => warp.apply(wall, edit rng))
@@ -31,6 +32,12 @@ pub fn Site.new(edit rng: Rng) -> Site {
   })
 
   Site { block, walls, cells, sides }
+}
+
+// A site with so many cells that the package has to search among them.
+pub fn Site.crowded(edit rng: Rng) -> Site {
+  grid = [-1, 0, 1].flat_map(d => [Plane(1, 0, 0, d), Plane(0, 1, 0, d), Plane(0, 0, 1, d)])
+  Site(edit rng, grid)
 }
 
 fn doubled(plane: Plane) -> Plane { Plane(2 * plane.a, 2 * plane.b, 2 * plane.c, 2 * plane.d) }
