@@ -4,10 +4,17 @@
 // planes. Unlike a tree of boxes, that's as quick when they're thin and slanted, or far from the
 // origin. A poor choice of wall only costs time.
 
+part proofs/parting
+
 import parallel
 import random { Rng }
+import ./bounds { clear_plane_misses }
+import ./exact { Fraction, Row, row }
 import ./planes { Plane }
 import ./polyhedra { Solid }
+import ./proofs/halves
+import ./proofs/lines { are_below, are_on_or_below, is_among }
+import ./shapes { Shape }
 
 // With no more solids than this in either list, it's quicker to try every pair than to find a wall.
 const max_undivided = 32
@@ -30,15 +37,26 @@ data Sorted { below: List<Size> = [], across: List<Size> = [], above: List<Size>
 
 // For each solid, the indexes of some of the others, in order. No pair that's wanted is left out.
 pub fn nearby(solids: [Solid], others: [Solid], wanted: Wanted) -> List<List<Size>> {
-  // Each solid ends up in one group, and is tried with `lists[list_of[at]]`.
-  var lists = List<List<Size>>(), list_of = List.filled(solids.size, 0)
+  claim result.size == solids.size
+  claim every at in 0..solids.size { has_all_near(result[at], solids[at], others, wanted) }
+
+  // A solid is tried with `lists[list_of[at]]`. That's all of the others, until its group is
+  // settled.
+  var lists: List<List<Size>> = [indexes_of(others)], list_of = List.filled(solids.size, 0)
   var groups: List<Group> = [Group { own: indexes_of(solids), theirs: indexes_of(others) }]
   while groups.pop() is some(group) {
+    invariant are_listed(lists, list_of, solids, others, wanted)
+    invariant every waiting in groups { waiting.is_complete(solids, others, wanted) }
+
     if group.divided(solids, others, wanted) is some(smaller) {
       groups.append(smaller)
     } else {
-      for at in group.own { list_of[at] = lists.size }
       lists.push(group.theirs)
+      for at in group.own {
+        invariant are_listed(lists, list_of, solids, others, wanted)
+
+        list_of[at] = lists.size - 1
+      }
     }
   }
 
@@ -47,17 +65,38 @@ pub fn nearby(solids: [Solid], others: [Solid], wanted: Wanted) -> List<List<Siz
 
 // The chosen others, less those that a box or a face of either parts from the solid.
 pub fn near(solid: Solid, others: [Solid], chosen: [Size], wanted: Wanted) -> List<Size> {
+  claim if has_all_near(chosen, solid, others, wanted) {
+    has_all_near(result, solid, others, wanted)
+  }
+
   chosen.filter(index => not are_plainly_parted(solid, others[index], wanted))
 }
 
-fn indexes_of(solids: [Solid]) -> List<Size> { List.filled_by(solids.size, index => Size(index)) }
+fn indexes_of(solids: [Solid]) -> List<Size> {
+  claim every index: Size { result.has(index) == (index < solids.size) }
+
+  List.filled_by(solids.size, index => Size(index))
+}
 
 // Leaves out the pairs that are on opposite sides of a wall, if there's one that's worth the work.
 fn Group.divided(self, solids: [Solid], others: [Solid], wanted: Wanted) -> List<Group>? {
+  proved require @is_complete(solids, others, wanted)
+  claim if result is some(groups) {
+    every group in groups { group.is_complete(solids, others, wanted) }
+  }
+
   wall = try @find_wall(solids, others, wanted)
   own = sorted(solids, @own, wall, wanted)
   below = Group { own: own.below, theirs: not_beyond(others, @theirs, wall, wanted) }
   above = Group { own: own.above, theirs: not_beyond(others, @theirs, wall.flipped(), wanted) }
+  prove every at in below.own { has_all_near(below.theirs, solids[at], others, wanted) } by {
+    far_side_is_parted(solids[at], others, @theirs, below.theirs, wall, wanted)
+  }
+
+  prove every at in above.own { has_all_near(above.theirs, solids[at], others, wanted) } by {
+    far_side_is_parted(solids[at], others, @theirs, above.theirs, wall.flipped(), wanted)
+  }
+
   [below, above, Group { own: own.across, theirs: @theirs }]
 }
 
@@ -69,6 +108,8 @@ pub fn wall_among(solids: [Solid], chosen: [Size]) -> Plane? {
 // A wall has to part more than 1/16 of a sample's pairs, and one that parts 7/16 is good enough.
 // The seed is fixed, so every run makes the same choice.
 fn Group.find_wall(self, solids: [Solid], others: [Solid], wanted: Wanted) -> Plane? {
+  claim if result is some(wall) { is_proper(wall) }
+
   size = min(@own.size, @theirs.size)
   if size <= max_undivided { return none }
 
@@ -78,6 +119,8 @@ fn Group.find_wall(self, solids: [Solid], others: [Solid], wanted: Wanted) -> Pl
 
   var best: Plane? = none, most = sample_size * sample_size / 16
   for turn in 0..min(size, max_tries) {
+    invariant if best is some(wall) { is_proper(wall) }
+
     source = if turn % 2 == 0 {
       solids[pick(@own, edit rng)]
     } else {
@@ -85,6 +128,7 @@ fn Group.find_wall(self, solids: [Solid], others: [Solid], wanted: Wanted) -> Pl
     }
 
     wall = pick(source.planes, edit rng)
+    proof planes_are_walls(source)
     own = sorted(solids, own_sample, wall, wanted)
     theirs = sorted(others, their_sample, wall, wanted)
     parted = own.below.size * theirs.above.size + own.above.size * theirs.below.size
@@ -98,6 +142,17 @@ fn Group.find_wall(self, solids: [Solid], others: [Solid], wanted: Wanted) -> Pl
 fn pick<T: Plain>(items: [T], edit rng: Rng) -> T { items[rng.below(items.size)] }
 
 fn sorted(solids: [Solid], chosen: [Size], wall: Plane, wanted: Wanted) -> Sorted {
+  claim every index in result.across { chosen.has(index) }
+  claim every index in result.above {
+    chosen.has(index) and index < solids.size and lies_beyond(solids[index].shape(), wall, wanted)
+  }
+
+  claim every index in result.below {
+    chosen.has(index)
+      and index < solids.size
+      and lies_beyond(solids[index].shape(), wall.flipped(), wanted)
+  }
+
   var sides = Sorted {}
   for index in chosen {
     if is_beyond(solids[index], wall, wanted) {
@@ -113,12 +168,22 @@ fn sorted(solids: [Solid], chosen: [Size], wall: Plane, wanted: Wanted) -> Sorte
 }
 
 fn not_beyond(solids: [Solid], chosen: [Size], wall: Plane, wanted: Wanted) -> List<Size> {
+  claim has_this_side(result, chosen, solids, wall, wanted)
+
   chosen.filter(index => not is_beyond(solids[index], wall, wanted))
 }
 
 // This is quicker than `relation`, but misses the solids that only a plane along an edge of each
 // would part.
 inline fn are_plainly_parted(solid: Solid, other: Solid, wanted: Wanted) -> Bool {
+  claim if result { are_parted(solid.shape(), other.shape(), wanted) }
+
+  proof {
+    if not solid.bounds.meets(other.bounds) { boxes_part(solid, other, wanted) }
+    face_parts(solid, other, wanted)
+    face_parts(other, solid, wanted)
+  }
+
   not solid.bounds.meets(other.bounds)
     or solid.planes.any(plane => is_beyond(other, plane, wanted))
     or other.planes.any(plane => is_beyond(solid, plane, wanted))
@@ -126,6 +191,9 @@ inline fn are_plainly_parted(solid: Solid, other: Solid, wanted: Wanted) -> Bool
 
 // Whether the solid is above the wall. It may touch it, if only overlaps are wanted.
 fn is_beyond(solid: Solid, wall: Plane, wanted: Wanted) -> Bool {
+  claim if result { lies_beyond(solid.shape(), wall, wanted) }
+
+  proof clear_plane_misses(solid.bounds, solid.shape().points, wall)
   if solid.bounds.is_clearly_above(wall) { return true }
   if solid.bounds.is_clearly_below(wall) { return false }
   solid.corners.all(corner => match corner.side(wall) {
