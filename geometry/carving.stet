@@ -1,11 +1,35 @@
 // Divides solids into what's inside some other solids, the cutters, and what's outside them all.
 // It only ever cuts, and by the cutters' own planes, so both shares come from the same pieces.
 
+part proofs/shares
+
 import parallel
+import ./exact { Fraction }
+import ./planes { Plane }
 import ./polyhedra { Solid }
-import ./walls { nearby, wall_among }
+import ./proofs/cells { Probe, is_cell }
+import ./proofs/lines { is_among }
+import ./shapes { Shape, are_in }
+import ./spaces { are_clear_of, depth, holds, lies_in_one }
+import ./walls { are_parted, has_all_near, keeps_near, nearby, wall_among }
 
 pub data Shares { inside: List<Solid> = [], outside: List<Solid> = [] }
+
+// Whether the shares fill the solids without overlapping, and each piece is in the right list.
+pub spec fn Shares.divide(self, solids: [Solid], cutters: [Solid]) -> Bool {
+  opaque
+
+  (every point: Fraction { @fill_at(point, solids) })
+    and (every piece in @inside { lies_in_one(piece, solids) and lies_in_one(piece, cutters) })
+    and (every piece in @outside { lies_in_one(piece, solids) })
+    and are_clear_of(@outside, cutters)
+}
+
+// Whether the point isn't lost, and isn't inside more of the pieces than of the solids.
+pub spec fn Shares.fill_at(self, point: Fraction, solids: [Solid]) -> Bool {
+  (if holds(solids, point) { holds(@inside, point) or holds(@outside, point) })
+    and depth(@inside, point) + depth(@outside, point) <= depth(solids, point)
+}
 
 // A piece that's still to be divided, and the indexes of the cutters that may overlap it.
 data Job { piece: Solid, near: List<Size> }
@@ -15,74 +39,162 @@ data Step { shares: Shares = Shares {}, jobs: List<Job> = [] }
 
 // The shares of all of the solids, in order. The cutters may overlap each other.
 pub fn carve(solids: [Solid], cutters: [Solid]) -> Shares {
+  claim result.divide(solids, cutters)
+
   var all = Shares {}
-  for shares in take carve_each(solids, cutters) { all.append(shares) }
+  for at, shares in take carve_each(solids, cutters) {
+    invariant all.divide(solids[..at], cutters)
+
+    spec (before, more) = (all, shares)
+    all.append(shares)
+    proof shares_add_up(all, before, more, solids, at, cutters)
+  }
+
   all
 }
 
 pub fn carve_each(solids: [Solid], cutters: [Solid]) -> List<Shares> {
+  claim result.size == solids.size
+  claim every at in 0..solids.size { result[at].divide([solids[at]], cutters) }
+
   near = nearby(solids, cutters, :overlapping)
   parallel.filled_by(solids.size, at => carve_one(solids[at], cutters, near[at]))
 }
 
 fn carve_one(solid: Solid, cutters: [Solid], near: [Size]) -> Shares {
+  // As a `proved require`, this would keep other claims from calling `carve`.
+  claim if has_all_near(near, solid, cutters, :overlapping) { result.divide([solid], cutters) }
+
   // A cutter's planes can go through a solid that the cutter itself doesn't overlap.
   if not near.any(index => solid.relation(cutters[index]) is :overlapping) {
     return Shares { outside: [solid] }
   }
 
-  var shares = Shares {}, jobs: List<Job> = [Job { piece: solid, near }]
-  while not jobs.is_empty() {
-    steps = parallel.filled_by(jobs.size, at => jobs[at].step(cutters))
-    jobs.clear()
-    for step in take steps {
-      shares.append(step.shares)
-      jobs.append(step.jobs)
-    }
+  job = Job { piece: solid, near }
+  spec whole = job
+  shares = job.finish(cutters)
+  proof if has_all_near(near, solid, cutters, :overlapping) {
+    shares_divide_solid(shares, whole, cutters)
   }
 
   shares
 }
 
-// A wall shares out many cutters, so that each piece is only tried with those that are near it.
-fn Job.step(self, cutters: [Solid]) -> Step {
-  if wall_among(cutters, @near) is some(wall) and @piece.cut(wall) is :split(pieces) {
-    var step = Step {}
-    step.add(pieces.below, cutters, @near)
-    step.add(pieces.above, cutters, @near)
-    return step
+// Takes a step in all of the jobs at once, until none is left.
+fn Job.finish(take self, cutters: [Solid]) -> Shares {
+  spec whole = old self
+
+  claim result.are_of(whole, cutters)
+  claim every probe: Probe { result.score(probe) >= probe.score(whole.piece.shape()) }
+
+  proof cells.whole_is_cell(whole.piece.shape())
+  var all = Step { jobs: [self] }
+  while not all.jobs.is_empty() {
+    invariant all.divides(whole, cutters)
+
+    jobs = replace(edit all.jobs, [])
+    steps = parallel.filled_by(jobs.size, at => jobs[at].step(cutters))
+    for at, step in take steps {
+      invariant all.is_of(whole, cutters)
+      invariant every probe: Probe {
+        all.score(probe) + jobs_score(jobs[at..], probe) >= probe.score(whole.piece.shape())
+      }
+
+      proof step_is_of_whole(step, jobs[at], whole, cutters)
+      prove every probe: Probe {
+        jobs_score(jobs[at..], probe) <= step.score(probe) + jobs_score(jobs[at + 1..], probe)
+      }
+
+      all.append(step)
+    }
   }
 
-  // If the cutters are in a row, the middle one halves them.
-  var rest = copy @near
-  index = rest.remove(rest.size / 2)
-  peel(@piece, cutters[index], cutters, rest)
+  all.shares
+}
+
+// A wall shares out many cutters, so that each piece is only tried with those that are near it.
+fn Job.step(self, cutters: [Solid]) -> Step {
+  claim result.divides(self, cutters)
+
+  wall = wall_among(cutters, @near) else return @peel(cutters)
+  :split(pieces) = take @piece.cut(wall) else return @peel(cutters)
+  proof {
+    cells.whole_is_cell(@piece.shape())
+    halves_are_within(pieces.below, pieces.above, @piece, @piece, wall)
+  }
+
+  prove @has_piece(pieces.below, @near, cutters) and @has_piece(pieces.above, @near, cutters)
+  var step = Step {}
+  step.add(pieces.below, cutters, @near)
+  step.add(pieces.above, cutters, @near)
+  step
 }
 
 // Cuts off whatever is beyond each plane of one cutter, and leaves that to the rest.
-fn peel(piece: Solid, cutter: Solid, cutters: [Solid], rest: [Size]) -> Step {
-  var step = Step {}, core = copy piece
-  for plane in cutter.planes {
+fn Job.peel(self, cutters: [Solid]) -> Step {
+  claim result.divides(self, cutters)
+
+  var step = Step {}, core = copy @piece, rest = copy @near
+
+  // If the cutters are in a row, the middle one halves them.
+  index = rest.remove(rest.size / 2)
+  prove every other in @near { other == index or rest.has(other) }
+  proof cells.whole_is_cell(@piece.shape())
+  planes = cutters[index].planes
+  for at, plane in planes {
+    invariant step.is_of(self, cutters), is_within(core, @piece)
+    invariant are_in(core.shape().points, planes[..at])
+    invariant every probe: Probe {
+      step.score(probe) + probe.score(core.shape()) >= probe.score(@piece.shape())
+    }
+
     match take core.cut(plane) {
       :all_below => {}
       :all_above => {
+        proof peeled_piece_is_parted(core, plane, index, rest, @near, cutters)
         step.add(core, cutters, rest)
         return step
       }
       :split(pieces) => {
+        proof {
+          halves_are_within(pieces.below, pieces.above, core, @piece, plane)
+          peeled_piece_is_parted(pieces.above, plane, index, rest, @near, cutters)
+          piece_is_in_planes(pieces.below, core, planes[..at])
+        }
+
         step.add(pieces.above, cutters, rest)
         core = pieces.below
       }
     }
   }
 
+  prove lies_in_one(core, cutters)
   step.shares.inside.push(core)
   step
 }
 
 fn Step.add(edit self, take piece: Solid, cutters: [Solid], chosen: [Size]) {
+  claim every whole: Job {
+    if (old self).is_of(whole, cutters) and whole.has_piece(old piece, chosen, cutters) {
+      @is_of(whole, cutters)
+    }
+  }
+
+  claim every probe: Probe {
+    @score(probe) == (old self).score(probe) + probe.score((old piece).shape())
+  }
+
   near = walls.near(piece, cutters, chosen, :overlapping)
   if near.is_empty() { @shares.outside.push(piece) } else { @jobs.push(Job { piece, near }) }
+}
+
+fn Step.append(edit self, take more: Step) {
+  claim every probe: Probe {
+    @score(probe) == (old self).score(probe) + (old more).score(probe)
+  }
+
+  @shares.append(more.shares)
+  @jobs.append(more.jobs)
 }
 
 fn Shares.append(edit self, take more: Shares) {

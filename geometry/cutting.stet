@@ -127,8 +127,9 @@ spec fn has_corner_on(corners: [Corner], side: Side, plane: Plane) -> Bool {
 
 // Whether this is the part of the whole that's on or below `cap`, as far as that's proved.
 spec fn Solid.is_piece(self, whole: Solid, cap: Plane) -> Bool {
-  // It's bounded by the cap, and otherwise only by the whole's planes.
-  @planes.last() == cap
+  @shape().is_piece(whole.shape(), cap)
+    // It's bounded by the cap, and otherwise only by the whole's planes.
+    and @planes.last() == cap
     and (every plane in @planes { plane == cap or whole.planes.has(plane) })
     // It keeps all of the whole's corners that are on its side.
     and (every corner in whole.corners {

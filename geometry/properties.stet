@@ -5,11 +5,13 @@ part plans
 import parallel
 import ./carving { carve, carve_each }
 import ./corners { Corner }
+import ./exact { Fraction }
 import ./faces { Face }
 import ./measures { Volume }
 import ./planes { Plane, PlaneError, Point }
 import ./polyhedra { Solid }
 import ./regions { Relation }
+import ./spaces { are_clear_of, depth, holds, lies_in_one }
 import ./walls { nearby }
 
 // All of the space in its parts, which share no interior. It may be hollow, in separate pieces or
@@ -56,9 +58,46 @@ pub fn Property.intersection(self, other: Property) -> Property {
   Property { parts: carve(@parts, other.parts).inside }
 }
 
+// What's left and what's in common fill the first property exactly, and share no interior.
+pub proof fn what_is_left_and_common_fill_the_first(first: Property, second: Property) {
+  spec left = first.difference(second).parts
+  spec common = first.intersection(second).parts
+
+  require first.difference(second) returns _, first.intersection(second) returns _
+
+  // No space is lost, and none is added.
+  claim every point: Fraction {
+    if holds(first.parts, point) { holds(left, point) or holds(common, point) }
+  }
+
+  claim every part in left + common { lies_in_one(part, first.parts) }
+
+  // No point is inside more of their parts than of the first's.
+  claim every point: Fraction {
+    depth(left, point) + depth(common, point) <= depth(first.parts, point)
+  }
+
+  // Each has the parts that it should.
+  claim every part in common { lies_in_one(part, second.parts) }
+  claim are_clear_of(left, second.parts)
+}
+
 pub fn Property.cut(self, plane: Plane) -> Halves {
+  claim every point: Fraction {
+    if holds(@parts, point) {
+      holds(result.below.parts, point) or holds(result.above.parts, point)
+    }
+  }
+
+  claim every part in result.below.parts { not part.shape().has_corner(:above, plane) }
+  claim every part in result.above.parts { not part.shape().has_corner(:below, plane) }
+
   var below = List<Solid>(), above = List<Solid>()
-  for part in @parts {
+  for at, part in @parts {
+    invariant every point: Fraction {
+      if holds(@parts[..at], point) { holds(below, point) or holds(above, point) }
+    }
+
     match take part.cut(plane) {
       :all_below => below.push(part)
       :all_above => above.push(part)

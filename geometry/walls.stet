@@ -65,6 +65,7 @@ pub fn nearby(solids: [Solid], others: [Solid], wanted: Wanted) -> List<List<Siz
 
 // The chosen others, less those that a box or a face of either parts from the solid.
 pub fn near(solid: Solid, others: [Solid], chosen: [Size], wanted: Wanted) -> List<Size> {
+  claim keeps_near(result, chosen, solid, others, wanted)
   claim if has_all_near(chosen, solid, others, wanted) {
     has_all_near(result, solid, others, wanted)
   }

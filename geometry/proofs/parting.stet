@@ -26,6 +26,23 @@ pub spec fn has_all_near(indexes: [Size], solid: Solid, others: [Solid], wanted:
   }
 }
 
+// The same, for just the chosen others.
+pub spec fn keeps_near(
+  kept: [Size],
+  chosen: [Size],
+  solid: Solid,
+  others: [Solid],
+  wanted: Wanted,
+) -> Bool {
+  opaque
+
+  every index in chosen {
+    kept.has(index)
+      or index >= others.size
+      or are_parted(solid.shape(), others[index].shape(), wanted)
+  }
+}
+
 spec fn Group.is_complete(self, solids: [Solid], others: [Solid], wanted: Wanted) -> Bool {
   every at in @own {
     at < solids.size and has_all_near(@theirs, solids[at], others, wanted)
@@ -44,7 +61,7 @@ spec fn are_listed(
   }
 }
 
-spec fn lies_beyond(shape: Shape, wall: Plane, wanted: Wanted) -> Bool {
+pub spec fn lies_beyond(shape: Shape, wall: Plane, wanted: Wanted) -> Bool {
   opaque
 
   every point in shape.points {
@@ -102,7 +119,7 @@ proof fn boxes_part(solid: Solid, other: Solid, wanted: Wanted) {
   }
 }
 
-proof fn face_parts(solid: Solid, other: Solid, wanted: Wanted) {
+pub proof fn face_parts(solid: Solid, other: Solid, wanted: Wanted) {
   claim every plane in solid.planes {
     if lies_beyond(other.shape(), plane, wanted) {
       are_parted(solid.shape(), other.shape(), wanted)
