@@ -22,17 +22,44 @@ data Plan { parts: List<Solid> = [], owners: List<Size> = [], starts: List<Size>
 
 // Reports whatever keeps the properties from filling this building exactly.
 pub fn Property.check_plan(self, properties: [Property]) -> PlanReport {
+  spec held = carve(@parts, Plan(properties).parts).inside
+  spec housed = carve_each(Plan(properties).parts, @parts)
+
+  // Every point of the building is in the gap, or in a piece that some property holds.
+  claim every point: Fraction {
+    if holds(@parts, point) { holds(result.gap.parts, point) or holds(held, point) }
+  }
+
+  claim every piece in held {
+    any property in properties { lies_in_one(piece, property.parts) }
+  }
+
+  // The gap is in the building, and no property has any of it.
+  claim every part in result.gap.parts { lies_in_one(part, @parts) }
+  claim every property in properties { are_clear_of(result.gap.parts, property.parts) }
+
+  claim are_overlaps(result.overlaps, properties, 0, properties.size)
+
+  // Every point of a property is in its overhang, or in a piece that the building holds.
+  claim are_overhangs(result.overhangs, properties, self, housed)
+
   plan = Plan(properties)
+  shares = carve(@parts, plan.parts)
+  proof shares_are_of_properties(shares, self, plan, properties)
   PlanReport {
-    gap: Property { parts: carve(@parts, plan.parts).outside },
+    gap: Property { parts: shares.outside },
     overlaps: plan.overlaps(properties),
-    overhangs: plan.overhangs(self),
+    overhangs: plan.overhangs(proof_only(properties), self),
   }
 }
 
 fn Plan.new(properties: [Property]) -> Plan {
+  claim result.is_of(properties)
+
   var plan = Plan {}
   for index, property in properties {
+    invariant plan.is_of(properties[..index])
+
     plan.parts.extend(property.parts)
     plan.owners.grow_by(property.parts.size, index)
     plan.starts.push(plan.parts.size)
@@ -42,23 +69,56 @@ fn Plan.new(properties: [Property]) -> Plan {
 }
 
 fn Plan.overlaps(self, properties: [Property]) -> List<Overlap> {
-  near = nearby(@parts, @parts, :overlapping)
-  found = parallel.filled_by(properties.size, first => {
-    @rivals(first, near).map(second => {
-      Overlap { first, second, space: properties[first].intersection(properties[second]) }
-    })
-  })
+  proved require @is_of(properties)
+  claim are_overlaps(result, properties, 0, properties.size)
 
+  near = nearby(@parts, @parts, :overlapping)
+  found = parallel.filled_by(properties.size, first => @overlaps_of(first, properties, near))
   var all = List<Overlap>()
-  for overlaps in take found { all.append(overlaps) }
+  for first, overlaps in take found {
+    invariant are_overlaps(all, properties, 0, first)
+
+    all.append(overlaps)
+  }
+
   all
+}
+
+fn Plan.overlaps_of(
+  self,
+  first: Size,
+  properties: [Property],
+  near: [List<Size>],
+) -> List<Overlap> {
+  claim if @is_of(properties) and @has_near(near) and first < properties.size {
+    are_overlaps(result, properties, first, first + 1)
+  }
+
+  rivals = @rivals(first, near)
+  proof if @is_of(properties) and @has_near(near) and first < properties.size {
+    rivals_are_properties(self, rivals, first, properties)
+  }
+
+  rivals.map(second => Overlap {
+    first,
+    second,
+    space: properties[first].intersection(properties[second]),
+  })
 }
 
 // The indexes of the later properties that overlap this one, in order.
 fn Plan.rivals(self, owner: Size, near: [List<Size>]) -> List<Size> {
+  claim if @has_near(near) { @are_rivals(result, owner, @starts[owner + 1]) }
+  claim every at in 1..result.size { result[at - 1] < result[at] }
+
   var rivals = List<Size>()
   for at in @starts[owner]..@starts[owner + 1] {
-    for index in near[at] {
+    invariant if @has_near(near) { @are_rivals(rivals, owner, at) }
+
+    for k, index in near[at] {
+      invariant if @has_near(near) { @are_rivals(rivals, owner, at) }
+      invariant every tried in near[at][..k] { @is_settled(rivals, owner, at, tried) }
+
       if @owners[index] > owner and @parts[at].relation(@parts[index]) is :overlapping {
         rivals.push(@owners[index])
       }
@@ -70,13 +130,106 @@ fn Plan.rivals(self, owner: Size, near: [List<Size>]) -> List<Size> {
   rivals
 }
 
-fn Plan.overhangs(self, building: Property) -> List<Overhang> {
+fn Plan.overhangs(
+  self,
+  properties: ProofOnly<List<Property>>,
+  building: Property,
+) -> List<Overhang> {
+  proved require @is_of(properties)
+  claim are_overhangs(result, properties, building, carve_each(@parts, building.parts))
+
   shares = carve_each(@parts, building.parts)
   var found = List<Overhang>()
   for index in 0..@starts.size - 1 {
+    invariant are_overhangs(found, properties[..index], building, shares)
+
     parts = shares[@starts[index]..@starts[index + 1]].flat_map(share => share.outside)
+    proof overhang_is_found(parts, properties[index], building, shares, @starts[index])
     if not parts.is_empty() { found.push(Overhang { index, space: Property { parts } }) }
   }
 
   found
+}
+
+// Whether these are the overlaps whose first index is from `start` to `end`.
+spec fn are_overlaps(found: [Overlap], properties: [Property], start: Int, end: Int) -> Bool {
+  // Each is real, and its space is in both properties.
+  (every overlap in found {
+    start <= overlap.first < end
+      and overlap.first < overlap.second < properties.size
+      and truly_overlap(properties[overlap.first], properties[overlap.second])
+      and every part in overlap.space.parts {
+        lies_in_one(part, properties[overlap.first].parts)
+          and lies_in_one(part, properties[overlap.second].parts)
+      }
+  })
+    // None is left out.
+    and (every second in 0..properties.size {
+      every first in max(start, 0)..min(end, second) {
+        are_clear_of(properties[first].parts, properties[second].parts)
+          or any overlap in found { overlap.first == first and overlap.second == second }
+      }
+    })
+    // They're in order, and none is listed twice.
+    and every at in 1..found.size { found[at - 1].is_before(found[at]) }
+}
+
+spec fn Overlap.is_before(self, other: Overlap) -> Bool {
+  @first < other.first or (@first == other.first and @second < other.second)
+}
+
+// Whether some point is strictly inside a part of each.
+spec fn truly_overlap(first: Property, second: Property) -> Bool {
+  opaque
+
+  any part in first.parts {
+    any other in second.parts { have_room(part.planes + other.planes) }
+  }
+}
+
+// Whether these are the properties' overhangs, in order. `housed` has the rest of their pieces.
+spec fn are_overhangs(
+  found: [Overhang],
+  properties: [Property],
+  building: Property,
+  housed: [Shares],
+) -> Bool {
+  (every overhang in found {
+    overhang.index < properties.size
+      and not overhang.space.parts.is_empty()
+      and are_beyond(overhang.space.parts, properties[overhang.index], building)
+  })
+    and (every index in 0..properties.size {
+      are_housed(properties[index], [], building, housed) or any overhang in found {
+        overhang.index == index
+          and are_housed(properties[index], overhang.space.parts, building, housed)
+      }
+    })
+    and every at in 1..found.size { found[at - 1].index < found[at].index }
+}
+
+spec fn are_beyond(parts: [Solid], property: Property, building: Property) -> Bool {
+  opaque
+
+  are_clear_of(parts, building.parts) and every part in parts { lies_in_one(part, property.parts) }
+}
+
+// Whether each point of the property is in its overhang, or in a piece that the building holds.
+spec fn are_housed(
+  property: Property,
+  overhang: [Solid],
+  building: Property,
+  housed: [Shares],
+) -> Bool {
+  opaque
+
+  every point: Fraction {
+    if holds(property.parts, point) {
+      holds(overhang, point) or any shares in housed {
+        any piece in shares.inside {
+          point.is_in(piece.planes) and lies_in_one(piece, building.parts)
+        }
+      }
+    }
+  }
 }

@@ -1,9 +1,9 @@
 // Spaces of any shape, which are kept as convex parts.
 
-part plans
+part plans, proofs/plans
 
 import parallel
-import ./carving { carve, carve_each }
+import ./carving { Shares, carve, carve_each }
 import ./corners { Corner }
 import ./exact { Fraction }
 import ./faces { Face }
@@ -11,8 +11,9 @@ import ./measures { Volume }
 import ./planes { Plane, PlaneError, Point }
 import ./polyhedra { Solid }
 import ./regions { Relation }
-import ./spaces { are_clear_of, depth, holds, lies_in_one }
-import ./walls { nearby }
+import ./shapes { are_in, have_room }
+import ./spaces { are_clear_of, depth, holds, is_clear_of, lies_in_one }
+import ./walls { has_all_near, nearby }
 
 // All of the space in its parts, which share no interior. It may be hollow, in separate pieces or
 // empty. The same space can be divided in many ways, so compare two with `is_same_space`.
