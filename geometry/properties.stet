@@ -12,7 +12,7 @@ import ./planes { Plane, PlaneError, Point }
 import ./polyhedra { Solid }
 import ./regions { Relation }
 import ./shapes { are_in, have_room }
-import ./spaces { are_clear_of, depth, holds, is_clear_of, lies_in_one }
+import ./spaces { are_clear_of, depth, holds, is_clear_of, lies_in_one, stands_apart }
 import ./walls { has_all_near, nearby }
 
 // All of the space in its parts, which share no interior. It may be hollow, in separate pieces or
@@ -119,9 +119,29 @@ pub fn Property.is_same_space(self, other: Property) -> Bool {
 
 // Whether they overlap, touch or stand apart. The empty property stands apart from everything.
 pub fn Property.relation(self, other: Property) -> Relation {
+  claim if result is :overlapping { truly_overlap(self, other) }
+  claim if result is :apart {
+    every part in @parts {
+      every next in other.parts { stands_apart(part, next) }
+    }
+  }
+
   var found = Relation.apart
   for at, near in nearby(@parts, other.parts, :meeting) {
-    for index in near {
+    invariant found is not :overlapping
+    invariant if found is :apart {
+      every part in @parts[..at] {
+        every next in other.parts { stands_apart(part, next) }
+      }
+    }
+
+    for k, index in near {
+      invariant if found is :apart {
+        every tried in near[..k] {
+          tried < other.parts.size and stands_apart(@parts[at], other.parts[tried])
+        }
+      }
+
       match @parts[at].relation(other.parts[index]) {
         :apart => {}
         :touching => found = :touching

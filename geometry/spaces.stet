@@ -35,3 +35,11 @@ pub spec fn are_clear_of(solids: [Solid], others: [Solid]) -> Bool {
     every other in others { is_clear_of(solid, other) }
   }
 }
+
+// Whether the two have no point in common, or else that's what `relation` says of them.
+pub spec fn stands_apart(solid: Solid, other: Solid) -> Bool {
+  opaque
+
+  are_parted(solid.shape(), other.shape(), :meeting)
+    or (solid.relation(other) returns _ and solid.relation(other) is :apart)
+}
