@@ -43,6 +43,7 @@ pub fn carve(solids: [Solid], cutters: [Solid]) -> Shares {
 
   var all = Shares {}
   for at, shares in take carve_each(solids, cutters) {
+    // The shares so far are those of the solids so far.
     invariant all.divide(solids[..at], cutters)
 
     spec (before, more) = (all, shares)
@@ -87,7 +88,6 @@ fn Job.finish(take self, cutters: [Solid]) -> Shares {
   claim result.are_of(whole, cutters)
   claim every probe: Probe { result.score(probe) >= probe.score(whole.piece.shape()) }
 
-  proof cells.whole_is_cell(whole.piece.shape())
   var all = Step { jobs: [self] }
   while not all.jobs.is_empty() {
     invariant all.divides(whole, cutters)
@@ -139,7 +139,6 @@ fn Job.peel(self, cutters: [Solid]) -> Step {
   // If the cutters are in a row, the middle one halves them.
   index = rest.remove(rest.size / 2)
   prove every other in @near { other == index or rest.has(other) }
-  proof cells.whole_is_cell(@piece.shape())
   planes = cutters[index].planes
   for at, plane in planes {
     invariant step.is_of(self, cutters), is_within(core, @piece)

@@ -45,7 +45,6 @@ pub fn Property.check_plan(self, properties: [Property]) -> PlanReport {
 
   plan = Plan(properties)
   shares = carve(@parts, plan.parts)
-  proof shares_are_of_properties(shares, self, plan, properties)
   PlanReport {
     gap: Property { parts: shares.outside },
     overlaps: plan.overlaps(properties),
@@ -58,8 +57,6 @@ fn Plan.new(properties: [Property]) -> Plan {
 
   var plan = Plan {}
   for index, property in properties {
-    invariant plan.is_of(properties[..index])
-
     plan.parts.extend(property.parts)
     plan.owners.grow_by(property.parts.size, index)
     plan.starts.push(plan.parts.size)
@@ -113,8 +110,6 @@ fn Plan.rivals(self, owner: Size, near: [List<Size>]) -> List<Size> {
 
   var rivals = List<Size>()
   for at in @starts[owner]..@starts[owner + 1] {
-    invariant if @has_near(near) { @are_rivals(rivals, owner, at) }
-
     for k, index in near[at] {
       invariant if @has_near(near) { @are_rivals(rivals, owner, at) }
       invariant every tried in near[at][..k] { @is_settled(rivals, owner, at, tried) }
@@ -141,8 +136,6 @@ fn Plan.overhangs(
   shares = carve_each(@parts, building.parts)
   var found = List<Overhang>()
   for index in 0..@starts.size - 1 {
-    invariant are_overhangs(found, properties[..index], building, shares)
-
     parts = shares[@starts[index]..@starts[index + 1]].flat_map(share => share.outside)
     proof overhang_is_found(parts, properties[index], building, shares, @starts[index])
     if not parts.is_empty() { found.push(Overhang { index, space: Property { parts } }) }

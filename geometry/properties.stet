@@ -11,7 +11,7 @@ import ./measures { Volume }
 import ./planes { Plane, PlaneError, Point }
 import ./polyhedra { Solid }
 import ./regions { Relation }
-import ./shapes { are_in, have_room }
+import ./shapes { have_room }
 import ./spaces { are_clear_of, depth, holds, is_clear_of, lies_in_one, stands_apart }
 import ./walls { has_all_near, nearby }
 
@@ -94,11 +94,7 @@ pub fn Property.cut(self, plane: Plane) -> Halves {
   claim every part in result.above.parts { not part.shape().has_corner(:below, plane) }
 
   var below = List<Solid>(), above = List<Solid>()
-  for at, part in @parts {
-    invariant every point: Fraction {
-      if holds(@parts[..at], point) { holds(below, point) or holds(above, point) }
-    }
-
+  for part in @parts {
     match take part.cut(plane) {
       :all_below => below.push(part)
       :all_above => above.push(part)
@@ -128,7 +124,6 @@ pub fn Property.relation(self, other: Property) -> Relation {
 
   var found = Relation.apart
   for at, near in nearby(@parts, other.parts, :meeting) {
-    invariant found is not :overlapping
     invariant if found is :apart {
       every part in @parts[..at] {
         every next in other.parts { stands_apart(part, next) }

@@ -52,11 +52,7 @@ pub fn nearby(solids: [Solid], others: [Solid], wanted: Wanted) -> List<List<Siz
       groups.append(smaller)
     } else {
       lists.push(group.theirs)
-      for at in group.own {
-        invariant are_listed(lists, list_of, solids, others, wanted)
-
-        list_of[at] = lists.size - 1
-      }
+      for at in group.own { list_of[at] = lists.size - 1 }
     }
   }
 
@@ -94,6 +90,7 @@ fn Group.divided(self, solids: [Solid], others: [Solid], wanted: Wanted) -> List
     far_side_is_parted(solids[at], others, @theirs, below.theirs, wall, wanted)
   }
 
+  // The same goes for the other side, with the wall turned round.
   prove every at in above.own { has_all_near(above.theirs, solids[at], others, wanted) } by {
     far_side_is_parted(solids[at], others, @theirs, above.theirs, wall.flipped(), wanted)
   }
@@ -120,8 +117,6 @@ fn Group.find_wall(self, solids: [Solid], others: [Solid], wanted: Wanted) -> Pl
 
   var best: Plane? = none, most = sample_size * sample_size / 16
   for turn in 0..min(size, max_tries) {
-    invariant if best is some(wall) { is_proper(wall) }
-
     source = if turn % 2 == 0 {
       solids[pick(@own, edit rng)]
     } else {

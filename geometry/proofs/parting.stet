@@ -87,7 +87,6 @@ proof fn wall_parts(lower: Shape, upper: Shape, wall: Plane, wanted: Wanted) {
   claim are_parted(lower, upper, wanted), are_parted(upper, lower, wanted)
 
   halves.flipping_swaps_sides(wall)
-  row_parts(lower, upper, row(wall), wanted)
 }
 
 proof fn row_parts(lower: Shape, upper: Shape, wall: Row, wanted: Wanted) {
@@ -99,8 +98,6 @@ proof fn row_parts(lower: Shape, upper: Shape, wall: Row, wanted: Wanted) {
   claim are_parted(lower, upper, wanted), are_parted(upper, lower, wanted)
 
   prove every point: Fraction { point.height(wall.flipped()) == -point.height(wall) }
-  prove are_on_or_below(upper.points, wall.flipped())
-  prove if wanted is :meeting { are_below(upper.points, wall.flipped()) }
 }
 
 proof fn boxes_part(solid: Solid, other: Solid, wanted: Wanted) {
@@ -114,7 +111,6 @@ proof fn boxes_part(solid: Solid, other: Solid, wanted: Wanted) {
       are_parted(shape, upper, wanted)
     }
   } by {
-    prove upper.points[0].height(wall) > 0
     row_parts(shape, upper, wall, wanted)
   }
 }

@@ -24,39 +24,6 @@ spec fn Plan.has_near(self, near: [List<Size>]) -> Bool {
     and every at in 0..near.size { has_all_near(near[at], @parts[at], @parts, :overlapping) }
 }
 
-proof fn part_is_its_owners(plan: Plan, properties: [Property], at: Int) {
-  require plan.is_of(properties), 0 <= at < plan.parts.size
-  claim plan.owners[at] < properties.size
-  claim any part in properties[plan.owners[at]].parts { identical(part, plan.parts[at]) }
-
-  owner = plan.owners[at]
-  prove identical(properties[owner].parts[at - plan.starts[owner]], plan.parts[at])
-}
-
-// What's true of a plan's parts is true of its properties'.
-proof fn shares_are_of_properties(
-  shares: Shares,
-  building: Property,
-  plan: Plan,
-  properties: [Property],
-) {
-  require plan.is_of(properties), shares.divide(building.parts, plan.parts)
-  claim every piece in shares.inside {
-    any property in properties { lies_in_one(piece, property.parts) }
-  } by {
-    prove every at in 0..plan.parts.size {
-      if are_in(piece.shape().points, plan.parts[at].planes) {
-        any property in properties { lies_in_one(piece, property.parts) }
-      }
-    } by {
-      part_is_its_owners(plan, properties, at)
-      prove lies_in_one(piece, properties[plan.owners[at]].parts)
-    }
-  }
-
-  claim every index in 0..properties.size { are_clear_of(shares.outside, properties[index].parts) }
-}
-
 // Whether the rivals are later owners of parts that overlap one of this owner's, and have every
 // such owner for its parts before `end`.
 spec fn Plan.are_rivals(self, rivals: [Size], owner: Size, end: Int) -> Bool {
@@ -98,22 +65,11 @@ proof fn rivals_are_properties(plan: Plan, rivals: [Size], first: Size, properti
           second < properties.size and truly_overlap(properties[first], properties[second])
         }
       }
-    } by {
-      part_is_its_owners(plan, properties, index)
-      prove identical(properties[first].parts[at - plan.starts[first]], plan.parts[at])
     }
   }
 
   claim every second in first + 1..properties.size {
     rivals.has(second) or are_clear_of(properties[first].parts, properties[second].parts)
-  } by {
-    prove every i in 0..properties[first].parts.size {
-      every k in 0..properties[second].parts.size {
-        rivals.has(second) or is_clear_of(properties[first].parts[i], properties[second].parts[k])
-      }
-    } by {
-      prove plan.is_settled(rivals, first, plan.starts[first] + i, plan.starts[second] + k)
-    }
   }
 }
 

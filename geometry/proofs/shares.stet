@@ -50,6 +50,7 @@ proof fn step_is_of_whole(step: Step, job: Job, whole: Job, cutters: [Solid]) {
     piece_of_piece(piece, [], job, whole, cutters)
   }
 
+  // A new job has dropped only the cutters that it or the old job was parted from.
   prove every next in step.jobs { whole.has_piece(next.piece, next.near, cutters) } by {
     piece_of_piece(next.piece, next.near, job, whole, cutters)
   }
@@ -74,8 +75,6 @@ proof fn halves_are_within(below: Solid, above: Solid, solid: Solid, whole: Soli
 
   cells.halves_are_cells(below.shape(), above.shape(), solid.shape(), plane)
   prove is_within(below, solid) and is_within(above, solid)
-  cells.cell_of_cell(below.shape(), solid.shape(), whole.shape(), [], [])
-  cells.cell_of_cell(above.shape(), solid.shape(), whole.shape(), [], [])
 }
 
 // Whatever is parted from a solid is parted from its pieces.
@@ -107,7 +106,6 @@ proof fn peeled_piece_is_parted(
   claim keeps_near(rest, near, piece, cutters, :overlapping)
 
   walls.face_parts(cutters[index], piece, :overlapping)
-  prove are_parted(piece.shape(), cutters[index].shape(), :overlapping)
 }
 
 proof fn piece_is_in_planes(piece: Solid, whole: Solid, planes: [Plane]) {
@@ -173,6 +171,4 @@ proof fn shares_add_up(
   require identical(both.inside, first.inside + more.inside)
   require identical(both.outside, first.outside + more.outside)
   claim both.divide(solids[..at + 1], cutters)
-
-  prove identical(solids[..at + 1], solids[..at] + [solids[at]])
 }
