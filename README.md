@@ -2,7 +2,8 @@
 
 Cuts convex solids by planes with integer coefficients, without rounding. It returns the pieces and
 the faces that they share, and tells whether any two solids overlap, touch or stand apart. It suits
-work where a hairline gap or overlap matters, such as a land registry's stacked properties.
+work where a hairline gap or overlap matters, such as a land registry's stacked properties. Solids
+make up properties of any shape, and it checks that a plan's properties fill a building exactly.
 
 Add it to a program with `stet add PATH/TO/THIS/FOLDER land/solids`.
 
@@ -36,6 +37,7 @@ demo/main.stet is a longer example. Build it with `stet build demo/main.stet -o 
 | `solid.intersection(other)` | What they share: `:solid`, `:face`, `:segment`, `:point` or `:empty`. |
 | `region.relation()` | What `relation` says of two solids, given their intersection. |
 | `solids.contacts(list)` | Every pair in a list that touches or overlaps. |
+| `solid.volume()` | Its exact `Volume`. |
 | `solid.planes`, `solid.corners`, `solid.faces()` | Its parts. To save a solid, save its planes' `a`, `b`, `c` and `d`. |
 | `Corner.of(p, q, r)` | The one point where three planes meet, or none. `corner.planes` has them. |
 | `corner.side(plane)`, `corner.is_at(other)` | `:below`, `:on` or `:above`, and whether two corners are the same point. |
@@ -44,6 +46,77 @@ demo/main.stet is a longer example. Build it with `stet build demo/main.stet -o 
 Each coefficient must be between -10^18 and 10^18, or the plane is refused with `:oversized`. A
 plane through three points can need three times their digits. It always fits if no coordinate is
 beyond ±500,000, so put the origin near the site if you have sloping planes.
+
+## Properties
+A property is a space of any shape, and may be hollow, in separate pieces or empty. Only volume
+counts, so properties that only touch have nothing in common.
+
+| Call | What it returns |
+|-|-|
+| `Property(solids)` | The space of the solids, which may overlap, repeat or stand apart. |
+| `property.parts`, `property.is_empty()` | Solids that share no interior. Save these, and `Property(parts)` has them again, in order. |
+| `property.union(other)`, `property.intersection(other)` | The space that's in either, or in both. |
+| `property.difference(other)` | What's left after taking the other away. A part that isn't overlapped stays whole. |
+| `property.cut(plane)` | The properties `below` and `above` it. Either may be empty. |
+| `property.is_same_space(other)` | Whether they're the same space, however they're divided. |
+| `property.relation(other)` | `:overlapping`, `:touching` or `:apart`. The empty property is apart from everything. |
+| `property.locate(point)`, `property.locate_corner(corner)` | `:inside`, `:boundary` or `:outside`. A seam between parts is inside. A point beyond ±10^18 is refused with `:oversized`. |
+| `property.party_walls(other)` | The faces that they share, with the first below each. There are none if they overlap anywhere. |
+| `property.volume()` | Its exact `Volume`. |
+| `building.check_plan(properties)` | A `PlanReport`, as below. |
+
+A `Volume` is a fraction in lowest terms, whose `numerator` and `denominator` are `big.Integer`s. It
+prints as `1968/7` or `144`, and has `==`, `add(other)`, `to_float()` and `compare(other)`, which
+returns -1, 0 or 1. To make one, write `Volume(1968, 7)` or `Volume(0)`.
+
+## Checking a plan
+A building is a property too. `building.check_plan(properties)` reports:
+- `gap`: all of the building that none of them holds, as one property.
+- `overlaps`: each pair that overlaps, in the building or not, once and in order. It has their
+  indexes, `first` and `second`, and the `space` that they have in common.
+- `overhangs`: each one that reaches outside the building, in order. It has its `index`, and the
+  `space` that's outside.
+
+`is_sound()` says that there's nothing to report, so the properties fill the building exactly.
+
+```stet
+import land/solids { Property, Solid }
+
+fn main() {
+  building = Property([Solid.box([0, 0, 0], [12_000, 8000, 6000])])
+  west = Property([Solid.box([0, 0, 0], [6000, 8000, 3000])])
+  east = Property([Solid.box([6001, 0, 0], [12_000, 8000, 3000])])
+  balcony = Solid.box([12_000, 0, 3000], [13_000, 2000, 6000])
+  upper = Property([Solid.box([0, 0, 2999], [12_000, 8000, 6000]), balcony])
+
+  report = building.check_plan([west, east, upper])
+  Console.print("sound: {report.is_sound()}")  // sound: false
+  Console.print("gap: {report.gap.volume()}")  // gap: 23992000
+  for overlap in report.overlaps {
+    // 0 and 2 share 48000000, and then 1 and 2 share 47992000
+    Console.print("{overlap.first} and {overlap.second} share {overlap.space.volume()}")
+  }
+
+  for overhang in report.overhangs {
+    // 2 has 6000000000 outside
+    Console.print("{overhang.index} has {overhang.space.volume()} outside")
+  }
+}
+```
+
+bench/plans.stet checks plans of 10,000 flats, with three or four parts each, in a shuffled order.
+It took these times on four cores:
+
+| Plan | Time |
+|-|-|
+| A tower, upright or turned, with or without a gap round every flat | 0.3 s |
+| The same near 10^18, or with 18-digit normals | 0.5 to 0.8 s |
+| Thin slanted slices, a fan of wedges, or floors whose walls all cross | 0.5 to 0.7 s |
+| A tower in which 112,000 pairs overlap | 1.1 s |
+| Rings, each of which goes all round the last | 5 s |
+
+Flats that wrap each other are the slowest that were tried, since no plane parts many of them:
+10,000 nested hollow boxes of six parts each take 9 s. A report that's very large takes longer too.
 
 ## How it works
 A corner is stored as three planes and nothing else. A cut makes its new corners from the solid's
@@ -60,6 +133,11 @@ Two shortcuts save most of those tests.
 It's quickest when normals have up to six digits, solids have up to ten faces, and neighbors are
 near each other in the list that `contacts` is given. `contacts` and a large `cut_all` use every
 core, and give the same answers on any number of them.
+
+A property's parts are only ever cut, by the planes of the solids that it's combined with. Among many
+solids, the pairs that matter are found by dividing them with their own planes. That uses every core,
+and gives the same parts on any number of them. Only a volume uses integers of unlimited width. It's
+worked out on each call, and takes seconds if thousands of parts have unrelated 18-digit planes.
 
 bench/register.stet models a city district on a national grid. It peaks at 890 MB, and took these
 times on four cores:
@@ -142,6 +220,29 @@ side.
 - It gives what asking `relation` about every pair would: each pair that isn't `:apart` is listed
   once, in order, with that answer, and nothing else is.
 
+**Properties**
+
+Here a piece *lies in* a property if one of its parts holds all of the piece's corners. Two solids
+are *clear* of each other if no point is strictly inside the hulls of both, or else `relation` says
+that they don't overlap.
+- `difference` and `intersection` lose no space between them: every point of the first property is
+  on or below all the planes of one of their parts. Each of those lies in the first property, and no
+  point is strictly inside more of their hulls than of the hulls of the first's parts.
+- The parts of the intersection lie in the second property too, and those of the difference are
+  clear of all of the second's.
+- `cut` loses no space, and neither side has a corner across the plane.
+- If `relation` says `:overlapping`, some point is strictly inside a part of each. If it says
+  `:apart`, each pair of parts has hulls with no point in common, or is `:apart` as solids.
+
+**`check_plan`**
+- Every point of the building is in the gap, or in a piece that lies in one of the properties. The
+  gap's parts lie in the building, and are clear of every property's.
+- Every point of a property is in its overhang, or in a piece that lies in the building. An overhang
+  isn't empty, and its parts lie in the property and are clear of the building's.
+- Each pair that's listed truly overlaps, and the parts of its `space` lie in both. Any other two
+  properties have parts that are all clear of each other.
+- Both lists are in order, with nothing listed twice.
+
 ## Where the proofs stop
 - **Nothing proves that a solid's lists are complete.** Its corners are proved to lie within its
   planes, but not to reach all that those enclose. A piece that lost one of its new corners, or a
@@ -155,12 +256,16 @@ side.
   proved to rule out only what a plane separates, but it's only tested that the exact steps after
   them find every touch and every overlap. `contacts` has the same limit, since it's proved against
   `relation`.
+- **The claims on properties have both of those limits.** "Lies in" is about a piece's corners, and
+  "clear" may rest on `relation`. So "a plan is sound exactly when it fills the building" also needs
+  a solid's lists to be complete and `relation` to find every overlap, which are only tested.
 
 ## What's checked at run time
 A call panics, and gives no answer, if one of these fails.
 - The edges around a face make a closed ring, of at least three corners.
 - A solid that's being trimmed doesn't lie flat in one plane.
 - The indexes that link a solid's edges to its corners and faces are in range.
+- A part that holds a point has some volume close around it.
 
 ## What's only tested
 These are compared with a slow model in unlimited integers, on ties and near misses of every width.
@@ -175,6 +280,14 @@ Also only tested are the order of the pieces of `cut_all`, that `Plane.through` 
 coefficients, and the shortcut for neighbors that have the very same planes.
 geometry/plain.tests has a version of the package with no shortcuts, and the tests compare the two
 down to the order of each list.
+
+These are compared with a model that divides a block into cells, and says which cells a property has.
+- `Property(solids)` and `union` have the right space, in parts that share no interior. `cut` adds
+  none, and an overlap's `space` is all that the two have in common.
+- Parts use only the planes that were given, and those that aren't overlapped stay whole and in order.
+- `is_same_space`, `locate`, `party_walls`, and that `relation` tells touching from the other two.
+
+Volumes are only tested too, against a sum that the slow model works out.
 
 If your own program has claims, its first `stet prove` also proves much of this package again, which
 takes about 50 seconds on four cores, or a minute if it calls `contacts`. test/importing.sh and

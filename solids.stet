@@ -1,7 +1,8 @@
 // Cuts convex solids by planes with integer coefficients, without rounding.
 //
 // Each corner is stored as the meeting of three of the planes that you gave, so the numbers are no
-// wider after a million cuts than after one.
+// wider after a million cuts than after one. Solids make up properties of any shape, and
+// `building.check_plan(properties)` says whether those fill a building exactly.
 
 pub module
 

@@ -1,5 +1,5 @@
 #!/bin/sh
-# Adds the package to a new program, and runs README.md's example there. Then it proves a claim of
+# Adds the package to a new program, and runs README.md's examples there. Then it proves a claim of
 # that program's own, for which Stet proves much of the package again, by stricter rules. Some
 # mistakes show only here, such as an import from the project's root.
 #
@@ -14,12 +14,24 @@ cd "$folder/user"
 stet add "$package" land/solids
 rm -f src/main.tests
 
-sed -n '/^```stet$/,/^```$/p' "$package/README.md" | grep -v '^```' > src/main.stet
-found=$(stet run)
-echo "$found"
-test "$found" = "4 corners
+# Takes the example's number, and what it should print.
+expect_example() {
+  awk -v wanted="$1" '/^```/ { inside = /^```stet$/ && ++count == wanted; next } inside' \
+    "$package/README.md" > src/main.stet
+  found=$(stet run)
+  echo "$found"
+  test "$found" = "$2"
+}
+
+expect_example 1 "4 corners
 touching
 overlapping"
+
+expect_example 2 "sound: false
+gap: 23992000
+0 and 2 share 48000000
+1 and 2 share 47992000
+2 has 6000000000 outside"
 
 cat > src/main.stet <<END
 import land/solids { Plane, Solid }
