@@ -36,10 +36,8 @@ pub fn Volume.compare(self, other: Volume) -> Int {
   @numerator.mul(other.denominator).compare(other.numerator.mul(@denominator))
 }
 
-// The nearest float.
-pub fn Volume.to_float(self) -> F64 {
-  @numerator.divide_to_float(@denominator) else panic("no corner is beyond 10^56")
-}
+// The nearest float. No solid is too large for one, but a sum can be, and is then infinite.
+pub fn Volume.to_float(self) -> F64 { @numerator.divide_to_float(@denominator) else F64.infinity() }
 
 // Adds the halves of the list separately, so that few of the sums are long.
 internal fn total(volumes: [Volume]) -> Volume {

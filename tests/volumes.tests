@@ -32,6 +32,13 @@ test "a fraction whose terms are too long for floats still has one" {
   expect sum.to_float() == 1.0
 }
 
+test "a sum that outgrows every float is infinite as one, and still exact" {
+  var sum = Volume(1)
+  for _ in 0..1024 { sum = sum.add(sum) }
+  expect sum.to_float() == F64.infinity()
+  expect sum.add(Volume(1, 2)).compare(sum) == 1
+}
+
 test "pieces of every width have the model's volumes, which add up to the whole" (seed: Int) {
   var rng = random.new(seed), sum = Volume(0)
   warp = Warp(edit rng)
