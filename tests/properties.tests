@@ -62,6 +62,12 @@ test "a part stays whole beside a solid that no face of either parts it from" {
   expect Property([ridge]).intersection(Property([keel])).is_empty()
 }
 
+test "where solids overlap, the earlier one keeps the space" {
+  slab = Solid.box([0, 0, 0], [9, 9, 1])
+  expect layouts(Property([cube(2), slab]).parts[..1]) == layouts([cube(2)])
+  expect layouts(l_shape().union(Property([slab])).parts[..2]) == layouts(l_shape().parts)
+}
+
 test "a solid that's repeated many times is kept once" {
   expect layouts(Property(List.filled(2000, cube(1))).parts) == layouts([cube(1)])
 }
