@@ -134,10 +134,11 @@ It's quickest when normals have up to six digits, solids have up to ten faces, a
 near each other in the list that `contacts` is given. `contacts` and a large `cut_all` use every
 core, and give the same answers on any number of them.
 
-A property's parts are only ever cut, by the planes of the solids that it's combined with. Among many
-solids, the pairs that matter are found by dividing them with their own planes. That uses every core,
-and gives the same parts on any number of them. Only a volume uses integers of unlimited width. It's
-worked out on each call, and takes seconds if thousands of parts have unrelated 18-digit planes.
+A property's parts are only ever cut, by the planes of the solids that it's combined with. Among
+many solids, the pairs that matter are found by dividing them with their own planes. That uses every
+core, and gives the same parts on any number of them. Only a volume uses integers of unlimited
+width. It's worked out on each call, and takes seconds if thousands of parts have unrelated 18-digit
+planes.
 
 bench/register.stet models a city district on a national grid. It peaks at 890 MB, and took these
 times on four cores:
@@ -281,10 +282,12 @@ coefficients, and the shortcut for neighbors that have the very same planes.
 geometry/plain.tests has a version of the package with no shortcuts, and the tests compare the two
 down to the order of each list.
 
-These are compared with a model that divides a block into cells, and says which cells a property has.
+These are compared with a model that divides a block into cells, and says which cells a property
+has.
 - `Property(solids)` and `union` have the right space, in parts that share no interior. `cut` adds
   none, and an overlap's `space` is all that the two have in common.
-- Parts use only the planes that were given, and those that aren't overlapped stay whole and in order.
+- Parts use only the planes that were given, and those that aren't overlapped stay whole and in
+  order.
 - `is_same_space`, `locate`, `party_walls`, and that `relation` tells touching from the other two.
 
 Volumes are only tested too, against a sum that the slow model works out.
