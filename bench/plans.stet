@@ -36,6 +36,13 @@ fn main() {
 
   flats = Tower {}.flats()
   time_plan("building of 30,000 parts", Property(flats.flat_map(flat => flat.parts)), flats)
+
+  common = Property(flats.map(flat => flat.parts[0]))
+  time_plan(
+    "one that overlaps all",
+    Property([Solid.box([0; 3], [60_000, 60_000, 300_000])]),
+    flats + [common],
+  )
 }
 
 fn time_tower(name: Literal, tower: Tower) {

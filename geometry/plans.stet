@@ -99,8 +99,18 @@ fn Plan.overlaps_of(
   rivals.map(second => Overlap {
     first,
     second,
-    space: properties[first].intersection(properties[second]),
+    space: common_space(properties[first], properties[second]),
   })
+}
+
+// An intersection copies every part of the first property, and one with many parts, such as a
+// building's corridors, may overlap thousands of others.
+fn common_space(one: Property, other: Property) -> Property {
+  claim every part in result.parts {
+    lies_in_one(part, one.parts) and lies_in_one(part, other.parts)
+  }
+
+  if one.parts.size <= other.parts.size { one.intersection(other) } else { other.intersection(one) }
 }
 
 // The indexes of the later properties that overlap this one, in order.

@@ -21,4 +21,5 @@ slices: gap 0, 0 overlaps, 0 overhangs
 fan: gap 0, 0 overlaps, 0 overhangs
 crossed floors: gap 0, 0 overlaps, 0 overhangs
 rings: gap 4/25, 0 overlaps, 0 overhangs
-building of 30,000 parts: gap 0, 0 overlaps, 0 overhangs"
+building of 30,000 parts: gap 0, 0 overlaps, 0 overhangs
+one that overlaps all: gap 0, 10000 overlaps, 0 overhangs"
