@@ -294,4 +294,4 @@ Volumes are only tested too, against a sum that the slow model works out.
 
 If your own program has claims, its first `stet prove` also proves much of this package again, which
 takes about 50 seconds on four cores, or a minute if it calls `contacts`. test/importing.sh and
-slow/importing-contacts.sh try those.
+the scripts in slow/ try those, and a call of `check_plan`.
