@@ -126,9 +126,9 @@ proof fn shares_divide_solid(shares: Shares, job: Job, cutters: [Solid]) {
   claim shares.divide([solid], cutters)
 
   prove every piece in shares.outside {
-    every cutter in cutters { are_parted(piece.shape(), cutter.shape(), :overlapping) }
+    every cutter in cutters { is_clear_of(piece, cutter) }
   } by {
-    piece_stays_parted(piece, solid)
+    outside_piece_is_clear(piece, job, cutters)
   }
 
   prove every piece in shares.inside + shares.outside { lies_in_one(piece, [solid]) } by {
@@ -137,6 +137,24 @@ proof fn shares_divide_solid(shares: Shares, job: Job, cutters: [Solid]) {
 
   prove every point: Fraction { shares.fill_at(point, [solid]) } by {
     scores_fill_solid(shares, solid, point)
+  }
+}
+
+proof fn outside_piece_is_clear(piece: Solid, job: Job, cutters: [Solid]) {
+  require job.has_piece(piece, [], cutters),
+    has_all_near(job.near, job.piece, cutters, :overlapping)
+  claim every cutter in cutters { is_clear_of(piece, cutter) }
+
+  // A cutter was either never near the whole solid, or was parted from this piece of it.
+  prove every index: Size {
+    if index < cutters.size {
+      are_parted(piece.shape(), cutters[index].shape(), :overlapping)
+    }
+  } by {
+    if not job.near.has(index) {
+      prove are_parted(job.piece.shape(), cutters[index].shape(), :overlapping)
+      piece_stays_parted(piece, job.piece)
+    }
   }
 }
 
