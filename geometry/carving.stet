@@ -10,7 +10,7 @@ import ./polyhedra { Solid }
 import ./proofs/cells { Probe, is_cell }
 import ./proofs/lines { is_among }
 import ./shapes { Shape, are_in }
-import ./spaces { are_clear_of, depth, holds, is_clear_of, lies_in_one }
+import ./spaces { are_clear_of, depth, holds, lies_in_one }
 import ./walls { are_parted, has_all_near, keeps_near, nearby, wall_among }
 
 pub data Shares { inside: List<Solid> = [], outside: List<Solid> = [] }

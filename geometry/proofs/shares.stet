@@ -125,11 +125,11 @@ proof fn shares_divide_solid(shares: Shares, job: Job, cutters: [Solid]) {
 
   claim shares.divide([solid], cutters)
 
-  prove every piece in shares.outside {
-    every cutter in cutters { is_clear_of(piece, cutter) }
-  } by {
-    outside_piece_is_clear(piece, job, cutters)
+  prove every piece in shares.outside { has_all_near([], piece, cutters, :overlapping) } by {
+    outside_piece_is_parted(piece, job, cutters)
   }
+
+  parted_pieces_are_clear(shares.outside, cutters)
 
   prove every piece in shares.inside + shares.outside { lies_in_one(piece, [solid]) } by {
     piece_is_in_planes(piece, solid, solid.planes)
@@ -140,22 +140,18 @@ proof fn shares_divide_solid(shares: Shares, job: Job, cutters: [Solid]) {
   }
 }
 
-proof fn outside_piece_is_clear(piece: Solid, job: Job, cutters: [Solid]) {
-  require job.has_piece(piece, [], cutters),
-    has_all_near(job.near, job.piece, cutters, :overlapping)
-  claim every cutter in cutters { is_clear_of(piece, cutter) }
+// A cutter was either never near the whole solid, or was parted from this piece of it.
+proof fn outside_piece_is_parted(piece: Solid, job: Job, cutters: [Solid]) {
+  require job.has_piece(piece, [], cutters)
+  require has_all_near(job.near, job.piece, cutters, :overlapping)
+  claim has_all_near([], piece, cutters, :overlapping)
 
-  // A cutter was either never near the whole solid, or was parted from this piece of it.
-  prove every index: Size {
-    if index < cutters.size {
-      are_parted(piece.shape(), cutters[index].shape(), :overlapping)
-    }
-  } by {
-    if not job.near.has(index) {
-      prove are_parted(job.piece.shape(), cutters[index].shape(), :overlapping)
-      piece_stays_parted(piece, job.piece)
-    }
-  }
+  piece_stays_parted(piece, job.piece)
+}
+
+proof fn parted_pieces_are_clear(pieces: [Solid], cutters: [Solid]) {
+  require every piece in pieces { has_all_near([], piece, cutters, :overlapping) }
+  claim are_clear_of(pieces, cutters)
 }
 
 proof fn scores_fill_solid(shares: Shares, solid: Solid, point: Fraction) {
