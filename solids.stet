@@ -20,6 +20,7 @@ import ./geometry/segments
 pub const max_coefficient = planes.max_coefficient
 
 pub type Coefficient = planes.Coefficient
+pub type Offset = planes.Offset
 pub type Plane = planes.Plane
 pub type PlaneError = planes.PlaneError
 pub type Point = planes.Point

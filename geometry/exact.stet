@@ -1,7 +1,7 @@
 // The geometry that claims are stated in. Its integers have no limit, and none of it is compiled.
 
 import ./corners { Side }
-import ./planes { Plane, Point }
+import ./planes { Offset, Plane, Point }
 
 // The point (x/w, y/w, z/w), if w is positive. If w is zero, it's a direction.
 pub spec data Fraction { x: Int, y: Int, z: Int, w: Int }
@@ -12,6 +12,10 @@ pub spec data Row { a: Int, b: Int, c: Int, d: Int }
 pub spec fn row(plane: Plane) -> Row { Row { a: plane.a, b: plane.b, c: plane.c, d: plane.d } }
 
 pub spec fn Row.flipped(self) -> Row { Row { a: -@a, b: -@b, c: -@c, d: -@d } }
+
+pub spec fn Row.moved(self, offset: Offset) -> Row {
+  Row { ..self, d: @d + @a * offset[0] + @b * offset[1] + @c * offset[2] }
+}
 
 // The value of a*x + b*y + c*z - d at the point, times w.
 pub spec fn Fraction.height(self, plane: Row) -> Int {

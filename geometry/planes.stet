@@ -4,6 +4,8 @@ part proofs/through
 
 must not panic
 
+import ./exact { row }
+
 // This is just under 2^60, so a determinant of three planes fits in three 64-bit words, and a sum
 // of four products of a coefficient and a word fits in an i128.
 pub const max_coefficient = 1_000_000_000_000_000_000
@@ -12,6 +14,9 @@ pub type Coefficient = Int where -max_coefficient <= it <= max_coefficient
 
 // Whole coordinates, in the order x, y, z.
 pub type Point = [Int; 3]
+
+// How far to move something along x, y and z.
+pub type Offset = [Int; 3]
 
 // The points where a*x + b*y + c*z = d. A point is below the plane if that sum is less than d, and
 // above it if the sum is greater, so the normal (a, b, c) points to the side that's called above.
@@ -90,6 +95,20 @@ pub fn Plane.through(p: Point, q: Point, r: Point) -> Plane fails PlaneError {
 
 // The same plane, with above and below exchanged.
 pub fn Plane.flipped(self) -> Plane { Plane { a: -@a, b: -@b, c: -@c, d: -@d } }
+
+// The plane with every point shifted by the offset. Only `d` changes, and it has to stay within the
+// limit, though the offset itself needn't.
+pub fn Plane.moved(self, offset: Offset) -> Plane fails PlaneError {
+  claim if @can_move(offset) { succeeds } else { fails :oversized }
+  claim if succeeds { row(result) == row(self).moved(offset) }
+
+  shift = i128(@a) * offset[0] + i128(@b) * offset[1] + i128(@c) * offset[2]
+  Plane { ..self, d: checked(shift + @d) }
+}
+
+internal spec fn Plane.can_move(self, offset: Offset) -> Bool {
+  row(self).moved(offset).d.abs() <= 1_000_000_000_000_000_000
+}
 
 // The parallel plane that goes through the origin.
 internal fn Plane.at_origin(self) -> Plane { Plane { ..self, d: 0 } }
