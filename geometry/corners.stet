@@ -4,7 +4,7 @@
 must not panic
 
 import ./exact { Fraction, Placed, Row, meet, row }
-import ./planes { Plane }
+import ./planes { Offset, Plane, PlaneError }
 import ./proofs/lines
 import ./proofs/positions { is_position, position }
 import ./wide { Wide, expand, is_word, minor, word_base }
@@ -59,6 +59,11 @@ internal fn Corner.ordered(p: Plane, q: Plane, r: Plane) -> Corner {
   claim result.planes == [p, q, r]
 
   Corner { planes: [p, q, r] }
+}
+
+// The normals don't change, so the planes are still in order.
+internal fn Corner.moved(self, offset: Offset) -> Corner fails PlaneError {
+  Corner.ordered(@planes[0].moved(offset), @planes[1].moved(offset), @planes[2].moved(offset))
 }
 
 // Calls `use` with the corner's determinants. It's compiled once for each width, so that the narrow

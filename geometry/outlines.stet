@@ -36,6 +36,16 @@ pub fn Outline.new(take edges: List<Edge>, planes: [Plane]) -> Outline {
   if planes.size <= max_packed_faces { :packed(Packed(edges, planes)) } else { :listed(edges) }
 }
 
+// The same edges, between other planes. A packed outline needs their tags.
+pub fn Outline.with_planes(self, planes: [Plane]) -> Outline {
+  claim result.edge_list() == @edge_list()
+
+  match self {
+    :packed(packed) => Outline(packed.unpacked(), planes)
+    :listed(edges) => Outline(edges, planes)
+  }
+}
+
 pub spec fn Outline.edge_list(self) -> [Edge] {
   match self {
     :packed(packed) => packed.edge_list()

@@ -1,6 +1,6 @@
 // Convex solids.
 
-part abutting, cutting, dividing, meeting, proofs/parts, proofs/simple
+part abutting, cutting, dividing, meeting, moving, proofs/parts, proofs/simple
 
 import masks
 import parallel
@@ -10,7 +10,7 @@ import ./exact { Fraction, Placed, Row, meet, row }
 import ./faces { Face }
 import ./measures { Volume, pyramid_on }
 import ./outlines { Division, Edge, Mesh, Outline, divides_both_ways }
-import ./planes { Plane, PlaneError, Point }
+import ./planes { Offset, Plane, PlaneError, Point }
 import ./proofs/cells { Probe, is_cell }
 import ./proofs/halves
 import ./proofs/lines { are_below, are_separate }

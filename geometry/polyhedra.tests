@@ -45,3 +45,9 @@ test "the planes alone settle how the rooms of a grid meet" {
   walls = u8(other).count_ones()
   expect shared.faces.count_ones() == walls and shared.corners.count_ones() == 8 >> walls
 }
+
+test "the planes alone settle how a moved room meets one that was built in place" {
+  moved = Solid.box([0; 3], [1; 3]).moved([50, 60, 70])
+  shared = try moved.abutment(Solid.box([51, 60, 70], [52, 61, 71]))
+  expect shared.faces.count_ones() == 1 and shared.corners.count_ones() == 4
+}

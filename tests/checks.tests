@@ -32,6 +32,13 @@ pub fn expect_solid(solid: Solid, planes: [Plane]) {
   expect 2 * (corners.size + faces.size - 2) == faces.sum(face => face.corners.size)
 }
 
+// A warp's nudges can squeeze a thin solid to nothing.
+pub fn solid_if_any(planes: [Plane]) -> Solid? {
+  if model.dimension(planes, model.corners(planes)) == 3 { return Solid(planes) }
+  expect Solid(planes) fails :no_volume
+  none
+}
+
 pub fn expect_face(face: Face, corners: [Spot]) {
   ring = spots(face.corners)
   expect model.are_same(ring, corners)

@@ -1,6 +1,6 @@
 import random
 import solids { Plane, Point, Solid, max_coefficient }
-import ./checks { expect_face, expect_solid, spots }
+import ./checks { expect_face, expect_solid, solid_if_any, spots }
 import ./model
 import ./samples { Warp, cube, small_solid }
 
@@ -25,13 +25,6 @@ fn shared_dimension(first: Solid, second: Solid) -> Int {
   }
 
   dimension
-}
-
-// A warp's nudges can squeeze a thin solid to nothing.
-fn solid_if_any(planes: [Plane]) -> Solid? {
-  if model.dimension(planes, model.corners(planes)) == 3 { return Solid(planes) }
-  expect Solid(planes) fails :no_volume
-  none
 }
 
 fn tetrahedron(points: [Point; 4]) -> Solid {

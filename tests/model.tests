@@ -2,7 +2,7 @@
 // planes, and calls nothing else of the package's.
 
 import big { Integer }
-import solids { Plane, Side }
+import solids { Offset, Plane, Side }
 
 // The point (x/w, y/w, z/w) as [x, y, z, w], with w positive.
 pub data Spot { parts: List<Integer> }
@@ -40,6 +40,11 @@ pub fn Spot.side(self, plane: Plane) -> Side {
 
 pub fn Spot.is_at(self, other: Spot) -> Bool {
   [0, 1, 2].all(i => @parts[i].mul(other.parts[3]) == other.parts[i].mul(@parts[3]))
+}
+
+pub fn Spot.moved(self, offset: Offset) -> Spot {
+  w = @parts[3]
+  Spot { parts: List.filled_by(3, axis => @parts[axis].add(w.mul_int(offset[axis]))) + [w] }
 }
 
 // A point that's strictly inside the solid that has these corners.

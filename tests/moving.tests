@@ -1,9 +1,57 @@
 import big { Integer }
-import random
-import solids { Offset, Plane, max_coefficient }
-import ./samples { large_plane, signed }
+import random { Rng }
+import solids { Corner, Offset, Plane, Solid, Volume, max_coefficient }
+import ./checks { expect_solid, solid_if_any, spots }
+import ./model
+import ./samples { Warp, cube, large_plane, signed, small_solid }
+import ./sites { layouts }
+
+// From a site's own origin to the national grid.
+const grid: Offset = [530_000_000, 180_000_000, 0]
+
+fn flat() -> Solid { Solid.box([0, 0, 0], [6000, 8000, 3000]) }
 
 fn opposite(offset: Offset) -> Offset { [-offset[0], -offset[1], -offset[2]] }
+
+// Solids near the origin that often touch or overlap, with coefficients of any width.
+fn some_solids(count: Int, edit rng: Rng) -> List<Solid> {
+  small = List.filled_by(count, _ => small_solid(edit rng))
+  if rng.below(2) == 0 { return small }
+
+  warp = Warp(edit rng)
+  small.map(solid => solid_if_any(warp.planes(solid, edit rng)) else solid)
+}
+
+// An offset of any size that the planes have room for. Half of them are near the largest.
+fn offset_for(planes: [Plane], edit rng: Rng) -> Offset {
+  var reach = max_coefficient
+  for plane in planes {
+    weight = plane.a.abs() + plane.b.abs() + plane.c.abs()
+    reach = min(reach, (max_coefficient - plane.d.abs()) / weight)
+  }
+
+  if rng.below(2) == 0 { reach >>= rng.below(60) }
+  [signed(edit rng, reach), signed(edit rng, reach), signed(edit rng, reach)]
+}
+
+fn expect_moved_corners(moved: [Corner], corners: [Corner], offset: Offset) {
+  expect moved.size == corners.size
+  expected = spots(corners).map(spot => spot.moved(offset))
+  for at, spot in spots(moved) { expect spot.is_at(expected[at]) }
+}
+
+// Expects the solid's planes, corners and faces, each moved and in the same order.
+fn expect_moved(moved: Solid, solid: Solid, offset: Offset) {
+  expect moved.planes == solid.planes.map(plane => plane.moved(offset))
+  expect_moved_corners(moved.corners, solid.corners, offset)
+  for at, face in solid.faces() {
+    expect moved.face(at).borders == face.borders.map(border => border.moved(offset))
+    expect_moved_corners(moved.face(at).corners, face.corners, offset)
+  }
+
+  expect moved.volume() == solid.volume()
+  expect moved.moved(opposite(offset)).planes == solid.planes
+}
 
 test "a moved plane keeps its normal" {
   expect Plane(7, 1, 0, 45).moved([10, -20, 5]) == Plane(7, 1, 0, 95)
@@ -43,4 +91,70 @@ test "a plane of any width is moved exactly, and back, or else is oversized" (se
   } else {
     expect plane.moved(offset) fails :oversized
   }
+}
+
+test "a flat touches its copy on the next floor, and no copy that's a unit higher or lower" {
+  expect flat().relation(flat().moved([0, 0, 3000])) is :touching
+  expect flat().relation(flat().moved([0, 0, 3001])) is :apart
+  expect flat().relation(flat().moved([0, 0, 2999])) is :overlapping
+
+  :solid(common) = flat().intersection(flat().moved([0, 0, 2999])) else panic("they overlap")
+  expect common.volume() == Volume(48_000_000)
+}
+
+test "the pieces of a cut keep their volumes and their shared face on the grid" {
+  whole = Solid.box([0, 0, 0], [12, 8, 6])
+  :split(pieces) = whole.cut(Plane(7, 1, 0, 45)) else panic("the plane goes through it")
+  (below, above) = (pieces.below.moved(grid), pieces.above.moved(grid))
+  expect (below.volume(), above.volume()) == (Volume(1968, 7), Volume(2064, 7))
+
+  :face(shared) = below.intersection(above) else panic("they share a face")
+  expect shared.corners.size == 4 and shared.plane == Plane(7, 1, 0, 3_890_000_045)
+  expect below.relation(whole) is :apart and above.relation(whole) is :apart
+}
+
+test "a solid may be moved from one limit to the other, but not past it" {
+  n = max_coefficient
+  start = Solid.box([-n; 3], [1 - n; 3])
+  expect start.moved([2 * n - 1; 3]) == Solid.box([n - 1; 3], [n; 3])
+
+  var offset = [0; 3]
+  offset[each(0..3)] = each(-1, 2 * n, Int.min_value(), Int.max_value())
+  expect start.moved(offset) fails :oversized
+}
+
+test "a solid of any width keeps its shape, and comes back as it was" (seed: Int) {
+  var rng = random.new(seed)
+  solid = some_solids(1, edit rng)[0]
+  offset = offset_for(solid.planes + solid.corners.flat_map(corner => corner.planes), edit rng)
+  moved = solid.moved(offset)
+  expect_moved(moved, solid, offset)
+  expect_solid(moved, moved.planes)
+  expect layouts([moved.moved(opposite(offset)), solid.moved([0; 3])]) == layouts([solid, solid])
+}
+
+test "a moved solid with few faces or many is cut as the original is" {
+  var solid = cube(200)
+  for x in 0..each(0, 4, 5, 12) {
+    :split(pieces) = solid.cut(Plane(2 * x, -1, 0, x * x)) else panic("each adds a face")
+    solid = pieces.below
+  }
+
+  expect_moved(solid.moved(grid), solid, grid)
+
+  walls = [Plane(1, 1, 3, 50), Plane(1, 0, 0, 2)]
+  found = solid.moved(grid).cut_all(walls.map(wall => wall.moved(grid)))
+  expect layouts(found) == layouts(solid.cut_all(walls).map(piece => piece.moved(grid)))
+}
+
+test "solids that are moved together meet as they did" (seed: Int) {
+  var rng = random.new(seed)
+  all = some_solids(6, edit rng)
+  offset = offset_for(all.flat_map(solid => solid.planes), edit rng)
+  moved = all.map(solid => solid.moved(offset))
+  expect solids.contacts(moved) == solids.contacts(all)
+
+  // A solid that was loaded from the moved planes has never been moved itself.
+  loaded = Solid(moved[0].planes)
+  for at, solid in all { expect moved[at].relation(loaded) == solid.relation(all[0]) }
 }
