@@ -3,9 +3,24 @@
 
 part of polyhedra
 
-// The solid with its planes, corners and faces each moved, in the same order.
+// The solid with its planes, corners and faces each moved, in the same order. It's refused if one
+// of its planes would be oversized.
 pub fn Solid.moved(self, offset: Offset) -> Solid fails PlaneError {
   planes = @planes.map(plane => plane.moved(offset))
-  corners = @corners.map(corner => corner.moved(offset).located())
+  corners = @corners.map(corner => @moved_corner(corner, offset).located())
   finish_located(Mesh { outline: @outline.with_planes(planes), planes, corners })
+}
+
+// A corner may be made of a plane whose face has since been cut away. That's no part of the solid,
+// so it mustn't stop the move.
+fn Solid.moved_corner(self, corner: Corner, offset: Offset) -> Corner fails PlaneError {
+  corner.moved(offset) catch _ { @corner_from_faces(corner).moved(offset) }
+}
+
+// The same point, made of the solid's own planes. Any three faces that meet there will do.
+fn Solid.corner_from_faces(self, corner: Corner) -> Corner {
+  point = corner.located()
+  [p, q, r, ..] = @planes.filter(plane => point.side(plane) is :on)
+    else panic("at least three faces meet at a corner")
+  Corner.of(p, q, r) else panic("no three faces of a convex solid share a line")
 }

@@ -3,7 +3,7 @@ import random { Rng }
 import solids { Corner, Offset, Plane, Solid, Volume, max_coefficient }
 import ./checks { expect_solid, solid_if_any, spots }
 import ./model
-import ./samples { Warp, cube, large_plane, signed, small_solid }
+import ./samples { Warp, cube, large_plane, signed, small_plane, small_solid }
 import ./sites { layouts }
 
 // From a site's own origin to the national grid.
@@ -123,6 +123,24 @@ test "a solid may be moved from one limit to the other, but not past it" {
   expect start.moved(offset) fails :oversized
 }
 
+test "a steep plane that has since been cut away doesn't keep a solid off the grid" {
+  // All of these go through (2, 0, 4), so up to four faces meet there.
+  steep = Plane(1_000_000_000_000, 1, 0, 2_000_000_000_000)
+  var solid = Solid.box([0, 0, 0], [4, 4, 4])
+  for plane in [steep, Plane(1, 1, 0, 2), Plane(1, 2, 1, 6)][..each(2, 3)] {
+    :split(pieces) = solid.cut(plane) else panic("each takes something away")
+    solid = pieces.below
+  }
+
+  expect not solid.planes.has(steep) and solid.corners.any(corner => corner.planes.has(steep))
+  expect steep.moved(grid) fails :oversized
+
+  moved = solid.moved(grid)
+  expect_moved(moved, solid, grid)
+  expect_solid(moved, moved.planes)
+  expect layouts([solid.moved([0; 3])]) == layouts([solid])
+}
+
 test "a solid of any width keeps its shape, and comes back as it was" (seed: Int) {
   var rng = random.new(seed)
   solid = some_solids(1, edit rng)[0]
@@ -131,6 +149,20 @@ test "a solid of any width keeps its shape, and comes back as it was" (seed: Int
   expect_moved(moved, solid, offset)
   expect_solid(moved, moved.planes)
   expect layouts([moved.moved(opposite(offset)), solid.moved([0; 3])]) == layouts([solid, solid])
+}
+
+test "a solid goes as far as its own planes do, whichever others it was cut by" (seed: Int) {
+  var rng = random.new(seed), solid = cube(1)
+  for _ in 0..8 {
+    if solid.cut(small_plane(edit rng)) is :split(pieces) { solid = pieces.below }
+  }
+
+  offset = [0, 0, max_coefficient - 3]
+  if solid.planes.any(plane => plane.c.abs() > 1) {
+    expect solid.moved(offset) fails :oversized
+  } else {
+    expect_moved(solid.moved(offset), solid, offset)
+  }
 }
 
 test "a moved solid with few faces or many is cut as the original is" {
