@@ -8,7 +8,7 @@ import ./corners { Corner }
 import ./exact { Fraction }
 import ./faces { Face }
 import ./measures { Volume }
-import ./planes { Plane, PlaneError, Point }
+import ./planes { Offset, Plane, PlaneError, Point }
 import ./polyhedra { Solid }
 import ./regions { Relation }
 import ./shapes { have_room }
@@ -43,6 +43,11 @@ fn without_overlaps(solids: [Solid]) -> List<Solid> {
 pub fn Property.is_empty(self) -> Bool { @parts.is_empty() }
 
 pub fn Property.volume(self) -> Volume { measures.total(@parts.map(part => part.volume())) }
+
+// The property with its parts each moved, in the same order. It's refused if any of them is.
+pub fn Property.moved(self, offset: Offset) -> Property fails PlaneError {
+  Property { parts: @parts.map(part => part.moved(offset)) }
+}
 
 // The space that's in either property.
 pub fn Property.union(self, other: Property) -> Property {

@@ -1,10 +1,10 @@
 import big { Integer }
 import random { Rng }
-import solids { Corner, Offset, Plane, Solid, Volume, max_coefficient }
+import solids { Corner, Offset, Plane, Property, Solid, Volume, max_coefficient }
 import ./checks { expect_solid, solid_if_any, spots }
 import ./model
 import ./samples { Warp, cube, large_plane, signed, small_plane, small_solid }
-import ./sites { layouts }
+import ./sites { Site, box, l_shape, layouts }
 
 // From a site's own origin to the national grid.
 const grid: Offset = [530_000_000, 180_000_000, 0]
@@ -189,4 +189,88 @@ test "solids that are moved together meet as they did" (seed: Int) {
   // A solid that was loaded from the moved planes has never been moved itself.
   loaded = Solid(moved[0].planes)
   for at, solid in all { expect moved[at].relation(loaded) == solid.relation(all[0]) }
+}
+
+fn planes_of(property: Property) -> List<List<Plane>> { property.parts.map(part => part.planes) }
+
+test "a moved L is the same space as one that's built there, and comes back as it was" {
+  moved = l_shape().moved([100, 200, -3])
+  built = box([100, 200, -3], [108, 204, 0]).union(box([100, 200, -3], [104, 208, 0]))
+  expect moved.volume() == Volume(144) and moved.is_same_space(built)
+  expect moved.locate([104, 202, -2]) is :inside
+  expect moved.locate([104, 204, -2]) is :boundary
+  expect moved.locate([4, 2, 1]) is :outside
+  expect planes_of(moved.moved([-100, -200, 3])) == planes_of(l_shape())
+}
+
+test "a plot only meets the tunnel once it's on the grid" {
+  plot = box([0, 0, -30_000], [20_000, 20_000, 0])
+  tunnel = box([529_995_000, 180_008_000, -20_000], [530_025_000, 180_012_000, -16_000])
+  expect plot.moved(grid).intersection(tunnel).volume() == Volume(320_000_000_000)
+  expect plot.moved(grid).difference(tunnel).volume() == Volume(11_680_000_000_000)
+  expect plot.relation(tunnel) is :apart
+}
+
+fn building() -> Property { box([0, 0, 0], [12_000, 8000, 6000]) }
+
+fn four_flats(last: Offset) -> List<Property> {
+  [[0, 0, 0], [6000, 0, 0], [0, 0, 3000], last].map(offset => Property([flat()]).moved(offset))
+}
+
+test "four copies of a flat make a sound plan, on the site or on the grid" {
+  flats = four_flats([6000, 0, 3000])
+  expect building().check_plan(flats).is_sound()
+  expect building().moved(grid).check_plan(flats.map(copied => copied.moved(grid))).is_sound()
+}
+
+test "a copy that's moved a unit too far leaves a gap and an overhang" {
+  report = building().check_plan(four_flats([6001, 0, 3000]))
+  expect report.gap.volume() == Volume(24_000_000) and report.overlaps.is_empty()
+  expect report.overhangs.map(overhang => (overhang.index, overhang.space.volume()))
+    == [(3, Volume(24_000_000))]
+}
+
+test "the empty property stays empty, however far it's moved" {
+  moved = Property([]).moved(each(grid, [Int.max_value(); 3]))
+  expect moved.is_empty() and moved.parts.size == 0
+}
+
+test "a property is refused if just one of its parts would be oversized" {
+  expect l_shape().moved([max_coefficient - 8, 0, 0]).volume() == Volume(144)
+  expect l_shape().moved([max_coefficient - 7, 0, 0]) fails :oversized
+  expect l_shape().moved([0, max_coefficient - 7, 0]) fails :oversized
+}
+
+test "a moved property has its parts in order, and can be saved and loaded" (seed: Int) {
+  var rng = random.new(seed)
+  site = Site(edit rng)
+  property = Property(site.solids(3, edit rng))
+  offset = offset_for(site.block.planes + site.walls, edit rng)
+  moved = property.moved(offset)
+  expect layouts(moved.parts) == layouts(property.parts.map(part => part.moved(offset)))
+
+  loaded = Property(planes_of(moved).map(planes => Solid(planes)))
+  expect loaded.parts.size == moved.parts.size and loaded.is_same_space(moved)
+}
+
+test "a plan that's moved whole gets the same report, sound or not" (seed: Int) {
+  var rng = random.new(seed)
+  site = Site(edit rng)
+  owners = site.cells.map(_ => rng.below(3))
+  var plan = List.filled_by(3, owner => site.property(cell => owners[cell] == owner))
+  var whole = Property([site.block])
+  if rng.below(2) == 0 { plan[0] = Property(site.solids(2, edit rng)) }
+  if rng.below(4) == 0 { whole = Property(site.solids(2, edit rng)) }
+
+  offset = offset_for(site.block.planes + site.walls, edit rng)
+  moved = plan.map(property => property.moved(offset))
+  expect moved[0].relation(moved[1]) == plan[0].relation(plan[1])
+
+  (before, after) = (whole.check_plan(plan), whole.moved(offset).check_plan(moved))
+  expect after.is_sound() == before.is_sound()
+  expect after.gap.is_same_space(before.gap.moved(offset))
+  expect after.overlaps.map(overlap => (overlap.first, overlap.second, overlap.space.volume()))
+    == before.overlaps.map(overlap => (overlap.first, overlap.second, overlap.space.volume()))
+  expect after.overhangs.map(overhang => (overhang.index, overhang.space.volume()))
+    == before.overhangs.map(overhang => (overhang.index, overhang.space.volume()))
 }
