@@ -29,6 +29,7 @@ fn main() {
   time_tower("turned", Tower { frame: turned })
   time_tower("far away", Tower { frame: far_away })
   time_tower("18-digit normals", Tower { frame: wide })
+  time_moved_tower()
   time_slices()
   time_fan()
   time_crossed_floors()
@@ -48,6 +49,17 @@ fn main() {
 fn time_tower(name: Literal, tower: Tower) {
   shell = tower.frame.box([0, 0, 0], [60_000, 60_000, 300_000])
   time_plan(name, Property([shell]), tower.flats())
+}
+
+// Only the flats are moved. Their building is made on the grid.
+fn time_moved_tower() {
+  (flats, x, y) = (Tower {}.flats(), 530_000_000, 180_000_000)
+  start = Clock.monotonic()
+  moved = flats.map(flat => flat.moved([x, y, 0]))
+  Log.line("moving the flats: {(Clock.monotonic() - start).ms()} ms")
+
+  shell = Solid.box([x, y, 0], [x + 60_000, y + 60_000, 300_000])
+  time_plan("moved to the grid", Property([shell]), moved)
 }
 
 fn Frame.box(self, low: Point, high: Point) -> Solid {

@@ -17,6 +17,7 @@ overlaps between all: gap 0, 111816 overlaps, 1981 overhangs
 turned: gap 0, 0 overlaps, 0 overhangs
 far away: gap 0, 0 overlaps, 0 overhangs
 18-digit normals: gap 0, 0 overlaps, 0 overhangs
+moved to the grid: gap 0, 0 overlaps, 0 overhangs
 slices: gap 0, 0 overlaps, 0 overhangs
 fan: gap 0, 0 overlaps, 0 overhangs
 crossed floors: gap 0, 0 overlaps, 0 overhangs
