@@ -4,7 +4,7 @@
 must not panic
 
 import ./exact { Fraction, Placed, Row, meet, row }
-import ./planes { Offset, Plane, PlaneError }
+import ./planes { Offset, Plane, PlaneError, can_all_move }
 import ./proofs/lines
 import ./proofs/positions { is_position, position }
 import ./wide { Wide, expand, is_word, minor, word_base }
@@ -63,6 +63,10 @@ internal fn Corner.ordered(p: Plane, q: Plane, r: Plane) -> Corner {
 
 // The normals don't change, so the planes are still in order.
 internal fn Corner.moved(self, offset: Offset) -> Corner fails PlaneError {
+  claim if can_all_move(@planes, offset) { succeeds } else { fails :oversized }
+  claim if succeeds { result.point() == @point().moved(offset) }
+
+  proof lines.meet_moves(row(@planes[0]), row(@planes[1]), row(@planes[2]), offset)
   Corner.ordered(@planes[0].moved(offset), @planes[1].moved(offset), @planes[2].moved(offset))
 }
 
@@ -258,7 +262,7 @@ pub proof fn corner_sides_with_its_point(planes: [Plane; 3], other: Plane, point
   }
 }
 
-proof fn corner_is_its_point(corner: Corner, point: Fraction) {
+internal proof fn corner_is_its_point(corner: Corner, point: Fraction) {
   spec found = corner.point()
   spec is_on_all = every plane in corner.planes { point.side(plane) is :on }
 

@@ -34,6 +34,10 @@ pub spec fn Fraction.is_at(self, other: Fraction) -> Bool {
   @x * other.w == other.x * @w and @y * other.w == other.y * @w and @z * other.w == other.z * @w
 }
 
+pub spec fn Fraction.moved(self, offset: Offset) -> Fraction {
+  Fraction { x: @x + offset[0] * @w, y: @y + offset[1] * @w, z: @z + offset[2] * @w, w: @w }
+}
+
 // Whether the point is in the solid that the planes bound, which includes its surface.
 pub spec fn Fraction.is_in(self, planes: [Plane]) -> Bool {
   every plane in planes { @height(row(plane)) <= 0 }

@@ -6,21 +6,36 @@ part of polyhedra
 // The solid with its planes, corners and faces each moved, in the same order. It's refused if one
 // of its planes would be oversized.
 pub fn Solid.moved(self, offset: Offset) -> Solid fails PlaneError {
+  claim if can_all_move(@planes, offset) { succeeds } else { fails :oversized }
+  claim if succeeds { result.shape().is_moved(@shape(), offset) }
+
   planes = @planes.map(plane => plane.moved(offset))
   corners = @corners.map(corner => @moved_corner(corner, offset).located())
-  finish_located(Mesh { outline: @outline.with_planes(planes), planes, corners })
+  mesh = Mesh { outline: @outline.with_planes(planes), planes, corners }
+  proof moves.moved_shape_is_solid(mesh.shape(), @shape(), offset)
+  finish_located(mesh)
 }
 
 // A corner may be made of a plane whose face has since been cut away. That's no part of the solid,
 // so it mustn't stop the move.
 fn Solid.moved_corner(self, corner: Corner, offset: Offset) -> Corner fails PlaneError {
+  claim if can_all_move(@planes, offset) { succeeds }
+  claim if succeeds and corner.point().w > 0 {
+    is_same_point(result.point(), corner.point().moved(offset))
+  }
+
   corner.moved(offset) catch _ { @corner_from_faces(corner).moved(offset) }
 }
 
 // The same point, made of the solid's own planes. Any three faces that meet there will do.
 fn Solid.corner_from_faces(self, corner: Corner) -> Corner {
+  claim every plane in result.planes { @planes.has(plane) }
+  claim if corner.point().w > 0 { is_same_point(corner.point(), result.point()) }
+
   point = corner.located()
   [p, q, r, ..] = @planes.filter(plane => point.side(plane) is :on)
     else panic("at least three faces meet at a corner")
-  Corner.of(p, q, r) else panic("no three faces of a convex solid share a line")
+  same = Corner.of(p, q, r) else panic("no three faces of a convex solid share a line")
+  proof corner_is_its_point(same, corner.point())
+  same
 }

@@ -4,7 +4,7 @@ part proofs/through
 
 must not panic
 
-import ./exact { row }
+import ./exact { Fraction, row }
 
 // This is just under 2^60, so a determinant of three planes fits in three 64-bit words, and a sum
 // of four products of a coefficient and a word fits in an i128.
@@ -102,12 +102,21 @@ pub fn Plane.moved(self, offset: Offset) -> Plane fails PlaneError {
   claim if @can_move(offset) { succeeds } else { fails :oversized }
   claim if succeeds { row(result) == row(self).moved(offset) }
 
+  // A point that's moved along with it stays on its side.
+  claim if succeeds {
+    every point: Fraction { point.moved(offset).side(result) == point.side(self) }
+  }
+
   shift = i128(@a) * offset[0] + i128(@b) * offset[1] + i128(@c) * offset[2]
   Plane { ..self, d: checked(shift + @d) }
 }
 
 internal spec fn Plane.can_move(self, offset: Offset) -> Bool {
   row(self).moved(offset).d.abs() <= 1_000_000_000_000_000_000
+}
+
+internal spec fn can_all_move(planes: [Plane], offset: Offset) -> Bool {
+  every plane in planes { plane.can_move(offset) }
 }
 
 // The parallel plane that goes through the origin.

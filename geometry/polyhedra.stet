@@ -5,20 +5,21 @@ part abutting, cutting, dividing, meeting, moving, proofs/parts, proofs/simple
 import masks
 import parallel
 import ./bounds { Bounds, clear_plane_misses, parted_boxes_separate }
-import ./corners { Corner, Located, Side }
+import ./corners { Corner, Located, Side, corner_is_its_point }
 import ./exact { Fraction, Placed, Row, meet, row }
 import ./faces { Face }
 import ./measures { Volume, pyramid_on }
 import ./outlines { Division, Edge, Mesh, Outline, divides_both_ways }
-import ./planes { Offset, Plane, PlaneError, Point }
+import ./planes { Offset, Plane, PlaneError, Point, can_all_move }
 import ./proofs/cells { Probe, is_cell }
 import ./proofs/halves
 import ./proofs/lines { are_below, are_separate }
+import ./proofs/moves
 import ./proofs/positions { is_position }
 import ./proofs/volumes
 import ./regions { Region, Relation }
 import ./segments { Segment }
-import ./shapes { Shape, are_in, have_room, is_edge, is_ring, points_of }
+import ./shapes { Shape, are_in, have_room, is_edge, is_ring, is_same_point, points_of }
 import ./sides { Sides }
 import ./trimming { Polygon, Remainder, has_corner, piece_below }
 

@@ -3,7 +3,7 @@
 import ./corners { Side }
 import ./exact { Fraction, Placed, Row, meet, row }
 import ./outlines { Edge }
-import ./planes { Plane }
+import ./planes { Offset, Plane }
 import ./proofs/lines { are_below, are_on_or_below, is_among, is_on_both, runs_along }
 
 pub spec data Shape { planes: List<Plane>, points: List<Fraction>, edges: List<Edge> }
@@ -98,6 +98,27 @@ pub spec fn Shape.is_piece(self, whole: Shape, cap: Plane) -> Bool {
     and (every point in @points {
       is_among(point, whole.points) and point.height(row(cap)) <= 0
     })
+}
+
+// Whether these are the original's planes, corners and edges, each moved and in the same order.
+pub spec fn Shape.is_moved(self, original: Shape, offset: Offset) -> Bool {
+  are_moved(@planes, original.planes, offset)
+    and @edges == original.edges
+    and @points.size == original.points.size
+    and every at in 0..@points.size {
+      is_same_point(@points[at], original.points[at].moved(offset))
+    }
+}
+
+pub spec fn are_moved(planes: [Plane], originals: [Plane], offset: Offset) -> Bool {
+  planes.size == originals.size
+    and every at in 0..planes.size { row(planes[at]) == row(originals[at]).moved(offset) }
+}
+
+pub spec fn is_same_point(point: Fraction, other: Fraction) -> Bool {
+  opaque
+
+  point.w > 0 and other.w > 0 and point.is_at(other)
 }
 
 // A corner's height above a plane.

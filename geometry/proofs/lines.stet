@@ -2,6 +2,7 @@
 // agree with the order of its planes. That's what makes w positive at each corner that a cut adds.
 
 import ../exact { Fraction, Row, meet }
+import ../planes { Offset }
 
 // The edge is on both planes, and points along the cross product of their normals. Any other two
 // planes that tell its ends apart have to agree about that.
@@ -20,7 +21,7 @@ pub spec fn is_on_both(point: Fraction, left: Row, right: Row) -> Bool {
 }
 
 // The height above q of the place where the edge crosses p, if it does so going upward.
-spec fn sweep(start: Fraction, end: Fraction, p: Row, q: Row) -> Int {
+pub spec fn sweep(start: Fraction, end: Fraction, p: Row, q: Row) -> Int {
   opaque
 
   end.height(p) * start.height(q) - start.height(p) * end.height(q)
@@ -74,6 +75,10 @@ pub proof fn meet_goes_round(p: Row, q: Row, r: Row) {
   claim meet(q, r, p) == meet(p, q, r), meet(r, p, q) == meet(p, q, r)
 }
 
+pub proof fn meet_moves(p: Row, q: Row, r: Row, offset: Offset) {
+  claim meet(p.moved(offset), q.moved(offset), r.moved(offset)) == meet(p, q, r).moved(offset)
+}
+
 // A height above a fourth plane is a 4 by 4 determinant.
 pub proof fn swapping_negates(p: Row, q: Row, r: Row, s: Row) {
   claim meet(q, p, r).height(s) == -meet(p, q, r).height(s)
@@ -104,7 +109,7 @@ pub proof fn ends_are_on_both(start: Fraction, end: Fraction, left: Row, right: 
   claim is_on_both(start, left, right), is_on_both(end, left, right)
 }
 
-proof fn sweep_agrees(start: Fraction, end: Fraction, left: Row, right: Row, p: Row, q: Row) {
+pub proof fn sweep_agrees(start: Fraction, end: Fraction, left: Row, right: Row, p: Row, q: Row) {
   require runs_along(start, end, left, right)
   claim if sweep(start, end, p, q) > 0 { meet(left, right, p).height(q) > 0 }
   claim if sweep(start, end, p, q) < 0 { meet(left, right, p).height(q) < 0 }
