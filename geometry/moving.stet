@@ -9,10 +9,19 @@ pub fn Solid.moved(self, offset: Offset) -> Solid fails PlaneError {
   claim if can_all_move(@planes, offset) { succeeds } else { fails :oversized }
   claim if succeeds { result.shape().is_moved(@shape(), offset) }
 
+  // No space is lost and none is added, on its surface or inside it.
+  claim if succeeds {
+    every point: Fraction {
+      point.moved(offset).is_in(result.planes) == point.is_in(@planes)
+        and point.moved(offset).is_inside(result.planes) == point.is_inside(@planes)
+    }
+  }
+
   planes = @planes.map(plane => plane.moved(offset))
   corners = @corners.map(corner => @moved_corner(corner, offset).located())
   mesh = Mesh { outline: @outline.with_planes(planes), planes, corners }
   proof moves.moved_shape_is_solid(mesh.shape(), @shape(), offset)
+  proof moves.space_moves(mesh.planes, @planes, offset)
   finish_located(mesh)
 }
 
@@ -38,4 +47,24 @@ fn Solid.corner_from_faces(self, corner: Corner) -> Corner {
   same = Corner.of(p, q, r) else panic("no three faces of a convex solid share a line")
   proof corner_is_its_point(same, corner.point())
   same
+}
+
+// Moving a solid back is never refused, and gives the planes that it began with.
+pub proof fn moving_back_restores_planes(solid: Solid, offset: Offset, back: Offset) {
+  require solid.moved(offset) returns _, every axis in 0..3 { back[axis] == -offset[axis] }
+  claim can_all_move(solid.moved(offset).planes, back)
+  claim if solid.moved(offset).moved(back) returns home { home.planes == solid.planes }
+}
+
+// Two solids that are moved together have volume in common, or any point at all, exactly if they
+// did before.
+pub proof fn moved_solids_meet_as_before(solid: Solid, other: Solid, offset: Offset) {
+  spec before = solid.planes + other.planes
+  spec after = solid.moved(offset).planes + other.moved(offset).planes
+
+  require solid.moved(offset) returns _, other.moved(offset) returns _
+
+  claim have_room(after) == have_room(before), have_point(after) == have_point(before)
+
+  moves.room_moves(after, before, offset)
 }

@@ -8,7 +8,7 @@ import ./corners { Corner }
 import ./exact { Fraction }
 import ./faces { Face }
 import ./measures { Volume }
-import ./planes { Offset, Plane, PlaneError, Point }
+import ./planes { Offset, Plane, PlaneError, Point, can_all_move }
 import ./polyhedra { Solid }
 import ./regions { Relation }
 import ./shapes { have_room }
@@ -46,6 +46,21 @@ pub fn Property.volume(self) -> Volume { measures.total(@parts.map(part => part.
 
 // The property with its parts each moved, in the same order. It's refused if any of them is.
 pub fn Property.moved(self, offset: Offset) -> Property fails PlaneError {
+  spec fits = every part in @parts { can_all_move(part.planes, offset) }
+
+  claim if fits { succeeds } else { fails :oversized }
+  claim if succeeds {
+    result.parts.size == @parts.size
+      and every at, part in @parts { result.parts[at].shape().is_moved(part.shape(), offset) }
+  }
+
+  // No space is lost and none is added.
+  claim if succeeds {
+    every point: Fraction {
+      holds(result.parts, point.moved(offset)) == holds(@parts, point)
+    }
+  }
+
   Property { parts: @parts.map(part => part.moved(offset)) }
 }
 

@@ -57,6 +57,11 @@ pub spec fn have_room(planes: [Plane]) -> Bool {
   any point: Fraction { point.w > 0 and point.is_inside(planes) }
 }
 
+// Whether some point is on or below all of them.
+pub spec fn have_point(planes: [Plane]) -> Bool {
+  any point: Fraction { point.w > 0 and point.is_in(planes) }
+}
+
 pub spec fn Shape.is_solid(self) -> Bool {
   @is_convex() and @points.size > 0 and @is_bounded() and have_room(@planes)
 }

@@ -3,7 +3,7 @@
 
 import ../exact { Fraction, Row, meet, row }
 import ../planes { Offset, Plane }
-import ../shapes { Shape, are_moved, have_room, is_edge, is_same_point }
+import ../shapes { Shape, are_moved, have_point, have_room, is_edge, is_same_point }
 import ./lines { are_below, runs_along, sweep }
 
 proof fn heights_are_kept(point: Fraction, plane: Row, offset: Offset) {
@@ -17,6 +17,16 @@ spec fn source_of(plane: Row, offset: Offset) -> Row {
   claim result.moved(offset) == plane
 
   Row { ..plane, d: plane.d - plane.a * offset[0] - plane.b * offset[1] - plane.c * offset[2] }
+}
+
+// The point that the offset moves to this one.
+spec fn start_of(point: Fraction, offset: Offset) -> Fraction {
+  opaque
+
+  claim result.moved(offset) == point
+
+  Fraction { x, y, z, w } = point
+  Fraction { x: x - offset[0] * w, y: y - offset[1] * w, z: z - offset[2] * w, w }
 }
 
 proof fn heights_are_in_proportion(point: Fraction, other: Fraction, plane: Row) {
@@ -94,7 +104,17 @@ proof fn moved_edge_is_edge(moved: Shape, shape: Shape, offset: Offset, at: Int)
   lines.runs_back(moved.points[edge.end], moved.points[edge.start], right, left)
 }
 
-pub proof fn space_moves(moved: [Plane], planes: [Plane], offset: Offset, point: Fraction) {
+pub proof fn space_moves(moved: [Plane], planes: [Plane], offset: Offset) {
+  require are_moved(moved, planes, offset)
+  claim every point: Fraction {
+    point.moved(offset).is_in(moved) == point.is_in(planes)
+      and point.moved(offset).is_inside(moved) == point.is_inside(planes)
+  } by {
+    point_moves(moved, planes, offset, point)
+  }
+}
+
+proof fn point_moves(moved: [Plane], planes: [Plane], offset: Offset, point: Fraction) {
   require are_moved(moved, planes, offset)
   claim point.moved(offset).is_in(moved) == point.is_in(planes)
   claim point.moved(offset).is_inside(moved) == point.is_inside(planes)
@@ -106,12 +126,31 @@ pub proof fn space_moves(moved: [Plane], planes: [Plane], offset: Offset, point:
   }
 }
 
+pub proof fn room_moves(moved: [Plane], planes: [Plane], offset: Offset) {
+  require are_moved(moved, planes, offset)
+  claim have_room(moved) == have_room(planes), have_point(moved) == have_point(planes)
+
+  prove every point: Fraction {
+    (if point.w > 0 and point.is_inside(planes) { have_room(moved) })
+      and if point.w > 0 and point.is_in(planes) { have_point(moved) }
+  } by {
+    point_moves(moved, planes, offset, point)
+  }
+
+  prove every point: Fraction {
+    (if point.w > 0 and point.is_inside(moved) { have_room(planes) })
+      and if point.w > 0 and point.is_in(moved) { have_point(planes) }
+  } by {
+    point_moves(moved, planes, offset, start_of(point, offset))
+  }
+}
+
 pub proof fn moved_shape_is_solid(moved: Shape, shape: Shape, offset: Offset) {
   require shape.is_solid(), moved.is_moved(shape, offset)
   claim moved.is_solid()
 
   prove every at in 0..moved.points.size { moved.points[at].is_in(moved.planes) } by {
-    space_moves(moved.planes, shape.planes, offset, shape.points[at])
+    point_moves(moved.planes, shape.planes, offset, shape.points[at])
     prove every plane in moved.planes { moved.points[at].height(row(plane)) <= 0 } by {
       heights_are_in_proportion(moved.points[at], shape.points[at].moved(offset), row(plane))
     }
@@ -125,9 +164,6 @@ pub proof fn moved_shape_is_solid(moved: Shape, shape: Shape, offset: Offset) {
 
   prove moved.is_bounded()
   prove are_below(moved.points, row(Plane.horizon()))
-  prove every point: Fraction {
-    if point.w > 0 and point.is_inside(shape.planes) { have_room(moved.planes) }
-  } by {
-    space_moves(moved.planes, shape.planes, offset, point)
-  }
+
+  room_moves(moved.planes, shape.planes, offset)
 }
