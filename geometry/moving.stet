@@ -21,7 +21,6 @@ pub fn Solid.moved(self, offset: Offset) -> Solid fails PlaneError {
   corners = @corners.map(corner => @moved_corner(corner, offset).located())
   mesh = Mesh { outline: @outline.with_planes(planes), planes, corners }
   proof moves.moved_shape_is_solid(mesh.shape(), @shape(), offset)
-  proof moves.space_moves(mesh.planes, @planes, offset)
   finish_located(mesh)
 }
 

@@ -109,7 +109,7 @@ pub proof fn ends_are_on_both(start: Fraction, end: Fraction, left: Row, right: 
   claim is_on_both(start, left, right), is_on_both(end, left, right)
 }
 
-pub proof fn sweep_agrees(start: Fraction, end: Fraction, left: Row, right: Row, p: Row, q: Row) {
+proof fn sweep_agrees(start: Fraction, end: Fraction, left: Row, right: Row, p: Row, q: Row) {
   require runs_along(start, end, left, right)
   claim if sweep(start, end, p, q) > 0 { meet(left, right, p).height(q) > 0 }
   claim if sweep(start, end, p, q) < 0 { meet(left, right, p).height(q) < 0 }

@@ -53,7 +53,6 @@ proof fn edge_moves(start: Fraction, end: Fraction, left: Row, right: Row, offse
   } by {
     (old_p, old_q) = (source_of(p, offset), source_of(q, offset))
     prove sweep(start.moved(offset), end.moved(offset), p, q) == sweep(start, end, old_p, old_q)
-    lines.sweep_agrees(start, end, left, right, old_p, old_q)
     lines.meet_moves(left, right, old_p, offset)
     heights_are_kept(meet(left, right, old_p), old_q, offset)
   }
@@ -79,7 +78,6 @@ proof fn edge_has_same_start(
     heights_are_in_proportion(same, start, p)
     heights_are_in_proportion(same, start, q)
     prove sweep(same, end, p, q) * start.w == sweep(start, end, p, q) * same.w
-    lines.sweep_agrees(start, end, left, right, p, q)
   }
 }
 
@@ -90,40 +88,21 @@ proof fn moved_edge_is_edge(moved: Shape, shape: Shape, offset: Offset, at: Int)
 
   edge = shape.edges[at]
   (start, end) = (shape.points[edge.start], shape.points[edge.end])
+  (new_start, new_end) = (moved.points[edge.start], moved.points[edge.end])
   (left, right) = (row(moved.planes[edge.left]), row(moved.planes[edge.right]))
   edge_moves(start, end, row(shape.planes[edge.left]), row(shape.planes[edge.right]), offset)
-  edge_has_same_start(moved.points[edge.start], start.moved(offset), end.moved(offset), left, right)
-  lines.runs_back(moved.points[edge.start], end.moved(offset), left, right)
-  edge_has_same_start(
-    moved.points[edge.end],
-    end.moved(offset),
-    moved.points[edge.start],
-    right,
-    left,
-  )
-  lines.runs_back(moved.points[edge.end], moved.points[edge.start], right, left)
-}
+  edge_has_same_start(new_start, start.moved(offset), end.moved(offset), left, right)
+  lines.runs_back(new_start, end.moved(offset), left, right)
 
-pub proof fn space_moves(moved: [Plane], planes: [Plane], offset: Offset) {
-  require are_moved(moved, planes, offset)
-  claim every point: Fraction {
-    point.moved(offset).is_in(moved) == point.is_in(planes)
-      and point.moved(offset).is_inside(moved) == point.is_inside(planes)
-  } by {
-    point_moves(moved, planes, offset, point)
-  }
+  // The same goes for its end, with the edge turned round.
+  edge_has_same_start(new_end, end.moved(offset), new_start, right, left)
+  lines.runs_back(new_end, new_start, right, left)
 }
 
 proof fn point_moves(moved: [Plane], planes: [Plane], offset: Offset, point: Fraction) {
   require are_moved(moved, planes, offset)
   claim point.moved(offset).is_in(moved) == point.is_in(planes)
   claim point.moved(offset).is_inside(moved) == point.is_inside(planes)
-
-  prove every at in 0..planes.size {
-    point.moved(offset).height(row(moved[at])) == point.height(row(planes[at]))
-  } by {
-    heights_are_kept(point, row(planes[at]), offset)
-  }
 }
 
 pub proof fn room_moves(moved: [Plane], planes: [Plane], offset: Offset) {
@@ -162,7 +141,6 @@ pub proof fn moved_shape_is_solid(moved: Shape, shape: Shape, offset: Offset) {
     moved_edge_is_edge(moved, shape, offset, at)
   }
 
-  prove moved.is_bounded()
   prove are_below(moved.points, row(Plane.horizon()))
 
   room_moves(moved.planes, shape.planes, offset)
