@@ -18,10 +18,30 @@ pub fn Solid.moved(self, offset: Offset) -> Solid fails PlaneError {
   }
 
   planes = @planes.map(plane => plane.moved(offset))
-  corners = @corners.map(corner => @moved_corner(corner, offset).located())
+  corners = @moved_corners(offset)
   mesh = Mesh { outline: @outline.with_planes(planes), planes, corners }
   proof moves.moved_shape_is_solid(mesh.shape(), @shape(), offset)
   finish_located(mesh)
+}
+
+fn Solid.moved_corners(self, offset: Offset) -> List<Located> fails PlaneError {
+  claim if can_all_move(@planes, offset) { succeeds }
+  claim if succeeds {
+    are_moved_points(points_of(result), points_of(@corners), offset)
+  }
+
+  var moved = List<Located>()
+  moved.reserve_exact(@corners.size)
+  for at, corner in @corners {
+    invariant moved.size == at
+    invariant every k in 0..at {
+      is_same_point(moved[k].point(), @corners[k].point().moved(offset))
+    }
+
+    moved.push(@moved_corner(corner, offset).located())
+  }
+
+  moved
 }
 
 // A corner may be made of a plane whose face has since been cut away. That's no part of the solid,

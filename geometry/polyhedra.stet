@@ -19,7 +19,10 @@ import ./proofs/positions { is_position }
 import ./proofs/volumes
 import ./regions { Region, Relation }
 import ./segments { Segment }
-import ./shapes { Shape, are_in, have_point, have_room, is_edge, is_ring, is_same_point, points_of }
+import ./shapes {
+  Shape, are_in, are_moved_points, have_point, have_room, is_edge, is_ring, is_same_point,
+  points_of,
+}
 import ./sides { Sides }
 import ./trimming { Polygon, Remainder, has_corner, piece_below }
 

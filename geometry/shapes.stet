@@ -108,11 +108,13 @@ pub spec fn Shape.is_piece(self, whole: Shape, cap: Plane) -> Bool {
 // Whether these are the original's planes, corners and edges, each moved and in the same order.
 pub spec fn Shape.is_moved(self, original: Shape, offset: Offset) -> Bool {
   are_moved(@planes, original.planes, offset)
+    and are_moved_points(@points, original.points, offset)
     and @edges == original.edges
-    and @points.size == original.points.size
-    and every at in 0..@points.size {
-      is_same_point(@points[at], original.points[at].moved(offset))
-    }
+}
+
+pub spec fn are_moved_points(points: [Fraction], originals: [Fraction], offset: Offset) -> Bool {
+  points.size == originals.size
+    and every at in 0..points.size { is_same_point(points[at], originals[at].moved(offset)) }
 }
 
 pub spec fn are_moved(planes: [Plane], originals: [Plane], offset: Offset) -> Bool {
