@@ -1,7 +1,9 @@
 # Notes
 
 ## Open questions
-None.
+- Does the register need to move sloping planes whose normals are long? A moved plane keeps its a, b
+  and c, so on the national grid an a or b of much over 10^9 takes its `d` past the limit of rule 6.
+  Such a move is refused for now, since allowing it would take wider integers everywhere.
 
 ## Rules that always hold
 1. The two pieces of a cut fill the original exactly: no space is lost and none is added.

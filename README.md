@@ -29,6 +29,7 @@ demo/main.stet is a longer example. Build it with `stet build demo/main.stet -o 
 | `Plane(a, b, c, d)` | The plane ax + by + cz = d. A point is *below* it if that sum is less than d. |
 | `Plane.through(p, q, r)` | The plane through three points, which run counterclockwise seen from above it. |
 | `plane.flipped()` | The same plane, with above and below exchanged. |
+| `plane.moved(offset)`, `solid.moved(offset)` | A copy with every point shifted by `[x, y, z]`. See Moving, below. |
 | `Solid(planes)` | The solid on or below all the planes. It fails with `:unbounded` or `:no_volume`. |
 | `Solid.box(low, high)` | The box between two points. |
 | `solid.cut(plane)` | `:split(pieces)`, with `below`, `above` and their shared `face`. If the plane misses or only touches, `:all_below` or `:all_above`. |
@@ -58,6 +59,7 @@ counts, so properties that only touch have nothing in common.
 | `property.union(other)`, `property.intersection(other)` | The space that's in either, or in both. |
 | `property.difference(other)` | What's left after taking the other away. A part that isn't overlapped stays whole. |
 | `property.cut(plane)` | The properties `below` and `above` it. Either may be empty. |
+| `property.moved(offset)` | A copy with each part moved, in the same order. |
 | `property.is_same_space(other)` | Whether they're the same space, however they're divided. |
 | `property.relation(other)` | `:overlapping`, `:touching` or `:apart`. The empty property is apart from everything. |
 | `property.locate(point)`, `property.locate_corner(corner)` | `:inside`, `:boundary` or `:outside`. A seam between parts is inside. A point beyond ±10^18 is refused with `:oversized`. |
@@ -117,6 +119,33 @@ It took these times on four cores:
 
 Flats that wrap each other are the slowest that were tried, since no plane parts many of them:
 10,000 nested hollow boxes of six parts each take 9 s. A report that's very large takes longer too.
+
+## Moving
+`moved(offset)` gives a new plane, solid or property, with every point shifted. An `Offset` is three
+whole numbers, along x, y and z. A plane keeps its a, b and c, and a solid's planes, corners and
+faces keep their order, as do a property's parts. What's been moved can be used like anything else.
+
+```stet
+import land/solids { Property, Solid }
+
+fn main() {
+  // The plot was surveyed from the site's own origin, and the tunnel is on the national grid.
+  plot = Property([Solid.box([0, 0, -30_000], [20_000, 20_000, 0])])
+  bore = Solid.box([529_995_000, 180_008_000, -20_000], [530_025_000, 180_012_000, -16_000])
+  tunnel = Property([bore])
+
+  on_grid = plot.moved([530_000_000, 180_000_000, 0])
+  Console.print("{plot.relation(tunnel)}")  // apart
+  Console.print("{on_grid.intersection(tunnel).volume()}")  // 320000000000
+}
+```
+
+Moving adds ax + by + cz to a plane's `d`, and fails with `:oversized` if that takes `d` beyond
+±10^18. A solid or a property is refused if any of its planes is. So the longer a normal, the less
+far it can go: the offset above leaves room for an a and b of up to 10^9, and a sloping plane from
+`Plane.through` can have more than that.
+
+Moving the 10,000 flats of bench/plans.stet takes 0.03 s.
 
 ## How it works
 A corner is stored as three planes and nothing else. A cut makes its new corners from the solid's
@@ -244,6 +273,16 @@ that they don't overlap.
   properties have parts that are all clear of each other.
 - Both lists are in order, with nothing listed twice.
 
+**`moved`**
+- A plane, a solid or a property is refused exactly when one of its own planes would be oversized.
+- A plane keeps its a, b and c, and a point that's moved with it stays on its side.
+- A solid has the original's planes, corners and edges, each moved and in the same order, and a
+  property has the original's parts likewise. Both hold exactly the original's points, moved.
+- Moving a solid back is never refused, and gives the planes that it began with.
+- Two solids that are moved by the same offset have a point in common, or a point strictly inside
+  both, exactly if they did before. That `relation` and `check_plan` then give the same answers is
+  only tested.
+
 ## Where the proofs stop
 - **Nothing proves that a solid's lists are complete.** Its corners are proved to lie within its
   planes, but not to reach all that those enclose. A piece that lost one of its new corners, or a
@@ -267,6 +306,7 @@ A call panics, and gives no answer, if one of these fails.
 - A solid that's being trimmed doesn't lie flat in one plane.
 - The indexes that link a solid's edges to its corners and faces are in range.
 - A part that holds a point has some volume close around it.
+- If a moved corner has to be made again from its solid's planes, three of those meet there.
 
 ## What's only tested
 These are compared with a slow model in unlimited integers, on ties and near misses of every width.
@@ -290,8 +330,9 @@ has.
   order.
 - `is_same_space`, `locate`, `party_walls`, and that `relation` tells touching from the other two.
 
-Volumes are only tested too, against a sum that the slow model works out.
+Volumes are only tested too, against a sum that the slow model works out. So are that moving keeps a
+volume, and the order of the corners in each face.
 
 If your own program has claims, its first `stet prove` also proves much of this package again, which
 takes about 50 seconds on four cores, or a minute if it calls `contacts`. test/importing.sh and
-the scripts in slow/ try those, and a call of `check_plan`.
+the scripts in slow/ try those, and calls of `check_plan` and `moved`.

@@ -33,6 +33,9 @@ gap: 23992000
 1 and 2 share 47992000
 2 has 6000000000 outside"
 
+expect_example 3 "apart
+320000000000"
+
 cat > src/main.stet <<END
 import land/solids { Plane, Solid }
 
