@@ -39,6 +39,7 @@ proof fn edge_moves(start: Fraction, end: Fraction, left: Row, right: Row, offse
   require runs_along(start, end, left, right)
   claim runs_along(start.moved(offset), end.moved(offset), left.moved(offset), right.moved(offset))
 
+  // Both ends keep their heights, so the edge is still on both of its planes.
   prove every plane: Row {
     start.moved(offset).height(plane.moved(offset)) == start.height(plane)
       and end.moved(offset).height(plane.moved(offset)) == end.height(plane)
@@ -96,6 +97,8 @@ proof fn moved_edge_is_edge(moved: Shape, shape: Shape, offset: Offset, at: Int)
 
   // The same goes for its end, with the edge turned round.
   edge_has_same_start(new_end, end.moved(offset), new_start, right, left)
+
+  // That leaves it to be turned back.
   lines.runs_back(new_end, new_start, right, left)
 }
 
