@@ -197,7 +197,8 @@ Two other kinds of work grow with the square of their size, though the answers s
 ## What's proved
 These hold for every input, at any width and after any number of cuts, whenever the call returns.
 They're stated in the unlimited integers of geometry/exact.stet, so a corner's side means its true
-side.
+side. Read them with "Where the proofs stop", below. Above all, it's proved that an overlap that's
+reported is real, but it's only tested that every overlap is found.
 
 **Planes and corners**
 - `Plane(a, b, c, d)` refuses every oversized coefficient. It accepts all others unchanged, unless
@@ -214,9 +215,9 @@ side.
 
 **Every solid, however it was made**
 - It has corners, and none is above any of its planes. Some point is strictly below them all.
-- Its box holds its corners, whatever the floats round to. If a plane clears the box, every corner
-  is strictly on that side. If two boxes don't meet, a plane passes between the solids' corners and
-  touches none.
+- The box of floats around it holds its corners, however they round. If a plane clears that box,
+  every corner is strictly on one side. If two such boxes don't meet, a plane passes between the
+  solids' corners and touches none.
 - The corners of `solid.face(i)` are the solid's own, and so are the planes that border it. Each
   step from one corner to the next goes counterclockwise along its border.
 - `Solid(planes)` only succeeds if the planes leave some volume, and has no corner above any of
@@ -236,15 +237,18 @@ side.
 **`cut_all`**
 - No space is lost, and no piece has a corner outside the solid.
 - No piece has corners on both sides of one of the planes.
-- No point is strictly inside the hulls of two pieces' corners.
+- No point is strictly inside the hulls of two pieces. A *hull* is the smallest convex shape that
+  holds all of a piece's corners.
 
 **`relation` and `intersection`**
 - Touching is never taken for overlapping: if the answer is `:overlapping` or `:solid`, some point
   is strictly inside both solids.
-- If the answer is `:touching`, the solids have a point in common, and every corner of an
-  intersection is in both. These two leave out any pair that has the very same plane from opposite
-  sides, however far apart they are, such as two rooms on adjoining floors. For those it's only
-  proved that they aren't said to overlap, and that the intersection's corners are in the first.
+- If the answer is `:touching`, the solids have a point in common.
+- Every corner of an intersection is in both solids.
+
+The last two aren't proved of solids that have the very same plane from opposite sides, as most
+neighbors do, such as any two rooms on adjoining floors. For those, it's only proved that they
+aren't said to overlap, and that the intersection's corners are in the first solid.
 
 **`contacts`**
 - It gives what asking `relation` about every pair would: each pair that isn't `:apart` is listed
@@ -252,36 +256,37 @@ side.
 
 **Properties**
 
-Here a piece *lies in* a property if one of its parts holds all of the piece's corners. Two solids
-are *clear* of each other if no point is strictly inside the hulls of both, or else `relation` says
-that they don't overlap.
-- `difference` and `intersection` lose no space between them: every point of the first property is
-  on or below all the planes of one of their parts. Each of those lies in the first property, and no
-  point is strictly inside more of their hulls than of the hulls of the first's parts.
-- The parts of the intersection lie in the second property too, and those of the difference are
-  clear of all of the second's.
+A piece *lies in* a property if all of its corners are in one part of that property. Two solids are
+*clear* of each other if their hulls share no interior, or if `relation` says that they don't
+overlap.
+- `a.difference(b)` and `a.intersection(b)` lose no space: every point of `a` is in one of them.
+- Their parts all lie in `a`. If the hulls of `a`'s parts share no interior, neither do theirs.
+- The intersection's parts lie in `b` too, and the difference's parts are clear of `b`'s.
 - `cut` loses no space, and neither side has a corner across the plane.
-- If `relation` says `:overlapping`, some point is strictly inside a part of each. If it says
-  `:apart`, each pair of parts has hulls with no point in common, or is `:apart` as solids.
+- If `relation` says that two properties overlap, some point is strictly inside a part of each.
+- If it says that they stand apart, so does each pair of their parts: either the two hulls have no
+  point in common, or `relation` says `:apart` of the two solids.
 
 **`check_plan`**
 - Every point of the building is in the gap, or in a piece that lies in one of the properties. The
   gap's parts lie in the building, and are clear of every property's.
 - Every point of a property is in its overhang, or in a piece that lies in the building. An overhang
   isn't empty, and its parts lie in the property and are clear of the building's.
-- Each pair that's listed truly overlaps, and the parts of its `space` lie in both. Any other two
-  properties have parts that are all clear of each other.
+- Each pair that's listed truly overlaps, and the parts of its `space` lie in both.
+- If a pair isn't listed, each part of one is clear of each part of the other.
 - Both lists are in order, with nothing listed twice.
 
 **`moved`**
 - A plane, a solid or a property is refused exactly when one of its own planes would be oversized.
 - A plane keeps its a, b and c, and a point that's moved with it stays on its side.
-- A solid has the original's planes, corners and edges, each moved and in the same order, and a
-  property has the original's parts likewise. Both hold exactly the original's points, moved.
+- A solid has the original's planes, corners and edges, each moved and in the same order. A property
+  has the original's parts in the same way. Both hold exactly the original's points, moved.
 - Moving a solid back is never refused, and gives the planes that it began with.
-- Two solids that are moved by the same offset have a point in common, or a point strictly inside
-  both, exactly if they did before. That `relation` and `check_plan` then give the same answers is
-  only tested.
+- Two solids that are moved by the same offset share a point exactly if they did before, and share
+  some volume exactly if they did before.
+
+It's only tested that `volume`, `relation`, `contacts` and `check_plan` give the same answers after
+a move, and that each face keeps its corners in the same order.
 
 ## Where the proofs stop
 - **Nothing proves that a solid's lists are complete.** Its corners are proved to lie within its
@@ -296,9 +301,13 @@ that they don't overlap.
   proved to rule out only what a plane separates, but it's only tested that the exact steps after
   them find every touch and every overlap. `contacts` has the same limit, since it's proved against
   `relation`.
-- **The claims on properties have both of those limits.** "Lies in" is about a piece's corners, and
-  "clear" may rest on `relation`. So "a plan is sound exactly when it fills the building" also needs
-  a solid's lists to be complete and `relation` to find every overlap, which are only tested.
+- **It isn't proved that a plan is sound exactly when it fills the building.** The claims on
+  properties have the limits above, since "lies in" is only about a piece's corners, and "clear" may
+  rest on `relation`. And they describe a report's gap and lists, while `is_sound()` is only tested.
+- **Making and joining properties have no claims.** So it's only tested that a property from
+  `Property(solids)` or `union` has the right space, in parts that share no interior.
+- **A call isn't proved to return.** Only the arithmetic on planes and corners is proved never to
+  panic.
 
 ## What's checked at run time
 A call panics, and gives no answer, if one of these fails.
@@ -330,8 +339,7 @@ has.
   order.
 - `is_same_space`, `locate`, `party_walls`, and that `relation` tells touching from the other two.
 
-Volumes are only tested too, against a sum that the slow model works out. So are that moving keeps a
-volume, and the order of the corners in each face.
+Volumes are only tested too, against a sum that the slow model works out.
 
 If your own program has claims, its first `stet prove` also proves much of this package again, which
 takes about 50 seconds on four cores, or a minute if it calls `contacts`. test/importing.sh and
