@@ -1,9 +1,7 @@
 # Notes
 
 ## Open questions
-- Does the register need to move sloping planes whose normals are long? A moved plane keeps its a, b
-  and c, so on the national grid an a or b of much over 10^9 takes its `d` past the limit of rule 6.
-  Such a move is refused for now, since allowing it would take wider integers everywhere.
+None.
 
 ## Rules that always hold
 1. The two pieces of a cut fill the original exactly: no space is lost and none is added.
@@ -45,6 +43,7 @@
 - An empty property in a plan is never reported, and the others keep their indexes.
 - A volume prints as `1968/7`, or as `144` if it's whole.
 - An offset has no limit of its own. A move is refused, with `:oversized`, only if it takes the `d`
-  of one of the thing's own planes beyond ±10^18. A property moves whole or not at all.
+  of one of the thing's own planes beyond ±10^18, even one that's only a seam between two parts. A
+  property moves whole or not at all.
 - A moved corner has the original's three planes, each moved. If one of those no longer bounds the
   solid and would be oversized, the corner gets three of the solid's own planes instead.

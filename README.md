@@ -143,7 +143,11 @@ fn main() {
 Moving adds ax + by + cz to a plane's `d`, and fails with `:oversized` if that takes `d` beyond
 ±10^18. A solid or a property is refused if any of its planes is. So the longer a normal, the less
 far it can go: the offset above leaves room for an a and b of up to 10^9, and a sloping plane from
-`Plane.through` can have more than that.
+`Plane.through` can have more than that. So a large sloping site should keep an origin of its own,
+and what has to be compared with it should be moved there.
+
+A plane counts even if it's only a seam between two parts. So a box that's been cut by a sloping
+plane and joined again may be refused a move that the box is allowed, though it's the same space.
 
 Moving the 10,000 flats of bench/plans.stet takes 0.03 s.
 

@@ -235,6 +235,17 @@ test "the empty property stays empty, however far it's moved" {
   expect moved.is_empty() and moved.parts.size == 0
 }
 
+test "a box that's been cut and joined again is refused a move if its seam is" {
+  site = box([0, 0, -30_000], [200_000, 150_000, 30_000])
+  expect site.moved(grid).volume() == site.volume()
+
+  halves = site.cut(Plane.through([0, 0, 0], [200_003, 11, 27_001], [7, 150_001, 12]))
+  joined = halves.below.union(halves.above)
+  expect joined.is_same_space(site)
+  expect halves.below.moved(grid) fails :oversized
+  expect joined.moved(grid) fails :oversized
+}
+
 test "a property is refused if just one of its parts would be oversized" {
   expect l_shape().moved([max_coefficient - 8, 0, 0]).volume() == Volume(144)
   expect l_shape().moved([max_coefficient - 7, 0, 0]) fails :oversized
