@@ -1,0 +1,93 @@
+// Times work on round things that have thousands of sides. The arguments name the cases to run. It
+// prints their answers, and logs the times.
+
+import solids { Plane, Property, Solid }
+import ./shapes { plot, within }
+
+type Case = tower | shaft | combining | wedges | ball | cone
+
+fn main() {
+  for name in Env.args() {
+    start = Clock.monotonic()
+    match Case.from_name(name) else panic("there's no such case") {
+      :tower => check_tower()
+      :shaft => check_shaft()
+      :combining => combine()
+      :wedges => check_wedges()
+      :ball => check_ball()
+      :cone => locate_tip()
+    }
+
+    Log.line("{name}: {(Clock.monotonic() - start).ms()} ms")
+  }
+}
+
+fn shaft() -> Property { within(plot(), shapes.round(2000, 20_000)) }
+
+fn check_tower() {
+  building = storeys(0, 300_000)
+  core = within(building, shapes.round(360, 5000))
+  var flats = List.filled_by(100, k => storeys(3000 * k, 3000 * k + 3000).difference(core))
+  print_plan("tower", building, flats + [core])
+
+  flats[50] = storeys(150_000, 153_001).difference(core)
+  print_plan("flat 50 too high", building, flats + [core])
+}
+
+fn storeys(bottom: Int, top: Int) -> Property {
+  Property([Solid.box([-30_000, -30_000, bottom], [30_000, 30_000, top])])
+}
+
+fn check_shaft() {
+  hole = shaft()
+  rest = plot().difference(hole)
+  print_plan("shaft", plot(), [hole, rest])
+  print_plan("shaved shaft", plot(), [hole.cut(Plane(1, 0, 0, 19_999)).below, rest])
+}
+
+fn combine() {
+  hole = shaft()
+  rest = plot().difference(hole)
+  print_space("plot and rest", plot().intersection(rest), rest)
+  print_space("rest and plot", rest.intersection(plot()), rest)
+  print_space("plot less rest", plot().difference(rest), hole)
+  print_space("rest with plot", rest.union(plot()), plot())
+  print_space("rest with shaft", rest.union(hole), plot())
+}
+
+fn check_wedges() {
+  (hole, wedges) = (shaft(), Property(shapes.wedges(plot(), shapes.round(2000, 20_000))))
+  print_space("wedges", wedges, plot().difference(hole))
+  print_plan("wedges", plot(), [wedges, hole])
+  print_space("plot and wedges", plot().intersection(wedges), wedges)
+  print_space("plot less wedges", plot().difference(wedges), hole)
+}
+
+fn check_ball() {
+  ball = Property([Solid(shapes.ball(2000))])
+  print_plan("ball", plot(), [ball, plot().difference(ball)])
+}
+
+fn locate_tip() {
+  cone = Property([Solid(shapes.cone(3600))])
+  rest = plot().difference(cone)
+  for (name, property) in [("plot less cone", rest), ("with the cone again", rest.union(cone))] {
+    places = [0, 1, -1].map(z => "{property.locate([0, 0, z])}")
+    Console.print("{name}: {places.join(" ")}")
+  }
+}
+
+fn print_plan(name: Literal, building: Property, plan: [Property]) {
+  report = building.check_plan(plan)
+  (gap, overhangs) = (report.gap.volume(), report.overhangs.size)
+  Console.print("{name}: sound {report.is_sound()}, gap {gap}, {overhangs} overhangs")
+  for overlap in report.overlaps {
+    volume = overlap.space.volume().to_float()
+    Console.print("{name}: {overlap.first} and {overlap.second} share {volume.to_fixed(2)}")
+  }
+}
+
+fn print_space(name: Literal, found: Property, expected: Property) {
+  size = if found.parts.size <= 10_000 { "few" } else { "too many" }
+  Console.print("{name}: same space {found.is_same_space(expected)}, in {size} parts")
+}

@@ -1,0 +1,38 @@
+#!/bin/sh
+# Runs round shafts, balls and cones through an optimized build, on real threads. Each case takes
+# under 5 seconds. The limit leaves room for the scripts that run beside this one.
+set -eu
+
+folder=$(mktemp -d)
+trap 'rm -rf "$folder"' EXIT
+stet build bench/rounds.stet -o "$folder/rounds"
+
+# Takes the case's name, and what it should print.
+expect_case() {
+  found=$(timeout 30 "$folder/rounds" "$1")
+  echo "$found"
+  test "$found" = "$2"
+}
+
+expect_case tower "tower: sound true, gap 0, 0 overhangs
+flat 50 too high: sound false, gap 0, 0 overhangs
+flat 50 too high: 50 and 51 share 3521458189.89"
+
+expect_case shaft "shaft: sound true, gap 0, 0 overhangs
+shaved shaft: sound false, gap 127073014310000/7850157, 0 overhangs"
+
+expect_case combining "plot and rest: same space true, in few parts
+rest and plot: same space true, in few parts
+plot less rest: same space true, in few parts
+rest with plot: same space true, in few parts
+rest with shaft: same space true, in few parts"
+
+expect_case wedges "wedges: same space true, in few parts
+wedges: sound true, gap 0, 0 overhangs
+plot and wedges: same space true, in few parts
+plot less wedges: same space true, in few parts"
+
+expect_case ball "ball: sound true, gap 0, 0 overhangs"
+
+expect_case cone "plot less cone: boundary inside outside
+with the cone again: inside inside inside"
