@@ -1,10 +1,11 @@
 // Times work on round things that have thousands of sides. The arguments name the cases to run. It
 // prints their answers, and logs the times.
 
+import random
 import solids { Plane, Property, Solid }
 import ./shapes { plot, within }
 
-type Case = tower | shaft | combining | wedges | ball | cone
+type Case = tower | shaft | combining | wedges | ball | cone | untidy
 
 fn main() {
   for name in Env.args() {
@@ -16,6 +17,7 @@ fn main() {
       :wedges => check_wedges()
       :ball => check_ball()
       :cone => locate_tip()
+      :untidy => check_untidy()
     }
 
     Log.line("{name}: {(Clock.monotonic() - start).ms()} ms")
@@ -75,6 +77,21 @@ fn locate_tip() {
     places = [0, 1, -1].map(z => "{property.locate([0, 0, z])}")
     Console.print("{name}: {places.join(" ")}")
   }
+}
+
+// Each wedge is a flat with its own numbers for every plane, so no two are seen to share one.
+fn check_untidy() {
+  var flats = List<Property>(), rng = random.new(1)
+  for at, wedge in shapes.wedges(plot(), shapes.round(2000, 20_000)) {
+    n = at + 2
+    planes = wedge.planes.map(plane => Plane(n * plane.a, n * plane.b, n * plane.c, n * plane.d))
+    flats.push(Property([Solid(planes)]))
+  }
+
+  flats.push(shaft())
+  print_plan("in order", plot(), flats)
+  rng.shuffle(edit flats)
+  print_plan("shuffled", plot(), flats)
 }
 
 fn print_plan(name: Literal, building: Property, plan: [Property]) {

@@ -36,3 +36,6 @@ expect_case ball "ball: sound true, gap 0, 0 overhangs"
 
 expect_case cone "plot less cone: boundary inside outside
 with the cone again: inside inside inside"
+
+expect_case untidy "in order: sound true, gap 0, 0 overhangs
+shuffled: sound true, gap 0, 0 overhangs"
