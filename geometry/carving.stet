@@ -1,9 +1,10 @@
 // Divides solids into what's inside some other solids, the cutters, and what's outside them all.
 // It only ever cuts, and by the cutters' own planes, so both shares come from the same pieces.
 
-part proofs/shares
+part sweeping, proofs/shares, proofs/sweeps
 
 import parallel
+import random
 import ./exact { Fraction }
 import ./planes { Plane }
 import ./polyhedra { Solid }
@@ -11,7 +12,10 @@ import ./proofs/cells { Probe, is_cell }
 import ./proofs/lines { is_among }
 import ./shapes { Shape, are_in }
 import ./spaces { are_clear_of, depth, holds, lies_in_one }
-import ./walls { are_parted, has_all_near, keeps_near, nearby, wall_among }
+import ./trimming { has_corner }
+import ./walls {
+  are_parted, has_all_near, is_beyond, keeps_near, max_undivided, nearby, wall_among,
+}
 
 pub data Shares { inside: List<Solid> = [], outside: List<Solid> = [] }
 
@@ -116,8 +120,10 @@ fn Job.finish(take self, cutters: [Solid]) -> Shares {
 fn Job.step(self, cutters: [Solid]) -> Step {
   claim result.divides(self, cutters)
 
-  wall = wall_among(cutters, @near) else return @peel(cutters)
-  :split(pieces) = take @piece.cut(wall) else return @peel(cutters)
+  if @near.size <= max_undivided { return @peel(cutters) }
+
+  wall = wall_among(cutters, @near) else return @sweep(cutters)
+  :split(pieces) = take @piece.cut(wall) else return @sweep(cutters)
   proof {
     cells.whole_is_cell(@piece.shape())
     halves_are_within(pieces.below, pieces.above, @piece, @piece, wall)

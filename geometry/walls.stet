@@ -17,13 +17,16 @@ import ./proofs/lines { are_below, are_on_or_below, is_among }
 import ./shapes { Shape }
 
 // With no more solids than this in either list, it's quicker to try every pair than to find a wall.
-const max_undivided = 32
+pub const max_undivided = 32
 
 // A wall is judged on this many solids from each list.
 const sample_size = 24
 
 // The search for a wall tries no more planes than this.
 const max_tries = 256
+
+// A wall that's to be cut along may go through this many solids for each one on its emptier side.
+const max_across = 8
 
 // Which pairs are wanted. Solids that touch a wall from opposite sides can't overlap, but may
 // touch.
@@ -100,7 +103,12 @@ fn Group.divided(self, solids: [Solid], others: [Solid], wanted: Wanted) -> List
 
 // A plane that has many of the chosen solids on each side, and goes through few.
 pub fn wall_among(solids: [Solid], chosen: [Size]) -> Plane? {
-  Group { own: chosen, theirs: chosen }.find_wall(solids, solids, :overlapping)
+  wall = try Group { own: chosen, theirs: chosen }.find_wall(solids, solids, :overlapping)
+
+  // A sample can flatter a wall that has only one or two solids on one side.
+  sides = sorted(solids, chosen, wall, :overlapping)
+  if sides.across.size > max_across * min(sides.below.size, sides.above.size) { return none }
+  wall
 }
 
 // A wall has to part more than 1/16 of a sample's pairs, and one that parts 7/16 is good enough.
@@ -186,7 +194,7 @@ inline fn are_plainly_parted(solid: Solid, other: Solid, wanted: Wanted) -> Bool
 }
 
 // Whether the solid is above the wall. It may touch it, if only overlaps are wanted.
-fn is_beyond(solid: Solid, wall: Plane, wanted: Wanted) -> Bool {
+pub fn is_beyond(solid: Solid, wall: Plane, wanted: Wanted) -> Bool {
   claim if result { lies_beyond(solid.shape(), wall, wanted) }
 
   proof clear_plane_misses(solid.bounds, solid.shape().points, wall)
