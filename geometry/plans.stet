@@ -69,7 +69,8 @@ fn Plan.overlaps(self, properties: [Property]) -> List<Overlap> {
   proved require @is_of(properties)
   claim are_overlaps(result, properties, 0, properties.size)
 
-  near = nearby(@parts, @parts, :overlapping)
+  shortlists = Shortlists(@parts, @parts, :overlapping)
+  near = parallel.filled_by(@parts.size, at => @later_near(at, shortlists.at(at)))
   found = parallel.filled_by(properties.size, first => @overlaps_of(first, properties, near))
   var all = List<Overlap>()
   for first, overlaps in take found {
@@ -79,6 +80,15 @@ fn Plan.overlaps(self, properties: [Property]) -> List<Overlap> {
   }
 
   all
+}
+
+// The chosen parts that may overlap this one, and belong to a later property. A property's own
+// parts never overlap, and those around a round shaft are slow to tell apart.
+fn Plan.later_near(self, at: Int, chosen: [Size]) -> List<Size> {
+  claim if has_all_near(chosen, @parts[at], @parts, :overlapping) { @has_later(result, at) }
+
+  later = chosen.filter(index => @owners[index] > @owners[at])
+  walls.near(@parts[at], @parts, later, :overlapping)
 }
 
 fn Plan.overlaps_of(

@@ -38,13 +38,22 @@ data Group { own: List<Size>, theirs: List<Size> }
 // Indexes of solids, by their side of a wall.
 data Sorted { below: List<Size> = [], across: List<Size> = [], above: List<Size> = [] }
 
+// For each solid, the indexes of the others that no wall parts from it. Many solids share a list.
+pub type Shortlists { lists: List<List<Size>>, list_of: List<Int> }
+
 // For each solid, the indexes of some of the others, in order. No pair that's wanted is left out.
 pub fn nearby(solids: [Solid], others: [Solid], wanted: Wanted) -> List<List<Size>> {
   claim result.size == solids.size
   claim every at in 0..solids.size { has_all_near(result[at], solids[at], others, wanted) }
 
-  // A solid is tried with `lists[list_of[at]]`. That's all of the others, until its group is
-  // settled.
+  shortlists = Shortlists(solids, others, wanted)
+  parallel.filled_by(solids.size, at => near(solids[at], others, shortlists.at(at), wanted))
+}
+
+pub fn Shortlists.new(solids: [Solid], others: [Solid], wanted: Wanted) -> Shortlists {
+  claim are_listed(result.lists, result.list_of, solids, others, wanted)
+
+  // A solid's list has all of the others, until its group is settled.
   var lists: List<List<Size>> = [indexes_of(others)], list_of = List.filled(solids.size, 0)
   var groups: List<Group> = [Group { own: indexes_of(solids), theirs: indexes_of(others) }]
   while groups.pop() is some(group) {
@@ -59,8 +68,10 @@ pub fn nearby(solids: [Solid], others: [Solid], wanted: Wanted) -> List<List<Siz
     }
   }
 
-  parallel.filled_by(solids.size, at => near(solids[at], others, lists[list_of[at]], wanted))
+  Shortlists { lists, list_of }
 }
+
+pub fn Shortlists.at(self, index: Int) -> [Size] { @lists[@list_of[index]] }
 
 // The chosen others, less those that a box or a face of either parts from the solid.
 pub fn near(solid: Solid, others: [Solid], chosen: [Size], wanted: Wanted) -> List<Size> {

@@ -20,8 +20,18 @@ spec fn Plan.is_of(self, properties: [Property]) -> Bool {
 }
 
 spec fn Plan.has_near(self, near: [List<Size>]) -> Bool {
-  near.size == @parts.size
-    and every at in 0..near.size { has_all_near(near[at], @parts[at], @parts, :overlapping) }
+  near.size == @parts.size and every at in 0..near.size { @has_later(near[at], at) }
+}
+
+// Whether the indexes have each part of a later property that isn't parted from this part.
+spec fn Plan.has_later(self, indexes: [Size], at: Int) -> Bool {
+  opaque
+
+  0 <= at < min(@parts.size, @owners.size) and every index: Size {
+    if index < min(@parts.size, @owners.size) and @owners[index] > @owners[at] {
+      indexes.has(index) or are_parted(@parts[at].shape(), @parts[index].shape(), :overlapping)
+    }
+  }
 }
 
 // Whether the rivals are later owners of parts that overlap one of this owner's, and have every
