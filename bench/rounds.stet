@@ -2,10 +2,10 @@
 // prints their answers, and logs the times.
 
 import random
-import solids { Plane, Property, Solid }
+import solids { Plane, Property, Solid, Volume }
 import ./shapes { plot, within }
 
-type Case = tower | shaft | combining | wedges | ball | cone | untidy
+type Case = tower | shaft | combining | wedges | ball | cone | untidy | tunnel | long_tunnel
 
 fn main() {
   for name in Env.args() {
@@ -18,6 +18,8 @@ fn main() {
       :ball => check_ball()
       :cone => locate_tip()
       :untidy => check_untidy()
+      :tunnel => measure_tunnel(1000)
+      :long_tunnel => measure_tunnel(6000)
     }
 
     Log.line("{name}: {(Clock.monotonic() - start).ms()} ms")
@@ -92,6 +94,21 @@ fn check_untidy() {
   print_plan("in order", plot(), flats)
   rng.shuffle(edit flats)
   print_plan("shuffled", plot(), flats)
+}
+
+fn measure_tunnel(length: Size) {
+  tunnel = shapes.tunnel(length)
+  site = Solid.box([-1_100_000, -1_100_000, -50_000], [1_100_000, 1_100_000, 0])
+  ground = Property([site]).difference(tunnel)
+  (own, around) = (timed_volume("the tunnel", tunnel), timed_volume("the ground", ground))
+  Console.print("tunnel: {(own.to_float() / 1e13).to_fixed(6)}e13, and {own.add(around)} in all")
+}
+
+fn timed_volume(name: Literal, property: Property) -> Volume {
+  start = Clock.monotonic()
+  volume = property.volume()
+  Log.line("{name}, in {property.parts.size} parts: {(Clock.monotonic() - start).ms()} ms")
+  volume
 }
 
 fn print_plan(name: Literal, building: Property, plan: [Property]) {

@@ -1,7 +1,7 @@
 // Round things, as solids with many sides.
 
 import math { tau }
-import solids { Plane, Point, Property, Solid }
+import solids { Plane, Property, Solid }
 
 pub fn plot() -> Property { Property([Solid.box([-30_000; 3], [30_000; 3])]) }
 
@@ -44,6 +44,28 @@ pub fn wedges(block: Property, sides: [Plane]) -> List<Solid> {
   List.filled_by(sides.size, k => {
     Solid(block.parts[0].planes + [sides[k].flipped(), sides[(k - 1).floor_mod(sides.size)]])
   })
+}
+
+// A curved, gently rising tunnel of overlapping rings, which are a meter apart and have 32 sides.
+pub fn tunnel(length: Size) -> Property {
+  Property(List.filled_by(length, k => {
+    (cos, sin) = ((F64(k) / 1000.0).cos(), (F64(k) / 1000.0).sin())
+    center = [1e6 * cos, 1e6 * sin, 5.0 * F64(k) - 40_000.0]
+    sides = List.filled_by(32, side => {
+      t = tau * F64(side) / 32.0
+      facing([cos * t.cos(), sin * t.cos(), t.sin()], center, 3000.0)
+    })
+
+    Solid(
+      sides + [facing([-sin, cos, 0.0], center, 510.0), facing([sin, -cos, 0.0], center, 510.0)]
+    )
+  }))
+}
+
+// The plane with this unit normal that's `reach` beyond the point.
+fn facing(normal: [F64; 3], point: [F64; 3], reach: F64) -> Plane {
+  (a, b, c) = (whole(1e5 * normal[0]), whole(1e5 * normal[1]), whole(1e5 * normal[2]))
+  Plane(a, b, c, whole(F64(a) * point[0] + F64(b) * point[1] + F64(c) * point[2] + 1e5 * reach))
 }
 
 fn whole(number: F64) -> Int { number.round().to_int() else panic("no shape is that large") }

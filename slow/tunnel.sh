@@ -1,0 +1,12 @@
+#!/bin/sh
+# Makes a tunnel of 6,000 rings and the ground around it, and measures both. That takes about 30
+# seconds on four cores. Run this from the project's top after a change to volumes.
+set -eu
+
+folder=$(mktemp -d)
+trap 'rm -rf "$folder"' EXIT
+stet build bench/rounds.stet -o "$folder/rounds"
+
+found=$(timeout 60 "$folder/rounds" long_tunnel)
+echo "$found"
+test "${found#*, }" = "and 242000000000000000 in all"
