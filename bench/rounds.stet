@@ -1,11 +1,12 @@
 // Times work on round things that have thousands of sides. The arguments name the cases to run. It
 // prints their answers, and logs the times.
 
+import arrays
 import random
 import solids { Plane, Property, Solid, Volume }
 import ./shapes { plot, within }
 
-type Case = tower | shaft | combining | wedges | ball | cone | untidy | tunnel | long_tunnel
+type Case = tower | shaft | combining | wedges | ball | cone | untidy | tunnel | long_tunnel | seams
 
 fn main() {
   for name in Env.args() {
@@ -20,6 +21,7 @@ fn main() {
       :untidy => check_untidy()
       :tunnel => measure_tunnel(1000)
       :long_tunnel => measure_tunnel(6000)
+      :seams => measure_seams()
     }
 
     Log.line("{name}: {(Clock.monotonic() - start).ms()} ms")
@@ -102,6 +104,21 @@ fn measure_tunnel(length: Size) {
   ground = Property([site]).difference(tunnel)
   (own, around) = (timed_volume("the tunnel", tunnel), timed_volume("the ground", ground))
   Console.print("tunnel: {(own.to_float() / 1e13).to_fixed(6)}e13, and {own.add(around)} in all")
+}
+
+// Boxes that are shattered by random planes of each width, with their parts in any order.
+fn measure_seams() {
+  var rng = random.new(1)
+  for limit in [1_000_000, 1_000_000_000_000, solids.max_coefficient] {
+    planes = List.filled_by(56, _ => {
+      [a, b, c, d] = arrays.map([limit; 4], most => rng.below(2 * most) - most)
+      Plane(a, b, c, d)
+    })
+
+    var parts = Solid.box([-5; 3], [5; 3]).cut_all(planes)
+    rng.shuffle(edit parts)
+    Console.print("seams: {timed_volume("a box", Property(parts))}")
+  }
 }
 
 fn timed_volume(name: Literal, property: Property) -> Volume {

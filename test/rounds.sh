@@ -41,3 +41,7 @@ expect_case untidy "in order: sound true, gap 0, 0 overhangs
 shuffled: sound true, gap 0, 0 overhangs"
 
 expect_case tunnel "tunnel: 2.836665e13, and 242000000000000000 in all"
+
+expect_case seams "seams: 1000
+seams: 1000
+seams: 1000"
