@@ -1,9 +1,13 @@
 // Exact volumes. These are the only numbers in the package that have no fixed width.
 
 import big { Integer }
+import parallel
 import ./corners { Corner }
 import ./faces { Face }
 import ./wide { Wide }
+
+// With fewer terms than this, half of a sum isn't worth handing to another thread.
+const min_shared_terms = 256
 
 // A fraction in lowest terms, with a positive denominator. So `==` compares values.
 pub type Volume { pub readonly numerator: Integer, pub readonly denominator: Integer }
@@ -44,7 +48,11 @@ internal fn total(volumes: [Volume]) -> Volume {
   decreases volumes.size
 
   if volumes.size <= 1 { return volumes.first() else Volume(0) }
-  total(volumes[..volumes.size / 2]).add(total(volumes[volumes.size / 2..]))
+  (earlier, later) = (volumes[..volumes.size / 2], volumes[volumes.size / 2..])
+  if volumes.size < min_shared_terms { return total(earlier).add(total(later)) }
+
+  (first, second) = parallel.both_complete(() => total(earlier), () => total(later))
+  first.add(second)
 }
 
 // The volume between a face and the origin, which is negative if the origin is above the face. So

@@ -119,6 +119,11 @@ internal spec fn can_all_move(planes: [Plane], offset: Offset) -> Bool {
   every plane in planes { plane.can_move(offset) }
 }
 
+// The plane or its flip, and the same one whichever of the two is asked.
+internal fn Plane.unoriented(self) -> Plane {
+  if (@a, @b, @c) > (0, 0, 0) { self } else { @flipped() }
+}
+
 // The parallel plane that goes through the origin.
 internal fn Plane.at_origin(self) -> Plane { Plane { ..self, d: 0 } }
 

@@ -7,7 +7,7 @@ import ./carving { Shares, carve, carve_each }
 import ./corners { Corner }
 import ./exact { Fraction }
 import ./faces { Face }
-import ./measures { Volume }
+import ./measures { Volume, pyramid_on }
 import ./planes { Offset, Plane, PlaneError, Point, can_all_move }
 import ./polyhedra { Solid }
 import ./regions { Relation }
@@ -42,7 +42,21 @@ fn without_overlaps(solids: [Solid]) -> List<Solid> {
 
 pub fn Property.is_empty(self) -> Bool { @parts.is_empty() }
 
-pub fn Property.volume(self) -> Volume { measures.total(@parts.map(part => part.volume())) }
+// The faces on each plane are added up first, so that the two sides of a seam cancel straight away.
+// Part by part, the denominators of a seam's corners would swell the sum until its last few steps.
+pub fn Property.volume(self) -> Volume {
+  var faces_on = Map<Plane, List<(Size, Size)>>()
+  for at, part in @parts {
+    for index, plane in part.planes {
+      faces_on.get_or_insert(plane.unoriented(), []).push((at, index))
+    }
+  }
+
+  groups = faces_on.values()
+  measures.total(parallel.filled_by(groups.size, k => {
+    measures.total(groups[k].map(((at, index)) => pyramid_on(@parts[at].face(index))))
+  }))
+}
 
 // The property with its parts each moved, in the same order. It's refused if any of them is.
 pub fn Property.moved(self, offset: Offset) -> Property fails PlaneError {

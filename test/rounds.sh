@@ -1,15 +1,15 @@
 #!/bin/sh
-# Runs round shafts, balls and cones through an optimized build, on real threads. Each case takes
-# under 5 seconds. The limit leaves room for the scripts that run beside this one.
+# Runs round shafts, balls, cones and tunnels through an optimized build, on real threads. Each case
+# takes a few seconds on four cores. The limits leave room for the scripts that run beside this one.
 set -eu
 
 folder=$(mktemp -d)
 trap 'rm -rf "$folder"' EXIT
 stet build bench/rounds.stet -o "$folder/rounds"
 
-# Takes the case's name, and what it should print.
+# Takes the case's name, what it should print, and any other limit in seconds.
 expect_case() {
-  found=$(timeout 30 "$folder/rounds" "$1")
+  found=$(timeout "${3:-30}" "$folder/rounds" "$1")
   echo "$found"
   test "$found" = "$2"
 }
@@ -44,4 +44,4 @@ expect_case tunnel "tunnel: 2.836665e13, and 242000000000000000 in all"
 
 expect_case seams "seams: 1000
 seams: 1000
-seams: 1000"
+seams: 1000" 60

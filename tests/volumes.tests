@@ -1,7 +1,8 @@
 import random
-import solids { Plane, Solid, Volume, max_coefficient }
+import solids { Plane, Property, Solid, Volume, max_coefficient }
 import ./checks
 import ./samples { Warp, cube, small_plane }
+import ./sites { Site }
 
 expect "{Volume(0, 5)} {Volume(288, 2)} {Volume(3936, 14)}" == "0 144 1968/7"
 expect Solid.box([1, 2, 3], [4, 6, 8]).volume() == Volume(60)
@@ -50,4 +51,16 @@ test "pieces of every width have the model's volumes, which add up to the whole"
   }
 
   expect sum == whole.volume()
+}
+
+test "a property of any width has the sum of its parts' volumes" (seed: Int) {
+  var rng = random.new(seed), sum = Volume(0)
+  property = Site(edit rng).property(_ => rng.below(3) > 0)
+  for part in property.parts { sum = sum.add(part.volume()) }
+  expect property.volume() == sum
+}
+
+test "a sum that's long enough to share between threads leaves nothing out" {
+  steps = List.filled_by(300, k => Solid.box([k, 0, 0], [k + 1, k + 1, 1]))
+  expect Property(steps).volume() == Volume(300 * 301 / 2)
 }
