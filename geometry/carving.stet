@@ -5,12 +5,14 @@ part sweeping, proofs/shares, proofs/sweeps
 
 import parallel
 import random
-import ./exact { Fraction }
+import ./corners { Located }
+import ./exact { Fraction, Row, row }
 import ./planes { Plane }
-import ./polyhedra { Solid }
+import ./polyhedra { Pieces, Solid }
 import ./proofs/cells { Probe, is_cell }
-import ./proofs/lines { is_among }
-import ./shapes { Shape, are_in }
+import ./proofs/halves
+import ./proofs/lines { are_on_or_below, is_among }
+import ./shapes { Shape, are_in, points_of }
 import ./spaces { are_clear_of, depth, holds, lies_in_one }
 import ./trimming { has_corner }
 import ./walls {

@@ -179,7 +179,7 @@ fn Solid.find_barrier(self, other: Solid) -> (Int, Bool)? {
   none
 }
 
-fn Solid.located_corners(self) -> List<Located> {
+internal fn Solid.located_corners(self) -> List<Located> {
   claim points_of(result) == points_of(@corners)
 
   @corners.map(corner => corner.located())

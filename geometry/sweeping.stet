@@ -22,47 +22,103 @@ fn Job.sweep(self, cutters: [Solid]) -> Step {
     }
 
     next = pending[choose(pending, cutters, rng.below(pending.size))]
+    prove next.is_for(core, cutters) and is_within(core, @piece)
     plane = next.planes.first() else {
+      proof piece_is_in_cutter(core, next, cutters)
       step.shares.inside.push(core)
       return step
     }
 
-    wall = match take core.cut(plane) {
-      :all_below => plane
-      :all_above => plane.flipped()
-      :split(pieces) => if next.planes.size == 1 {
-        step.shares.inside.push(pieces.below)
-        core = pieces.above
-        plane.flipped()
-      } else if pieces.below.corners.size < pieces.above.corners.size {
-        // The simpler half is the one that's tried with every cutter again.
-        step.add(pieces.below, cutters, indexes_of(pending))
-        core = pieces.above
-        plane.flipped()
-      } else {
-        step.add(pieces.above, cutters, indexes_of(pending))
-        core = pieces.below
-        plane
-      }
-    }
-
-    keep_below(edit pending, wall, cutters)
+    wall = @slice(edit core, plane, next, pending, edit step, cutters)
+    keep_below(edit pending, wall, cutters, proof_only(self), proof_only(core))
   }
 
+  proof pending_are_near(core, self, pending, [], cutters)
   step.shares.outside.push(core)
   step
+}
+
+// Cuts the core by one of the next cutter's planes, and gives one half to the step. Returns the
+// plane, whichever way round has the core below it.
+fn Job.slice(
+  self,
+  edit core: Solid,
+  plane: Plane,
+  next: Pending,
+  pending: [Pending],
+  edit step: Step,
+  cutters: [Solid],
+) -> Plane {
+  proved require step.is_of(self, cutters), @has_pending(core, pending, cutters)
+  proved require pending.has(next), next.planes.first() == plane
+  claim step.is_of(self, cutters), @has_pending(core, pending, cutters), is_under(core, result)
+  claim every probe: Probe {
+    step.score(probe) + probe.score(core.shape())
+      >= (old step).score(probe) + probe.score((old core).shape())
+  }
+
+  proof {
+    prove next.is_for(core, cutters) and is_within(core, @piece)
+    walls.planes_are_walls(cutters[next.index])
+    halves.flipping_swaps_sides(plane)
+  }
+
+  Pieces { below, above, .. } = match take core.cut(plane) {
+    :all_below => return plane
+    :all_above => return plane.flipped()
+    :split(pieces) => pieces
+  }
+
+  proof {
+    halves_are_within(below, above, core, @piece, plane)
+    halves_are_within(below, above, core, core, plane)
+    piece_keeps_pending(below, core, self, pending, cutters)
+    piece_keeps_pending(above, core, self, pending, cutters)
+    prove is_under(below, plane) and is_under(above, plane.flipped())
+  }
+
+  if next.planes.size == 1 {
+    proof piece_is_in_cutter(below, next, cutters)
+    step.shares.inside.push(below)
+    core = above
+    return plane.flipped()
+  }
+
+  // The simpler half is the one that's tried with every cutter again.
+  near = pending.map(other => other.index)
+  proof {
+    pending_are_near(below, self, pending, near, cutters)
+    pending_are_near(above, self, pending, near, cutters)
+  }
+
+  if below.corners.size < above.corners.size {
+    step.add(below, cutters, near)
+    core = above
+    plane.flipped()
+  } else {
+    step.add(above, cutters, near)
+    core = below
+    plane
+  }
 }
 
 fn Job.pending(self, cutters: [Solid]) -> List<Pending> {
   claim @has_pending(@piece, result, cutters)
 
-  corners = @piece.corners.map(corner => corner.located())
-  @near.map(index => Pending {
-    index,
-    planes: cutters[index].planes.filter(plane => {
-      not @piece.planes.has(plane) and has_corner(corners, :above, plane)
-    }),
+  proof cells.whole_is_cell(@piece.shape())
+  corners = @piece.located_corners()
+  @near.map(index => Pending(index, @piece, corners, cutters))
+}
+
+fn Pending.new(index: Size, piece: Solid, corners: [Located], cutters: [Solid]) -> Pending {
+  proved require points_of(corners) == piece.shape().points
+  claim result.index == index, result.is_for(piece, cutters)
+
+  planes = cutters[index].planes.filter(plane => {
+    not piece.planes.has(plane) and has_corner(corners, :above, plane)
   })
+
+  Pending { index, planes }
 }
 
 // The position of the cutter whose first plane is to make the next cut. A poor choice only costs
@@ -88,10 +144,30 @@ fn choose(pending: [Pending], cutters: [Solid], spot: Int) -> Int {
   if is_clean { 0 } else { best }
 }
 
-// What's still pending for a piece that's all on or below the wall.
-fn keep_below(edit pending: List<Pending>, wall: Plane, cutters: [Solid]) {
-  pending.retain(next => not is_beyond(cutters[next.index], wall, :overlapping))
-  for edit next in pending { next.planes.retain(plane => plane != wall) }
-}
+// Drops what can't matter to the core, now that it's on or below the wall.
+fn keep_below(
+  edit pending: List<Pending>,
+  wall: Plane,
+  cutters: [Solid],
+  job: ProofOnly<Job>,
+  core: ProofOnly<Solid>,
+) {
+  proved require job.has_pending(core, pending, cutters), is_under(core, wall)
+  claim job.has_pending(core, pending, cutters)
 
-fn indexes_of(pending: [Pending]) -> List<Size> { pending.map(next => next.index) }
+  pending.retain(next => not is_beyond(cutters[next.index], wall, :overlapping))
+  prove every index in job.near { is_pending(index, core, pending, cutters) } by {
+    if index < cutters.size and walls.lies_beyond(cutters[index].shape(), wall, :overlapping) {
+      walls.row_parts(core.shape(), cutters[index].shape(), row(wall), :overlapping)
+    }
+  }
+
+  spec kept = pending
+  for edit next in pending {
+    invariant every k in 0..pending.size {
+      pending[k].index == kept[k].index and pending[k].is_for(core, cutters)
+    }
+
+    next.planes.retain(plane => plane != wall)
+  }
+}

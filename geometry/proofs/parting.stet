@@ -70,9 +70,9 @@ pub spec fn lies_beyond(shape: Shape, wall: Plane, wanted: Wanted) -> Bool {
 }
 
 // Every point is on the plane 0 = 0, so that one parts nothing.
-spec fn is_proper(wall: Plane) -> Bool { row(wall) != Row { a: 0, b: 0, c: 0, d: 0 } }
+pub spec fn is_proper(wall: Plane) -> Bool { row(wall) != Row { a: 0, b: 0, c: 0, d: 0 } }
 
-proof fn planes_are_walls(solid: Solid) {
+pub proof fn planes_are_walls(solid: Solid) {
   claim every plane in solid.planes {
     is_proper(plane) and lies_beyond(solid.shape(), plane.flipped(), :overlapping)
   } by {
@@ -89,7 +89,7 @@ proof fn wall_parts(lower: Shape, upper: Shape, wall: Plane, wanted: Wanted) {
   halves.flipping_swaps_sides(wall)
 }
 
-proof fn row_parts(lower: Shape, upper: Shape, wall: Row, wanted: Wanted) {
+pub proof fn row_parts(lower: Shape, upper: Shape, wall: Row, wanted: Wanted) {
   require wall != Row { a: 0, b: 0, c: 0, d: 0 }, are_on_or_below(lower.points, wall)
   require every point in upper.points {
     point.height(wall) > 0 or (point.height(wall) == 0 and wanted is :overlapping)
