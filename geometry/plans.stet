@@ -103,6 +103,7 @@ fn Plan.overlaps_of(
 
   rivals = @rivals(first, near)
   proof if @is_of(properties) and @has_near(near) and first < properties.size {
+    prove @has_owner(first)
     rivals_are_properties(self, rivals, first, properties)
   }
 
@@ -125,13 +126,15 @@ fn common_space(one: Property, other: Property) -> Property {
 
 // The indexes of the later properties that overlap this one, in order.
 fn Plan.rivals(self, owner: Size, near: [List<Size>]) -> List<Size> {
-  claim if @has_near(near) { @are_rivals(result, owner, @starts[owner + 1]) }
+  spec is_ready = @has_near(near) and @has_owner(owner)
+
+  claim if is_ready { @are_rivals(result, owner, @starts[owner + 1]) }
   claim every at in 1..result.size { result[at - 1] < result[at] }
 
   var rivals = List<Size>()
   for at in @starts[owner]..@starts[owner + 1] {
     for k, index in near[at] {
-      invariant if @has_near(near) { @are_rivals(rivals, owner, at) }
+      invariant if is_ready { @are_rivals(rivals, owner, at) }
       invariant every tried in near[at][..k] { @is_settled(rivals, owner, at, tried) }
 
       if @owners[index] > owner and @parts[at].relation(@parts[index]) is :overlapping {

@@ -27,10 +27,18 @@ spec fn Plan.has_near(self, near: [List<Size>]) -> Bool {
 spec fn Plan.has_later(self, indexes: [Size], at: Int) -> Bool {
   opaque
 
-  0 <= at < min(@parts.size, @owners.size) and every index: Size {
-    if index < min(@parts.size, @owners.size) and @owners[index] > @owners[at] {
+  count = min(@parts.size, @owners.size)
+  every index: Size {
+    if 0 <= at < count and index < count and @owners[index] > @owners[at] {
       indexes.has(index) or are_parted(@parts[at].shape(), @parts[index].shape(), :overlapping)
     }
+  }
+}
+
+// Whether the parts from the owner's start to the next one's are listed as its own.
+spec fn Plan.has_owner(self, owner: Size) -> Bool {
+  owner + 1 < @starts.size and every at in @starts[owner]..@starts[owner + 1] {
+    at < @owners.size and @owners[at] == owner
   }
 }
 
