@@ -103,7 +103,6 @@ fn Plan.overlaps_of(
 
   rivals = @rivals(first, near)
   proof if @is_of(properties) and @has_near(near) and first < properties.size {
-    prove @has_owner(first)
     rivals_are_properties(self, rivals, first, properties)
   }
 

@@ -22,7 +22,6 @@ fn Job.sweep(self, cutters: [Solid]) -> Step {
     }
 
     next = pending[choose(pending, cutters, rng.below(pending.size))]
-    prove next.is_for(core, cutters) and is_within(core, @piece)
     plane = next.planes.first() else {
       proof piece_is_in_cutter(core, next, cutters)
       step.shares.inside.push(core)
@@ -59,7 +58,6 @@ fn Job.slice(
 
   proof {
     prove next.is_for(core, cutters) and is_within(core, @piece)
-    walls.planes_are_walls(cutters[next.index])
     halves.flipping_swaps_sides(plane)
   }
 
@@ -71,10 +69,10 @@ fn Job.slice(
 
   proof {
     halves_are_within(below, above, core, @piece, plane)
-    halves_are_within(below, above, core, core, plane)
+
+    // Either half may carry on as the core.
     piece_keeps_pending(below, core, self, pending, cutters)
     piece_keeps_pending(above, core, self, pending, cutters)
-    prove is_under(below, plane) and is_under(above, plane.flipped())
   }
 
   if next.planes.size == 1 {
@@ -87,6 +85,7 @@ fn Job.slice(
   // The simpler half is the one that's tried with every cutter again.
   near = pending.map(other => other.index)
   proof {
+    // Either half may become a job, too.
     pending_are_near(below, self, pending, near, cutters)
     pending_are_near(above, self, pending, near, cutters)
   }
@@ -105,7 +104,6 @@ fn Job.slice(
 fn Job.pending(self, cutters: [Solid]) -> List<Pending> {
   claim @has_pending(@piece, result, cutters)
 
-  proof cells.whole_is_cell(@piece.shape())
   corners = @piece.located_corners()
   @near.map(index => Pending(index, @piece, corners, cutters))
 }

@@ -50,8 +50,6 @@ proof fn piece_keeps_pending(
   prove every plane: Row {
     if are_on_or_below(core.shape().points, plane) { are_on_or_below(piece.shape().points, plane) }
   }
-
-  prove every next in pending { next.is_for(piece, cutters) }
 }
 
 // A piece that's below each plane that a cutter has left is all in that cutter.
@@ -59,8 +57,6 @@ proof fn piece_is_in_cutter(piece: Solid, next: Pending, cutters: [Solid]) {
   require next.is_for(piece, cutters)
   require every plane in next.planes { are_on_or_below(piece.shape().points, row(plane)) }
   claim lies_in_one(piece, cutters)
-
-  prove are_in(piece.shape().points, cutters[next.index].planes)
 }
 
 proof fn pending_are_near(
