@@ -6,7 +6,18 @@ import random
 import solids { Plane, Property, Solid, Volume }
 import ./shapes { plot, within }
 
-type Case = tower | shaft | combining | wedges | ball | cone | untidy | tunnel | long_tunnel | seams
+type Case =
+  | tower
+  | shaft
+  | combining
+  | wedges
+  | ball
+  | cone
+  | untidy
+  | tunnel
+  | long_tunnel
+  | seams
+  | digest
 
 fn main() {
   for name in Env.args() {
@@ -22,6 +33,7 @@ fn main() {
       :tunnel => measure_tunnel(1000)
       :long_tunnel => measure_tunnel(6000)
       :seams => measure_seams()
+      :digest => print_digest()
     }
 
     Log.line("{name}: {(Clock.monotonic() - start).ms()} ms")
@@ -126,6 +138,22 @@ fn timed_volume(name: Literal, property: Property) -> Volume {
   volume = property.volume()
   Log.line("{name}, in {property.parts.size} parts: {(Clock.monotonic() - start).ms()} ms")
   volume
+}
+
+// Covers every plane of every part in order, so it shows whether two runs divide a space alike.
+fn print_digest() {
+  rest = Property(shapes.wedges(plot(), shapes.round(500, 20_000)))
+  floors = Property(List.filled_by(8, k => storeys(3000 * k, 3000 * k + 3000).parts[0]))
+  var digest = u64(0)
+  for part in floors.intersection(rest).parts + plot().difference(rest).parts {
+    for plane in part.planes {
+      for number in [plane.a, plane.b, plane.c, plane.d] {
+        digest = digest *% 1_000_003 +% u64.wrap(number)
+      }
+    }
+  }
+
+  Console.print("digest {digest.hex(16)}")
 }
 
 fn print_plan(name: Literal, building: Property, plan: [Property]) {

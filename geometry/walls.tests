@@ -28,3 +28,11 @@ test "a wall is found near the middle of a row, and none in a heap" {
   heap = List.filled_by(100, x => cube_at(x, x, x, 1000))
   expect wall_among(heap, indexes_of(heap)) is none
 }
+
+test "there's no wall if each would go through far more solids than it parts" {
+  // Only the end of a bar can be parted from anything, and that takes a cut through the others.
+  cubes = List.filled_by(3, y => cube_at(-1, y, 0, 1))
+  bars = List.filled_by(30, k => Solid.box([-k - 1, -1, -1], [k + 1, 9, 9]))
+  solids = cubes + bars + List.filled_by(30, k => cube_at(0, -k, -k, 40))
+  expect wall_among(solids, indexes_of(solids)) is none
+}

@@ -45,3 +45,6 @@ expect_case tunnel "tunnel: 2.836665e13, and 242000000000000000 in all"
 expect_case seams "seams: 1000
 seams: 1000
 seams: 1000" 60
+
+# The parts are the same on one core.
+expect_case digest "$(STET_CORES=1 "$folder/rounds" digest)"

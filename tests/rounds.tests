@@ -103,3 +103,23 @@ test "a cone's tip is inside only if none of the space around it is missing" (se
   missing = Property([parts.remove(rng.below(parts.size))])
   expect (Property(parts).locate([0, 0, 0]) is :inside) == (missing.locate([0, 0, 0]) is :outside)
 }
+
+test "solids that overlap all around a round thing make up the rest of the plot" (seed: Int) {
+  var rng = random.new(seed)
+  planes = if rng.below(2) == 0 { shapes.ball(70) } else { shapes.round(70, 20_000) }
+  caps = in_any_order(planes, edit rng).map(plane => within(plot(), [plane.flipped()]).parts[0])
+  parts = Property(caps).parts + within(plot(), planes).parts
+  expect solids.contacts(parts).all(contact => contact.relation is :touching)
+  expect Property(parts).volume() == plot().volume()
+}
+
+test "a heap of boxes with no wall among them holds just their unit cubes" (seed: Int) {
+  var rng = random.new(seed), cubes = Set<(Int, Int, Int)>()
+  boxes = List.filled_by(80, _ => {
+    [x, y, z] = [rng.below(6), rng.below(6), rng.below(6)]
+    for at in 0..216 { cubes.add((x + at % 6, y + at / 6 % 6, z + at / 36)) }
+    Solid.box([x, y, z], [x + 6, y + 6, z + 6])
+  })
+
+  expect Property(boxes).volume() == Volume(cubes.size)
+}
