@@ -6,10 +6,13 @@
 
 part of carving
 
+// A piece with no more corners than this is quick to try with every cutter.
+const max_simple_corners = 16
+
 // A cutter by its index, and those of its planes that may still go through the piece.
 data Pending { index: Size, planes: List<Plane> }
 
-// Cuts one slice after another from the piece, until no cutter is left or one holds all the rest.
+// Cuts one slice after another from the piece. What's left of it so far is the core.
 fn Job.sweep(self, cutters: [Solid]) -> Step {
   claim result.divides(self, cutters)
 
@@ -28,12 +31,17 @@ fn Job.sweep(self, cutters: [Solid]) -> Step {
       return step
     }
 
+    // Cutters that overlap each other can be cut away many at a time, and it's slow to learn that
+    // of each in turn. So if the core is simple, they're all tried with it again.
+    if core.corners.size <= max_simple_corners and is_beyond(core, plane, :overlapping) { break }
+
     wall = @slice(edit core, plane, next, pending, edit step, cutters)
     keep_below(edit pending, wall, cutters, proof_only(self), proof_only(core))
   }
 
-  proof pending_are_near(core, self, pending, [], cutters)
-  step.shares.outside.push(core)
+  near = pending.map(next => next.index)
+  proof pending_are_near(core, self, pending, near, cutters)
+  step.add(core, cutters, near)
   step
 }
 
