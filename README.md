@@ -120,6 +120,44 @@ It took these times on four cores:
 Flats that wrap each other are the slowest that were tried, since no plane parts many of them:
 10,000 nested hollow boxes of six parts each take 9 s. A report that's very large takes longer too.
 
+## Round shapes
+A round shaft, ball or cone is a solid with many sides, and what's left around it has a thin part
+for each. These times are on four cores, and are much the same for parts that have been saved and
+loaded, in any order. bench/rounds.stet has the shapes.
+
+| Work | Time |
+|-|-|
+| Checking a tower of 100 floors round a core of 360 sides | 1 s |
+| Checking a shaft or a ball of 2,000 faces, with the rest of its plot | 0.4 s |
+| Combining or comparing that rest with the plot, whichever is named first | 0.3 s |
+| Locating the tip of a cone of 3,600 sides, in the plot less the cone | 0.7 s |
+
+Those grow with the square of the number of sides, as making the solid does. What the plot has in
+common with that rest has 2,000 parts, either way round. It can have more if the parts weren't cut
+off one after another: about 2,600 for a ring of 2,000 wedges, or 14,000 if neighbors also write the
+plane between them with different numbers.
+
+A tunnel's exact volume has very long terms, since each ring adds its own fractions:
+
+| Rings of 32 sides | The tunnel's volume | The volume of the ground around it |
+|-|-|-|
+| 1,000 | 0.4 s | 1.5 s, for 94,000 parts |
+| 6,000 | 6 s | 17 to 21 s, for 570,000 parts. It takes longer if they're shuffled. |
+
+## What's still slow
+The answers are exact, but these take a long time on four cores:
+
+| Work | Time |
+|-|-|
+| Making a property of one square turned to 3,600 angles | 30 s |
+| The `relation` of two fans of 3,600 wedges that meet along one edge | 15 s |
+| Comparing a property of 7,200 nested boxes with the outermost | 10 s |
+| Checking the plan of a tunnel of 1,000 rings and the ground around it | 8 s |
+| Checking two shafts of 2,000 sides and the rest of their plot, if that has 125,000 parts | 5 s |
+
+The last arises when the parts around one shaft run across the other, whose sides then slice each
+of them.
+
 ## Moving
 `moved(offset)` gives a new plane, solid or property, with every point shifted. An `Offset` is three
 whole numbers, along x, y and z. A plane keeps its a, b and c, and a solid's planes, corners and
@@ -168,9 +206,12 @@ near each other in the list that `contacts` is given. `contacts` and a large `cu
 core, and give the same answers on any number of them.
 
 A property's parts are only ever cut, by the planes of the solids that it's combined with. Among
-many solids, the pairs that matter are found by dividing them with their own planes. That uses every
-core, and gives the same parts on any number of them. Only a volume uses integers of unlimited
-width. It's worked out on each call, and takes seconds if thousands of parts have unrelated 18-digit
+many solids, the pairs that matter are found by dividing them with their own planes. Where no plane
+has many on each side, as around a round shaft, they're cut off one at a time, in an order that
+slices few of the others. That uses every core, and gives the same parts on any number of them.
+
+Only a volume uses integers of unlimited width. It's added up plane by plane, so that seams cancel
+first. It's worked out on each call, and takes seconds if thousands of parts have unrelated 18-digit
 planes.
 
 bench/register.stet models a city district on a national grid. It peaks at 890 MB, and took these
@@ -344,6 +385,9 @@ has.
 - `is_same_space`, `locate`, `party_walls`, and that `relation` tells touching from the other two.
 
 Volumes are only tested too, against a sum that the slow model works out.
+
+Nothing is proved about time, or about how many parts an answer has. Both are tested on round
+shapes, as is that the parts are the same on one core as on several.
 
 If your own program has claims, its first `stet prove` also proves much of this package again, which
 takes about 50 seconds on four cores, or a minute if it calls `contacts`. test/importing.sh and
