@@ -1,7 +1,6 @@
 // Times work on round things that have thousands of sides. The arguments name the cases to run. It
 // prints their answers, and logs the times.
 
-import arrays
 import random
 import solids { Plane, Property, Solid, Volume }
 import ./shapes { plot, within }
@@ -123,8 +122,8 @@ fn measure_seams() {
   var rng = random.new(1)
   for limit in [1_000_000, 1_000_000_000_000, solids.max_coefficient] {
     planes = List.filled_by(56, _ => {
-      [a, b, c, d] = arrays.map([limit; 4], most => rng.below(2 * most) - most)
-      Plane(a, b, c, d)
+      numbers = List.filled_by(4, _ => rng.below(2 * limit) - limit)
+      Plane(numbers[0], numbers[1], numbers[2], numbers[3])
     })
 
     var parts = Solid.box([-5; 3], [5; 3]).cut_all(planes)
