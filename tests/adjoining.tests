@@ -1,5 +1,5 @@
 import random
-import solids { Corner, Face, Plane, Property, Relation, Solid, max_coefficient }
+import solids { Corner, Face, Plane, Property, Relation, Solid, Volume, max_coefficient }
 import ./checks { spots }
 import ./model
 import ./sites { Site, box, l_shape }
@@ -45,6 +45,28 @@ test "a plot less a tunnel touches the tunnel, and stands apart from a pipe in i
   plot = box([0, 0, -30], [20, 20, 0]).difference(tunnel)
   expect plot.relation(tunnel) is :touching
   expect plot.relation(box([-5, 9, -19], [25, 10, -18])) is :apart
+}
+
+test "a shell shares its inner faces with its core, and its plan lacks just that" {
+  (whole, core) = (box([-3; 3], [3; 3]), box([-1; 3], [1; 3]))
+  shell = whole.difference(core)
+  expect shell.relation(core) is :touching
+
+  // The core's normals are one unit long, so these are plain areas.
+  walls = shell.party_walls(core)
+  planes = core.parts[0].planes.map(plane => plane.flipped())
+  expect walls.all(face => planes.has(face.plane))
+  var area = model.Volume(0)
+  for plane in planes { area = area.add(area_facing(plane, walls)) }
+  expect area == model.Volume(24)
+
+  expect shell.locate([0, 0, 0]) is :outside
+  expect shell.locate([1, 1, 1]) is :boundary
+  expect shell.locate([2, 1, 1]) is :inside
+
+  report = whole.check_plan([shell])
+  expect report.gap.volume() == Volume(8)
+  expect report.overlaps.is_empty() and report.overhangs.is_empty()
 }
 
 test "the empty property stands apart from everything, even itself" {

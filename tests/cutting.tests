@@ -132,3 +132,27 @@ test "the pieces of many cuts fill the solid, and no two overlap" (seed: Int) {
 
   expect total == volume(solid)
 }
+
+// Its numbers of faces and corners, and its volume.
+fn summary(solid: Solid) -> (Int, Int, Text) {
+  (solid.faces().size, solid.corners.size, "{solid.volume()}")
+}
+
+// The prism is as large as a packed outline can be, and its lower piece has one face too many.
+test "a prism of ten faces gets an eleventh in the same way from every kind of cut" {
+  bevels = [Plane(-1, -1, 0, -2), Plane(1, -1, 0, 8), Plane(1, 1, 0, 18), Plane(-1, 1, 0, 8)]
+  (prism, slope) = (Solid(Solid.box([0; 3], [10; 3]).planes + bevels), Plane(1, 0, 3, 38))
+  expect summary(prism) == (10, 16, "920")
+
+  lower: (Int, Int, Text) = (11, 16, "8236/9")
+  upper: (Int, Int, Text) = (5, 6, "44/9")
+  pieces = try checked_cut(prism, slope)
+  expect summary(pieces.below) == lower and summary(pieces.above) == upper
+  expect pieces.face.corners.size == 4
+  expect prism.cut_all([slope]).map(piece => summary(piece)) == [lower, upper]
+  expect summary(Solid(prism.planes + [slope])) == lower
+
+  block = Solid(Solid.box([-1; 3], [11, 11, 20]).planes + [slope])
+  :solid(common) = prism.intersection(block) else panic("they overlap")
+  expect summary(common) == lower
+}

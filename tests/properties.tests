@@ -53,6 +53,16 @@ test "a property may be hollow" {
   expect shell.union(Property([cube(1)])).is_same_space(Property([cube(3)]))
 }
 
+// Carving peels off up to 32 solids one at a time, and shares out any more than that.
+test "a row of cubes takes its volume from a slab, and fills what it took" {
+  (n, slab) = (each(32, 33), box([0, 0, 0], [70, 3, 3]))
+  row = Property(List.filled_by(n, k => Solid.box([2 * k + 1, 1, 1], [2 * k + 2, 2, 2])))
+  rest = slab.difference(row)
+  expect rest.volume() == Volume(630 - n)
+  expect slab.intersection(row).volume() == Volume(n)
+  expect slab.check_plan([row, rest]).is_sound()
+}
+
 test "a part stays whole beside a solid that no face of either parts it from" {
   z = each(0, 1)
   ridge = Solid(cube(9).planes + [Plane(0, 1, 1, 0), Plane(0, -1, 1, 0)])

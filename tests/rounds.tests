@@ -4,6 +4,7 @@ import random { Rng }
 import solids { Plane, Property, Solid, Volume }
 import ../bench/shapes { plot, within }
 import ./samples { signed }
+import ./sites { box }
 
 // The rest of the plot is what's around the hole.
 data Scene { hole: Property, rest: Property }
@@ -122,4 +123,24 @@ test "a heap of boxes with no wall among them holds just their unit cubes" (seed
   })
 
   expect Property(boxes).volume() == Volume(cubes.size)
+}
+
+// A shaft of 40 sides and radius 1,500 through the floor, around the point (x, y).
+fn shaft_at(floor: Property, x: Int, y: Int) -> Property {
+  within(floor, shapes.round(40, 1500).map(side => side.moved([x, y, 0])))
+}
+
+test "a flat and two round shafts fill a floor, on the site or on the grid" {
+  site = box([0, 0, 0], [20_000, 10_000, 3000])
+  (west, east) = (shaft_at(site, 5000, 5000), shaft_at(site, 15_000, 5000))
+  offset = each([0, 0, 0], [530_000_000, 180_000_000, 0])
+  (floor, flat) = (site.moved(offset), site.difference(west).difference(east).moved(offset))
+  (first, second) = (west.moved(offset), east.moved(offset))
+  expect flat.volume().to_float().to_fixed(2) == "557501078329.24"
+  expect floor.check_plan([flat, first, second]).is_sound()
+
+  report = floor.check_plan([flat, first])
+  expect report.gap.volume() == second.volume()
+  expect report.gap.volume().to_float().to_fixed(2) == "21249460835.38"
+  expect report.overlaps.is_empty() and report.overhangs.is_empty()
 }

@@ -2,7 +2,7 @@
 // floats. The solids on its two sides must touch however they were made.
 
 import random
-import solids { Contact, Pieces, Plane, Solid, contacts }
+import solids { Contact, Pieces, Plane, Property, Solid, Volume, contacts }
 import ./samples { signed }
 
 type Way = cut_below | cut_above | cut_all_below | cut_all_above | planes | intersection
@@ -58,4 +58,16 @@ test "solids touch across any wall that's written in two ways, along any axis" (
       part_below(block, wall_across(axis, scale * steps, scale * d), way),
     )
   }
+}
+
+test "solids on each side of a plane that's written in two ways make one property" {
+  block = Solid.box([0, 0, 0], [12, 8, 6])
+  west = part_below(block, Plane(7, 1, 0, 45), each(Way.all))
+  east = part_below(block, Plane(-21, -3, 0, -135), each(Way.all))
+  expect_shared_wall(west, east)
+  expect west.intersection(east) is :face(face) and face.corners.size == 4
+
+  joined = Property([west, east])
+  expect joined.parts.size == 2 and joined.volume() == Volume(576)
+  expect joined.locate([6, 3, 2]) is :inside
 }
