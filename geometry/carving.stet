@@ -12,12 +12,12 @@ import ./polyhedra { Pieces, Solid }
 import ./proofs/cells { Probe, is_cell }
 import ./proofs/halves
 import ./proofs/lines { are_on_or_below, is_among }
+import ./separators {
+  are_parted, has_all_near, is_beyond, keeps_near, max_undivided, nearby, separator_among,
+}
 import ./shapes { Shape, are_in, points_of }
 import ./spaces { are_clear_of, depth, holds, lies_in_one }
 import ./trimming { has_corner }
-import ./walls {
-  are_parted, has_all_near, is_beyond, keeps_near, max_undivided, nearby, wall_among,
-}
 
 pub data Shares { inside: List<Solid> = [], outside: List<Solid> = [] }
 
@@ -118,17 +118,18 @@ fn Job.finish(take self, cutters: [Solid]) -> Shares {
   all.shares
 }
 
-// A wall shares out many cutters, so that each piece is only tried with those that are near it.
+// A separator shares out many cutters, so that each piece is only tried with those that are near
+// it.
 fn Job.step(self, cutters: [Solid]) -> Step {
   claim result.divides(self, cutters)
 
   if @near.size <= max_undivided { return @peel(cutters) }
 
-  wall = wall_among(cutters, @near) else return @sweep(cutters)
-  :split(pieces) = take @piece.cut(wall) else return @sweep(cutters)
+  separator = separator_among(cutters, @near) else return @sweep(cutters)
+  :split(pieces) = take @piece.cut(separator) else return @sweep(cutters)
   proof {
     cells.whole_is_cell(@piece.shape())
-    halves_are_within(pieces.below, pieces.above, @piece, @piece, wall)
+    halves_are_within(pieces.below, pieces.above, @piece, @piece, separator)
   }
 
   prove @has_piece(pieces.below, @near, cutters) and @has_piece(pieces.above, @near, cutters)
@@ -191,7 +192,7 @@ fn Step.add(edit self, take piece: Solid, cutters: [Solid], chosen: [Size]) {
     @score(probe) == (old self).score(probe) + probe.score((old piece).shape())
   }
 
-  near = walls.near(piece, cutters, chosen, :overlapping)
+  near = separators.near(piece, cutters, chosen, :overlapping)
   if near.is_empty() { @shares.outside.push(piece) } else { @jobs.push(Job { piece, near }) }
 }
 

@@ -88,7 +88,7 @@ fn Plan.later_near(self, at: Int, chosen: [Size]) -> List<Size> {
   claim if has_all_near(chosen, @parts[at], @parts, :overlapping) { @has_later(result, at) }
 
   later = chosen.filter(index => @owners[index] > @owners[at])
-  walls.near(@parts[at], @parts, later, :overlapping)
+  separators.near(@parts[at], @parts, later, :overlapping)
 }
 
 fn Plan.overlaps_of(

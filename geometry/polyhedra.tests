@@ -1,20 +1,21 @@
 import ./tags { tag_of }
 
-fn wall_tag(x: Int) -> u16 { tag_of(Plane(1, 0, 0, x)) }
+fn tag_at(x: Int) -> u16 { tag_of(Plane(1, 0, 0, x)) }
 
-// Two walls, a few apart at least, whose tags say that they're the same plane or each other's flip.
-fn mistaken_walls(difference: u16) -> (Int, Int) {
+// Two planes across the x axis, a few apart at least, whose tags say that they're the same plane or
+// each other's flip.
+fn mistaken_planes(difference: u16) -> (Int, Int) {
   var seen = Map<u16, Int>()
   for x in 10..10_000 by 3 {
-    if seen.get(wall_tag(x) ^ difference) is some(earlier) { return (earlier, x) }
-    seen[wall_tag(x)] = x
+    if seen.get(tag_at(x) ^ difference) is some(earlier) { return (earlier, x) }
+    seen[tag_at(x)] = x
   }
 
   panic("thousands of 16-bit tags should have a collision")
 }
 
 test "planes whose tags match by chance aren't taken for each other" {
-  (near, far) = mistaken_walls(each(0, 1))
+  (near, far) = mistaken_planes(each(0, 1))
   (short, long) = (Solid.box([0, 0, 0], [near, 1, 1]), Solid.box([0, 0, 0], [far, 1, 1]))
   expect long.relation(short) is :overlapping
   expect long.relation(Solid.box([near, 0, 0], [far + 1, 1, 1])) is :overlapping
@@ -28,7 +29,7 @@ test "planes whose tags match by chance aren't taken for each other" {
 test "a plane's tag may match a place that has no plane" {
   // An empty place looks like the same plane to the tag 0, and like its flip to the tag 1.
   tag = each(u16(0), 1)
-  x = try List.filled_by(200_000, x => x + 2).first_where(x => wall_tag(x) == tag)
+  x = try List.filled_by(200_000, x => x + 2).first_where(x => tag_at(x) == tag)
   (long, short) = (Solid.box([0, 0, 0], [x, 1, 1]), Solid.box([0, 1, 0], [1, 2, 1]))
   for shared in [long.intersection(short), short.intersection(long)] {
     :face(face) = shared else panic("they share a face")
@@ -42,8 +43,8 @@ test "the planes alone settle how the rooms of a grid meet" {
     Solid.box([0; 3], [2; 3]).cut_all([Plane(1, 0, 0, 1), Plane(0, 1, 0, 1), Plane(0, 0, 1, 1)])
   other = each(1..8)
   shared = try rooms[0].abutment(rooms[other])
-  walls = u8(other).count_ones()
-  expect shared.faces.count_ones() == walls and shared.corners.count_ones() == 8 >> walls
+  faces = u8(other).count_ones()
+  expect shared.faces.count_ones() == faces and shared.corners.count_ones() == 8 >> faces
 }
 
 test "the planes alone settle how a moved room meets one that was built in place" {

@@ -11,9 +11,9 @@ import ./measures { Volume, pyramid_on }
 import ./planes { Offset, Plane, PlaneError, Point, can_all_move }
 import ./polyhedra { Solid }
 import ./regions { Relation }
+import ./separators { Shortlists, are_parted, has_all_near, nearby }
 import ./shapes { have_room }
 import ./spaces { are_clear_of, depth, holds, is_clear_of, lies_in_one, stands_apart }
-import ./walls { Shortlists, are_parted, has_all_near, nearby }
 
 // All of the space in its parts, which share no interior. It may be hollow, in separate pieces or
 // empty. The same space can be divided in many ways, so compare two with `is_same_space`.

@@ -66,13 +66,13 @@ pub spec fn Shape.is_solid(self) -> Bool {
   @is_convex() and @points.size > 0 and @is_bounded() and have_room(@planes)
 }
 
-// A shape that's being trimmed by one wall after another has no corner above those so far, and
+// A shape that's being trimmed by one plane after another has no corner above those so far, and
 // shares some volume with them.
-pub spec fn Shape.is_within(self, walls: [Plane]) -> Bool {
+pub spec fn Shape.is_within(self, trimmers: [Plane]) -> Bool {
   @is_convex()
     and @points.size > 0
-    and (every point in @points { point.w >= 0 and point.is_in(walls) })
-    and have_room(walls + @planes)
+    and (every point in @points { point.w >= 0 and point.is_in(trimmers) })
+    and have_room(trimmers + @planes)
 }
 
 pub spec fn Shape.has_corner(self, side: Side, plane: Plane) -> Bool {

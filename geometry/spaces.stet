@@ -2,8 +2,8 @@
 
 import ./exact { Fraction }
 import ./polyhedra { Solid }
+import ./separators { are_parted }
 import ./shapes { are_in }
-import ./walls { are_parted }
 
 // Whether the point is on or below all the planes of one of the solids.
 pub spec fn holds(solids: [Solid], point: Fraction) -> Bool {

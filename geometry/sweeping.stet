@@ -1,4 +1,5 @@
-// Carves a piece by many cutters that no wall shares out, such as the wedges around a round shaft.
+// Carves a piece by many cutters that no separator shares out, such as the wedges around a round
+// shaft.
 //
 // Nearly any of their planes would slice through many of the others, so the order matters. And what
 // is left may gain a face with each cut, which makes it too slow to try with every cutter again. So
@@ -35,8 +36,8 @@ fn Job.sweep(self, cutters: [Solid]) -> Step {
     // of each in turn. So if the core is simple, they're all tried with it again.
     if core.corners.size <= max_simple_corners and is_beyond(core, plane, :overlapping) { break }
 
-    wall = @slice(edit core, plane, next, pending, edit step, cutters)
-    keep_below(edit pending, wall, cutters, proof_only(self), proof_only(core))
+    cap = @slice(edit core, plane, next, pending, edit step, cutters)
+    keep_below(edit pending, cap, cutters, proof_only(self), proof_only(core))
   }
 
   near = pending.map(next => next.index)
@@ -141,30 +142,30 @@ fn choose(pending: [Pending], cutters: [Solid], spot: Int) -> Int {
   if pending[best].planes.size <= 1 { return best }
 
   // Parts are mostly kept in the order that they were cut off, so the first cut can be made again.
-  wall = pending[0].planes[0]
+  plane = pending[0].planes[0]
   is_clean = pending.all(next => {
-    is_beyond(cutters[next.index], wall, :overlapping)
-      or is_beyond(cutters[next.index], wall.flipped(), :overlapping)
+    is_beyond(cutters[next.index], plane, :overlapping)
+      or is_beyond(cutters[next.index], plane.flipped(), :overlapping)
   })
 
   if is_clean { 0 } else { best }
 }
 
-// Drops what can't matter to the core, now that it's on or below the wall.
+// Drops what can't matter to the core, now that it's on or below the cap.
 fn keep_below(
   edit pending: List<Pending>,
-  wall: Plane,
+  cap: Plane,
   cutters: [Solid],
   job: ProofOnly<Job>,
   core: ProofOnly<Solid>,
 ) {
-  proved require job.has_pending(core, pending, cutters), is_under(core, wall)
+  proved require job.has_pending(core, pending, cutters), is_under(core, cap)
   claim job.has_pending(core, pending, cutters)
 
-  pending.retain(next => not is_beyond(cutters[next.index], wall, :overlapping))
+  pending.retain(next => not is_beyond(cutters[next.index], cap, :overlapping))
   prove every index in job.near { is_pending(index, core, pending, cutters) } by {
-    if index < cutters.size and walls.lies_beyond(cutters[index].shape(), wall, :overlapping) {
-      walls.row_parts(core.shape(), cutters[index].shape(), row(wall), :overlapping)
+    if index < cutters.size and separators.lies_beyond(cutters[index].shape(), cap, :overlapping) {
+      separators.row_parts(core.shape(), cutters[index].shape(), row(cap), :overlapping)
     }
   }
 
@@ -174,6 +175,6 @@ fn keep_below(
       pending[k].index == kept[k].index and pending[k].is_for(core, cutters)
     }
 
-    next.planes.retain(plane => plane != wall)
+    next.planes.retain(plane => plane != cap)
   }
 }

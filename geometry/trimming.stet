@@ -32,14 +32,14 @@ pub spec fn Remainder.points(self) -> [Fraction] {
   }
 }
 
-// No corner is above the walls that it's been trimmed by, and its edges run the right way. If it's
-// still a solid, it shares some volume with the walls.
-pub spec fn Remainder.is_within(self, walls: [Plane]) -> Bool {
-  are_in(@points(), walls) and match self {
+// No corner is above the trimmers, which are the planes that it's been trimmed by, and its edges
+// run the right way. If it's still a solid, it shares some volume with the trimmers.
+pub spec fn Remainder.is_within(self, trimmers: [Plane]) -> Bool {
+  are_in(@points(), trimmers) and match self {
     :empty | :point(_) => true
     :segment(line) => line.is_sound()
     :face(polygon) => polygon.is_sound()
-    :solid(mesh) => mesh.shape().is_within(walls)
+    :solid(mesh) => mesh.shape().is_within(trimmers)
   }
 }
 
@@ -54,9 +54,9 @@ spec fn Polygon.is_sound(self) -> Bool {
 }
 
 // Keeps the part that's on or below the plane.
-internal fn Remainder.trim(edit self, plane: Plane, walls: ProofOnly<List<Plane>>) {
-  proved require @is_within(walls)
-  claim @is_within(walls + [plane])
+internal fn Remainder.trim(edit self, plane: Plane, trimmers: ProofOnly<List<Plane>>) {
+  proved require @is_within(trimmers)
+  claim @is_within(trimmers + [plane])
   claim if (old self) is :solid(_) { self is not :face(_) }
 
   match self {
@@ -64,20 +64,20 @@ internal fn Remainder.trim(edit self, plane: Plane, walls: ProofOnly<List<Plane>
     :point(corner) => if corner.side(plane) is :above { self = :empty }
     :segment(line) => {
       (start, end) = (line.start.side(plane), line.end.side(plane))
-      if start is :above or end is :above { self = line.trimmed(plane, start, end, walls) }
+      if start is :above or end is :above { self = line.trimmed(plane, start, end, trimmers) }
     }
     :face(polygon) => {
       sides = Sides.of(polygon.corners, corner => corner.side(plane))
-      if sides.has_above() { self = polygon.trimmed(plane, sides, walls) }
+      if sides.has_above() { self = polygon.trimmed(plane, sides, trimmers) }
     }
     :solid(mesh) => {
       sides = Sides.of(mesh.corners, corner => corner.side(plane))
       proof halves.sides_are_found(sides, mesh.shape(), plane)
       if sides.has_above() {
-        self = trimmed_solid(mesh, plane, sides, walls)
+        self = trimmed_solid(mesh, plane, sides, trimmers)
       } else {
         if not sides.has_below() { panic("a solid's corners aren't all on one plane") }
-        proof volumes.whole_is_within(mesh.shape(), walls, plane)
+        proof volumes.whole_is_within(mesh.shape(), trimmers, plane)
       }
     }
   }
@@ -112,16 +112,16 @@ fn trimmed_solid(
   mesh: Mesh<Located>,
   plane: Plane,
   sides: Sides,
-  walls: ProofOnly<List<Plane>>,
+  trimmers: ProofOnly<List<Plane>>,
 ) -> Remainder {
-  proved require mesh.shape().is_within(walls), mesh.shape().is_bounded()
+  proved require mesh.shape().is_within(trimmers), mesh.shape().is_bounded()
   proved require sides.are_of(points_of(mesh.corners), plane)
-  claim result.is_within(walls + [plane]), result is not :face(_)
+  claim result.is_within(trimmers + [plane]), result is not :face(_)
 
   proof halves.sides_are_found(sides, mesh.shape(), plane)
   if sides.has_below() {
     piece = piece_below(mesh, plane, sides)
-    proof volumes.piece_is_within(piece.shape(), mesh.shape(), walls, plane)
+    proof volumes.piece_is_within(piece.shape(), mesh.shape(), trimmers, plane)
     return :solid(piece)
   }
 
@@ -149,11 +149,16 @@ fn trimmed_solid(
 }
 
 // The face has to reach above the plane.
-fn Polygon.trimmed(self, plane: Plane, sides: Sides, walls: ProofOnly<List<Plane>>) -> Remainder {
+fn Polygon.trimmed(
+  self,
+  plane: Plane,
+  sides: Sides,
+  trimmers: ProofOnly<List<Plane>>,
+) -> Remainder {
   proved require @is_sound(),
-    are_in(points_of(@corners), walls),
+    are_in(points_of(@corners), trimmers),
     sides.are_of(points_of(@corners), plane)
-  claim result.is_within(walls + [plane])
+  claim result.is_within(trimmers + [plane])
 
   var corners = List<Located>(), borders = List<Plane>()
   corners.reserve_exact(@corners.size + 1)
@@ -177,7 +182,7 @@ fn Polygon.trimmed(self, plane: Plane, sides: Sides, walls: ProofOnly<List<Plane
     proof trimming_goes_on(self, at, plane, before, earlier, points_of(corners), borders)
   }
 
-  proof trimming_closes_ring(self, plane, points_of(corners), borders, walls)
+  proof trimming_closes_ring(self, plane, points_of(corners), borders, trimmers)
   match corners {
     [] => :empty
     [corner] => :point(corner)
@@ -199,17 +204,17 @@ fn Line.trimmed(
   plane: Plane,
   start: Side,
   end: Side,
-  walls: ProofOnly<List<Plane>>,
+  trimmers: ProofOnly<List<Plane>>,
 ) -> Remainder {
   spec ends = [@start.point(), @end.point()]
 
-  proved require @is_sound(), are_in(ends, walls), start is :above or end is :above
+  proved require @is_sound(), are_in(ends, trimmers), start is :above or end is :above
   proved require start == ends[0].side(plane), end == ends[1].side(plane)
-  claim result.is_within(walls + [plane])
+  claim result.is_within(trimmers + [plane])
 
   proof if start.is_opposite(end) {
     edge_is_crossed(ends, ends[0], ends[1], @left, @right, plane)
-    trimmed_points_are_in([@crossing(plane, start).point()], ends, walls, plane)
+    trimmed_points_are_in([@crossing(plane, start).point()], ends, trimmers, plane)
   }
 
   match (start, end) {

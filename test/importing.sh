@@ -41,9 +41,9 @@ import land/solids { Plane, Solid }
 
 fn main() {
   building = Solid.box([0, 0, 0], [2, 2, 2])
-  wall = Plane.through([1, 0, 0], [1, 1, 0], [1, 0, 1])
-  flats = building.cut_all([wall])
-  Console.print("{is_cut(building, wall)} {${1:-flats.size}}")
+  plane = Plane.through([1, 0, 0], [1, 1, 0], [1, 0, 1])
+  flats = building.cut_all([plane])
+  Console.print("{is_cut(building, plane)} {${1:-flats.size}}")
   Console.print("{Solid(building.planes).intersection(building) is :solid(_)}")
 }
 

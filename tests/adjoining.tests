@@ -119,7 +119,7 @@ test "properties of every width meet and share walls as their cells do" (seed: I
   expect first.relation(second) == relation and second.relation(first) == relation
   walls = first.party_walls(second)
   expect walls.all(face => first.parts.any(part => part.planes.has(face.plane)))
-  for plane in site.walls + site.block.planes {
+  for plane in site.cuts + site.block.planes {
     expect area_facing(plane, walls) == area_facing(plane, expected)
     expect area_facing(plane.flipped(), walls) == area_facing(plane.flipped(), expected)
   }

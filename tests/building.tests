@@ -48,8 +48,8 @@ test "planes that leave nothing, or something flat, are refused whether or not i
 
 test "a solid's corners may be far beyond any coefficient" {
   n = max_coefficient
-  walls = [Plane(-1, 0, 0, 0), Plane(2 - n, n - 1, 0, n), Plane(n - 1, -n, 0, n)]
-  planes = walls[..] + cube(1).planes[4..]
+  sides = [Plane(-1, 0, 0, 0), Plane(2 - n, n - 1, 0, n), Plane(n - 1, -n, 0, n)]
+  planes = sides[..] + cube(1).planes[4..]
   needle = Solid(planes)
   expect_solid(needle, planes)
   expect needle.cut(Plane(1, 0, 0, n)) is :split(_)

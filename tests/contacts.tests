@@ -31,7 +31,7 @@ test "a gap that floats can't see is still a gap" {
   expect contacts(all) == [Contact { first: 0, second: 1, relation: :touching }]
 }
 
-test "neighbors are found even if their shared wall rounds two ways" (seed: Int) {
+test "neighbors are found even if their shared plane rounds two ways" (seed: Int) {
   var rng = random.new(seed)
   scale = 1 + rng.below(max_coefficient / 7)
   west = Solid(cube(1).planes + [Plane(7, 0, 0, 1)])

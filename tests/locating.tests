@@ -56,9 +56,9 @@ test "a point may reach the limit, but not pass it" {
 
 test "a corner may be far beyond any coefficient" {
   n = max_coefficient
-  walls = [Plane(-1, 0, 0, 0), Plane(2 - n, n - 1, 0, n), Plane(n - 1, -n, 0, n)]
-  needle = Property(Solid(walls[..] + cube(1).planes[4..]).cut_all([Plane(0, 0, 1, 0)]))
-  tip = Corner.of(walls[1], walls[2], Plane(0, 0, 1, 0)) else panic("they meet")
+  sides = [Plane(-1, 0, 0, 0), Plane(2 - n, n - 1, 0, n), Plane(n - 1, -n, 0, n)]
+  needle = Property(Solid(sides[..] + cube(1).planes[4..]).cut_all([Plane(0, 0, 1, 0)]))
+  tip = Corner.of(sides[1], sides[2], Plane(0, 0, 1, 0)) else panic("they meet")
   within = Corner.of(Plane(2 - n, n - 1, 0, n - 1), Plane(n - 1, -n, 0, n - 1), Plane(0, 0, 1, 0))
   expect tip.approximate_position()[0] > 1e35
   expect needle.locate_corner(tip) is :boundary

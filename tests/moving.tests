@@ -174,9 +174,9 @@ test "a moved solid with few faces or many is cut as the original is" {
 
   expect_moved(solid.moved(grid), solid, grid)
 
-  walls = [Plane(1, 1, 3, 50), Plane(1, 0, 0, 2)]
-  found = solid.moved(grid).cut_all(walls.map(wall => wall.moved(grid)))
-  expect layouts(found) == layouts(solid.cut_all(walls).map(piece => piece.moved(grid)))
+  planes = [Plane(1, 1, 3, 50), Plane(1, 0, 0, 2)]
+  found = solid.moved(grid).cut_all(planes.map(plane => plane.moved(grid)))
+  expect layouts(found) == layouts(solid.cut_all(planes).map(piece => piece.moved(grid)))
 }
 
 test "solids that are moved together meet as they did" (seed: Int) {
@@ -256,7 +256,7 @@ test "a moved property has its parts in order, and can be saved and loaded" (see
   var rng = random.new(seed)
   site = Site(edit rng)
   property = Property(site.solids(3, edit rng))
-  offset = offset_for(site.block.planes + site.walls, edit rng)
+  offset = offset_for(site.block.planes + site.cuts, edit rng)
   moved = property.moved(offset)
   expect layouts(moved.parts) == layouts(property.parts.map(part => part.moved(offset)))
 
@@ -273,7 +273,7 @@ test "a plan that's moved whole gets the same report, sound or not" (seed: Int) 
   if rng.below(2) == 0 { plan[0] = Property(site.solids(2, edit rng)) }
   if rng.below(4) == 0 { whole = Property(site.solids(2, edit rng)) }
 
-  offset = offset_for(site.block.planes + site.walls, edit rng)
+  offset = offset_for(site.block.planes + site.cuts, edit rng)
   moved = plan.map(property => property.moved(offset))
   expect moved[0].relation(moved[1]) == plan[0].relation(plan[1])
 

@@ -96,10 +96,10 @@ test "properties of every width are made and combined as the model says" (seed: 
   expect first.is_same_space(second) == (in_first == in_second)
   expect first.union(second).is_same_space(Property(others + some_solids))
 
-  wall = site.walls[rng.below(site.walls.size)]
-  halves = first.cut(wall)
-  site.expect_space(halves.below, cell => in_first[cell] and site.sides[cell].has(wall))
-  site.expect_space(halves.above, cell => in_first[cell] and not site.sides[cell].has(wall))
+  plane = site.cuts[rng.below(site.cuts.size)]
+  halves = first.cut(plane)
+  site.expect_space(halves.below, cell => in_first[cell] and site.sides[cell].has(plane))
+  site.expect_space(halves.above, cell => in_first[cell] and not site.sides[cell].has(plane))
 }
 
 test "what's left and what's in common fill the first, and share no interior" (seed: Int) {

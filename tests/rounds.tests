@@ -114,7 +114,7 @@ test "solids that overlap all around a round thing make up the rest of the plot"
   expect Property(parts).volume() == plot().volume()
 }
 
-test "a heap of boxes with no wall among them holds just their unit cubes" (seed: Int) {
+test "a heap of boxes with no separator among them holds just their unit cubes" (seed: Int) {
   var rng = random.new(seed), cubes = Set<(Int, Int, Int)>()
   boxes = List.filled_by(80, _ => {
     [x, y, z] = [rng.below(6), rng.below(6), rng.below(6)]

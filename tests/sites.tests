@@ -8,30 +8,30 @@ import ./model
 import ./samples { Warp, cube, small_plane }
 
 // `sides[i]` has each of the site's planes, the way round that has cell i below it.
-pub data Site { block: Solid, walls: List<Plane>, cells: List<Solid>, sides: List<Set<Plane>> }
+pub data Site { block: Solid, cuts: List<Plane>, cells: List<Solid>, sides: List<Set<Plane>> }
 
-// The sixth wall repeats the first. A warp may nudge the two a hair apart, and if it doesn't,
+// The sixth cut repeats the first. A warp may nudge the two a hair apart, and if it doesn't,
 // they're the same plane with different coefficients.
-pub fn Site.new(edit rng: Rng, more_walls: [Plane] = []) -> Site {
-  var walls = List.filled_by(5, _ => small_plane(edit rng)), block = cube(2)
-  walls.push(walls[0])
-  walls.extend(more_walls)
+pub fn Site.new(edit rng: Rng, more_cuts: [Plane] = []) -> Site {
+  var cuts = List.filled_by(5, _ => small_plane(edit rng)), block = cube(2)
+  cuts.push(cuts[0])
+  cuts.extend(more_cuts)
   if rng.below(2) == 0 {
     warp = Warp(edit rng)
-    walls = walls.map(wall => warp.apply(wall, edit rng))
+    cuts = cuts.map(plane => warp.apply(plane, edit rng))
     block = Solid(warp.planes(block, edit rng))
   }
 
-  walls[5] = doubled(walls[5]) catch _ { walls[5] }
-  cells = block.cut_all(walls)
+  cuts[5] = doubled(cuts[5]) catch _ { cuts[5] }
+  cells = block.cut_all(cuts)
   sides = cells.map(cell => {
     middle = model.middle(spots(cell.corners))
-    Set.of((block.planes + walls).map(plane => {
+    Set.of((block.planes + cuts).map(plane => {
       if middle.side(plane) is :below { plane } else { plane.flipped() }
     }))
   })
 
-  Site { block, walls, cells, sides }
+  Site { block, cuts, cells, sides }
 }
 
 // A site with so many cells that the package has to search among them.

@@ -82,27 +82,27 @@ proof fn gap_separates(
   claim are_separate(points, others)
 
   gap = other.low[axis]
-  (steps, d) = (steps_at(gap), wall_at(gap))
-  wall = Row {
+  (steps, d) = (steps_at(gap), separator_at(gap))
+  separator = Row {
     a: if axis == 0 { steps } else { 0 },
     b: if axis == 1 { steps } else { 0 },
     c: if axis == 2 { steps } else { 0 },
     d,
   }
 
-  prove every point in others { point.height(wall) > 0 } by {
-    wall_is_cleared_from_above(gap, position(point, axis), other.high[axis])
+  prove every point in others { point.height(separator) > 0 } by {
+    separator_is_cleared_from_above(gap, position(point, axis), other.high[axis])
     clear_on_one_axis(point, axis, steps, d)
   }
 
-  prove every point in points { point.height(wall) < 0 } by {
-    wall_is_cleared_from_below(gap, position(point, axis), box.low[axis], box.high[axis])
+  prove every point in points { point.height(separator) < 0 } by {
+    separator_is_cleared_from_below(gap, position(point, axis), box.low[axis], box.high[axis])
     clear_on_one_axis(point, axis, -steps, -d)
   }
 }
 
-// The wall in a gap is where `steps_at(gap)` times one coordinate is `wall_at(gap)`. That has at
-// least 44 bits, unless the gap is near zero.
+// The separator in a gap is where `steps_at(gap)` times one coordinate is `separator_at(gap)`. That
+// has at least 44 bits, unless the gap is near zero.
 spec fn steps_at(gap: F64) -> Coefficient {
   if gap.abs() <= 16_384.0 {
     1 << 45
@@ -115,7 +115,7 @@ spec fn steps_at(gap: F64) -> Coefficient {
   }
 }
 
-spec fn wall_at(gap: F64) -> Coefficient {
+spec fn separator_at(gap: F64) -> Coefficient {
   require -max_gap <= gap <= max_gap
 
   Int(F64(steps_at(gap)) * gap)
@@ -129,18 +129,18 @@ spec fn is_clear_sum(term: F64, constant: F64) -> Bool {
     and gain(term) + gain(constant) > 1.000000000003 * (loss(term) + loss(constant)) + 1e-30
 }
 
-proof fn wall_is_cleared_from_above(gap: F64, at: F64, high: F64) {
+proof fn separator_is_cleared_from_above(gap: F64, at: F64, high: F64) {
   require -max_gap <= gap <= max_gap, is_well_within(at, gap, high)
-  claim is_clear_sum(weight(steps_at(gap)) * at, weight(-wall_at(gap)))
+  claim is_clear_sum(weight(steps_at(gap)) * at, weight(-separator_at(gap)))
 }
 
-proof fn wall_is_cleared_from_below(gap: F64, at: F64, low: F64, high: F64) {
+proof fn separator_is_cleared_from_below(gap: F64, at: F64, low: F64, high: F64) {
   require -max_gap <= gap <= max_gap, is_well_within(at, low, high), high < gap
-  claim is_clear_sum(weight(-steps_at(gap)) * at, weight(wall_at(gap)))
+  claim is_clear_sum(weight(-steps_at(gap)) * at, weight(separator_at(gap)))
 }
 
 proof fn clear_on_one_axis(point: Fraction, axis: Int, steps: Coefficient, d: Coefficient) {
-  spec wall = Row {
+  spec separator = Row {
     a: if axis == 0 { steps } else { 0 },
     b: if axis == 1 { steps } else { 0 },
     c: if axis == 2 { steps } else { 0 },
@@ -151,20 +151,20 @@ proof fn clear_on_one_axis(point: Fraction, axis: Int, steps: Coefficient, d: Co
     0 <= axis < 3,
     is_clear_sum(weight(steps) * position(point, axis), weight(-d))
 
-  claim point.height(wall) > 0
+  claim point.height(separator) > 0
 
   prove every other in 0..3 { weight(0) * position(point, other) == 0.0 } by {
     positions.position_is_in_range(point, other)
   }
 
   zeros_add_nothing(
-    weight(wall.a) * position(point, 0),
-    weight(wall.b) * position(point, 1),
-    weight(wall.c) * position(point, 2),
+    weight(separator.a) * position(point, 0),
+    weight(separator.b) * position(point, 1),
+    weight(separator.c) * position(point, 2),
     weight(steps) * position(point, axis),
     weight(-d),
   )
-  positions.clear_height_is_true(point, wall.a, wall.b, wall.c, d)
+  positions.clear_height_is_true(point, separator.a, separator.b, separator.c, d)
 }
 
 proof fn zeros_add_nothing(x: F64, y: F64, z: F64, term: F64, constant: F64) {

@@ -49,8 +49,8 @@ pub spec fn are_below(corners: [Fraction], plane: Row) -> Bool {
 pub spec fn are_separate(points: [Fraction], others: [Fraction]) -> Bool {
   opaque
 
-  any wall: Row {
-    are_below(points, wall) and every other in others { other.height(wall) > 0 }
+  any separator: Row {
+    are_below(points, separator) and every other in others { other.height(separator) > 0 }
   }
 }
 
@@ -58,12 +58,14 @@ pub proof fn separation_is_mutual(points: [Fraction], others: [Fraction]) {
   require are_separate(points, others)
   claim are_separate(others, points)
 
-  prove every wall: Row {
-    if are_below(points, wall) and (every other in others { other.height(wall) > 0 }) {
+  prove every separator: Row {
+    if are_below(points, separator) and (every other in others { other.height(separator) > 0 }) {
       are_separate(others, points)
     }
   } by {
-    prove every point: Fraction { point.height(wall.flipped()) == -point.height(wall) }
+    prove every point: Fraction {
+      point.height(separator.flipped()) == -point.height(separator)
+    }
   }
 }
 

@@ -1,6 +1,6 @@
 // Why the search leaves out only pairs that aren't wanted.
 
-part of walls
+part of separators
 
 // Whether no point is strictly inside the hulls of both shapes' corners. If those that only touch
 // are wanted too, no point is in both hulls at all.
@@ -61,18 +61,18 @@ spec fn are_listed(
   }
 }
 
-pub spec fn lies_beyond(shape: Shape, wall: Plane, wanted: Wanted) -> Bool {
+pub spec fn lies_beyond(shape: Shape, plane: Plane, wanted: Wanted) -> Bool {
   opaque
 
   every point in shape.points {
-    point.height(row(wall)) > 0 or (point.height(row(wall)) == 0 and wanted is :overlapping)
+    point.height(row(plane)) > 0 or (point.height(row(plane)) == 0 and wanted is :overlapping)
   }
 }
 
 // Every point is on the plane 0 = 0, so that one parts nothing.
-pub spec fn is_proper(wall: Plane) -> Bool { row(wall) != Row { a: 0, b: 0, c: 0, d: 0 } }
+pub spec fn is_proper(plane: Plane) -> Bool { row(plane) != Row { a: 0, b: 0, c: 0, d: 0 } }
 
-pub proof fn planes_are_walls(solid: Solid) {
+pub proof fn planes_are_separators(solid: Solid) {
   claim every plane in solid.planes {
     is_proper(plane) and lies_beyond(solid.shape(), plane.flipped(), :overlapping)
   } by {
@@ -80,24 +80,26 @@ pub proof fn planes_are_walls(solid: Solid) {
   }
 }
 
-proof fn wall_parts(lower: Shape, upper: Shape, wall: Plane, wanted: Wanted) {
-  require is_proper(wall), lies_beyond(upper, wall, wanted)
-  require lies_beyond(lower, wall.flipped(), wanted)
-    or lies_beyond(lower, wall.flipped(), :overlapping)
+proof fn separator_parts(lower: Shape, upper: Shape, separator: Plane, wanted: Wanted) {
+  require is_proper(separator), lies_beyond(upper, separator, wanted)
+  require lies_beyond(lower, separator.flipped(), wanted)
+    or lies_beyond(lower, separator.flipped(), :overlapping)
   claim are_parted(lower, upper, wanted), are_parted(upper, lower, wanted)
 
-  halves.flipping_swaps_sides(wall)
+  halves.flipping_swaps_sides(separator)
 }
 
-pub proof fn row_parts(lower: Shape, upper: Shape, wall: Row, wanted: Wanted) {
-  require wall != Row { a: 0, b: 0, c: 0, d: 0 }, are_on_or_below(lower.points, wall)
+pub proof fn row_parts(lower: Shape, upper: Shape, separator: Row, wanted: Wanted) {
+  require separator != Row { a: 0, b: 0, c: 0, d: 0 }, are_on_or_below(lower.points, separator)
   require every point in upper.points {
-    point.height(wall) > 0 or (point.height(wall) == 0 and wanted is :overlapping)
+    point.height(separator) > 0 or (point.height(separator) == 0 and wanted is :overlapping)
   }
 
   claim are_parted(lower, upper, wanted), are_parted(upper, lower, wanted)
 
-  prove every point: Fraction { point.height(wall.flipped()) == -point.height(wall) }
+  prove every point: Fraction {
+    point.height(separator.flipped()) == -point.height(separator)
+  }
 }
 
 proof fn boxes_part(solid: Solid, other: Solid, wanted: Wanted) {
@@ -106,12 +108,13 @@ proof fn boxes_part(solid: Solid, other: Solid, wanted: Wanted) {
 
   (shape, upper) = (solid.shape(), other.shape())
   polyhedra.boxes_part_only_what_is_apart(solid, other)
-  prove every wall: Row {
-    if are_below(shape.points, wall) and (every point in upper.points { point.height(wall) > 0 }) {
+  prove every separator: Row {
+    if are_below(shape.points, separator)
+        and (every point in upper.points { point.height(separator) > 0 }) {
       are_parted(shape, upper, wanted)
     }
   } by {
-    row_parts(shape, upper, wall, wanted)
+    row_parts(shape, upper, separator, wanted)
   }
 }
 
@@ -122,30 +125,31 @@ pub proof fn face_parts(solid: Solid, other: Solid, wanted: Wanted) {
         and are_parted(other.shape(), solid.shape(), wanted)
     }
   } by {
-    planes_are_walls(solid)
-    wall_parts(solid.shape(), other.shape(), plane, wanted)
+    planes_are_separators(solid)
+    separator_parts(solid.shape(), other.shape(), plane, wanted)
   }
 }
 
-// A solid that's below a wall needn't be tried with those that are above it.
+// A solid that's below a separator needn't be tried with those that are above it.
 proof fn far_side_is_parted(
   solid: Solid,
   others: [Solid],
   all: [Size],
   kept: [Size],
-  wall: Plane,
+  separator: Plane,
   wanted: Wanted,
 ) {
-  require is_proper(wall), lies_beyond(solid.shape(), wall.flipped(), wanted)
-  require has_all_near(all, solid, others, wanted), has_this_side(kept, all, others, wall, wanted)
+  require is_proper(separator), lies_beyond(solid.shape(), separator.flipped(), wanted)
+  require has_all_near(all, solid, others, wanted),
+    has_this_side(kept, all, others, separator, wanted)
   claim has_all_near(kept, solid, others, wanted)
 
   prove every index: Size {
-    if index < others.size and lies_beyond(others[index].shape(), wall, wanted) {
+    if index < others.size and lies_beyond(others[index].shape(), separator, wanted) {
       are_parted(solid.shape(), others[index].shape(), wanted)
     }
   } by {
-    wall_parts(solid.shape(), others[index].shape(), wall, wanted)
+    separator_parts(solid.shape(), others[index].shape(), separator, wanted)
   }
 }
 
@@ -153,10 +157,11 @@ spec fn has_this_side(
   kept: [Size],
   all: [Size],
   solids: [Solid],
-  wall: Plane,
+  separator: Plane,
   wanted: Wanted,
 ) -> Bool {
   every index in all {
-    kept.has(index) or (index < solids.size and lies_beyond(solids[index].shape(), wall, wanted))
+    kept.has(index)
+      or (index < solids.size and lies_beyond(solids[index].shape(), separator, wanted))
   }
 }

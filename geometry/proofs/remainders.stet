@@ -10,11 +10,11 @@ spec fn are_trimmed(points: [Fraction], before: [Fraction], plane: Plane) -> Boo
 proof fn trimmed_points_are_in(
   points: [Fraction],
   before: [Fraction],
-  walls: [Plane],
+  trimmers: [Plane],
   plane: Plane,
 ) {
-  require are_trimmed(points, before, plane), are_in(before, walls)
-  claim are_in(points, walls + [plane])
+  require are_trimmed(points, before, plane), are_in(before, trimmers)
+  claim are_in(points, trimmers + [plane])
 
   horizon = row(Plane.horizon())
   prove every point: Fraction { point.height(horizon) == -point.w }
@@ -196,13 +196,13 @@ proof fn trimming_closes_ring(
   plane: Plane,
   points: [Fraction],
   borders: [Plane],
-  walls: [Plane],
+  trimmers: [Plane],
 ) {
-  require polygon.is_sound(), are_in(points_of(polygon.corners), walls)
+  require polygon.is_sound(), are_in(points_of(polygon.corners), trimmers)
   require polygon.is_trimmed_to(polygon.corners.size, plane, points, borders)
   claim is_ring(points, polygon.plane, borders),
     are_in(points, borders),
-    are_in(points, walls + [plane])
+    are_in(points, trimmers + [plane])
 
   trimmed_points_are_in(points, points_of(polygon.corners), polygon.borders, plane)
 }

@@ -105,7 +105,7 @@ proof fn peeled_piece_is_parted(
   require every other in near { other == index or rest.has(other) }
   claim keeps_near(rest, near, piece, cutters, :overlapping)
 
-  walls.face_parts(cutters[index], piece, :overlapping)
+  separators.face_parts(cutters[index], piece, :overlapping)
 }
 
 proof fn piece_is_in_planes(piece: Solid, whole: Solid, planes: [Plane]) {

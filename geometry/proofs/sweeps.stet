@@ -30,8 +30,8 @@ spec fn Pending.is_for(self, piece: Solid, cutters: [Solid]) -> Bool {
 }
 
 // Whether the piece is on or below a plane that can part it from a cutter.
-spec fn is_under(piece: Solid, wall: Plane) -> Bool {
-  walls.is_proper(wall) and are_on_or_below(piece.shape().points, row(wall))
+spec fn is_under(piece: Solid, cap: Plane) -> Bool {
+  separators.is_proper(cap) and are_on_or_below(piece.shape().points, row(cap))
 }
 
 // What's pending for a piece will do for any piece of that one.

@@ -44,39 +44,42 @@ pub proof fn fewer_planes_have_room(planes: [Plane], fewer: [Plane]) {
   claim have_room(fewer)
 }
 
-// Cutting a shape by one more wall keeps it within the walls, if it has a corner below that one.
-pub proof fn piece_is_within(piece: Shape, whole: Shape, walls: [Plane], cap: Plane) {
-  require whole.is_within(walls), piece.is_piece(whole, cap), whole.has_corner(:below, cap)
-  claim piece.is_within(walls + [cap])
+// Cutting a shape by one more plane keeps it within the trimmers, if it has a corner below that
+// one.
+pub proof fn piece_is_within(piece: Shape, whole: Shape, trimmers: [Plane], cap: Plane) {
+  require whole.is_within(trimmers), piece.is_piece(whole, cap), whole.has_corner(:below, cap)
+  claim piece.is_within(trimmers + [cap])
   claim if whole.is_bounded() { piece.is_bounded() }
 
-  room_is_beside(whole, walls, cap)
-  fewer_planes_have_room(walls + whole.planes + [cap], walls + [cap] + piece.planes)
+  room_is_beside(whole, trimmers, cap)
+  fewer_planes_have_room(trimmers + whole.planes + [cap], trimmers + [cap] + piece.planes)
   horizon = row(Plane.horizon())
   prove every point: Fraction { point.height(horizon) == -point.w }
   prove every point in piece.points {
-    point.w >= 0 and point.is_in(walls) and if whole.is_bounded() { point.w > 0 }
+    point.w >= 0 and point.is_in(trimmers) and if whole.is_bounded() { point.w > 0 }
   } by {
     halves.sides_with_corners(point, whole.points, horizon)
   }
 }
 
-// The same, for a wall that has nothing to cut off.
-pub proof fn whole_is_within(whole: Shape, walls: [Plane], wall: Plane) {
-  require whole.is_within(walls), whole.has_corner(:below, wall), not whole.has_corner(:above, wall)
-  claim whole.is_within(walls + [wall])
+// The same, for a trimmer that has nothing to cut off.
+pub proof fn whole_is_within(whole: Shape, trimmers: [Plane], trimmer: Plane) {
+  require whole.is_within(trimmers),
+    whole.has_corner(:below, trimmer),
+    not whole.has_corner(:above, trimmer)
+  claim whole.is_within(trimmers + [trimmer])
 
-  room_is_beside(whole, walls, wall)
+  room_is_beside(whole, trimmers, trimmer)
 }
 
-proof fn room_is_beside(whole: Shape, walls: [Plane], cap: Plane) {
-  require whole.is_within(walls), whole.has_corner(:below, cap)
-  claim have_room(walls + whole.planes + [cap])
+proof fn room_is_beside(whole: Shape, trimmers: [Plane], cap: Plane) {
+  require whole.is_within(trimmers), whole.has_corner(:below, cap)
+  claim have_room(trimmers + whole.planes + [cap])
 
   prove every corner in whole.points {
-    if corner.side(cap) is :below { have_room(walls + whole.planes + [cap]) }
+    if corner.side(cap) is :below { have_room(trimmers + whole.planes + [cap]) }
   } by {
-    room_is_left(walls + whole.planes, corner, cap)
+    room_is_left(trimmers + whole.planes, corner, cap)
   }
 }
 

@@ -1,8 +1,8 @@
 // Tells solids apart by the planes that pass between them.
 //
-// Many solids are divided into ever smaller groups by walls, which are chosen from their own
-// planes. Unlike a tree of boxes, that's as quick when they're thin and slanted, or far from the
-// origin. A poor choice of wall only costs time.
+// Many solids are divided into ever smaller groups by separators. A separator is one of their own
+// planes, with many of them on each side. Unlike a tree of boxes, that's as quick when they're thin
+// and slanted, or far from the origin. A poor choice of separator only costs time.
 
 part proofs/parting
 
@@ -16,29 +16,32 @@ import ./proofs/halves
 import ./proofs/lines { are_below, are_on_or_below, is_among }
 import ./shapes { Shape }
 
-// With no more solids than this in either list, it's quicker to try every pair than to find a wall.
+// With no more solids than this in either list, it's quicker to try every pair than to find a
+// separator.
 pub const max_undivided = 32
 
-// A wall is judged on this many solids from each list.
+// A separator is judged on this many solids from each list.
 const sample_size = 24
 
-// The search for a wall tries no more planes than this.
+// The search for a separator tries no more planes than this.
 const max_tries = 256
 
-// A wall that's to be cut along may go through this many solids for each one on its emptier side.
+// A separator that's to be cut along may go through this many solids for each one on its emptier
+// side.
 const max_across = 8
 
-// Which pairs are wanted. Solids that touch a wall from opposite sides can't overlap, but may
+// Which pairs are wanted. Solids that touch a separator from opposite sides can't overlap, but may
 // touch.
 pub type Wanted = overlapping | meeting
 
 // Indexes into two lists of solids. Each of `own` is still to be tried with each of `theirs`.
 data Group { own: List<Size>, theirs: List<Size> }
 
-// Indexes of solids, by their side of a wall.
+// Indexes of solids, by their side of a separator.
 data Sorted { below: List<Size> = [], across: List<Size> = [], above: List<Size> = [] }
 
-// For each solid, the indexes of the others that no wall parts from it. Many solids share a list.
+// For each solid, the indexes of the others that no separator parts from it. Many solids share a
+// list.
 pub type Shortlists { lists: List<List<Size>>, list_of: List<Int> }
 
 // For each solid, the indexes of some of the others, in order. No pair that's wanted is left out.
@@ -89,43 +92,44 @@ fn indexes_of(solids: [Solid]) -> List<Size> {
   List.filled_by(solids.size, index => Size(index))
 }
 
-// Leaves out the pairs that are on opposite sides of a wall, if there's one that's worth the work.
+// Leaves out the pairs that are on opposite sides of a separator, if there's one that's worth the
+// work.
 fn Group.divided(self, solids: [Solid], others: [Solid], wanted: Wanted) -> List<Group>? {
   proved require @is_complete(solids, others, wanted)
   claim if result is some(groups) {
     every group in groups { group.is_complete(solids, others, wanted) }
   }
 
-  wall = try @find_wall(solids, others, wanted)
-  own = sorted(solids, @own, wall, wanted)
-  below = Group { own: own.below, theirs: not_beyond(others, @theirs, wall, wanted) }
-  above = Group { own: own.above, theirs: not_beyond(others, @theirs, wall.flipped(), wanted) }
+  separator = try @find_separator(solids, others, wanted)
+  own = sorted(solids, @own, separator, wanted)
+  below = Group { own: own.below, theirs: not_beyond(others, @theirs, separator, wanted) }
+  above = Group { own: own.above, theirs: not_beyond(others, @theirs, separator.flipped(), wanted) }
   prove every at in below.own { has_all_near(below.theirs, solids[at], others, wanted) } by {
-    far_side_is_parted(solids[at], others, @theirs, below.theirs, wall, wanted)
+    far_side_is_parted(solids[at], others, @theirs, below.theirs, separator, wanted)
   }
 
-  // The same goes for the other side, with the wall turned round.
+  // The same goes for the other side, with the separator turned round.
   prove every at in above.own { has_all_near(above.theirs, solids[at], others, wanted) } by {
-    far_side_is_parted(solids[at], others, @theirs, above.theirs, wall.flipped(), wanted)
+    far_side_is_parted(solids[at], others, @theirs, above.theirs, separator.flipped(), wanted)
   }
 
   [below, above, Group { own: own.across, theirs: @theirs }]
 }
 
 // A plane that has many of the chosen solids on each side, and goes through few.
-pub fn wall_among(solids: [Solid], chosen: [Size]) -> Plane? {
-  wall = try Group { own: chosen, theirs: chosen }.find_wall(solids, solids, :overlapping)
+pub fn separator_among(solids: [Solid], chosen: [Size]) -> Plane? {
+  separator = try Group { own: chosen, theirs: chosen }.find_separator(solids, solids, :overlapping)
 
-  // A sample can flatter a wall that has only one or two solids on one side.
-  sides = sorted(solids, chosen, wall, :overlapping)
+  // A sample can flatter a separator that has only one or two solids on one side.
+  sides = sorted(solids, chosen, separator, :overlapping)
   if sides.across.size > max_across * min(sides.below.size, sides.above.size) { return none }
-  wall
+  separator
 }
 
-// A wall has to part more than 1/16 of a sample's pairs, and one that parts 7/16 is good enough.
-// The seed is fixed, so every run makes the same choice.
-fn Group.find_wall(self, solids: [Solid], others: [Solid], wanted: Wanted) -> Plane? {
-  claim if result is some(wall) { is_proper(wall) }
+// A separator has to part more than 1/16 of a sample's pairs, and one that parts 7/16 is good
+// enough. The seed is fixed, so every run makes the same choice.
+fn Group.find_separator(self, solids: [Solid], others: [Solid], wanted: Wanted) -> Plane? {
+  claim if result is some(separator) { is_proper(separator) }
 
   size = min(@own.size, @theirs.size)
   if size <= max_undivided { return none }
@@ -142,12 +146,12 @@ fn Group.find_wall(self, solids: [Solid], others: [Solid], wanted: Wanted) -> Pl
       others[pick(@theirs, edit rng)]
     }
 
-    wall = pick(source.planes, edit rng)
-    proof planes_are_walls(source)
-    own = sorted(solids, own_sample, wall, wanted)
-    theirs = sorted(others, their_sample, wall, wanted)
+    separator = pick(source.planes, edit rng)
+    proof planes_are_separators(source)
+    own = sorted(solids, own_sample, separator, wanted)
+    theirs = sorted(others, their_sample, separator, wanted)
     parted = own.below.size * theirs.above.size + own.above.size * theirs.below.size
-    if parted > most { (best, most) = (wall, parted) }
+    if parted > most { (best, most) = (separator, parted) }
     if most >= sample_size * sample_size * 7 / 16 { break }
   }
 
@@ -156,23 +160,25 @@ fn Group.find_wall(self, solids: [Solid], others: [Solid], wanted: Wanted) -> Pl
 
 fn pick<T: Plain>(items: [T], edit rng: Rng) -> T { items[rng.below(items.size)] }
 
-fn sorted(solids: [Solid], chosen: [Size], wall: Plane, wanted: Wanted) -> Sorted {
+fn sorted(solids: [Solid], chosen: [Size], separator: Plane, wanted: Wanted) -> Sorted {
   claim every index in result.across { chosen.has(index) }
   claim every index in result.above {
-    chosen.has(index) and index < solids.size and lies_beyond(solids[index].shape(), wall, wanted)
+    chosen.has(index)
+      and index < solids.size
+      and lies_beyond(solids[index].shape(), separator, wanted)
   }
 
   claim every index in result.below {
     chosen.has(index)
       and index < solids.size
-      and lies_beyond(solids[index].shape(), wall.flipped(), wanted)
+      and lies_beyond(solids[index].shape(), separator.flipped(), wanted)
   }
 
   var sides = Sorted {}
   for index in chosen {
-    if is_beyond(solids[index], wall, wanted) {
+    if is_beyond(solids[index], separator, wanted) {
       sides.above.push(index)
-    } else if is_beyond(solids[index], wall.flipped(), wanted) {
+    } else if is_beyond(solids[index], separator.flipped(), wanted) {
       sides.below.push(index)
     } else {
       sides.across.push(index)
@@ -182,10 +188,10 @@ fn sorted(solids: [Solid], chosen: [Size], wall: Plane, wanted: Wanted) -> Sorte
   sides
 }
 
-fn not_beyond(solids: [Solid], chosen: [Size], wall: Plane, wanted: Wanted) -> List<Size> {
-  claim has_this_side(result, chosen, solids, wall, wanted)
+fn not_beyond(solids: [Solid], chosen: [Size], separator: Plane, wanted: Wanted) -> List<Size> {
+  claim has_this_side(result, chosen, solids, separator, wanted)
 
-  chosen.filter(index => not is_beyond(solids[index], wall, wanted))
+  chosen.filter(index => not is_beyond(solids[index], separator, wanted))
 }
 
 // This is quicker than `relation`, but misses the solids that only a plane along an edge of each
@@ -204,14 +210,14 @@ inline fn are_plainly_parted(solid: Solid, other: Solid, wanted: Wanted) -> Bool
     or other.planes.any(plane => is_beyond(solid, plane, wanted))
 }
 
-// Whether the solid is above the wall. It may touch it, if only overlaps are wanted.
-pub fn is_beyond(solid: Solid, wall: Plane, wanted: Wanted) -> Bool {
-  claim if result { lies_beyond(solid.shape(), wall, wanted) }
+// Whether the solid is above the plane. It may touch it, if only overlaps are wanted.
+pub fn is_beyond(solid: Solid, plane: Plane, wanted: Wanted) -> Bool {
+  claim if result { lies_beyond(solid.shape(), plane, wanted) }
 
-  proof clear_plane_misses(solid.bounds, solid.shape().points, wall)
-  if solid.bounds.is_clearly_above(wall) { return true }
-  if solid.bounds.is_clearly_below(wall) { return false }
-  solid.corners.all(corner => match corner.side(wall) {
+  proof clear_plane_misses(solid.bounds, solid.shape().points, plane)
+  if solid.bounds.is_clearly_above(plane) { return true }
+  if solid.bounds.is_clearly_below(plane) { return false }
+  solid.corners.all(corner => match corner.side(plane) {
     :below => false
     :on => wanted is :overlapping
     :above => true

@@ -19,20 +19,21 @@ test "the search finds just the boxes that are wanted, even where floats can't t
   })
 }
 
-test "a wall is found near the middle of a row, and none in a heap" {
+test "a separator is found near the middle of a row, and none in a heap" {
   row = List.filled_by(1000, x => cube_at(x, 0, 0, 1))
-  wall = wall_among(row, indexes_of(row)) else panic("any wall across the row would do")
-  sides = sorted(row, indexes_of(row), wall, :overlapping)
+  separator =
+    separator_among(row, indexes_of(row)) else panic("any separator across the row would do")
+  sides = sorted(row, indexes_of(row), separator, :overlapping)
   expect sides.across.is_empty() and min(sides.below.size, sides.above.size) > 200
 
   heap = List.filled_by(100, x => cube_at(x, x, x, 1000))
-  expect wall_among(heap, indexes_of(heap)) is none
+  expect separator_among(heap, indexes_of(heap)) is none
 }
 
-test "there's no wall if each would go through far more solids than it parts" {
+test "there's no separator if each would go through far more solids than it parts" {
   // Only the end of a bar can be parted from anything, and that takes a cut through the others.
   cubes = List.filled_by(3, y => cube_at(-1, y, 0, 1))
   bars = List.filled_by(30, k => Solid.box([-k - 1, -1, -1], [k + 1, 9, 9]))
   solids = cubes + bars + List.filled_by(30, k => cube_at(0, -k, -k, 40))
-  expect wall_among(solids, indexes_of(solids)) is none
+  expect separator_among(solids, indexes_of(solids)) is none
 }
