@@ -29,7 +29,7 @@ fn time_district(seed: Int, edit tally: Tally) {
   register = timed("cuts", () => divide(buildings, edit tally))
   pieces = register.pieces
   contacts = timed("contacts", () => solids.contacts(pieces))
-  corners = timed("shared parts", () => read_shared_parts(pieces, contacts, edit tally))
+  corners = timed("shared regions", () => read_shared_regions(pieces, contacts, edit tally))
 
   nearest = proposals.map(proposal => nearest_pieces(register, buildings, proposal.center))
   counts = timed("proposals", () => judge(proposals, pieces, nearest, edit tally))
@@ -84,8 +84,8 @@ fn cut_in_turn(take whole: Solid, planes: [Plane], edit tally: Tally) -> List<So
   pieces
 }
 
-// Returns the number of corners that the shared parts have in all.
-fn read_shared_parts(pieces: [Solid], contacts: [Contact], edit tally: Tally) -> Int {
+// Returns the number of corners that the shared regions have in all.
+fn read_shared_regions(pieces: [Solid], contacts: [Contact], edit tally: Tally) -> Int {
   var corners = 0
   for contact in contacts {
     tally.add_number(contact.first + 3 * contact.second + Int(contact.relation))

@@ -2,9 +2,9 @@
 // from their outlines, without finding any corner's side.
 //
 // Say that some planes bound both solids, but from opposite sides. All that the solids share is on
-// those planes, where each of them has a face, an edge or a corner. If every other plane that
-// touches the second solid's part bounds the first solid too, then the first one's part is inside
-// the second's, and so is exactly what they share.
+// those planes, where each of them has a region: a face, an edge or a corner. If every other plane
+// that touches the second solid's region bounds the first solid too, then the first one's region is
+// inside the second's, and so is exactly what they share.
 
 part of polyhedra
 
@@ -51,7 +51,7 @@ inline fn Solid.abutment(self, other: Solid) -> Abutment? {
 }
 
 // A segment runs the way that it does around the first face that it's on.
-inline fn Solid.shared_part(self, other: Solid, abutment: Abutment) -> Region {
+inline fn Solid.shared_region(self, other: Solid, abutment: Abutment) -> Region {
   claim result is not :solid(_), every point in result.points() { points_of(@corners).has(point) }
 
   Abutment { corners, faces } = abutment

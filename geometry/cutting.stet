@@ -125,7 +125,7 @@ spec fn has_corner_on(corners: [Corner], side: Side, plane: Plane) -> Bool {
   any corner in corners { corner.point().side(plane) == side }
 }
 
-// Whether this is the part of the whole that's on or below `cap`, as far as that's proved.
+// Whether this is the piece of the whole that's on or below `cap`, as far as that's proved.
 spec fn Solid.is_piece(self, whole: Solid, cap: Plane) -> Bool {
   @shape().is_piece(whole.shape(), cap)
     // It's bounded by the cap, and otherwise only by the whole's planes.

@@ -25,12 +25,13 @@ Handle is Placed {
   spec fn point(self) -> Fraction { @corner.point() }
 }
 
-type Part { mesh: Mesh<Handle>, bounds: Bounds }
+// A piece that may still be cut again. Its corners mean nothing without its divider.
+type Fragment { mesh: Mesh<Handle>, bounds: Bounds }
   claim @mesh.shape().is_solid(), @bounds.holds(points_of(@mesh.corners))
 
-// `next` is the index of the next plane to try, and the part's corners are among the first
+// `next` is the index of the next plane to try, and the fragment's corners are among the first
 // `point_count`.
-data Waiting { part: Part, next: Int, point_count: Size }
+data Waiting { fragment: Fragment, next: Int, point_count: Size }
 
 // Cuts the solid by every plane, and returns all the pieces. Those below the first plane come
 // before those above it, and within each group the next plane sets the order in the same way.
@@ -61,36 +62,38 @@ fn Solid.cells(self, planes: [Plane]) -> List<Solid> {
 
   var divider = Divider {}
   corners = divider.add_all(@corners)
-  var parts: List<Part> = [
-    Part { mesh: Mesh { planes: @planes, corners, outline: @outline }, bounds: @bounds },
+  var fragments: List<Fragment> = [
+    Fragment { mesh: Mesh { planes: @planes, corners, outline: @outline }, bounds: @bounds },
   ]
 
-  // The first planes are taken in turn, until there are enough parts to share the rest out evenly.
+  // The first planes are taken in turn, until there are enough fragments to share the rest out
+  // evenly.
   proof cells.whole_is_cell(@shape())
   for at, plane in planes {
-    invariant every part in parts { divider.has(part) }
+    invariant every fragment in fragments { divider.has(fragment) }
 
-    // The parts are what the planes so far divide the solid into.
-    invariant are_parts(parts, @shape(), planes[..at])
+    // The fragments are what the planes so far divide the solid into.
+    invariant are_fragments(fragments, @shape(), planes[..at])
 
     left = planes.size - at
-    if left >= min_shared_planes and parts.size >= 2 * left {
+    if left >= min_shared_planes and fragments.size >= 2 * left {
       // With `parallel.map` here, an importer's claims can't be proved. See test/importing.sh.
-      groups = parallel.filled_by(parts.size, k => divider.pieces_of(parts[k], planes[at..]))
-      proof groups_are_cells(groups, parts, @shape(), planes, at)
+      groups =
+        parallel.filled_by(fragments.size, k => divider.pieces_of(fragments[k], planes[at..]))
+      proof groups_are_cells(groups, fragments, @shape(), planes, at)
       return joined(groups)
     }
 
-    parts = divider.cut_each(parts, plane, proof_only(@shape()), proof_only(planes[..at]))
+    fragments = divider.cut_each(fragments, plane, proof_only(@shape()), proof_only(planes[..at]))
   }
 
-  spec all = parts
+  spec all = fragments
   var pieces = List<Solid>()
-  pieces.reserve_exact(parts.size)
-  for at, part in take parts {
+  pieces.reserve_exact(fragments.size)
+  for at, fragment in take fragments {
     invariant pieces.size == at, every k in 0..at { pieces[k].shape() == all[k].shape() }
 
-    pieces.push(divider.finish(part))
+    pieces.push(divider.finish(fragment))
   }
 
   pieces
@@ -107,23 +110,24 @@ fn joined(take groups: List<List<Solid>>) -> List<Solid> {
 
 fn Divider.cut_each(
   edit self,
-  take parts: List<Part>,
+  take fragments: List<Fragment>,
   plane: Plane,
   whole: ProofOnly<Shape>,
   done: ProofOnly<List<Plane>>,
-) -> List<Part> {
-  proved require are_parts(parts, whole, done), every part in parts { @has(part) }
-  claim are_parts(result, whole, done + [plane]), every part in result { @has(part) }
+) -> List<Fragment> {
+  proved require are_fragments(fragments, whole, done),
+    every fragment in fragments { @has(fragment) }
+  claim are_fragments(result, whole, done + [plane]), every fragment in result { @has(fragment) }
 
-  var next = List<Part>()
-  next.reserve(2 * parts.size)
-  for at, part in take parts {
+  var next = List<Fragment>()
+  next.reserve(2 * fragments.size)
+  for at, fragment in take fragments {
     invariant every probe: Probe {
-      parts_score(next, probe) >= parts_score((old parts)[..at], probe)
+      fragments_score(next, probe) >= fragments_score((old fragments)[..at], probe)
     }
 
-    spec before = part.shape()
-    next.push(part)
+    spec before = fragment.shape()
+    next.push(fragment)
     above = @cut(edit next[next.size - 1], plane)
     spec below = next[next.size - 1]
     proof cells.cell_of_cell(below.shape(), before, whole, done, [plane])
@@ -135,13 +139,15 @@ fn Divider.cut_each(
 }
 
 // This goes depth first with a divider of its own, which only holds the corners still needed.
-fn Divider.pieces_of(self, whole: Part, planes: [Plane]) -> List<Solid> {
+fn Divider.pieces_of(self, whole: Fragment, planes: [Plane]) -> List<Solid> {
   proved require @has(whole)
   claim are_cells(result, whole.shape(), planes)
 
   var divider = Divider {}, pieces = List<Solid>()
   start = divider.adopt(whole, self)
-  var waiting: List<Waiting> = [Waiting { part: start, next: 0, point_count: divider.points.size }]
+  var waiting: List<Waiting> = [
+    Waiting { fragment: start, next: 0, point_count: divider.points.size },
+  ]
   proof cells.whole_is_cell(whole.shape())
   while waiting.pop() is some(job) {
     invariant are_waiting(waiting, divider.points)
@@ -153,43 +159,43 @@ fn Divider.pieces_of(self, whole: Part, planes: [Plane]) -> List<Solid> {
     divider.points.truncate(job.point_count)
     divider.positions.truncate(job.point_count)
 
-    var part = job.part
+    var fragment = job.fragment
     for at in job.next..planes.size {
-      invariant are_waiting(waiting, divider.points), divider.has(part)
+      invariant are_waiting(waiting, divider.points), divider.has(fragment)
       invariant are_under_way(pieces, waiting, whole.shape(), planes)
-      invariant is_cell(part.shape(), whole.shape(), planes[..at])
+      invariant is_cell(fragment.shape(), whole.shape(), planes[..at])
       invariant every probe: Probe {
-        pieces_score(pieces, probe) + jobs_score(waiting, probe) + probe.score(part.shape())
+        pieces_score(pieces, probe) + jobs_score(waiting, probe) + probe.score(fragment.shape())
           >= probe.score(whole.shape())
       }
 
-      spec before = part.shape()
-      above = divider.cut(edit part, planes[at])
+      spec before = fragment.shape()
+      above = divider.cut(edit fragment, planes[at])
       proof {
         prove planes[..at + 1] == planes[..at] + [planes[at]]
-        cells.cell_of_cell(part.shape(), before, whole.shape(), planes[..at], [planes[at]])
+        cells.cell_of_cell(fragment.shape(), before, whole.shape(), planes[..at], [planes[at]])
         if above is some(half) {
           cells.cell_of_cell(half.shape(), before, whole.shape(), planes[..at], [planes[at]])
         }
       }
 
       if above is some(half) {
-        waiting.push(Waiting { part: half, next: at + 1, point_count: divider.points.size })
+        waiting.push(Waiting { fragment: half, next: at + 1, point_count: divider.points.size })
       }
     }
 
-    pieces.push(divider.finish(part))
+    pieces.push(divider.finish(fragment))
   }
 
   pieces
 }
 
-// Copies a part from another divider.
-fn Divider.adopt(edit self, part: Part, other: Divider) -> Part {
-  proved require other.has(part)
-  claim @has(result), result.shape() == part.shape()
+// Copies a fragment from another divider.
+fn Divider.adopt(edit self, fragment: Fragment, other: Divider) -> Fragment {
+  proved require other.has(fragment)
+  claim @has(result), result.shape() == fragment.shape()
 
-  var mesh = copy part.mesh
+  var mesh = copy fragment.mesh
   @points.reserve(mesh.corners.size + 32)
   @positions.reserve(mesh.corners.size + 32)
   for at, edit handle in mesh.corners {
@@ -200,7 +206,7 @@ fn Divider.adopt(edit self, part: Part, other: Divider) -> Part {
     handle.index = u32(@points.size - 1)
   }
 
-  Part { mesh, bounds: part.bounds }
+  Fragment { mesh, bounds: fragment.bounds }
 }
 
 fn Divider.add_all(edit self, corners: [Corner]) -> List<Handle> {
@@ -223,48 +229,48 @@ fn Divider.add(edit self, corner: Corner) -> Handle {
   Handle { index: u32(@points.size - 1), corner: proof_only(corner) }
 }
 
-// If the plane splits the part, this leaves the half below it, and returns the half above.
-inline fn Divider.cut(edit self, edit part: Part, plane: Plane) -> Part? {
-  proved require @has(part)
-  claim (old @points).is_prefix_of(@points), @has(part)
+// If the plane splits the fragment, this leaves the half below it, and returns the half above.
+inline fn Divider.cut(edit self, edit fragment: Fragment, plane: Plane) -> Fragment? {
+  proved require @has(fragment)
+  claim (old @points).is_prefix_of(@points), @has(fragment)
   claim if result is some(above) {
-    @has(above) and is_cell(above.shape(), (old part).shape(), [plane])
+    @has(above) and is_cell(above.shape(), (old fragment).shape(), [plane])
   }
 
-  claim is_cell(part.shape(), (old part).shape(), [plane])
+  claim is_cell(fragment.shape(), (old fragment).shape(), [plane])
   claim every probe: Probe {
     above = if result is some(half) { probe.score(half.shape()) } else { 0 }
-    probe.score(part.shape()) + above >= probe.score((old part).shape())
+    probe.score(fragment.shape()) + above >= probe.score((old fragment).shape())
   }
 
-  spec whole = part.shape()
+  spec whole = fragment.shape()
   proof {
     halves.flipping_swaps_sides(plane)
-    clear_plane_misses(part.bounds, whole.points, plane)
-    clear_plane_misses(part.bounds, whole.points, plane.flipped())
+    clear_plane_misses(fragment.bounds, whole.points, plane)
+    clear_plane_misses(fragment.bounds, whole.points, plane.flipped())
   }
 
-  if part.bounds.is_clear_of(plane) { return none }
+  if fragment.bounds.is_clear_of(plane) { return none }
 
-  sides = Sides.of(part.mesh.corners, handle => @points[handle.index].side(plane))
-  proof halves.sides_are_found(sides, part.shape(), plane)
+  sides = Sides.of(fragment.mesh.corners, handle => @points[handle.index].side(plane))
+  proof halves.sides_are_found(sides, fragment.shape(), plane)
   if not (sides.has_below() and sides.has_above()) { return none }
 
-  above = @split(edit part, plane, sides)
-  proof cells.halves_are_cells(part.shape(), above.shape(), whole, plane)
+  above = @split(edit fragment, plane, sides)
+  proof cells.halves_are_cells(fragment.shape(), above.shape(), whole, plane)
   above
 }
 
 // `simd` lets it use AVX2 to find the edges that are crossed.
-simd fn Divider.split(edit self, edit part: Part, plane: Plane, sides: Sides) -> Part {
-  spec whole = (old part).shape()
+simd fn Divider.split(edit self, edit fragment: Fragment, plane: Plane, sides: Sides) -> Fragment {
+  spec whole = (old fragment).shape()
 
-  proved require @has(part), sides.are_of(whole.points, plane)
+  proved require @has(fragment), sides.are_of(whole.points, plane)
   proved require whole.has_corner(:below, plane), whole.has_corner(:above, plane)
-  claim (old @points).is_prefix_of(@points), @has(part), @has(result)
-  claim part.shape().is_piece(whole, plane), result.shape().is_piece(whole, plane.flipped())
+  claim (old @points).is_prefix_of(@points), @has(fragment), @has(result)
+  claim fragment.shape().is_piece(whole, plane), result.shape().is_piece(whole, plane.flipped())
 
-  mesh = part.mesh
+  mesh = fragment.mesh
   @found.clear()
   mesh.outline.add_crossings(mesh.planes, proof_only(whole.points), plane, sides, edit @found)
   spec found = @found
@@ -280,14 +286,14 @@ simd fn Divider.split(edit self, edit part: Part, plane: Plane, sides: Sides) ->
 
   upper = mesh.outline.piece(:above, plane.flipped(), cut)
   proof volumes.piece_is_solid(upper.shape(), whole, plane.flipped())
-  above = @part(upper)
+  above = @fragment(upper)
 
   lower = mesh.outline.piece(:below, plane, cut)
-  part = @part(lower)
+  fragment = @fragment(lower)
   above
 }
 
-inline fn Divider.part(self, take mesh: Mesh<Handle>) -> Part {
+inline fn Divider.fragment(self, take mesh: Mesh<Handle>) -> Fragment {
   proved require mesh.shape().is_solid(), are_among(mesh.corners, @points)
   claim result.mesh == mesh
 
@@ -295,13 +301,16 @@ inline fn Divider.part(self, take mesh: Mesh<Handle>) -> Part {
   for handle in mesh.corners { bounds.include_point(@positions[handle.index]) }
 
   box = bounds.with_margin(proof_only(points_of(mesh.corners)))
-  Part { mesh, bounds: box }
+  Fragment { mesh, bounds: box }
 }
 
-fn Divider.finish(self, take part: Part) -> Solid {
-  proved require @has(part)
-  claim result.shape() == part.shape()
+fn Divider.finish(self, take fragment: Fragment) -> Solid {
+  proved require @has(fragment)
+  claim result.shape() == fragment.shape()
 
-  corners = part.mesh.corners.map(handle => @points[handle.index].corner)
-  finish(Mesh { planes: part.mesh.planes, corners, outline: part.mesh.outline }, part.bounds)
+  corners = fragment.mesh.corners.map(handle => @points[handle.index].corner)
+  finish(
+    Mesh { planes: fragment.mesh.planes, corners, outline: fragment.mesh.outline },
+    fragment.bounds,
+  )
 }

@@ -82,7 +82,7 @@ pub fn Solid.intersection(self, other: Solid) -> Region {
   claim are_in(result.points(), other.planes) or (@is_against(other) and result is not :solid(_))
 
   if not @bounds.meets(other.bounds) { return :empty }
-  if @abutment(other) is some(found) { return @shared_part(other, found) }
+  if @abutment(other) is some(found) { return @shared_region(other, found) }
   @intersection_by_sides(other)
 }
 
@@ -124,7 +124,7 @@ fn Solid.trimmed_by(self, other: Solid) -> Remainder {
   claim result.is_within(@planes + other.planes)
   claim if result is :solid(_) { have_room(@planes + other.planes) }
 
-  var remainder = @part_within_reach(other)
+  var remainder = @region_within_reach(other)
   for at, plane in other.planes {
     // What's left is in this solid, and on or below the other's planes so far.
     invariant remainder.is_within(@planes + other.planes[..at])
@@ -135,9 +135,9 @@ fn Solid.trimmed_by(self, other: Solid) -> Remainder {
   remainder
 }
 
-// A part of this solid that holds all that it shares with the other. Most neighbors are on opposite
-// sides of a face, and starting there saves cutting a solid.
-fn Solid.part_within_reach(self, other: Solid) -> Remainder {
+// A region of this solid that holds all that it shares with the other. Most neighbors are on
+// opposite sides of a face, and starting there saves cutting a solid.
+fn Solid.region_within_reach(self, other: Solid) -> Remainder {
   claim result.is_within(@planes)
 
   if @find_barrier(other) is some((index, is_touched)) {

@@ -72,12 +72,12 @@ internal fn contacts_in_batches(solids: [Solid], size: Size) -> List<Contact> {
   }
 
   var found = List.filled(total, Contact { first: 0, second: 0, relation: :apart })
-  parallel.parts(edit found, ends, (at, edit part) => {
+  parallel.parts(edit found, ends, (at, edit own) => {
     // The list so far has the contacts of the solids in the earlier batches.
     invariant are_contacts(found[..ends[at]], solids, 0, start_of(at, size, solids.size))
 
     spec before = found[..ends[at]]
-    batches[at].unpack(edit part)
+    batches[at].unpack(edit own)
     proof contacts_join(before, batches[at].contacts, solids, batches[at].start, batches[at].first)
   })
 
@@ -131,16 +131,16 @@ fn find_runs(solids: [Solid], size: Size) -> (Runs, List<Size>) {
   claim result.1.size == solids.size.ceil_div(size) + 1
   claim result.0.are_batched(result.1, solids, size)
 
-  parts = parallel.filled_by(solids.size.ceil_div(size), at => {
+  by_batch = parallel.filled_by(solids.size.ceil_div(size), at => {
     runs_in(solids, batch_start(solids, size, at), batch_start(solids, size, at + 1))
   })
 
   var runs = Runs { starts: [0] }, first_runs: List<Size> = [0]
-  for at, part in parts {
+  for at, more in by_batch {
     invariant runs.cover(solids, 0, batch_start(solids, size, at))
 
-    runs.starts.extend(part.starts[1..])
-    runs.boxes.extend(part.boxes)
+    runs.starts.extend(more.starts[1..])
+    runs.boxes.extend(more.boxes)
     first_runs.push(runs.boxes.size)
   }
 

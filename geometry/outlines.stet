@@ -21,7 +21,7 @@ pub type Outline = packed(Packed) | listed(List<Edge>)
 // the right of someone who walks along it on the outside of the solid.
 pub data Edge { start: u32, end: u32, left: u32, right: u32 }
 
-// The parts of a solid, while it's being made.
+// A solid's planes, corners and edges, while it's being made.
 pub data Mesh<C> { planes: List<Plane>, corners: List<C>, outline: Outline }
 
 pub fn Edge.new(start: u32, end: u32, left: u32, right: u32) -> Edge {

@@ -179,7 +179,7 @@ fn Solid.piece(self, side: Side, cap: Plane, sides: [Side], crossings: [Corner])
 }
 
 pub fn Solid.intersection(self, other: Solid) -> Region {
-  var region = @part_within_reach(other)
+  var region = @region_within_reach(other)
   for plane in other.planes {
     if region.corners().any(corner => corner.side(plane) is :above) {
       region = region.trimmed(plane)
@@ -189,7 +189,7 @@ pub fn Solid.intersection(self, other: Solid) -> Region {
   region
 }
 
-fn Solid.part_within_reach(self, other: Solid) -> Region {
+fn Solid.region_within_reach(self, other: Solid) -> Region {
   if @planes.find_where(plane => not other.has_corner(:below, plane)) is some(index) {
     return if other.has_corner(:on, @planes[index]) { :face(@face(index)) } else { :empty }
   }

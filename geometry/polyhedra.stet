@@ -1,6 +1,6 @@
 // Convex solids.
 
-part abutting, cutting, dividing, meeting, moving, proofs/parts, proofs/simple
+part abutting, cutting, dividing, meeting, moving, proofs/fragments, proofs/simple
 
 import masks
 import parallel

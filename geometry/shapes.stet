@@ -1,4 +1,5 @@
-// What claims say about a solid's parts, whichever way they're stored. None of this is compiled.
+// What claims say about a solid's planes, corners and edges, whichever way they're stored. None of
+// this is compiled.
 
 import ./corners { Side }
 import ./exact { Fraction, Placed, Row, meet, row }

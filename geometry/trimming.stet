@@ -53,7 +53,7 @@ spec fn Polygon.is_sound(self) -> Bool {
     and are_in(points_of(@corners), @borders)
 }
 
-// Keeps the part that's on or below the plane.
+// Keeps what's on or below the plane.
 internal fn Remainder.trim(edit self, plane: Plane, trimmers: ProofOnly<List<Plane>>) {
   proved require @is_within(trimmers)
   claim @is_within(trimmers + [plane])
@@ -144,7 +144,7 @@ fn trimmed_solid(
       (start, end) = (mesh.corners[edge.start], mesh.corners[edge.end])
       :segment(Line { start, end, left: mesh.planes[edge.left], right: mesh.planes[edge.right] })
     }
-    else => panic("part_within_reach finds any face that lies against a plane of the other solid")
+    else => panic("region_within_reach finds any face that lies against a plane of the other solid")
   }
 }
 

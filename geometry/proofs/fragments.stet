@@ -1,8 +1,8 @@
-// What stays true of the parts while `cut_all` works on them.
+// What stays true of the fragments while `cut_all` works on them.
 
 part of polyhedra
 
-spec fn Part.shape(self) -> Shape { @mesh.shape() }
+spec fn Fragment.shape(self) -> Shape { @mesh.shape() }
 
 // Whether each handle's corner is at its index.
 spec fn are_among(handles: [Handle], points: [Located]) -> Bool {
@@ -11,14 +11,14 @@ spec fn are_among(handles: [Handle], points: [Located]) -> Bool {
   }
 }
 
-spec fn Divider.has(self, part: Part) -> Bool { are_among(part.mesh.corners, @points) }
+spec fn Divider.has(self, fragment: Fragment) -> Bool { are_among(fragment.mesh.corners, @points) }
 
 // No job needs a point that's dropped when a later one starts.
 spec fn are_waiting(jobs: [Waiting], points: [Located]) -> Bool {
   every k in 0..jobs.size {
     jobs[k].point_count <= points.size
-      and (every handle in jobs[k].part.mesh.corners { handle.index < jobs[k].point_count })
-      and are_among(jobs[k].part.mesh.corners, points)
+      and (every handle in jobs[k].fragment.mesh.corners { handle.index < jobs[k].point_count })
+      and are_among(jobs[k].fragment.mesh.corners, points)
       and every earlier in 0..k { jobs[earlier].point_count <= jobs[k].point_count }
   }
 }
@@ -27,12 +27,12 @@ spec fn pieces_score(pieces: [Solid], probe: Probe) -> Int {
   pieces.sum(piece => probe.score(piece.shape()))
 }
 
-spec fn parts_score(parts: [Part], probe: Probe) -> Int {
-  parts.sum(part => probe.score(part.shape()))
+spec fn fragments_score(fragments: [Fragment], probe: Probe) -> Int {
+  fragments.sum(fragment => probe.score(fragment.shape()))
 }
 
 spec fn jobs_score(jobs: [Waiting], probe: Probe) -> Int {
-  jobs.sum(job => probe.score(job.part.shape()))
+  jobs.sum(job => probe.score(job.fragment.shape()))
 }
 
 // Whether these are what the planes divide the whole into.
@@ -41,52 +41,54 @@ spec fn are_cells(pieces: [Solid], whole: Shape, planes: [Plane]) -> Bool {
     and every probe: Probe { pieces_score(pieces, probe) >= probe.score(whole) }
 }
 
-spec fn are_parts(parts: [Part], whole: Shape, planes: [Plane]) -> Bool {
-  (every part in parts { is_cell(part.shape(), whole, planes) })
-    and every probe: Probe { parts_score(parts, probe) >= probe.score(whole) }
+spec fn are_fragments(fragments: [Fragment], whole: Shape, planes: [Plane]) -> Bool {
+  (every fragment in fragments { is_cell(fragment.shape(), whole, planes) })
+    and every probe: Probe { fragments_score(fragments, probe) >= probe.score(whole) }
 }
 
 spec fn are_under_way(pieces: [Solid], jobs: [Waiting], whole: Shape, planes: [Plane]) -> Bool {
   (every piece in pieces { is_cell(piece.shape(), whole, planes) }) and every job in jobs {
-    0 <= job.next <= planes.size and is_cell(job.part.shape(), whole, planes[..job.next])
+    0 <= job.next <= planes.size and is_cell(job.fragment.shape(), whole, planes[..job.next])
   }
 }
 
 proof fn groups_are_cells(
   groups: [List<Solid>],
-  parts: [Part],
+  fragments: [Fragment],
   whole: Shape,
   planes: [Plane],
   at: Int,
 ) {
-  require 0 <= at <= planes.size, are_parts(parts, whole, planes[..at]), groups.size == parts.size
-  require every k in 0..parts.size { are_cells(groups[k], parts[k].shape(), planes[at..]) }
+  require 0 <= at <= planes.size,
+    are_fragments(fragments, whole, planes[..at]),
+    groups.size == fragments.size
+  require every k in 0..fragments.size { are_cells(groups[k], fragments[k].shape(), planes[at..]) }
   claim are_cells(groups.flat_map(group => group), whole, planes)
 
-  prove every k in 0..parts.size {
+  prove every k in 0..fragments.size {
     every piece in groups[k] { is_cell(piece.shape(), whole, planes) }
   } by {
-    cells.cell_of_cell(piece.shape(), parts[k].shape(), whole, planes[..at], planes[at..])
+    cells.cell_of_cell(piece.shape(), fragments[k].shape(), whole, planes[..at], planes[at..])
   }
 
   prove every probe: Probe {
-    pieces_score(groups.flat_map(group => group), probe) >= parts_score(parts, probe)
+    pieces_score(groups.flat_map(group => group), probe) >= fragments_score(fragments, probe)
   } by {
-    scores_add_up(groups, parts, probe)
+    scores_add_up(groups, fragments, probe)
   }
 }
 
-proof fn scores_add_up(groups: [List<Solid>], parts: [Part], probe: Probe) {
-  require groups.size == parts.size
-  require every k in 0..parts.size {
-    pieces_score(groups[k], probe) >= probe.score(parts[k].shape())
+proof fn scores_add_up(groups: [List<Solid>], fragments: [Fragment], probe: Probe) {
+  require groups.size == fragments.size
+  require every k in 0..fragments.size {
+    pieces_score(groups[k], probe) >= probe.score(fragments[k].shape())
   }
 
-  decreases parts.size
-  claim pieces_score(groups.flat_map(group => group), probe) >= parts_score(parts, probe)
+  decreases fragments.size
+  claim pieces_score(groups.flat_map(group => group), probe) >= fragments_score(fragments, probe)
 
-  if parts.size > 0 {
-    scores_add_up(groups[..parts.size - 1], parts[..parts.size - 1], probe)
+  if fragments.size > 0 {
+    scores_add_up(groups[..fragments.size - 1], fragments[..fragments.size - 1], probe)
   }
 }
 
