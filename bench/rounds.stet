@@ -3,7 +3,7 @@
 
 import random
 import solids { Plane, Property, Solid, Volume }
-import ./shapes { plot, within }
+import ./round_things { plot, within }
 
 type Case =
   | tower
@@ -39,11 +39,11 @@ fn main() {
   }
 }
 
-fn shaft() -> Property { within(plot(), shapes.round(2000, 20_000)) }
+fn shaft() -> Property { within(plot(), round_things.round(2000, 20_000)) }
 
 fn check_tower() {
   building = storeys(0, 300_000)
-  core = within(building, shapes.round(360, 5000))
+  core = within(building, round_things.round(360, 5000))
   var flats = List.filled_by(100, k => storeys(3000 * k, 3000 * k + 3000).difference(core))
   print_plan("tower", building, flats + [core])
 
@@ -73,7 +73,8 @@ fn combine() {
 }
 
 fn check_wedges() {
-  (hole, wedges) = (shaft(), Property(shapes.wedges(plot(), shapes.round(2000, 20_000))))
+  (hole, wedges) =
+    (shaft(), Property(round_things.wedges(plot(), round_things.round(2000, 20_000))))
   print_space("wedges", wedges, plot().difference(hole))
   print_plan("wedges", plot(), [wedges, hole])
   print_space("plot and wedges", plot().intersection(wedges), wedges)
@@ -81,12 +82,12 @@ fn check_wedges() {
 }
 
 fn check_ball() {
-  ball = Property([Solid(shapes.ball(2000))])
+  ball = Property([Solid(round_things.ball(2000))])
   print_plan("ball", plot(), [ball, plot().difference(ball)])
 }
 
 fn locate_tip() {
-  cone = Property([Solid(shapes.cone(3600))])
+  cone = Property([Solid(round_things.cone(3600))])
   rest = plot().difference(cone)
   for (name, property) in [("plot less cone", rest), ("with the cone again", rest.union(cone))] {
     places = [0, 1, -1].map(z => "{property.locate([0, 0, z])}")
@@ -97,7 +98,7 @@ fn locate_tip() {
 // Each wedge is a flat with its own numbers for every plane, so no two are seen to share one.
 fn check_untidy() {
   var flats = List<Property>(), rng = random.new(1)
-  for at, wedge in shapes.wedges(plot(), shapes.round(2000, 20_000)) {
+  for at, wedge in round_things.wedges(plot(), round_things.round(2000, 20_000)) {
     n = at + 2
     planes = wedge.planes.map(plane => Plane(n * plane.a, n * plane.b, n * plane.c, n * plane.d))
     flats.push(Property([Solid(planes)]))
@@ -110,7 +111,7 @@ fn check_untidy() {
 }
 
 fn measure_tunnel(length: Size) {
-  tunnel = shapes.tunnel(length)
+  tunnel = round_things.tunnel(length)
   site = Solid.box([-1_100_000, -1_100_000, -50_000], [1_100_000, 1_100_000, 0])
   ground = Property([site]).difference(tunnel)
   (own, around) = (timed_volume("the tunnel", tunnel), timed_volume("the ground", ground))
@@ -141,7 +142,7 @@ fn timed_volume(name: Literal, property: Property) -> Volume {
 
 // Covers every plane of every part in order, so it shows whether two runs divide a space alike.
 fn print_digest() {
-  rest = Property(shapes.wedges(plot(), shapes.round(500, 20_000)))
+  rest = Property(round_things.wedges(plot(), round_things.round(500, 20_000)))
   floors = Property(List.filled_by(8, k => storeys(3000 * k, 3000 * k + 3000).parts[0]))
   var digest = u64(0)
   for part in floors.intersection(rest).parts + plot().difference(rest).parts {

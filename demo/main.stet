@@ -1,25 +1,25 @@
-// A land registry divides a building into properties, and then checks three proposals against them.
-// Lengths are in millimeters.
+// A land registry divides a building into a shop and two flats, and then checks three proposals
+// against them. Lengths are in millimeters.
 
 import solids { Corner, Pieces, Plane, Region, Solid }
 
-data Property { name: Text, space: Solid }
+data NamedSolid { name: Text, solid: Solid }
 data PlaneMissed { plane: Plane }
 
 fn main() {
-  properties = divide_building()
-  for contact in solids.contacts(properties.map(property => property.space)) {
-    report(properties[contact.first], properties[contact.second])
+  premises = divide_building()
+  for contact in solids.contacts(premises.map(named => named.solid)) {
+    report(premises[contact.first], premises[contact.second])
   }
 
   // The same annex, first a millimeter from the east wall, then against it, then a millimeter in.
   for west in [12_001, 12_000, 11_999] {
-    space = Solid.box([west, 0, 0], [16_000, 8000, 3000])
-    report(Property { name: "An annex from x = {west}", space }, properties[0])
+    solid = Solid.box([west, 0, 0], [16_000, 8000, 3000])
+    report(NamedSolid { name: "An annex from x = {west}", solid }, premises[0])
   }
 }
 
-fn divide_building() -> List<Property> {
+fn divide_building() -> List<NamedSolid> {
   plot = Solid.box([0, 0, 0], [12_000, 8000, 20_000])
   roof = Plane.through([0, 0, 6000], [12_000, 0, 7000], [0, 8000, 6500])
   building = split(plot, roof).below
@@ -27,9 +27,9 @@ fn divide_building() -> List<Property> {
   flats = split(floors.above, Plane(7, 1, 0, 45_000))
 
   [
-    Property { name: "Shop", space: floors.below },
-    Property { name: "West Flat", space: flats.below },
-    Property { name: "East Flat", space: flats.above },
+    NamedSolid { name: "Shop", solid: floors.below },
+    NamedSolid { name: "West Flat", solid: flats.below },
+    NamedSolid { name: "East Flat", solid: flats.above },
   ]
 }
 
@@ -38,8 +38,8 @@ fn split(solid: Solid, plane: Plane) -> Pieces {
   pieces
 }
 
-fn report(first: Property, second: Property) {
-  shared = first.space.intersection(second.space)
+fn report(first: NamedSolid, second: NamedSolid) {
+  shared = first.solid.intersection(second.solid)
   Console.print("{first.name} and {second.name} {describe(shared)}")
 }
 

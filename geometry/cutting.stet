@@ -77,7 +77,7 @@ pub simd fn Solid.cut(self, plane: Plane) -> Cut {
   var crossings = List<Corner>(), cap = copy boxes[Int(Side.on)]
   crossings.reserve(8)
   @outline.add_crossings(@planes, proof_only(points_of(@corners)), plane, sides, edit crossings)
-  proof volumes.crossings_are_points(@shape(), points_of(crossings), plane)
+  proof solidity.crossings_are_points(@shape(), points_of(crossings), plane)
   for at, corner in crossings {
     invariant cap.is_in_range(), every k in 0..at { cap.covers(crossings[k].point()) }
     invariant every point: Fraction {
@@ -108,7 +108,7 @@ inline fn Solid.piece(self, side: Side, cap: Plane, cut: Division<Corner>, box: 
   claim result.is_piece(self, cap), cut.keeps(result.corners, cap)
 
   mesh = @outline.piece(side, cap, cut)
-  proof volumes.piece_is_solid(mesh.shape(), @shape(), cap)
+  proof solidity.piece_is_solid(mesh.shape(), @shape(), cap)
   prove every point in points_of(mesh.corners) { point.is_in(@planes) } by {
     halves.among_corners_is_in(point, @shape())
   }

@@ -285,7 +285,7 @@ simd fn Divider.split(edit self, edit fragment: Fragment, plane: Plane, sides: S
   proof divides_both_ways(cut, whole.edges, plane)
 
   upper = mesh.outline.piece(:above, plane.flipped(), cut)
-  proof volumes.piece_is_solid(upper.shape(), whole, plane.flipped())
+  proof solidity.piece_is_solid(upper.shape(), whole, plane.flipped())
   above = @fragment(upper)
 
   lower = mesh.outline.piece(:below, plane, cut)

@@ -62,7 +62,7 @@ fn Solid.relation_to_larger(self, other: Solid) -> Relation {
   }
 
   if corners.any(corner => other.planes.all(plane => corner.side(plane) is :below)) {
-    proof volumes.corner_inside_leaves_room(@shape(), other.planes)
+    proof solidity.corner_inside_leaves_room(@shape(), other.planes)
     return :overlapping
   }
 
@@ -210,7 +210,7 @@ pub proof fn pieces_never_overlap(solid: Solid, plane: Plane) {
 
   if solid.cut(plane) is :split(pieces) {
     // One piece is bounded by the plane, and the other by its flip.
-    volumes.opposite_planes_leave_no_room(pieces.below.planes + pieces.above.planes, plane)
+    solidity.opposite_planes_leave_no_room(pieces.below.planes + pieces.above.planes, plane)
   }
 }
 

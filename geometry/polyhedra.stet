@@ -16,7 +16,7 @@ import ./proofs/halves
 import ./proofs/lines { are_below, are_separate }
 import ./proofs/moves
 import ./proofs/positions { is_position }
-import ./proofs/volumes
+import ./proofs/solidity
 import ./regions { Region, Relation }
 import ./segments { Segment }
 import ./shapes {
@@ -87,9 +87,9 @@ pub fn Solid.new(planes: [Plane]) -> Solid fails SolidError {
     if sides.has_above() {
       spec whole = mesh.shape()
       mesh = piece_below(mesh, plane, sides)
-      proof volumes.piece_is_within(mesh.shape(), whole, planes[..at], plane)
+      proof solidity.piece_is_within(mesh.shape(), whole, planes[..at], plane)
     } else {
-      proof volumes.whole_is_within(mesh.shape(), planes[..at], plane)
+      proof solidity.whole_is_within(mesh.shape(), planes[..at], plane)
     }
   }
 

@@ -9,7 +9,7 @@ import ./outlines { Division, Edge, Mesh }
 import ./planes { Plane }
 import ./proofs/halves
 import ./proofs/lines { is_among, is_on_both, runs_along }
-import ./proofs/volumes
+import ./proofs/solidity
 import ./shapes { are_in, is_edge, is_ring, points_of }
 import ./sides { Sides }
 
@@ -77,7 +77,7 @@ internal fn Remainder.trim(edit self, plane: Plane, trimmers: ProofOnly<List<Pla
         self = trimmed_solid(mesh, plane, sides, trimmers)
       } else {
         if not sides.has_below() { panic("a solid's corners aren't all on one plane") }
-        proof volumes.whole_is_within(mesh.shape(), trimmers, plane)
+        proof solidity.whole_is_within(mesh.shape(), trimmers, plane)
       }
     }
   }
@@ -121,7 +121,7 @@ fn trimmed_solid(
   proof halves.sides_are_found(sides, mesh.shape(), plane)
   if sides.has_below() {
     piece = piece_below(mesh, plane, sides)
-    proof volumes.piece_is_within(piece.shape(), mesh.shape(), trimmers, plane)
+    proof solidity.piece_is_within(piece.shape(), mesh.shape(), trimmers, plane)
     return :solid(piece)
   }
 

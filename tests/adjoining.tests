@@ -1,7 +1,7 @@
 import random
 import solids { Corner, Face, Plane, Property, Relation, Solid, Volume, max_coefficient }
 import ./checks { spots }
-import ./model
+import ./model { Ratio }
 import ./sites { Site, box, l_shape }
 
 // The area of the faces that are on a plane across the x or y axis, if they're rectangles.
@@ -56,9 +56,9 @@ test "a shell shares its inner faces with its core, and its plan lacks just that
   walls = shell.party_walls(core)
   planes = core.parts[0].planes.map(plane => plane.flipped())
   expect walls.all(face => planes.has(face.plane))
-  var area = model.Volume(0)
+  var area = Ratio(0)
   for plane in planes { area = area.add(area_facing(plane, walls)) }
-  expect area == model.Volume(24)
+  expect area == Ratio(24)
 
   expect shell.locate([0, 0, 0]) is :outside
   expect shell.locate([1, 1, 1]) is :boundary
@@ -85,13 +85,13 @@ test "the thinnest gap or overlap between properties isn't taken for a party wal
 }
 
 // The exact area of the faces that are on the plane and face its way, times its normal's length.
-fn area_facing(plane: Plane, faces: [Face]) -> model.Volume {
-  var sum = model.Volume(0)
+fn area_facing(plane: Plane, faces: [Face]) -> Ratio {
+  var sum = Ratio(0)
   for face in faces.filter(face => face.corners.all(corner => corner.side(plane) is :on)) {
     ring = spots(face.corners)
     if not model.turns_left(plane, ring[0], ring[1], ring[2]) { continue }
     for at in 2..ring.size {
-      sum = sum.add(model.Volume.swept(plane, ring[0], ring[at - 1], ring[at]))
+      sum = sum.add(model.scaled_area(plane, ring[0], ring[at - 1], ring[at]))
     }
   }
 

@@ -1,7 +1,7 @@
 // Compares what the package returns with the model.
 
 import solids { Corner, Face, Plane, Solid }
-import ./model { Spot, Volume }
+import ./model { Ratio, Spot }
 
 pub fn spots(corners: [Corner]) -> List<Spot> {
   corners.map(corner => {
@@ -49,11 +49,13 @@ pub fn expect_face(face: Face, corners: [Spot]) {
   }
 }
 
-pub fn volume(solid: Solid) -> Volume {
-  var sum = Volume(0)
+pub fn volume(solid: Solid) -> Ratio {
+  var sum = Ratio(0)
   for face in solid.faces() {
     ring = spots(face.corners)
-    for at in 2..ring.size { sum = sum.add(Volume.under(ring[0], ring[at - 1], ring[at])) }
+    for at in 2..ring.size {
+      sum = sum.add(model.volume_under(ring[0], ring[at - 1], ring[at]))
+    }
   }
 
   sum

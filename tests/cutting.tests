@@ -1,7 +1,7 @@
 import random { Rng }
 import solids { Pieces, Plane, Solid, max_coefficient }
 import ./checks { expect_face, expect_solid, spots, volume }
-import ./model { Volume }
+import ./model { Ratio }
 import ./samples { Warp, cube, large_plane, signed, small_plane }
 
 // Cuts the solid, and compares the outcome with the model.
@@ -36,13 +36,13 @@ fn either(pieces: Pieces, edit rng: Rng) -> Solid {
 test "a cut across a cube's diagonal makes a hexagon and two halves" {
   pieces = try checked_cut(cube(1), Plane(1, 1, 1, 0))
   expect pieces.face.corners.size == 6
-  expect volume(pieces.below) == Volume(4)
+  expect volume(pieces.below) == Ratio(4)
 }
 
 test "a cut through corners or edges adds no corners" {
   tip = try checked_cut(cube(1), Plane(1, 1, 1, 1))
   expect (tip.below.corners.size, tip.above.corners.size) == (7, 4)
-  expect volume(tip.above) == Volume(4, 3)
+  expect volume(tip.above) == Ratio(4, 3)
 
   wedges = try checked_cut(cube(1), Plane(1, 1, 0, 0))
   expect (wedges.below.corners.size, wedges.below.planes.size) == (6, 5)
@@ -56,7 +56,7 @@ test "a plane that misses, or touches a face, an edge or a corner, leaves the so
 
 test "the thinnest sliver is kept" {
   pieces = try checked_cut(cube(1), Plane(max_coefficient, 0, 0, max_coefficient - 1))
-  expect volume(pieces.above) == Volume(4, max_coefficient)
+  expect volume(pieces.above) == Ratio(4, max_coefficient)
 }
 
 test "repeated cuts through corners and edges agree with the model" (seed: Int) {
@@ -122,7 +122,7 @@ test "the pieces of many cuts fill the solid, and no two overlap" (seed: Int) {
   planes = List.filled_by(5, _ => warp.apply(small_plane(edit rng), edit rng))
   pieces = solid.cut_all(planes)
 
-  var total = Volume(0)
+  var total = Ratio(0)
   for at, piece in pieces {
     total = total.add(volume(piece))
     expect pieces[..at].all(other => piece.relation(other) is not :overlapping)

@@ -95,33 +95,33 @@ fn direction(start: Spot, end: Spot) -> List<Integer> {
   List.filled_by(3, i => end.parts[i].mul(start.parts[3]).sub(start.parts[i].mul(end.parts[3])))
 }
 
-// An exact fraction, in lowest terms.
-pub data Volume { numerator: Integer, denominator: Integer }
+// An exact volume or area, in lowest terms.
+pub data Ratio { numerator: Integer, denominator: Integer }
 
-pub fn Volume.new(numerator: Int, denominator: Int = 1) -> Volume {
+pub fn Ratio.new(numerator: Int, denominator: Int = 1) -> Ratio {
   reduced(Integer.from_int(numerator), Integer.from_int(denominator))
 }
 
 // The signed volume of the tetrahedron between the origin and a triangle.
-pub fn Volume.under(p: Spot, q: Spot, r: Spot) -> Volume {
+pub fn volume_under(p: Spot, q: Spot, r: Spot) -> Ratio {
   scale = p.parts[3].mul(q.parts[3]).mul(r.parts[3])
   reduced(determinant([p.parts, q.parts, r.parts]), scale.mul_int(6))
 }
 
-// The signed volume that a triangle sweeps out, if it's moved by the plane's normal.
-pub fn Volume.swept(plane: Plane, p: Spot, q: Spot, r: Spot) -> Volume {
+// The signed area of a triangle on the plane, times the length of the plane's normal.
+pub fn scaled_area(plane: Plane, p: Spot, q: Spot, r: Spot) -> Ratio {
   normal = [plane.a, plane.b, plane.c].map(n => Integer.from_int(n))
   scale = p.parts[3].mul(q.parts[3]).mul(q.parts[3]).mul(r.parts[3])
   reduced(determinant([direction(p, q), direction(q, r), normal]), scale.mul_int(2))
 }
 
-pub fn Volume.add(self, other: Volume) -> Volume {
+pub fn Ratio.add(self, other: Ratio) -> Ratio {
   sum = @numerator.mul(other.denominator).add(other.numerator.mul(@denominator))
   reduced(sum, @denominator.mul(other.denominator))
 }
 
-fn reduced(numerator: Integer, denominator: Integer) -> Volume {
+fn reduced(numerator: Integer, denominator: Integer) -> Ratio {
   divisor = Integer.from_sign_and_magnitude(false, numerator.magnitude.gcd(denominator.magnitude))
   parts = [numerator, denominator].map(n => n.div_rem_floor(divisor) else panic("zero denominator"))
-  Volume { numerator: parts[0].quotient, denominator: parts[1].quotient }
+  Ratio { numerator: parts[0].quotient, denominator: parts[1].quotient }
 }

@@ -2,7 +2,7 @@
 
 import random { Rng }
 import solids { Plane, Property, Solid, Volume }
-import ../bench/shapes { plot, within }
+import ../bench/round_things { plot, within }
 import ./samples { signed }
 import ./sites { box }
 
@@ -14,13 +14,18 @@ data Scene { hole: Property, rest: Property }
 fn Scene.new(sides: Size, edit rng: Rng) -> Scene {
   (count, kind) = (sides + rng.below(sides / 4), rng.below(4))
   planes = match kind {
-    0 => shapes.ball(count)
-    1 => shapes.cone(count)
-    else => shapes.round(count, 1000 + rng.below(28_000))
+    0 => round_things.ball(count)
+    1 => round_things.cone(count)
+    else => round_things.round(count, 1000 + rng.below(28_000))
   }
 
   hole = within(plot(), in_any_order(planes, edit rng))
-  parts = if kind == 3 { shapes.wedges(plot(), planes) } else { plot().difference(hole).parts }
+  parts = if kind == 3 {
+    round_things.wedges(plot(), planes)
+  } else {
+    plot().difference(hole).parts
+  }
+
   saved = parts.map(part => Solid(in_any_order(part.planes, edit rng)))
   Scene { hole, rest: Property(in_any_order(saved, edit rng)) }
 }
@@ -97,7 +102,7 @@ test "a plan around any round thing is sound, until one face moves by a hair" (s
 
 test "a cone's tip is inside only if none of the space around it is missing" (seed: Int) {
   var rng = random.new(seed)
-  cone = Property([Solid(in_any_order(shapes.cone(40 + rng.below(40)), edit rng))])
+  cone = Property([Solid(in_any_order(round_things.cone(40 + rng.below(40)), edit rng))])
   var parts = in_any_order(plot().difference(cone).union(cone).parts, edit rng)
   expect Property(parts).locate([0, 0, 0]) is :inside
 
@@ -107,7 +112,7 @@ test "a cone's tip is inside only if none of the space around it is missing" (se
 
 test "solids that overlap all around a round thing make up the rest of the plot" (seed: Int) {
   var rng = random.new(seed)
-  planes = if rng.below(2) == 0 { shapes.ball(70) } else { shapes.round(70, 20_000) }
+  planes = if rng.below(2) == 0 { round_things.ball(70) } else { round_things.round(70, 20_000) }
   caps = in_any_order(planes, edit rng).map(plane => within(plot(), [plane.flipped()]).parts[0])
   parts = Property(caps).parts + within(plot(), planes).parts
   expect solids.contacts(parts).all(contact => contact.relation is :touching)
@@ -127,7 +132,7 @@ test "a heap of boxes with no separator among them holds just their unit cubes" 
 
 // A shaft of 40 sides and radius 1,500 through the floor, around the point (x, y).
 fn shaft_at(floor: Property, x: Int, y: Int) -> Property {
-  within(floor, shapes.round(40, 1500).map(side => side.moved([x, y, 0])))
+  within(floor, round_things.round(40, 1500).map(side => side.moved([x, y, 0])))
 }
 
 test "a flat and two round shafts fill a floor, on the site or on the grid" {

@@ -94,8 +94,8 @@ proof fn cone_is_convex(cone: Shape) {
   simple_shape_is_convex(cone, cone_corners, roof)
 
   // The sum of the four corners is inside.
-  middle = volumes.toward(
-    volumes.toward(volumes.toward(cone.points[0], cone.points[1], 1), cone.points[2], 1),
+  middle = solidity.toward(
+    solidity.toward(solidity.toward(cone.points[0], cone.points[1], 1), cone.points[2], 1),
     cone.points[3],
     1,
   )
