@@ -28,6 +28,8 @@ inline fn Solid.abutment(self, other: Solid) -> Abutment? {
     invariant rest == against & all or @is_against(other)
 
     at = masks.first_set_bit(rest)
+
+    // Turning a tag's lowest bit over gives the tag of the flipped plane.
     index = own.tags.find(others.tags.of_planes[at] ^ 1)
     if at >= other_planes.size or index >= planes.size { return none }
     if planes[index] != other_planes[at].flipped() { return none }
@@ -38,7 +40,11 @@ inline fn Solid.abutment(self, other: Solid) -> Abutment? {
     rest = masks.clear_first_set_bit(rest)
   }
 
+  // Each face that touches the other's region has to be on a plane of this solid's too.
   if (others.faces_at(other_corners) & ~(against | same)) != 0 { return none }
+
+  // That trusted `same`, but tags can match by chance. So its planes are compared in full, as those
+  // of `against` were.
   rest = same & all
   while rest != 0 {
     at = masks.first_set_bit(rest)

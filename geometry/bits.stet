@@ -1,6 +1,7 @@
 // Sets of indexes, with a bit for each.
 
 import masks
+import ./capacity { nibble_values }
 
 // Visits the index of each bit that's set, from the lowest up.
 pub inline fn each_bit(bits: u64, visit: fn(Int)) {
@@ -17,7 +18,7 @@ pub inline fn each_bit(bits: u64, visit: fn(Int)) {
 
 // The indexes below `count`.
 pub inline fn low_bits(count: Int) -> u16 {
-  require 0 <= count <= 16
+  require 0 <= count <= nibble_values
   claim every k in 0..64 { has_bit(result, k) == (k < count) }
 
   u16((1 << count) - 1)
@@ -37,16 +38,16 @@ pub inline fn push_picked<T: Plain>(edit list: List<T>, items: [T], bits: u64) {
 
 // Counts the bits that are set, from `first` up. Returns each one's number, with zero for a bit
 // that's clear, and then the next number.
-pub inline fn numbering(bits: u64, first: Size) -> ([u8; 16], Int) {
+pub inline fn numbering(bits: u64, first: Size) -> ([u8; nibble_values], Int) {
   claim result.1 == first + rank(bits, 64)
-  claim every k in 0..16 {
+  claim every k in 0..nibble_values {
     result.0[k] == if has_bit(bits, k) { first + rank(bits, k) } else { 0 }
   }
 
-  var numbers = [u8(0); 16], next: Int = first
+  var numbers = [u8(0); nibble_values], next: Int = first
   each_bit(bits, at => {
     invariant next == first + rank(bits, at)
-    invariant every k in 0..16 {
+    invariant every k in 0..nibble_values {
       numbers[k] == if k < at and has_bit(bits, k) { first + rank(bits, k) } else { 0 }
     }
 

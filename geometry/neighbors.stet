@@ -14,7 +14,11 @@ import ./regions { Relation }
 import ./shapes { points_of }
 import ./trees { BoundsTree }
 
-const max_run = 16
+// `masks.bitmask_x16` tests this many boxes side by side.
+const lanes = 16
+
+// A run's own solids have to fit in the first block of those that are near it.
+const max_run = lanes
 
 // A thread takes this many solids at a time.
 const batch_size = 1024
@@ -185,8 +189,11 @@ fn runs_in(solids: [Solid], start: Size, end: Size) -> Runs {
 // The solids of one run, and then the later ones whose boxes meet its box, in order.
 type Nearby { runs: List<Size> = [], indexes: List<Size> = [], blocks: List<Block> = [] }
 
-// Sixteen boxes, laid out to be tested side by side.
-data Block { low: [[F64; 16]; 3] = [[0.0; 16]; 3], high: [[F64; 16]; 3] = [[0.0; 16]; 3] }
+// A box in each lane, laid out to be tested side by side.
+data Block {
+  low: [[F64; lanes]; 3] = [[0.0; lanes]; 3],
+  high: [[F64; lanes]; 3] = [[0.0; lanes]; 3],
+}
 
 fn Nearby.gather(edit self, solids: [Solid], runs: Runs, tree: BoundsTree, run: Size) {
   proved require runs.cover(solids, 0, solids.size), run < runs.boxes.size
@@ -235,13 +242,13 @@ inline fn add_meeting_solids(
 inline fn lay_out(edit blocks: List<Block>, indexes: [Size], solids: [Solid]) {
   claim are_laid_out(blocks, indexes, solids)
 
-  blocks.grow_to(indexes.size.ceil_div(16), Block {})
-  for at, index in indexes { blocks[at / 16].put(at % 16, solids[index].bounds) }
+  blocks.grow_to(indexes.size.ceil_div(lanes), Block {})
+  for at, index in indexes { blocks[at / lanes].put(at % lanes, solids[index].bounds) }
 }
 
 inline fn Block.put(edit self, lane: Int, box: Bounds) {
-  require 0 <= lane < 16
-  claim every k in 0..16 {
+  require 0 <= lane < lanes
+  claim every k in 0..lanes {
     identical(@box(k), if k == lane { box } else { (old self).box(k) })
   }
 
@@ -253,7 +260,7 @@ inline fn Block.put(edit self, lane: Int, box: Bounds) {
 
 // Has a bit for each of the boxes that meets this one.
 simd fn Block.meeting(self, box: Bounds) -> u16 {
-  claim every k in 0..64 { has_bit(result, k) == (k < 16 and box.meets(@box(k))) }
+  claim every k in 0..64 { has_bit(result, k) == (k < lanes and box.meets(@box(k))) }
 
   masks.bitmask_x16(k => {
     (@low[0][k] <= box.high[0])
@@ -278,14 +285,14 @@ fn add_run(edit batch: Batch, solids: [Solid], nearby: Nearby, count: Int) {
 inline fn add_solid(edit batch: Batch, solids: [Solid], nearby: Nearby, at: Int) {
   spec indexes = nearby.indexes
 
-  proved require 0 <= at < min(indexes.size, 16), indexes[at] == batch.first, rises(indexes)
+  proved require 0 <= at < min(indexes.size, lanes), indexes[at] == batch.first, rises(indexes)
   proved require are_laid_out(nearby.blocks, indexes, solids), is_complete(batch, solids)
   proved require has_meeting(indexes, solids, batch.first, solids.size, solids[batch.first].bounds)
   claim is_complete(batch, solids)
   claim batch.start == old batch.start, batch.first == old batch.first + 1
 
   solid = solids[batch.first]
-  for start in 0..nearby.indexes.size by 16 {
+  for start in 0..nearby.indexes.size by lanes {
     invariant has_reached(batch, solids, indexes, at, start)
 
     var hits = nearby.meeting_after(at, start, solid.bounds)
@@ -313,13 +320,13 @@ inline fn add_solid(edit batch: Batch, solids: [Solid], nearby: Nearby, at: Int)
   batch.end_solid()
 }
 
-// Has a bit for each of the sixteen solids from `start` that comes after `at`, and meets the box.
+// Has a bit for each solid in the block at `start` that comes after `at`, and meets the box.
 inline fn Nearby.meeting_after(self, at: Int, start: Int, box: Bounds) -> u64 {
-  proved require 0 <= at < 16, 0 <= start < @indexes.size, start % 16 == 0
+  proved require 0 <= at < lanes, 0 <= start < @indexes.size, start % lanes == 0
   claim every k in 0..64 { has_bit(result, k) == @is_hit(at, start, k, box) }
 
-  var hits = u64(@blocks[start / 16].meeting(box))
+  var hits = u64(@blocks[start / lanes].meeting(box))
   if start == 0 { hits &= ~u64(1) <<% at }
-  if @indexes.size - start < 16 { hits &= (u64(1) << (@indexes.size - start)) - 1 }
+  if @indexes.size - start < lanes { hits &= (u64(1) << (@indexes.size - start)) - 1 }
   hits
 }

@@ -5,6 +5,7 @@ part listing, packing, splitting
 
 import masks
 import ./bits { each_bit, low_bits, numbering, picked, picked_items_go_by_rank, push_picked, rank }
+import ./capacity { Nibble, max_packed_corners, max_packed_edges, max_packed_faces, nibble_values }
 import ./corners { Corner, Side }
 import ./exact { Fraction, Placed, row }
 import ./planes { Plane }

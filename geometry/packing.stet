@@ -1,20 +1,16 @@
-// The outline of a solid with up to ten faces. By Euler's formula, that has at most 16 corners and
-// 24 edges, so an index takes four bits, and a set of corners or faces takes 16.
+// The outline of a solid with few faces, in which an edge is four nibbles. Its limits are in
+// capacity.stet.
 
 part of outlines
 
-const max_packed_faces = 10
-
-type Nibble = Int where 0 <= it < 16
-
 // `face_corners` has a bit for each corner of each face. Edges past the count are zero.
 pub type Packed {
-  edges: [u16; 24] = [0; 24],
+  edges: [u16; max_packed_edges] = [0; max_packed_edges],
   pub readonly face_corners: [u16; max_packed_faces] = [0; max_packed_faces],
   pub readonly tags: Tags = Tags {},
   edge_count: u8 = 0,
 }
-  claim @edge_count <= 24
+  claim @edge_count <= max_packed_edges
   claim every at in 0..@edge_count { is_on_its_faces(unpack(@edges[at]), @face_corners) }
 
 spec fn is_on_its_faces(edge: Edge, face_corners: [u16]) -> Bool {
@@ -56,7 +52,7 @@ fn unpack(edge: u16) -> Edge {
 fn Packed.new(edges: [Edge], planes: [Plane]) -> Packed {
   claim result.edge_list() == edges
 
-  var tags = Tags {}, packed = [u16(0); 24], face_corners = [u16(0); max_packed_faces]
+  var tags = Tags {}, packed = [u16(0); max_packed_edges], face_corners = [u16(0); max_packed_faces]
   for at, plane in planes { tags.of_planes[at] = tag_of(plane) }
   for at, edge in edges {
     invariant every k in 0..at {
@@ -93,12 +89,14 @@ pub inline fn Packed.has_edge(
 
 // Has a bit for each edge that passes the test, and perhaps for those past the count.
 inline fn Packed.edges_where(self, test: fn(u16) -> Bool) -> u64 {
-  claim every k in 0..24 { has_bit(result, k) == test(@edges[k]) }
+  claim every k in 0..max_packed_edges { has_bit(result, k) == test(@edges[k]) }
 
-  (low, high) =
-    (masks.bitmask_x16(k => test(@edges[k])), masks.bitmask_x16(k => test(@edges[k + 8])))
-
-  u64(low) | (u64(high) << 8)
+  // Sixteen edges are tested at a time. The second test takes the last sixteen, so as not to read
+  // past the array, and the edges that both tests cover get the same bit twice.
+  last = max_packed_edges - 16
+  low = masks.bitmask_x16(k => test(@edges[k]))
+  high = masks.bitmask_x16(k => test(@edges[last + k]))
+  u64(low) | (u64(high) << last)
 }
 
 // Has a bit for each face that has any of these corners.
@@ -126,9 +124,9 @@ inline fn Packed.ring<C: Plain + Placed>(
   around = @edges_around(face)
 
   // For each corner, the edge that leaves it with the face on its left, or else zero.
-  var leaving = [u16(0); 16]
+  var leaving = [u16(0); nibble_values]
   each_bit(around, at => {
-    invariant every k in 0..16 {
+    invariant every k in 0..nibble_values {
       leaving[k] == 0 or leaves(unpack(leaving[k]), k, face, planes, points)
     }
 
@@ -202,7 +200,7 @@ inline fn Packed.edges_at(self, corners: u16) -> u64 {
     has_bit(result, k) == (k < @edge_count and is_at(@edges[k], corners))
   }
 
-  found = masks.bitmask_x32(k => k < 24 and is_at(@edges[k], corners))
+  found = masks.bitmask_x32(k => k < max_packed_edges and is_at(@edges[k], corners))
   found & ((u64(1) << @edge_count) - 1)
 }
 

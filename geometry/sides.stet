@@ -1,10 +1,12 @@
 // The side of one plane that each of a solid's corners is on.
 
+import ./capacity { max_packed_corners }
 import ./corners { Side }
 import ./exact { Fraction }
 import ./planes { Plane }
 
-// The first 16 corners are bits of `below` and `above`, so most solids need no list.
+// As many corners as a packed outline can have are bits of `below` and `above`, so most solids need
+// no list.
 pub type Sides {
   pub readonly below: u16,
   pub readonly above: u16,
@@ -12,12 +14,12 @@ pub type Sides {
   pub readonly all: ProofOnly<List<Side>>,
 }
   claim every k in 0..64 {
-    has_bit(@below, k) == (k < min(@all.size, 16) and @all[k] is :below)
+    has_bit(@below, k) == (k < min(@all.size, max_packed_corners) and @all[k] is :below)
   }
   claim every k in 0..64 {
-    has_bit(@above, k) == (k < min(@all.size, 16) and @all[k] is :above)
+    has_bit(@above, k) == (k < min(@all.size, max_packed_corners) and @all[k] is :above)
   }
-  claim @rest == @all[min(@all.size, 16)..]
+  claim @rest == @all[min(@all.size, max_packed_corners)..]
 
 pub inline fn Sides.new() -> Sides {
   claim result.all == []
@@ -44,7 +46,7 @@ internal inline fn Sides.add(edit self, index: Size, side: Side) {
   proved require index == @all.size
   claim @all == old @all + [side]
 
-  if index < 16 {
+  if index < max_packed_corners {
     @below |= u16(side is :below) << index
     @above |= u16(side is :above) << index
   } else {
@@ -57,7 +59,10 @@ internal inline fn Sides.add(edit self, index: Size, side: Side) {
 pub inline fn Sides.at(self, index: Size) -> Side {
   claim if index < @all.size { result == @all[index] }
 
-  if index >= 16 { return @rest[index - 16] }
+  if index >= max_packed_corners { return @rest[index - max_packed_corners] }
+
+  // `Side.all` is below, on and above, so either bit is one step from the middle. That needs no
+  // branch.
   Side.all[1 + Int((@above >> index) & 1) - Int((@below >> index) & 1)]
 }
 
@@ -79,7 +84,7 @@ pub fn Sides.list(self, count: Size) -> List<Side> {
 
   var all = List<Side>()
   all.reserve_exact(count)
-  for index in 0..min(count, 16) { all.push(@at(index)) }
+  for index in 0..min(count, max_packed_corners) { all.push(@at(index)) }
   all.extend(@rest)
   all
 }

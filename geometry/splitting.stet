@@ -6,7 +6,7 @@ part of outlines
 fn Packed.piece<C: Plain + Placed>(self, side: Side, cap: Plane, cut: Division<C>) -> Mesh<C> {
   spec whole = cut.shape(@edge_list())
 
-  require cut.corners.size <= 16, cut.planes.size < max_packed_faces
+  require cut.corners.size <= max_packed_corners, cut.planes.size < max_packed_faces
   proved require cut.is_by(@edge_list(), side, cap)
   claim result.shape().is_piece(whole, cap), cut.keeps(result.corners, cap)
 
@@ -94,7 +94,7 @@ fn Packed.piece<C: Plain + Placed>(self, side: Side, cap: Plane, cut: Division<C
 
 // Returns the corners that are on this side, those on the other, and those that a piece keeps.
 inline fn corner_masks(side: Side, sides: Sides, count: Size) -> (u16, u16, u16) {
-  require count <= 16
+  require count <= max_packed_corners
   proved require side is not :on, count == sides.all.size
   claim every k in 0..64 { has_bit(result.0, k) == (k < count and sides.all[k] == side) }
   claim every k in 0..64 {
@@ -116,7 +116,7 @@ inline fn corner_masks(side: Side, sides: Sides, count: Size) -> (u16, u16, u16)
 
 // A piece's edges, before those around the cap. For each face, the low half of `tips` has the
 // corners that start its edges, and the high half their ends.
-type Draft { edges: [u16; 24], count: Size, tips: [u32; 16] }
+type Draft { edges: [u16; max_packed_edges], count: Size, tips: [u32; nibble_values] }
 
 // Has the `kept` edges of the whole under their new indexes. Each of the `crossed` ones ends at the
 // next of the crossings.
@@ -124,15 +124,15 @@ inline fn Draft.new(
   whole: Packed,
   kept: u64,
   crossed: u64,
-  new_corner: [u8; 16],
-  new_face: [u8; 16],
+  new_corner: [u8; nibble_values],
+  new_face: [u8; nibble_values],
   piece: ProofOnly<Shape>,
 ) -> Draft {
   proved require every at in 0..64 {
     if has_bit(crossed, at) { has_bit(kept, at) }
   }
 
-  proved require every at in 0..24 {
+  proved require every at in 0..max_packed_edges {
     if has_bit(kept, at) {
       is_renumbered(
         whole.edges[at],
@@ -147,7 +147,8 @@ inline fn Draft.new(
 
   claim result.is_of(piece)
 
-  var draft = Draft { edges: [0; 24], count: 0, tips: [0; 16] }, crossing = 0
+  var draft = Draft { edges: [0; max_packed_edges], count: 0, tips: [0; nibble_values] }
+  var crossing = 0
   each_bit(kept, at => {
     invariant crossing == rank(crossed, at), draft.is_of(piece)
 
@@ -183,19 +184,19 @@ inline fn Draft.add(
 }
 
 inline fn with_tips(tips: u32, start: Nibble, end: Nibble) -> u32 {
-  claim every k in 0..16 {
+  claim every k in 0..nibble_values {
     has_bit(starts_in(result), k) == (has_bit(starts_in(tips), k) or k == start)
   }
 
-  claim every k in 0..16 {
+  claim every k in 0..nibble_values {
     has_bit(ends_in(result), k) == (has_bit(ends_in(tips), k) or k == end)
   }
 
-  tips | (u32(1) << start) | (u32(0x1_0000) << end)
+  tips | (u32(1) << start) | ((u32(1) << nibble_values) << end)
 }
 
 inline fn starts_in(tips: u32) -> u16 { u16.wrap(tips) }
-inline fn ends_in(tips: u32) -> u16 { u16(tips >> 16) }
+inline fn ends_in(tips: u32) -> u16 { u16(tips >> nibble_values) }
 
 // Adds the edges around the cap. `rim` has the corners that are on it.
 inline fn Draft.closed(self, rim: u16, cap: Nibble, tags: Tags, piece: ProofOnly<Shape>) -> Packed {
@@ -208,7 +209,7 @@ inline fn Draft.closed(self, rim: u16, cap: Nibble, tags: Tags, piece: ProofOnly
   var face_corners = [u16(0); max_packed_faces]
   var cap_corners = u16(0)
   for face in 0..cap {
-    invariant @count <= count <= 24, face <= max_packed_faces
+    invariant @count <= count <= max_packed_edges, face <= max_packed_faces
     invariant every at in 0..@count { edges[at] == @edges[at] }
     invariant every k in 0..face { face_corners[k] == (starts_in(@tips[k]) | ends_in(@tips[k])) }
     invariant every at in @count..count {
@@ -246,7 +247,7 @@ inline fn loose_tip(tips: u16, others: u16, rim: u16) -> Nibble {
 }
 
 spec fn are_on_cap(corners: u16, points: [Fraction], cap: Plane) -> Bool {
-  every k in 0..16 {
+  every k in 0..nibble_values {
     if has_bit(corners, k) { k < points.size and points[k].height(row(cap)) == 0 }
   }
 }
@@ -277,8 +278,8 @@ spec fn is_left_of_edge(
 spec fn is_renumbered(
   edge: u16,
   crossing: Int,
-  new_corner: [u8; 16],
-  new_face: [u8; 16],
+  new_corner: [u8; nibble_values],
+  new_face: [u8; nibble_values],
   planes: [Plane],
   points: [Fraction],
 ) -> Bool {
@@ -288,15 +289,15 @@ spec fn is_renumbered(
 }
 
 spec fn Draft.is_of(self, piece: Shape) -> Bool {
-  @count <= 24
+  @count <= max_packed_edges
     and (every at in 0..@count { @has_tips_of(unpack(@edges[at]), piece) })
-    and every face in 0..16 { are_tips(@tips[face], face, piece) }
+    and every face in 0..nibble_values { are_tips(@tips[face], face, piece) }
 }
 
 spec fn Draft.has_tips_of(self, edge: Edge, piece: Shape) -> Bool {
   is_edge(edge, piece.planes, piece.points)
-    and edge.left < min(piece.planes.size - 1, 16)
-    and edge.right < min(piece.planes.size - 1, 16)
+    and edge.left < min(piece.planes.size - 1, nibble_values)
+    and edge.right < min(piece.planes.size - 1, nibble_values)
     and has_bit(starts_in(@tips[edge.left]), edge.start)
     and has_bit(ends_in(@tips[edge.left]), edge.end)
     and has_bit(starts_in(@tips[edge.right]), edge.end)
@@ -305,7 +306,7 @@ spec fn Draft.has_tips_of(self, edge: Edge, piece: Shape) -> Bool {
 
 // Each of them is on the face, and an end that's on the cap is an exit.
 spec fn are_tips(tips: u32, face: Int, piece: Shape) -> Bool {
-  every k in 0..16 {
+  every k in 0..nibble_values {
     if has_bit(starts_in(tips), k) or has_bit(ends_in(tips), k) {
       0 <= face < piece.planes.size
         and k < piece.points.size
@@ -347,13 +348,13 @@ proof fn face_is_kept(face_corners: u16, inside: u16, start: Int, end: Int) {
 }
 
 spec fn are_new_corners(
-  new_corner: [u8; 16],
+  new_corner: [u8; nibble_values],
   whole: Shape,
   first: Int,
   cap: Plane,
   points: [Fraction],
 ) -> Bool {
-  whole.points.size <= 16 and every k in 0..whole.points.size {
+  whole.points.size <= max_packed_corners and every k in 0..whole.points.size {
     if whole.height(k, cap) > 0 {
       new_corner[k] == 0
     } else {
@@ -367,8 +368,8 @@ proof fn edge_is_renumbered(
   at: Int,
   packed: u16,
   crossings: [Fraction],
-  new_corner: [u8; 16],
-  new_face: [u8; 16],
+  new_corner: [u8; nibble_values],
+  new_face: [u8; nibble_values],
   planes: [Plane],
   points: [Fraction],
 ) {

@@ -7,7 +7,8 @@
 
 part of carving
 
-// A piece with no more corners than this is quick to try with every cutter.
+// A piece with no more corners than this is quick to try with every cutter. It has nothing to do
+// with what can be packed, and another number would divide properties into other parts.
 const max_simple_corners = 16
 
 // A cutter by its index, and those of its planes that may still go through the piece.

@@ -13,7 +13,7 @@ spec fn Runs.cover(self, solids: [Solid], start: Int, end: Int) -> Bool {
 }
 
 spec fn is_run(solids: [Solid], start: Int, end: Int, box: Bounds) -> Bool {
-  0 <= start < end <= min(start + 16, solids.size)
+  0 <= start < end <= min(start + max_run, solids.size)
     and box.is_around(box)
     and every index in start..end { box.is_around(solids[index].bounds) }
 }
@@ -64,7 +64,7 @@ spec fn are_gathered(
 spec fn are_near(indexes: [Size], solids: [Solid], start: Int, end: Int) -> Bool {
   rises(indexes)
     and 0 <= start <= end <= solids.size
-    and end - start <= min(indexes.size, 16)
+    and end - start <= min(indexes.size, max_run)
     and (every at in 0..end - start { indexes[at] == start + at })
     and every first in start..end {
       has_meeting(indexes, solids, first, solids.size, solids[first].bounds)
@@ -72,7 +72,7 @@ spec fn are_near(indexes: [Size], solids: [Solid], start: Int, end: Int) -> Bool
 }
 
 spec fn Block.box(self, lane: Int) -> Bounds {
-  require 0 <= lane < 16
+  require 0 <= lane < lanes
 
   Bounds {
     low: [@low[0][lane], @low[1][lane], @low[2][lane]],
@@ -81,8 +81,8 @@ spec fn Block.box(self, lane: Int) -> Bounds {
 }
 
 spec fn are_laid_out(blocks: [Block], indexes: [Size], solids: [Solid]) -> Bool {
-  indexes.size <= 16 * blocks.size and every at, index in indexes {
-    index < solids.size and identical(blocks[at / 16].box(at % 16), solids[index].bounds)
+  indexes.size <= lanes * blocks.size and every at, index in indexes {
+    index < solids.size and identical(blocks[at / lanes].box(at % lanes), solids[index].bounds)
   }
 }
 
@@ -224,14 +224,14 @@ spec fn has_reached(
     }
 }
 
-// The position of the first hit among the sixteen from `start`, or else the end of those.
-spec fn next_hit(start: Int, hits: u64) -> Int { start + min(masks.first_set_bit(hits), 16) }
+// The position of the first hit in the block at `start`, or else the end of that block.
+spec fn next_hit(start: Int, hits: u64) -> Int { start + min(masks.first_set_bit(hits), lanes) }
 
 spec fn Nearby.is_hit(self, at: Int, start: Int, lane: Int, box: Bounds) -> Bool {
-  0 <= lane < 16
-    and 0 <= start / 16 < @blocks.size
+  0 <= lane < lanes
+    and 0 <= start / lanes < @blocks.size
     and at < start + lane < @indexes.size
-    and box.meets(@blocks[start / 16].box(lane))
+    and box.meets(@blocks[start / lanes].box(lane))
 }
 
 proof fn skipped_solids_are_apart(
