@@ -12,12 +12,13 @@ import ./polyhedra { Pieces, Solid }
 import ./proofs/cells { Probe, is_cell }
 import ./proofs/halves
 import ./proofs/lines { are_on_or_below, is_among }
-import ./separators {
-  are_parted, has_all_near, is_beyond, keeps_near, max_undivided, nearby, separator_among,
-}
+import ./separators { are_parted, has_all_near, is_beyond, keeps_near, nearby, separator_among }
 import ./shapes { Shape, are_in, points_of }
 import ./spaces { are_clear_of, depth, holds, lies_in_one }
 import ./trimming { has_corner }
+
+// Peeling tries each piece that it cuts off with all the other cutters, so it only suits this many.
+const max_peeled = 32
 
 pub data Shares { inside: List<Solid> = [], outside: List<Solid> = [] }
 
@@ -118,15 +119,22 @@ fn Job.finish(take self, cutters: [Solid]) -> Shares {
   all.shares
 }
 
-// A separator shares out many cutters, so that each piece is only tried with those that are near
-// it.
+// Divides the piece in one of three ways. If it has few cutters, one of them is peeled. If it has
+// many, they're shared out between the two sides of a separator, and if there's none that splits
+// the piece, it's swept.
 fn Job.step(self, cutters: [Solid]) -> Step {
   claim result.divides(self, cutters)
 
-  if @near.size <= max_undivided { return @peel(cutters) }
+  if @near.size <= max_peeled { return @peel(cutters) }
+  @separate(cutters) else @sweep(cutters)
+}
 
-  separator = separator_among(cutters, @near) else return @sweep(cutters)
-  :split(pieces) = take @piece.cut(separator) else return @sweep(cutters)
+// Cuts the piece by a separator, so that each half is only tried with the cutters on its side.
+fn Job.separate(self, cutters: [Solid]) -> Step? {
+  claim if result is some(step) { step.divides(self, cutters) }
+
+  separator = try separator_among(cutters, @near)
+  :split(pieces) = take @piece.cut(separator) else return none
   proof {
     cells.whole_is_cell(@piece.shape())
     halves_are_within(pieces.below, pieces.above, @piece, @piece, separator)

@@ -18,7 +18,7 @@ import ./shapes { Shape }
 
 // With no more solids than this in either list, it's quicker to try every pair than to find a
 // separator.
-pub const max_undivided = 32
+const max_undivided = 32
 
 // A separator is judged on this many solids from each list.
 const sample_size = 24
