@@ -4,7 +4,7 @@
 part sweeping, proofs/shares, proofs/sweeps
 
 import parallel
-import random
+import random { Rng }
 import ./corners { Located }
 import ./exact { Fraction, Row, row }
 import ./planes { Plane }

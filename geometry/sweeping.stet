@@ -14,102 +14,103 @@ const max_simple_corners = 16
 // A cutter by its index, and those of its planes that may still go through the piece.
 data Pending { index: Size, planes: List<Plane> }
 
-// Cuts one slice after another from the piece. What's left of it so far is the core.
+// A job that's being swept. The core is what's left of its piece, and the step has all the rest.
+type Sweep {
+  job: read Job,
+  cutters: [Solid],
+  core: Solid,
+  pending: List<Pending>,
+  step: Step = Step {},
+}
+
+// Cuts one slice after another from the piece.
 fn Job.sweep(self, cutters: [Solid]) -> Step {
   claim result.divides(self, cutters)
 
+  var sweep = Sweep { job: self, cutters, core: @piece, pending: @pending(cutters) }
+
   // The seed is fixed, so every run makes the same choices.
-  var step = Step {}, core = copy @piece, pending = @pending(cutters), rng = random.new(@near.size)
-  while not pending.is_empty() {
-    invariant step.is_of(self, cutters), @has_pending(core, pending, cutters)
-    invariant every probe: Probe {
-      step.score(probe) + probe.score(core.shape()) >= probe.score(@piece.shape())
-    }
+  var rng = random.new(@near.size)
+  while not sweep.pending.is_empty() {
+    invariant identical(sweep.job, self), identical(sweep.cutters, cutters), sweep.is_consistent()
 
-    next = pending[choose(pending, cutters, rng.below(pending.size))]
+    next = sweep.choose(edit rng)
     plane = next.planes.first() else {
-      proof piece_is_in_cutter(core, next, cutters)
-      step.shares.inside.push(core)
-      return step
+      proof piece_is_in_cutter(sweep.core, next, cutters)
+      sweep.step.shares.inside.push(take sweep.core)
+      return sweep.step
     }
 
-    // Cutters that overlap each other can be cut away many at a time, and it's slow to learn that
-    // of each in turn. So if the core is simple, they're all tried with it again.
-    if core.corners.size <= max_simple_corners and is_beyond(core, plane, :overlapping) { break }
+    if sweep.is_stale(plane) { break }
 
-    cap = @slice(edit core, plane, next, pending, edit step, cutters)
-    keep_below(edit pending, cap, cutters, proof_only(self), proof_only(core))
+    cap = sweep.slice(plane, next.planes.size == 1)
+    sweep.drop_beyond(cap)
   }
 
-  near = pending.map(next => next.index)
-  proof pending_are_near(core, self, pending, near, cutters)
-  step.add(core, cutters, near)
-  step
+  near = indexes_in(sweep.pending)
+  proof pending_are_near(sweep.core, self, sweep.pending, near, cutters)
+  sweep.step.add(take sweep.core, cutters, near)
+  sweep.step
 }
 
-// Cuts the core by one of the next cutter's planes, and gives one half to the step. Returns the
-// plane, whichever way round has the core below it.
-fn Job.slice(
-  self,
-  edit core: Solid,
-  plane: Plane,
-  next: Pending,
-  pending: [Pending],
-  edit step: Step,
-  cutters: [Solid],
-) -> Plane {
-  proved require step.is_of(self, cutters), @has_pending(core, pending, cutters)
-  proved require pending.has(next), next.planes.first() == plane
-  claim step.is_of(self, cutters), @has_pending(core, pending, cutters), is_under(core, result)
-  claim every probe: Probe {
-    step.score(probe) + probe.score(core.shape())
-      >= (old step).score(probe) + probe.score((old core).shape())
+// Cutters that overlap each other can be cut away many at a time, and it's slow to learn that of
+// each in turn. So if a simple core is already beyond the next plane, the sweep ends, and they're
+// all tried with it again.
+fn Sweep.is_stale(self, plane: Plane) -> Bool {
+  @core.corners.size <= max_simple_corners and is_beyond(@core, plane, :overlapping)
+}
+
+// Cuts the core by a cutter's plane, keeps one half, and hands the other on to the step. `is_last`
+// says that the cutter has no other plane left. Returns the cap, which is the plane turned so that
+// the core is below it.
+fn Sweep.slice(edit self, plane: Plane, is_last: Bool) -> Plane {
+  proved require @is_consistent()
+  proved require any next in @pending {
+    next.planes.first() == plane and is_last == (next.planes.size == 1)
   }
 
-  proof {
-    prove next.is_for(core, cutters) and is_within(core, @piece)
-    halves.flipping_swaps_sides(plane)
-  }
+  claim @is_consistent(), is_under(@core, result)
 
-  Pieces { below, above, .. } = match take core.cut(plane) {
+  proof halves.flipping_swaps_sides(plane)
+  Pieces { below, above, .. } = match take @core.cut(plane) {
     :all_below => return plane
     :all_above => return plane.flipped()
     :split(pieces) => pieces
   }
 
   proof {
-    halves_are_within(below, above, core, @piece, plane)
-
-    // Either half may carry on as the core.
-    piece_keeps_pending(below, core, self, pending, cutters)
-    piece_keeps_pending(above, core, self, pending, cutters)
+    halves_are_within(below, above, @core, @job.piece, plane)
+    piece_keeps_pending(below, @core, @job, @pending, @cutters)
+    piece_keeps_pending(above, @core, @job, @pending, @cutters)
   }
 
-  if next.planes.size == 1 {
-    proof piece_is_in_cutter(below, next, cutters)
-    step.shares.inside.push(below)
-    core = above
-    return plane.flipped()
-  }
-
-  // The simpler half is the one that's tried with every cutter again.
-  near = pending.map(other => other.index)
-  proof {
-    // Either half may become a job, too.
-    pending_are_near(below, self, pending, near, cutters)
-    pending_are_near(above, self, pending, near, cutters)
-  }
-
-  if below.corners.size < above.corners.size {
-    step.add(below, cutters, near)
-    core = above
-    plane.flipped()
+  // What's below a cutter's last plane is inside it. Otherwise the slice has to be tried with every
+  // cutter again, so it's the simpler half.
+  (slice, core, cap) = if is_last or below.corners.size < above.corners.size {
+    (below, above, plane.flipped())
   } else {
-    step.add(above, cutters, near)
-    core = below
-    plane
+    (above, below, plane)
   }
+
+  @core = core
+  if is_last {
+    prove every next in @pending {
+      if next.planes == [plane] { lies_in_one(slice, @cutters) }
+    } by {
+      piece_is_in_cutter(slice, next, @cutters)
+    }
+
+    @step.shares.inside.push(slice)
+  } else {
+    near = indexes_in(@pending)
+    proof pending_are_near(slice, @job, @pending, near, @cutters)
+    @step.add(slice, @cutters, near)
+  }
+
+  cap
 }
+
+fn indexes_in(pending: [Pending]) -> List<Size> { pending.map(next => next.index) }
 
 fn Job.pending(self, cutters: [Solid]) -> List<Pending> {
   claim @has_pending(@piece, result, cutters)
@@ -129,51 +130,57 @@ fn Pending.new(index: Size, piece: Solid, corners: [Located], cutters: [Solid]) 
   Pending { index, planes }
 }
 
-// The position of the cutter whose first plane is to make the next cut. A poor choice only costs
-// time and parts.
-fn choose(pending: [Pending], cutters: [Solid], spot: Int) -> Int {
-  // A cutter with one plane left has all that's below it, so that cut slices no neighbor. Ties go
-  // to a random spot, since working along a ring of wedges the wrong way slices each many times.
+// The cutter whose first plane is to make the next cut. A poor choice only costs time and parts.
+fn Sweep.choose(self, edit rng: Rng) -> read Pending {
+  claim @pending.has(result)
+
+  // A cutter with one plane left has all that's below it, so that cut slices no neighbor.
+  best = @with_fewest_planes(rng.below(@pending.size))
+  if best.planes.size <= 1 { return best }
+
+  // Parts are mostly kept in the order that they were cut off, so the first cut can be made again.
+  earliest = @pending[0]
+  if @slices_no_cutter(earliest.planes[0]) { earliest } else { best }
+}
+
+// Ties go to the nearest to `spot`, which is a random place in the list, since working along a ring
+// of wedges the wrong way slices each many times.
+fn Sweep.with_fewest_planes(self, spot: Int) -> read Pending {
+  claim @pending.has(result)
+
   var best = spot
-  for at, next in pending {
-    (size, least) = (next.planes.size, pending[best].planes.size)
+  for at, next in @pending {
+    (size, least) = (next.planes.size, @pending[best].planes.size)
     if (size, (at - spot).abs()) < (least, (best - spot).abs()) { best = at }
   }
 
-  if pending[best].planes.size <= 1 { return best }
-
-  // Parts are mostly kept in the order that they were cut off, so the first cut can be made again.
-  plane = pending[0].planes[0]
-  is_clean = pending.all(next => {
-    is_beyond(cutters[next.index], plane, :overlapping)
-      or is_beyond(cutters[next.index], plane.flipped(), :overlapping)
-  })
-
-  if is_clean { 0 } else { best }
+  @pending[best]
 }
 
-// Drops what can't matter to the core, now that it's on or below the cap.
-fn keep_below(
-  edit pending: List<Pending>,
-  cap: Plane,
-  cutters: [Solid],
-  job: ProofOnly<Job>,
-  core: ProofOnly<Solid>,
-) {
-  proved require job.has_pending(core, pending, cutters), is_under(core, cap)
-  claim job.has_pending(core, pending, cutters)
+fn Sweep.slices_no_cutter(self, plane: Plane) -> Bool {
+  @pending.all(next => {
+    is_beyond(@cutters[next.index], plane, :overlapping)
+      or is_beyond(@cutters[next.index], plane.flipped(), :overlapping)
+  })
+}
 
-  pending.retain(next => not is_beyond(cutters[next.index], cap, :overlapping))
-  prove every index in job.near { is_pending(index, core, pending, cutters) } by {
+// Drops the cutters and planes that can't matter to the core, now that it's on or below the cap.
+fn Sweep.drop_beyond(edit self, cap: Plane) {
+  proved require @is_consistent(), is_under(@core, cap)
+  claim @is_consistent()
+
+  cutters = @cutters
+  @pending.retain(next => not is_beyond(cutters[next.index], cap, :overlapping))
+  prove every index in @job.near { is_pending(index, @core, @pending, cutters) } by {
     if index < cutters.size and separators.lies_beyond(cutters[index].shape(), cap, :overlapping) {
-      separators.row_parts(core.shape(), cutters[index].shape(), row(cap), :overlapping)
+      separators.row_parts(@core.shape(), cutters[index].shape(), row(cap), :overlapping)
     }
   }
 
-  spec kept = pending
-  for edit next in pending {
-    invariant every k in 0..pending.size {
-      pending[k].index == kept[k].index and pending[k].is_for(core, cutters)
+  spec kept = @pending
+  for edit next in @pending {
+    invariant every k in 0..@pending.size {
+      @pending[k].index == kept[k].index and @pending[k].is_for(@core, cutters)
     }
 
     next.planes.retain(plane => plane != cap)

@@ -2,6 +2,15 @@
 
 part of carving
 
+// Whether the core and the step make up the job's piece, and the core has all its cutters pending.
+spec fn Sweep.is_consistent(self) -> Bool {
+  @step.is_of(@job, @cutters)
+    and @job.has_pending(@core, @pending, @cutters)
+    and every probe: Probe {
+      @step.score(probe) + probe.score(@core.shape()) >= probe.score(@job.piece.shape())
+    }
+}
+
 // Whether it's a piece of this job's, and nothing that's been dropped from the list matters to it.
 spec fn Job.has_pending(self, piece: Solid, pending: [Pending], cutters: [Solid]) -> Bool {
   opaque
