@@ -123,7 +123,7 @@ fn common_space(one: Property, other: Property) -> Property {
   if one.parts.size <= other.parts.size { one.intersection(other) } else { other.intersection(one) }
 }
 
-// The indexes of the later properties that overlap this one, in order.
+// The indexes of the later properties that overlap this one, in order. `near` is from `later_near`.
 fn Plan.rivals(self, owner: Size, near: [List<Size>]) -> List<Size> {
   spec is_ready = @has_near(near) and @has_owner(owner)
 
@@ -136,9 +136,7 @@ fn Plan.rivals(self, owner: Size, near: [List<Size>]) -> List<Size> {
       invariant if is_ready { @are_rivals(rivals, owner, at) }
       invariant every tried in near[at][..k] { @is_settled(rivals, owner, at, tried) }
 
-      if @owners[index] > owner and @parts[at].relation(@parts[index]) is :overlapping {
-        rivals.push(@owners[index])
-      }
+      if @parts[at].relation(@parts[index]) is :overlapping { rivals.push(@owners[index]) }
     }
   }
 

@@ -78,7 +78,8 @@ pub fn Shortlists.at(self, index: Int) -> [Size] { @lists[@list_of[index]] }
 
 // The chosen others, less those that a box or a face of either parts from the solid.
 pub fn near(solid: Solid, others: [Solid], chosen: [Size], wanted: Wanted) -> List<Size> {
-  claim keeps_near(result, chosen, solid, others, wanted)
+  claim keeps_near(result, chosen, solid, others, wanted),
+    every index in result { chosen.has(index) }
   claim if has_all_near(chosen, solid, others, wanted) {
     has_all_near(result, solid, others, wanted)
   }

@@ -23,14 +23,19 @@ spec fn Plan.has_near(self, near: [List<Size>]) -> Bool {
   near.size == @parts.size and every at in 0..near.size { @has_later(near[at], at) }
 }
 
-// Whether the indexes have each part of a later property that isn't parted from this part.
+// Whether the indexes are all of later properties' parts, and have each of those that isn't parted
+// from this part.
 spec fn Plan.has_later(self, indexes: [Size], at: Int) -> Bool {
   opaque
 
   count = min(@parts.size, @owners.size)
   every index: Size {
-    if 0 <= at < count and index < count and @owners[index] > @owners[at] {
-      indexes.has(index) or are_parted(@parts[at].shape(), @parts[index].shape(), :overlapping)
+    if 0 <= at < count and index < count {
+      if @owners[index] > @owners[at] {
+        indexes.has(index) or are_parted(@parts[at].shape(), @parts[index].shape(), :overlapping)
+      } else {
+        not indexes.has(index)
+      }
     }
   }
 }
