@@ -74,12 +74,11 @@ pub simd fn Solid.cut(self, plane: Plane) -> Cut {
   if not sides.has_above() { return :all_below }
   if not sides.has_below() { return :all_above }
 
-  var crossings = List<Corner>(), cap = copy boxes[Int(Side.on)]
-  crossings.reserve(8)
-  @outline.add_crossings(@planes, proof_only(points_of(@corners)), plane, sides, edit crossings)
-  proof solidity.crossings_are_points(@shape(), points_of(crossings), plane)
-  for at, corner in crossings {
-    invariant cap.is_in_range(), every k in 0..at { cap.covers(crossings[k].point()) }
+  cut = @outline.divide(@planes, @corners, plane, sides, corner => corner)
+  var cap = copy boxes[Int(Side.on)]
+  proof solidity.crossings_are_points(@shape(), points_of(cut.crossings), plane)
+  for at, corner in cut.crossings {
+    invariant cap.is_in_range(), every k in 0..at { cap.covers(cut.crossings[k].point()) }
     invariant every point: Fraction {
       if boxes[Int(Side.on)].covers(point) { cap.covers(point) }
     }
@@ -87,8 +86,6 @@ pub simd fn Solid.cut(self, plane: Plane) -> Cut {
     cap.include_point(corner.with_location(location => location.quick_position()))
   }
 
-  cut = Division { planes: @planes, corners: @corners, sides, crossings }
-  proof divides_both_ways(cut, @outline.edge_list(), plane)
   below = @piece(:below, plane, cut, boxes[Int(Side.below)].joined(cap))
   above = @piece(:above, plane.flipped(), cut, boxes[Int(Side.above)].joined(cap))
   face = below.face(below.planes.size - 1)

@@ -6,13 +6,8 @@ part of polyhedra
 // With fewer planes than this left to try, a piece isn't worth handing to another thread.
 const min_shared_planes = 4
 
-// `positions` are those of the points. `crossings` is scratch space for one cut.
-type Divider {
-  points: List<Located> = [],
-  positions: List<[F64; 3]> = [],
-  found: List<Corner> = [],
-  crossings: List<Handle> = [],
-}
+// `positions` are those of the points.
+type Divider { points: List<Located> = [], positions: List<[F64; 3]> = [] }
   claim @positions.size == @points.size
   claim every k in 0..@points.size {
     if @points[k].point().w > 0 { is_position(@positions[k], @points[k].point()) }
@@ -271,18 +266,16 @@ simd fn Divider.split(edit self, edit fragment: Fragment, plane: Plane, sides: S
   claim fragment.shape().is_piece(whole, plane), result.shape().is_piece(whole, plane.flipped())
 
   mesh = fragment.mesh
-  @found.clear()
-  mesh.outline.add_crossings(mesh.planes, proof_only(whole.points), plane, sides, edit @found)
-  spec found = @found
-  @crossings.clear()
-  for at in 0..@found.size {
-    invariant @crossings.size == at, every k in 0..at { @crossings[k].corner == found[k] }
+  spec var added = List<Handle>()
+  cut = mesh.outline.divide(mesh.planes, mesh.corners, plane, sides, corner => {
+    invariant (old @points).is_prefix_of(@points), are_among(added, @points)
 
-    @crossings.push(@add(@found[at]))
-  }
+    handle = @add(corner)
+    spec added = added + [handle]
+    handle
+  })
 
-  cut = Division { planes: mesh.planes, corners: mesh.corners, sides, crossings: @crossings }
-  proof divides_both_ways(cut, whole.edges, plane)
+  prove cut.crossings == added
 
   upper = mesh.outline.piece(:above, plane.flipped(), cut)
   proof solidity.piece_is_solid(upper.shape(), whole, plane.flipped())

@@ -129,22 +129,34 @@ fn edges_around(face: Int, edges: [Edge]) -> List<Edge> {
   ring
 }
 
-// Adds a corner for each edge that the plane crosses. `points` are the corners that have `sides`.
-internal inline fn Outline.add_crossings(
+// A solid's planes and corners, the side of a cut that each corner is on, and the new corners in
+// the order of the edges that they're on.
+//
+// Every cut takes the same three steps. It finds the corners' `Sides`, `Outline.divide` makes a
+// Division from those, and `Outline.piece` builds each piece that's wanted from that.
+pub data Division<C> { planes: [Plane], corners: [C], sides: read Sides, crossings: List<C> }
+
+// Makes a corner on each edge that the plane crosses. `convert` gives it the same type as the rest.
+internal inline fn Outline.divide<C: Plain + Placed>(
   self,
   planes: [Plane],
-  points: ProofOnly<List<Fraction>>,
+  corners: [C],
   plane: Plane,
   sides: Sides,
-  edit crossings: List<Corner>,
-) {
-  spec whole = Shape { planes, points, edges: @edge_list() }
+  convert: fn(Corner) -> C,
+) -> Division<C> {
+  spec whole = Shape { planes, points: points_of(corners), edges: @edge_list() }
 
-  proved require whole.is_convex(), sides.are_of(points, plane), crossings.is_empty()
-  claim whole.has_crossings(points_of(crossings), whole.edges.size, plane)
+  proved require whole.is_convex(), sides.are_of(whole.points, plane)
+  claim result.planes == planes, result.corners == corners
+  claim whole.has_crossings(points_of(result.crossings), whole.edges.size, plane)
+  claim result.is_by(whole.edges, :below, plane), result.is_by(whole.edges, :above, plane.flipped())
 
+  var crossings = List<C>()
+  crossings.reserve(8)
   match self {
-    :packed(packed) => packed.add_crossings(planes, points, plane, sides, edit crossings)
+    :packed(packed) =>
+      packed.add_crossings(planes, proof_only(whole.points), plane, sides, edit crossings, convert)
     :listed(edges) => {
       for at, edge in edges {
         invariant whole.has_crossings(points_of(crossings), at, plane)
@@ -153,17 +165,17 @@ internal inline fn Outline.add_crossings(
         if not start.is_opposite(sides.at(edge.end)) { continue }
 
         upward = if start is :below { edge } else { edge.reversed() }
-        corner = Corner.ordered(planes[upward.left], planes[upward.right], plane)
+        corner = convert(Corner.ordered(planes[upward.left], planes[upward.right], plane))
         proof halves.crossing_is_added(whole, points_of(crossings), corner.point(), at, plane)
         crossings.push(corner)
       }
     }
   }
-}
 
-// A solid's planes and corners, the side of a cut that each corner is on, and the new corners in
-// the order of the edges that they're on.
-pub data Division<C> { planes: [Plane], corners: [C], sides: read Sides, crossings: [C] }
+  // One set of sides and crossings serves for both pieces.
+  proof halves.crossings_from_above(whole, points_of(crossings), plane)
+  Division { planes, corners, sides, crossings }
+}
 
 pub spec fn Division.shape<C: Placed>(self, edges: [Edge]) -> Shape {
   Shape { planes: @planes, points: points_of(@corners), edges }
@@ -225,16 +237,4 @@ proof fn kept_corners_are_among<C: Placed>(
   }
 
   halves.corners_are_among(points_of(cut.corners))
-}
-
-// One set of sides and crossings serves for both pieces of a cut.
-pub proof fn divides_both_ways<C: Placed>(cut: Division<C>, edges: [Edge], plane: Plane) {
-  spec whole = cut.shape(edges)
-
-  require whole.is_convex(), cut.sides.are_of(whole.points, plane)
-  require whole.has_crossings(points_of(cut.crossings), edges.size, plane)
-
-  claim cut.is_by(edges, :below, plane), cut.is_by(edges, :above, plane.flipped())
-
-  halves.crossings_from_above(whole, points_of(cut.crossings), plane)
 }

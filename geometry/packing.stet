@@ -211,13 +211,14 @@ inline fn is_at(edge: u16, corners: u16) -> Bool {
   (((bits >> (u32(edge) & 15)) | (bits >> ((u32(edge) >> 4) & 15))) & 1) != 0
 }
 
-inline fn Packed.add_crossings(
+inline fn Packed.add_crossings<C: Plain + Placed>(
   self,
   planes: [Plane],
   points: ProofOnly<List<Fraction>>,
   plane: Plane,
   sides: Sides,
-  edit crossings: List<Corner>,
+  edit crossings: List<C>,
+  convert: fn(Corner) -> C,
 ) {
   spec whole = Shape { planes, points, edges: @edge_list() }
 
@@ -236,7 +237,7 @@ inline fn Packed.add_crossings(
     proof halves.no_crossings_between(whole, points_of(crossings), done, at, plane)
     edge = @edges[at]
     upward = if is_set(sides.below, nibble(edge, 0)) { edge } else { reversed(edge) }
-    corner = Corner.ordered(planes[nibble(upward, 2)], planes[nibble(upward, 3)], plane)
+    corner = convert(Corner.ordered(planes[nibble(upward, 2)], planes[nibble(upward, 3)], plane))
     proof halves.crossing_is_added(whole, points_of(crossings), corner.point(), at, plane)
     prove points_of(crossings + [corner]) == points_of(crossings) + [corner.point()]
     crossings.push(corner)

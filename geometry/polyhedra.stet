@@ -9,7 +9,7 @@ import ./corners { Corner, Located, Side, corner_is_its_point }
 import ./exact { Fraction, Placed, Row, meet, row }
 import ./faces { Face }
 import ./measures { Volume, pyramid_on }
-import ./outlines { Division, Edge, Mesh, Outline, divides_both_ways }
+import ./outlines { Division, Edge, Mesh, Outline }
 import ./planes { Offset, Plane, PlaneError, Point, can_all_move }
 import ./proofs/cells { Probe, is_cell }
 import ./proofs/halves

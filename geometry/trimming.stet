@@ -5,7 +5,7 @@ part proofs/remainders
 
 import ./corners { Corner, Located, Side }
 import ./exact { Fraction, meet, row }
-import ./outlines { Division, Edge, Mesh }
+import ./outlines { Edge, Mesh }
 import ./planes { Plane }
 import ./proofs/halves
 import ./proofs/lines { is_among, is_on_both, runs_along }
@@ -94,16 +94,7 @@ internal fn piece_below(mesh: Mesh<Located>, plane: Plane, sides: Sides) -> Mesh
   proved require mesh.shape().is_convex(), sides.are_of(points_of(mesh.corners), plane)
   claim result.shape().is_piece(mesh.shape(), plane)
 
-  var found = List<Corner>()
-  mesh.outline.add_crossings(
-    mesh.planes,
-    proof_only(points_of(mesh.corners)),
-    plane,
-    sides,
-    edit found,
-  )
-  crossings = found.map(corner => corner.located())
-  cut = Division { planes: mesh.planes, corners: mesh.corners, sides, crossings }
+  cut = mesh.outline.divide(mesh.planes, mesh.corners, plane, sides, corner => corner.located())
   mesh.outline.piece(:below, plane, cut)
 }
 
