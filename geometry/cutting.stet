@@ -55,8 +55,30 @@ pub simd fn Solid.cut(self, plane: Plane) -> Cut {
   if @bounds.is_clearly_below(plane) { return :all_below }
   if @bounds.is_clearly_above(plane) { return :all_above }
 
-  // For each side, the box around the corners that are on it.
-  var boxes = [Bounds {}; 3], sides = Sides()
+  (sides, boxes) = @sides_and_boxes(plane)
+  proof halves.sides_are_found(sides, @shape(), plane)
+  if not sides.has_above() { return :all_below }
+  if not sides.has_below() { return :all_above }
+
+  cut = @outline.divide(@planes, @corners, plane, sides, corner => corner)
+  proof solidity.crossings_are_points(@shape(), points_of(cut.crossings), plane)
+  face_box = box_with(boxes[Int(Side.on)], cut.crossings)
+  below = @piece(:below, plane, cut, boxes[Int(Side.below)].joined(face_box))
+  above = @piece(:above, plane.flipped(), cut, boxes[Int(Side.above)].joined(face_box))
+  face = below.face(below.planes.size - 1)
+  proof halves.ring_is_on_face(points_of(face.corners), plane, face.borders)
+  :split(Pieces { below, above, face })
+}
+
+// Each corner's side, and for each side, the box around the corners that are on it. This repeats
+// `Sides.of` for speed, so that a corner's determinants are worked out once for both.
+inline fn Solid.sides_and_boxes(self, plane: Plane) -> (Sides, [Bounds; 3]) {
+  claim result.0.are_of(points_of(@corners), plane), every box in result.1 { box.is_in_range() }
+  claim every corner in @corners {
+    result.1[Int(corner.point().side(plane))].covers(corner.point())
+  }
+
+  var sides = Sides(), boxes = [Bounds {}; 3]
   for index, corner in @corners {
     invariant sides.all.size == index, every box in boxes { box.is_in_range() }
     invariant every k in 0..index {
@@ -70,27 +92,28 @@ pub simd fn Solid.cut(self, plane: Plane) -> Cut {
     sides.add(index, side)
   }
 
-  proof halves.sides_are_found(sides, @shape(), plane)
-  if not sides.has_above() { return :all_below }
-  if not sides.has_below() { return :all_above }
+  (sides, boxes)
+}
 
-  cut = @outline.divide(@planes, @corners, plane, sides, corner => corner)
-  var cap = copy boxes[Int(Side.on)]
-  proof solidity.crossings_are_points(@shape(), points_of(cut.crossings), plane)
-  for at, corner in cut.crossings {
-    invariant cap.is_in_range(), every k in 0..at { cap.covers(cut.crossings[k].point()) }
-    invariant every point: Fraction {
-      if boxes[Int(Side.on)].covers(point) { cap.covers(point) }
-    }
-
-    cap.include_point(corner.with_location(location => location.quick_position()))
+// The box, grown to take in the corners' positions.
+inline fn box_with(box: Bounds, corners: [Corner]) -> Bounds {
+  proved require box.is_in_range(), every corner in corners { corner.point().w > 0 }
+  claim result.is_in_range(), every corner in corners { result.covers(corner.point()) }
+  claim every point: Fraction {
+    if box.covers(point) { result.covers(point) }
   }
 
-  below = @piece(:below, plane, cut, boxes[Int(Side.below)].joined(cap))
-  above = @piece(:above, plane.flipped(), cut, boxes[Int(Side.above)].joined(cap))
-  face = below.face(below.planes.size - 1)
-  proof halves.ring_is_on_face(points_of(face.corners), plane, face.borders)
-  :split(Pieces { below, above, face })
+  var grown = box
+  for at, corner in corners {
+    invariant grown.is_in_range(), every k in 0..at { grown.covers(corners[k].point()) }
+    invariant every point: Fraction {
+      if box.covers(point) { grown.covers(point) }
+    }
+
+    grown.include_point(corner.with_location(location => location.quick_position()))
+  }
+
+  grown
 }
 
 // `box` has the positions of the piece's corners.
