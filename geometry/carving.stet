@@ -9,7 +9,7 @@ import ./corners { Located }
 import ./exact { Fraction, Row, row }
 import ./planes { Plane }
 import ./polyhedra { Pieces, Solid }
-import ./proofs/cells { Probe, is_cell }
+import ./proofs/cells { Probe, is_cell, pieces_score }
 import ./proofs/halves
 import ./proofs/lines { are_on_or_below, is_among }
 import ./separators { are_parted, has_all_near, is_beyond, keeps_near, nearby, separator_among }

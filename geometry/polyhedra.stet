@@ -11,7 +11,7 @@ import ./faces { Face }
 import ./measures { Volume, pyramid_on }
 import ./outlines { Division, Edge, Mesh, Outline }
 import ./planes { Offset, Plane, PlaneError, Point, can_all_move }
-import ./proofs/cells { Probe, is_cell }
+import ./proofs/cells { Probe, is_cell, pieces_score }
 import ./proofs/halves
 import ./proofs/lines { are_below, are_separate }
 import ./proofs/moves

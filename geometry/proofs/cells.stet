@@ -2,6 +2,7 @@
 
 import ../exact { Fraction, row }
 import ../planes { Plane }
+import ../polyhedra { Solid }
 import ../shapes { Shape }
 import ./halves
 import ./lines { are_on_or_below, is_among }
@@ -22,6 +23,10 @@ pub spec fn Probe.score(self, shape: Shape) -> Int {
   opaque
 
   if @is_for_loss { Int(@point.is_in(shape.planes)) } else { -Int(shape.surrounds(@point)) }
+}
+
+pub spec fn pieces_score(pieces: [Solid], probe: Probe) -> Int {
+  pieces.sum(piece => probe.score(piece.shape()))
 }
 
 pub proof fn whole_is_cell(whole: Shape) {

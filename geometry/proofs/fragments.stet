@@ -23,10 +23,6 @@ spec fn are_waiting(jobs: [Waiting], points: [Located]) -> Bool {
   }
 }
 
-spec fn pieces_score(pieces: [Solid], probe: Probe) -> Int {
-  pieces.sum(piece => probe.score(piece.shape()))
-}
-
 spec fn fragments_score(fragments: [Fragment], probe: Probe) -> Int {
   fragments.sum(fragment => probe.score(fragment.shape()))
 }

@@ -2,11 +2,9 @@
 
 part of carving
 
-spec fn score(solids: [Solid], probe: Probe) -> Int {
-  solids.sum(solid => probe.score(solid.shape()))
+spec fn Shares.score(self, probe: Probe) -> Int {
+  pieces_score(@inside, probe) + pieces_score(@outside, probe)
 }
-
-spec fn Shares.score(self, probe: Probe) -> Int { score(@inside, probe) + score(@outside, probe) }
 
 spec fn jobs_score(jobs: [Job], probe: Probe) -> Int {
   jobs.sum(job => probe.score(job.piece.shape()))
@@ -167,9 +165,9 @@ proof fn scores_fill_solid(shares: Shares, solid: Solid, point: Fraction) {
 }
 
 proof fn scores_are_counts(solids: [Solid], point: Fraction) {
-  claim score(solids, Probe { point, is_for_loss: true })
+  claim pieces_score(solids, Probe { point, is_for_loss: true })
     == solids.count(solid => point.is_in(solid.planes))
-  claim score(solids, Probe { point, is_for_loss: false }) == -depth(solids, point)
+  claim pieces_score(solids, Probe { point, is_for_loss: false }) == -depth(solids, point)
 }
 
 proof fn shares_add_up(
