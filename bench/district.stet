@@ -3,6 +3,7 @@
 import math { tau }
 import random { Rng }
 import solids { Plane, Point, Solid }
+import ./numbers { whole }
 
 const plots_in_a_row = 55
 const plot_width = 36_000
@@ -101,8 +102,4 @@ fn plane_at(point: Point, normal: [Int; 3], distance: Int) -> Plane {
 
 fn heading(angle: F64) -> [Int; 3] {
   [whole(90_000.0 * angle.cos()), whole(90_000.0 * angle.sin()), 0]
-}
-
-fn whole(number: F64) -> Int {
-  number.round().to_int() else panic("a length fits in an Int")
 }

@@ -2,6 +2,7 @@
 
 import random { Rng }
 import solids { Plane, Solid, max_coefficient }
+import ./numbers { signed }
 
 fn main() {
   time_tower()
@@ -82,5 +83,3 @@ fn time_many_faces() {
   if faces.size != planes.size { panic("a face is missing") }
   Console.print("a solid and its {faces.size} faces in {(Clock.monotonic() - start).ms()} ms")
 }
-
-fn signed(edit rng: Rng, limit: Int) -> Int { rng.below(2 * limit + 1) - limit }

@@ -2,6 +2,7 @@
 
 import math { tau }
 import solids { Plane, Property, Solid }
+import ./numbers { whole }
 
 pub fn plot() -> Property { Property([Solid.box([-30_000; 3], [30_000; 3])]) }
 
@@ -67,5 +68,3 @@ fn facing(normal: [F64; 3], point: [F64; 3], reach: F64) -> Plane {
   (a, b, c) = (whole(1e5 * normal[0]), whole(1e5 * normal[1]), whole(1e5 * normal[2]))
   Plane(a, b, c, whole(F64(a) * point[0] + F64(b) * point[1] + F64(c) * point[2] + 1e5 * reach))
 }
-
-fn whole(number: F64) -> Int { number.round().to_int() else panic("no shape is that large") }

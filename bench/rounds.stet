@@ -3,6 +3,7 @@
 
 import random
 import solids { Plane, Property, Solid, Volume }
+import ./numbers { scaled }
 import ./round_things { plot, within }
 
 type Case =
@@ -99,9 +100,7 @@ fn locate_tip() {
 fn check_untidy() {
   var flats = List<Property>(), rng = random.new(1)
   for at, wedge in round_things.wedges(plot(), round_things.round(2000, 20_000)) {
-    n = at + 2
-    planes = wedge.planes.map(plane => Plane(n * plane.a, n * plane.b, n * plane.c, n * plane.d))
-    flats.push(Property([Solid(planes)]))
+    flats.push(Property([Solid(wedge.planes.map(plane => scaled(plane, at + 2)))]))
   }
 
   flats.push(shaft())

@@ -3,8 +3,9 @@
 
 import random { Rng }
 import /bench/district
+import /bench/numbers { signed }
 import /solids { Contact, Corner, Face, Plane, Region, Relation, Solid, contacts }
-import /tests/samples { Warp, cube, large_plane, signed, small_plane }
+import /tests/samples { Warp, cube, large_plane, small_plane }
 import ./neighbors { contacts_in_batches }
 import ./plain
 

@@ -1,8 +1,9 @@
 import random { Rng }
 import solids { Pieces, Plane, Solid, max_coefficient }
+import ../bench/numbers { signed }
 import ./checks { expect_face, expect_solid, spots, volume }
 import ./model { Ratio }
-import ./samples { Warp, cube, large_plane, signed, small_plane }
+import ./samples { Warp, cube, large_plane, small_plane }
 
 // Cuts the solid, and compares the outcome with the model.
 fn checked_cut(solid: Solid, plane: Plane) -> Pieces? {

@@ -1,10 +1,11 @@
 import big { Integer }
 import random { Rng }
 import solids { Corner, Offset, Plane, Property, Solid, Volume, max_coefficient }
+import ../bench/numbers { signed }
 import ./checks { expect_solid, solid_if_any, spots }
 import ./model
-import ./samples { Warp, cube, large_plane, signed, small_plane, small_solid }
-import ./sites { Site, box, l_shape, layouts }
+import ./samples { Warp, cube, large_plane, small_plane, small_solid }
+import ./sites { Site, box, building, l_shape, layouts }
 
 // From a site's own origin to the national grid.
 const grid: Offset = [530_000_000, 180_000_000, 0]
@@ -210,8 +211,6 @@ test "a plot only meets the tunnel once it's on the grid" {
   expect plot.moved(grid).difference(tunnel).volume() == Volume(11_680_000_000_000)
   expect plot.relation(tunnel) is :apart
 }
-
-fn building() -> Property { box([0, 0, 0], [12_000, 8000, 6000]) }
 
 fn four_flats(last: Offset) -> List<Property> {
   [[0, 0, 0], [6000, 0, 0], [0, 0, 3000], last].map(offset => Property([flat()]).moved(offset))

@@ -2,9 +2,8 @@ import big { Integer }
 import random
 import solids { Plane, Property, Volume, max_coefficient }
 import ./samples { cube }
-import ./sites { Site, box, l_shape }
+import ./sites { Site, box, building, l_shape }
 
-fn building() -> Property { box([0, 0, 0], [12_000, 8000, 6000]) }
 fn balcony() -> Property { box([12_000, 0, 3000], [13_000, 2000, 6000]) }
 
 fn flats(east_from: Int, upper_from: Int) -> List<Property> {
@@ -65,7 +64,8 @@ test "properties overlap outside the building too, and empty ones keep their pla
   expect l_shape().check_plan([Property([]), l_shape(), Property([])]).is_sound()
 }
 
-// Expects the report that the ticket describes, cell by cell, and returns whether it's sound.
+// Expects the report's gap, overlaps and overhangs to have just the cells that they should, and
+// returns whether it's sound.
 fn is_sound_by_model(site: Site, whole: Property, plan: [Property]) -> Bool {
   (report, in_whole) = (whole.check_plan(plan), site.space(whole.parts))
   spaces = plan.map(property => site.space(property.parts))

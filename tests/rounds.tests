@@ -2,8 +2,8 @@
 
 import random { Rng }
 import solids { Plane, Property, Solid, Volume }
+import ../bench/numbers { scaled, signed }
 import ../bench/round_things { plot, within }
-import ./samples { signed }
 import ./sites { box }
 
 // The rest of the plot is what's around the hole.
@@ -42,9 +42,9 @@ fn in_any_order<T: Copy + Owned>(items: [T], edit rng: Rng) -> List<T> {
 }
 
 // The same plane in larger numbers, and then moved by a hair if `nudge` isn't zero.
-fn rewritten(plane: Plane, nudge: Int) -> Plane {
-  scale = 10_000_000
-  Plane(scale * plane.a, scale * plane.b, scale * plane.c, scale * plane.d + nudge)
+fn nudged(plane: Plane, nudge: Int) -> Plane {
+  large = scaled(plane, 10_000_000)
+  Plane(large.a, large.b, large.c, large.d + nudge)
 }
 
 test "what's around any round thing isn't shattered, whichever is named first" (seed: Int) {
@@ -88,7 +88,7 @@ test "a plan around any round thing is sound, until one face moves by a hair" (s
   (at, nudge) = (rng.below(all.size), signed(edit rng, 1))
   var planes = copy all[at].planes
   face = rng.below(planes.size)
-  planes[face] = rewritten(planes[face], nudge)
+  planes[face] = nudged(planes[face], nudge)
   before = replace(edit all[at], Solid(planes)).volume()
 
   // The report accounts for exactly the space that the face has lost or gained.

@@ -2,6 +2,7 @@
 
 import random { Rng }
 import solids { Plane, Solid, max_coefficient }
+import ../bench/numbers { signed }
 
 // Coefficients this small often make planes that are parallel, or share a line or a point.
 pub fn small_plane(edit rng: Rng) -> Plane {
@@ -34,8 +35,6 @@ pub fn small_solid(edit rng: Rng) -> Solid {
 
   solid
 }
-
-pub fn signed(edit rng: Rng, limit: Int) -> Int { rng.below(2 * limit + 1) - limit }
 
 // A change of coordinates, which makes small planes large. Planes that met exactly still do, unless
 // it also nudges each one, and then they miss by a hair.

@@ -3,7 +3,7 @@
 
 import random
 import solids { Contact, Pieces, Plane, Property, Solid, Volume, contacts }
-import ./samples { signed }
+import ../bench/numbers { signed }
 
 type Way = cut_below | cut_above | cut_all_below | cut_all_above | planes | intersection
 

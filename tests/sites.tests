@@ -3,6 +3,7 @@
 
 import random { Rng }
 import solids { Plane, Point, Property, Solid }
+import ../bench/numbers { scaled }
 import ./checks { spots }
 import ./model
 import ./samples { Warp, cube, small_plane }
@@ -22,7 +23,7 @@ pub fn Site.new(edit rng: Rng, more_cuts: [Plane] = []) -> Site {
     block = Solid(warp.planes(block, edit rng))
   }
 
-  cuts[5] = doubled(cuts[5]) catch _ { cuts[5] }
+  cuts[5] = scaled(cuts[5], 2) catch _ { cuts[5] }
   cells = block.cut_all(cuts)
   sides = cells.map(cell => {
     middle = model.middle(spots(cell.corners))
@@ -39,8 +40,6 @@ pub fn Site.crowded(edit rng: Rng) -> Site {
   grid = [-1, 0, 1].flat_map(d => [Plane(1, 0, 0, d), Plane(0, 1, 0, d), Plane(0, 0, 1, d)])
   Site(edit rng, grid)
 }
-
-fn doubled(plane: Plane) -> Plane { Plane(2 * plane.a, 2 * plane.b, 2 * plane.c, 2 * plane.d) }
 
 // Up to `limit` solids, each around some cell. They often overlap, repeat or touch.
 pub fn Site.solids(self, limit: Int, edit rng: Rng) -> List<Solid> {
@@ -81,7 +80,10 @@ pub fn Site.expect_space(self, property: Property, is_chosen: fn(Int) -> Bool) {
 
 pub fn box(low: Point, high: Point) -> Property { Property([Solid.box(low, high)]) }
 
-// The L-shaped flat of the ticket's cases.
+// A building that's 12 by 8 by 6 meters, in millimeters.
+pub fn building() -> Property { box([0, 0, 0], [12_000, 8000, 6000]) }
+
+// An L-shaped flat, made of two boxes that overlap. Its notch is from (4, 4, 0) to (8, 8, 3).
 pub fn l_shape() -> Property {
   Property([Solid.box([0, 0, 0], [8, 4, 3]), Solid.box([0, 0, 0], [4, 8, 3])])
 }
