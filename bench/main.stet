@@ -3,11 +3,12 @@
 import random { Rng }
 import solids { Plane, Solid, max_coefficient }
 import ./numbers { signed }
+import ./timing { timed }
 
 fn main() {
   time_tower()
   for limit in [1000, 1_000_000_000, max_coefficient] { time_slanted_cuts(limit) }
-  time_repeated_cuts()
+  timed("a million cuts of one solid", () => cut_repeatedly())
   time_many_faces()
 }
 
@@ -36,24 +37,18 @@ fn time_slanted_cuts(limit: Int) {
 }
 
 // Returns the number of pieces, and the number of pairs that touch.
-fn time_division(name: Str, solid: Solid, planes: [Plane]) -> (Int, Int) {
-  start = Clock.monotonic()
-  pieces = solid.cut_all(planes)
-  middle = Clock.monotonic()
-  contacts = solids.contacts(pieces)
-  end = Clock.monotonic()
-
+fn time_division(name: LogLine, solid: Solid, planes: [Plane]) -> (Int, Int) {
+  pieces = timed("{name}, cuts", () => solid.cut_all(planes))
+  contacts = timed("{name}, contacts", () => solids.contacts(pieces))
   if contacts.any(contact => contact.relation is :overlapping) { panic("pieces overlap") }
-  Console.print("{name}: {pieces.size} pieces in {(middle - start).ms()} ms")
-  Console.print("  {contacts.size} contacts in {(end - middle).ms()} ms")
+  Console.print("{name}: {pieces.size} pieces, {contacts.size} contacts")
   (pieces.size, contacts.size)
 }
 
 // Shaves each face of a tetrahedron in turn.
-fn time_repeated_cuts() {
+fn cut_repeatedly() {
   var rng = random.new(1), solid = Solid.box([-2; 3], [2; 3])
   directions = [(1, 1, 1), (1, -1, -1), (-1, 1, -1), (-1, -1, 1)]
-  start = Clock.monotonic()
   for step in 0..1_000_000 {
     (a, b, c) = directions[step % 4]
     plane = Plane(
@@ -68,7 +63,6 @@ fn time_repeated_cuts() {
   }
 
   if solid.corners.size != 4 { panic("it should still be a tetrahedron") }
-  Console.print("a million cuts of one solid in {(Clock.monotonic() - start).ms()} ms")
 }
 
 // A bowl, made of a lid and planes that each touch the paraboloid z = x^2 + y^2.
@@ -78,8 +72,6 @@ fn time_many_faces() {
     for y in -50..50 { planes.push(Plane(2 * x, 2 * y, -1, x * x + y * y)) }
   }
 
-  start = Clock.monotonic()
-  faces = Solid(planes).faces()
+  faces = timed("a solid and its {planes.size} faces", () => Solid(planes).faces())
   if faces.size != planes.size { panic("a face is missing") }
-  Console.print("a solid and its {faces.size} faces in {(Clock.monotonic() - start).ms()} ms")
 }

@@ -3,6 +3,7 @@
 
 import random
 import solids { Plane, Point, Property, Solid }
+import ./timing { timed }
 
 // A box's three pairs of sides have these normals, and are measured from `offset`.
 data Frame { normals: [Point; 3] = [[1, 0, 0], [0, 1, 0], [0, 0, 1]], offset: Int = 0 }
@@ -54,10 +55,7 @@ fn time_tower(name: Literal, tower: Tower) {
 // Only the flats are moved. Their building is made on the grid.
 fn time_moved_tower() {
   (flats, x, y) = (Tower {}.flats(), 530_000_000, 180_000_000)
-  start = Clock.monotonic()
-  moved = flats.map(flat => flat.moved([x, y, 0]))
-  Log.line("moving the flats: {(Clock.monotonic() - start).ms()} ms")
-
+  moved = timed("moving the flats", () => flats.map(flat => flat.moved([x, y, 0])))
   shell = Solid.box([x, y, 0], [x + 60_000, y + 60_000, 300_000])
   time_plan("moved to the grid", Property([shell]), moved)
 }
@@ -138,10 +136,7 @@ fn time_plan(name: Literal, building: Property, take flats: List<Property>) {
   var rng = random.new(1)
   rng.shuffle(edit flats)
 
-  start = Clock.monotonic()
-  report = building.check_plan(flats)
-  Log.line("{name}: {(Clock.monotonic() - start).ms()} ms")
-
+  report = timed("{name}", () => building.check_plan(flats))
   (overlaps, overhangs) = (report.overlaps.size, report.overhangs.size)
   Console.print("{name}: gap {report.gap.volume()}, {overlaps} overlaps, {overhangs} overhangs")
 }

@@ -7,6 +7,7 @@
 import random
 import solids { Contact, Corner, Face, Plane, Point, Region, Relation, Solid }
 import ./district { Building, Proposal }
+import ./timing { timed }
 
 // A building's pieces are `pieces[starts[i]..starts[i + 1]]`.
 data Register { pieces: List<Solid> = [], starts: List<Int> = [0] }
@@ -36,13 +37,6 @@ fn time_district(seed: Int, edit tally: Tally) {
 
   Log.line("{pieces.size} pieces, {contacts.size} contacts with {corners} corners")
   Log.line("{counts[0]} apart, {counts[1]} touching, {counts[2]} overlapping")
-}
-
-fn timed<T: Owned, E>(name: Literal, work: fn() -> T fails E) -> T fails E {
-  start = Clock.monotonic()
-  answer = work()
-  Log.line("{name}: {(Clock.monotonic() - start).ms()} ms")
-  answer
 }
 
 fn divide(buildings: [Building], edit tally: Tally) -> Register {

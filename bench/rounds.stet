@@ -5,6 +5,7 @@ import random
 import solids { Plane, Property, Solid, Volume }
 import ./numbers { scaled }
 import ./round_things { plot, within }
+import ./timing { timed }
 
 type Case =
   | tower
@@ -21,22 +22,24 @@ type Case =
 
 fn main() {
   for name in Env.args() {
-    start = Clock.monotonic()
-    match Case.from_name(name) else panic("there's no such case") {
-      :tower => check_tower()
-      :shaft => check_shaft()
-      :combining => combine()
-      :wedges => check_wedges()
-      :ball => check_ball()
-      :cone => locate_tip()
-      :untidy => check_untidy()
-      :tunnel => measure_tunnel(1000)
-      :long_tunnel => measure_tunnel(6000)
-      :seams => measure_seams()
-      :digest => print_digest()
-    }
+    case = Case.from_name(name) else panic("there's no such case")
+    timed("{case}", () => run(case))
+  }
+}
 
-    Log.line("{name}: {(Clock.monotonic() - start).ms()} ms")
+fn run(case: Case) {
+  match case {
+    :tower => check_tower()
+    :shaft => check_shaft()
+    :combining => combine()
+    :wedges => check_wedges()
+    :ball => check_ball()
+    :cone => locate_tip()
+    :untidy => check_untidy()
+    :tunnel => measure_tunnel(1000)
+    :long_tunnel => measure_tunnel(6000)
+    :seams => measure_seams()
+    :digest => print_digest()
   }
 }
 
@@ -133,10 +136,7 @@ fn measure_seams() {
 }
 
 fn timed_volume(name: Literal, property: Property) -> Volume {
-  start = Clock.monotonic()
-  volume = property.volume()
-  Log.line("{name}, in {property.parts.size} parts: {(Clock.monotonic() - start).ms()} ms")
-  volume
+  timed("{name}, in {property.parts.size} parts", () => property.volume())
 }
 
 // Covers every plane of every part in order, so it shows whether two runs divide a space alike.
