@@ -3,10 +3,9 @@
 # seconds on four cores. Run this from the project's top after a change to volumes.
 set -eu
 
-folder=$(mktemp -d)
-trap 'rm -rf "$folder"' EXIT
-stet build bench/rounds.stet -o "$folder/rounds"
+. bench/build.sh
+build_bench rounds
 
-found=$(timeout 60 "$folder/rounds" long_tunnel)
+found=$(timeout 60 "$program" long_tunnel)
 echo "$found"
 test "${found#*, }" = "and 242000000000000000 in all"

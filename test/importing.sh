@@ -3,7 +3,7 @@
 # that program's own, for which Stet proves much of the package again, by stricter rules. Some
 # mistakes show only here, such as an import from the project's root.
 #
-# An argument replaces what the program prints about its flats, as in slow/importing-contacts.sh.
+# An argument replaces what the program prints about its flats, as in slow/importing.sh.
 set -eu
 
 package=$PWD

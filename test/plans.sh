@@ -3,13 +3,12 @@
 # about 12 seconds, and would take minutes if every pair of parts were tried.
 set -eu
 
-folder=$(mktemp -d)
-trap 'rm -rf "$folder"' EXIT
-stet build bench/plans.stet -o "$folder/plans"
+. bench/build.sh
+build_bench plans
 
 # Each gap is 6000 x 6000 x 3000 less 5999 x 5999 x 2999. Where the flats are too large, each
 # overlaps up to 26 others, and all but 9 x 9 x 99 reach outside.
-found=$(timeout 90 "$folder/plans")
+found=$(timeout 90 "$program")
 echo "$found"
 test "$found" = "upright: gap 0, 0 overlaps, 0 overhangs
 gaps between all: gap 719850010000, 0 overlaps, 0 overhangs

@@ -3,10 +3,9 @@
 # and corner of every answer, and is the one that the package gave before it was tuned.
 set -eu
 
-folder=$(mktemp -d)
-trap 'rm -rf "$folder"' EXIT
-stet build bench/register.stet -o "$folder/register"
+. bench/build.sh
+build_bench register
 
-found=$("$folder/register" 1 digest)
+found=$("$program" 1 digest)
 echo "$found"
 test "$found" = "digest 5261018cdab29b63"

@@ -3,13 +3,12 @@
 # takes a few seconds on four cores. The limits leave room for the scripts that run beside this one.
 set -eu
 
-folder=$(mktemp -d)
-trap 'rm -rf "$folder"' EXIT
-stet build bench/rounds.stet -o "$folder/rounds"
+. bench/build.sh
+build_bench rounds
 
 # Takes the case's name, what it should print, and any other limit in seconds.
 expect_case() {
-  found=$(timeout "${3:-30}" "$folder/rounds" "$1")
+  found=$(timeout "${3:-30}" "$program" "$1")
   echo "$found"
   test "$found" = "$2"
 }
@@ -47,4 +46,4 @@ seams: 1000
 seams: 1000" 60
 
 # The parts are the same on one core.
-expect_case digest "$(STET_CORES=1 "$folder/rounds" digest)"
+expect_case digest "$(STET_CORES=1 "$program" digest)"
