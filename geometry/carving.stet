@@ -97,6 +97,7 @@ fn Job.finish(take self, cutters: [Solid]) -> Shares {
 
   var all = Step { jobs: [self] }
   while not all.jobs.is_empty() {
+    // The settled pieces and the jobs always make up the whole between them.
     invariant all.divides(whole, cutters)
 
     jobs = replace(edit all.jobs, [])
@@ -108,10 +109,6 @@ fn Job.finish(take self, cutters: [Solid]) -> Shares {
       }
 
       proof step_is_of_whole(step, jobs[at], whole, cutters)
-      prove every probe: Probe {
-        jobs_score(jobs[at..], probe) <= step.score(probe) + jobs_score(jobs[at + 1..], probe)
-      }
-
       all.append(step)
     }
   }
@@ -135,11 +132,7 @@ fn Job.separate(self, cutters: [Solid]) -> Step? {
 
   separator = try separator_among(cutters, @near)
   :split(pieces) = take @piece.cut(separator) else return none
-  proof {
-    cells.whole_is_cell(@piece.shape())
-    halves_are_within(pieces.below, pieces.above, @piece, @piece, separator)
-  }
-
+  proof halves_are_within(pieces.below, pieces.above, @piece, @piece, separator)
   prove @has_piece(pieces.below, @near, cutters) and @has_piece(pieces.above, @near, cutters)
   var step = Step {}
   step.add(pieces.below, cutters, @near)

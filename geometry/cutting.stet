@@ -106,9 +106,6 @@ inline fn box_with(box: Bounds, corners: [Corner]) -> Bounds {
   var grown = box
   for at, corner in corners {
     invariant grown.is_in_range(), every k in 0..at { grown.covers(corners[k].point()) }
-    invariant every point: Fraction {
-      if box.covers(point) { grown.covers(point) }
-    }
 
     grown.include_point(corner.with_location(location => location.quick_position()))
   }

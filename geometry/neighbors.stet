@@ -119,7 +119,6 @@ fn find_batch(
   var batch = Batch(runs.starts[first_run]), nearby = Nearby {}
   for run in first_run..end_run {
     invariant batch.start == runs.starts[first_run], batch.first == runs.starts[run]
-    invariant is_complete(batch, solids)
 
     nearby.gather(solids, runs, tree, run)
     add_run(edit batch, solids, nearby, runs.starts[run + 1] - runs.starts[run])
@@ -293,8 +292,6 @@ inline fn add_solid(edit batch: Batch, solids: [Solid], nearby: Nearby, at: Int)
 
   solid = solids[batch.first]
   for start in 0..nearby.indexes.size by lanes {
-    invariant has_reached(batch, solids, indexes, at, start)
-
     var hits = nearby.meeting_after(at, start, solid.bounds)
     proof skipped_solids_are_apart(batch, solids, indexes, at, start, next_hit(start, hits))
     while hits != 0 {

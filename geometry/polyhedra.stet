@@ -94,7 +94,6 @@ pub fn Solid.new(planes: [Plane]) -> Solid fails SolidError {
   }
 
   if has_corner(mesh.corners, :on, Plane.horizon()) { fail :unbounded }
-  prove every point: Fraction { point.height(row(Plane.horizon())) == -point.w }
   finish_located(mesh)
 }
 

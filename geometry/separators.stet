@@ -110,9 +110,7 @@ fn Group.divided(self, solids: [Solid], others: [Solid], wanted: Wanted) -> List
   }
 
   // The same goes for the other side, with the separator turned round.
-  prove every at in above.own { has_all_near(above.theirs, solids[at], others, wanted) } by {
-    far_side_is_parted(solids[at], others, @theirs, above.theirs, separator.flipped(), wanted)
-  }
+  prove every at in above.own { has_all_near(above.theirs, solids[at], others, wanted) }
 
   [below, above, Group { own: own.across, theirs: @theirs }]
 }

@@ -42,8 +42,6 @@ pub proof fn halves_are_cells(below: Shape, above: Shape, whole: Shape, plane: P
   claim every probe: Probe {
     probe.score(below) + probe.score(above) >= probe.score(whole)
   } by {
-    halves.flipping_swaps_sides(plane)
-
     // A point that's inside a piece is strictly on its side of the plane, so it's not in both.
     piece_surrounds_less(below, whole, plane, probe.point)
     piece_surrounds_less(above, whole, plane.flipped(), probe.point)

@@ -261,14 +261,7 @@ proof fn solid_is_finished(batch: Batch, solids: [Solid], indexes: [Size], at: I
   // A later solid is among the indexes, and so was tried, unless its box doesn't meet this one's.
   prove every second in batch.first + 1..solids.size {
     is_settled(batch.contacts, solids, batch.first, second)
-  } by {
-    parted_boxes_stand_apart(solids[batch.first], solids[second])
-    if solids[batch.first].bounds.meets(solids[second].bounds) { prove indexes.has(Size(second)) }
   }
-}
-
-proof fn parted_boxes_stand_apart(solid: Solid, other: Solid) {
-  claim if not solid.bounds.meets(other.bounds) { stands(solid, :apart, other) }
 }
 
 proof fn contacts_join(found: [Contact], more: [Contact], solids: [Solid], middle: Int, end: Int) {

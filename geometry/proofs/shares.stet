@@ -49,9 +49,7 @@ proof fn step_is_of_whole(step: Step, job: Job, whole: Job, cutters: [Solid]) {
   }
 
   // A new job has dropped only the cutters that it or the old job was parted from.
-  prove every next in step.jobs { whole.has_piece(next.piece, next.near, cutters) } by {
-    piece_of_piece(next.piece, next.near, job, whole, cutters)
-  }
+  prove every next in step.jobs { whole.has_piece(next.piece, next.near, cutters) }
 }
 
 proof fn piece_of_piece(piece: Solid, near: [Size], job: Job, whole: Job, cutters: [Solid]) {

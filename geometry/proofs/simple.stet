@@ -60,12 +60,11 @@ proof fn simple_shape_is_convex(shape: Shape, meetings: [(Int, Int, Int)], roof:
   }
 
   prove every edge in shape.edges { is_edge(edge, shape.planes, shape.points) } by {
-    (start, end) = (shape.points[edge.start], shape.points[edge.end])
+    start = shape.points[edge.start]
     behind = third_plane(meetings[edge.start], edge.right, edge.left) else 0
     ahead = third_plane(meetings[edge.end], edge.left, edge.right) else 0
     (left, right) = (row(shape.planes[edge.left]), row(shape.planes[edge.right]))
     lines.meet_goes_round(right, left, row(shape.planes[behind]))
-    prove start == meet(right, left, row(shape.planes[behind]))
     lines.shortened_edge(start, left, right, row(shape.planes[ahead]))
   }
 }
