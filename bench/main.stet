@@ -1,6 +1,6 @@
 // Times the package on large inputs, and checks the counts that can be known in advance.
 
-import random { Rng }
+import random
 import solids { Plane, Solid, max_coefficient }
 import ./numbers { signed }
 import ./timing { timed }

@@ -1,7 +1,7 @@
 // Compares the package with its plain version, down to the order of every list and the planes that
 // each corner is made of.
 
-import random { Rng }
+import random
 import /bench/district
 import /bench/numbers { signed }
 import /solids { Contact, Corner, Face, Plane, Region, Relation, Solid, contacts }

@@ -3,7 +3,6 @@ import random { Rng }
 import solids { Corner, Offset, Plane, Property, Solid, Volume, max_coefficient }
 import ../bench/numbers { signed }
 import ./checks { expect_solid, solid_if_any, spots }
-import ./model
 import ./samples { Warp, cube, large_plane, small_plane, small_solid }
 import ./sites { Site, box, building, l_shape, layouts }
 

@@ -1,5 +1,5 @@
 import random
-import solids { Plane, Property, Solid, Volume, max_coefficient }
+import solids { Property, Solid, Volume, max_coefficient }
 import ./checks
 import ./samples { Warp, cube, small_plane }
 import ./sites { Site }
