@@ -1,35 +1,87 @@
 # solids
 
-Cuts convex solids by planes with integer coefficients, without rounding. It returns the pieces and
-the faces that they share, and tells whether any two solids overlap, touch or stand apart. It suits
-work where a hairline gap or overlap matters, such as a land registry's stacked properties. Solids
-make up properties of any shape, and it checks that a plan's properties fill a building exactly.
+This package divides space exactly. It cuts convex solids by planes with integer coefficients and
+never rounds, so it suits work where a hairline gap or overlap matters, such as a land registry's
+stacked properties. It tells whether two spaces overlap, touch or stand apart, measures their exact
+volumes, and checks that the properties of a plan fill a building.
 
-Add it to a program with `stet add PATH/TO/THIS/FOLDER land/solids`.
+A corner is stored as the three planes that meet there. A cut makes its new corners from the solid's
+planes and never from other corners, so the numbers never grow. A corner's side of another plane is
+the sign of a determinant, which is worked out from its leading word down until the sign is certain.
+
+## Dividing a building and checking a plan
+Add the package to a program with `stet add PATH/TO/THIS/FOLDER land/solids`. It has three main
+types.
+- `Plane(a, b, c, d)` is the plane ax + by + cz = d. A point is *below* it if that sum is under d.
+- A `Solid` is a convex space, which is on or below all of its planes.
+- A `Property` is a space of any shape, made of solids that are called its *parts*. It may be
+  hollow, in separate pieces or empty. A building is a property too.
 
 ```stet
-import land/solids { Plane, Solid }
+import land/solids { Plane, Property, Solid }
 
 fn main() {
-  building = Solid.box([0, 0, 0], [12_000, 8000, 6000])
+  // Cut a block into two floors, and the lower floor into two flats. Lengths are in millimeters.
+  block = Solid.box([0, 0, 0], [12_000, 8000, 6000])
+  :split(floors) = block.cut(Plane(0, 0, 1, 3000)) else return
+  :split(flats) = floors.below.cut(Plane(7, 1, 0, 45_000)) else return
 
-  // Cut it along 7x + y = 45000. The new corners are at sevenths, and are kept exactly.
-  :split(flats) = building.cut(Plane(7, 1, 0, 45_000)) else return
-  Console.print("{flats.face.corners.size} corners")  // 4 corners
-  Console.print("{flats.below.relation(flats.above)}")  // touching
-  Console.print("{flats.below.relation(building)}")  // overlapping
+  // The corners between the flats are at sevenths, and are kept exactly.
+  Console.print("the flats are {flats.below.relation(flats.above)}")
+  Console.print("they share {flats.face.corners.size} corners")
+  Console.print("a flat and the block are {flats.below.relation(block)}")
+
+  (building, west, east) = (Property([block]), Property([flats.below]), Property([flats.above]))
+  upper = Property([floors.above])
+  Console.print("first plan sound: {building.check_plan([west, east, upper]).is_sound()}")
+
+  // Now the east flat is a little short, and the upper one is a little low and has a balcony.
+  short = east.cut(Plane(1, 0, 0, 11_999)).below
+  balcony = Solid.box([12_000, 0, 3000], [13_000, 2000, 6000])
+  low = Property([Solid.box([0, 0, 2999], [12_000, 8000, 6000]), balcony])
+
+  report = building.check_plan([west, short, low])
+  Console.print("second plan sound: {report.is_sound()}")
+  Console.print("gap: {report.gap.volume()}")
+  for overlap in report.overlaps {
+    Console.print("{overlap.first} and {overlap.second} share {overlap.space.volume()}")
+  }
+
+  for overhang in report.overhangs {
+    Console.print("{overhang.index} has {overhang.space.volume()} outside")
+  }
 }
 ```
 
-demo/main.stet is a longer example. Build it with `stet build demo/main.stet -o tmp/demo`.
+It prints this:
 
-## Calls
+```text
+the flats are touching
+they share 4 corners
+a flat and the block are overlapping
+first plan sound: true
+second plan sound: false
+gap: 23992000
+0 and 2 share 328000000/7
+1 and 2 share 343944000/7
+2 has 6000000000 outside
+```
+
+A plan *is sound* if its report has nothing in it, so that the properties fill the building exactly.
+- The `gap` is all of the building that no property holds, as one property.
+- The `overlaps` list each pair that overlaps, in the building or not, once and in order. Each has
+  their indexes, `first` and `second`, and the `space` that they have in common.
+- The `overhangs` list each property that reaches outside the building, in order. Each has its
+  `index`, and the `space` that's outside.
+
+demo/main.stet is another example. Build it with `stet build demo/main.stet -o tmp/demo`.
+
+### Calls on planes and solids
 | Call | What it returns |
 |-|-|
-| `Plane(a, b, c, d)` | The plane ax + by + cz = d. A point is *below* it if that sum is less than d. |
 | `Plane.through(p, q, r)` | The plane through three points, which run counterclockwise seen from above it. |
 | `plane.flipped()` | The same plane, with above and below exchanged. |
-| `plane.moved(offset)`, `solid.moved(offset)` | A copy with every point shifted by `[x, y, z]`. See Moving, below. |
+| `plane.moved(offset)`, `solid.moved(offset)` | A copy with every point shifted by `[x, y, z]`. |
 | `Solid(planes)` | The solid on or below all the planes. It fails with `:unbounded` or `:no_volume`. |
 | `Solid.box(low, high)` | The box between two points. |
 | `solid.cut(plane)` | `:split(pieces)`, with `below`, `above` and their shared `face`. If the plane misses or only touches, `:all_below` or `:all_above`. |
@@ -39,18 +91,13 @@ demo/main.stet is a longer example. Build it with `stet build demo/main.stet -o 
 | `region.relation()` | What `relation` says of two solids, given their intersection. |
 | `solids.contacts(list)` | Every pair in a list that touches or overlaps. |
 | `solid.volume()` | Its exact `Volume`. |
-| `solid.planes`, `solid.corners`, `solid.faces()` | Its parts. To save a solid, save its planes' `a`, `b`, `c` and `d`. |
+| `solid.planes`, `solid.corners`, `solid.faces()` | What it's made of. To save a solid, save its planes' `a`, `b`, `c` and `d`. |
 | `Corner.of(p, q, r)` | The one point where three planes meet, or none. `corner.planes` has them. |
 | `corner.side(plane)`, `corner.is_at(other)` | `:below`, `:on` or `:above`, and whether two corners are the same point. |
 | `corner.approximate_position()` | Its x, y and z as floats, for drawing. |
 
-Each coefficient must be between -10^18 and 10^18, or the plane is refused with `:oversized`. A
-plane through three points can need three times their digits. It always fits if no coordinate is
-beyond ±500,000, so put the origin near the site if you have sloping planes.
-
-## Properties
-A property is a space of any shape, and may be hollow, in separate pieces or empty. Only volume
-counts, so properties that only touch have nothing in common.
+### Calls on properties
+Only volume counts here, so properties that only touch have nothing in common.
 
 | Call | What it returns |
 |-|-|
@@ -65,103 +112,20 @@ counts, so properties that only touch have nothing in common.
 | `property.locate(point)`, `property.locate_corner(corner)` | `:inside`, `:boundary` or `:outside`. A seam between parts is inside. A point beyond ±10^18 is refused with `:oversized`. |
 | `property.party_walls(other)` | The faces that they share, with the first below each. There are none if they overlap anywhere. |
 | `property.volume()` | Its exact `Volume`. |
-| `building.check_plan(properties)` | A `PlanReport`, as below. |
+| `building.check_plan(properties)` | A `PlanReport`, as above. |
 
 A `Volume` is a fraction in lowest terms, whose `numerator` and `denominator` are `big.Integer`s. It
 prints as `1968/7` or `144`, and has `==`, `add(other)`, `to_float()` and `compare(other)`, which
 returns -1, 0 or 1. To make one, write `Volume(1968, 7)` or `Volume(0)`.
 
-## Checking a plan
-A building is a property too. `building.check_plan(properties)` reports:
-- `gap`: all of the building that none of them holds, as one property.
-- `overlaps`: each pair that overlaps, in the building or not, once and in order. It has their
-  indexes, `first` and `second`, and the `space` that they have in common.
-- `overhangs`: each one that reaches outside the building, in order. It has its `index`, and the
-  `space` that's outside.
+### Limits, origins and seams
+Each coefficient must be between -10^18 and 10^18, or the plane is refused with `:oversized`. A
+plane through three points can need three times their digits. It always fits if no coordinate is
+beyond ±500,000, so put the origin near the site if you have sloping planes.
 
-`is_sound()` says that there's nothing to report, so the properties fill the building exactly.
-
-```stet
-import land/solids { Property, Solid }
-
-fn main() {
-  building = Property([Solid.box([0, 0, 0], [12_000, 8000, 6000])])
-  west = Property([Solid.box([0, 0, 0], [6000, 8000, 3000])])
-  east = Property([Solid.box([6001, 0, 0], [12_000, 8000, 3000])])
-  balcony = Solid.box([12_000, 0, 3000], [13_000, 2000, 6000])
-  upper = Property([Solid.box([0, 0, 2999], [12_000, 8000, 6000]), balcony])
-
-  report = building.check_plan([west, east, upper])
-  Console.print("sound: {report.is_sound()}")  // sound: false
-  Console.print("gap: {report.gap.volume()}")  // gap: 23992000
-  for overlap in report.overlaps {
-    // 0 and 2 share 48000000, and then 1 and 2 share 47992000
-    Console.print("{overlap.first} and {overlap.second} share {overlap.space.volume()}")
-  }
-
-  for overhang in report.overhangs {
-    // 2 has 6000000000 outside
-    Console.print("{overhang.index} has {overhang.space.volume()} outside")
-  }
-}
-```
-
-bench/plans.stet checks plans of 10,000 flats, with three or four parts each, in a shuffled order.
-It took these times on four cores:
-
-| Plan | Time |
-|-|-|
-| A tower, upright or turned, with or without a gap round every flat | 0.3 s |
-| The same near 10^18, or with 18-digit normals | 0.5 to 0.8 s |
-| Thin slanted slices, a fan of wedges, or floors whose walls all cross | 0.5 to 0.7 s |
-| A tower in which 112,000 pairs overlap | 1.1 s |
-| Rings, each of which goes all round the last | 5 s |
-
-Flats that wrap each other are the slowest that were tried, since no plane parts many of them:
-10,000 nested hollow boxes of six parts each take 9 s. A report that's very large takes longer too.
-
-## Round shapes
-A round shaft, ball or cone is a solid with many sides, and what's left around it has a thin part
-for each. These times are on four cores, and are much the same for parts that have been saved and
-loaded, in any order. bench/rounds.stet has the shapes.
-
-| Work | Time |
-|-|-|
-| Checking a tower of 100 floors round a core of 360 sides | 1 s |
-| Checking a shaft or a ball of 2,000 faces, with the rest of its plot | 0.4 s |
-| Combining or comparing that rest with the plot, whichever is named first | 0.3 s |
-| Locating the tip of a cone of 3,600 sides, in the plot less the cone | 0.7 s |
-
-Those grow with the square of the number of sides, as making the solid does. What the plot has in
-common with that rest has 2,000 parts, either way round. It can have more if the parts weren't cut
-off one after another: about 2,600 for a ring of 2,000 wedges, or 14,000 if neighbors also write the
-plane between them with different numbers.
-
-A tunnel's exact volume has very long terms, since each ring adds its own fractions:
-
-| Rings of 32 sides | The tunnel's volume | The volume of the ground around it |
-|-|-|-|
-| 1,000 | 0.4 s | 1.5 s, for 94,000 parts |
-| 6,000 | 6 s | 17 to 21 s, for 570,000 parts. It takes longer if they're shuffled. |
-
-## What's still slow
-The answers are exact, but these take a long time on four cores:
-
-| Work | Time |
-|-|-|
-| Making a property of one square turned to 3,600 angles | 30 s |
-| The `relation` of two fans of 3,600 wedges that meet along one edge | 15 s |
-| Comparing a property of 7,200 nested boxes with the outermost | 10 s |
-| Checking the plan of a tunnel of 1,000 rings and the ground around it | 8 s |
-| Checking two shafts of 2,000 sides and the rest of their plot, if that has 125,000 parts | 5 s |
-
-The last arises when the parts around one shaft run across the other, whose sides then slice each
-of them.
-
-## Moving
-`moved(offset)` gives a new plane, solid or property, with every point shifted. An `Offset` is three
-whole numbers, along x, y and z. A plane keeps its a, b and c, and a solid's planes, corners and
-faces keep their order, as do a property's parts. What's been moved can be used like anything else.
+To compare things that have different origins, move one of them. `moved` takes an `Offset` of three
+whole numbers, along x, y and z, and gives a copy that can be used like anything else. A plane keeps
+its a, b and c, and a solid's planes, corners and faces keep their order, as do a property's parts.
 
 ```stet
 import land/solids { Property, Solid }
@@ -173,9 +137,16 @@ fn main() {
   tunnel = Property([bore])
 
   on_grid = plot.moved([530_000_000, 180_000_000, 0])
-  Console.print("{plot.relation(tunnel)}")  // apart
-  Console.print("{on_grid.intersection(tunnel).volume()}")  // 320000000000
+  Console.print("{plot.relation(tunnel)}")
+  Console.print("{on_grid.intersection(tunnel).volume()}")
 }
+```
+
+It prints this:
+
+```text
+apart
+320000000000
 ```
 
 Moving adds ax + by + cz to a plane's `d`, and fails with `:oversized` if that takes `d` beyond
@@ -187,63 +158,20 @@ and what has to be compared with it should be moved there.
 A plane counts even if it's only a seam between two parts. So a box that's been cut by a sloping
 plane and joined again may be refused a move that the box is allowed, though it's the same space.
 
-Moving the 10,000 flats of bench/plans.stet takes 0.03 s.
+## What's proved and what's only tested
+In short, it's proved that the arithmetic on planes and corners never overflows, that a corner is
+never put on the wrong side of a plane, and that oversized planes are refused. It's also proved that
+a cut loses no space, that its two pieces share no interior, and that any overlap that's reported is
+real.
 
-## How it works
-A corner is stored as three planes and nothing else. A cut makes its new corners from the solid's
-planes and never from other corners, so the numbers don't grow. Four 3 by 3 determinants locate a
-corner, and each has up to three 64-bit words. Its side of a fourth plane is the sign of a 4 by 4
-determinant, which is worked out from the leading word down, and only until the sign is certain.
+It's only tested that a cut adds no space, that every overlap and every touch is found, and that
+volumes are right. So it's also only tested that a plan is called sound exactly when it fills the
+building. The tests compare the package with slow models, on ties and near misses of every width.
 
-Two shortcuts save most of those tests.
-- Each solid has a box around it, in floats with a margin. That only rules out a plane or a solid
-  that's clearly apart from it, and never decides that two things touch or overlap.
-- Pieces of one building have the very same planes where they meet, so what they share is read from
-  their lists of faces and corners.
-
-It's quickest when normals have up to six digits, solids have up to ten faces, and neighbors are
-near each other in the list that `contacts` is given. `contacts` and a large `cut_all` use every
-core, and give the same answers on any number of them.
-
-A property's parts are only ever cut, by the planes of the solids that it's combined with. Among
-many solids, the pairs that matter are found by dividing them with their own planes. Where no plane
-has many on each side, as around a round shaft, they're cut off one at a time, in an order that
-slices few of the others. That uses every core, and gives the same parts on any number of them.
-
-Only a volume uses integers of unlimited width. It's added up plane by plane, so that seams cancel
-first. It's worked out on each call, and takes seconds if thousands of parts have unrelated 18-digit
-planes.
-
-bench/register.stet models a city district on a national grid. It peaks at 890 MB, and took these
-times on four cores:
-
-| Work | Time |
-|-|-|
-| Cutting 3,000 buildings into 630,000 pieces, which take about 1.2 KB each | 0.3 s |
-| Finding the 5.4 million pairs that touch. On one core it takes 0.23 s. | 0.06 s |
-| Getting what each of those pairs shares | 0.25 s |
-| Checking each of 1,000 proposals against 2,000 pieces | 0.04 s |
-
-bench/main.stet has other shapes of work:
-
-| Work | Time |
-|-|-|
-| A million cuts of one solid, with 18-digit coefficients | 0.35 s |
-| Cutting a tower into 250,000 rooms | 0.1 s |
-| Finding the 3.1 million pairs of those rooms that touch | 0.04 s |
-| Building a solid with 10,000 faces, and listing them. This grows with the square of that number. | 1 s |
-
-Two other kinds of work grow with the square of their size, though the answers stay exact.
-- `cut_all` tries each plane on every piece so far, so 40,000 parallel planes take 5 s.
-- `contacts` tries every pair whose boxes meet. That can be nearly every pair if the solids are thin
-  slanted slices, are smaller than about 10^-11 of their distance from the origin, or lie beyond
-  5 × 10^17 on every axis. 64,000 unit cubes take 0.02 s at the origin, and over 40 s at 10^12.
-
-## What's proved
+### What's proved
 These hold for every input, at any width and after any number of cuts, whenever the call returns.
 They're stated in the unlimited integers of geometry/exact.stet, so a corner's side means its true
-side. Read them with "Where the proofs stop", below. Above all, it's proved that an overlap that's
-reported is real, but it's only tested that every overlap is found.
+side. Read them with "Where the proofs stop", below.
 
 **Planes and corners**
 - `Plane(a, b, c, d)` refuses every oversized coefficient. It accepts all others unchanged, unless
@@ -260,9 +188,9 @@ reported is real, but it's only tested that every overlap is found.
 
 **Every solid, however it was made**
 - It has corners, and none is above any of its planes. Some point is strictly below them all.
-- The box of floats around it holds its corners, however they round. If a plane clears that box,
-  every corner is strictly on one side. If two such boxes don't meet, a plane passes between the
-  solids' corners and touches none.
+- It has a box of floats around it, which only rules out what's clearly apart from it. The box holds
+  its corners, however they round. If a plane clears the box, every corner is strictly on one side.
+  If two such boxes don't meet, a plane passes between the solids' corners and touches none.
 - The corners of `solid.face(i)` are the solid's own, and so are the planes that border it. Each
   step from one corner to the next goes counterclockwise along its border.
 - `Solid(planes)` only succeeds if the planes leave some volume, and has no corner above any of
@@ -333,7 +261,7 @@ overlap.
 It's only tested that `volume`, `relation`, `contacts` and `check_plan` give the same answers after
 a move, and that each face keeps its corners in the same order.
 
-## Where the proofs stop
+### Where the proofs stop
 - **Nothing proves that a solid's lists are complete.** Its corners are proved to lie within its
   planes, but not to reach all that those enclose. A piece that lost one of its new corners, or a
   plane that it needs, could still meet the claims. So "no space is added" is proved of a piece's
@@ -354,7 +282,7 @@ a move, and that each face keeps its corners in the same order.
 - **A call isn't proved to return.** Only the arithmetic on planes and corners is proved never to
   panic.
 
-## What's checked at run time
+### What's checked at run time
 A call panics, and gives no answer, if one of these fails.
 - The edges around a face make a closed ring, of at least three corners.
 - A solid that's being trimmed doesn't lie flat in one plane.
@@ -362,7 +290,7 @@ A call panics, and gives no answer, if one of these fails.
 - A part that holds a point has some volume close around it.
 - If a moved corner has to be made again from its solid's planes, three of those meet there.
 
-## What's only tested
+### What's only tested
 These are compared with a slow model in unlimited integers, on ties and near misses of every width.
 - The pieces of a cut have exactly the right corners, edges and faces, their volumes add up exactly
   to the original's, and they share the whole face of the cut.
@@ -389,6 +317,56 @@ Volumes are only tested too, against a sum that the slow model works out.
 Nothing is proved about time, or about how many parts an answer has. Both are tested on round
 shapes, as is that the parts are the same on one core as on several.
 
-If your own program has claims, its first `stet prove` also proves much of this package again, which
-takes about 50 seconds on four cores, or a minute if it calls `contacts`. test/importing.sh and
-the scripts in slow/ try those, and calls of `check_plan` and `moved`.
+## Speed
+The package is quickest when normals have up to six digits, solids have up to ten faces, and
+neighbors are near each other in the list that `contacts` is given. `contacts`, a large `cut_all`
+and large work on properties use every core, and give the same answers on any number of them.
+
+These times are on four cores, and the programs in bench/ measure them. The times for round shapes
+are much the same for parts that have been saved and loaded, in any order.
+
+| Work | Time |
+|-|-|
+| Cutting one solid a million times, with 18-digit coefficients | 0.35 s |
+| Cutting a tower into 250,000 rooms | 0.1 s |
+| Finding the 3.1 million pairs of those rooms that touch | 0.04 s |
+| Cutting 3,000 buildings into 630,000 pieces of about 1.2 KB each, with a peak of 890 MB | 0.3 s |
+| Finding the 5.4 million pairs of those pieces that touch | 0.06 s, or 0.23 s on one core |
+| Getting what each of those pairs shares | 0.25 s |
+| Checking each of 1,000 proposals against 2,000 pieces | 0.04 s |
+| Moving 10,000 flats of three or four parts each | 0.03 s |
+| Checking a tower of those flats, shuffled, upright or turned, with or without gaps | 0.3 s |
+| Checking the same near 10^18, or with 18-digit normals | 0.5 to 0.8 s |
+| Checking 10,000 thin slanted slices, wedges in a fan, or flats whose walls cross | 0.5 to 0.7 s |
+| Checking a tower in which 112,000 pairs overlap | 1.1 s |
+| Checking a tower of 100 floors round a core of 360 sides | 1 s |
+| Checking a shaft or a ball of 2,000 faces, with the rest of its plot | 0.4 s |
+| Combining or comparing that rest with the plot, whichever is named first | 0.3 s |
+| Locating the tip of a cone of 3,600 sides, in the plot less the cone | 0.7 s |
+| Measuring a tunnel of 1,000 rings of 32 sides, and the 94,000 parts around it | 0.4 s and 1.5 s |
+
+Some inputs are slow, though their answers are still exact.
+- **Round shapes** are solids with many sides, and what's left around one has a thin part for each.
+  Work on them grows with the square of the number of sides. Building a solid of 10,000 faces and
+  listing them takes 1 s. A plot has 2,000 parts in common with what's left around a shaft of 2,000
+  sides, either way round. That becomes about 2,600 if the parts are a ring of wedges that weren't
+  cut off one after another, or 14,000 if neighbors also write their plane with different numbers.
+- **Two round shafts** of 2,000 sides can leave 125,000 parts, if those around one run across the
+  other, whose sides then slice each of them. Checking that plan takes 5 s.
+- **Flats that wrap each other** are slow to check, since no plane parts many of them. 10,000 rings
+  take 5 s, and 10,000 nested hollow boxes take 9 s. A very large report takes longer too.
+- **Many solids in one place** are slow too. Making a property of one square turned to 3,600 angles
+  takes 30 s. The `relation` of two fans of 3,600 wedges that meet along one edge takes 15 s, and
+  comparing a property of 7,200 nested boxes with the outermost takes 10 s.
+- **A volume** is worked out on each call, in integers of unlimited width. It takes seconds if
+  thousands of parts have unrelated 18-digit planes. A tunnel of 6,000 rings takes 6 s, and the
+  570,000 parts around it take 17 to 21 s, or longer if they're shuffled.
+- **A long tunnel** is slow to check. The plan of 1,000 rings and the ground around them takes 8 s.
+- **`cut_all`** tries each plane on every piece so far, so 40,000 parallel planes take 5 s.
+- **`contacts`** tries every pair whose boxes meet. That can be nearly every pair if the solids are
+  thin slanted slices, are smaller than about 10^-11 of their distance from the origin, or lie
+  beyond 5 × 10^17 on every axis. 64,000 unit cubes take 0.02 s at the origin, and over 40 s at
+  10^12.
+- **Your own program's claims** make its first `stet prove` prove much of this package again. That
+  takes about 50 s, or a minute if it calls `contacts`. test/importing.sh and slow/importing.sh try
+  that, with calls of `check_plan` and `moved` too.

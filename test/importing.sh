@@ -14,27 +14,20 @@ cd "$folder/user"
 stet add "$package" land/solids
 rm -f src/main.tests
 
-# Takes the example's number, and what it should print.
-expect_example() {
-  awk -v wanted="$1" '/^```/ { inside = /^```stet$/ && ++count == wanted; next } inside' \
-    "$package/README.md" > src/main.stet
-  found=$(stet run)
-  echo "$found"
-  test "$found" = "$2"
+# Prints a block of README.md, given its language and its number among the blocks in that language.
+block() {
+  awk -v fence="\`\`\`$1" -v wanted="$2" \
+    '/^```/ { inside = $0 == fence && ++count == wanted; next } inside' "$package/README.md"
 }
 
-expect_example 1 "4 corners
-touching
-overlapping"
-
-expect_example 2 "sound: false
-gap: 23992000
-0 and 2 share 48000000
-1 and 2 share 47992000
-2 has 6000000000 outside"
-
-expect_example 3 "apart
-320000000000"
+# Each example has to print just what README.md shows below it.
+for example in 1 2; do
+  block stet $example > src/main.stet
+  found=$(stet run)
+  echo "$found"
+  test -n "$found"
+  test "$found" = "$(block text $example)"
+done
 
 cat > src/main.stet <<END
 import land/solids { Plane, Solid }
